@@ -1,0 +1,116 @@
+// The school's side of a season, checked and indexed by id.
+import graph
+import time { Date }
+import ./invalid { Invalid }
+import ./season { AbsencePolicy, CancellationPolicy, Course, Guide, MakeUpDay, Module, Season }
+
+// Every id that's mentioned inside a Catalog can be found in it.
+pub type Catalog {
+  pub readonly as_of: Date,
+  pub readonly modules: Map<Text, Module>,
+  pub readonly guides: Map<Text, Guide>,
+  pub readonly cancellation_policies: Map<Text, CancellationPolicy>,
+  pub readonly absence_policies: Map<Text, AbsencePolicy>,
+  pub readonly courses: Map<Text, Course>,
+  pub readonly make_up_days: Map<Text, MakeUpDay>,
+}
+
+pub fn Catalog.of(season: Season) -> Catalog {
+  catalog = Catalog {
+    as_of: season.as_of,
+    modules: by_id(season.modules, "season", "module", module => module.id),
+    guides: by_id(season.guides, "season", "guide", guide => guide.id),
+    cancellation_policies: by_id(
+      season.cancellation_policies,
+      "season",
+      "cancellation policy",
+      policy => policy.cause,
+    ),
+    absence_policies: by_id(
+      season.absence_policies,
+      "season",
+      "absence policy",
+      policy => policy.cause,
+    ),
+    courses: by_id(season.courses, "season", "course", course => course.id),
+    make_up_days: by_id(season.make_up_days, "season", "make-up day", day => day.id),
+  }
+
+  catalog.check_prerequisites()
+  for course in season.courses { catalog.check_course(course) }
+  catalog.check_make_up_days()
+  catalog
+}
+
+// Indexes the items of the record at `place`, and refuses two that have the same id.
+pub fn by_id<T: Copy + Owned>(
+  items: [T],
+  place: Str,
+  kind: Str,
+  id_of: fn(T) -> Text,
+) -> Map<Text, T> {
+  var index = Map<Text, T>()
+  for item in items {
+    id = id_of(item)
+    if index.has(id) { fail Invalid { place, flaw: :listed_twice("{kind} {id}") } }
+    index[id] = item
+  }
+
+  index
+}
+
+// Looks up an id that the record at `place` mentions.
+pub fn find<T>(index: Map<Text, T>, place: Str, kind: Str, id: Str) -> read T {
+  index.get(id) else fail Invalid { place, flaw: :unknown("{kind} {id}") }
+}
+
+pub fn Catalog.check_modules(self, place: Str, ids: [Text]) {
+  for id in ids { _ = find(@modules, place, "module", id) }
+}
+
+fn Catalog.check_prerequisites(self) {
+  var edges = List<(Text, Text)>()
+  for id, module in @modules {
+    @check_modules("module {id}", module.requires)
+    for required in module.requires { edges.push((id, required)) }
+  }
+
+  if graph.dependency_order(@modules.keys(), edges) is :cycle(modules) {
+    fail Invalid { place: "season", flaw: :circular_prerequisites(modules) }
+  }
+}
+
+fn Catalog.check_day(self, place: Str, guide: Str, module: Text?, cancelled: Text?) {
+  _ = find(@guides, place, "guide", guide)
+  if module is some(id) { _ = find(@modules, place, "module", id) }
+  if cancelled is some(cause) {
+    _ = find(@cancellation_policies, place, "cancellation policy", cause)
+  }
+}
+
+fn Catalog.check_course(self, course: Course) {
+  place = "course {course.id}"
+  @check_modules(place, course.requires)
+  if course.days.is_empty() { fail Invalid { place, flaw: :no_days } }
+  for at, day in course.days {
+    @check_day(place, day.guide, day.module, day.cancelled)
+    if at > 0 and day.date <= course.days[at - 1].date {
+      fail Invalid { place, flaw: :days_out_of_order }
+    }
+  }
+
+  // A module that ran over two days would count as learned after only one of them.
+  _ = by_id(course.days.filter_map(day => day.module), place, "module", id => id)
+}
+
+// A guide teaches one make-up day on a date, so that no two of them share a group limit.
+fn Catalog.check_make_up_days(self) {
+  var groups = Set<(Text, Date)>()
+  for id, day in @make_up_days {
+    place = "make-up day {id}"
+    @check_day(place, day.guide, day.module, day.cancelled)
+    if day.cancelled is none and not groups.add((day.guide, day.date)) {
+      fail Invalid { place, flaw: :guide_has_another_make_up_day }
+    }
+  }
+}

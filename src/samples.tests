@@ -1,0 +1,48 @@
+// A small school, and short ways to change it, for the tests of every module.
+import time { Date }
+import ./season {
+  AbsencePolicy, CancellationPolicy, Course, CourseDay, Guide, MakeUpDay, Module, Season,
+}
+
+pub fn jan(day: Int) -> Date { Date.of(2027, 1, day) else panic("January has that day") }
+
+pub fn day(date: Int, module: Text? = none, cancelled: Text? = none) -> CourseDay {
+  CourseDay { date: jan(date), guide: "mara", module, cancelled }
+}
+
+pub fn make_up(module: Str, date: Int, places: Size = 1, guide: Str = "jo") -> MakeUpDay {
+  MakeUpDay { id: "{module}-{date}", date: jan(date), guide, module, spare_places: places }
+}
+
+// It's January 10, and a thaw has cancelled the second day of the intro course. That day taught
+// anchors, which the lead course needs, and the lead course is the way to the trip.
+pub fn school() -> Season {
+  Season {
+    as_of: jan(10),
+    modules: [
+      Module { id: "movement" },
+      Module { id: "anchors", requires: ["movement"] },
+      Module { id: "leading", requires: ["anchors"] },
+      Module { id: "rescue" },
+    ],
+    guides: [Guide { id: "mara", group_limit: 4 }, Guide { id: "jo", group_limit: 4 }],
+    cancellation_policies: [
+      CancellationPolicy { cause: "thaw", offers_make_up: true, repay_in: :credit },
+      CancellationPolicy { cause: "road", offers_make_up: false, repay_in: :cash },
+    ],
+    absence_policies: [
+      AbsencePolicy { cause: "ill", offers_make_up: true, repay_in: :credit, penalty_percent: 25 },
+      AbsencePolicy {
+        cause: "no-show",
+        offers_make_up: false,
+        repay_in: :cash,
+        penalty_percent: 100,
+      },
+    ],
+    courses: [
+      Course { id: "intro", days: [day(9, "movement"), day(10, "anchors", cancelled: "thaw")] },
+      Course { id: "lead", days: [day(20, "leading")] },
+      Course { id: "trip", requires: ["leading"], days: [day(27), day(28)] },
+    ],
+  }
+}

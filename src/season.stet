@@ -1,0 +1,60 @@
+// What the school supplies. These are plain records, which refer to each other by id.
+import json { Json }
+import time { Date }
+
+pub type Cents = Int where 0 <= it
+pub type Headcount = Int where 0 <= it
+pub type Percent = Int where 0 <= it <= 100
+
+pub data Season {
+  as_of: Date,  // Days up to and including this one are history, and later ones are still to come.
+  modules: List<Module> = [],
+  guides: List<Guide> = [],
+  cancellation_policies: List<CancellationPolicy> = [],
+  absence_policies: List<AbsencePolicy> = [],
+  courses: List<Course> = [],
+  make_up_days: List<MakeUpDay> = [],
+}
+
+pub Season is Json
+
+// One day's teaching. A student has the module from the day after they take it.
+pub data Module { id: Text, requires: List<Text> = [] }
+
+pub data Guide { id: Text, group_limit: Headcount }
+
+pub type Tender = cash | credit
+
+// There's no penalty here, so no policy can charge a student for the school's cancellation.
+pub data CancellationPolicy { cause: Text, offers_make_up: Bool, repay_in: Tender }
+
+pub data AbsencePolicy {
+  cause: Text,
+  offers_make_up: Bool,
+  repay_in: Tender,
+  penalty_percent: Percent,
+}
+
+// Anything that can be booked. A trip is a course whose days teach no module.
+pub data Course {
+  id: Text,
+  requires: List<Text> = [],  // The modules that a student needs before the course starts.
+  days: List<CourseDay>,
+}
+
+pub data CourseDay {
+  date: Date,
+  guide: Text,
+  module: Text? = none,
+  cancelled: Text? = none,  // The cause, which names a cancellation policy.
+}
+
+pub data MakeUpDay {
+  id: Text,
+  date: Date,
+  guide: Text,
+  module: Text,
+  spare_places: Headcount,
+  other_students: Headcount = 0,  // Those with this guide that day who have no booking here.
+  cancelled: Text? = none,
+}
