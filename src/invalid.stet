@@ -1,6 +1,7 @@
 // Why a season is refused. Nothing is settled on a guess, since a wrong one would cost someone
 // money or a trip.
 import system
+import time { Date }
 
 // `place` names the record that's at fault, as in "course intro".
 pub data Invalid { place: Text, flaw: Flaw }
@@ -12,6 +13,11 @@ pub type Flaw =
   | no_days
   | days_out_of_order
   | guide_has_another_make_up_day
+  | no_attendance(Date)
+  | could_not_have_attended(Date)
+  | double_booked(Date)
+  | over_group_limit(Date)
+  | too_many_cents
 
 fn Flaw.message(self) -> Text {
   match self {
@@ -21,6 +27,12 @@ fn Flaw.message(self) -> Text {
     :no_days => "it has no days"
     :days_out_of_order => "each day has to be later than the one before"
     :guide_has_another_make_up_day => "its guide has another make-up day on that date"
+    :no_attendance(date) => "{date} has passed, and is marked neither attended nor absent"
+    :could_not_have_attended(date) =>
+      "{date} is marked attended, but it was missed or is still to come"
+    :double_booked(date) => "they're booked twice on {date}"
+    :over_group_limit(date) => "their group on {date} is already over its limit"
+    :too_many_cents => "the payments add up to more than {Int.max_value()} cents"
   }
 }
 

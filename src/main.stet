@@ -4,7 +4,7 @@
 import cli
 import io
 import json
-import ./catalog { Catalog }
+import ./roster { Roster }
 import ./season { Season }
 
 // Settles the days that a climbing school has lost. It reads standard input if there's no FILE.
@@ -18,7 +18,7 @@ fn main() -> u8 {
     return io.report(2, "climbing-days: {e}")
   }
 
-  _ = Catalog.of(json.decode_strict<Season>(input)) catch e {
+  _ = Roster.of(json.decode_strict<Season>(input)) catch e {
     return io.report(1, "climbing-days: {e}")
   }
 

@@ -1,7 +1,8 @@
 // A small school, and short ways to change it, for the tests of every module.
 import time { Date }
 import ./season {
-  AbsencePolicy, CancellationPolicy, Course, CourseDay, Guide, MakeUpDay, Module, Season,
+  AbsencePolicy, Attendance, Booking, Student, CancellationPolicy, Course, CourseDay, Guide,
+  MakeUpDay, Module, Season,
 }
 
 pub fn jan(day: Int) -> Date { Date.of(2027, 1, day) else panic("January has that day") }
@@ -45,4 +46,24 @@ pub fn school() -> Season {
       Course { id: "trip", requires: ["leading"], days: [day(27), day(28)] },
     ],
   }
+}
+
+pub fn attended(date: Int) -> Attendance { Attendance { date: jan(date), attended: true } }
+
+pub fn absent(date: Int, cause: Str) -> Attendance { Attendance { date: jan(date), absent: cause } }
+
+// Has climbed the first day of the intro course, and has bought the lead course and the trip.
+pub fn student(id: Str) -> Student {
+  Student {
+    id,
+    bookings: [
+      Booking { course: "intro", paid_cents: 40_000, attendance: [attended(9)] },
+      Booking { course: "lead", paid_cents: 30_000 },
+      Booking { course: "trip", paid_cents: 90_000 },
+    ],
+  }
+}
+
+pub fn school_with(ids: [Str], make_up_days: [MakeUpDay] = []) -> Season {
+  Season { ..school(), students: ids.map(id => student(id)), make_up_days }
 }

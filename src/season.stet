@@ -14,6 +14,7 @@ pub data Season {
   absence_policies: List<AbsencePolicy> = [],
   courses: List<Course> = [],
   make_up_days: List<MakeUpDay> = [],
+  students: List<Student> = [],
 }
 
 pub Season is Json
@@ -57,4 +58,21 @@ pub data MakeUpDay {
   spare_places: Headcount,
   other_students: Headcount = 0,  // Those with this guide that day who have no booking here.
   cancelled: Text? = none,
+}
+
+pub data Student {
+  id: Text,
+  has: List<Text> = [],   // The modules that they took before this season.
+  away: List<Date> = [],  // The dates on which they can't come to a make-up day.
+  bookings: List<Booking>,
+}
+
+pub data Booking { course: Text, paid_cents: Cents, attendance: List<Attendance> = [] }
+
+// What's on record for the course's day on `date`. Each past day that ran needs a record.
+pub data Attendance {
+  date: Date,
+  attended: Bool = false,
+  // The cause, which names an absence policy. It may be notice of a later day.
+  absent: Text? = none,
 }

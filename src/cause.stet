@@ -1,0 +1,30 @@
+// Why a student misses a day, which decides what they're owed for it.
+import ./season { AbsencePolicy, CancellationPolicy, Percent }
+
+pub type Cause =
+  | cancellation(CancellationPolicy)
+  | absence(AbsencePolicy)
+  | not_booked  // None of the student's bookings would have taught a prerequisite in time.
+
+pub fn Cause.penalty_percent(self) -> Percent {
+  if self is :absence(policy) { policy.penalty_percent } else { 0 }
+}
+
+// Chooses between two causes of one loss, in the student's favour. The first wins a tie.
+pub fn kinder(first: Cause?, second: Cause) -> Cause {
+  claim result == first or result == second
+  claim if first is some(:cancellation(_)) or second is :cancellation(_) {
+    result is :cancellation(_)
+  }
+
+  claim result.penalty_percent() <= second.penalty_percent()
+  claim if first is some(other) { result.penalty_percent() <= other.penalty_percent() }
+
+  earlier = first else return second
+  if earlier is :cancellation(_) { return earlier }
+  if second is :cancellation(_) or second.penalty_percent() < earlier.penalty_percent() {
+    return second
+  }
+
+  earlier
+}

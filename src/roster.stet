@@ -1,0 +1,136 @@
+// The students' side of a season: each booking is spread out into its days, with their attendance.
+import time { Date }
+import ./catalog { Catalog, by_id, find }
+import ./cause { Cause, kinder }
+import ./invalid { Invalid }
+import ./season { Attendance, Booking, CourseDay, Season, Student }
+
+pub type Roster {
+  pub readonly catalog: Catalog,
+  pub readonly climbers: List<Climber>,  // One for each of the season's students, in order.
+  group_sizes: Map<(Text, Date), Int>,   // How many each guide expects on each date to come.
+}
+
+pub data Climber {
+  student: Student,
+  lessons: List<Lesson>,  // In order of their bookings, and then of the course's days.
+}
+
+// One day of one booking.
+pub data Lesson {
+  booking: Size,  // Its position among the student's bookings.
+  date: Date,
+  guide: Text,
+  module: Text?,
+  state: State,
+}
+
+pub type State = attended | expected | missed(Cause)
+
+pub fn Roster.of(season: Season) -> Roster {
+  catalog = Catalog.of(season)
+  _ = by_id(season.students, "season", "student", student => student.id)
+  check_payments(season.students)
+  climbers = season.students.map(student => climber_of(catalog, student))
+  group_sizes = count_groups(catalog, climbers)
+  Roster { catalog, climbers, group_sizes }
+}
+
+// No repayment is above its payment, so after this check no total can overflow.
+fn check_payments(students: [Student]) {
+  var total = 0
+  for student in students {
+    for booking in student.bookings {
+      total = total.checked_add(booking.paid_cents)
+        else fail Invalid { place: "season", flaw: :too_many_cents }
+    }
+  }
+}
+
+fn climber_of(catalog: Catalog, student: Student) -> Climber {
+  place = "student {student.id}"
+  catalog.check_modules(place, student.has)
+  _ = by_id(student.bookings, place, "course", booking => booking.course)
+
+  var lessons = List<Lesson>()
+  for at, booking in student.bookings { lessons.append(lessons_of(catalog, place, at, booking)) }
+
+  var dates = Set<Date>()
+  for lesson in lessons {
+    if lesson.state is :expected and not dates.add(lesson.date) {
+      fail Invalid { place, flaw: :double_booked(lesson.date) }
+    }
+  }
+
+  Climber { student, lessons }
+}
+
+fn lessons_of(catalog: Catalog, student_place: Str, at: Size, booking: Booking) -> List<Lesson> {
+  course = find(catalog.courses, student_place, "course", booking.course)
+  place = "{student_place}, course {course.id}"
+  records = by_id(booking.attendance, place, "day", record => "{record.date}")
+  for record in booking.attendance {
+    if not course.days.any(day => day.date == record.date) {
+      fail Invalid { place, flaw: :unknown("day {record.date}") }
+    }
+  }
+
+  course.days.map(day => {
+    record = records.get("{day.date}") else Attendance { date: day.date }
+    state = state_of(catalog, place, day, record)
+    Lesson { booking: at, date: day.date, guide: day.guide, module: day.module, state }
+  })
+}
+
+fn state_of(catalog: Catalog, place: Str, day: CourseDay, record: Attendance) -> State {
+  var cause: Cause? = none
+  if day.cancelled is some(id) { cause = :cancellation(catalog.cancellation_policies[id]) }
+  if record.absent is some(id) {
+    cause = kinder(cause, :absence(find(catalog.absence_policies, place, "absence policy", id)))
+  }
+
+  is_past = day.date <= catalog.as_of
+  if record.attended {
+    if is_past and cause is none { return :attended }
+    fail Invalid { place, flaw: :could_not_have_attended(day.date) }
+  }
+
+  if cause is some(known) { return :missed(known) }
+  if is_past { fail Invalid { place, flaw: :no_attendance(day.date) } }
+  :expected
+}
+
+// Everyone who's with a guide on a date is one group, whichever course or make-up day they're on.
+fn count_groups(catalog: Catalog, climbers: [Climber]) -> Map<(Text, Date), Int> {
+  var sizes = Map<(Text, Date), Int>()
+  for _, day in catalog.make_up_days {
+    if day.cancelled is none and day.date > catalog.as_of {
+      add_to_group(catalog, edit sizes, day.guide, day.date, day.other_students)
+    }
+  }
+
+  for climber in climbers {
+    for lesson in climber.lessons {
+      if lesson.state is :expected {
+        add_to_group(catalog, edit sizes, lesson.guide, lesson.date, 1)
+      }
+    }
+  }
+
+  sizes
+}
+
+fn add_to_group(
+  catalog: Catalog,
+  edit sizes: Map<(Text, Date), Int>,
+  guide: Text,
+  date: Date,
+  count: Int,
+) {
+  edit size = sizes.get_or_insert((guide, date), 0)
+  if count > catalog.guides[guide].group_limit - size {
+    fail Invalid { place: "guide {guide}", flaw: :over_group_limit(date) }
+  }
+
+  size += count
+}

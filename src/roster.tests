@@ -1,0 +1,70 @@
+import ./samples { absent, attended, jan, make_up, school_with, student }
+
+// Returns the message with which Ann's season is refused after a change, or "" if it isn't.
+fn refusal(change: fn(edit Season)) -> Text {
+  var changed = school_with(["ann"])
+  change(edit changed)
+  _ = Roster.of(changed) catch e { return "{e}" }
+  ""
+}
+
+fn intro_refusal(attendance: [Attendance]) -> Text {
+  refusal(s => s.students[0].bookings[0].attendance = attendance)
+    .trim_prefix("student ann, course intro: ")
+}
+
+test "each booked day is attended, missed or expected" {
+  var given = school_with(["ann"])
+  given.students[0].bookings[0].attendance.push(absent(10, "no-show"))
+  given.students[0].bookings[2].attendance.push(absent(28, "ill"))
+  expect Roster.of(given).climbers[0].lessons.map(lesson => lesson.state) == [
+    :attended,
+    :missed(:cancellation(given.cancellation_policies[0])),  // The school's cause comes first.
+    :expected,
+    :expected,
+    :missed(:absence(given.absence_policies[0])),
+  ]
+}
+
+test "a student's ids have to name something, once" {
+  expect refusal(s => s.students.push(student("ann"))) == "season: student ann is listed twice"
+  expect refusal(s => s.students[0].has = ["x"]) == "student ann: there's no module x"
+  expect refusal(s => s.students[0].bookings[1].course = "x") == "student ann: there's no course x"
+  expect refusal(s => s.students[0].bookings[1].course = "trip")
+    == "student ann: course trip is listed twice"
+}
+
+test "attendance is never guessed" {
+  expect intro_refusal([]) == "2027-01-09 has passed, and is marked neither attended nor absent"
+  expect intro_refusal([attended(9), attended(9)]) == "day 2027-01-09 is listed twice"
+  expect intro_refusal([attended(9), attended(11)]) == "there's no day 2027-01-11"
+  expect intro_refusal([absent(9, "thaw")]) == "there's no absence policy thaw"
+}
+
+test "a day that was missed or is still to come can't have been attended" {
+  impossible = "is marked attended, but it was missed or is still to come"
+  expect intro_refusal([attended(9), attended(10)]) == "2027-01-10 {impossible}"
+  expect intro_refusal([Attendance { ..attended(9), absent: "ill" }]) == "2027-01-09 {impossible}"
+  expect refusal(s => s.as_of = jan(8)) == "student ann, course intro: 2027-01-09 {impossible}"
+}
+
+test "a student can't be expected in two places" {
+  expect refusal(s => s.courses[1].days[0].date = jan(27))
+    == "student ann: they're booked twice on 2027-01-27"
+}
+
+test "a guide's group counts everyone who's with them on that date" {
+  over = "guide mara: their group on 2027-01-20 is already over its limit"
+  expect refusal(s => s.guides[0].group_limit = 1) == ""
+  expect refusal(s => s.guides[0].group_limit = 0) == over
+
+  others = each(3, 4, Int.max_value())
+  shared_day = season.MakeUpDay { ..make_up("rescue", 20, guide: "mara"), other_students: others }
+  expect refusal(s => s.make_up_days = [shared_day]) == if others == 3 { "" } else { over }
+}
+
+test "payments that can't be added up are refused" {
+  expect refusal(s => s.students[0].bookings[0].paid_cents = Int.max_value() - 120_000) == ""
+  expect refusal(s => s.students[0].bookings[0].paid_cents = Int.max_value() - 119_999)
+    == "season: the payments add up to more than 9223372036854775807 cents"
+}
