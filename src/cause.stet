@@ -6,6 +6,14 @@ pub type Cause =
   | absence(AbsencePolicy)
   | not_booked  // None of the student's bookings would have taught a prerequisite in time.
 
+pub fn Cause.name(self) -> Text {
+  match self {
+    :cancellation(policy) => policy.cause
+    :absence(policy) => policy.cause
+    :not_booked => "not booked"
+  }
+}
+
 pub fn Cause.penalty_percent(self) -> Percent {
   if self is :absence(policy) { policy.penalty_percent } else { 0 }
 }

@@ -3,7 +3,8 @@ import time { Date }
 import ./catalog { Catalog, by_id, find }
 import ./cause { Cause, kinder }
 import ./invalid { Invalid }
-import ./season { Attendance, Booking, CourseDay, Season, Student }
+import ./season { Attendance, Booking, Course, CourseDay, Season, Student }
+import ./skills { Need }
 
 pub type Roster {
   pub readonly catalog: Catalog,
@@ -22,6 +23,7 @@ pub data Lesson {
   date: Date,
   guide: Text,
   module: Text?,
+  needs: List<Need>,
   state: State,
 }
 
@@ -78,8 +80,20 @@ fn lessons_of(catalog: Catalog, student_place: Str, at: Size, booking: Booking) 
   course.days.map(day => {
     record = records.get("{day.date}") else Attendance { date: day.date }
     state = state_of(catalog, place, day, record)
-    Lesson { booking: at, date: day.date, guide: day.guide, module: day.module, state }
+    needs = needs_of(catalog, course, day)
+    Lesson { booking: at, date: day.date, guide: day.guide, module: day.module, needs, state }
   })
+}
+
+// The course's own prerequisites are due on the first day that runs, so nobody joins it partway.
+fn needs_of(catalog: Catalog, course: Course, day: CourseDay) -> List<Need> {
+  start = course.days.first_where(each_day => each_day.cancelled is none)?.date
+  var needs = course.requires.map(module => Need { module, before: start })
+  if day.module is some(id) {
+    for module in catalog.modules[id].requires { needs.push(Need { module, before: none }) }
+  }
+
+  needs
 }
 
 fn state_of(catalog: Catalog, place: Str, day: CourseDay, record: Attendance) -> State {
