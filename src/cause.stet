@@ -1,5 +1,5 @@
 // Why a student misses a day, which decides what they're owed for it.
-import ./season { AbsencePolicy, CancellationPolicy, Percent }
+import ./season { AbsencePolicy, CancellationPolicy, Percent, Tender }
 
 pub type Cause =
   | cancellation(CancellationPolicy)
@@ -16,6 +16,14 @@ pub fn Cause.name(self) -> Text {
 
 pub fn Cause.penalty_percent(self) -> Percent {
   if self is :absence(policy) { policy.penalty_percent } else { 0 }
+}
+
+pub fn Cause.tender(self) -> Tender {
+  match self {
+    :cancellation(policy) => policy.repay_in
+    :absence(policy) => policy.repay_in
+    :not_booked => :cash
+  }
 }
 
 // Chooses between two causes of one loss, in the student's favour. The first wins a tie.

@@ -1,0 +1,61 @@
+// What each day of a booking is worth, and how that's repaid.
+import ./cause { Cause }
+import ./season { Cents }
+
+// The penalty is what the school keeps of a day that it didn't deliver.
+pub data Repayment { cash_cents: Cents = 0, credit_cents: Cents = 0, penalty_cents: Cents = 0 }
+
+pub spec fn Repayment.whole(self) -> Int { @cash_cents + @credit_cents + @penalty_cents }
+
+pub fn total(parts: [Repayment]) -> Repayment {
+  claim result.cash_cents == parts.sum(part => part.cash_cents)
+  claim result.credit_cents == parts.sum(part => part.credit_cents)
+  claim result.penalty_cents == parts.sum(part => part.penalty_cents)
+
+  Repayment {
+    cash_cents: parts.sum(part => Int(part.cash_cents)),
+    credit_cents: parts.sum(part => Int(part.credit_cents)),
+    penalty_cents: parts.sum(part => Int(part.penalty_cents)),
+  }
+}
+
+// Shares a payment equally among a booking's days. The earliest get any odd cents.
+pub fn day_prices(paid: Cents, day_count: Size) -> List<Cents> {
+  require day_count > 0
+  claim result.size == day_count and result.sum() == paid
+  claim every price in result { paid / day_count <= price <= paid / day_count + 1 }
+
+  share = paid / day_count
+  odd_cents = paid % day_count
+  var prices = List<Cents>()
+  for at in 0..day_count {
+    invariant prices.sum() == share * at + min(at, odd_cents)
+
+    prices.push(if at < odd_cents { share + 1 } else { share })
+  }
+
+  prices
+}
+
+// Repays a missed day as the policy for its cause says. A penalty is rounded down.
+pub fn repay(price: Cents, cause: Cause) -> Repayment {
+  claim result.whole() == price
+  claim match cause {
+    :cancellation(policy) => price == match policy.repay_in {
+      :cash => result.cash_cents
+      :credit => result.credit_cents
+    }
+    :absence(policy) => result.penalty_cents == price * policy.penalty_percent / 100
+      and 0 == match policy.repay_in {
+        :cash => result.credit_cents
+        :credit => result.cash_cents
+      }
+    :not_booked => result.cash_cents == price
+  }
+
+  penalty_cents = price.mul_div(cause.penalty_percent(), 100, :floor) else never
+  match cause.tender() {
+    :cash => Repayment { cash_cents: price - penalty_cents, penalty_cents }
+    :credit => Repayment { credit_cents: price - penalty_cents, penalty_cents }
+  }
+}
