@@ -1,10 +1,13 @@
 // Why a student misses a day, which decides what they're owed for it.
+import json { Json }
 import ./season { AbsencePolicy, CancellationPolicy, Percent, Tender }
 
 pub type Cause =
   | cancellation(CancellationPolicy)
   | absence(AbsencePolicy)
   | not_booked  // None of the student's bookings would have taught a prerequisite in time.
+
+pub Cause is Json { tag = :member("type") }
 
 pub fn Cause.name(self) -> Text {
   match self {

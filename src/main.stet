@@ -1,10 +1,10 @@
 // climbing-days [FILE]
 //
-// Reads a season as JSON, and checks it.
+// Reads a season as JSON, and prints its settlement.
 import cli
 import io
 import json
-import ./roster { Roster }
+import ./climbing_days
 import ./season { Season }
 
 // Settles the days that a climbing school has lost. It reads standard input if there's no FILE.
@@ -18,8 +18,12 @@ fn main() -> u8 {
     return io.report(2, "climbing-days: {e}")
   }
 
-  _ = Roster.of(json.decode_strict<Season>(input)) catch e {
+  settlement = climbing_days.settle(json.decode_strict<Season>(input)) catch e {
     return io.report(1, "climbing-days: {e}")
+  }
+
+  io.write_stdout(json.pretty(json.encode(settlement)) + "\n") catch e {
+    return io.report(3, "climbing-days: the output is incomplete: {e}")
   }
 
   0

@@ -1,18 +1,30 @@
 // These tests run the real main on a simulated machine.
 import server/scenarios { CommandResult, run_command }
-import ./samples { school }
+import ./samples { school_with }
+import ./settlement { Settlement }
 
 fn with_tool(scene: fn()) {
-  scenarios.run(main, autostart: false, files: [("school.json", json.encode(school()))], scene)
+  scenarios.run(
+    main,
+    autostart: false,
+    files: [("school.json", json.encode(school_with(["ann"])))],
+    scene,
+  )
 }
 
 fn refused(message: Str) -> CommandResult {
   CommandResult { exit_code: 1, stderr: "climbing-days: {message}\n" }
 }
 
+test "the settlement is printed as JSON" with scenarios {
+  with_tool(() => {
+    printed = json.decode_strict<Settlement>(run_command("school.json").stdout)
+    expect printed == climbing_days.settle(school_with(["ann"]))
+  })
+}
+
 test "a season that can't be settled exits with 1" with scenarios {
   with_tool(() => {
-    expect run_command("school.json").exit_code == 0
     expect run_command("", input: `{"as_of": "2027-01-10", "courses": [{"id": "a", "days": []}]}`)
       == refused("course a: it has no days")
     expect run_command("", input: `{"as_of": "2027-01-10", "corses": []}`)

@@ -7,10 +7,14 @@ pub data Repayment { cash_cents: Cents = 0, credit_cents: Cents = 0, penalty_cen
 
 pub spec fn Repayment.whole(self) -> Int { @cash_cents + @credit_cents + @penalty_cents }
 
+pub spec fn adds_up(sum: Repayment, parts: [Repayment]) -> Bool {
+  sum.cash_cents == parts.sum(part => part.cash_cents)
+    and sum.credit_cents == parts.sum(part => part.credit_cents)
+    and sum.penalty_cents == parts.sum(part => part.penalty_cents)
+}
+
 pub fn total(parts: [Repayment]) -> Repayment {
-  claim result.cash_cents == parts.sum(part => part.cash_cents)
-  claim result.credit_cents == parts.sum(part => part.credit_cents)
-  claim result.penalty_cents == parts.sum(part => part.penalty_cents)
+  claim adds_up(result, parts)
 
   Repayment {
     cash_cents: parts.sum(part => Int(part.cash_cents)),

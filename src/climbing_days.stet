@@ -1,0 +1,67 @@
+// The library's entry point. It uses no files and no clock.
+import ./billing { Fate, PlannedDay }
+import ./money
+import ./risk { Risk, trace_risks }
+import ./roster { Climber, Lesson, Roster }
+import ./season { Season, Student }
+import ./settlement { Program, SettledBooking, Settlement }
+
+// The money in a student's program follows the rules, for what that student paid.
+pub spec fn is_fair_to(student: Student, program: Program) -> Bool {
+  program.student == student.id
+    and program.bookings.size == student.bookings.size
+    and every at, booking in student.bookings {
+      billing.is_fair(booking.paid_cents, program.bookings[at])
+    }
+    and money.adds_up(program.total, program.bookings.map(booking => booking.total))
+}
+
+// Returns each student's revised program. Fails with `invalid.Invalid` if the season contradicts
+// itself or leaves something out.
+pub fn settle(season: Season) -> Settlement {
+  claim if succeeds {
+    result.programs.size == season.students.size
+      and every at, student in season.students { is_fair_to(student, result.programs[at]) }
+      and money.adds_up(result.total, result.programs.map(program => program.total))
+  }
+
+  roster = Roster.of(season)
+  var programs = List<Program>()
+  for at, student in season.students {
+    climber = roster.climbers[at]
+    risks = trace_risks(climber)
+    fates = List.filled_by(risks.size, lesson => fate_of(climber.lessons[lesson], risks[lesson]))
+    programs.push(program_of(student, by_booking(climber, risks, fates)))
+  }
+
+  Settlement { total: money.total(programs.map(program => program.total)), programs }
+}
+
+fn fate_of(lesson: Lesson, risk: Risk?) -> Fate {
+  if risk is some(found) { return :given_up(found.cause) }
+  if lesson.state is :attended { :attended } else { :going_ahead }
+}
+
+fn by_booking(climber: Climber, risks: [Risk?], fates: [Fate]) -> List<List<PlannedDay>> {
+  var bookings = List.filled(climber.student.bookings.size, List<PlannedDay>())
+  for at, lesson in climber.lessons {
+    // A day that's missed in any case isn't endangered.
+    gaps = if lesson.state is :expected and risks[at] is some(risk) { risk.gaps } else { [] }
+    day = PlannedDay { date: lesson.date, module: lesson.module, gaps, fate: fates[at] }
+    bookings[lesson.booking].push(day)
+  }
+
+  bookings
+}
+
+fn program_of(student: Student, planned: [List<PlannedDay>]) -> Program {
+  claim is_fair_to(student, result)
+
+  var bookings = List<SettledBooking>()
+  for at, booking in student.bookings {
+    bookings.push(billing.settle_booking(booking, planned[at]))
+  }
+
+  total = money.total(bookings.map(booking => booking.total))
+  Program { student: student.id, bookings, total }
+}

@@ -1,0 +1,65 @@
+import ./money { Repayment }
+import ./samples { absent, day, school, school_with }
+import ./settlement { Status }
+
+fn program_after(change: fn(edit Season)) -> Program {
+  var changed = school_with(["ann"])
+  change(edit changed)
+  settle(changed).programs[0]
+}
+
+fn statuses(program: Program) -> List<Status> { program.bookings.map(booking => booking.status) }
+
+test "a season with no students owes nothing" {
+  expect settle(school()) == Settlement { programs: [], total: Repayment {} }
+}
+
+test "with no make-up day, the missed module is credited and the lost bookings are refunded" {
+  settlement = settle(school_with(["ann", "bo"]))
+  ann = settlement.programs[0]
+  expect statuses(ann) == [:partly_delivered, :lost, :lost]
+  expect ann.bookings.map(booking => booking.endangered_by.map(gap => gap.module))
+    == [[], ["anchors"], ["leading"]]
+  expect ann.total == Repayment { cash_cents: 120_000, credit_cents: 20_000 }
+  expect settlement.total == Repayment { cash_cents: 240_000, credit_cents: 40_000 }
+}
+
+test "bookings that don't need the missed module are left alone" {
+  ann = program_after(s => s.students[0].has = ["anchors"])
+  expect statuses(ann) == [:partly_delivered, :unchanged, :unchanged]
+  expect ann.total == Repayment { credit_cents: 20_000 }
+}
+
+test "a booking that's lost through the student's absence carries that policy's penalty" {
+  ann = program_after(s => {
+    s.courses[0].days[1].cancelled = none
+    s.students[0].bookings[0].attendance.push(absent(10, "ill"))
+  })
+
+  expect ann.total == Repayment { credit_cents: 105_000, penalty_cents: 35_000 }
+}
+
+test "a booking that needs both an absence and a cancellation carries no penalty" {
+  ann = program_after(s => {
+    s.students[0].bookings[0].attendance = [absent(9, "no-show")]
+    s.courses[2].requires = ["movement", "anchors"]
+  })
+
+  expect ann.bookings[2].total == Repayment { cash_cents: 90_000 }
+}
+
+test "a course that's cancelled outright is refunded in cash" {
+  ann = program_after(s => {
+    s.students[0].has = ["anchors"]
+    s.courses[2].days = [day(27, cancelled: "thaw"), day(28, cancelled: "thaw")]
+  })
+
+  expect ann.bookings[2].status == :lost
+  expect ann.bookings[2].total == Repayment { cash_cents: 90_000 }
+}
+
+test "a trip that the student could never have joined is refunded in cash" {
+  ann = program_after(s => s.courses[2].requires = ["rescue"])
+  expect ann.bookings[2].endangered_by.map(gap => gap.cause) == [:not_booked]
+  expect ann.bookings[2].total == Repayment { cash_cents: 90_000 }
+}

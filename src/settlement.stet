@@ -1,0 +1,46 @@
+// What the library returns: each student's revised program, and what they're owed.
+import json { Json }
+import time { Date }
+import ./cause { Cause }
+import ./money { Repayment }
+import ./risk { Gap }
+import ./season { Cents }
+
+// Programs, bookings and days are in the same order as the season's.
+pub data Settlement { programs: List<Program>, total: Repayment }
+
+pub data Program { student: Text, bookings: List<SettledBooking>, total: Repayment }
+
+pub data SettledBooking {
+  course: Text,
+  status: Status,
+  endangered_by: List<Gap>,  // What it would lack if no make-up day were arranged.
+  paid_cents: Cents,
+  days: List<SettledDay>,
+  total: Repayment,
+}
+
+pub table Status   | words: Str {
+  unchanged        | "unchanged"
+  made_up          | "made up"  // Every day is delivered, and some of them on make-up days.
+  rescued          | "rescued"  // It was endangered, but every day is delivered.
+  partly_delivered | "partly delivered"
+  lost             | "lost"  // No day is delivered.
+}
+
+pub data SettledDay { date: Date, module: Text?, price_cents: Cents, outcome: Outcome }
+
+// A day has just one outcome, so it can't be both made up and repaid.
+pub type Outcome = attended | going_ahead | made_up(MadeUp) | repaid(Repaid)
+
+pub data MadeUp { make_up_day: Text, date: Date, guide: Text, cause: Cause }
+pub data Repaid { amount: Repayment, cause: Cause }
+
+pub Settlement is Json
+pub Outcome is Json { tag = :member("type") }
+
+pub fn SettledDay.is_delivered(self) -> Bool { @outcome is not :repaid(_) }
+
+pub fn SettledDay.repayment(self) -> Repayment {
+  if @outcome is :repaid(repaid) { repaid.amount } else { Repayment {} }
+}
