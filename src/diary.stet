@@ -1,0 +1,138 @@
+// One student's calendar, and the search for make-up days that fit it.
+import time { Date }
+import ./roster { Lesson }
+import ./season { MakeUpDay }
+import ./skills { Need, Skills }
+
+// The make-up days that are still to run, in date order. An offer is a position in `days`.
+pub type Offers { pub readonly days: List<MakeUpDay>, by_module: Map<Text, List<Size>> }
+
+pub fn Offers.new(days: [MakeUpDay]) -> Offers {
+  sorted = days.sorted_by(day => day.date)
+  var by_module = Map<Text, List<Size>>()
+  for offer, day in sorted { by_module.get_or_insert(day.module, []).push(offer) }
+  Offers { days: sorted, by_module }
+}
+
+// A missed lesson that may be made up. `lesson` is its position among the student's lessons.
+pub data Owed { lesson: Size, module: Text, needs: List<Need> }
+
+// A place on a make-up day. `owed` is a position in the diary's list.
+pub data Place { offer: Size, owed: Size, date: Date }
+
+pub data Diary {
+  skills: Skills,  // From the lessons that were attended or are going ahead, and no make-up days.
+  booked: Set<Date>,
+  away: Set<Date>,
+  owed: List<Owed> = [],
+  needs: List<Need> = [],  // What the student's make-up days have to teach, and by when.
+}
+
+pub fn Diary.allow_make_up(edit self, at: Size, lesson: Lesson) {
+  if lesson.module is some(module) { @owed.push(Owed { lesson: at, module, needs: lesson.needs }) }
+}
+
+// Finds places that meet all of the diary's needs, with none to spare, on the earliest dates that
+// work. Returns none only if no choice of the open offers would do.
+pub fn Diary.find_places(self, offers: Offers, is_open: fn(Size) -> Bool) -> List<Place>? {
+  var options = List<Place>()
+  for owed in @useful_lessons() {
+    for offer in offers.by_module.get(@owed[owed].module) else continue {
+      date = offers.days[offer].date
+      if is_open(offer) and not @booked.has(date) and not @away.has(date) {
+        options.push(Place { offer, owed, date })
+      }
+    }
+  }
+
+  options.sort_by(option => (option.offer, option.owed))
+  var dead_ends = Set<Progress>()
+  var places = try @search(options, [], @skills, edit dead_ends)
+  for at in reverse 0..places.size {
+    place = places.remove(at)
+    if not @is_served_by(places) { places.insert(at, place) }
+  }
+
+  places
+}
+
+// Whether these places, which are in date order, can be taken and would meet every need.
+pub fn Diary.is_served_by(self, places: [Place]) -> Bool {
+  var known = @skills
+  for place in places {
+    if not @is_ready_for(place, known) { return false }
+    known.learn(@owed[place.owed].module, place.date)
+  }
+
+  @is_met_by(known)
+}
+
+fn Diary.is_met_by(self, known: Skills) -> Bool {
+  @needs.all(need => known.has(need.module, need.before))
+}
+
+// A make-up day is worth taking if it teaches something new, and its prerequisites are in hand.
+fn Diary.is_ready_for(self, place: Place, known: Skills) -> Bool {
+  owed = @owed[place.owed]
+  not known.has(owed.module, place.date)
+    and owed.needs.all(need => known.has(need.module, need.deadline(place.date)))
+}
+
+// The owed lessons that teach a needed module, or a prerequisite of such a lesson.
+fn Diary.useful_lessons(self) -> List<Size> {
+  var useful = List<Size>(), seen = Set<Text>(), wanted = @needs.map(need => need.module)
+  while wanted.pop() is some(module) {
+    if not seen.add(module) { continue }
+    for at, owed in @owed {
+      if owed.module == module {
+        useful.push(at)
+        wanted.append(owed.needs.map(need => need.module))
+      }
+    }
+  }
+
+  useful
+}
+
+// All that decides how a search can go on. The order of the lessons taken so far matters only if it
+// has ruled one out, by missing the start of its course.
+data Progress { options_left: Size, taken: List<Size>, is_ruled_out: List<Bool> }
+
+// Goes through the dates in order. Taking a make-up day never spoils a later one, so no date is
+// passed up, and the only choice is between two make-up days on the same date.
+fn Diary.search(
+  self,
+  options: [Place],
+  chosen: [Place],
+  known: Skills,
+  edit dead_ends: Set<Progress>,
+) -> List<Place>? {
+  if @is_met_by(known) { return copy chosen }
+  rest = options[try options.find_where(option => @is_ready_for(option, known))..]
+  date = rest[0].date
+  if @needs.any(need => is_too_late(need, date, known)) { return none }
+
+  progress = Progress {
+    options_left: rest.size,
+    taken: chosen.map(place => place.owed).sorted(),
+    is_ruled_out: @owed.map(owed => owed.needs.any(need => is_too_late(need, date, known))),
+  }
+
+  if not dead_ends.add(progress) { return none }
+
+  later = rest.partition_point(option => option.date == date)
+  for option in rest[..later] {
+    if not @is_ready_for(option, known) { continue }
+    var with_option = known
+    with_option.learn(@owed[option.owed].module, date)
+    if @search(rest[later..], chosen + [option], with_option, edit dead_ends) is some(places) {
+      return places
+    }
+  }
+
+  none
+}
+
+fn is_too_late(need: Need, date: Date, known: Skills) -> Bool {
+  need.before is some(deadline) and deadline <= date and not known.has(need.module, deadline)
+}

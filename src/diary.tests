@@ -1,0 +1,62 @@
+import ./samples { jan, make_up }
+
+fn need(module: Str, before: Int) -> Need { Need { module, before: jan(before) } }
+
+// Is owed a, b and c. Only c has a prerequisite, which is a.
+fn diary_with(needs: [Need]) -> Diary {
+  Diary {
+    skills: Skills.new([]),
+    booked: Set.of([jan(13)]),
+    away: Set.of([jan(14)]),
+    owed: [
+      Owed { lesson: 0, module: "a", needs: [] },
+      Owed { lesson: 1, module: "b", needs: [] },
+      Owed { lesson: 2, module: "c", needs: [Need { module: "a", before: none }] },
+    ],
+    needs,
+  }
+}
+
+fn found(needs: [Need], days: [(Str, Int)]) -> Text? {
+  offers = Offers.new(days.map(((module, date)) => make_up(module, date)))
+  places = try diary_with(needs).find_places(offers, _ => true)
+  places.map(place => offers.days[place.offer].id).join(" ")
+}
+
+test "the earliest free date is taken, and nothing that isn't needed" {
+  expect found([], [("a", 11)]) == ""
+  expect found([need("a", 20)], [("a", 16), ("a", 15), ("a", 14), ("a", 13), ("b", 11)]) == "a-15"
+}
+
+test "a make-up day has to be before the deadline" {
+  expect found([need("a", 20)], [("a", 19)]) == "a-19"
+  expect found([need("a", 20)], [("a", 20)]) is none
+}
+
+test "a make-up day's own prerequisites are made up first" {
+  expect found([need("c", 20)], [("c", 11), ("a", 12), ("c", 12), ("c", 15)]) == "a-12 c-15"
+  expect found([need("c", 20)], [("c", 11), ("a", 12), ("c", 12)]) is none
+}
+
+test "of two make-up days on one date, the one that can't wait is taken" {
+  needs = [need("a", 20), need("b", 20)]
+  expect found(needs, [("a", 11), ("b", 11), ("a", 12)]) == "b-11 a-12"
+  expect found(needs, [("a", 11), ("b", 11)]) is none
+}
+
+test "a prerequisite that a booked day teaches in time isn't made up" {
+  var diary = diary_with([need("c", 20)])
+  diary.skills.learn("a", jan(13))
+  expect diary.find_places(Offers.new([make_up("a", 11), make_up("c", 15)]), _ => true)
+    == [Place { offer: 1, owed: 2, date: jan(15) }]
+}
+
+test "the order of two make-up days matters when a course starts between them" {
+  var diary = diary_with([need("c", 20), need("d", 20)])
+  diary.owed[2].needs = [need("b", 12), need("a", 20)]
+  diary.owed.push(Owed { lesson: 3, module: "d", needs: [] })
+  days = [("a", 11), ("b", 11), ("a", 12), ("b", 12), ("d", 15), ("c", 16)]
+  offers = Offers.new(days.map(((module, date)) => make_up(module, date)))
+  expect diary.find_places(offers, _ => true).map(places => places.map(place => place.offer))
+    == [1, 2, 4, 5]
+}
