@@ -8,6 +8,8 @@ import ./settlement { MadeUp, Outcome, Repaid, SettledBooking, SettledDay, Statu
 
 pub type Fate = attended | going_ahead | made_up(MadeUp) | given_up(Cause)
 
+pub fn Fate.offers_make_up(self) -> Bool { self is :given_up(cause) and cause.offers_make_up() }
+
 pub data PlannedDay { date: Date, module: Text?, gaps: List<Gap>, fate: Fate }
 
 // The rules about money, as a student would put them.

@@ -21,6 +21,14 @@ pub fn Cause.penalty_percent(self) -> Percent {
   if self is :absence(policy) { policy.penalty_percent } else { 0 }
 }
 
+pub fn Cause.offers_make_up(self) -> Bool {
+  match self {
+    :cancellation(policy) => policy.offers_make_up
+    :absence(policy) => policy.offers_make_up
+    :not_booked => false
+  }
+}
+
 pub fn Cause.tender(self) -> Tender {
   match self {
     :cancellation(policy) => policy.repay_in

@@ -1,8 +1,9 @@
 // The library's entry point. It uses no files and no clock.
 import ./billing { Fate, PlannedDay }
 import ./money
+import ./planner
 import ./risk { Risk, trace_risks }
-import ./roster { Climber, Lesson, Roster }
+import ./roster { Climber, Roster }
 import ./season { Season, Student }
 import ./settlement { Program, SettledBooking, Settlement }
 
@@ -26,20 +27,14 @@ pub fn settle(season: Season) -> Settlement {
   }
 
   roster = Roster.of(season)
+  risks = roster.climbers.map(trace_risks)
+  fates = planner.plan(roster, risks)
   var programs = List<Program>()
   for at, student in season.students {
-    climber = roster.climbers[at]
-    risks = trace_risks(climber)
-    fates = List.filled_by(risks.size, lesson => fate_of(climber.lessons[lesson], risks[lesson]))
-    programs.push(program_of(student, by_booking(climber, risks, fates)))
+    programs.push(program_of(student, by_booking(roster.climbers[at], risks[at], fates[at])))
   }
 
   Settlement { total: money.total(programs.map(program => program.total)), programs }
-}
-
-fn fate_of(lesson: Lesson, risk: Risk?) -> Fate {
-  if risk is some(found) { return :given_up(found.cause) }
-  if lesson.state is :attended { :attended } else { :going_ahead }
 }
 
 fn by_booking(climber: Climber, risks: [Risk?], fates: [Fate]) -> List<List<PlannedDay>> {

@@ -3,7 +3,7 @@ import time { Date }
 import ./catalog { Catalog, by_id, find }
 import ./cause { Cause, kinder }
 import ./invalid { Invalid }
-import ./season { Attendance, Booking, Course, CourseDay, Season, Student }
+import ./season { Attendance, Booking, Course, CourseDay, MakeUpDay, Season, Student }
 import ./skills { Need }
 
 pub type Roster {
@@ -15,6 +15,7 @@ pub type Roster {
 pub data Climber {
   student: Student,
   lessons: List<Lesson>,  // In order of their bookings, and then of the course's days.
+  away: Set<Date>,        // The dates that they can't come, including those of their absences.
 }
 
 // One day of one booking.
@@ -36,6 +37,20 @@ pub fn Roster.of(season: Season) -> Roster {
   climbers = season.students.map(student => climber_of(catalog, student))
   group_sizes = count_groups(catalog, climbers)
   Roster { catalog, climbers, group_sizes }
+}
+
+pub fn Roster.open_make_up_days(self) -> List<MakeUpDay> {
+  @catalog.make_up_days.values().filter(day => is_open(@catalog, day))
+}
+
+// How many places can be given out on an open make-up day.
+pub fn Roster.room_on(self, day: MakeUpDay) -> Int {
+  group_limit = @catalog.guides[day.guide].group_limit
+  min(day.spare_places, group_limit - @group_sizes[(day.guide, day.date)])
+}
+
+fn is_open(catalog: Catalog, day: MakeUpDay) -> Bool {
+  day.cancelled is none and day.date > catalog.as_of
 }
 
 // No repayment is above its payment, so after this check no total can overflow.
@@ -64,7 +79,14 @@ fn climber_of(catalog: Catalog, student: Student) -> Climber {
     }
   }
 
-  Climber { student, lessons }
+  var away = Set.of(student.away)
+  for booking in student.bookings {
+    for record in booking.attendance {
+      if record.absent is not none { away.add(record.date) }
+    }
+  }
+
+  Climber { student, lessons, away }
 }
 
 fn lessons_of(catalog: Catalog, student_place: Str, at: Size, booking: Booking) -> List<Lesson> {
@@ -118,7 +140,7 @@ fn state_of(catalog: Catalog, place: Str, day: CourseDay, record: Attendance) ->
 fn count_groups(catalog: Catalog, climbers: [Climber]) -> Map<(Text, Date), Int> {
   var sizes = Map<(Text, Date), Int>()
   for _, day in catalog.make_up_days {
-    if day.cancelled is none and day.date > catalog.as_of {
+    if is_open(catalog, day) {
       add_to_group(catalog, edit sizes, day.guide, day.date, day.other_students)
     }
   }
