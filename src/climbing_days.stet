@@ -1,4 +1,5 @@
 // The library's entry point. It uses no files and no clock.
+import ./audit
 import ./billing { Fate, PlannedDay }
 import ./money
 import ./planner
@@ -26,6 +27,8 @@ pub fn settle(season: Season) -> Settlement {
       and money.adds_up(result.total, result.programs.map(program => program.total))
   }
 
+  claim if succeeds { audit.first_breach(season, result) is none }
+
   roster = Roster.of(season)
   risks = roster.climbers.map(trace_risks)
   fates = planner.plan(roster, risks)
@@ -34,7 +37,9 @@ pub fn settle(season: Season) -> Settlement {
     programs.push(program_of(student, by_booking(roster.climbers[at], risks[at], fates[at])))
   }
 
-  Settlement { total: money.total(programs.map(program => program.total)), programs }
+  settled = Settlement { total: money.total(programs.map(program => program.total)), programs }
+  if audit.first_breach(season, settled) is some(breach) { panic("an unsafe program: {breach}") }
+  settled
 }
 
 fn by_booking(climber: Climber, risks: [Risk?], fates: [Fate]) -> List<List<PlannedDay>> {

@@ -1,0 +1,144 @@
+// Checks that revised programs are safe to follow. It reads only the school's own records, and
+// shares no code with the planner, so that one slip can't fool both.
+import time { Date }
+import ./season { Attendance, Course, CourseDay, MakeUpDay, Season, Student }
+import ./settlement { Outcome, Program, Settlement }
+
+pub type Breach =
+  | contradicts_records(student: Text, date: Date)
+  | lacks_prerequisite(student: Text, date: Date)
+  | in_two_places(student: Text, date: Date)
+  | over_group_limit(guide: Text, date: Date)
+  | over_spare_places(make_up_day: Text)
+
+// A day that a student has spent with a guide, or will.
+data Outing { date: Date, guide: Text, teaches: Text?, requires: List<Text>, make_up_day: Text? }
+
+data Records {
+  as_of: Date,
+  requires: Map<Text, List<Text>>,
+  courses: Map<Text, Course>,
+  make_up_days: Map<Text, MakeUpDay>,
+}
+
+// The season has to be one that `settle` accepts, and the settlement has to have its days.
+pub fn first_breach(season: Season, settlement: Settlement) -> Breach? {
+  check(season, settlement) catch breach { return breach }
+  none
+}
+
+fn check(season: Season, settlement: Settlement) {
+  records = Records {
+    as_of: season.as_of,
+    requires: Map.of(season.modules, module => (module.id, module.requires)),
+    courses: Map.of(season.courses, course => (course.id, course)),
+    make_up_days: Map.of(season.make_up_days, day => (day.id, day)),
+  }
+
+  var to_come = List<Outing>()
+  for at, student in season.students {
+    outings = outings_of(records, student, settlement.programs[at])
+    check_student(season.as_of, student, outings)
+    to_come.append(outings.filter(outing => outing.date > season.as_of))
+  }
+
+  check_groups(season, to_come)
+}
+
+fn outings_of(records: Records, student: Student, program: Program) -> List<Outing> {
+  var outings = List<Outing>()
+  for booking_at, booking in student.bookings {
+    course = records.courses[booking.course]
+    for day_at, day in course.days {
+      outcome = program.bookings[booking_at].days[day_at].outcome
+      record = booking.attendance.first_where(each_record => each_record.date == day.date)
+        else Attendance { date: day.date }
+      if not agrees_with_records(records, student, day, record, outcome) {
+        fail Breach.contradicts_records(student.id, day.date)
+      }
+
+      var requires = course.requires
+      if day.module is some(module) { requires += records.requires[module] }
+      booked = Outing {
+        date: day.date,
+        guide: day.guide,
+        teaches: day.module,
+        requires,
+        make_up_day: none,
+      }
+
+      match outcome {
+        :attended | :going_ahead => outings.push(booked)
+        :made_up(moved) => outings.push(Outing {
+          ..booked,
+          date: moved.date,
+          guide: moved.guide,
+          make_up_day: moved.make_up_day,
+        })
+        :repaid(_) => {}
+      }
+    }
+  }
+
+  outings
+}
+
+fn agrees_with_records(
+  records: Records,
+  student: Student,
+  day: CourseDay,
+  record: Attendance,
+  outcome: Outcome,
+) -> Bool {
+  if record.attended { return outcome is :attended }
+  match outcome {
+    :attended => false
+    :going_ahead => day.date > records.as_of and day.cancelled is none and record.absent is none
+    :made_up(moved) => records.make_up_days.get(moved.make_up_day) is some(offered)
+      and (offered.date, offered.guide) == (moved.date, moved.guide)
+      and day.module == offered.module
+      and offered.cancelled is none
+      and offered.date > records.as_of
+      and not student.away.has(offered.date)
+    :repaid(repaid) => day.cancelled is none or repaid.cause is :cancellation(_)
+  }
+}
+
+fn check_student(as_of: Date, student: Student, outings: [Outing]) {
+  for outing in outings {
+    if outing.date <= as_of { continue }
+    if outings.count(other => other.date == outing.date) > 1 {
+      fail Breach.in_two_places(student.id, outing.date)
+    }
+
+    for module in outing.requires {
+      is_taught = outings.any(other => other.date < outing.date and other.teaches == module)
+      if not is_taught and not student.has.has(module) {
+        fail Breach.lacks_prerequisite(student.id, outing.date)
+      }
+    }
+  }
+}
+
+fn check_groups(season: Season, to_come: [Outing]) {
+  var groups = Map<(Text, Date), Int>(), places_given = Map<Text, Int>()
+  for outing in to_come {
+    groups.increment((outing.guide, outing.date))
+    if outing.make_up_day is some(id) { places_given.increment(id) }
+  }
+
+  for day in season.make_up_days {
+    if places_given.get(day.id) is some(count) and count > day.spare_places {
+      fail Breach.over_spare_places(day.id)
+    }
+
+    if day.cancelled is none and day.date > season.as_of {
+      groups.get_or_insert((day.guide, day.date), 0) += day.other_students
+    }
+  }
+
+  limits = Map.of(season.guides, guide => (guide.id, guide.group_limit))
+  for (guide, date), size in groups {
+    if size > limits[guide] { fail Breach.over_group_limit(guide, date) }
+  }
+}

@@ -1,0 +1,75 @@
+// Each test spoils a sound settlement, or the season under it, and expects the audit to notice.
+import ./climbing_days { settle }
+import ./money { Repayment }
+import ./samples { absent, jan, make_up, school_with }
+import ./settlement { MadeUp, Repaid }
+
+// Ann and Bo both make up anchors on January 15.
+fn breach_after(spoil: fn(edit Season, edit Program)) -> Breach? {
+  var given = school_with(["ann", "bo"], [make_up("anchors", 15, places: 2)])
+  var settled = settle(given)
+  spoil(edit given, edit settled.programs[0])
+  first_breach(given, settled)
+}
+
+fn repaid() -> Outcome { :repaid(Repaid { amount: Repayment {}, cause: :not_booked }) }
+
+// Offers another make-up day, and puts Ann on it.
+fn move_make_up(edit given: Season, edit ann: Program, offered: MakeUpDay) {
+  given.make_up_days.push(offered)
+  ann.bookings[0].days[1].outcome = :made_up(MadeUp {
+    make_up_day: offered.id,
+    date: offered.date,
+    guide: offered.guide,
+    cause: :not_booked,
+  })
+}
+
+test "a sound settlement passes" {
+  expect breach_after((_, _) => {}) is none
+  expect breach_after((s, ann) => move_make_up(edit s, edit ann, make_up("anchors", 19))) is none
+}
+
+test "a day before its prerequisites is caught" {
+  expect breach_after((_, ann) => ann.bookings[1].days[0].outcome = repaid())
+    == :lacks_prerequisite("ann", jan(27))
+  expect breach_after((s, ann) => move_make_up(edit s, edit ann, make_up("anchors", 21)))
+    == :lacks_prerequisite("ann", jan(20))
+  expect breach_after((s, _) => s.modules[1].requires = ["rescue"])
+    == :lacks_prerequisite("ann", jan(15))
+}
+
+test "two places on one date are caught" {
+  expect breach_after((s, ann) => move_make_up(edit s, edit ann, make_up("anchors", 20)))
+    == :in_two_places("ann", jan(20))
+}
+
+test "a group that's too large is caught" {
+  expect breach_after((s, _) => s.make_up_days[0].spare_places = 1)
+    == :over_spare_places("anchors-15")
+  expect breach_after((s, _) => s.make_up_days[0].other_students = 2) is none
+  expect breach_after((s, _) => s.make_up_days[0].other_students = 3)
+    == :over_group_limit("jo", jan(15))
+  expect breach_after((s, _) => s.guides[0].group_limit = 1) == :over_group_limit("mara", jan(20))
+}
+
+test "an outcome that the records rule out is caught" {
+  expect breach_after((_, ann) => ann.bookings[0].days[0].outcome = repaid())
+    == :contradicts_records("ann", jan(9))
+  expect breach_after((s, _) => s.courses[1].days[0].cancelled = "thaw")
+    == :contradicts_records("ann", jan(20))
+  expect breach_after((s, _) => s.students[0].bookings[1].attendance = [absent(20, "ill")])
+    == :contradicts_records("ann", jan(20))
+
+  expect breach_after((s, ann) => match each(0..9) {
+    0 => ann.bookings[0].days[1].outcome = :attended
+    1 => ann.bookings[0].days[1].outcome = :going_ahead
+    2 => ann.bookings[0].days[1].outcome = repaid()  // This doesn't blame the cancellation.
+    3 => s.make_up_days[0].cancelled = "thaw"
+    4 => s.make_up_days[0].module = "rescue"
+    5 => s.make_up_days[0].date = jan(16)
+    6 => s.make_up_days.clear()
+    7 => s.students[0].away = [jan(15)]
+    else => move_make_up(edit s, edit ann, make_up("anchors", 10))
+  }) == :contradicts_records("ann", jan(10))
+}
