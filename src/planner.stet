@@ -3,15 +3,13 @@
 // Endangered days are taken in date order, so the most urgent has first call on the places. Each is
 // rescued or given up for good. Places that are left then go to the other missed modules.
 import ./billing { Fate }
-import ./diary { Diary, Offers, Place }
+import ./diary { Diary, Offers }
 import ./risk { Risk }
 import ./roster { Climber, Lesson, Roster }
 import ./season { MakeUpDay }
+import ./seating { Seating }
 import ./settlement { MadeUp }
 import ./skills { Need, Skills }
-
-// `diaries` and `places` have an entry for each student, and `room` has one for each offer.
-type Planner { diaries: List<Diary>, places: List<List<Place>>, room: List<Int> }
 
 // A lesson that's missed or endangered, by its student's position and its own.
 data Case { student: Size, lesson: Size }
@@ -19,19 +17,18 @@ data Case { student: Size, lesson: Size }
 // Returns the fate of each lesson of each student. `risks` has the same shape.
 pub fn plan(roster: Roster, risks: [List<Risk?>]) -> List<List<Fate>> {
   offers = Offers.new(roster.open_make_up_days())
-  var planner = Planner {
+  var seating = Seating.new(
     diaries: List.filled_by(risks.size, at => diary_of(roster.climbers[at], risks[at])),
-    places: List.filled(risks.size, List<Place>()),
-    room: offers.days.map(day => roster.room_on(day)),
-  }
-
+    capacities: offers.days.map(day => roster.room_on(day)),
+  )
   var fates = List.filled_by(risks.size, at => fates_without_help(roster.climbers[at], risks[at]))
   cases = cases_by_date(roster.climbers, fates)
 
   for case in cases {
     lesson = roster.climbers[case.student].lessons[case.lesson]
     edit fate = fates[case.student][case.lesson]
-    if lesson.state is :expected and planner.rescue(offers, case, lesson, fate.offers_make_up()) {
+    if lesson.state is :expected
+        and rescue(edit seating, offers, case, lesson, fate.offers_make_up()) {
       fate = :going_ahead
     }
   }
@@ -39,13 +36,13 @@ pub fn plan(roster: Roster, risks: [List<Risk?>]) -> List<List<Fate>> {
   for case in cases {
     lesson = roster.climbers[case.student].lessons[case.lesson]
     if fates[case.student][case.lesson].offers_make_up() and lesson.module is some(module) {
-      _ = planner.provide(offers, case.student, [Need { module, before: none }])
+      _ = seating.provide(offers, case.student, [Need { module, before: none }])
     }
   }
 
-  for student, places in planner.places {
+  for student, places in seating.places {
     for place in places {
-      edit fate = fates[student][planner.diaries[student].owed[place.owed].lesson]
+      edit fate = fates[student][seating.diaries[student].owed[place.owed].lesson]
       fate = made_up_on(offers.days[place.offer], fate)
     }
   }
@@ -92,16 +89,16 @@ fn made_up_on(day: MakeUpDay, fate: Fate) -> Fate {
 
 // Tries to keep the student on an endangered lesson. Otherwise its date is freed, and the lesson
 // itself may be made up later.
-fn Planner.rescue(
-  edit self,
+fn rescue(
+  edit seating: Seating,
   offers: Offers,
   case: Case,
   lesson: Lesson,
   offers_make_up: Bool,
 ) -> Bool {
   needs = lesson.needs.map(need => Need { ..need, before: need.deadline(lesson.date) })
-  is_rescued = @provide(offers, case.student, needs)
-  edit diary = @diaries[case.student]
+  is_rescued = seating.provide(offers, case.student, needs)
+  edit diary = seating.diaries[case.student]
   if is_rescued {
     diary.skills.learn(lesson.module, lesson.date)
   } else {
@@ -110,32 +107,4 @@ fn Planner.rescue(
   }
 
   is_rescued
-}
-
-// Tries to meet more of a student's needs, as well as all those that were met before.
-fn Planner.provide(edit self, offers: Offers, student: Size, needs: [Need]) -> Bool {
-  earlier_count = @diaries[student].needs.size
-  for need in needs { @diaries[student].needs.push_unique(need) }
-  if @diaries[student].is_served_by(@places[student]) or @arrange(offers, student) { return true }
-  @diaries[student].needs.truncate(earlier_count)
-  false
-}
-
-fn Planner.arrange(edit self, offers: Offers, student: Size) -> Bool {
-  places = @diaries[student].find_places(
-    offers,
-    offer => @room[offer] > 0 or @holds(student, offer),
-  ) else return false
-  @move_to(student, places)
-  true
-}
-
-fn Planner.holds(self, student: Size, offer: Size) -> Bool {
-  @places[student].any(place => place.offer == offer)
-}
-
-fn Planner.move_to(edit self, student: Size, take places: List<Place>) {
-  for place in @places[student] { @room[place.offer] += 1 }
-  for place in places { @room[place.offer] -= 1 }
-  @places[student] = places
 }

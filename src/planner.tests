@@ -122,3 +122,23 @@ test "a rescue that needs two make-up days takes both or neither" {
   given.make_up_days.push(make_up("rescue", 16))
   expect outline(given) == ["made up on anchors-15, made up on rescue-16, rescued", unrescued]
 }
+
+test "a student who can come on another day gives way to one who can't" {
+  var given = school_with(["ann", "bo"], [make_up("anchors", 15), make_up("anchors", 16)])
+  given.students[1].away = [jan(16)]
+  expect outline(given) == [rescued_by("anchors-16"), rescued_by("anchors-15")]
+}
+
+test "several students move along to make room" {
+  var given = school_with(["ann", "bo", "cy"], [15, 16, 17].map(date => make_up("anchors", date)))
+  given.students[0].away = [jan(17)]
+  given.students[2].away = [jan(16), jan(17)]
+  expect outline(given)
+    == [rescued_by("anchors-16"), rescued_by("anchors-17"), rescued_by("anchors-15")]
+}
+
+test "nobody is moved to a day that would cost them a booking" {
+  var given = school_with(["ann", "bo"], [make_up("anchors", 15), make_up("anchors", 21)])
+  given.students[1].away = [jan(21)]
+  expect outline(given) == [rescued_by("anchors-15"), unrescued]
+}
