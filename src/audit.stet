@@ -53,7 +53,8 @@ fn outings_of(records: Records, student: Student, program: Program) -> List<Outi
       outcome = program.bookings[booking_at].days[day_at].outcome
       record = booking.attendance.first_where(each_record => each_record.date == day.date)
         else Attendance { date: day.date }
-      if not agrees_with_records(records, student, day, record, outcome) {
+      if booking.repaid.has(day.date) != (outcome is :repaid_earlier)
+          or not agrees_with_records(records, student, day, record, outcome) {
         fail Breach.contradicts_records(student.id, day.date)
       }
 
@@ -75,7 +76,7 @@ fn outings_of(records: Records, student: Student, program: Program) -> List<Outi
           guide: moved.guide,
           make_up_day: moved.make_up_day,
         })
-        :repaid(_) => {}
+        :repaid(_) | :repaid_earlier => {}
       }
     }
   }
@@ -101,6 +102,7 @@ fn agrees_with_records(
       and offered.date > records.as_of
       and not student.away.has(offered.date)
     :repaid(repaid) => day.cancelled is none or repaid.cause is :cancellation(_)
+    :repaid_earlier => true
   }
 }
 

@@ -61,7 +61,7 @@ test "an outcome that the records rule out is caught" {
   expect breach_after((s, _) => s.students[0].bookings[1].attendance = [absent(20, "ill")])
     == :contradicts_records("ann", jan(20))
 
-  expect breach_after((s, ann) => match each(0..9) {
+  expect breach_after((s, ann) => match each(0..11) {
     0 => ann.bookings[0].days[1].outcome = :attended
     1 => ann.bookings[0].days[1].outcome = :going_ahead
     2 => ann.bookings[0].days[1].outcome = repaid()  // This doesn't blame the cancellation.
@@ -70,6 +70,8 @@ test "an outcome that the records rule out is caught" {
     5 => s.make_up_days[0].date = jan(16)
     6 => s.make_up_days.clear()
     7 => s.students[0].away = [jan(15)]
+    8 => s.students[0].bookings[0].repaid = [jan(10)]
+    9 => ann.bookings[0].days[1].outcome = :repaid_earlier
     else => move_make_up(edit s, edit ann, make_up("anchors", 10))
   }) == :contradicts_records("ann", jan(10))
 }

@@ -6,7 +6,7 @@ import ./risk { Gap }
 import ./season { Booking, Cents }
 import ./settlement { MadeUp, Outcome, Repaid, SettledBooking, SettledDay, Status }
 
-pub type Fate = attended | going_ahead | made_up(MadeUp) | given_up(Cause)
+pub type Fate = attended | going_ahead | made_up(MadeUp) | given_up(Cause) | repaid_earlier
 
 pub fn Fate.offers_make_up(self) -> Bool { self is :given_up(cause) and cause.offers_make_up() }
 
@@ -19,13 +19,21 @@ pub spec fn is_fair(paid: Cents, settled: SettledBooking) -> Bool {
     and money.adds_up(settled.total, settled.days.map(day => day.repayment()))
     // I never get back more than I paid.
     and settled.total.whole() <= paid
-    // If a cancellation costs me the whole booking, I get every cent back in cash.
-    and if is_lost_to_the_school(settled.days) { settled.total.cash_cents == paid }
+    // If a cancellation costs me the whole booking, I get every cent that's left back in cash.
+    and if is_lost_to_the_school(settled.days) {
+      settled.total.cash_cents == paid - settled.days.sum(day => earlier_cents(day))
+    }
 }
 
-// A day that I miss is settled at just its price, and one that's delivered isn't repaid.
+spec fn earlier_cents(day: SettledDay) -> Int {
+  if day.outcome is :repaid_earlier { day.price_cents } else { 0 }
+}
+
+// A day that I miss is settled at just its price, now or earlier. One that's delivered isn't
+// repaid.
 spec fn is_settled_once(day: SettledDay) -> Bool {
-  day.repayment().whole() == if day.is_delivered() { 0 } else { day.price_cents }
+  day.repayment().whole() + earlier_cents(day)
+    == if day.is_delivered() { 0 } else { day.price_cents }
 }
 
 spec fn has_no_unfair_penalty(day: SettledDay) -> Bool {
@@ -61,7 +69,9 @@ fn settle_days(paid: Cents, planned: [PlannedDay]) -> List<SettledDay> {
   claim result.sum(day => day.price_cents) == paid
   claim every day in result { is_settled_once(day) and has_no_unfair_penalty(day) }
   claim if is_lost_to_the_school(result) {
-    every day in result { day.repayment().cash_cents == day.price_cents }
+    every day in result {
+      day.repayment().cash_cents == day.price_cents - earlier_cents(day)
+    }
   }
 
   prices = money.day_prices(paid, planned.size)
@@ -83,7 +93,7 @@ fn distinct_gaps(planned: [PlannedDay]) -> List<Gap> {
 }
 
 fn is_lost_through_cancellation(planned: [PlannedDay]) -> Bool {
-  planned.all(day => day.fate is :given_up(_))
+  planned.all(day => day.fate is :given_up(_) | :repaid_earlier)
     and planned.any(day => day.fate is :given_up(:cancellation(_)))
 }
 
@@ -92,6 +102,7 @@ fn outcome_of(fate: Fate, price: Cents, refunds_all: Bool) -> Outcome {
   match fate {
     :attended => :attended
     :going_ahead => :going_ahead
+    :repaid_earlier => :repaid_earlier
     :made_up(made_up) => :made_up(made_up)
     :given_up(cause) => {
       amount = if refunds_all { Repayment { cash_cents: price } } else { money.repay(price, cause) }

@@ -1,5 +1,5 @@
 import ./money { Repayment }
-import ./samples { absent, day, school, school_with }
+import ./samples { absent, day, jan, make_up, school, school_with }
 import ./settlement { Status }
 
 fn program_after(change: fn(edit Season)) -> Program {
@@ -62,4 +62,16 @@ test "a trip that the student could never have joined is refunded in cash" {
   ann = program_after(s => s.courses[2].requires = ["rescue"])
   expect ann.bookings[2].endangered_by.map(gap => gap.cause) == [:not_booked]
   expect ann.bookings[2].total == Repayment { cash_cents: 90_000 }
+}
+
+test "a day that was repaid earlier is neither repaid again nor made up" {
+  ann = program_after(s => {
+    s.make_up_days = [make_up("anchors", 15)]
+    s.students[0].bookings[0].repaid = [jan(10)]
+    s.students[0].bookings[2].repaid = [jan(27)]
+  })
+
+  expect ann.bookings[0].days[1].outcome == :repaid_earlier
+  expect statuses(ann) == [:partly_delivered, :lost, :lost]
+  expect ann.total == Repayment { cash_cents: 75_000 }
 }

@@ -52,6 +52,7 @@ pub fn plan(roster: Roster, risks: [List<Risk?>]) -> List<List<Fate>> {
 
 fn fates_without_help(climber: Climber, risks: [Risk?]) -> List<Fate> {
   List.filled_by(risks.size, at => {
+    if climber.lessons[at].state is :repaid_earlier { return Fate.repaid_earlier }
     if risks[at] is some(risk) { return Fate.given_up(risk.cause) }
     if climber.lessons[at].state is :attended { :attended } else { :going_ahead }
   })
@@ -74,7 +75,7 @@ fn diary_of(climber: Climber, risks: [Risk?]) -> Diary {
   for at, lesson in climber.lessons {
     if risks[at] is none { diary.skills.learn(lesson.module, lesson.date) }
     if lesson.state is :expected { diary.booked.add(lesson.date) }
-    if lesson.state is :missed(_) and risks[at] is some(risk) and risk.cause.offers_make_up() {
+    if lesson.state is :missed and risks[at] is some(risk) and risk.cause.offers_make_up() {
       diary.allow_make_up(at, lesson)
     }
   }

@@ -33,15 +33,17 @@ pub fn trace_risks(climber: Climber) -> List<Risk?> {
 // The school's cancellation is the cause whenever it has any part in the loss. That includes an
 // absence from a day which the student couldn't have joined anyway.
 fn risk_of(lesson: Lesson, take gaps: List<Gap>) -> Risk? {
-  claim (result is none) == (lesson.state is not :missed(_) and (old gaps).is_empty())
-  claim if lesson.state is :missed(:cancellation(_))
-      or (old gaps).any(gap => gap.cause is :cancellation(_)) {
-    result is some(risk) and risk.cause is :cancellation(_)
+  claim (result is none) == (lesson.state is :expected and (old gaps).is_empty())
+  claim if result is some(risk)
+      and (lesson.cause is some(:cancellation(_))
+        or (old gaps).any(gap => gap.cause is :cancellation(_))) {
+    risk.cause is :cancellation(_)
   }
 
-  var found: Cause? = if lesson.state is :missed(own) { own } else { none }
+  if lesson.state is :expected and gaps.is_empty() { return none }
+  var found = lesson.cause
   for gap in gaps { found = kinder(found, gap.cause) }
-  Risk { cause: try found, gaps }
+  Risk { cause: found else :not_booked, gaps }
 }
 
 fn gaps_of(lesson: Lesson, learned: Skills, lessons: [Lesson], risks: [Risk?]) -> List<Gap> {

@@ -26,9 +26,10 @@ pub data Lesson {
   module: Text?,
   needs: List<Need>,
   state: State,
+  cause: Cause?,  // The cancellation or absence that's on record for the course's day.
 }
 
-pub type State = attended | expected | missed(Cause)
+pub type State = attended | expected | missed | repaid_earlier
 
 pub fn Roster.of(season: Season) -> Roster {
   catalog = Catalog.of(season)
@@ -93,17 +94,28 @@ fn lessons_of(catalog: Catalog, student_place: Str, at: Size, booking: Booking) 
   course = find(catalog.courses, student_place, "course", booking.course)
   place = "{student_place}, course {course.id}"
   records = by_id(booking.attendance, place, "day", record => "{record.date}")
-  for record in booking.attendance {
-    if not course.days.any(day => day.date == record.date) {
-      fail Invalid { place, flaw: :unknown("day {record.date}") }
+  _ = by_id(booking.repaid, place, "repaid day", date => "{date}")
+  for date in booking.attendance.map(record => record.date) + booking.repaid {
+    if not course.days.any(day => day.date == date) {
+      fail Invalid { place, flaw: :unknown("day {date}") }
     }
   }
 
   course.days.map(day => {
     record = records.get("{day.date}") else Attendance { date: day.date }
-    state = state_of(catalog, place, day, record)
-    needs = needs_of(catalog, course, day)
-    Lesson { booking: at, date: day.date, guide: day.guide, module: day.module, needs, state }
+    cause = cause_on_record(catalog, place, day, record)
+    is_repaid = booking.repaid.has(day.date)
+    state =
+      state_of(catalog, place, day.date, record.attended, is_missed: is_repaid or cause is not none)
+    Lesson {
+      booking: at,
+      date: day.date,
+      guide: day.guide,
+      module: day.module,
+      needs: needs_of(catalog, course, day),
+      state: if is_repaid { :repaid_earlier } else { state },
+      cause,
+    }
   })
 }
 
@@ -118,21 +130,25 @@ fn needs_of(catalog: Catalog, course: Course, day: CourseDay) -> List<Need> {
   needs
 }
 
-fn state_of(catalog: Catalog, place: Str, day: CourseDay, record: Attendance) -> State {
+fn cause_on_record(catalog: Catalog, place: Str, day: CourseDay, record: Attendance) -> Cause? {
   var cause: Cause? = none
   if day.cancelled is some(id) { cause = :cancellation(catalog.cancellation_policies[id]) }
   if record.absent is some(id) {
     cause = kinder(cause, :absence(find(catalog.absence_policies, place, "absence policy", id)))
   }
 
-  is_past = day.date <= catalog.as_of
-  if record.attended {
-    if is_past and cause is none { return :attended }
-    fail Invalid { place, flaw: :could_not_have_attended(day.date) }
+  cause
+}
+
+fn state_of(catalog: Catalog, place: Str, date: Date, is_attended: Bool, is_missed: Bool) -> State {
+  is_past = date <= catalog.as_of
+  if is_attended {
+    if is_past and not is_missed { return :attended }
+    fail Invalid { place, flaw: :could_not_have_attended(date) }
   }
 
-  if cause is some(known) { return :missed(known) }
-  if is_past { fail Invalid { place, flaw: :no_attendance(day.date) } }
+  if is_missed { return :missed }
+  if is_past { fail Invalid { place, flaw: :no_attendance(date) } }
   :expected
 }
 

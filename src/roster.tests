@@ -17,12 +17,14 @@ test "each booked day is attended, missed or expected" {
   var given = school_with(["ann"])
   given.students[0].bookings[0].attendance.push(absent(10, "no-show"))
   given.students[0].bookings[2].attendance.push(absent(28, "ill"))
-  expect Roster.of(given).climbers[0].lessons.map(lesson => lesson.state) == [
-    :attended,
-    :missed(:cancellation(given.cancellation_policies[0])),  // The school's cause comes first.
-    :expected,
-    :expected,
-    :missed(:absence(given.absence_policies[0])),
+  lessons = Roster.of(given).climbers[0].lessons
+  expect lessons.map(lesson => lesson.state) == [:attended, :missed, :expected, :expected, :missed]
+  expect lessons.map(lesson => lesson.cause) == [
+    none,
+    :cancellation(given.cancellation_policies[0]),  // The school's cause comes first.
+    none,
+    none,
+    :absence(given.absence_policies[0]),
   ]
 }
 
@@ -67,4 +69,14 @@ test "payments that can't be added up are refused" {
   expect refusal(s => s.students[0].bookings[0].paid_cents = Int.max_value() - 120_000) == ""
   expect refusal(s => s.students[0].bookings[0].paid_cents = Int.max_value() - 119_999)
     == "season: the payments add up to more than 9223372036854775807 cents"
+}
+
+test "a repaid day has to be one of the course's, which wasn't attended" {
+  place = "student ann, course intro"
+  expect refusal(s => s.students[0].bookings[0].repaid = [jan(11)])
+    == "{place}: there's no day 2027-01-11"
+  expect refusal(s => s.students[0].bookings[0].repaid = [jan(10), jan(10)])
+    == "{place}: repaid day 2027-01-10 is listed twice"
+  expect refusal(s => s.students[0].bookings[0].repaid = [jan(9)])
+    == "{place}: 2027-01-09 is marked attended, but it was missed or is still to come"
 }

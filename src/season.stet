@@ -67,7 +67,12 @@ pub data Student {
   bookings: List<Booking>,
 }
 
-pub data Booking { course: Text, paid_cents: Cents, attendance: List<Attendance> = [] }
+pub data Booking {
+  course: Text,
+  paid_cents: Cents,
+  attendance: List<Attendance> = [],
+  repaid: List<Date> = [],  // The course's days that an earlier settlement repaid.
+}
 
 // What's on record for the course's day on `date`. Each past day that ran needs a record.
 pub data Attendance {

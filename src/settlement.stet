@@ -31,7 +31,7 @@ pub table Status   | words: Str {
 pub data SettledDay { date: Date, module: Text?, price_cents: Cents, outcome: Outcome }
 
 // A day has just one outcome, so it can't be both made up and repaid.
-pub type Outcome = attended | going_ahead | made_up(MadeUp) | repaid(Repaid)
+pub type Outcome = attended | going_ahead | made_up(MadeUp) | repaid(Repaid) | repaid_earlier
 
 pub data MadeUp { make_up_day: Text, date: Date, guide: Text, cause: Cause }
 pub data Repaid { amount: Repayment, cause: Cause }
@@ -39,7 +39,7 @@ pub data Repaid { amount: Repayment, cause: Cause }
 pub Settlement is Json
 pub Outcome is Json { tag = :member("type") }
 
-pub fn SettledDay.is_delivered(self) -> Bool { @outcome is not :repaid(_) }
+pub fn SettledDay.is_delivered(self) -> Bool { @outcome is not :repaid(_) | :repaid_earlier }
 
 pub fn SettledDay.repayment(self) -> Repayment {
   if @outcome is :repaid(repaid) { repaid.amount } else { Repayment {} }
