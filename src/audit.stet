@@ -1,8 +1,8 @@
 // Checks that revised programs are safe to follow. It reads only the school's own records, and
 // shares no code with the planner, so that one slip can't fool both.
 import time { Date }
-import ./season { Attendance, Course, CourseDay, MakeUpDay, Season, Student }
-import ./settlement { Outcome, Program, Settlement }
+import ./season { Attendance, Booking, Course, CourseDay, MakeUpDay, Season, Student }
+import ./settlement { MadeUp, Outcome, Program, Settlement }
 
 pub type Breach =
   | contradicts_records(student: Text, date: Date)
@@ -51,10 +51,7 @@ fn outings_of(records: Records, student: Student, program: Program) -> List<Outi
     course = records.courses[booking.course]
     for day_at, day in course.days {
       outcome = program.bookings[booking_at].days[day_at].outcome
-      record = booking.attendance.first_where(each_record => each_record.date == day.date)
-        else Attendance { date: day.date }
-      if booking.repaid.has(day.date) != (outcome is :repaid_earlier)
-          or not agrees_with_records(records, student, day, record, outcome) {
+      if not agrees_with_records(records, student, booking, day, outcome) {
         fail Breach.contradicts_records(student.id, day.date)
       }
 
@@ -87,23 +84,39 @@ fn outings_of(records: Records, student: Student, program: Program) -> List<Outi
 fn agrees_with_records(
   records: Records,
   student: Student,
+  booking: Booking,
   day: CourseDay,
-  record: Attendance,
   outcome: Outcome,
 ) -> Bool {
+  record = booking.attendance.first_where(each_record => each_record.date == day.date)
+    else Attendance { date: day.date }
+  promise = booking.promises.first_where(each_promise => each_promise.missed == day.date)
+
+  // What has been delivered or repaid stays that way.
   if record.attended { return outcome is :attended }
+  if booking.repaid.has(day.date) { return outcome is :repaid_earlier }
+  if promise is some(kept) and kept.attended == true {
+    return outcome is :made_up(moved) and is_on(moved, records.make_up_days[kept.make_up_day])
+  }
+
   match outcome {
-    :attended => false
-    :going_ahead => day.date > records.as_of and day.cancelled is none and record.absent is none
+    :attended | :repaid_earlier => false
+    :going_ahead => day.date > records.as_of
+      and day.cancelled is none
+      and record.absent is none
+      and promise is none
     :made_up(moved) => records.make_up_days.get(moved.make_up_day) is some(offered)
-      and (offered.date, offered.guide) == (moved.date, moved.guide)
+      and is_on(moved, offered)
       and day.module == offered.module
       and offered.cancelled is none
       and offered.date > records.as_of
       and not student.away.has(offered.date)
     :repaid(repaid) => day.cancelled is none or repaid.cause is :cancellation(_)
-    :repaid_earlier => true
   }
+}
+
+fn is_on(moved: MadeUp, day: MakeUpDay) -> Bool {
+  (moved.make_up_day, moved.date, moved.guide) == (day.id, day.date, day.guide)
 }
 
 fn check_student(as_of: Date, student: Student, outings: [Outing]) {

@@ -2,7 +2,8 @@
 import ./climbing_days { settle }
 import ./money { Repayment }
 import ./samples { absent, jan, make_up, school_with }
-import ./settlement { MadeUp, Repaid }
+import ./season { Promise }
+import ./settlement { Repaid }
 
 // Ann and Bo both make up anchors on January 15.
 fn breach_after(spoil: fn(edit Season, edit Program)) -> Breach? {
@@ -61,7 +62,7 @@ test "an outcome that the records rule out is caught" {
   expect breach_after((s, _) => s.students[0].bookings[1].attendance = [absent(20, "ill")])
     == :contradicts_records("ann", jan(20))
 
-  expect breach_after((s, ann) => match each(0..11) {
+  expect breach_after((s, ann) => match each(0..12) {
     0 => ann.bookings[0].days[1].outcome = :attended
     1 => ann.bookings[0].days[1].outcome = :going_ahead
     2 => ann.bookings[0].days[1].outcome = repaid()  // This doesn't blame the cancellation.
@@ -72,6 +73,12 @@ test "an outcome that the records rule out is caught" {
     7 => s.students[0].away = [jan(15)]
     8 => s.students[0].bookings[0].repaid = [jan(10)]
     9 => ann.bookings[0].days[1].outcome = :repaid_earlier
+    10 => {
+      s.make_up_days.push(make_up("anchors", 8))
+      s.students[0].bookings[0].promises = [
+        Promise { missed: jan(10), make_up_day: "anchors-8", attended: true },
+      ]
+    }
     else => move_make_up(edit s, edit ann, make_up("anchors", 10))
   }) == :contradicts_records("ann", jan(10))
 }

@@ -5,7 +5,7 @@ import ./money
 import ./planner
 import ./risk { Risk, trace_risks }
 import ./roster { Climber, Roster }
-import ./season { Season, Student }
+import ./season { Booking, Promise, Season, Student }
 import ./settlement { Program, SettledBooking, Settlement }
 
 // The money in a student's program follows the rules, for what that student paid.
@@ -42,12 +42,41 @@ pub fn settle(season: Season) -> Settlement {
   settled
 }
 
+// Returns the season with its settlement written into the bookings. Once the settlement has been
+// acted on, keep this in place of the old season, so that the next one repays nothing twice.
+pub fn record(take season: Season, settled: Settlement) -> Season {
+  require settled.programs.map(program => program.student)
+    == season.students.map(student => student.id)
+
+  for at, program in settled.programs {
+    for booking_at, booking in program.bookings {
+      record_booking(edit season.students[at].bookings[booking_at], booking)
+    }
+  }
+
+  season
+}
+
+fn record_booking(edit booking: Booking, settled: SettledBooking) {
+  require settled.course == booking.course
+
+  for day in settled.days {
+    if day.outcome is :repaid(_) {
+      booking.promises.retain(promise => promise.missed != day.date)
+      booking.repaid.push(day.date)
+    } else if day.outcome is :made_up(made_up) and made_up.cause is not none {
+      booking.promises.retain(promise => promise.missed != day.date)
+      booking.promises.push(Promise { missed: day.date, make_up_day: made_up.make_up_day })
+    }
+  }
+}
+
 fn by_booking(climber: Climber, risks: [Risk?], fates: [Fate]) -> List<List<PlannedDay>> {
   var bookings = List.filled(climber.student.bookings.size, List<PlannedDay>())
   for at, lesson in climber.lessons {
     // A day that's missed in any case isn't endangered.
     gaps = if lesson.state is :expected and risks[at] is some(risk) { risk.gaps } else { [] }
-    day = PlannedDay { date: lesson.date, module: lesson.module, gaps, fate: fates[at] }
+    day = PlannedDay { date: lesson.booked_for, module: lesson.module, gaps, fate: fates[at] }
     bookings[lesson.booking].push(day)
   }
 

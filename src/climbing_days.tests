@@ -1,5 +1,5 @@
 import ./money { Repayment }
-import ./samples { absent, day, jan, make_up, school, school_with }
+import ./samples { absent, attended, day, jan, make_up, school, school_with, student }
 import ./settlement { Status }
 
 fn program_after(change: fn(edit Season)) -> Program {
@@ -74,4 +74,71 @@ test "a day that was repaid earlier is neither repaid again nor made up" {
   expect ann.bookings[0].days[1].outcome == :repaid_earlier
   expect statuses(ann) == [:partly_delivered, :lost, :lost]
   expect ann.total == Repayment { cash_cents: 75_000 }
+}
+
+// Ann has been promised the one place on January 15, and there's none on January 17 yet.
+fn season_with_promise() -> Season {
+  first = school_with(["ann"], [make_up("anchors", 15), make_up("anchors", 17, places: 0)])
+  record(first, settle(first))
+}
+
+fn anchors_day(program: Program) -> Text? {
+  if program.bookings[0].days[1].outcome is :made_up(made_up) { made_up.make_up_day } else { none }
+}
+
+test "a recorded settlement isn't paid again" {
+  first = school_with(["ann"])
+  second = record(first, settle(first))
+  expect second.students[0].bookings.map(booking => booking.repaid)
+    == [[jan(10)], [jan(20)], [jan(27), jan(28)]]
+  expect settle(second).total == Repayment {}
+}
+
+test "a promised place is kept, even from a student who now comes first" {
+  var given = season_with_promise()
+  given.students.insert(0, student("bo"))
+  expect settle(given).programs.map(anchors_day) == [none, "anchors-15"]
+}
+
+test "a make-up day that was attended counts, and isn't repaid" {
+  var given = season_with_promise()
+  given.as_of = jan(20)
+  given.students[0].bookings[0].promises[0].attended = true
+  given.students[0].bookings[1].attendance = [attended(20)]
+  settled = settle(given)
+  expect statuses(settled.programs[0]) == [:made_up, :unchanged, :unchanged]
+  expect settled.total == Repayment {} and record(given, settled) == given
+}
+
+test "a promise that falls through is settled afresh, with no penalty" {
+  var given = season_with_promise()
+  match each(0..4) {
+    0 => given.make_up_days[0].cancelled = "road"
+    1 => given.students[0].away = [jan(15)]
+    step => {
+      given.students[0].bookings[0].promises[0].attended = false
+      if step == 3 { given.as_of = jan(15) }
+    }
+  }
+
+  expect settle(given).total == Repayment { cash_cents: 120_000, credit_cents: 20_000 }
+  given.make_up_days[1].spare_places = 1
+  expect record(given, settle(given)).students[0].bookings[0].promises
+    == [Promise { missed: jan(10), make_up_day: "anchors-17" }]
+}
+
+test "a student who was ill pays no penalty if the school cancels their make-up day" {
+  var given = season_with_promise()
+  given.courses[0].days[1].cancelled = none
+  given.students[0].bookings[0].attendance.push(absent(10, "ill"))
+  given.make_up_days[0].cancelled = "road"
+  expect settle(given).total == Repayment { cash_cents: 140_000 }
+}
+
+test "a promise is withdrawn when its own prerequisite falls through" {
+  first = school_with(["ann"], [make_up("anchors", 21), make_up("leading", 22)])
+  var second = record(first, settle(first))
+  second.make_up_days[0].cancelled = "thaw"
+  expect statuses(settle(second).programs[0]) == [:partly_delivered, :lost, :lost]
+  expect settle(second).total == Repayment { cash_cents: 120_000, credit_cents: 20_000 }
 }

@@ -17,6 +17,8 @@ pub type Flaw =
   | could_not_have_attended(Date)
   | double_booked(Date)
   | over_group_limit(Date)
+  | over_spare_places
+  | wrong_module(Text)
   | too_many_cents
 
 fn Flaw.message(self) -> Text {
@@ -32,6 +34,8 @@ fn Flaw.message(self) -> Text {
       "{date} is marked attended, but it was missed or is still to come"
     :double_booked(date) => "they're booked twice on {date}"
     :over_group_limit(date) => "their group on {date} is already over its limit"
+    :over_spare_places => "more places are promised than it has"
+    :wrong_module(id) => "make-up day {id} doesn't teach the module that was missed"
     :too_many_cents => "the payments add up to more than {Int.max_value()} cents"
   }
 }

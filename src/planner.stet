@@ -29,7 +29,7 @@ pub fn plan(roster: Roster, risks: [List<Risk?>]) -> List<List<Fate>> {
     edit fate = fates[case.student][case.lesson]
     if lesson.state is :expected
         and rescue(edit seating, offers, case, lesson, fate.offers_make_up()) {
-      fate = :going_ahead
+      fate = delivered(lesson)
     }
   }
 
@@ -52,10 +52,18 @@ pub fn plan(roster: Roster, risks: [List<Risk?>]) -> List<List<Fate>> {
 
 fn fates_without_help(climber: Climber, risks: [Risk?]) -> List<Fate> {
   List.filled_by(risks.size, at => {
-    if climber.lessons[at].state is :repaid_earlier { return Fate.repaid_earlier }
-    if risks[at] is some(risk) { return Fate.given_up(risk.cause) }
-    if climber.lessons[at].state is :attended { :attended } else { :going_ahead }
+    lesson = climber.lessons[at]
+    if lesson.state is :repaid_earlier { return Fate.repaid_earlier }
+    if risks[at] is some(risk) { :given_up(risk.cause) } else { delivered(lesson) }
   })
+}
+
+fn delivered(lesson: Lesson) -> Fate {
+  if lesson.promised_day is some(id) {
+    return :made_up(MadeUp { make_up_day: id, date: lesson.date, guide: lesson.guide, cause: none })
+  }
+
+  if lesson.state is :attended { :attended } else { :going_ahead }
 }
 
 // On one date, the student who's listed first comes first.

@@ -65,9 +65,11 @@ fn gaps_of(lesson: Lesson, learned: Skills, lessons: [Lesson], risks: [Risk?]) -
 fn why_lacking(module: Text, deadline: Date, lessons: [Lesson], risks: [Risk?]) -> Cause {
   var found: Cause? = none
   for at, lesson in lessons {
-    if lesson.module == module and lesson.date < deadline and risks[at] is some(risk) {
-      found = kinder(found, risk.cause)
-    }
+    if lesson.module != module or min(lesson.booked_for, lesson.date) >= deadline { continue }
+
+    // One that has been moved past the deadline isn't traced yet.
+    cause = risks[at]?.cause else lesson.cause
+    if cause is some(known) { found = kinder(found, known) }
   }
 
   found else :not_booked

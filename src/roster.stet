@@ -3,13 +3,14 @@ import time { Date }
 import ./catalog { Catalog, by_id, find }
 import ./cause { Cause, kinder }
 import ./invalid { Invalid }
-import ./season { Attendance, Booking, Course, CourseDay, MakeUpDay, Season, Student }
+import ./season { Attendance, Booking, Course, CourseDay, MakeUpDay, Promise, Season, Student }
 import ./skills { Need }
 
 pub type Roster {
   pub readonly catalog: Catalog,
   pub readonly climbers: List<Climber>,  // One for each of the season's students, in order.
   group_sizes: Map<(Text, Date), Int>,   // How many each guide expects on each date to come.
+  promised_places: Map<Text, Int>,       // By the id of each make-up day.
 }
 
 pub data Climber {
@@ -18,9 +19,12 @@ pub data Climber {
   away: Set<Date>,        // The dates that they can't come, including those of their absences.
 }
 
-// One day of one booking.
+// One day of one booking. If a make-up place has been promised for it, then `date`, `guide` and
+// `state` are about that make-up day.
 pub data Lesson {
   booking: Size,  // Its position among the student's bookings.
+  booked_for: Date,
+  promised_day: Text?,
   date: Date,
   guide: Text,
   module: Text?,
@@ -37,7 +41,8 @@ pub fn Roster.of(season: Season) -> Roster {
   check_payments(season.students)
   climbers = season.students.map(student => climber_of(catalog, student))
   group_sizes = count_groups(catalog, climbers)
-  Roster { catalog, climbers, group_sizes }
+  promised_places = count_promises(catalog, climbers)
+  Roster { catalog, climbers, group_sizes, promised_places }
 }
 
 pub fn Roster.open_make_up_days(self) -> List<MakeUpDay> {
@@ -47,7 +52,8 @@ pub fn Roster.open_make_up_days(self) -> List<MakeUpDay> {
 // How many places can be given out on an open make-up day.
 pub fn Roster.room_on(self, day: MakeUpDay) -> Int {
   group_limit = @catalog.guides[day.guide].group_limit
-  min(day.spare_places, group_limit - @group_sizes[(day.guide, day.date)])
+  places_left = day.spare_places - @promised_places[day.id]
+  min(places_left, group_limit - @group_sizes[(day.guide, day.date)])
 }
 
 fn is_open(catalog: Catalog, day: MakeUpDay) -> Bool {
@@ -71,7 +77,7 @@ fn climber_of(catalog: Catalog, student: Student) -> Climber {
   _ = by_id(student.bookings, place, "course", booking => booking.course)
 
   var lessons = List<Lesson>()
-  for at, booking in student.bookings { lessons.append(lessons_of(catalog, place, at, booking)) }
+  for at in 0..student.bookings.size { lessons.append(lessons_of(catalog, student, at)) }
 
   var dates = Set<Date>()
   for lesson in lessons {
@@ -85,38 +91,74 @@ fn climber_of(catalog: Catalog, student: Student) -> Climber {
     for record in booking.attendance {
       if record.absent is not none { away.add(record.date) }
     }
+
+    for promise in booking.promises {
+      if promise.attended == false { away.add(catalog.make_up_days[promise.make_up_day].date) }
+    }
   }
 
   Climber { student, lessons, away }
 }
 
-fn lessons_of(catalog: Catalog, student_place: Str, at: Size, booking: Booking) -> List<Lesson> {
-  course = find(catalog.courses, student_place, "course", booking.course)
-  place = "{student_place}, course {course.id}"
-  records = by_id(booking.attendance, place, "day", record => "{record.date}")
-  _ = by_id(booking.repaid, place, "repaid day", date => "{date}")
-  for date in booking.attendance.map(record => record.date) + booking.repaid {
-    if not course.days.any(day => day.date == date) {
-      fail Invalid { place, flaw: :unknown("day {date}") }
-    }
-  }
+fn lessons_of(catalog: Catalog, student: Student, at: Size) -> List<Lesson> {
+  booking = student.bookings[at]
+  course = find(catalog.courses, "student {student.id}", "course", booking.course)
+  place = "student {student.id}, course {course.id}"
+  settled_dates = booking.repaid + booking.promises.map(promise => promise.missed)
+  check_dates(course, place, "day", booking.attendance.map(record => record.date))
+  check_dates(course, place, "settled day", settled_dates)
 
   course.days.map(day => {
-    record = records.get("{day.date}") else Attendance { date: day.date }
+    record = booking.attendance.first_where(each_record => each_record.date == day.date)
+      else Attendance { date: day.date }
     cause = cause_on_record(catalog, place, day, record)
-    is_repaid = booking.repaid.has(day.date)
-    state =
-      state_of(catalog, place, day.date, record.attended, is_missed: is_repaid or cause is not none)
-    Lesson {
+    is_missed = cause is not none or settled_dates.has(day.date)
+    state = state_of(catalog, place, day.date, record.attended, is_missed)
+    var lesson = Lesson {
       booking: at,
+      booked_for: day.date,
+      promised_day: none,
       date: day.date,
       guide: day.guide,
       module: day.module,
       needs: needs_of(catalog, course, day),
-      state: if is_repaid { :repaid_earlier } else { state },
+      state: if booking.repaid.has(day.date) { :repaid_earlier } else { state },
       cause,
     }
+
+    if booking.promises.first_where(promise => promise.missed == day.date) is some(promise) {
+      lesson.follow(promise, catalog, place, student.away)
+    }
+
+    lesson
   })
+}
+
+fn check_dates(course: Course, place: Str, kind: Str, dates: [Date]) {
+  _ = by_id(dates, place, kind, date => "{date}")
+  for date in dates {
+    if not course.days.any(day => day.date == date) {
+      fail Invalid { place, flaw: :unknown("day {date}") }
+    }
+  }
+}
+
+// Moves a missed lesson to its promised make-up day. If that has fallen through, the lesson stays
+// missed, and is settled afresh.
+fn Lesson.follow(edit self, promise: Promise, catalog: Catalog, place: Str, away: [Date]) {
+  day = find(catalog.make_up_days, place, "make-up day", promise.make_up_day)
+  if @module != day.module { fail Invalid { place, flaw: :wrong_module(day.id) } }
+  if day.cancelled is some(id) {
+    @cause = kinder(@cause, :cancellation(catalog.cancellation_policies[id]))
+  }
+
+  is_coming = promise.attended else (not away.has(day.date))
+  is_missed = day.cancelled is not none or not is_coming
+  @state = state_of(catalog, place, day.date, promise.attended == true, is_missed)
+  if is_missed { return }
+  @promised_day = day.id
+  @date = day.date
+  @guide = day.guide
 }
 
 // The course's own prerequisites are due on the first day that runs, so nobody joins it partway.
@@ -185,4 +227,19 @@ fn add_to_group(
   }
 
   size += count
+}
+
+fn count_promises(catalog: Catalog, climbers: [Climber]) -> Map<Text, Int> {
+  var counts = Map.of(catalog.make_up_days.keys(), id => (id, 0))
+  for climber in climbers {
+    for lesson in climber.lessons {
+      id = lesson.promised_day else continue
+      if lesson.state is :expected { counts.increment(id) }
+      if counts[id] > catalog.make_up_days[id].spare_places {
+        fail Invalid { place: "make-up day {id}", flaw: :over_spare_places }
+      }
+    }
+  }
+
+  counts
 }

@@ -76,7 +76,34 @@ test "a repaid day has to be one of the course's, which wasn't attended" {
   expect refusal(s => s.students[0].bookings[0].repaid = [jan(11)])
     == "{place}: there's no day 2027-01-11"
   expect refusal(s => s.students[0].bookings[0].repaid = [jan(10), jan(10)])
-    == "{place}: repaid day 2027-01-10 is listed twice"
+    == "{place}: settled day 2027-01-10 is listed twice"
   expect refusal(s => s.students[0].bookings[0].repaid = [jan(9)])
     == "{place}: 2027-01-09 is marked attended, but it was missed or is still to come"
+}
+
+test "a promise has to fit its make-up day" {
+  place = "student ann, course intro"
+  promised = Promise { missed: jan(10), make_up_day: "anchors-15" }
+  (change, message) = each(
+    (0, ""),
+    (1, "{place}: there's no make-up day anchors-15"),
+    (2, "{place}: make-up day anchors-15 doesn't teach the module that was missed"),
+    (3, "make-up day anchors-15: more places are promised than it has"),
+    (4, "{place}: 2027-01-15 has passed, and is marked neither attended nor absent"),
+    (5, "{place}: settled day 2027-01-10 is listed twice"),
+    (6, "{place}: 2027-01-15 is marked attended, but it was missed or is still to come"),
+  )
+  expect message == refusal(s => {
+    s.make_up_days = [make_up("anchors", 15)]
+    s.students[0].bookings[0].promises = [promised]
+    match change {
+      1 => s.make_up_days.clear()
+      2 => s.make_up_days[0].module = "rescue"
+      3 => s.make_up_days[0].spare_places = 0
+      4 => s.as_of = jan(15)
+      5 => s.students[0].bookings[0].repaid = [jan(10)]
+      6 => s.students[0].bookings[0].promises[0].attended = true
+      else => {}
+    }
+  })
 }

@@ -55,7 +55,7 @@ pub data MakeUpDay {
   date: Date,
   guide: Text,
   module: Text,
-  spare_places: Headcount,
+  spare_places: Headcount,        // This includes any that have been promised.
   other_students: Headcount = 0,  // Those with this guide that day who have no booking here.
   cancelled: Text? = none,
 }
@@ -72,7 +72,12 @@ pub data Booking {
   paid_cents: Cents,
   attendance: List<Attendance> = [],
   repaid: List<Date> = [],  // The course's days that an earlier settlement repaid.
+  promises: List<Promise> = [],
 }
+
+// A make-up place that an earlier settlement gave, for the course's day on `missed`. Once the
+// make-up day has run, `attended` has to say whether the student came.
+pub data Promise { missed: Date, make_up_day: Text, attended: Bool? = none }
 
 // What's on record for the course's day on `date`. Each past day that ran needs a record.
 pub data Attendance {

@@ -33,7 +33,9 @@ pub data SettledDay { date: Date, module: Text?, price_cents: Cents, outcome: Ou
 // A day has just one outcome, so it can't be both made up and repaid.
 pub type Outcome = attended | going_ahead | made_up(MadeUp) | repaid(Repaid) | repaid_earlier
 
-pub data MadeUp { make_up_day: Text, date: Date, guide: Text, cause: Cause }
+// There's no cause if an earlier settlement promised the place.
+pub data MadeUp { make_up_day: Text, date: Date, guide: Text, cause: Cause? }
+
 pub data Repaid { amount: Repayment, cause: Cause }
 
 pub Settlement is Json
