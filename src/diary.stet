@@ -5,14 +5,24 @@ import ./season { MakeUpDay }
 import ./skills { Need, Skills }
 
 // The make-up days that are still to run, in date order. An offer is a position in `days`.
-pub type Offers { pub readonly days: List<MakeUpDay>, by_module: Map<Text, List<Size>> }
+pub type Offers {
+  pub readonly days: List<MakeUpDay>,
+  by_module: Map<Text, List<Size>>,
+  by_group: Map<(Text, Date), Size>,
+}
 
 pub fn Offers.new(days: [MakeUpDay]) -> Offers {
   sorted = days.sorted_by(day => day.date)
-  var by_module = Map<Text, List<Size>>()
-  for offer, day in sorted { by_module.get_or_insert(day.module, []).push(offer) }
-  Offers { days: sorted, by_module }
+  var by_module = Map<Text, List<Size>>(), by_group = Map<(Text, Date), Size>()
+  for offer, day in sorted {
+    by_module.get_or_insert(day.module, []).push(offer)
+    by_group[(day.guide, day.date)] = offer
+  }
+
+  Offers { days: sorted, by_module, by_group }
 }
+
+pub fn Offers.led_by(self, guide: Text, date: Date) -> Size? { @by_group.get((guide, date)) }
 
 // A missed lesson that may be made up. `lesson` is its position among the student's lessons.
 pub data Owed { lesson: Size, module: Text, needs: List<Need> }

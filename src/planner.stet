@@ -19,7 +19,7 @@ pub fn plan(roster: Roster, risks: [List<Risk?>]) -> List<List<Fate>> {
   offers = Offers.new(roster.open_make_up_days())
   var seating = Seating.new(
     diaries: List.filled_by(risks.size, at => diary_of(roster.climbers[at], risks[at])),
-    capacities: offers.days.map(day => roster.room_on(day)),
+    rooms: offers.days.map(day => roster.room_on(day)),
   )
   var fates = List.filled_by(risks.size, at => fates_without_help(roster.climbers[at], risks[at]))
   cases = cases_by_date(roster.climbers, fates)
@@ -106,14 +106,15 @@ fn rescue(
   offers_make_up: Bool,
 ) -> Bool {
   needs = lesson.needs.map(need => Need { ..need, before: need.deadline(lesson.date) })
-  is_rescued = seating.provide(offers, case.student, needs)
-  edit diary = seating.diaries[case.student]
-  if is_rescued {
-    diary.skills.learn(lesson.module, lesson.date)
-  } else {
-    _ = diary.booked.swap_remove(lesson.date)
-    if offers_make_up { diary.allow_make_up(case.lesson, lesson) }
+  if seating.provide(offers, case.student, needs) {
+    seating.diaries[case.student].skills.learn(lesson.module, lesson.date)
+    return true
   }
 
-  is_rescued
+  seating.withdraw(offers, case.student, lesson)
+  if offers_make_up {
+    seating.diaries[case.student].allow_make_up(case.lesson, lesson)
+  }
+
+  false
 }

@@ -1,7 +1,7 @@
 // The planner is tested through `settle`, whose programs are easier to read than its own answer.
-import ./climbing_days { settle }
+import ./climbing_days { record, settle }
 import ./money { Repayment }
-import ./samples { absent, day, jan, make_up, school_with }
+import ./samples { absent, day, jan, make_up, school_with, student }
 import ./season { Attendance, Booking, Course, Season, Student }
 
 // A line for each student, with the status of each booking and any make-up days that it has.
@@ -141,4 +141,19 @@ test "nobody is moved to a day that would cost them a booking" {
   var given = school_with(["ann", "bo"], [make_up("anchors", 15), make_up("anchors", 21)])
   given.students[1].away = [jan(21)]
   expect outline(given) == [rescued_by("anchors-15"), unrescued]
+}
+
+test "a guide whose lesson can't go ahead has room to teach the missed module that day" {
+  var given = school_with(["ann"], [make_up("anchors", 20, guide: "mara"), make_up("leading", 22)])
+  given.guides[0].group_limit = 1
+  expect outline(given) == ["made up on anchors-20, rescued on leading-22, rescued"]
+}
+
+test "a promised place that can't be used goes to someone else" {
+  first = school_with(["ann"], [make_up("anchors", 21), make_up("leading", 22)])
+  var second = record(first, settle(first))
+  second.make_up_days[0].cancelled = "thaw"
+  second.courses[1].days[0].cancelled = "thaw"
+  second.students.push(Student { ..student("bo"), has: ["anchors"] })
+  expect outline(second) == [unrescued, "partly delivered, made up on leading-22, rescued"]
 }

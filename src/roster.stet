@@ -49,11 +49,15 @@ pub fn Roster.open_make_up_days(self) -> List<MakeUpDay> {
   @catalog.make_up_days.values().filter(day => is_open(@catalog, day))
 }
 
-// How many places can be given out on an open make-up day.
-pub fn Roster.room_on(self, day: MakeUpDay) -> Int {
+// The two limits on how many places can be given out on a make-up day.
+pub data Room { spare_places: Int, in_group: Int }
+
+pub fn Roster.room_on(self, day: MakeUpDay) -> Room {
   group_limit = @catalog.guides[day.guide].group_limit
-  places_left = day.spare_places - @promised_places[day.id]
-  min(places_left, group_limit - @group_sizes[(day.guide, day.date)])
+  Room {
+    spare_places: day.spare_places - @promised_places[day.id],
+    in_group: group_limit - @group_sizes[(day.guide, day.date)],
+  }
 }
 
 fn is_open(catalog: Catalog, day: MakeUpDay) -> Bool {

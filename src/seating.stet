@@ -1,13 +1,14 @@
 // Who holds which make-up place. To find one student a place, others may be moved to another day,
 // but never to one that fails a need of theirs.
 import ./diary { Diary, Offers, Place }
+import ./roster { Lesson, Room }
 import ./skills { Need }
 
 // `diaries` and `places` have an entry for each student, and the others have one for each offer.
 pub type Seating {
   pub diaries: List<Diary>,
   pub readonly places: List<List<Place>>,
-  capacities: List<Int>,
+  rooms: List<Room>,
   holders: List<List<Size>>,
 }
 
@@ -18,10 +19,18 @@ data Attempt {
   reserved: List<Size> = [],  // The offers that have been opened for those students.
 }
 
-pub fn Seating.new(take diaries: List<Diary>, take capacities: List<Int>) -> Seating {
+pub fn Seating.new(take diaries: List<Diary>, take rooms: List<Room>) -> Seating {
   places = List.filled(diaries.size, List<Place>())
-  holders = List.filled(capacities.size, List<Size>())
-  Seating { diaries, places, capacities, holders }
+  holders = List.filled(rooms.size, List<Size>())
+  Seating { diaries, places, rooms, holders }
+}
+
+// Takes a student off a lesson, which leaves room on any make-up day that shares its group.
+pub fn Seating.withdraw(edit self, offers: Offers, student: Size, lesson: Lesson) {
+  _ = @diaries[student].booked.swap_remove(lesson.date)
+  offer = offers.led_by(lesson.guide, lesson.date) else return
+  @rooms[offer].in_group += 1
+  if lesson.promised_day is not none { @rooms[offer].spare_places += 1 }
 }
 
 // Tries to meet more of a student's needs, as well as all those that were met before.
@@ -85,7 +94,8 @@ fn Seating.open_place(edit self, offers: Offers, offer: Size, edit attempt: Atte
 fn Seating.is_free(self, offer: Size, student: Size, leaving: Size?, reserved: [Size]) -> Bool {
   if offer == leaving { return false }
   if @places[student].any(place => place.offer == offer) { return true }
-  @holders[offer].size < @capacities[offer] and not reserved.has(offer)
+  room = @rooms[offer]
+  @holders[offer].size < min(room.spare_places, room.in_group) and not reserved.has(offer)
 }
 
 fn Seating.move_to(edit self, student: Size, take places: List<Place>) {
