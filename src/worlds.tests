@@ -1,0 +1,118 @@
+// Small, crowded seasons that are drawn from a seed, and in which time can pass.
+import random { Rng }
+import time { Date }
+import ./samples { jan, school }
+import ./season {
+  Attendance, Booking, Course, CourseDay, Guide, MakeUpDay, Module, Season, Student,
+}
+
+const module_ids: List<Text> = ["a", "b", "c", "d"]
+const guide_ids: List<Text> = ["mara", "jo", "kit"]
+
+fn some_of(edit rng: Rng, ids: [Text], chance: F64) -> List<Text> {
+  ids.filter(_ => rng.chance(chance))
+}
+
+fn one_of(edit rng: Rng, ids: [Text]) -> Text { ids[rng.below(ids.size)] }
+
+// Nothing has run yet, and nothing is cancelled.
+pub fn draw_season(edit rng: Rng) -> Season {
+  var drawn = Season { ..school(), as_of: jan(1), modules: [], courses: [] }
+  for at, id in module_ids {
+    drawn.modules.push(Module { id, requires: some_of(edit rng, module_ids[..at], 0.3) })
+  }
+
+  drawn.courses = List.filled_by(5, at => draw_course(edit rng, at))
+  drawn.students =
+    List.filled_by(rng.between(1, 4), at => draw_student(edit rng, at, drawn.courses))
+  drawn.guides = guide_ids.map(id => Guide { id, group_limit: drawn.students.size })
+  for at in 0..rng.below(14) {
+    date = jan(rng.between(4, 13))
+    guide = one_of(edit rng, guide_ids)
+    if drawn.make_up_days.any(day => day.date == date and day.guide == guide) { continue }
+    module = one_of(edit rng, module_ids)
+    day = MakeUpDay { id: "m{at}", date, guide, module, spare_places: rng.between(1, 2) }
+    drawn.make_up_days.push(day)
+  }
+
+  drawn
+}
+
+// The first two courses teach the modules between them. Later ones are mostly trips.
+fn draw_course(edit rng: Rng, at: Int) -> Course {
+  is_basic = at < 2
+  start = if is_basic { 2 + 2 * at } else { rng.between(7, 14) }
+  modules = if is_basic {
+    copy module_ids[2 * at..2 * at + 2]
+  } else {
+    some_of(edit rng, module_ids, 0.15)
+  }
+
+  Course {
+    id: "c{at}",
+    requires: some_of(edit rng, module_ids, if is_basic { 0.05 } else { 0.4 }),
+    days: List.filled_by(max(modules.size, rng.between(1, 2)), day => CourseDay {
+      date: jan(start + day),
+      guide: one_of(edit rng, guide_ids),
+      module: modules.get(day),
+    }),
+  }
+}
+
+fn draw_student(edit rng: Rng, at: Int, courses: [Course]) -> Student {
+  var bookings = List<Booking>(), dates = List<Date>()
+  for course in courses {
+    if rng.chance(0.15) or course.days.any(day => dates.has(day.date)) { continue }
+    dates += course.days.map(day => day.date)
+    bookings.push(Booking { course: course.id, paid_cents: rng.below(1000) })
+  }
+
+  rng.shuffle(edit bookings)
+  away = List.filled_by(rng.below(3), _ => jan(rng.between(4, 13)))
+  Student { id: "s{at}", has: some_of(edit rng, module_ids, 0.1), away, bookings }
+}
+
+// Moves on to a later date. Some days are cancelled, up to two days ahead, and attendance is taken.
+pub fn pass_time(edit rng: Rng, edit world: Season, until: Int) {
+  (from, to) = (world.as_of, jan(until))
+  world.as_of = to
+  for edit course in world.courses {
+    for edit day in course.days {
+      if from < day.date <= jan(until + 2) and day.cancelled is none and rng.chance(0.35) {
+        day.cancelled = if rng.chance(0.9) { "thaw" } else { "road" }
+      }
+    }
+  }
+
+  for edit day in world.make_up_days {
+    if from < day.date and rng.chance(0.05) { day.cancelled = "thaw" }
+  }
+
+  for edit student in world.students {
+    for edit booking in student.bookings {
+      for day in copy course_of(world.courses, booking).days {
+        is_settled = booking.repaid.has(day.date)
+          or booking.promises.any(promise => promise.missed == day.date)
+        if from < day.date <= to and day.cancelled is none and not is_settled {
+          absent: Text? = if rng.chance(0.15) {
+            one_of(edit rng, ["ill", "ill", "no-show"])
+          } else {
+            none
+          }
+
+          booking.attendance.push(Attendance { date: day.date, attended: absent is none, absent })
+        }
+      }
+
+      for edit promise in booking.promises {
+        day = world.make_up_days.first_where(day => day.id == promise.make_up_day)
+          else panic("a promise names a make-up day")
+        if from < day.date <= to and day.cancelled is none { promise.attended = rng.chance(0.8) }
+      }
+    }
+  }
+}
+
+pub fn course_of(courses: [Course], booking: Booking) -> read Course {
+  courses.first_where(course => course.id == booking.course) else panic("a booking names a course")
+}
