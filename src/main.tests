@@ -18,8 +18,27 @@ fn refused(message: Str) -> CommandResult {
 
 test "the settlement is printed as JSON" with scenarios {
   with_tool(() => {
-    printed = json.decode_strict<Settlement>(run_command("school.json").stdout)
+    printed = json.decode_strict<Settlement>(run_command("school.json --print json").stdout)
     expect printed == climbing_days.settle(school_with(["ann"]))
+  })
+}
+
+test "the season that's printed has nothing left to repay" with scenarios {
+  with_tool(() => {
+    expect run_command("school.json").stdout.ends_with("In all: cash $1,200.00, credit $200.00\n")
+    next = run_command("school.json --print season").stdout
+    expect run_command("", input: next).stdout.ends_with("In all: cash $0.00, credit $0.00\n")
+  })
+}
+
+test "a negative payment, or a penalty for a cancellation, can't be read" with scenarios {
+  valid = json.encode(school_with(["ann"]))
+  with_tool(() => {
+    expect run_command("", input: valid.replace("40000", "-1"))
+      == refused(`"students[0].bookings[0].paid_cents": must be at least 0`)
+    policy = `{"penalty_percent": 5, "cause": "thaw", "offers_make_up": true, "repay_in": "cash"}`
+    expect run_command("", input: `{"cancellation_policies": [` + policy + "]\}")
+      == refused(`"cancellation_policies[0]": line 1: the name at column 29 isn't allowed here`)
   })
 }
 
