@@ -10,6 +10,9 @@ pub type Seating {
   pub readonly places: List<List<Place>>,
   rooms: List<Room>,
   holders: List<List<Size>>,
+  // Offers that a failed request couldn't open. Needs are only ever added, so these aren't tried
+  // again until their holders change. Otherwise each refusal would ask every holder to move.
+  stuck: Set<Size> = Set(),
 }
 
 // The state of one request for places, which may set off a chain of moves.
@@ -39,9 +42,10 @@ pub fn Seating.provide(edit self, offers: Offers, student: Size, needs: [Need]) 
   for need in needs { @diaries[student].needs.push_unique(need) }
   if @diaries[student].is_served_by(@places[student]) { return true }
 
-  var attempt = Attempt {}
+  var attempt = Attempt { tried: @stuck }
   if @arrange(offers, student, leaving: none, edit attempt) { return true }
   @diaries[student].needs.truncate(earlier_count)
+  @stuck = attempt.tried
   false
 }
 
@@ -100,6 +104,10 @@ fn Seating.is_free(self, offer: Size, student: Size, leaving: Size?, reserved: [
 
 fn Seating.move_to(edit self, student: Size, take places: List<Place>) {
   for place in @places[student] { @holders[place.offer].retain(holder => holder != student) }
-  for place in places { @holders[place.offer].push(student) }
+  for place in places {
+    @holders[place.offer].push(student)
+    _ = @stuck.swap_remove(place.offer)
+  }
+
   @places[student] = places
 }
