@@ -1,4 +1,5 @@
 // One student's calendar, and the search for make-up days that fit it.
+import graph
 import time { Date }
 import ./roster { Lesson }
 import ./season { MakeUpDay }
@@ -83,9 +84,11 @@ fn Diary.is_met_by(self, known: Skills) -> Bool {
 
 // A make-up day is worth taking if it teaches something new, and its prerequisites are in hand.
 fn Diary.is_ready_for(self, place: Place, known: Skills) -> Bool {
-  owed = @owed[place.owed]
-  not known.has(owed.module, place.date)
-    and owed.needs.all(need => known.has(need.module, need.deadline(place.date)))
+  not known.has(@owed[place.owed].module, place.date) and @is_qualified_for(place, known)
+}
+
+fn Diary.is_qualified_for(self, place: Place, known: Skills) -> Bool {
+  @owed[place.owed].needs.all(need => known.has(need.module, need.deadline(place.date)))
 }
 
 // The owed lessons that teach a needed module, or a prerequisite of such a lesson.
@@ -131,8 +134,9 @@ fn Diary.search(
   if not dead_ends.add(progress) { return none }
 
   later = rest.partition_point(option => option.date == date)
-  for option in rest[..later] {
-    if not @is_ready_for(option, known) { continue }
+  choices = rest[..later].filter(option => @is_ready_for(option, known))
+  if choices.size > 1 and not @has_enough_dates(rest, known) { return none }
+  for option in choices {
     var with_option = known
     with_option.learn(@owed[option.owed].module, date)
     if @search(rest[later..], chosen + [option], with_option, edit dead_ends) is some(places) {
@@ -141,6 +145,45 @@ fn Diary.search(
   }
 
   none
+}
+
+// Whether each module that's still needed could have a date of its own. Without this, a student
+// who's one date short would have every order of their modules tried.
+fn Diary.has_enough_dates(self, options: [Place], known: Skills) -> Bool {
+  unmet = @unmet_needs(known)
+  modules = Set.of(unmet.map(need => need.module)).keys()
+
+  // The graph's first nodes are the modules, and the rest are dates.
+  var at_best = known, date_nodes = Map<Date, Int>(), edges = List<(Int, Int)>()
+  for option in options {
+    if not @is_qualified_for(option, at_best) { continue }
+    module = @owed[option.owed].module
+    at_best.learn(module, option.date)
+    module_node = modules.find(module) else continue
+    if unmet.any(need => need.module == module and is_too_late(need, option.date, known)) {
+      continue
+    }
+
+    next_node = modules.size + date_nodes.size
+    edges.push((module_node, date_nodes.get_or_insert(option.date, next_node)))
+  }
+
+  network = graph.Network.undirected(modules.size + date_nodes.size, edges)
+    else panic("each edge joins two of the nodes")
+  network.maximum_matching()[..modules.size].all(date => date is not none)
+}
+
+// The needs that are still open, with the prerequisites that they can't be met without.
+fn Diary.unmet_needs(self, known: Skills) -> List<Need> {
+  var unmet = Set<Need>(), wanted = copy @needs
+  while wanted.pop() is some(need) {
+    if known.has(need.module, need.before) or not unmet.add(need) { continue }
+    if @owed.filter(owed => owed.module == need.module) is [only] {
+      wanted.append(only.needs.map(required => Need { ..need, module: required.module }))
+    }
+  }
+
+  unmet.keys()
 }
 
 fn is_too_late(need: Need, date: Date, known: Skills) -> Bool {

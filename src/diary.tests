@@ -60,3 +60,20 @@ test "the order of two make-up days matters when a course starts between them" {
   expect diary.find_places(offers, _ => true).map(places => places.map(place => place.offer))
     == [1, 2, 4, 5]
 }
+
+test "a student who's one date short is refused without trying every order" {
+  modules = List.filled_by(30, at => "m{at}")
+  var diary = diary_with(modules.map(module => Need { module, before: none }))
+  diary.owed = List.filled_by(30, at => Owed { lesson: at, module: modules[at], needs: [] })
+  if each(false, true) {
+    // Half of the modules are needed only as prerequisites of the others.
+    for at in 0..15 { diary.owed[at].needs = [diary.needs[15 + at]] }
+    diary.needs.truncate(15)
+  }
+
+  diary.booked = Set()
+  diary.away = Set()
+  date_count = each(29, 30)
+  days = modules.flat_map(module => List.filled_by(date_count, at => make_up(module, at + 1)))
+  expect (diary.find_places(Offers.new(days), _ => true) is none) == (date_count == 29)
+}
