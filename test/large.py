@@ -1,0 +1,102 @@
+#!/usr/bin/env python3
+# Settles seasons far larger, and far more awkward, than a real school's, with the built program.
+import datetime
+import json
+import os
+import random
+import subprocess
+import time
+
+
+def date(day):
+    return str(datetime.date(2027, 1, 1) + datetime.timedelta(days=day))
+
+
+def run(season, output):
+    done = subprocess.run([os.environ["PROGRAM"], "--print", output], input=json.dumps(season),
+                          stdout=subprocess.PIPE, text=True, check=True, timeout=120)
+    return json.loads(done.stdout)
+
+
+def settle(name, season):
+    start = time.monotonic()
+    settled = run(season, "json")
+    print(f"{name}: {time.monotonic() - start:.1f} s", flush=True)
+    return settled
+
+
+def season_of(modules, courses, make_up_days, students):
+    guides = {day["guide"] for course in courses for day in course["days"]}
+    guides |= {day["guide"] for day in make_up_days}
+    return {
+        "as_of": date(9),
+        "modules": modules,
+        "guides": [{"id": guide, "group_limit": 8} for guide in sorted(guides)],
+        "cancellation_policies": [{"cause": "thaw", "offers_make_up": True, "repay_in": "credit"}],
+        "courses": courses,
+        "make_up_days": make_up_days,
+        "students": students,
+    }
+
+
+def make_up(module, day, guide, places):
+    return {"id": f"{guide}/{day}", "date": date(day), "guide": guide, "module": module,
+            "spare_places": places}
+
+
+def booking(course):
+    return {"course": course, "paid_cents": 50_001}
+
+
+def made_up_days(settled):
+    return sum(day["outcome"]["type"] == "made_up" for program in settled["programs"]
+               for booked in program["bookings"] for day in booked["days"])
+
+
+# Every student has lost two modules and has a trip that needs both. There are places for half.
+def crowded(student_count):
+    rng = random.Random(1)
+    modules = [{"id": "anchors"}, {"id": "leading", "requires": ["anchors"]}]
+    courses, students = [], []
+    for group in range(student_count // 8):
+        guide = f"guide{group}"
+        courses.append({"id": f"intro{group}", "days": [
+            {"date": date(8 + at), "guide": guide, "module": module["id"], "cancelled": "thaw"}
+            for at, module in enumerate(modules)]})
+        courses.append({"id": f"trip{group}", "requires": ["leading"],
+                        "days": [{"date": date(rng.randrange(20, 90)), "guide": guide}]})
+        for member in range(8):
+            students.append({"id": f"{group}/{member}",
+                             "away": [date(rng.randrange(10, 90)) for _ in range(10)],
+                             "bookings": [booking(f"intro{group}"), booking(f"trip{group}")]})
+    days = [make_up(modules[at % 2]["id"], rng.randrange(10, 80), f"spare{at}", 6)
+            for at in range(student_count // 6)]
+    return season_of(modules, courses, days, students)
+
+
+# One student has lost many modules, and each is offered on every date. There's one date too few.
+def one_date_short(count):
+    modules = [{"id": f"m{at}"} for at in range(count)]
+    lost = [{"date": date(at - count), "guide": "mara", "module": module["id"], "cancelled": "thaw"}
+            for at, module in enumerate(modules)]
+    courses = [{"id": "term", "days": lost},
+               {"id": "exam", "requires": [module["id"] for module in modules],
+                "days": [{"date": date(200), "guide": "mara"}]}]
+    days = [make_up(module["id"], 10 + day, module["id"], 1)
+            for module in modules for day in range(count - 1)]
+    return season_of(modules, courses, days,
+                     [{"id": "ann", "bookings": [booking("term"), booking("exam")]}])
+
+
+crowd = crowded(10_000)
+settled = settle("10,000 students", crowd)
+# Students can take both modules or just the first, so no place on that one is left empty.
+places = 6 * sum(day["module"] == "anchors" for day in crowd["make_up_days"])
+assert places <= made_up_days(settled) <= 6 * len(crowd["make_up_days"])
+assert any(program["bookings"][1]["status"] == "rescued" for program in settled["programs"])
+assert run(run(crowd, "season"), "json")["total"] == {
+    "cash_cents": 0, "credit_cents": 0, "penalty_cents": 0}
+
+settled = settle("60 missed modules", one_date_short(60))
+assert made_up_days(settled) == 59
+assert settled["programs"][0]["bookings"][1]["total"]["cash_cents"] == 50_001
