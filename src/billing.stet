@@ -14,7 +14,8 @@ pub data PlannedDay { date: Date, module: Text?, gaps: List<Gap>, fate: Fate }
 
 // The rules about money, as a student would put them.
 pub spec fn is_fair(paid: Cents, settled: SettledBooking) -> Bool {
-  settled.days.sum(day => day.price_cents) == paid
+  settled.paid_cents == paid
+    and settled.days.sum(day => day.price_cents) == paid
     and every day in settled.days { is_settled_once(day) and has_no_unfair_penalty(day) }
     and money.adds_up(settled.total, settled.days.map(day => day.repayment()))
     // I never get back more than I paid.
