@@ -1,5 +1,16 @@
 # Notes
 
+## Open questions
+- **Is credit a penalty?** For a whole booking, it's taken to be. A booking that a cancellation leaves
+  with nothing delivered is refunded in cash, whatever the policy says. A partly delivered one
+  follows the policy.
+- **What is a module worth?** The spec gives no prices, so a booking's days share its payment equally,
+  and the earliest get any odd cents.
+- **Who gets a scarce place?** The student whose endangered day is earliest, and on a tie, the one
+  who's listed first. Missed modules that endanger nothing get what's left, oldest first.
+- **What if the student is partly to blame?** If a cancellation has any part in a loss, there's no
+  penalty. That includes missing the make-up day for a cancelled module.
+
 ## Rules that must always hold
 1. I'm never put on a trip or a lesson before I have its prerequisites.
 2. My guide never has more students than their group limit, and no make-up day gives out more
@@ -9,3 +20,39 @@
 5. I never get back more than the cents that I paid, and every cent is accounted for.
 6. I'm never expected in two places on one date.
 7. I don't lose a booking while the make-up places that would save it stand empty.
+
+## Other rules
+Prerequisites
+- A module counts from the day after it's taken. Attendance is believed, even without prerequisites.
+- A course's own prerequisites are due on its first day that isn't cancelled. A student who lacks
+  them then can't join later, or make up its days.
+- A day whose module lacks a prerequisite is missed too, for the same cause, and may be made up.
+- A day whose prerequisite the student never booked in time is refunded in cash, with no penalty.
+
+Make-up days
+- A make-up day is given in place of repayment if the cause's policy offers one. A student declines
+  it by listing its date as `away`.
+- It's on any date after `as_of`, even one before the missed day, but not on a date that the student
+  is climbing, away or absent.
+- A module that the student has, or gets from another booking in time, is repaid and not made up.
+  A trip day is never made up.
+- A rescue that needs several make-up days takes all of them or none.
+- Everyone who's with a guide on a date is one group. A student who's taken off a day leaves room in it.
+- A promised place is never moved. If its day is cancelled, or the student can't come or lacks a
+  prerequisite, the missed day is settled afresh.
+
+Money
+- Only an absence policy has a penalty, which is rounded down. It also applies to later days that are
+  lost through that absence alone.
+- An absence from a day that the student wasn't on track to qualify for takes the cause of that gap,
+  if its penalty is smaller.
+- Of several absences, the one with the smallest penalty applies. Of several cancellations, the day's
+  own applies, or else that of its first missing prerequisite.
+
+A season is refused whole, with the record named, if:
+- an id is unknown or repeated, prerequisites form a circle, or a field is misspelled;
+- a course has no days, has them out of order, or teaches a module twice;
+- a guide has two make-up days on a date, or a group or a make-up day is already overfull;
+- a student books a course twice, or is booked twice on a date to come;
+- a past day that ran has no attendance, or a day is marked attended that couldn't have been;
+- a promise is for another module, or the payments don't add up within a 64-bit number.
