@@ -8,8 +8,9 @@
   and the earliest get any odd cents.
 - **Who gets a scarce place?** The student whose endangered day is earliest, and on a tie, the one
   who's listed first. Missed modules that endanger nothing get what's left, oldest first.
-- **What if the student is partly to blame?** If a cancellation has any part in a loss, there's no
-  penalty. That includes missing the make-up day for a cancelled module.
+- **What if the student is partly to blame?** If the cancellation of a day that they booked or were
+  promised has any part in a loss, there's no penalty. Nor is there for missing the make-up day of a
+  cancelled module.
 
 ## Rules that must always hold
 1. I'm never put on a trip or a lesson before I have its prerequisites.

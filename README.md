@@ -82,4 +82,5 @@ panic, and no settlement. The check itself is tested.
 - Over a season of recorded settlements, every cent is delivered or settled once.
 
 Reading and printing, and which seasons are refused, are tested by examples. A season of 10,000
-students who all compete for places takes a few seconds.
+students who all compete for places takes a few seconds, and a student who has missed 60 modules
+takes under one. The search for one student's days is exhaustive, so it has no proved time limit.
