@@ -142,3 +142,12 @@ test "a promise is withdrawn when its own prerequisite falls through" {
   expect statuses(settle(second).programs[0]) == [:partly_delivered, :lost, :lost]
   expect settle(second).total == Repayment { cash_cents: 120_000, credit_cents: 20_000 }
 }
+
+test "a promise falls through if the student gives notice of absence for its date" {
+  var given = season_with_promise()
+  given.make_up_days[1].spare_places = 1
+  given.courses.push(season.Course { id: "hike", days: [day(15)] })
+  hike = Booking { course: "hike", paid_cents: 0, attendance: [absent(15, "ill")] }
+  given.students[0].bookings.push(hike)
+  expect anchors_day(settle(given).programs[0]) == "anchors-17"
+}

@@ -80,8 +80,9 @@ fn climber_of(catalog: Catalog, student: Student) -> Climber {
   catalog.check_modules(place, student.has)
   _ = by_id(student.bookings, place, "course", booking => booking.course)
 
+  away = dates_away(catalog, student)
   var lessons = List<Lesson>()
-  for at in 0..student.bookings.size { lessons.append(lessons_of(catalog, student, at)) }
+  for at in 0..student.bookings.size { lessons.append(lessons_of(catalog, student, at, away)) }
 
   var dates = Set<Date>()
   for lesson in lessons {
@@ -90,21 +91,28 @@ fn climber_of(catalog: Catalog, student: Student) -> Climber {
     }
   }
 
+  Climber { student, lessons, away }
+}
+
+fn dates_away(catalog: Catalog, student: Student) -> Set<Date> {
   var away = Set.of(student.away)
   for booking in student.bookings {
     for record in booking.attendance {
       if record.absent is not none { away.add(record.date) }
     }
 
+    // A promise of an unknown day is refused later, with its booking.
     for promise in booking.promises {
-      if promise.attended == false { away.add(catalog.make_up_days[promise.make_up_day].date) }
+      if promise.attended == false and catalog.make_up_days.get(promise.make_up_day) is some(day) {
+        away.add(day.date)
+      }
     }
   }
 
-  Climber { student, lessons, away }
+  away
 }
 
-fn lessons_of(catalog: Catalog, student: Student, at: Size) -> List<Lesson> {
+fn lessons_of(catalog: Catalog, student: Student, at: Size, away: Set<Date>) -> List<Lesson> {
   booking = student.bookings[at]
   course = find(catalog.courses, "student {student.id}", "course", booking.course)
   place = "student {student.id}, course {course.id}"
@@ -131,7 +139,7 @@ fn lessons_of(catalog: Catalog, student: Student, at: Size) -> List<Lesson> {
     }
 
     if booking.promises.first_where(promise => promise.missed == day.date) is some(promise) {
-      lesson.follow(promise, catalog, place, student.away)
+      lesson.follow(promise, catalog, place, away)
     }
 
     lesson
@@ -149,7 +157,7 @@ fn check_dates(course: Course, place: Str, kind: Str, dates: [Date]) {
 
 // Moves a missed lesson to its promised make-up day. If that has fallen through, the lesson stays
 // missed, and is settled afresh.
-fn Lesson.follow(edit self, promise: Promise, catalog: Catalog, place: Str, away: [Date]) {
+fn Lesson.follow(edit self, promise: Promise, catalog: Catalog, place: Str, away: Set<Date>) {
   day = find(catalog.make_up_days, place, "make-up day", promise.make_up_day)
   if @module != day.module { fail Invalid { place, flaw: :wrong_module(day.id) } }
   if day.cancelled is some(id) {
