@@ -5,7 +5,7 @@ import ./money
 import ./planner
 import ./risk { Risk, trace_risks }
 import ./roster { Climber, Roster }
-import ./season { Booking, Promise, Season, Student }
+import ./season { Booking, MakeUpDay, Promise, Season, Student }
 import ./settlement { Program, SettledBooking, Settlement }
 
 // The money in a student's program follows the rules, for what that student paid.
@@ -49,12 +49,25 @@ pub fn record(take season: Season, settled: Settlement) -> Season {
     == season.students.map(student => student.id)
 
   for at, program in settled.programs {
+    keep_declined_dates(edit season.students[at], season.make_up_days)
     for booking_at, booking in program.bookings {
       record_booking(edit season.students[at].bookings[booking_at], booking)
     }
   }
 
   season
+}
+
+// A promise that the student declined is about to be replaced, but they still can't come that day.
+fn keep_declined_dates(edit student: Student, make_up_days: [MakeUpDay]) {
+  for booking in student.bookings {
+    for promise in booking.promises {
+      if promise.attended == false
+          and make_up_days.first_where(day => day.id == promise.make_up_day) is some(declined) {
+        student.away.push_unique(declined.date)
+      }
+    }
+  }
 }
 
 fn record_booking(edit booking: Booking, settled: SettledBooking) {

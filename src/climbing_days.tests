@@ -151,3 +151,12 @@ test "a promise falls through if the student gives notice of absence for its dat
   given.students[0].bookings.push(hike)
   expect anchors_day(settle(given).programs[0]) == "anchors-17"
 }
+
+test "a date that the student declined isn't offered again after the next thaw" {
+  var second = season_with_promise()
+  second.make_up_days.append([make_up("anchors", 12), make_up("leading", 15, guide: "mara")])
+  second.students[0].bookings[0].promises[0].attended = false
+  var third = record(second, settle(second))
+  third.courses[1].days[0].cancelled = "thaw"
+  expect statuses(settle(third).programs[0]) == [:made_up, :lost, :lost]
+}
