@@ -48,7 +48,13 @@ Money
 - An absence from a day that the student wasn't on track to qualify for takes the cause of that gap,
   if its penalty is smaller.
 - Of several absences, the one with the smallest penalty applies. Of several cancellations, the day's
-  own applies, or else that of its first missing prerequisite.
+  own applies, then its promised day's, then one that was recorded, and then that of its first
+  missing prerequisite.
+
+Recording
+- The cause of each day that's repaid or promised is kept in its booking's `findings`, and counts as
+  one of that day's own causes from then on.
+- The date of a promised place that the student missed or declined is added to their `away`.
 
 A season is refused whole, with the record named, if:
 - an id is unknown or repeated, prerequisites form a circle, or a field is misspelled;
@@ -56,4 +62,5 @@ A season is refused whole, with the record named, if:
 - a guide has two make-up days on a date, or a group or a make-up day is already overfull;
 - a student books a course twice, or is booked twice on a date to come;
 - a past day that ran has no attendance, or a day is marked attended that couldn't have been;
-- a promise is for another module, or the payments don't add up within a 64-bit number.
+- a promise is for another module, or a finding is for a day that's neither repaid nor promised;
+- the payments don't add up within a 64-bit number.

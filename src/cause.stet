@@ -1,6 +1,6 @@
 // Why a student misses a day, which decides what they're owed for it.
 import json { Json }
-import ./season { AbsencePolicy, CancellationPolicy, Percent, Tender }
+import ./season { AbsencePolicy, CancellationPolicy, Percent, PolicyName, Tender }
 
 pub type Cause =
   | cancellation(CancellationPolicy)
@@ -14,6 +14,14 @@ pub fn Cause.name(self) -> Text {
     :cancellation(policy) => policy.cause
     :absence(policy) => policy.cause
     :not_booked => "not booked"
+  }
+}
+
+pub fn Cause.policy_name(self) -> PolicyName? {
+  match self {
+    :cancellation(policy) => :cancellation(policy.cause)
+    :absence(policy) => :absence(policy.cause)
+    :not_booked => none
   }
 }
 

@@ -5,7 +5,7 @@ import ./money
 import ./planner
 import ./risk { Risk, trace_risks }
 import ./roster { Climber, Roster }
-import ./season { Booking, MakeUpDay, Promise, Season, Student }
+import ./season { Booking, Finding, MakeUpDay, Promise, Season, Student }
 import ./settlement { Program, SettledBooking, Settlement }
 
 // The money in a student's program follows the rules, for what that student paid.
@@ -74,12 +74,16 @@ fn record_booking(edit booking: Booking, settled: SettledBooking) {
   require settled.course == booking.course
 
   for day in settled.days {
-    if day.outcome is :repaid(_) {
-      booking.promises.retain(promise => promise.missed != day.date)
-      booking.repaid.push(day.date)
-    } else if day.outcome is :made_up(made_up) and made_up.cause is not none {
-      booking.promises.retain(promise => promise.missed != day.date)
+    cause = day.cause() else continue
+    if cause.policy_name() is some(name) {
+      booking.findings.push_unique(Finding { date: day.date, cause: name })
+    }
+
+    booking.promises.retain(promise => promise.missed != day.date)
+    if day.outcome is :made_up(made_up) {
       booking.promises.push(Promise { missed: day.date, make_up_day: made_up.make_up_day })
+    } else {
+      booking.repaid.push(day.date)
     }
   }
 }

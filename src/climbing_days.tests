@@ -160,3 +160,38 @@ test "a date that the student declined isn't offered again after the next thaw" 
   third.courses[1].days[0].cancelled = "thaw"
   expect statuses(settle(third).programs[0]) == [:made_up, :lost, :lost]
 }
+
+// Ann was ill for anchors, and the school has cancelled the make-up day that she was promised.
+fn season_with_cancelled_promise(cause: Text) -> Season {
+  var first = school_with(["ann"], [make_up("anchors", 15)])
+  first.courses[0].days[1].cancelled = none
+  first.students[0].bookings[0].attendance.push(absent(10, "ill"))
+  var second = record(first, settle(first))
+  second.make_up_days[0].cancelled = cause
+  second
+}
+
+test "a cancelled make-up day still waives the penalty after it has been replaced" {
+  var second = season_with_cancelled_promise("thaw")
+  second.make_up_days.push(make_up("anchors", 17))
+  var third = record(second, settle(second))
+  third.students[0].away = [jan(17)]
+  expect settle(third).total == Repayment { cash_cents: 120_000, credit_cents: 20_000 }
+}
+
+test "a cancelled make-up day still waives the penalty after it has been repaid" {
+  second = season_with_cancelled_promise("road")
+  var third = record(second, settle(second))
+  third.courses.push(season.Course { id: "late", requires: ["anchors"], days: [day(30)] })
+  third.students[0].bookings.push(Booking { course: "late", paid_cents: 100 })
+  expect settle(third).total == Repayment { cash_cents: 100 }
+}
+
+test "a lesson that was moved for lack of a prerequisite passes on the cause of that" {
+  first = school_with(["ann"], [make_up("anchors", 21), make_up("leading", 24)])
+  var second = record(first, settle(first))
+  second.courses.push(season.Course { id: "late", requires: ["leading"], days: [day(23)] })
+  second.students[0].bookings.push(Booking { course: "late", paid_cents: 100 })
+  gaps = settle(second).programs[0].bookings[3].endangered_by
+  expect gaps.map(gap => gap.cause.name()) == ["thaw"]
+}

@@ -3,7 +3,9 @@ import time { Date }
 import ./catalog { Catalog, by_id, find }
 import ./cause { Cause, kinder }
 import ./invalid { Invalid }
-import ./season { Attendance, Booking, Course, CourseDay, MakeUpDay, Promise, Season, Student }
+import ./season {
+  Attendance, Booking, Course, CourseDay, MakeUpDay, PolicyName, Promise, Season, Student,
+}
 import ./skills { Need }
 
 pub type Roster {
@@ -119,6 +121,11 @@ fn lessons_of(catalog: Catalog, student: Student, at: Size, away: Set<Date>) -> 
   settled_dates = booking.repaid + booking.promises.map(promise => promise.missed)
   check_dates(course, place, "day", booking.attendance.map(record => record.date))
   check_dates(course, place, "settled day", settled_dates)
+  for finding in booking.findings {
+    if not settled_dates.has(finding.date) {
+      fail Invalid { place, flaw: :unknown("settled day {finding.date}") }
+    }
+  }
 
   course.days.map(day => {
     record = booking.attendance.first_where(each_record => each_record.date == day.date)
@@ -140,6 +147,12 @@ fn lessons_of(catalog: Catalog, student: Student, at: Size, away: Set<Date>) -> 
 
     if booking.promises.first_where(promise => promise.missed == day.date) is some(promise) {
       lesson.follow(promise, catalog, place, away)
+    }
+
+    for finding in booking.findings {
+      if finding.date == day.date {
+        lesson.cause = kinder(lesson.cause, cause_named(catalog, place, finding.cause))
+      }
     }
 
     lesson
@@ -188,10 +201,18 @@ fn cause_on_record(catalog: Catalog, place: Str, day: CourseDay, record: Attenda
   var cause: Cause? = none
   if day.cancelled is some(id) { cause = :cancellation(catalog.cancellation_policies[id]) }
   if record.absent is some(id) {
-    cause = kinder(cause, :absence(find(catalog.absence_policies, place, "absence policy", id)))
+    cause = kinder(cause, cause_named(catalog, place, :absence(id)))
   }
 
   cause
+}
+
+fn cause_named(catalog: Catalog, place: Str, name: PolicyName) -> Cause {
+  match name {
+    :cancellation(id) =>
+      :cancellation(find(catalog.cancellation_policies, place, "cancellation policy", id))
+    :absence(id) => :absence(find(catalog.absence_policies, place, "absence policy", id))
+  }
 }
 
 fn state_of(catalog: Catalog, place: Str, date: Date, is_attended: Bool, is_missed: Bool) -> State {

@@ -107,3 +107,17 @@ test "a promise has to fit its make-up day" {
     }
   })
 }
+
+test "a finding has to name a policy, and a day that was settled" {
+  place = "student ann, course intro"
+  (date, cause, message) = each(
+    (10, PolicyName.cancellation("thaw"), ""),
+    (10, PolicyName.cancellation("ill"), "{place}: there's no cancellation policy ill"),
+    (10, PolicyName.absence("thaw"), "{place}: there's no absence policy thaw"),
+    (9, PolicyName.absence("ill"), "{place}: there's no settled day 2027-01-09"),
+  )
+  expect message == refusal(s => {
+    s.students[0].bookings[0].repaid = [jan(10)]
+    s.students[0].bookings[0].findings = [season.Finding { date: jan(date), cause }]
+  })
+}

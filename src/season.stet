@@ -73,7 +73,14 @@ pub data Booking {
   attendance: List<Attendance> = [],
   repaid: List<Date> = [],  // The course's days that an earlier settlement repaid.
   promises: List<Promise> = [],
+  findings: List<Finding> = [],
 }
+
+// What an earlier settlement found to be the cause of missing the course's day on `date`. Once a
+// promise has been replaced, nothing else may show that a cancellation had a part in it.
+pub data Finding { date: Date, cause: PolicyName }
+
+pub type PolicyName = cancellation(Text) | absence(Text)
 
 // A make-up place that an earlier settlement gave, for the course's day on `missed`. Once the
 // make-up day has run, `attended` has to say whether the student came.

@@ -46,3 +46,12 @@ pub fn SettledDay.is_delivered(self) -> Bool { @outcome is not :repaid(_) | :rep
 pub fn SettledDay.repayment(self) -> Repayment {
   if @outcome is :repaid(repaid) { repaid.amount } else { Repayment {} }
 }
+
+// Why the day is repaid or made up, if it's this settlement that does so.
+pub fn SettledDay.cause(self) -> Cause? {
+  match @outcome {
+    :repaid(repaid) => repaid.cause
+    :made_up(made_up) => made_up.cause
+    :attended | :going_ahead | :repaid_earlier => none
+  }
+}
