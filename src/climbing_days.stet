@@ -1,4 +1,5 @@
 // The library's entry point. It uses no files and no clock.
+import time { Date }
 import ./audit
 import ./billing { Fate, PlannedDay }
 import ./money
@@ -76,7 +77,8 @@ fn record_booking(edit booking: Booking, settled: SettledBooking) {
   for day in settled.days {
     cause = day.cause() else continue
     if cause.policy_name() is some(name) {
-      booking.findings.push_unique(Finding { date: day.date, cause: name })
+      promised_for: Date? = if day.outcome is :made_up(made_up) { made_up.date } else { none }
+      booking.findings.push_unique(Finding { date: day.date, cause: name, promised_for })
     }
 
     booking.promises.retain(promise => promise.missed != day.date)

@@ -195,3 +195,33 @@ test "a lesson that was moved for lack of a prerequisite passes on the cause of 
   gaps = settle(second).programs[0].bookings[3].endangered_by
   expect gaps.map(gap => gap.cause.name()) == ["thaw"]
 }
+
+// Ann was ill for anchors, and will be for a later course in it. She was promised that one early,
+// on January 15, and her lead course depends on it. Then the road closes.
+fn season_with_cancelled_early_promise() -> Season {
+  var first = school_with(["ann"], [make_up("anchors", 15)])
+  first.courses[0].days[1].cancelled = none
+  first.courses.push(season.Course { id: "again", days: [day(25, "anchors")] })
+  edit bookings = first.students[0].bookings
+  bookings[0].attendance.push(absent(10, "ill"))
+  bookings[0].repaid = [jan(10)]
+  bookings.push(Booking { course: "again", paid_cents: 0, attendance: [absent(25, "ill")] })
+  var second = record(first, settle(first))
+  second.make_up_days[0].cancelled = "road"
+  second
+}
+
+test "a cancelled make-up day waives the penalty even if it was ahead of the missed day" {
+  var given = season_with_cancelled_early_promise()
+  if each(false, true) { given.students[0].bookings[3].findings.clear() }
+  expect settle(given).total == Repayment { cash_cents: 120_000 }
+}
+
+test "the date of a cancelled make-up day is remembered once the missed day is repaid" {
+  var second = season_with_cancelled_early_promise()
+  second.courses.push(season.Course { id: "clinic", days: [day(18, "anchors")] })
+  second.students[0].bookings.push(Booking { course: "clinic", paid_cents: 0 })
+  var third = record(second, settle(second))
+  third.students[0].bookings[4].attendance = [absent(18, "ill")]
+  expect settle(third).total == Repayment { cash_cents: 120_000 }
+}

@@ -65,7 +65,7 @@ fn gaps_of(lesson: Lesson, learned: Skills, lessons: [Lesson], risks: [Risk?]) -
 fn why_lacking(module: Text, deadline: Date, lessons: [Lesson], risks: [Risk?]) -> Cause {
   var found: Cause? = none
   for at, lesson in lessons {
-    if lesson.module != module or min(lesson.booked_for, lesson.date) >= deadline { continue }
+    if lesson.module != module or not was_due_before(lesson, deadline) { continue }
 
     // One that has been moved past the deadline isn't traced yet.
     cause = risks[at]?.cause else lesson.cause
@@ -73,4 +73,10 @@ fn why_lacking(module: Text, deadline: Date, lessons: [Lesson], risks: [Risk?]) 
   }
 
   found else :not_booked
+}
+
+// A promise that has fallen through still counts against the school, but not against the student.
+fn was_due_before(lesson: Lesson, deadline: Date) -> Bool {
+  min(lesson.booked_for, lesson.date) < deadline
+    or (lesson.cause is some(:cancellation(_)) and lesson.first_offered < deadline)
 }

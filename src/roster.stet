@@ -26,6 +26,7 @@ pub data Climber {
 pub data Lesson {
   booking: Size,  // Its position among the student's bookings.
   booked_for: Date,
+  first_offered: Date,  // The earliest date that it was ever booked or promised for.
   promised_day: Text?,
   date: Date,
   guide: Text,
@@ -136,6 +137,7 @@ fn lessons_of(catalog: Catalog, student: Student, at: Size, away: Set<Date>) -> 
     var lesson = Lesson {
       booking: at,
       booked_for: day.date,
+      first_offered: day.date,
       promised_day: none,
       date: day.date,
       guide: day.guide,
@@ -152,6 +154,7 @@ fn lessons_of(catalog: Catalog, student: Student, at: Size, away: Set<Date>) -> 
     for finding in booking.findings {
       if finding.date == day.date {
         lesson.cause = kinder(lesson.cause, cause_named(catalog, place, finding.cause))
+        lesson.first_offered = min(lesson.first_offered, finding.promised_for else day.date)
       }
     }
 
@@ -173,6 +176,7 @@ fn check_dates(course: Course, place: Str, kind: Str, dates: [Date]) {
 fn Lesson.follow(edit self, promise: Promise, catalog: Catalog, place: Str, away: Set<Date>) {
   day = find(catalog.make_up_days, place, "make-up day", promise.make_up_day)
   if @module != day.module { fail Invalid { place, flaw: :wrong_module(day.id) } }
+  @first_offered = min(@first_offered, day.date)
   if day.cancelled is some(id) {
     @cause = kinder(@cause, :cancellation(catalog.cancellation_policies[id]))
   }

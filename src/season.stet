@@ -78,7 +78,11 @@ pub data Booking {
 
 // What an earlier settlement found to be the cause of missing the course's day on `date`. Once a
 // promise has been replaced, nothing else may show that a cancellation had a part in it.
-pub data Finding { date: Date, cause: PolicyName }
+pub data Finding {
+  date: Date,
+  cause: PolicyName,
+  promised_for: Date? = none,  // The date of the make-up day, if that settlement gave one.
+}
 
 pub type PolicyName = cancellation(Text) | absence(Text)
 
