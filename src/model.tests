@@ -1,12 +1,13 @@
 // Holds `settle` to the rules in NOTES.md on drawn seasons, by slow and obvious means.
 import random
 import time { Date }
+import ./cause { Cause }
 import ./climbing_days { record, settle }
 import ./money { Repayment }
 import ./samples { day, jan, make_up, school_with }
 import ./season { Course, CourseDay, MakeUpDay, Season, Student }
 import ./settlement { Outcome, Program, Settlement }
-import ./worlds { course_of, draw_season, pass_time }
+import ./worlds { course_of, draw_season, hear_news, pass_time }
 
 // A booked day. `on` is the date that the student climbs it, if they do.
 data Entry { course: Course, day: CourseDay, outcome: Outcome, on: Date? }
@@ -71,6 +72,77 @@ fn empty_places(world: Season, settled: Settlement, offered: MakeUpDay) -> Int {
   min(offered.spare_places - given, limit - group)
 }
 
+// One settlement of a season. It has the earlier ones, and the season as each so far found it, so
+// that the model doesn't depend on what `record` keeps.
+data Round { world: Season, settled: Settlement, earlier: List<Settlement>, history: List<Season> }
+
+fn rounds_of(seed: u64) -> List<Round> {
+  var rng = random.new(seed)
+  var world = draw_season(edit rng), rounds = List<Round>()
+  for until in [rng.between(2, 5), 5, 6, 8, 11, 25] {
+    pass_time(edit rng, edit world, until)
+    hear_news(edit rng, edit world)
+    settled = settle(world)
+    earlier = rounds.map(round => round.settled)
+    history = rounds.map(round => round.world) + [world]
+    rounds.push(Round { world, settled, earlier, history })
+    world = record(world, settled)
+  }
+
+  rounds
+}
+
+// Why an earlier settlement repaid this day, if one did. That was tested in its own round.
+fn earlier_cause(round: Round, student_at: Int, entry: Entry) -> Cause? {
+  for settled in round.earlier {
+    for booking in settled.programs[student_at].bookings {
+      if booking.course != entry.course.id { continue }
+      for booked in booking.days {
+        if booked.date == entry.day.date and booked.outcome is :repaid(repaid) {
+          return repaid.cause
+        }
+      }
+    }
+  }
+
+  none
+}
+
+// A make-up place that a student was given at some time, for the day of `course` on `missed`.
+data Given { course: Text, missed: Date, on: Date, attended: Bool? }
+
+fn places_given(round: Round, student_at: Int) -> List<Given> {
+  var given = List<Given>()
+  for world in round.history {
+    for booking in world.students[student_at].bookings {
+      for promise in booking.promises {
+        offered = world.make_up_days.first_where(offered => offered.id == promise.make_up_day)
+          else panic("a promise names a make-up day")
+        given.push(Given {
+          course: booking.course,
+          missed: promise.missed,
+          on: offered.date,
+          attended: promise.attended,
+        })
+      }
+    }
+  }
+
+  given
+}
+
+fn is_absent(student: Student, date: Date) -> Bool {
+  student.bookings.any(
+    booking => booking.attendance.any(kept => kept.date == date and not kept.attended)
+  )
+}
+
+fn can_come(student: Student, given: [Given], date: Date) -> Bool {
+  not student.away.has(date)
+    and not is_absent(student, date)
+    and not given.any(place => place.on == date and place.attended == false)
+}
+
 // Tries every way to put the repaid lessons from `from` on into `open` make-up days.
 fn can_be_completed(
   world: Season,
@@ -83,8 +155,7 @@ fn can_be_completed(
   entry = entries[from]
   if entry.on is none and entry.outcome is :repaid(repaid) and repaid.cause.offers_make_up() {
     for offered in open {
-      if entry.day.module != offered.module or student.away.has(offered.date) { continue }
-      if is_absent(student, offered.date) { continue }
+      if entry.day.module != offered.module { continue }
       var changed = copy entries
       changed[from].on = offered.date
       if can_be_completed(world, student, changed, open, from + 1) { return true }
@@ -94,39 +165,38 @@ fn can_be_completed(
   can_be_completed(world, student, entries, open, from + 1)
 }
 
-fn is_absent(student: Student, date: Date) -> Bool {
-  student.bookings.any(
-    booking => booking.attendance.any(kept => kept.date == date and not kept.attended)
-  )
-}
-
-// Whether the student's own absences would cost them this day, had nothing been cancelled.
-fn is_own_doing(world: Season, student: Student, entries: [Entry], at: Int) -> Bool {
+// The days that a student would have climbed had nothing been cancelled, if they came for each on
+// the dates that `comes` allows.
+fn without_cancellations(
+  world: Season,
+  student: Student,
+  entries: [Entry],
+  comes: fn(Entry, Date) -> Bool,
+) -> List<Entry> {
   var imagined = entries.map(entry => Entry { ..entry, on: none })
   for date in jan(1).through(jan(31)) {
-    for other, entry in entries {
-      if entry.day.date != date or is_absent(student, date) { continue }
-      if entry.outcome is :attended or is_qualified(world, student, imagined, entry, date) {
-        imagined[other].on = date
+    for at, entry in entries {
+      if imagined[at].on is not none { continue }
+      if (entry.on == date and date <= world.as_of)
+          or (comes(entry, date) and is_qualified(world, student, imagined, entry, date)) {
+        imagined[at].on = date
       }
     }
   }
 
-  imagined[at].on is none
+  imagined
 }
 
-fn world_after_thaw(seed: u64) -> Season {
-  var rng = random.new(seed)
-  var world = draw_season(edit rng)
-  pass_time(edit rng, edit world, rng.between(2, 5))
-  world
-}
-
-test "every program can be followed, and no make-up day is overfilled" (seed: u64) {
-  world = world_after_thaw(seed)
-  settled = settle(world)
+fn expect_safe(round: Round) {
+  Round { world, settled, .. } = round
   for at, student in world.students {
-    expect is_possible(world, student, entries_of(world, student, settled.programs[at]))
+    entries = entries_of(world, student, settled.programs[at])
+    expect is_possible(world, student, entries)
+    for entry in entries {
+      if entry.outcome is :made_up(made_up) and made_up.date > world.as_of {
+        expect can_come(student, places_given(round, at), made_up.date)
+      }
+    }
   }
 
   for offered in world.make_up_days {
@@ -134,9 +204,12 @@ test "every program can be followed, and no make-up day is overfilled" (seed: u6
   }
 }
 
-test "no day is lost while the places that would save it stand empty" (seed: u64) {
-  world = world_after_thaw(seed)
-  settled = settle(world)
+test "every program can be followed, and no make-up day is overfilled" (seed: u64) {
+  for round in rounds_of(seed) { expect_safe(round) }
+}
+
+fn expect_no_place_wasted(round: Round) {
+  Round { world, settled, .. } = round
   open = world.make_up_days.filter(offered => {
     offered.date > world.as_of
       and offered.cancelled is none
@@ -145,39 +218,78 @@ test "no day is lost while the places that would save it stand empty" (seed: u64
 
   for student_at, student in world.students {
     entries = entries_of(world, student, settled.programs[student_at])
+    given = places_given(round, student_at)
+    usable = open.filter(offered => can_come(student, given, offered.date))
     for at, entry in entries {
-      if entry.on is not none or entry.day.date <= world.as_of or entry.day.cancelled is not none {
-        continue
-      }
+      if entry.outcome is not :repaid(_) or entry.day.date <= world.as_of { continue }
+      if entry.day.cancelled is not none or is_absent(student, entry.day.date) { continue }
 
+      // A student who was moved to a make-up day has given up their place on the booked one.
+      if given.any(place => place.is_for(entry)) { continue }
       var with_day = copy entries
       with_day[at].on = entry.day.date
-      expect not can_be_completed(world, student, with_day, open, 0)
+      expect not can_be_completed(world, student, with_day, usable, 0)
+    }
+  }
+}
+
+fn Given.is_for(self, entry: Entry) -> Bool {
+  @course == entry.course.id and @missed == entry.day.date
+}
+
+test "no day is lost while the places that would save it stand empty" (seed: u64) {
+  for round in rounds_of(seed) { expect_no_place_wasted(round) }
+}
+
+fn expect_fair_penalties(round: Round) {
+  Round { world, settled, .. } = round
+  for student_at, student in world.students {
+    entries = entries_of(world, student, settled.programs[student_at])
+    given = places_given(round, student_at)
+    imagined = without_cancellations(world, student, entries, (entry, date) => {
+      if earlier_cause(round, student_at, entry) is some(:absence(_) | :not_booked) { return false }
+      (entry.day.date == date and not is_absent(student, date))
+        or (given.any(place => place.is_for(entry) and place.on == date)
+          and can_come(student, given, date))
+    })
+
+    for at, entry in entries {
+      if entry.outcome is :repaid(repaid)
+          and (repaid.cause is :absence(_) or repaid.amount.penalty_cents > 0) {
+        expect entry.day.cancelled is none and imagined[at].on is none
+      }
     }
   }
 }
 
 test "a penalty is only ever for a day that the student's own absence cost them" (seed: u64) {
-  world = world_after_thaw(seed)
-  settled = settle(world)
+  for round in rounds_of(seed) { expect_fair_penalties(round) }
+}
+
+fn expect_really_not_booked(round: Round) {
+  Round { world, settled, .. } = round
   for student_at, student in world.students {
     entries = entries_of(world, student, settled.programs[student_at])
-    for at, entry in entries {
-      if entry.outcome is :repaid(repaid) and repaid.amount.penalty_cents > 0 {
-        expect entry.day.cancelled is none and is_own_doing(world, student, entries, at)
-      }
+    as_booked = without_cancellations(world, student, entries, (entry, date) => {
+      entry.day.date == date and earlier_cause(round, student_at, entry) != :not_booked
+    })
+
+    if entries.any(entry => entry.outcome is :repaid(repaid) and repaid.cause is :not_booked) {
+      expect as_booked.any(entry => entry.on is none)
     }
   }
 }
 
+test "a loss is only called not booked if the student booked a day that they couldn't reach" (
+  seed: u64,
+) {
+  for round in rounds_of(seed) { expect_really_not_booked(round) }
+}
+
 test "over a season of settlements, each day is delivered or repaid just once" (seed: u64) {
-  var rng = random.new(seed)
-  var world = draw_season(edit rng)
   var returned = Map<(Text, Text), Int>()
-  for until in [3, 5, 8, 11, 20] {
-    pass_time(edit rng, edit world, until)
-    settled = settle(world)
-    for program in settled.programs {
+  for round in rounds_of(seed) {
+    for program in round.settled.programs {
       for booking in program.bookings {
         total = booking.total
         edit so_far = returned.get_or_insert((program.student, booking.course), 0)
@@ -190,7 +302,7 @@ test "over a season of settlements, each day is delivered or repaid just once" (
     }
 
     // Settling again, with nothing new, changes nothing.
-    world = record(world, settled)
+    world = record(round.world, round.settled)
     expect settle(world).total == Repayment {} and record(world, settle(world)) == world
   }
 }

@@ -15,6 +15,10 @@ fn some_of(edit rng: Rng, ids: [Text], chance: F64) -> List<Text> {
 
 fn one_of(edit rng: Rng, ids: [Text]) -> Text { ids[rng.below(ids.size)] }
 
+fn draw_cancellation(edit rng: Rng) -> Text {
+  if rng.chance(0.9) { "thaw" } else { "road" }
+}
+
 // Nothing has run yet, and nothing is cancelled.
 pub fn draw_season(edit rng: Rng) -> Season {
   var drawn = Season { ..school(), as_of: jan(1), modules: [], courses: [] }
@@ -26,15 +30,7 @@ pub fn draw_season(edit rng: Rng) -> Season {
   drawn.students =
     List.filled_by(rng.between(1, 4), at => draw_student(edit rng, at, drawn.courses))
   drawn.guides = guide_ids.map(id => Guide { id, group_limit: drawn.students.size })
-  for at in 0..rng.below(14) {
-    date = jan(rng.between(4, 13))
-    guide = one_of(edit rng, guide_ids)
-    if drawn.make_up_days.any(day => day.date == date and day.guide == guide) { continue }
-    module = one_of(edit rng, module_ids)
-    day = MakeUpDay { id: "m{at}", date, guide, module, spare_places: rng.between(1, 2) }
-    drawn.make_up_days.push(day)
-  }
-
+  for _ in 0..rng.below(14) { offer_make_up_day(edit rng, edit drawn) }
   drawn
 }
 
@@ -79,13 +75,16 @@ pub fn pass_time(edit rng: Rng, edit world: Season, until: Int) {
   for edit course in world.courses {
     for edit day in course.days {
       if from < day.date <= jan(until + 2) and day.cancelled is none and rng.chance(0.35) {
-        day.cancelled = if rng.chance(0.9) { "thaw" } else { "road" }
+        day.cancelled = draw_cancellation(edit rng)
       }
     }
   }
 
+  thaw_chance = if rng.chance(0.3) { 0.3 } else { 0.05 }
   for edit day in world.make_up_days {
-    if from < day.date and rng.chance(0.05) { day.cancelled = "thaw" }
+    if from < day.date and day.cancelled is none and rng.chance(thaw_chance) {
+      day.cancelled = draw_cancellation(edit rng)
+    }
   }
 
   for edit student in world.students {
@@ -93,7 +92,8 @@ pub fn pass_time(edit rng: Rng, edit world: Season, until: Int) {
       for day in copy course_of(world.courses, booking).days {
         is_settled = booking.repaid.has(day.date)
           or booking.promises.any(promise => promise.missed == day.date)
-        if from < day.date <= to and day.cancelled is none and not is_settled {
+        if is_settled or has_record(booking, day.date) { continue }
+        if from < day.date <= to and day.cancelled is none {
           absent: Text? = if rng.chance(0.15) {
             one_of(edit rng, ["ill", "ill", "no-show"])
           } else {
@@ -107,10 +107,73 @@ pub fn pass_time(edit rng: Rng, edit world: Season, until: Int) {
       for edit promise in booking.promises {
         day = world.make_up_days.first_where(day => day.id == promise.make_up_day)
           else panic("a promise names a make-up day")
-        if from < day.date <= to and day.cancelled is none { promise.attended = rng.chance(0.8) }
+        if from < day.date <= to and day.cancelled is none and promise.attended is none {
+          promise.attended = rng.chance(0.8)
+        }
       }
     }
   }
+}
+
+// What else reaches the office between two settlements: more make-up days, climbers from outside,
+// late bookings, notices of absence and places that are declined.
+pub fn hear_news(edit rng: Rng, edit world: Season) {
+  for _ in 0..rng.below(5) { offer_make_up_day(edit rng, edit world) }
+  for at in 0..world.make_up_days.size {
+    if rng.chance(0.1) { fill_group(edit rng, edit world, at) }
+  }
+
+  for edit student in world.students {
+    if rng.chance(0.1) { student.away.push(jan(rng.between(4, 13))) }
+    for edit booking in student.bookings {
+      for day in copy course_of(world.courses, booking).days {
+        if day.date > world.as_of and not has_record(booking, day.date) and rng.chance(0.04) {
+          booking.attendance.push(Attendance { date: day.date, absent: "ill" })
+        }
+      }
+
+      for edit promise in booking.promises {
+        if promise.attended is none and rng.chance(0.1) { promise.attended = false }
+      }
+    }
+  }
+
+  if world.as_of < jan(16) and rng.chance(0.3) { sell_late_trip(edit rng, edit world) }
+}
+
+fn offer_make_up_day(edit rng: Rng, edit world: Season) {
+  date = jan(rng.between(4, 13))
+  guide = one_of(edit rng, guide_ids)
+  if world.make_up_days.any(day => day.date == date and day.guide == guide) { return }
+  id = "m{world.make_up_days.size}"
+  module = one_of(edit rng, module_ids)
+  world.make_up_days.push(MakeUpDay { id, date, guide, module, spare_places: rng.between(1, 2) })
+}
+
+// Adds outsiders to a make-up day's group, until it has room for one more at most.
+fn fill_group(edit rng: Rng, edit world: Season, at: Int) {
+  offered = world.make_up_days[at]
+  booked = world.students.count(student => student.bookings.any(booking => {
+    booking.promises.any(promise => promise.make_up_day == offered.id)
+      or course_of(world.courses, booking).days
+        .any(day => (day.date, day.guide) == (offered.date, offered.guide))
+  }))
+
+  world.make_up_days[at].other_students = max(0, world.students.size - booked - rng.below(2))
+}
+
+// Everyone books one more trip, on a date after all the other courses.
+fn sell_late_trip(edit rng: Rng, edit world: Season) {
+  id = "c{world.courses.size}"
+  day = CourseDay { date: jan(14 + world.courses.size), guide: "mara" }
+  world.courses.push(Course { id, requires: some_of(edit rng, module_ids, 0.4), days: [day] })
+  for edit student in world.students {
+    student.bookings.push(Booking { course: id, paid_cents: rng.below(1000) })
+  }
+}
+
+fn has_record(booking: Booking, date: Date) -> Bool {
+  booking.attendance.any(record => record.date == date)
 }
 
 pub fn course_of(courses: [Course], booking: Booking) -> read Course {
