@@ -23,7 +23,15 @@ pub spec fn is_fair(paid: Cents, settled: SettledBooking) -> Bool {
     // If a cancellation costs me the whole booking, I get every cent that's left back in cash.
     and if is_lost_to_the_school(settled.days) {
       settled.total.cash_cents == paid - settled.days.sum(day => earlier_cents(day))
+    } else {
+      every day in settled.days { is_repaid_by_policy(day) }
     }
+}
+
+spec fn is_repaid_by_policy(day: SettledDay) -> Bool {
+  if day.outcome is :repaid(repaid) {
+    money.follows_policy(repaid.amount, day.price_cents, repaid.cause)
+  }
 }
 
 spec fn earlier_cents(day: SettledDay) -> Int {
@@ -73,6 +81,8 @@ fn settle_days(paid: Cents, planned: [PlannedDay]) -> List<SettledDay> {
     every day in result {
       day.repayment().cash_cents == day.price_cents - earlier_cents(day)
     }
+  } else {
+    every day in result { is_repaid_by_policy(day) }
   }
 
   prices = money.day_prices(paid, planned.size)

@@ -41,21 +41,25 @@ pub fn day_prices(paid: Cents, day_count: Size) -> List<Cents> {
   prices
 }
 
-// Repays a missed day as the policy for its cause says. A penalty is rounded down.
-pub fn repay(price: Cents, cause: Cause) -> Repayment {
-  claim result.whole() == price
-  claim match cause {
+// A missed day is repaid in the tender that its cause's policy names, less only that policy's
+// penalty, which is rounded down.
+pub spec fn follows_policy(amount: Repayment, price: Cents, cause: Cause) -> Bool {
+  amount.whole() == price and match cause {
     :cancellation(policy) => price == match policy.repay_in {
-      :cash => result.cash_cents
-      :credit => result.credit_cents
+      :cash => amount.cash_cents
+      :credit => amount.credit_cents
     }
-    :absence(policy) => result.penalty_cents == price * policy.penalty_percent / 100
+    :absence(policy) => amount.penalty_cents == price * policy.penalty_percent / 100
       and 0 == match policy.repay_in {
-        :cash => result.credit_cents
-        :credit => result.cash_cents
+        :cash => amount.credit_cents
+        :credit => amount.cash_cents
       }
-    :not_booked => result.cash_cents == price
+    :not_booked => amount.cash_cents == price
   }
+}
+
+pub fn repay(price: Cents, cause: Cause) -> Repayment {
+  claim follows_policy(result, price, cause)
 
   penalty_cents = price.mul_div(cause.penalty_percent(), 100, :floor) else never
   match cause.tender() {
