@@ -1,6 +1,7 @@
 // Checks that revised programs are safe to follow. It reads only the school's own records, and
 // shares no code with the planner, so that one slip can't fool both.
 import time { Date }
+import ./cause { Cause }
 import ./season { Attendance, Booking, Course, CourseDay, MakeUpDay, Season, Student }
 import ./settlement { MadeUp, Outcome, Program, Settlement }
 
@@ -12,13 +13,16 @@ pub type Breach =
   | over_spare_places(make_up_day: Text)
 
 // A day that a student has spent with a guide, or will.
-data Outing { date: Date, guide: Text, teaches: Text?, requires: List<Text>, make_up_day: Text? }
+data Outing { date: Date, guide: Text, teaches: Text?, requires: List<Due>, make_up_day: Text? }
+
+data Due { module: Text, before: Date }
 
 data Records {
   as_of: Date,
   requires: Map<Text, List<Text>>,
   courses: Map<Text, Course>,
   make_up_days: Map<Text, MakeUpDay>,
+  causes_with_make_up: List<Cause>,
 }
 
 // The season has to be one that `settle` accepts, and the settlement has to have its days.
@@ -33,6 +37,7 @@ fn check(season: Season, settlement: Settlement) {
     requires: Map.of(season.modules, module => (module.id, module.requires)),
     courses: Map.of(season.courses, course => (course.id, course)),
     make_up_days: Map.of(season.make_up_days, day => (day.id, day)),
+    causes_with_make_up: causes_with_make_up(season),
   }
 
   var to_come = List<Outing>()
@@ -45,6 +50,24 @@ fn check(season: Season, settlement: Settlement) {
   check_groups(season, to_come)
 }
 
+fn causes_with_make_up(season: Season) -> List<Cause> {
+  cancellations = season.cancellation_policies.filter(policy => policy.offers_make_up)
+  absences = season.absence_policies.filter(policy => policy.offers_make_up)
+  cancellations.map(policy => Cause.cancellation(policy))
+    + absences.map(policy => Cause.absence(policy))
+}
+
+// What a student needs in order to take this day of a course on `date`.
+fn prerequisites(records: Records, course: Course, day: CourseDay, date: Date) -> List<Due> {
+  start = course.days.first_where(each_day => each_day.cancelled is none)?.date else date
+  var dues = course.requires.map(module => Due { module, before: min(start, date) })
+  if day.module is some(taught) {
+    dues += records.requires[taught].map(module => Due { module, before: date })
+  }
+
+  dues
+}
+
 fn outings_of(records: Records, student: Student, program: Program) -> List<Outing> {
   var outings = List<Outing>()
   for booking_at, booking in student.bookings {
@@ -55,26 +78,16 @@ fn outings_of(records: Records, student: Student, program: Program) -> List<Outi
         fail Breach.contradicts_records(student.id, day.date)
       }
 
-      var requires = course.requires
-      if day.module is some(module) { requires += records.requires[module] }
-      booked = Outing {
-        date: day.date,
-        guide: day.guide,
+      if outcome is :repaid(_) | :repaid_earlier { continue }
+      moved: MadeUp? = if outcome is :made_up(made_up) { made_up } else { none }
+      date = moved?.date else day.date
+      outings.push(Outing {
+        date,
+        guide: moved?.guide else day.guide,
         teaches: day.module,
-        requires,
-        make_up_day: none,
-      }
-
-      match outcome {
-        :attended | :going_ahead => outings.push(booked)
-        :made_up(moved) => outings.push(Outing {
-          ..booked,
-          date: moved.date,
-          guide: moved.guide,
-          make_up_day: moved.make_up_day,
-        })
-        :repaid(_) | :repaid_earlier => {}
-      }
+        requires: prerequisites(records, course, day, date),
+        make_up_day: moved?.make_up_day,
+      })
     }
   }
 
@@ -110,9 +123,28 @@ fn agrees_with_records(
       and day.module == offered.module
       and offered.cancelled is none
       and offered.date > records.as_of
-      and not student.away.has(offered.date)
-    :repaid(repaid) => day.cancelled is none or repaid.cause is :cancellation(_)
+      and can_come(records, student, offered.date)
+      and match moved.cause {
+        some(cause) => records.causes_with_make_up.has(cause) and fits_day(cause, day)
+        none => promise?.make_up_day == offered.id
+      }
+    :repaid(repaid) => fits_day(repaid.cause, day)
   }
+}
+
+// A cancelled day is settled by its own cancellation's policy.
+fn fits_day(cause: Cause, day: CourseDay) -> Bool {
+  day.cancelled is none or (cause is :cancellation(policy) and policy.cause == day.cancelled)
+}
+
+fn can_come(records: Records, student: Student, date: Date) -> Bool {
+  not student.away.has(date) and not student.bookings.any(booking => {
+    booking.attendance.any(record => record.date == date and record.absent is not none)
+      or booking.promises.any(
+        promise => promise.attended == false
+          and records.make_up_days[promise.make_up_day].date == date
+      )
+  })
 }
 
 fn is_on(moved: MadeUp, day: MakeUpDay) -> Bool {
@@ -126,13 +158,15 @@ fn check_student(as_of: Date, student: Student, outings: [Outing]) {
       fail Breach.in_two_places(student.id, outing.date)
     }
 
-    for module in outing.requires {
-      is_taught = outings.any(other => other.date < outing.date and other.teaches == module)
-      if not is_taught and not student.has.has(module) {
-        fail Breach.lacks_prerequisite(student.id, outing.date)
-      }
+    if not outing.requires.all(due => is_met(due, student, outings)) {
+      fail Breach.lacks_prerequisite(student.id, outing.date)
     }
   }
+}
+
+fn is_met(due: Due, student: Student, outings: [Outing]) -> Bool {
+  student.has.has(due.module)
+    or outings.any(outing => outing.date < due.before and outing.teaches == due.module)
 }
 
 fn check_groups(season: Season, to_come: [Outing]) {

@@ -1,7 +1,7 @@
 // Each test spoils a sound settlement, or the season under it, and expects the audit to notice.
 import ./climbing_days { settle }
 import ./money { Repayment }
-import ./samples { absent, jan, make_up, school_with }
+import ./samples { absent, day, jan, make_up, school_with }
 import ./season { Promise }
 import ./settlement { Repaid }
 
@@ -22,7 +22,7 @@ fn move_make_up(edit given: Season, edit ann: Program, offered: MakeUpDay) {
     make_up_day: offered.id,
     date: offered.date,
     guide: offered.guide,
-    cause: :not_booked,
+    cause: :cancellation(given.cancellation_policies[0]),
   })
 }
 
@@ -80,5 +80,41 @@ test "an outcome that the records rule out is caught" {
       ]
     }
     else => move_make_up(edit s, edit ann, make_up("anchors", 10))
+  }) == :contradicts_records("ann", jan(10))
+}
+
+test "a course's own prerequisite that comes after its first day is caught" {
+  // The trip starts before the lead course, and Ann joins it for its second day.
+  first_day_runs = each(true, false)
+  expect breach_after((s, ann) => {
+    s.students.truncate(1)
+    s.courses[2].days[0] = day(19, cancelled: if first_day_runs { none } else { "thaw" })
+    s.students[0].bookings[2].repaid = [jan(19)]
+    ann.bookings[2].days[0].outcome = :repaid_earlier
+  }) == if first_day_runs { :lacks_prerequisite("ann", jan(28)) } else { none }
+}
+
+test "a make-up day on a date of absence is caught" {
+  expect breach_after((s, _) => if each(true, false) {
+    s.courses[1].days[0].date = jan(15)
+    s.students[0].bookings[1].attendance = [absent(15, "ill")]
+  } else {
+    declined = Promise { missed: jan(10), make_up_day: "anchors-15", attended: false }
+    s.students[0].bookings[0].promises = [declined]
+  }) == :contradicts_records("ann", jan(10))
+}
+
+test "a make-up day that no policy offers and nobody promised is caught" {
+  expect breach_after((s, ann) => if edit ann.bookings[0].days[1].outcome is :made_up(moved) {
+    match each(0..5) {
+      0 => s.cancellation_policies[0].offers_make_up = false
+      1 => s.courses[0].days[1].cancelled = "road"
+      2 => {
+        s.courses[0].days[1].cancelled = "road"
+        moved.cause = :cancellation(s.cancellation_policies[1])
+      }
+      3 => moved.cause = :not_booked
+      else => moved.cause = none
+    }
   }) == :contradicts_records("ann", jan(10))
 }
