@@ -1,5 +1,6 @@
-// Checks that revised programs are safe to follow. It reads only the school's own records, and
-// shares no code with the planner, so that one slip can't fool both.
+// Checks that revised programs are safe to follow, and blame no student for a cancellation. It
+// reads only the school's own records, and shares no code with the planner, so that one slip can't
+// fool both.
 import time { Date }
 import ./cause { Cause }
 import ./season { Attendance, Booking, Course, CourseDay, MakeUpDay, Season, Student }
@@ -9,6 +10,7 @@ pub type Breach =
   | contradicts_records(student: Text, date: Date)
   | lacks_prerequisite(student: Text, date: Date)
   | in_two_places(student: Text, date: Date)
+  | hides_cancellation(student: Text, date: Date)
   | over_group_limit(guide: Text, date: Date)
   | over_spare_places(make_up_day: Text)
 
@@ -44,6 +46,7 @@ fn check(season: Season, settlement: Settlement) {
   for at, student in season.students {
     outings = outings_of(records, student, settlement.programs[at])
     check_student(season.as_of, student, outings)
+    check_causes(student, losses_of(records, student, settlement.programs[at]), outings)
     to_come.append(outings.filter(outing => outing.date > season.as_of))
   }
 
@@ -167,6 +170,85 @@ fn check_student(as_of: Date, student: Student, outings: [Outing]) {
 fn is_met(due: Due, student: Student, outings: [Outing]) -> Bool {
   student.has.has(due.module)
     or outings.any(outing => outing.date < due.before and outing.teaches == due.module)
+}
+
+// A day that the student doesn't climb as they booked it.
+data Loss {
+  date: Date,           // That of its promised place, if that still stands.
+  first_offered: Date,  // The earliest that it could have been taken, but for a cancellation.
+  teaches: Text?,
+  requires: List<Due>,
+  is_cancelled: Bool,  // Whether the records show a cancellation of it, or of its promised place.
+  named_cause: Cause?,
+}
+
+fn losses_of(records: Records, student: Student, program: Program) -> List<Loss> {
+  var losses = List<Loss>()
+  for booking_at, booking in student.bookings {
+    for day_at, day in records.courses[booking.course].days {
+      settled = program.bookings[booking_at].days[day_at]
+      if settled.outcome is not :attended | :going_ahead {
+        losses.push(loss_of(records, student, booking, day, settled.cause()))
+      }
+    }
+  }
+
+  losses.sorted_by(loss => loss.date)
+}
+
+fn loss_of(
+  records: Records,
+  student: Student,
+  booking: Booking,
+  day: CourseDay,
+  named_cause: Cause?,
+) -> Loss {
+  findings = booking.findings.filter(finding => finding.date == day.date)
+  var is_cancelled =
+    day.cancelled is not none or findings.any(finding => finding.cause is :cancellation(_))
+  var date = day.date
+  var first_offered = findings.filter_map(finding => finding.promised_for).min() else date
+  if booking.promises.first_where(promise => promise.missed == day.date) is some(promise) {
+    promised = records.make_up_days[promise.make_up_day]
+    first_offered = min(first_offered, promised.date)
+    if promised.cancelled is not none {
+      is_cancelled = true
+    } else if promise.attended == true or can_come(records, student, promised.date) {
+      date = promised.date
+    }
+  }
+
+  Loss {
+    date,
+    first_offered: if is_cancelled { min(first_offered, day.date) } else { date },
+    teaches: day.module,
+    requires: prerequisites(records, records.courses[booking.course], day, date),
+    is_cancelled,
+    named_cause,
+  }
+}
+
+// Follows each cancellation on record through the prerequisites that the student ends up without.
+// It takes none of the settlement's causes on trust. The losses are in date order.
+fn check_causes(student: Student, losses: [Loss], outings: [Outing]) {
+  var by_school = losses.filter(loss => loss.is_cancelled)
+  for loss in losses {
+    if not loss.is_cancelled {
+      is_knock_on = loss.requires.any(due => {
+        not is_met(due, student, outings)
+          and by_school.any(
+            other => other.teaches == due.module and other.first_offered < due.before
+          )
+      })
+
+      if not is_knock_on { continue }
+      by_school.push(loss)
+    }
+
+    if loss.named_cause is some(:absence(_) | :not_booked) {
+      fail Breach.hides_cancellation(student.id, loss.date)
+    }
+  }
 }
 
 fn check_groups(season: Season, to_come: [Outing]) {

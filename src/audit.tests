@@ -1,5 +1,5 @@
 // Each test spoils a sound settlement, or the season under it, and expects the audit to notice.
-import ./climbing_days { settle }
+import ./climbing_days { record, settle }
 import ./money { Repayment }
 import ./samples { absent, day, jan, make_up, school_with }
 import ./season { Promise }
@@ -117,4 +117,43 @@ test "a make-up day that no policy offers and nobody promised is caught" {
       else => moved.cause = none
     }
   }) == :contradicts_records("ann", jan(10))
+}
+
+// Settles the season, and then puts the last day of one of Ann's bookings down to illness.
+fn breach_after_blaming(given: Season, booking: Int) -> Breach? {
+  var settled = settle(given)
+  edit days = settled.programs[0].bookings[booking].days
+  ill = Repaid { amount: Repayment {}, cause: :absence(given.absence_policies[0]) }
+  days[days.size - 1].outcome = :repaid(ill)
+  first_breach(given, settled)
+}
+
+test "a later booking that's lost through a thaw, but blamed on an absence, is caught" {
+  var given = school_with(["ann"])
+  expect breach_after_blaming(given, 1) == :hides_cancellation("ann", jan(20))
+  expect breach_after_blaming(given, 2) == :hides_cancellation("ann", jan(28))
+
+  // Now the settlement names no cause for the days that lead to the trip.
+  given.students[0].bookings[0].repaid = [jan(10)]
+  given.students[0].bookings[1].repaid = [jan(20)]
+  expect breach_after_blaming(given, 2) == :hides_cancellation("ann", jan(28))
+}
+
+test "a cancelled make-up day that's blamed on an absence is caught, even once it's replaced" {
+  var given = school_with(["ann"], [make_up("anchors", 15), make_up("anchors", 17)])
+  given.courses[0].days[1].cancelled = none
+  given.students[0].bookings[0].attendance.push(absent(10, "ill"))
+  given = record(given, settle(given))
+  given.make_up_days[0].cancelled = "thaw"
+  if each(false, true) { given = record(given, settle(given)) }
+  given.students[0].away = [jan(17)]
+  expect breach_after_blaming(given, 0) == :hides_cancellation("ann", jan(10))
+  expect breach_after_blaming(given, 2) == :hides_cancellation("ann", jan(28))
+}
+
+test "an absence may be blamed when the thaw cost the student no prerequisite" {
+  var given = school_with(["ann"])
+  given.students[0].has = ["anchors"]
+  given.students[0].bookings[1].attendance = [absent(20, "ill")]
+  expect breach_after_blaming(given, 2) is none
 }
