@@ -1,12 +1,12 @@
 // The library's entry point. It uses no files and no clock.
-import time { Date }
 import ./audit
 import ./billing { Fate, PlannedDay }
 import ./money
 import ./planner
+import ./recording
 import ./risk { Risk, trace_risks }
 import ./roster { Climber, Roster }
-import ./season { Booking, Finding, MakeUpDay, Promise, Season, Student }
+import ./season { Season, Student }
 import ./settlement { Program, SettledBooking, Settlement }
 
 // The money in a student's program follows the rules, for what that student paid.
@@ -49,45 +49,17 @@ pub fn record(take season: Season, settled: Settlement) -> Season {
   require settled.programs.map(program => program.student)
     == season.students.map(student => student.id)
 
+  claim result == Season { ..old season, students: result.students }
+  claim result.students.size == (old season).students.size
+  claim every at, student in (old season).students {
+    recording.is_recorded(student, settled.programs[at], result.students[at])
+  }
+
   for at, program in settled.programs {
-    keep_declined_dates(edit season.students[at], season.make_up_days)
-    for booking_at, booking in program.bookings {
-      record_booking(edit season.students[at].bookings[booking_at], booking)
-    }
+    recording.record_program(edit season.students[at], program, season.make_up_days)
   }
 
   season
-}
-
-// A promise that the student declined is about to be replaced, but they still can't come that day.
-fn keep_declined_dates(edit student: Student, make_up_days: [MakeUpDay]) {
-  for booking in student.bookings {
-    for promise in booking.promises {
-      if promise.attended == false
-          and make_up_days.first_where(day => day.id == promise.make_up_day) is some(declined) {
-        student.away.push_unique(declined.date)
-      }
-    }
-  }
-}
-
-fn record_booking(edit booking: Booking, settled: SettledBooking) {
-  require settled.course == booking.course
-
-  for day in settled.days {
-    cause = day.cause() else continue
-    if cause.policy_name() is some(name) {
-      promised_for: Date? = if day.outcome is :made_up(made_up) { made_up.date } else { none }
-      booking.findings.push_unique(Finding { date: day.date, cause: name, promised_for })
-    }
-
-    booking.promises.retain(promise => promise.missed != day.date)
-    if day.outcome is :made_up(made_up) {
-      booking.promises.push(Promise { missed: day.date, make_up_day: made_up.make_up_day })
-    } else {
-      booking.repaid.push(day.date)
-    }
-  }
 }
 
 fn by_booking(climber: Climber, risks: [Risk?], fates: [Fate]) -> List<List<PlannedDay>> {

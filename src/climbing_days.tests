@@ -1,5 +1,6 @@
 import ./money { Repayment }
 import ./samples { absent, attended, day, jan, make_up, school, school_with, student }
+import ./season { Booking, Course, Promise }
 import ./settlement { Status }
 
 fn program_after(change: fn(edit Season)) -> Program {
@@ -146,7 +147,7 @@ test "a promise is withdrawn when its own prerequisite falls through" {
 test "a promise falls through if the student gives notice of absence for its date" {
   var given = season_with_promise()
   given.make_up_days[1].spare_places = 1
-  given.courses.push(season.Course { id: "hike", days: [day(15)] })
+  given.courses.push(Course { id: "hike", days: [day(15)] })
   hike = Booking { course: "hike", paid_cents: 0, attendance: [absent(15, "ill")] }
   given.students[0].bookings.push(hike)
   expect anchors_day(settle(given).programs[0]) == "anchors-17"
@@ -182,7 +183,7 @@ test "a cancelled make-up day still waives the penalty after it has been replace
 test "a cancelled make-up day still waives the penalty after it has been repaid" {
   second = season_with_cancelled_promise("road")
   var third = record(second, settle(second))
-  third.courses.push(season.Course { id: "late", requires: ["anchors"], days: [day(30)] })
+  third.courses.push(Course { id: "late", requires: ["anchors"], days: [day(30)] })
   third.students[0].bookings.push(Booking { course: "late", paid_cents: 100 })
   expect settle(third).total == Repayment { cash_cents: 100 }
 }
@@ -190,7 +191,7 @@ test "a cancelled make-up day still waives the penalty after it has been repaid"
 test "a lesson that was moved for lack of a prerequisite passes on the cause of that" {
   first = school_with(["ann"], [make_up("anchors", 21), make_up("leading", 24)])
   var second = record(first, settle(first))
-  second.courses.push(season.Course { id: "late", requires: ["leading"], days: [day(23)] })
+  second.courses.push(Course { id: "late", requires: ["leading"], days: [day(23)] })
   second.students[0].bookings.push(Booking { course: "late", paid_cents: 100 })
   gaps = settle(second).programs[0].bookings[3].endangered_by
   expect gaps.map(gap => gap.cause.name()) == ["thaw"]
@@ -201,7 +202,7 @@ test "a lesson that was moved for lack of a prerequisite passes on the cause of 
 fn season_with_cancelled_early_promise() -> Season {
   var first = school_with(["ann"], [make_up("anchors", 15)])
   first.courses[0].days[1].cancelled = none
-  first.courses.push(season.Course { id: "again", days: [day(25, "anchors")] })
+  first.courses.push(Course { id: "again", days: [day(25, "anchors")] })
   edit bookings = first.students[0].bookings
   bookings[0].attendance.push(absent(10, "ill"))
   bookings[0].repaid = [jan(10)]
@@ -219,7 +220,7 @@ test "a cancelled make-up day waives the penalty even if it was ahead of the mis
 
 test "the date of a cancelled make-up day is remembered once the missed day is repaid" {
   var second = season_with_cancelled_early_promise()
-  second.courses.push(season.Course { id: "clinic", days: [day(18, "anchors")] })
+  second.courses.push(Course { id: "clinic", days: [day(18, "anchors")] })
   second.students[0].bookings.push(Booking { course: "clinic", paid_cents: 0 })
   var third = record(second, settle(second))
   third.students[0].bookings[4].attendance = [absent(18, "ill")]
