@@ -57,9 +57,26 @@ spec fn is_repaid_for_cancellation(day: SettledDay) -> Bool {
   day.outcome is :repaid(repaid) and repaid.cause is :cancellation(_)
 }
 
+// Pricing a day doesn't change what becomes of it.
+pub spec fn shows(day: SettledDay, date: Date, module: Text?, fate: Fate) -> Bool {
+  day.date == date and day.module == module and match day.outcome {
+    :attended => fate is :attended
+    :going_ahead => fate is :going_ahead
+    :made_up(made_up) => fate == :made_up(made_up)
+    :repaid(repaid) => fate == :given_up(repaid.cause)
+    :repaid_earlier => fate is :repaid_earlier
+  }
+}
+
+spec fn show(days: [SettledDay], planned: [PlannedDay]) -> Bool {
+  days.size == planned.size
+    and every at, day in planned { shows(days[at], day.date, day.module, day.fate) }
+}
+
 pub fn settle_booking(booking: Booking, planned: [PlannedDay]) -> SettledBooking {
   require planned.size > 0
   claim is_fair(booking.paid_cents, result)
+  claim result.course == booking.course and show(result.days, planned)
 
   days = settle_days(booking.paid_cents, planned)
   endangered_by = distinct_gaps(planned)
@@ -75,6 +92,7 @@ pub fn settle_booking(booking: Booking, planned: [PlannedDay]) -> SettledBooking
 
 fn settle_days(paid: Cents, planned: [PlannedDay]) -> List<SettledDay> {
   require planned.size > 0
+  claim show(result, planned)
   claim result.sum(day => day.price_cents) == paid
   claim every day in result { is_settled_once(day) and has_no_unfair_penalty(day) }
   claim if is_lost_to_the_school(result) {

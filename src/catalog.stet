@@ -1,6 +1,7 @@
 // The school's side of a season, checked and indexed by id.
 import graph
 import time { Date }
+import ./facts
 import ./invalid { Invalid }
 import ./season { AbsencePolicy, CancellationPolicy, Course, Guide, MakeUpDay, Module, Season }
 
@@ -13,10 +14,19 @@ pub type Catalog {
   pub readonly absence_policies: Map<Text, AbsencePolicy>,
   pub readonly courses: Map<Text, Course>,
   pub readonly make_up_days: Map<Text, MakeUpDay>,
+  pub readonly source: ProofOnly<Season>,
 }
+  claim @as_of == @source.as_of
+  claim every id: Text { @courses.get(id) == facts.course_named(@source, id) }
+  claim every id: Text {
+    @make_up_days.get(id) == facts.make_up_day_named(@source, id)
+  }
 
 pub fn Catalog.of(season: Season) -> Catalog {
+  claim if succeeds { result.source == season }
+
   catalog = Catalog {
+    source: proof_only(season),
     as_of: season.as_of,
     modules: by_id(season.modules, "season", "module", module => module.id),
     guides: by_id(season.guides, "season", "guide", guide => guide.id),
@@ -49,8 +59,18 @@ pub fn by_id<T: Copy + Owned>(
   kind: Str,
   id_of: fn(T) -> Text,
 ) -> Map<Text, T> {
+  claim if succeeds {
+    every id: Text {
+      identical(result.get(id), items.first_where(item => id_of(item) == id))
+    }
+  }
+
   var index = Map<Text, T>()
-  for item in items {
+  for at, item in items {
+    invariant every id: Text {
+      identical(index.get(id), items[..at].first_where(other => id_of(other) == id))
+    }
+
     id = id_of(item)
     if index.has(id) { fail Invalid { place, flaw: :listed_twice("{kind} {id}") } }
     index[id] = item

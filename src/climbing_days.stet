@@ -1,20 +1,24 @@
 // The library's entry point. It uses no files and no clock.
 import ./audit
 import ./billing { Fate, PlannedDay }
+import ./catalog { Catalog }
+import ./facts
 import ./money
 import ./planner
 import ./recording
 import ./risk { Risk, trace_risks }
-import ./roster { Climber, Roster }
+import ./roster { Climber, Lesson, Roster }
+import ./rules
 import ./season { Season, Student }
 import ./settlement { Program, SettledBooking, Settlement }
 
-// The money in a student's program follows the rules, for what that student paid.
-pub spec fn is_fair_to(student: Student, program: Program) -> Bool {
+// The money in a student's program follows the rules, for what they paid and were repaid.
+pub spec fn is_fair_to(season: Season, student: Student, program: Program) -> Bool {
   program.student == student.id
     and program.bookings.size == student.bookings.size
     and every at, booking in student.bookings {
       billing.is_fair(booking.paid_cents, program.bookings[at])
+        and rules.keeps_history(season, booking, program.bookings[at])
     }
     and money.adds_up(program.total, program.bookings.map(booking => booking.total))
 }
@@ -24,7 +28,7 @@ pub spec fn is_fair_to(student: Student, program: Program) -> Bool {
 pub fn settle(season: Season) -> Settlement {
   claim if succeeds {
     result.programs.size == season.students.size
-      and every at, student in season.students { is_fair_to(student, result.programs[at]) }
+      and every at, student in season.students { is_fair_to(season, student, result.programs[at]) }
       and money.adds_up(result.total, result.programs.map(program => program.total))
   }
 
@@ -34,8 +38,8 @@ pub fn settle(season: Season) -> Settlement {
   risks = roster.climbers.map(trace_risks)
   fates = planner.plan(roster, risks)
   var programs = List<Program>()
-  for at, student in season.students {
-    programs.push(program_of(student, by_booking(roster.climbers[at], risks[at], fates[at])))
+  for at, climber in roster.climbers {
+    programs.push(program_of(roster.catalog, climber, risks[at], fates[at]))
   }
 
   settled = Settlement { total: money.total(programs.map(program => program.total)), programs }
@@ -62,24 +66,44 @@ pub fn record(take season: Season, settled: Settlement) -> Season {
   season
 }
 
-fn by_booking(climber: Climber, risks: [Risk?], fates: [Fate]) -> List<List<PlannedDay>> {
-  var bookings = List.filled(climber.student.bookings.size, List<PlannedDay>())
-  for at, lesson in climber.lessons {
-    // A day that's missed in any case isn't endangered.
-    gaps = if lesson.state is :expected and risks[at] is some(risk) { risk.gaps } else { [] }
-    day = PlannedDay { date: lesson.booked_for, module: lesson.module, gaps, fate: fates[at] }
-    bookings[lesson.booking].push(day)
+fn planned_days(lessons: [Lesson], risks: [Risk?], fates: [Fate]) -> List<PlannedDay> {
+  claim result.size == lessons.size and every at, day in result {
+    day.date == lessons[at].booked_for
+      and day.module == lessons[at].module
+      and day.fate == fates.get(at)
   }
 
-  bookings
+  List.filled_by(lessons.size, at => {
+    lesson = lessons[at]
+
+    // A day that's missed in any case isn't endangered.
+    gaps = if lesson.state is :expected and risks[at] is some(found) { found.gaps } else { [] }
+    PlannedDay { date: lesson.booked_for, module: lesson.module, gaps, fate: fates[at] }
+  })
 }
 
-fn program_of(student: Student, planned: [List<PlannedDay>]) -> Program {
-  claim is_fair_to(student, result)
+fn program_of(catalog: Catalog, climber: Climber, risks: [Risk?], fates: [Fate]) -> Program {
+  proved require climber.describes(catalog.source, climber.student)
+  proved require risk.are_traced(climber, risks) and planner.are_possible(climber, risks, fates)
+  claim is_fair_to(catalog.source, climber.student, result)
 
-  var bookings = List<SettledBooking>()
+  student = climber.student
+  planned = planned_days(climber.lessons, risks, fates)
+  var bookings = List<SettledBooking>(), start = 0
   for at, booking in student.bookings {
-    bookings.push(billing.settle_booking(booking, planned[at]))
+    invariant start == facts.booked_days(catalog.source, student.bookings[..at]).size
+    invariant bookings.size == at and every done in 0..at {
+      rules.keeps_history(catalog.source, student.bookings[done], bookings[done])
+    }
+
+    invariant every done in 0..at {
+      billing.is_fair(student.bookings[done].paid_cents, bookings[done])
+    }
+
+    proof facts.days_are_in_place(catalog.source, student.bookings, at)
+    end = start + catalog.courses[booking.course].days.size
+    bookings.push(billing.settle_booking(booking, planned[start..end]))
+    start = end
   }
 
   total = money.total(bookings.map(booking => booking.total))

@@ -14,8 +14,30 @@ import ./skills { Need, Skills }
 // A lesson that's missed or endangered, by its student's position and its own.
 data Case { student: Size, lesson: Size }
 
+// The fates that a lesson can have.
+pub spec fn is_possible(lesson: Lesson, found: Risk?, fate: Fate) -> Bool {
+  if lesson.state is :repaid_earlier { return fate is :repaid_earlier }
+  if fate == delivered(lesson) { return true }
+  found is some(traced) and match fate {
+    :given_up(cause) => cause == traced.cause
+    :made_up(made_up) => made_up.cause == traced.cause
+    else => false
+  }
+}
+
+pub spec fn are_possible(climber: Climber, risks: [Risk?], fates: [Fate]) -> Bool {
+  risks.size == climber.lessons.size
+    and fates.size == climber.lessons.size
+    and every at, lesson in climber.lessons { is_possible(lesson, risks[at], fates[at]) }
+}
+
 // Returns the fate of each lesson of each student. `risks` has the same shape.
 pub fn plan(roster: Roster, risks: [List<Risk?>]) -> List<List<Fate>> {
+  proved require risks.size == roster.climbers.size
+  proved require every at, climber in roster.climbers { risk.are_traced(climber, risks[at]) }
+  claim result.size == risks.size
+  claim every at, climber in roster.climbers { are_possible(climber, risks[at], result[at]) }
+
   offers = Offers.new(roster.open_make_up_days())
   var seating = Seating.new(
     diaries: List.filled_by(risks.size, at => diary_of(roster.climbers[at], risks[at])),

@@ -11,8 +11,16 @@ pub data Gap { module: Text, cause: Cause }
 // Why a lesson was missed, or will be unless its gaps are filled.
 pub data Risk { cause: Cause, gaps: List<Gap> }
 
+pub spec fn are_traced(climber: Climber, risks: [Risk?]) -> Bool {
+  risks.size == climber.lessons.size and every at, lesson in climber.lessons {
+    if lesson.state is :attended { risks[at] is none }
+  }
+}
+
 // Returns an entry for each lesson, which is none if it was attended or can go ahead as it is.
 pub fn trace_risks(climber: Climber) -> List<Risk?> {
+  claim are_traced(climber, result)
+
   var risks = List<Risk?>.filled(climber.lessons.size, none)
   var learned = Skills.new(climber.student.has)
   var in_date_order = List.filled_by(climber.lessons.size, at => at)

@@ -2,9 +2,10 @@
 import time { Date }
 import ./catalog { Catalog, by_id, find }
 import ./cause { Cause, kinder }
+import ./facts { BookedDay }
 import ./invalid { Invalid }
 import ./season {
-  Attendance, Booking, Course, CourseDay, MakeUpDay, PolicyName, Promise, Season, Student,
+  Attendance, Booking, Course, CourseDay, Finding, MakeUpDay, PolicyName, Promise, Season, Student,
 }
 import ./skills { Need }
 
@@ -24,7 +25,6 @@ pub data Climber {
 // One day of one booking. If a make-up place has been promised for it, then `date`, `guide` and
 // `state` are about that make-up day.
 pub data Lesson {
-  booking: Size,  // Its position among the student's bookings.
   booked_for: Date,
   first_offered: Date,  // The earliest date that it was ever booked or promised for.
   promised_day: Text?,
@@ -38,7 +38,41 @@ pub data Lesson {
 
 pub type State = attended | expected | missed | repaid_earlier
 
+// The lesson says of its day what the records do.
+pub spec fn Lesson.has_history_of(self, booked: BookedDay) -> Bool {
+  @booked_for == booked.day.date
+    and @module == booked.day.module
+    and (@state is :attended and @promised_day is none) == booked.was_attended()
+    and (@state is :attended and @promised_day is not none) == booked.was_made_up()
+    and (@state is :repaid_earlier) == booked.was_repaid()
+}
+
+pub spec fn Lesson.describes(self, _season: Season, _student: Student, booked: BookedDay) -> Bool {
+  @has_history_of(booked)
+}
+
+pub spec fn describe(
+  lessons: [Lesson],
+  season: Season,
+  student: Student,
+  days: [BookedDay],
+) -> Bool {
+  lessons.size == days.size
+    and every at, lesson in lessons { lesson.describes(season, student, days[at]) }
+}
+
+pub spec fn Climber.describes(self, season: Season, student: Student) -> Bool {
+  @student == student
+    and describe(@lessons, season, student, facts.booked_days(season, student.bookings))
+}
+
 pub fn Roster.of(season: Season) -> Roster {
+  claim if succeeds {
+    result.catalog.source == season
+      and result.climbers.size == season.students.size
+      and every at, student in season.students { result.climbers[at].describes(season, student) }
+  }
+
   catalog = Catalog.of(season)
   _ = by_id(season.students, "season", "student", student => student.id)
   check_payments(season.students)
@@ -79,13 +113,24 @@ fn check_payments(students: [Student]) {
 }
 
 fn climber_of(catalog: Catalog, student: Student) -> Climber {
+  claim if succeeds { result.describes(catalog.source, student) }
+
   place = "student {student.id}"
   catalog.check_modules(place, student.has)
   _ = by_id(student.bookings, place, "course", booking => booking.course)
 
   away = dates_away(catalog, student)
   var lessons = List<Lesson>()
-  for at in 0..student.bookings.size { lessons.append(lessons_of(catalog, student, at, away)) }
+  for at, booking in student.bookings {
+    invariant describe(
+      lessons,
+      catalog.source,
+      student,
+      facts.booked_days(catalog.source, student.bookings[..at]),
+    )
+
+    lessons.append(lessons_of(catalog, student, booking, away))
+  }
 
   var dates = Set<Date>()
   for lesson in lessons {
@@ -115,8 +160,16 @@ fn dates_away(catalog: Catalog, student: Student) -> Set<Date> {
   away
 }
 
-fn lessons_of(catalog: Catalog, student: Student, at: Size, away: Set<Date>) -> List<Lesson> {
-  booking = student.bookings[at]
+fn lessons_of(
+  catalog: Catalog,
+  student: Student,
+  booking: Booking,
+  away: Set<Date>,
+) -> List<Lesson> {
+  claim if succeeds {
+    describe(result, catalog.source, student, facts.days_of(catalog.source, booking))
+  }
+
   course = find(catalog.courses, "student {student.id}", "course", booking.course)
   place = "student {student.id}, course {course.id}"
   settled_dates = booking.repaid + booking.promises.map(promise => promise.missed)
@@ -128,38 +181,57 @@ fn lessons_of(catalog: Catalog, student: Student, at: Size, away: Set<Date>) -> 
     }
   }
 
-  course.days.map(day => {
-    record = booking.attendance.first_where(each_record => each_record.date == day.date)
-      else Attendance { date: day.date }
-    cause = cause_on_record(catalog, place, day, record)
-    is_missed = cause is not none or settled_dates.has(day.date)
-    state = state_of(catalog, place, day.date, record.attended, is_missed)
-    var lesson = Lesson {
-      booking: at,
-      booked_for: day.date,
-      first_offered: day.date,
-      promised_day: none,
-      date: day.date,
-      guide: day.guide,
-      module: day.module,
-      needs: needs_of(catalog, course, day),
-      state: if booking.repaid.has(day.date) { :repaid_earlier } else { state },
-      cause,
-    }
+  course.days.map(day => lesson_of(catalog, place, booking, course, day, away))
+}
 
-    if booking.promises.first_where(promise => promise.missed == day.date) is some(promise) {
-      lesson.follow(promise, catalog, place, away)
-    }
+fn lesson_of(
+  catalog: Catalog,
+  place: Str,
+  booking: Booking,
+  course: Course,
+  day: CourseDay,
+  away: Set<Date>,
+) -> Lesson {
+  spec booked = BookedDay { booking, course, day }
 
-    for finding in booking.findings {
-      if finding.date == day.date {
-        lesson.cause = kinder(lesson.cause, cause_named(catalog, place, finding.cause))
-        lesson.first_offered = min(lesson.first_offered, finding.promised_for else day.date)
-      }
-    }
+  claim if succeeds { result.has_history_of(booked) }
 
-    lesson
-  })
+  record = booking.attendance.first_where(each_record => each_record.date == day.date)
+    else Attendance { date: day.date }
+  promise = booking.promises.first_where(each_promise => each_promise.missed == day.date)
+  is_repaid = booking.repaid.has(day.date)
+  cause = cause_on_record(catalog, place, day, record)
+  is_missed = cause is not none or is_repaid or promise is not none
+  var lesson = Lesson {
+    booked_for: day.date,
+    first_offered: day.date,
+    promised_day: none,
+    date: day.date,
+    guide: day.guide,
+    module: day.module,
+    needs: needs_of(catalog, course, day),
+    state: state_of(catalog, place, day.date, record.attended, is_missed),
+    cause,
+  }
+
+  if is_repaid {
+    lesson.state = :repaid_earlier
+  } else if promise is some(given) {
+    lesson.follow(given, catalog, place, away)
+  }
+
+  lesson.recall(booking.findings, catalog, place)
+  lesson
+}
+
+// Adds what earlier settlements found about this lesson.
+fn Lesson.recall(edit self, findings: [Finding], catalog: Catalog, place: Str) {
+  for finding in findings {
+    if finding.date == @booked_for {
+      @cause = kinder(@cause, cause_named(catalog, place, finding.cause))
+      @first_offered = min(@first_offered, finding.promised_for else @booked_for)
+    }
+  }
 }
 
 fn check_dates(course: Course, place: Str, kind: Str, dates: [Date]) {
