@@ -15,7 +15,7 @@ pub data PlannedDay { date: Date, module: Text?, gaps: List<Gap>, fate: Fate }
 // The rules about money, as a student would put them.
 pub spec fn is_fair(paid: Cents, settled: SettledBooking) -> Bool {
   settled.paid_cents == paid
-    and settled.days.sum(day => day.price_cents) == paid
+    and are_priced(paid, settled.days)
     and every day in settled.days { is_settled_once(day) and has_no_unfair_penalty(day) }
     and money.adds_up(settled.total, settled.days.map(day => day.repayment()))
     // I never get back more than I paid.
@@ -28,13 +28,19 @@ pub spec fn is_fair(paid: Cents, settled: SettledBooking) -> Bool {
     }
 }
 
+// A day's price is the same in every settlement.
+spec fn are_priced(paid: Cents, days: [SettledDay]) -> Bool {
+  days.sum(day => day.price_cents) == paid
+    and every at, day in days { day.price_cents == money.price_of(paid, days.size, at) }
+}
+
 spec fn is_repaid_by_policy(day: SettledDay) -> Bool {
   if day.outcome is :repaid(repaid) {
     money.follows_policy(repaid.amount, day.price_cents, repaid.cause)
   }
 }
 
-spec fn earlier_cents(day: SettledDay) -> Int {
+pub spec fn earlier_cents(day: SettledDay) -> Int {
   if day.outcome is :repaid_earlier { day.price_cents } else { 0 }
 }
 
@@ -93,7 +99,7 @@ pub fn settle_booking(booking: Booking, planned: [PlannedDay]) -> SettledBooking
 fn settle_days(paid: Cents, planned: [PlannedDay]) -> List<SettledDay> {
   require planned.size > 0
   claim show(result, planned)
-  claim result.sum(day => day.price_cents) == paid
+  claim are_priced(paid, result)
   claim every day in result { is_settled_once(day) and has_no_unfair_penalty(day) }
   claim if is_lost_to_the_school(result) {
     every day in result {

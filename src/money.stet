@@ -23,11 +23,15 @@ pub fn total(parts: [Repayment]) -> Repayment {
   }
 }
 
-// Shares a payment equally among a booking's days. The earliest get any odd cents.
+// A booking's days share its payment equally. The earliest get any odd cents.
+pub spec fn price_of(paid: Cents, day_count: Int, at: Int) -> Int {
+  if day_count <= 0 { 0 } else { paid / day_count + Int(at < paid % day_count) }
+}
+
 pub fn day_prices(paid: Cents, day_count: Size) -> List<Cents> {
   require day_count > 0
   claim result.size == day_count and result.sum() == paid
-  claim every price in result { paid / day_count <= price <= paid / day_count + 1 }
+  claim every at, price in result { price == price_of(paid, day_count, at) }
 
   share = paid / day_count
   odd_cents = paid % day_count
