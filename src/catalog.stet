@@ -21,6 +21,14 @@ pub type Catalog {
   claim every id: Text {
     @make_up_days.get(id) == facts.make_up_day_named(@source, id)
   }
+  claim every id: Text { @modules.get(id) == facts.module_named(@source, id) }
+  claim every id: Text {
+    @cancellation_policies.get(id)
+      == @source.cancellation_policies.first_where(policy => policy.cause == id)
+  }
+  claim every id: Text {
+    @absence_policies.get(id) == @source.absence_policies.first_where(policy => policy.cause == id)
+  }
 
 pub fn Catalog.of(season: Season) -> Catalog {
   claim if succeeds { result.source == season }

@@ -48,6 +48,7 @@ pub fn Cause.tender(self) -> Tender {
 // Chooses between two causes of one loss, in the student's favour. The first wins a tie.
 pub fn kinder(first: Cause?, second: Cause) -> Cause {
   claim result == first or result == second
+  claim if first is some(:cancellation(_)) { result == first }
   claim if first is some(:cancellation(_)) or second is :cancellation(_) {
     result is :cancellation(_)
   }

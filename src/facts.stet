@@ -1,6 +1,9 @@
 // What a season's records say, in the plainest terms. Claims are stated in these, so that they rely
 // on none of the code that indexes the records.
-import ./season { Booking, Course, CourseDay, MakeUpDay, Promise, Season }
+import time { Date }
+import ./cause { Cause }
+import ./season { Booking, Course, CourseDay, MakeUpDay, Module, Promise, Season, Student }
+import ./skills { Need }
 
 pub spec fn course_named(season: Season, id: Str) -> Course? {
   season.courses.first_where(course => course.id == id)
@@ -8,6 +11,30 @@ pub spec fn course_named(season: Season, id: Str) -> Course? {
 
 pub spec fn make_up_day_named(season: Season, id: Str) -> MakeUpDay? {
   season.make_up_days.first_where(day => day.id == id)
+}
+
+pub spec fn module_named(season: Season, id: Str) -> Module? {
+  season.modules.first_where(module => module.id == id)
+}
+
+// Whether the cause's policy is one of the season's, word for word.
+pub spec fn has_policy(season: Season, cause: Cause) -> Bool {
+  match cause {
+    :cancellation(policy) => season.cancellation_policies.has(policy)
+    :absence(policy) => season.absence_policies.has(policy)
+    :not_booked => true
+  }
+}
+
+pub spec fn is_away(season: Season, student: Student, date: Date) -> Bool {
+  student.away.has(date) or any booking in student.bookings { has_absence(season, booking, date) }
+}
+
+pub spec fn has_absence(season: Season, booking: Booking, date: Date) -> Bool {
+  any record in booking.attendance { record.absent is not none and record.date == date }
+    or any promise in booking.promises {
+      promise.attended == false and make_up_day_named(season, promise.make_up_day)?.date == date
+    }
 }
 
 // One day of one booking.
@@ -53,4 +80,49 @@ pub spec fn BookedDay.promise(self) -> Promise? {
 
 pub spec fn BookedDay.was_made_up(self) -> Bool {
   @promise() is some(promise) and promise.attended == true
+}
+
+pub spec fn BookedDay.promised_day(self, season: Season) -> MakeUpDay? {
+  promise = @promise() else return none
+  make_up_day_named(season, promise.make_up_day)
+}
+
+// The make-up day that it has been moved to, unless that has fallen through.
+pub spec fn BookedDay.moved_to(self, season: Season, student: Student) -> MakeUpDay? {
+  day = @promised_day(season) else return none
+  is_coming = @promise()?.attended else (not is_away(season, student, day.date))
+  if day.cancelled is none and is_coming { day } else { none }
+}
+
+pub spec fn BookedDay.due_on(self, season: Season, student: Student) -> Date {
+  @moved_to(season, student)?.date else @day.date
+}
+
+// Whether the school cancelled it or its promised day, or an earlier settlement blamed the school.
+pub spec fn BookedDay.is_cancelled(self, season: Season) -> Bool {
+  @day.cancelled is not none
+    or @promised_day(season)?.cancelled is not none
+    or any finding in @booking.findings {
+      finding.date == @day.date and finding.cause is :cancellation(_)
+    }
+}
+
+// Whether it was ever booked or promised for an earlier date than `deadline`.
+pub spec fn BookedDay.was_offered_before(self, season: Season, deadline: Date) -> Bool {
+  @day.date < deadline
+    or (@promised_day(season) is some(promised) and promised.date < deadline)
+    or any finding in @booking.findings {
+      finding.date == @day.date and finding.promised_for is some(date) and date < deadline
+    }
+}
+
+// The course's prerequisites, which are due by its first day that runs, and then the module's.
+pub spec fn needs_of(season: Season, course: Course, day: CourseDay) -> [Need] {
+  start = course.days.first_where(each_day => each_day.cancelled is none)?.date
+  of_course = course.requires.map(module => Need { module, before: start })
+  if day.module is some(id) and module_named(season, id) is some(taught) {
+    return of_course + taught.requires.map(module => Need { module, before: none })
+  }
+
+  of_course
 }

@@ -13,8 +13,63 @@ pub data Risk { cause: Cause, gaps: List<Gap> }
 
 pub spec fn are_traced(climber: Climber, risks: [Risk?]) -> Bool {
   risks.size == climber.lessons.size and every at, lesson in climber.lessons {
-    if lesson.state is :attended { risks[at] is none }
+    is_traced(climber, risks, lesson, risks[at])
+      and has_a_true_cause(climber.lessons, lesson, risks[at])
   }
+}
+
+// A lesson is only safe if it has every prerequisite, and if a cancellation took one of them away,
+// then a cancellation is its cause.
+pub spec fn is_traced(climber: Climber, risks: [Risk?], lesson: Lesson, found: Risk?) -> Bool {
+  if lesson.state is :attended { return found is none }
+  (found is not none or lesson.state is :expected) and every need in lesson.needs {
+    deadline = need.deadline(lesson.date)
+    is_safely_taught(climber, risks, need.module, deadline)
+      or (found is some(risk)
+        and (risk.cause is :cancellation(_)
+          or not is_taken_away(climber.lessons, risks, need.module, deadline)))
+  }
+}
+
+pub spec fn is_safely_taught(
+  climber: Climber,
+  risks: [Risk?],
+  module: Text,
+  deadline: Date,
+) -> Bool {
+  climber.student.has.has(module) or any at, lesson in climber.lessons {
+    lesson.module == module and lesson.date < deadline and at < risks.size and risks[at] is none
+  }
+}
+
+// Whether a cancellation has cost the student a lesson that would have taught the module in time.
+pub spec fn is_taken_away(lessons: [Lesson], risks: [Risk?], module: Text, deadline: Date) -> Bool {
+  any at, lesson in lessons {
+    at < risks.size and takes_away(lesson, risks[at], module, deadline)
+  }
+}
+
+pub spec fn takes_away(lesson: Lesson, found: Risk?, module: Text, deadline: Date) -> Bool {
+  lesson.module == module
+    and ((lesson.cause is some(:cancellation(_)) and lesson.first_offered < deadline)
+      or (lesson.date < deadline and found is some(risk) and risk.cause is :cancellation(_)))
+}
+
+// No cause is invented, and nothing outweighs a lesson's own cancellation.
+pub spec fn has_a_true_cause(lessons: [Lesson], lesson: Lesson, found: Risk?) -> Bool {
+  if found is some(risk) {
+    is_on_record(lessons, risk.cause)
+      and if lesson.cause is some(:cancellation(_)) { lesson.cause == risk.cause }
+  }
+}
+
+pub spec fn is_on_record(lessons: [Lesson], cause: Cause) -> Bool {
+  cause is :not_booked or any lesson in lessons { lesson.cause == cause }
+}
+
+spec fn have_true_causes(lessons: [Lesson], risks: [Risk?]) -> Bool {
+  risks.size == lessons.size
+    and every at, lesson in lessons { has_a_true_cause(lessons, lesson, risks[at]) }
 }
 
 // Returns an entry for each lesson, which is none if it was attended or can go ahead as it is.
@@ -23,19 +78,97 @@ pub fn trace_risks(climber: Climber) -> List<Risk?> {
 
   var risks = List<Risk?>.filled(climber.lessons.size, none)
   var learned = Skills.new(climber.student.has)
-  var in_date_order = List.filled_by(climber.lessons.size, at => at)
-  in_date_order.sort_by(at => climber.lessons[at].date)
+  order = in_date_order(climber.lessons)
 
-  for at in in_date_order {
-    lesson = climber.lessons[at]
-    if lesson.state is not :attended {
-      risks[at] = risk_of(lesson, gaps_of(lesson, learned, climber.lessons, risks))
+  for step, at in order {
+    invariant have_true_causes(climber.lessons, risks)
+    invariant every done in 0..step {
+      is_traced(climber, risks, climber.lessons[order[done]], risks[order[done]])
     }
 
-    if risks[at] is none { learned.learn(lesson.module, lesson.date) }
+    invariant every module: Text {
+      every deadline: Date {
+        if learned.has(module, deadline) {
+          climber.student.has.has(module) or any done in 0..step {
+            taught = climber.lessons[order[done]]
+            taught.module == module and taught.date < deadline and risks[order[done]] is none
+          }
+        }
+      }
+    }
+
+    lesson = climber.lessons[at]
+    found = trace_lesson(climber, risks, learned, lesson)
+    prove every done in 0..step {
+      is_traced(
+        climber,
+        risks.with_item_at(at, found),
+        climber.lessons[order[done]],
+        risks[order[done]],
+      )
+    } by {
+      later_days_change_nothing(
+        climber,
+        risks,
+        climber.lessons[order[done]],
+        risks[order[done]],
+        at,
+        found,
+      )
+    }
+
+    proof later_days_change_nothing(climber, risks, lesson, found, at, found)
+    if found is none { learned.learn(lesson.module, lesson.date) }
+    risks[at] = found
   }
 
   risks
+}
+
+proof fn later_days_change_nothing(
+  climber: Climber,
+  risks: [Risk?],
+  lesson: Lesson,
+  found: Risk?,
+  later: Int,
+  changed: Risk?,
+) {
+  require 0 <= later < risks.size and risks.size == climber.lessons.size
+  require lesson.date <= climber.lessons[later].date
+  require is_traced(climber, risks, lesson, found)
+  claim is_traced(climber, risks.with_item_at(later, changed), lesson, found)
+}
+
+// The position of each lesson, once.
+fn in_date_order(lessons: [Lesson]) -> List<Int> {
+  claim every at in result { 0 <= at < lessons.size }
+  claim every at in 0..lessons.size { result.has(at) }
+  claim every later, at in result {
+    every earlier in 0..later {
+      result[earlier] != at and lessons[result[earlier]].date <= lessons[at].date
+    }
+  }
+
+  var order = List<Int>.filled_by(lessons.size, at => at)
+  order.sort_by(at => lessons[at].date)
+  order
+}
+
+// `risks` and `learned` cover the lessons before this one.
+fn trace_lesson(climber: Climber, risks: [Risk?], learned: Skills, lesson: Lesson) -> Risk? {
+  proved require have_true_causes(climber.lessons, risks) and climber.lessons.has(lesson)
+  proved require every need in lesson.needs {
+    deadline = need.deadline(lesson.date)
+    if learned.has(need.module, deadline) {
+      is_safely_taught(climber, risks, need.module, deadline)
+    }
+  }
+
+  claim is_traced(climber, risks, lesson, result)
+  claim has_a_true_cause(climber.lessons, lesson, result)
+
+  if lesson.state is :attended { return none }
+  risk_of(lesson, gaps_of(lesson, learned, climber.lessons, risks))
 }
 
 // The school's cancellation is the cause whenever it has any part in the loss. That includes an
@@ -48,6 +181,16 @@ fn risk_of(lesson: Lesson, take gaps: List<Gap>) -> Risk? {
     risk.cause is :cancellation(_)
   }
 
+  claim if result is some(risk) {
+    if lesson.cause is some(:cancellation(_)) {
+      lesson.cause == risk.cause
+    } else {
+      lesson.cause == risk.cause
+        or risk.cause is :not_booked
+        or any gap in old gaps { gap.cause == risk.cause }
+    }
+  }
+
   if lesson.state is :expected and gaps.is_empty() { return none }
   var found = lesson.cause
   for gap in gaps { found = kinder(found, gap.cause) }
@@ -55,6 +198,15 @@ fn risk_of(lesson: Lesson, take gaps: List<Gap>) -> Risk? {
 }
 
 fn gaps_of(lesson: Lesson, learned: Skills, lessons: [Lesson], risks: [Risk?]) -> List<Gap> {
+  proved require have_true_causes(lessons, risks)
+  claim every gap in result { is_on_record(lessons, gap.cause) }
+  claim every need in lesson.needs {
+    deadline = need.deadline(lesson.date)
+    learned.has(need.module, deadline) or any gap in result {
+      gap.cause is :cancellation(_) or not is_taken_away(lessons, risks, need.module, deadline)
+    }
+  }
+
   var gaps = List<Gap>()
   for need in lesson.needs {
     deadline = need.deadline(lesson.date)
@@ -71,8 +223,16 @@ fn gaps_of(lesson: Lesson, learned: Skills, lessons: [Lesson], risks: [Risk?]) -
 
 // Passes on the cause of the lessons that should have taught the module in time.
 fn why_lacking(module: Text, deadline: Date, lessons: [Lesson], risks: [Risk?]) -> Cause {
+  proved require have_true_causes(lessons, risks)
+  claim is_on_record(lessons, result)
+  claim if is_taken_away(lessons, risks, module, deadline) { result is :cancellation(_) }
+
   var found: Cause? = none
   for at, lesson in lessons {
+    invariant if found is some(so_far) { is_on_record(lessons, so_far) }
+    invariant found is some(:cancellation(_))
+      or every done in 0..at { not takes_away(lessons[done], risks[done], module, deadline) }
+
     if lesson.module != module or not was_due_before(lesson, deadline) { continue }
 
     // One that has been moved past the deadline isn't traced yet.

@@ -47,8 +47,33 @@ pub spec fn Lesson.has_history_of(self, booked: BookedDay) -> Bool {
     and (@state is :repaid_earlier) == booked.was_repaid()
 }
 
-pub spec fn Lesson.describes(self, _season: Season, _student: Student, booked: BookedDay) -> Bool {
+pub spec fn Lesson.has_place_of(self, season: Season, student: Student, booked: BookedDay) -> Bool {
+  moved = booked.moved_to(season, student)
+  @date == booked.due_on(season, student)
+    and @guide == (moved?.guide else booked.day.guide)
+    and @promised_day == moved?.id
+    and @needs == facts.needs_of(season, booked.course, booked.day)
+}
+
+pub spec fn Lesson.has_cause_of(self, season: Season, booked: BookedDay) -> Bool {
+  booked.is_cancelled(season) == (@cause is some(:cancellation(_)))
+    and is_cause_for(season, booked.day, @cause)
+    and every deadline: Date {
+      if booked.was_offered_before(season, deadline) { @first_offered < deadline }
+    }
+}
+
+// The cause is one of the season's, and that of a cancelled day is its own cancellation.
+pub spec fn is_cause_for(season: Season, day: CourseDay, cause: Cause?) -> Bool {
+  (if cause is some(known) { facts.has_policy(season, known) })
+    and (day.cancelled is none
+      or (cause is some(:cancellation(policy)) and policy.cause == day.cancelled))
+}
+
+pub spec fn Lesson.describes(self, season: Season, student: Student, booked: BookedDay) -> Bool {
   @has_history_of(booked)
+    and @has_place_of(season, student, booked)
+    and @has_cause_of(season, booked)
 }
 
 pub spec fn describe(
@@ -142,22 +167,43 @@ fn climber_of(catalog: Catalog, student: Student) -> Climber {
   Climber { student, lessons, away }
 }
 
+pub spec fn are_dates_away(season: Season, student: Student, away: Set<Date>) -> Bool {
+  every date: Date { away.has(date) == facts.is_away(season, student, date) }
+}
+
 fn dates_away(catalog: Catalog, student: Student) -> Set<Date> {
+  claim are_dates_away(catalog.source, student, result)
+
   var away = Set.of(student.away)
-  for booking in student.bookings {
-    for record in booking.attendance {
-      if record.absent is not none { away.add(record.date) }
+  for at, booking in student.bookings {
+    invariant every date: Date {
+      away.has(date)
+        == (student.away.has(date) or any done in 0..at {
+          facts.has_absence(catalog.source, student.bookings[done], date)
+        })
     }
 
-    // A promise of an unknown day is refused later, with its booking.
-    for promise in booking.promises {
-      if promise.attended == false and catalog.make_up_days.get(promise.make_up_day) is some(day) {
-        away.add(day.date)
-      }
-    }
+    add_absences(catalog, booking, edit away)
   }
 
   away
+}
+
+fn add_absences(catalog: Catalog, booking: Booking, edit away: Set<Date>) {
+  claim every date: Date {
+    away.has(date) == ((old away).has(date) or facts.has_absence(catalog.source, booking, date))
+  }
+
+  for record in booking.attendance {
+    if record.absent is not none { away.add(record.date) }
+  }
+
+  // A promise of an unknown day is refused later, with its booking.
+  for promise in booking.promises {
+    if promise.attended == false and catalog.make_up_days.get(promise.make_up_day) is some(day) {
+      away.add(day.date)
+    }
+  }
 }
 
 fn lessons_of(
@@ -166,6 +212,7 @@ fn lessons_of(
   booking: Booking,
   away: Set<Date>,
 ) -> List<Lesson> {
+  proved require are_dates_away(catalog.source, student, away)
   claim if succeeds {
     describe(result, catalog.source, student, facts.days_of(catalog.source, booking))
   }
@@ -181,12 +228,13 @@ fn lessons_of(
     }
   }
 
-  course.days.map(day => lesson_of(catalog, place, booking, course, day, away))
+  course.days.map(day => lesson_of(catalog, place, student, booking, course, day, away))
 }
 
 fn lesson_of(
   catalog: Catalog,
   place: Str,
+  student: Student,
   booking: Booking,
   course: Course,
   day: CourseDay,
@@ -194,7 +242,10 @@ fn lesson_of(
 ) -> Lesson {
   spec booked = BookedDay { booking, course, day }
 
+  proved require are_dates_away(catalog.source, student, away)
   claim if succeeds { result.has_history_of(booked) }
+  claim if succeeds { result.has_place_of(catalog.source, student, booked) }
+  claim if succeeds { result.has_cause_of(catalog.source, booked) }
 
   record = booking.attendance.first_where(each_record => each_record.date == day.date)
     else Attendance { date: day.date }
@@ -226,6 +277,27 @@ fn lesson_of(
 
 // Adds what earlier settlements found about this lesson.
 fn Lesson.recall(edit self, findings: [Finding], catalog: Catalog, place: Str) {
+  claim self == Lesson { ..old self, cause: @cause, first_offered: @first_offered }
+  claim @cause == old @cause
+    or (old @cause is not some(:cancellation(_))
+      and @cause is some(cause)
+      and facts.has_policy(catalog.source, cause))
+  claim @first_offered <= old @first_offered
+  claim if succeeds {
+    (@cause is some(:cancellation(_)))
+      == (old @cause is some(:cancellation(_)) or any finding in findings {
+        finding.date == @booked_for and finding.cause is :cancellation(_)
+      })
+  }
+
+  claim if succeeds {
+    every finding in findings {
+      if finding.date == @booked_for and finding.promised_for is some(date) {
+        @first_offered <= date
+      }
+    }
+  }
+
   for finding in findings {
     if finding.date == @booked_for {
       @cause = kinder(@cause, cause_named(catalog, place, finding.cause))
@@ -264,6 +336,8 @@ fn Lesson.follow(edit self, promise: Promise, catalog: Catalog, place: Str, away
 
 // The course's own prerequisites are due on the first day that runs, so nobody joins it partway.
 fn needs_of(catalog: Catalog, course: Course, day: CourseDay) -> List<Need> {
+  claim result == facts.needs_of(catalog.source, course, day)
+
   start = course.days.first_where(each_day => each_day.cancelled is none)?.date
   var needs = course.requires.map(module => Need { module, before: start })
   if day.module is some(id) {
@@ -274,6 +348,11 @@ fn needs_of(catalog: Catalog, course: Course, day: CourseDay) -> List<Need> {
 }
 
 fn cause_on_record(catalog: Catalog, place: Str, day: CourseDay, record: Attendance) -> Cause? {
+  claim if succeeds {
+    is_cause_for(catalog.source, day, result)
+      and (result is some(:cancellation(_))) == (day.cancelled is not none)
+  }
+
   var cause: Cause? = none
   if day.cancelled is some(id) { cause = :cancellation(catalog.cancellation_policies[id]) }
   if record.absent is some(id) {

@@ -1,8 +1,10 @@
 // The rules of NOTES.md that tie a settlement to its season. Those about money alone are in
 // billing.stet.
+import time { Date }
 import ./facts { BookedDay }
-import ./season { Booking, Season }
-import ./settlement { SettledBooking, SettledDay }
+import ./season { Booking, Season, Student }
+import ./settlement { Program, SettledBooking, SettledDay }
+import ./skills { Need }
 
 // A booking has its course's days, and what has been delivered or repaid stays that way.
 pub spec fn keeps_history(season: Season, booking: Booking, settled: SettledBooking) -> Bool {
@@ -18,4 +20,99 @@ pub spec fn keeps_history_of(booked: BookedDay, day: SettledDay) -> Bool {
     and (day.outcome is :attended) == booked.was_attended()
     and (day.outcome is :repaid_earlier) == booked.was_repaid()
     and if booked.was_made_up() { day.outcome is :made_up(made_up) and made_up.cause is none }
+}
+
+// All of a student's booked days, each beside what their revised program makes of it.
+pub spec data Calendar { season: Season, student: Student, entries: List<Entry> }
+
+pub spec data Entry { booked: BookedDay, settled: SettledDay }
+
+pub spec fn settled_days(bookings: [SettledBooking]) -> [SettledDay] {
+  bookings.flat_map(booking => booking.days)
+}
+
+// By `keeps_history`, the two lists are the same size.
+pub spec fn calendar_of(season: Season, student: Student, program: Program) -> Calendar {
+  booked = facts.booked_days(season, student.bookings)
+  settled = settled_days(program.bookings)
+  entries = List.filled_by(min(booked.size, settled.size), at => Entry {
+    booked: booked[at],
+    settled: settled[at],
+  })
+
+  Calendar { season, student, entries }
+}
+
+pub spec fn Entry.climbed_on(self) -> Date? {
+  match @settled.outcome {
+    :attended | :going_ahead => @booked.day.date
+    :made_up(made_up) => made_up.date
+    :repaid(_) | :repaid_earlier => none
+  }
+}
+
+pub spec fn Calendar.needs_of(self, entry: Entry) -> [Need] {
+  facts.needs_of(@season, entry.booked.course, entry.booked.day)
+}
+
+pub spec fn deadline_of(need: Need, date: Date) -> Date {
+  if need.before is some(start) and start < date { start } else { date }
+}
+
+pub spec fn Calendar.has_before(self, module: Text, deadline: Date) -> Bool {
+  @student.has.has(module) or any entry in @entries {
+    entry.booked.day.module == module and entry.climbed_on() is some(date) and date < deadline
+  }
+}
+
+// Whether a chain of at most `links` missing prerequisites leads from this day back to a
+// cancellation. It looks at none of the causes that the settlement names.
+pub spec fn Calendar.is_hit_by_cancellation(self, entry: Entry, links: Int) -> Bool {
+  decreases links
+
+  if entry.booked.is_cancelled(@season) { return true }
+  links > 0 and any need in @needs_of(entry) {
+    deadline = deadline_of(need, entry.booked.due_on(@season, @student))
+    not @has_before(need.module, deadline) and any earlier in @entries {
+      @should_have_taught(earlier.booked, need.module, deadline)
+        and @is_hit_by_cancellation(earlier, links - 1)
+    }
+  }
+}
+
+pub spec fn Calendar.should_have_taught(
+  self,
+  booked: BookedDay,
+  module: Text,
+  deadline: Date,
+) -> Bool {
+  booked.day.module == module
+    and if booked.is_cancelled(@season) {
+      booked.was_offered_before(@season, deadline)
+    } else {
+      booked.due_on(@season, @student) < deadline
+    }
+}
+
+// A day that I lose through a cancellation, however far back that was, is put down to one.
+pub spec fn Calendar.blames_cancellations(self) -> Bool {
+  every entry in @entries {
+    every links: Size {
+      if @is_hit_by_cancellation(entry, links) and entry.settled.cause() is some(cause) {
+        cause is :cancellation(_)
+      }
+    }
+  }
+}
+
+// Each policy that's applied is the season's, and a cancelled day gets that of its own cause.
+pub spec fn Calendar.applies_true_policies(self) -> Bool {
+  every entry in @entries {
+    if entry.settled.cause() is some(cause) {
+      facts.has_policy(@season, cause)
+        and if entry.booked.day.cancelled is some(id) {
+          cause is :cancellation(policy) and policy.cause == id
+        }
+    }
+  }
 }
