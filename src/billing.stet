@@ -69,7 +69,7 @@ pub spec fn shows(day: SettledDay, date: Date, module: Text?, fate: Fate) -> Boo
     :attended => fate is :attended
     :going_ahead => fate is :going_ahead
     :made_up(made_up) => fate == :made_up(made_up)
-    :repaid(repaid) => fate == :given_up(repaid.cause)
+    :repaid(repaid) => fate == :given_up(repaid.cause) and has_no_unfair_penalty(day)
     :repaid_earlier => fate is :repaid_earlier
   }
 }

@@ -1,7 +1,7 @@
 import ./money { Repayment }
 import ./samples { absent, attended, day, jan, make_up, school, school_with, student }
 import ./season { Booking, Course, Promise }
-import ./settlement { Status }
+import ./settlement { Program, Status }
 
 fn program_after(change: fn(edit Season)) -> Program {
   var changed = school_with(["ann"])

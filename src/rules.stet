@@ -1,10 +1,39 @@
 // The rules of NOTES.md that tie a settlement to its season. Those about money alone are in
 // billing.stet.
 import time { Date }
+import ./billing
 import ./facts { BookedDay }
+import ./money
 import ./season { Booking, Season, Student }
-import ./settlement { Program, SettledBooking, SettledDay }
+import ./settlement { Program, SettledBooking, SettledDay, Settlement }
 import ./skills { Need }
+
+pub spec fn are_kept(season: Season, settled: Settlement) -> Bool {
+  settled.programs.size == season.students.size
+    and every at, student in season.students { are_kept_for(season, student, settled.programs[at]) }
+    and money.adds_up(settled.total, settled.programs.map(program => program.total))
+}
+
+pub spec fn are_kept_for(season: Season, student: Student, program: Program) -> Bool {
+  opaque
+  calendar = calendar_of(season, student, program)
+  is_fair_to(season, student, program)
+    and calendar.blames_cancellations()
+    and calendar.applies_true_policies()
+}
+
+// The money in a student's program follows the rules, for what they paid and were repaid.
+pub spec fn is_fair_to(season: Season, student: Student, program: Program) -> Bool {
+  program.student == student.id
+    and are_fair(season, student.bookings, program.bookings)
+    and money.adds_up(program.total, program.bookings.map(booking => booking.total))
+}
+
+pub spec fn are_fair(season: Season, bookings: [Booking], settled: [SettledBooking]) -> Bool {
+  settled.size == bookings.size and every at, booking in bookings {
+    billing.is_fair(booking.paid_cents, settled[at]) and keeps_history(season, booking, settled[at])
+  }
+}
 
 // A booking has its course's days, and what has been delivered or repaid stays that way.
 pub spec fn keeps_history(season: Season, booking: Booking, settled: SettledBooking) -> Bool {
@@ -94,12 +123,13 @@ pub spec fn Calendar.should_have_taught(
     }
 }
 
-// A day that I lose through a cancellation, however far back that was, is put down to one.
+// A day that I lose through a cancellation, however far back that was, is put down to one, and
+// costs me no penalty.
 pub spec fn Calendar.blames_cancellations(self) -> Bool {
   every entry in @entries {
     every links: Size {
       if @is_hit_by_cancellation(entry, links) and entry.settled.cause() is some(cause) {
-        cause is :cancellation(_)
+        cause is :cancellation(_) and entry.settled.repayment().penalty_cents == 0
       }
     }
   }

@@ -1,0 +1,131 @@
+// Why what's proved of a student's lessons holds of their calendar too.
+part of drafting
+
+// Each stage of the work on one student's program.
+spec data Work { calendar: Calendar, climber: Climber, risks: List<Risk?>, fates: List<Fate> }
+
+spec fn Work.agrees(self) -> Bool {
+  @climber.student == @calendar.student
+    and risk.are_traced(@climber, @risks)
+    and planner.are_possible(@climber, @risks, @fates)
+    and @calendar.entries.size == @climber.lessons.size
+    and every at, entry in @calendar.entries {
+      lesson = @climber.lessons[at]
+      lesson.describes(@calendar.season, @calendar.student, entry.booked)
+        and billing.shows(entry.settled, lesson.booked_for, lesson.module, @fates[at])
+    }
+}
+
+// The days are those of the first `count` lessons.
+spec fn show_fates(days: [SettledDay], lessons: [Lesson], fates: [Fate], count: Int) -> Bool {
+  days.size == count <= lessons.size == fates.size and every at, day in days {
+    billing.shows(day, lessons[at].booked_for, lessons[at].module, fates[at])
+  }
+}
+
+proof fn history_is_kept(
+  climber: Climber,
+  risks: [Risk?],
+  fates: [Fate],
+  at: Int,
+  booked: facts.BookedDay,
+  day: SettledDay,
+) {
+  require risk.are_traced(climber, risks) and planner.are_possible(climber, risks, fates)
+  require 0 <= at < fates.size and climber.lessons[at].has_history_of(booked)
+  require billing.shows(day, climber.lessons[at].booked_for, climber.lessons[at].module, fates[at])
+  claim rules.keeps_history_of(booked, day)
+}
+
+proof fn safe_lessons_are_climbed(work: Work) {
+  require work.agrees()
+  claim every at, entry in work.calendar.entries {
+    if work.risks[at] is none { entry.climbed_on() == work.climber.lessons[at].date }
+  }
+}
+
+spec fn Work.blames_school(self, at: Int) -> Bool {
+  0 <= at < @risks.size and @risks[at] is some(found) and found.cause is :cancellation(_)
+}
+
+// One link of a chain: the lesson at `earlier` should have met a need of the one at `at`.
+proof fn blame_is_passed_on(work: Work, at: Int, need: Need, earlier: Int) {
+  spec entries = work.calendar.entries
+
+  require work.agrees() and 0 <= at < entries.size and 0 <= earlier < entries.size
+
+  spec deadline = rules.deadline_of(need, work.climber.lessons[at].date)
+
+  require work.climber.lessons[at].needs.has(need)
+  require not work.calendar.has_before(need.module, deadline)
+  require work.calendar.should_have_taught(entries[earlier].booked, need.module, deadline)
+  require work.risks[earlier] is none or work.blames_school(earlier)
+
+  claim work.risks[at] is none or work.blames_school(at)
+
+  safe_lessons_are_climbed(work)
+  prove deadline == need.deadline(work.climber.lessons[at].date)
+  prove not risk.is_safely_taught(work.climber, work.risks, need.module, deadline)
+  prove risk.takes_away(work.climber.lessons[earlier], work.risks[earlier], need.module, deadline)
+}
+
+proof fn chains_are_traced(work: Work, at: Int, links: Int) {
+  spec calendar = work.calendar
+
+  require work.agrees() and 0 <= at < calendar.entries.size
+  require calendar.is_hit_by_cancellation(calendar.entries[at], links)
+
+  claim work.risks[at] is none or work.blames_school(at)
+
+  decreases links
+
+  if not calendar.entries[at].booked.is_cancelled(calendar.season) {
+    spec lesson = work.climber.lessons[at]
+    prove every need in lesson.needs {
+      every earlier, entry in calendar.entries {
+        if not calendar.has_before(need.module, rules.deadline_of(need, lesson.date))
+            and calendar.should_have_taught(
+              entry.booked,
+              need.module,
+              rules.deadline_of(need, lesson.date),
+            )
+            and calendar.is_hit_by_cancellation(entry, links - 1) {
+          work.risks[at] is none or work.blames_school(at)
+        }
+      }
+    } by {
+      chains_are_traced(work, earlier, links - 1)
+      blame_is_passed_on(work, at, need, earlier)
+    }
+  }
+}
+
+proof fn causes_are_the_traced_ones(work: Work) {
+  require work.agrees()
+  claim every at, entry in work.calendar.entries {
+    if entry.settled.cause() is some(cause) { work.risks[at]?.cause == cause }
+  }
+}
+
+proof fn cancellations_are_blamed(work: Work) {
+  require work.agrees()
+  claim work.calendar.blames_cancellations()
+
+  causes_are_the_traced_ones(work)
+  prove every at, entry in work.calendar.entries {
+    every links: Size {
+      if work.calendar.is_hit_by_cancellation(entry, links) {
+        work.risks[at] is none or work.blames_school(at)
+      }
+    }
+  } by {
+    chains_are_traced(work, at, links)
+  }
+}
+
+proof fn policies_are_true(work: Work) {
+  require work.agrees()
+  claim work.calendar.applies_true_policies()
+
+  causes_are_the_traced_ones(work)
+}
