@@ -3,7 +3,7 @@ import graph
 import time { Date }
 import ./roster { Lesson }
 import ./season { MakeUpDay }
-import ./skills { Need, Skills }
+import ./skills { Need, Skills, is_in_time }
 
 // The make-up days that are still to run, in date order. An offer is a position in `days`.
 pub type Offers {
@@ -11,8 +11,16 @@ pub type Offers {
   by_module: Map<Text, List<Size>>,
   by_group: Map<(Text, Date), Size>,
 }
+  claim every later, day in @days {
+    every earlier in 0..later { @days[earlier].date <= day.date }
+  }
+  claim every module, offers in @by_module {
+    every offer in offers { offer < @days.size and @days[offer].module == module }
+  }
 
 pub fn Offers.new(days: [MakeUpDay]) -> Offers {
+  claim is_permutation(result.days, days)
+
   sorted = days.sorted_by(day => day.date)
   var by_module = Map<Text, List<Size>>(), by_group = Map<(Text, Date), Size>()
   for offer, day in sorted {
@@ -39,6 +47,58 @@ pub data Diary {
   needs: List<Need> = [],  // What the student's make-up days have to teach, and by when.
 }
 
+// The student can take all of these places, and would then have all that they need in time.
+pub spec fn Diary.allows(self, offers: Offers, places: [Place]) -> Bool {
+  are_in_order(places)
+    and every place in places { @fits(offers, place) }
+    and @qualifies_for(places)
+    and @is_met_with(places)
+}
+
+pub spec fn are_in_order(places: [Place]) -> Bool {
+  every later, place in places {
+    every earlier in 0..later { places[earlier].date < place.date }
+  }
+}
+
+pub spec fn Diary.fits(self, offers: Offers, place: Place) -> Bool {
+  place.offer < offers.days.size
+    and place.owed < @owed.size
+    and offers.days[place.offer].date == place.date
+    and offers.days[place.offer].module == @owed[place.owed].module
+    and not @booked.has(place.date)
+    and not @away.has(place.date)
+}
+
+pub spec fn Diary.qualifies_for(self, places: [Place]) -> Bool {
+  every place in places {
+    place.owed < @owed.size and every need in @owed[place.owed].needs {
+      @knows(places, need.module, need.deadline(place.date))
+    }
+  }
+}
+
+pub spec fn Diary.is_met_with(self, places: [Place]) -> Bool {
+  every need in @needs { @knows(places, need.module, need.before) }
+}
+
+pub spec fn Diary.knows(self, places: [Place], module: Text, before: Date?) -> Bool {
+  @skills.has(module, before) or any place in places {
+    place.owed < @owed.size
+      and @owed[place.owed].module == module
+      and is_in_time(place.date, before)
+  }
+}
+
+// `known` has nothing that the student wouldn't have with these places.
+spec fn Diary.accounts_for(self, places: [Place], known: Skills) -> Bool {
+  every module: Text {
+    every before: Date? {
+      if known.has(module, before) { @knows(places, module, before) }
+    }
+  }
+}
+
 pub fn Diary.allow_make_up(edit self, at: Size, lesson: Lesson) {
   if lesson.module is some(module) { @owed.push(Owed { lesson: at, module, needs: lesson.needs }) }
 }
@@ -46,9 +106,27 @@ pub fn Diary.allow_make_up(edit self, at: Size, lesson: Lesson) {
 // Finds places that meet all of the diary's needs, with none to spare, on the earliest dates that
 // work. Returns none only if no choice of the open offers would do.
 pub fn Diary.find_places(self, offers: Offers, is_open: fn(Size) -> Bool) -> List<Place>? {
+  claim if result is some(places) { @allows(offers, places) }
+  claim if result is some(places) {
+    every place in places { is_open(place.offer) }
+  }
+
+  options = @options(offers, is_open)
+  var dead_ends = Set<Progress>()
+  @without_spares(try @search(options, [], @skills, edit dead_ends))
+}
+
+fn Diary.options(self, offers: Offers, is_open: fn(Size) -> Bool) -> List<Place> {
+  claim every option in result { @fits(offers, option) and is_open(option.offer) }
+  claim are_by_date(result)
+
   var options = List<Place>()
   for owed in @useful_lessons() {
+    invariant every option in options { @fits(offers, option) and is_open(option.offer) }
+
     for offer in offers.by_module.get(@owed[owed].module) else continue {
+      invariant every option in options { @fits(offers, option) and is_open(option.offer) }
+
       date = offers.days[offer].date
       if is_open(offer) and not @booked.has(date) and not @away.has(date) {
         options.push(Place { offer, owed, date })
@@ -57,11 +135,30 @@ pub fn Diary.find_places(self, offers: Offers, is_open: fn(Size) -> Bool) -> Lis
   }
 
   options.sort_by(option => (option.offer, option.owed))
-  var dead_ends = Set<Progress>()
-  var places = try @search(options, [], @skills, edit dead_ends)
+  options
+}
+
+spec fn are_by_date(options: [Place]) -> Bool {
+  every later, option in options {
+    every earlier in 0..later { options[earlier].date <= option.date }
+  }
+}
+
+fn Diary.without_spares(self, take places: List<Place>) -> List<Place> {
+  proved require are_in_order(places) and @qualifies_for(places) and @is_met_with(places)
+  claim are_in_order(result) and @qualifies_for(result) and @is_met_with(result)
+  claim every place in result { (old places).has(place) }
+
   for at in reverse 0..places.size {
+    invariant are_in_order(places) and @qualifies_for(places) and @is_met_with(places)
+    invariant every place in places { (old places).has(place) }
+
+    spec before = places
     place = places.remove(at)
-    if not @is_served_by(places) { places.insert(at, place) }
+    if not @is_served_by(places) {
+      places.insert(at, place)
+      prove places == before
+    }
   }
 
   places
@@ -69,8 +166,12 @@ pub fn Diary.find_places(self, offers: Offers, is_open: fn(Size) -> Bool) -> Lis
 
 // Whether these places, which are in date order, can be taken and would meet every need.
 pub fn Diary.is_served_by(self, places: [Place]) -> Bool {
+  claim if result { @qualifies_for(places) and @is_met_with(places) }
+
   var known = @skills
   for place in places {
+    invariant @accounts_for(places, known)
+
     if not @is_ready_for(place, known) { return false }
     known.learn(@owed[place.owed].module, place.date)
   }
@@ -120,6 +221,20 @@ fn Diary.search(
   known: Skills,
   edit dead_ends: Set<Progress>,
 ) -> List<Place>? {
+  proved require are_in_order(chosen) and @qualifies_for(chosen) and @accounts_for(chosen, known)
+  proved require are_by_date(options)
+  proved require every place in chosen {
+    every option in options { place.date < option.date }
+  }
+
+  claim if result is some(places) {
+    are_in_order(places) and @qualifies_for(places) and @is_met_with(places)
+  }
+
+  claim if result is some(places) {
+    every place in places { chosen.has(place) or options.has(place) }
+  }
+
   if @is_met_by(known) { return copy chosen }
   rest = options[try options.find_where(option => @is_ready_for(option, known))..]
   date = rest[0].date
@@ -134,6 +249,8 @@ fn Diary.search(
   if not dead_ends.add(progress) { return none }
 
   later = rest.partition_point(option => option.date == date)
+  prove every option in rest[later..] { date < option.date }
+  prove every option in rest[..later] { option.date == date }
   choices = rest[..later].filter(option => @is_ready_for(option, known))
   if choices.size > 1 and not @has_enough_dates(rest, known) { return none }
   for option in choices {
