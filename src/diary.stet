@@ -103,6 +103,16 @@ pub fn Diary.allow_make_up(edit self, at: Size, lesson: Lesson) {
   if lesson.module is some(module) { @owed.push(Owed { lesson: at, module, needs: lesson.needs }) }
 }
 
+pub spec fn Diary.has_more_needs_than(self, before: Diary) -> Bool {
+  identical(self, Diary { ..before, needs: @needs }) and before.needs.is_prefix_of(@needs)
+}
+
+pub fn Diary.add_needs(edit self, needs: [Need]) {
+  claim @has_more_needs_than(old self) and every need in needs { @needs.has(need) }
+
+  for need in needs { @needs.push_unique(need) }
+}
+
 // Finds places that meet all of the diary's needs, with none to spare, on the earliest dates that
 // work. Returns none only if no choice of the open offers would do.
 pub fn Diary.find_places(self, offers: Offers, is_open: fn(Size) -> Bool) -> List<Place>? {

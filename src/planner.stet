@@ -3,7 +3,7 @@
 // Endangered days are taken in date order, so the most urgent has first call on the places. Each is
 // rescued or given up for good. Places that are left then go to the other missed modules.
 import ./billing { Fate }
-import ./diary { Diary, Offers }
+import ./diary { Diary, Offers, Place }
 import ./risk { Risk }
 import ./roster { Climber, Lesson, Roster }
 import ./season { MakeUpDay }
@@ -46,30 +46,95 @@ pub fn plan(roster: Roster, risks: [List<Risk?>]) -> List<List<Fate>> {
   var fates = List.filled_by(risks.size, at => fates_without_help(roster.climbers[at], risks[at]))
   cases = cases_by_date(roster.climbers, fates)
 
+  rescue_endangered(edit seating, edit fates, offers, roster.climbers, cases)
+  share_leftovers(edit seating, fates, offers, roster.climbers, cases)
+  List.filled_by(
+    fates.size,
+    at => with_places(fates[at], seating.diaries[at], seating.places[at], offers),
+  )
+}
+
+// The only change is that some endangered lessons go ahead.
+spec fn are_rescued_from(climber: Climber, before: [Fate], after: [Fate]) -> Bool {
+  after.size == before.size and every at, fate in after {
+    fate == before[at]
+      or (climber.lessons.get(at) is some(lesson)
+        and lesson.state is :expected
+        and fate == delivered(lesson))
+  }
+}
+
+fn rescue_endangered(
+  edit seating: Seating,
+  edit fates: List<List<Fate>>,
+  offers: Offers,
+  climbers: [Climber],
+  cases: [Case],
+) {
+  proved require fates.size == climbers.size
+  claim fates.size == climbers.size
+  claim every at, climber in climbers { are_rescued_from(climber, old fates[at], fates[at]) }
+
   for case in cases {
-    lesson = roster.climbers[case.student].lessons[case.lesson]
+    lesson = climbers[case.student].lessons[case.lesson]
     edit fate = fates[case.student][case.lesson]
     if lesson.state is :expected
         and rescue(edit seating, offers, case, lesson, fate.offers_make_up()) {
       fate = delivered(lesson)
     }
   }
+}
 
+fn share_leftovers(
+  edit seating: Seating,
+  fates: [List<Fate>],
+  offers: Offers,
+  climbers: [Climber],
+  cases: [Case],
+) {
   for case in cases {
-    lesson = roster.climbers[case.student].lessons[case.lesson]
+    lesson = climbers[case.student].lessons[case.lesson]
     if fates[case.student][case.lesson].offers_make_up() and lesson.module is some(module) {
       _ = seating.provide(offers, case.student, [Need { module, before: none }])
     }
   }
+}
 
-  for student, places in seating.places {
-    for place in places {
-      edit fate = fates[student][seating.diaries[student].owed[place.owed].lesson]
-      fate = made_up_on(offers.days[place.offer], fate)
-    }
+fn with_places(fates: [Fate], diary: Diary, places: [Place], offers: Offers) -> List<Fate> {
+  claim are_given(fates, result, diary, places, offers)
+
+  var revised = copy fates
+  for done, place in places {
+    invariant are_given(fates, revised, diary, places[..done], offers)
+
+    edit fate = revised[diary.owed[place.owed].lesson]
+    fate = made_up_on(offers.days[place.offer], fate)
   }
 
-  fates
+  revised
+}
+
+// Each place makes up the lesson that it's for, and nothing else changes.
+spec fn are_given(
+  before: [Fate],
+  after: [Fate],
+  diary: Diary,
+  places: [Place],
+  offers: Offers,
+) -> Bool {
+  after.size == before.size
+    and every place in places {
+      diary.owed.get(place.owed) is some(owed)
+        and offers.days.get(place.offer) is some(day)
+        and before.get(owed.lesson) is some(:given_up(cause))
+        and after[owed.lesson]
+          == :made_up(MadeUp { make_up_day: day.id, date: day.date, guide: day.guide, cause })
+    }
+    and every at, fate in after {
+      fate == before[at] or any place in places {
+        diary.owed.get(place.owed) is some(owed) and owed.lesson == at
+      }
+    }
 }
 
 fn fates_without_help(climber: Climber, risks: [Risk?]) -> List<Fate> {

@@ -8,11 +8,50 @@ import ./skills { Need }
 pub type Seating {
   pub diaries: List<Diary>,
   pub readonly places: List<List<Place>>,
-  rooms: List<Room>,
+  pub readonly rooms: List<Room>,
   holders: List<List<Size>>,
   // Offers that a failed request couldn't open. Needs are only ever added, so these aren't tried
   // again until their holders change. Otherwise each refusal would ask every holder to move.
   stuck: Set<Size> = Set(),
+}
+  claim @holders.size == @rooms.size and lists_holders(@holders, @places)
+  // No make-up day is ever overfilled, even in the middle of a chain of moves.
+  claim every offer, room in @rooms {
+    seated(@places, offer) == 0 or seated(@places, offer) <= min(room.spare_places, room.in_group)
+  }
+
+pub spec fn holds(own: [Place], offer: Int) -> Bool {
+  any place in own { place.offer == offer }
+}
+
+pub spec fn seated(places: [List<Place>], offer: Int) -> Int {
+  places.count(own => holds(own, offer))
+}
+
+spec fn lists_holders(holders: [List<Size>], places: [List<Place>]) -> Bool {
+  every student, own in places {
+    every place in own {
+      place.offer < holders.size and any holder in holders[place.offer] { holder == student }
+    }
+  }
+}
+
+pub spec fn Seating.serves_everyone(self, offers: Offers) -> Bool {
+  @places.size == @diaries.size
+    and every student, diary in @diaries { diary.allows(offers, @places[student]) }
+}
+
+spec fn Seating.serves(self, offers: Offers, student: Int) -> Bool {
+  0 <= student < min(@diaries.size, @places.size)
+    and @diaries[student].allows(offers, @places[student])
+}
+
+// All that has changed is that some students have moved to places that serve them.
+spec fn Seating.is_rearranged_from(self, before: Seating, offers: Offers) -> Bool {
+  identical(@diaries, before.diaries)
+    and @rooms == before.rooms
+    and @places.size == before.places.size
+    and every student, own in @places { own == before.places[student] or @serves(offers, student) }
 }
 
 // The state of one request for places, which may set off a chain of moves.
@@ -23,6 +62,9 @@ data Attempt {
 }
 
 pub fn Seating.new(take diaries: List<Diary>, take rooms: List<Room>) -> Seating {
+  claim identical(result.diaries, old diaries) and result.rooms == old rooms
+  claim result.places.size == result.diaries.size and every own in result.places { own.is_empty() }
+
   places = List.filled(diaries.size, List<Place>())
   holders = List.filled(rooms.size, List<Size>())
   Seating { diaries, places, rooms, holders }
@@ -38,8 +80,15 @@ pub fn Seating.withdraw(edit self, offers: Offers, student: Size, lesson: Lesson
 
 // Tries to meet more of a student's needs, as well as all those that were met before.
 pub fn Seating.provide(edit self, offers: Offers, student: Size, needs: [Need]) -> Bool {
+  claim if (old self).serves_everyone(offers) { @serves_everyone(offers) }
+  claim @rooms == old @rooms and @diaries.size == old @diaries.size
+  claim every at, diary in @diaries { diary.has_more_needs_than(old @diaries[at]) }
+  claim if result {
+    every need in needs { @diaries[student].needs.has(need) }
+  }
+
   earlier_count = @diaries[student].needs.size
-  for need in needs { @diaries[student].needs.push_unique(need) }
+  @diaries[student].add_needs(needs)
   if @diaries[student].is_served_by(@places[student]) { return true }
 
   var attempt = Attempt { tried: @stuck }
@@ -58,10 +107,15 @@ fn Seating.arrange(
   leaving: Size?,
   edit attempt: Attempt,
 ) -> Bool {
+  claim @is_rearranged_from(old self, offers)
+  claim if result { @serves(offers, student) }
+
   reserved_for_others = copy attempt.reserved
   attempt.waiting.push(student)
   var found: List<Place>? = none
   loop {
+    invariant @is_rearranged_from(old self, offers)
+
     found = @diaries[student].find_places(
       offers,
       offer => @is_free(offer, student, leaving, reserved_for_others),
@@ -86,8 +140,12 @@ fn Seating.arrange(
 }
 
 fn Seating.open_place(edit self, offers: Offers, offer: Size, edit attempt: Attempt) {
+  claim @is_rearranged_from(old self, offers)
+
   attempt.tried.add(offer)
   for holder in copy @holders[offer] {
+    invariant @is_rearranged_from(old self, offers)
+
     if not attempt.waiting.has(holder) and @arrange(offers, holder, leaving: offer, edit attempt) {
       attempt.reserved.push(offer)
       return
@@ -103,11 +161,52 @@ fn Seating.is_free(self, offer: Size, student: Size, leaving: Size?, reserved: [
 }
 
 fn Seating.move_to(edit self, student: Size, take places: List<Place>) {
-  for place in @places[student] { @holders[place.offer].retain(holder => holder != student) }
-  for place in places {
+  proved require student >= @places.size or every place in places {
+    place.offer < @rooms.size
+      and (holds(@places[student], place.offer)
+        or @holders[place.offer].size
+          < min(@rooms[place.offer].spare_places, @rooms[place.offer].in_group))
+  }
+
+  claim identical(@diaries, old @diaries) and @rooms == old @rooms
+  claim @places == (old @places).with_item_at(student, old places)
+
+  prove every offer, listed in @holders { seated(@places, offer) <= listed.size } by {
+    seated_are_listed(@places, offer, listed)
+  }
+
+  for place in @places[student] {
+    invariant @holders.size == @rooms.size
+      and lists_holders(@holders, @places.with_item_at(student, []))
+
+    @holders[place.offer].retain(holder => holder != student)
+  }
+
+  for at, place in places {
+    invariant @holders.size == @rooms.size
+      and lists_holders(@holders, @places.with_item_at(student, places[..at]))
+
     @holders[place.offer].push(student)
     _ = @stuck.swap_remove(place.offer)
   }
 
   @places[student] = places
+}
+
+proof fn seated_are_listed(places: [List<Place>], offer: Int, listed: [Size]) {
+  require every student, own in places {
+    if holds(own, offer) {
+      any holder in listed { holder == student }
+    }
+  }
+
+  claim seated(places, offer) <= listed.count(holder => holder < places.size)
+  decreases places.size
+
+  if places.size > 0 {
+    seated_are_listed(places[..places.size - 1], offer, listed)
+    prove listed.count(holder => holder < places.size)
+      == listed.count(holder => holder < places.size - 1)
+        + listed.count(holder => holder == places.size - 1)
+  }
 }
