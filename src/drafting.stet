@@ -3,6 +3,7 @@ part proofs/drafting
 
 import ./billing { Fate, PlannedDay }
 import ./catalog { Catalog }
+import ./diary { Offers }
 import ./facts
 import ./money
 import ./planner
@@ -18,7 +19,8 @@ pub fn draft(season: Season) -> Settlement {
 
   roster = Roster.of(season)
   risks = roster.climbers.map(trace_risks)
-  fates = planner.plan(roster, risks)
+  offers = Offers.new(roster.open_make_up_days())
+  fates = planner.plan(roster, offers, risks)
   var programs = List<Program>()
   for at, climber in roster.climbers {
     invariant programs.size == at and every done, program in programs {

@@ -2,8 +2,11 @@
 //
 // Endangered days are taken in date order, so the most urgent has first call on the places. Each is
 // rescued or given up for good. Places that are left then go to the other missed modules.
+part proofs/planner
+
+import time { Date }
 import ./billing { Fate }
-import ./diary { Diary, Offers, Place }
+import ./diary { Diary, Offers, Owed, Place }
 import ./risk { Risk }
 import ./roster { Climber, Lesson, Roster }
 import ./season { MakeUpDay }
@@ -17,7 +20,7 @@ data Case { student: Size, lesson: Size }
 // The fates that a lesson can have.
 pub spec fn is_possible(lesson: Lesson, found: Risk?, fate: Fate) -> Bool {
   if lesson.state is :repaid_earlier { return fate is :repaid_earlier }
-  if fate == delivered(lesson) { return true }
+  if fate == delivered(lesson) { return lesson.state is not :missed }
   found is some(traced) and match fate {
     :given_up(cause) => cause == traced.cause
     :made_up(made_up) => made_up.cause == traced.cause
@@ -31,37 +34,99 @@ pub spec fn are_possible(climber: Climber, risks: [Risk?], fates: [Fate]) -> Boo
     and every at, lesson in climber.lessons { is_possible(lesson, risks[at], fates[at]) }
 }
 
+// The make-up place that this settlement gives, as opposed to one that was promised.
+pub spec fn new_place(fate: Fate) -> MadeUp? {
+  if fate is :made_up(made_up) and made_up.cause is not none { made_up } else { none }
+}
+
+pub spec fn is_to_come(lesson: Lesson, fate: Fate) -> Bool {
+  (lesson.state is :expected and fate == delivered(lesson)) or new_place(fate) is not none
+}
+
+pub spec fn taken_on(lesson: Lesson, fate: Fate) -> Date? {
+  if fate == delivered(lesson) { lesson.date } else { new_place(fate)?.date }
+}
+
+pub spec fn is_taught(climber: Climber, fates: [Fate], module: Text, deadline: Date) -> Bool {
+  climber.student.has.has(module) or any at, lesson in climber.lessons {
+    lesson.module == module
+      and at < fates.size
+      and taken_on(lesson, fates[at]) is some(date)
+      and date < deadline
+  }
+}
+
+pub spec fn are_safe(climber: Climber, fates: [Fate], open_days: [MakeUpDay]) -> Bool {
+  opaque
+  have_prerequisites(climber, fates)
+    and are_on_separate_dates(climber, fates)
+    and use_open_days(climber, fates, open_days)
+}
+
+pub spec fn have_prerequisites(climber: Climber, fates: [Fate]) -> Bool {
+  fates.size == climber.lessons.size and every at, lesson in climber.lessons {
+    if is_to_come(lesson, fates[at]) and taken_on(lesson, fates[at]) is some(date) {
+      every need in lesson.needs { is_taught(climber, fates, need.module, need.deadline(date)) }
+    }
+  }
+}
+
+pub spec fn are_on_separate_dates(climber: Climber, fates: [Fate]) -> Bool {
+  fates.size == climber.lessons.size and every at, lesson in climber.lessons {
+    every other_at, other in climber.lessons {
+      if other_at != at and is_to_come(lesson, fates[at]) and is_to_come(other, fates[other_at]) {
+        taken_on(lesson, fates[at]) != taken_on(other, fates[other_at])
+      }
+    }
+  }
+}
+
+pub spec fn use_open_days(climber: Climber, fates: [Fate], open_days: [MakeUpDay]) -> Bool {
+  fates.size == climber.lessons.size and every at, lesson in climber.lessons {
+    if new_place(fates[at]) is some(made_up) {
+      not climber.away.has(made_up.date)
+        and any day in open_days { is_place_on(made_up, day, lesson) }
+    }
+  }
+}
+
+pub spec fn is_place_on(made_up: MadeUp, day: MakeUpDay, lesson: Lesson) -> Bool {
+  made_up.make_up_day == day.id
+    and made_up.date == day.date
+    and made_up.guide == day.guide
+    and lesson.module == day.module
+    and made_up.cause is some(cause)
+    and cause.offers_make_up()
+}
+
 // Returns the fate of each lesson of each student. `risks` has the same shape.
-pub fn plan(roster: Roster, risks: [List<Risk?>]) -> List<List<Fate>> {
+pub fn plan(roster: Roster, offers: Offers, risks: [List<Risk?>]) -> List<List<Fate>> {
   proved require risks.size == roster.climbers.size
   proved require every at, climber in roster.climbers { risk.are_traced(climber, risks[at]) }
+  proved require every climber in roster.climbers { climber.has_no_clash() }
   claim result.size == risks.size
   claim every at, climber in roster.climbers { are_possible(climber, risks[at], result[at]) }
+  claim every at, climber in roster.climbers { are_safe(climber, result[at], offers.days) }
 
-  offers = Offers.new(roster.open_make_up_days())
+  var fates = List.filled_by(risks.size, at => fates_without_help(roster.climbers[at], risks[at]))
   var seating = Seating.new(
-    diaries: List.filled_by(risks.size, at => diary_of(roster.climbers[at], risks[at])),
+    diaries: List.filled_by(risks.size, at => diary_of(roster.climbers[at], risks[at], fates[at])),
     rooms: offers.days.map(day => roster.room_on(day)),
   )
-  var fates = List.filled_by(risks.size, at => fates_without_help(roster.climbers[at], risks[at]))
   cases = cases_by_date(roster.climbers, fates)
 
   rescue_endangered(edit seating, edit fates, offers, roster.climbers, cases)
   share_leftovers(edit seating, fates, offers, roster.climbers, cases)
   List.filled_by(
     fates.size,
-    at => with_places(fates[at], seating.diaries[at], seating.places[at], offers),
+    at => with_places(
+      roster.climbers[at],
+      fates[at],
+      seating.diaries[at],
+      seating.places[at],
+      offers,
+    ),
   )
-}
-
-// The only change is that some endangered lessons go ahead.
-spec fn are_rescued_from(climber: Climber, before: [Fate], after: [Fate]) -> Bool {
-  after.size == before.size and every at, fate in after {
-    fate == before[at]
-      or (climber.lessons.get(at) is some(lesson)
-        and lesson.state is :expected
-        and fate == delivered(lesson))
-  }
 }
 
 fn rescue_endangered(
@@ -71,17 +136,62 @@ fn rescue_endangered(
   climbers: [Climber],
   cases: [Case],
 ) {
-  proved require fates.size == climbers.size
-  claim fates.size == climbers.size
+  proved require seating.serves_everyone(offers) and all_track(seating.diaries, climbers, fates)
+  proved require every climber in climbers { climber.has_no_clash() }
+  proved require are_distinct(cases)
+  proved require every case in cases { case.is_waiting(seating.diaries, climbers, fates) }
+  claim seating.serves_everyone(offers) and all_track(seating.diaries, climbers, fates)
   claim every at, climber in climbers { are_rescued_from(climber, old fates[at], fates[at]) }
 
-  for case in cases {
-    lesson = climbers[case.student].lessons[case.lesson]
-    edit fate = fates[case.student][case.lesson]
-    if lesson.state is :expected
-        and rescue(edit seating, offers, case, lesson, fate.offers_make_up()) {
-      fate = delivered(lesson)
+  for step, case in cases {
+    invariant seating.serves_everyone(offers) and all_track(seating.diaries, climbers, fates)
+    invariant every at, climber in climbers { are_rescued_from(climber, old fates[at], fates[at]) }
+    invariant every later in step..cases.size {
+      cases[later].is_waiting(seating.diaries, climbers, fates)
     }
+
+    climber = climbers[case.student]
+    if climber.lessons[case.lesson].state is :expected {
+      decide(edit seating, edit fates[case.student], offers, climber, case)
+    }
+  }
+}
+
+fn decide(
+  edit seating: Seating,
+  edit fates: List<Fate>,
+  offers: Offers,
+  climber: Climber,
+  case: Case,
+) {
+  proved require case.student < seating.diaries.size
+    and case.lesson < climber.lessons.size == fates.size
+
+  spec lesson_at = case.lesson
+  spec endangered = climber.lessons[lesson_at]
+
+  proved require seating.serves_everyone(offers)
+    and tracks(seating.diaries[case.student], climber, fates)
+  proved require climber.has_no_clash()
+    and endangered.state is :expected
+    and fates[lesson_at] is :given_up(_)
+  proved require seating.diaries[case.student].booked.has(endangered.date)
+  claim seating.serves_everyone(offers) and seating.changes_only(old seating, case.student)
+  claim tracks(seating.diaries[case.student], climber, fates)
+  claim fates == old fates or fates == (old fates).with_item_at(lesson_at, delivered(endangered))
+  claim every date: Date {
+    date == endangered.date
+      or seating.diaries[case.student].booked.has(date)
+        == (old seating).diaries[case.student].booked.has(date)
+  }
+
+  spec before = seating.diaries[case.student]
+  lesson = climber.lessons[case.lesson]
+  if rescue(edit seating, offers, case, lesson, fates[case.lesson].offers_make_up()) {
+    proof rescue_is_tracked(before, seating.diaries[case.student], climber, fates, case.lesson)
+    fates[case.lesson] = delivered(lesson)
+  } else {
+    proof loss_is_tracked(before, seating.diaries[case.student], climber, fates, case.lesson)
   }
 }
 
@@ -92,16 +202,39 @@ fn share_leftovers(
   climbers: [Climber],
   cases: [Case],
 ) {
+  proved require seating.serves_everyone(offers) and all_track(seating.diaries, climbers, fates)
+  claim seating.serves_everyone(offers) and all_track(seating.diaries, climbers, fates)
+
   for case in cases {
+    invariant seating.serves_everyone(offers) and seating.diaries.size == climbers.size
+    invariant every at, diary in seating.diaries {
+      diary.has_more_needs_than((old seating).diaries[at])
+    }
+
     lesson = climbers[case.student].lessons[case.lesson]
     if fates[case.student][case.lesson].offers_make_up() and lesson.module is some(module) {
       _ = seating.provide(offers, case.student, [Need { module, before: none }])
     }
   }
+
+  prove every at, diary in seating.diaries { tracks(diary, climbers[at], fates[at]) } by {
+    more_needs_are_tracked((old seating).diaries[at], diary, climbers[at], fates[at])
+  }
 }
 
-fn with_places(fates: [Fate], diary: Diary, places: [Place], offers: Offers) -> List<Fate> {
+fn with_places(
+  climber: Climber,
+  fates: [Fate],
+  diary: Diary,
+  places: [Place],
+  offers: Offers,
+) -> List<Fate> {
+  proved require climber.has_no_clash()
+  proved require tracks(diary, climber, fates)
+    and has_no_new_place(fates)
+    and diary.allows(offers, places)
   claim are_given(fates, result, diary, places, offers)
+  claim are_safe(climber, result, offers.days)
 
   var revised = copy fates
   for done, place in places {
@@ -111,38 +244,30 @@ fn with_places(fates: [Fate], diary: Diary, places: [Place], offers: Offers) -> 
     fate = made_up_on(offers.days[place.offer], fate)
   }
 
+  proof given_places_are_safe(Handover {
+    climber,
+    diary,
+    places,
+    offers,
+    before: fates,
+    after: revised,
+  })
+
   revised
 }
 
-// Each place makes up the lesson that it's for, and nothing else changes.
-spec fn are_given(
-  before: [Fate],
-  after: [Fate],
-  diary: Diary,
-  places: [Place],
-  offers: Offers,
-) -> Bool {
-  after.size == before.size
-    and every place in places {
-      diary.owed.get(place.owed) is some(owed)
-        and offers.days.get(place.offer) is some(day)
-        and before.get(owed.lesson) is some(:given_up(cause))
-        and after[owed.lesson]
-          == :made_up(MadeUp { make_up_day: day.id, date: day.date, guide: day.guide, cause })
-    }
-    and every at, fate in after {
-      fate == before[at] or any place in places {
-        diary.owed.get(place.owed) is some(owed) and owed.lesson == at
-      }
-    }
+fn fates_without_help(climber: Climber, risks: [Risk?]) -> List<Fate> {
+  proved require risk.are_traced(climber, risks)
+  claim are_unhelped(climber, risks, result)
+    and has_no_new_place(result)
+    and are_possible(climber, risks, result)
+
+  List.filled_by(risks.size, at => fate_without_help(climber.lessons[at], risks[at]))
 }
 
-fn fates_without_help(climber: Climber, risks: [Risk?]) -> List<Fate> {
-  List.filled_by(risks.size, at => {
-    lesson = climber.lessons[at]
-    if lesson.state is :repaid_earlier { return Fate.repaid_earlier }
-    if risks[at] is some(risk) { :given_up(risk.cause) } else { delivered(lesson) }
-  })
+fn fate_without_help(lesson: Lesson, found: Risk?) -> Fate {
+  if lesson.state is :repaid_earlier { return :repaid_earlier }
+  if found is some(traced) { :given_up(traced.cause) } else { delivered(lesson) }
 }
 
 fn delivered(lesson: Lesson) -> Fate {
@@ -155,9 +280,19 @@ fn delivered(lesson: Lesson) -> Fate {
 
 // On one date, the student who's listed first comes first.
 fn cases_by_date(climbers: [Climber], fates: [List<Fate>]) -> List<Case> {
+  claim are_distinct(result) and every case in result { case.is_given_up(fates) }
+
   var cases = List<Case>()
   for student, own_fates in fates {
+    invariant are_distinct(cases)
+      and every case in cases { case.is_given_up(fates) and case.student < student }
+
     for lesson, fate in own_fates {
+      invariant are_distinct(cases) and every case in cases {
+        case.is_given_up(fates)
+          and (case.student < student or (case.student == student and case.lesson < lesson))
+      }
+
       if fate is :given_up(_) { cases.push(Case { student, lesson }) }
     }
   }
@@ -165,14 +300,31 @@ fn cases_by_date(climbers: [Climber], fates: [List<Fate>]) -> List<Case> {
   cases.sorted_by(case => climbers[case.student].lessons[case.lesson].date)
 }
 
-fn diary_of(climber: Climber, risks: [Risk?]) -> Diary {
+fn diary_of(climber: Climber, risks: [Risk?], fates: [Fate]) -> Diary {
+  proved require risk.are_traced(climber, risks) and are_unhelped(climber, risks, fates)
+  claim tracks(result, climber, fates) and result.needs.is_empty()
+  claim every lesson in climber.lessons {
+    if lesson.state is :expected { result.booked.has(lesson.date) }
+  }
+
   var diary = Diary { skills: Skills.new(climber.student.has), booked: Set(), away: climber.away }
   for at, lesson in climber.lessons {
+    invariant identical(diary.away, climber.away) and diary.needs.is_empty()
+    invariant every owed in diary.owed { is_owed(owed, climber, fates) }
+    invariant every done in 0..at {
+      if climber.lessons[done].state is :expected { diary.booked.has(climber.lessons[done].date) }
+    }
+
+    invariant every module: Text {
+      every deadline: Date {
+        diary.skills.has(module, deadline)
+          == risk.is_safely_taught(climber, risks[..at], module, deadline)
+      }
+    }
+
     if risks[at] is none { diary.skills.learn(lesson.module, lesson.date) }
     if lesson.state is :expected { diary.booked.add(lesson.date) }
-    if lesson.state is :missed and risks[at] is some(risk) and risk.cause.offers_make_up() {
-      diary.allow_make_up(at, lesson)
-    }
+    if lesson.state is :missed and fates[at].offers_make_up() { diary.allow_make_up(at, lesson) }
   }
 
   diary
@@ -192,6 +344,20 @@ fn rescue(
   lesson: Lesson,
   offers_make_up: Bool,
 ) -> Bool {
+  proved require seating.serves_everyone(offers) and case.student < seating.diaries.size
+  claim seating.serves_everyone(offers) and seating.changes_only(old seating, case.student)
+  claim if result {
+    is_after_rescue((old seating).diaries[case.student], seating.diaries[case.student], lesson)
+  } else {
+    is_after_loss(
+      (old seating).diaries[case.student],
+      seating.diaries[case.student],
+      case.lesson,
+      lesson,
+      offers_make_up,
+    )
+  }
+
   needs = lesson.needs.map(need => Need { ..need, before: need.deadline(lesson.date) })
   if seating.provide(offers, case.student, needs) {
     seating.diaries[case.student].skills.learn(lesson.module, lesson.date)

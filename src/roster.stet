@@ -86,8 +86,22 @@ pub spec fn describe(
     and every at, lesson in lessons { lesson.describes(season, student, days[at]) }
 }
 
+pub spec fn Climber.has_no_clash(self) -> Bool { have_no_clash(@lessons) }
+
+pub spec fn have_no_clash(lessons: [Lesson]) -> Bool {
+  every at, lesson in lessons {
+    every other_at, other in lessons {
+      if other_at != at and lesson.state is :expected and other.state is :expected {
+        lesson.date != other.date
+      }
+    }
+  }
+}
+
 pub spec fn Climber.describes(self, season: Season, student: Student) -> Bool {
   @student == student
+    and @has_no_clash()
+    and are_dates_away(season, student, @away)
     and describe(@lessons, season, student, facts.booked_days(season, student.bookings))
 }
 
@@ -157,14 +171,24 @@ fn climber_of(catalog: Catalog, student: Student) -> Climber {
     lessons.append(lessons_of(catalog, student, booking, away))
   }
 
+  check_clashes(place, lessons)
+  Climber { student, lessons, away }
+}
+
+fn check_clashes(place: Str, lessons: [Lesson]) {
+  claim if succeeds { have_no_clash(lessons) }
+
   var dates = Set<Date>()
-  for lesson in lessons {
+  for at, lesson in lessons {
+    invariant have_no_clash(lessons[..at])
+    invariant every done in lessons[..at] {
+      if done.state is :expected { dates.has(done.date) }
+    }
+
     if lesson.state is :expected and not dates.add(lesson.date) {
       fail Invalid { place, flaw: :double_booked(lesson.date) }
     }
   }
-
-  Climber { student, lessons, away }
 }
 
 pub spec fn are_dates_away(season: Season, student: Student, away: Set<Date>) -> Bool {

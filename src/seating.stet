@@ -46,6 +46,12 @@ spec fn Seating.serves(self, offers: Offers, student: Int) -> Bool {
     and @diaries[student].allows(offers, @places[student])
 }
 
+// Nobody else's diary has changed.
+pub spec fn Seating.changes_only(self, before: Seating, student: Size) -> Bool {
+  @diaries.size == before.diaries.size
+    and every at, diary in @diaries { at == student or identical(diary, before.diaries[at]) }
+}
+
 // All that has changed is that some students have moved to places that serve them.
 spec fn Seating.is_rearranged_from(self, before: Seating, offers: Offers) -> Bool {
   identical(@diaries, before.diaries)
@@ -81,7 +87,7 @@ pub fn Seating.withdraw(edit self, offers: Offers, student: Size, lesson: Lesson
 // Tries to meet more of a student's needs, as well as all those that were met before.
 pub fn Seating.provide(edit self, offers: Offers, student: Size, needs: [Need]) -> Bool {
   claim if (old self).serves_everyone(offers) { @serves_everyone(offers) }
-  claim @rooms == old @rooms and @diaries.size == old @diaries.size
+  claim @rooms == old @rooms and @changes_only(old self, student)
   claim every at, diary in @diaries { diary.has_more_needs_than(old @diaries[at]) }
   claim if result {
     every need in needs { @diaries[student].needs.has(need) }

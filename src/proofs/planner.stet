@@ -1,0 +1,236 @@
+// What stays true while the planner works, and why that makes its answer safe.
+part of planner
+
+spec fn are_unhelped(climber: Climber, risks: [Risk?], fates: [Fate]) -> Bool {
+  fates.size == risks.size == climber.lessons.size
+    and every at, lesson in climber.lessons { fates[at] == fate_without_help(lesson, risks[at]) }
+}
+
+// The only change is that some endangered lessons go ahead.
+spec fn are_rescued_from(climber: Climber, before: [Fate], after: [Fate]) -> Bool {
+  after.size == before.size and every at, fate in after {
+    fate == before[at]
+      or (climber.lessons.get(at) is some(lesson)
+        and lesson.state is :expected
+        and fate == delivered(lesson))
+  }
+}
+
+// Each place makes up the lesson that it's for, and nothing else changes.
+spec fn are_given(
+  before: [Fate],
+  after: [Fate],
+  diary: Diary,
+  places: [Place],
+  offers: Offers,
+) -> Bool {
+  after.size == before.size
+    and every place in places {
+      diary.owed.get(place.owed) is some(owed)
+        and offers.days.get(place.offer) is some(day)
+        and before.get(owed.lesson) is some(:given_up(cause))
+        and after[owed.lesson]
+          == :made_up(MadeUp { make_up_day: day.id, date: day.date, guide: day.guide, cause })
+    }
+    and every at, fate in after {
+      fate == before[at] or any place in places {
+        diary.owed.get(place.owed) is some(owed) and owed.lesson == at
+      }
+    }
+}
+
+// The diary assumes only lessons that are kept, and asks for all that those lessons need.
+spec fn tracks(diary: Diary, climber: Climber, fates: [Fate]) -> Bool {
+  opaque
+  fates.size == climber.lessons.size
+    and identical(diary.away, climber.away)
+    and are_earned(diary.skills, climber, fates)
+    and every owed in diary.owed { is_owed(owed, climber, fates) }
+    and every at, lesson in climber.lessons {
+      if lesson.state is :expected and fates[at] == delivered(lesson) { protects(diary, lesson) }
+    }
+}
+
+spec fn are_earned(skills: Skills, climber: Climber, fates: [Fate]) -> Bool {
+  every module: Text {
+    every deadline: Date {
+      if skills.has(module, deadline) {
+        climber.student.has.has(module) or any at, lesson in climber.lessons {
+          lesson.module == module
+            and lesson.date < deadline
+            and at < fates.size
+            and fates[at] == delivered(lesson)
+        }
+      }
+    }
+  }
+}
+
+spec fn is_owed(owed: Owed, climber: Climber, fates: [Fate]) -> Bool {
+  owed.lesson < min(climber.lessons.size, fates.size)
+    and climber.lessons[owed.lesson].module == owed.module
+    and climber.lessons[owed.lesson].needs == owed.needs
+    and if fates[owed.lesson] is :given_up(cause) { cause.offers_make_up() }
+}
+
+spec fn protects(diary: Diary, lesson: Lesson) -> Bool {
+  diary.booked.has(lesson.date) and asks_for(diary, lesson)
+}
+
+spec fn asks_for(diary: Diary, lesson: Lesson) -> Bool {
+  every need in lesson.needs {
+    deadline = need.deadline(lesson.date)
+    diary.skills.has(need.module, deadline)
+      or diary.needs.has(Need { module: need.module, before: deadline })
+  }
+}
+
+spec fn all_track(diaries: [Diary], climbers: [Climber], fates: [List<Fate>]) -> Bool {
+  diaries.size == climbers.size == fates.size
+    and every at, climber in climbers { tracks(diaries[at], climber, fates[at]) }
+}
+
+spec fn is_after_rescue(before: Diary, after: Diary, lesson: Lesson) -> Bool {
+  identical(after, Diary { ..before, skills: after.skills, needs: after.needs })
+    and before.needs.is_prefix_of(after.needs)
+    and asks_for(after, lesson)
+    and every module: Text {
+      every deadline: Date {
+        after.skills.has(module, deadline)
+          == (before.skills.has(module, deadline)
+            or (lesson.module == module and lesson.date < deadline))
+      }
+    }
+}
+
+spec fn is_after_loss(
+  before: Diary,
+  after: Diary,
+  at: Size,
+  lesson: Lesson,
+  offers_make_up: Bool,
+) -> Bool {
+  identical(after.skills, before.skills)
+    and identical(after.away, before.away)
+    and before.needs.is_prefix_of(after.needs)
+    and every date: Date {
+      after.booked.has(date) == (before.booked.has(date) and date != lesson.date)
+    }
+    and every owed in after.owed {
+      before.owed.has(owed)
+        or (offers_make_up
+          and owed.lesson == at
+          and lesson.module == owed.module
+          and owed.needs == lesson.needs)
+    }
+}
+
+proof fn rescue_is_tracked(before: Diary, after: Diary, climber: Climber, fates: [Fate], at: Size) {
+  require tracks(before, climber, fates) and at < climber.lessons.size == fates.size
+  require before.booked.has(climber.lessons[at].date)
+  claim if is_after_rescue(before, after, climber.lessons[at]) {
+    tracks(after, climber, fates.with_item_at(at, delivered(climber.lessons[at])))
+  }
+}
+
+proof fn loss_is_tracked(before: Diary, after: Diary, climber: Climber, fates: [Fate], at: Size) {
+  require tracks(before, climber, fates) and at < climber.lessons.size == fates.size
+  require climber.has_no_clash()
+    and climber.lessons[at].state is :expected
+    and fates[at] is :given_up(_)
+  claim if is_after_loss(before, after, at, climber.lessons[at], fates[at].offers_make_up()) {
+    tracks(after, climber, fates)
+  }
+}
+
+proof fn more_needs_are_tracked(before: Diary, after: Diary, climber: Climber, fates: [Fate]) {
+  require tracks(before, climber, fates) and after.has_more_needs_than(before)
+  claim tracks(after, climber, fates)
+}
+
+spec fn Case.is_given_up(self, fates: [List<Fate>]) -> Bool {
+  @student < fates.size
+    and @lesson < fates[@student].size
+    and fates[@student][@lesson] is :given_up(_)
+}
+
+// Nothing has been decided about this lesson yet, so its date is still held for it.
+spec fn Case.is_waiting(self, diaries: [Diary], climbers: [Climber], fates: [List<Fate>]) -> Bool {
+  @is_given_up(fates)
+    and @student < min(diaries.size, climbers.size)
+    and climbers[@student].lessons.get(@lesson) is some(lesson)
+    and if lesson.state is :expected { diaries[@student].booked.has(lesson.date) }
+}
+
+spec fn are_distinct(cases: [Case]) -> Bool { cases.all_distinct(case => case) }
+
+spec fn has_no_new_place(fates: [Fate]) -> Bool {
+  every fate in fates { new_place(fate) is none }
+}
+
+// One student's side of the planner, just before and after their places are written into fates.
+spec data Handover {
+  climber: Climber,
+  diary: Diary,
+  places: List<Place>,
+  offers: Offers,
+  before: List<Fate>,
+  after: List<Fate>,
+}
+
+spec fn Handover.is_sound(self) -> Bool {
+  tracks(@diary, @climber, @before)
+    and @before.size == @climber.lessons.size
+    and @climber.has_no_clash()
+    and has_no_new_place(@before)
+    and @diary.allows(@offers, @places)
+    and are_given(@before, @after, @diary, @places, @offers)
+}
+
+// The lesson at `at` is the one that this place makes up.
+spec fn Handover.gives(self, place: Place, at: Int) -> Bool {
+  0 <= at < min(@after.size, @climber.lessons.size)
+    and @diary.fits(@offers, place)
+    and @diary.owed[place.owed].lesson == at
+    and @diary.owed[place.owed].needs == @climber.lessons[at].needs
+    and new_place(@after[at]) is some(made_up)
+    and is_place_on(made_up, @offers.days[place.offer], @climber.lessons[at])
+}
+
+proof fn fates_are_kept_or_given(step: Handover) {
+  require step.is_sound()
+  claim every at, lesson in step.climber.lessons {
+    if step.before[at] == delivered(lesson) { step.after[at] == delivered(lesson) }
+  }
+
+  claim every place in step.places { step.gives(place, step.diary.owed[place.owed].lesson) }
+  claim every at, lesson in step.climber.lessons {
+    if is_to_come(lesson, step.after[at]) {
+      (step.after[at] == delivered(lesson) and protects(step.diary, lesson))
+        or any place in step.places { step.gives(place, at) }
+    }
+  }
+}
+
+proof fn what_is_known_is_taught(step: Handover) {
+  require step.is_sound()
+  claim every module: Text {
+    every deadline: Date {
+      if step.diary.knows(step.places, module, deadline) {
+        is_taught(step.climber, step.after, module, deadline)
+      }
+    }
+  }
+
+  fates_are_kept_or_given(step)
+}
+
+proof fn given_places_are_safe(step: Handover) {
+  require step.is_sound()
+  claim are_safe(step.climber, step.after, step.offers.days)
+
+  fates_are_kept_or_given(step)
+  prove have_prerequisites(step.climber, step.after) by { what_is_known_is_taught(step) }
+  prove are_on_separate_dates(step.climber, step.after)
+  prove use_open_days(step.climber, step.after, step.offers.days)
+}
