@@ -1,6 +1,7 @@
 // Works out a settlement. Its claims are proved without the audit, which only comes afterwards.
 part proofs/drafting
 
+import time { Date }
 import ./billing { Fate, PlannedDay }
 import ./catalog { Catalog }
 import ./diary { Offers }
@@ -10,7 +11,7 @@ import ./planner
 import ./risk { Risk, trace_risks }
 import ./roster { Climber, Lesson, Roster }
 import ./rules { Calendar }
-import ./season { Season }
+import ./season { MakeUpDay, Season }
 import ./settlement { Program, SettledBooking, SettledDay, Settlement }
 import ./skills { Need }
 
@@ -27,15 +28,23 @@ pub fn draft(season: Season) -> Settlement {
       rules.are_kept_for(season, season.students[done], program)
     }
 
-    programs.push(program_of(roster.catalog, climber, risks[at], fates[at]))
+    programs.push(program_of(roster.catalog, proof_only(offers), climber, risks[at], fates[at]))
   }
 
   Settlement { total: money.total(programs.map(program => program.total)), programs }
 }
 
-fn program_of(catalog: Catalog, climber: Climber, risks: [Risk?], fates: [Fate]) -> Program {
+fn program_of(
+  catalog: Catalog,
+  offers: ProofOnly<Offers>,
+  climber: Climber,
+  risks: [Risk?],
+  fates: [Fate],
+) -> Program {
   proved require climber.describes(catalog.source, climber.student)
   proved require risk.are_traced(climber, risks) and planner.are_possible(climber, risks, fates)
+  proved require planner.are_safe(climber, fates, offers.days)
+  proved require every day in offers.days { facts.is_on_offer(catalog.source, day) }
   claim rules.are_kept_for(catalog.source, climber.student, result)
 
   bookings = settle_bookings(catalog, climber, risks, fates)
@@ -43,8 +52,10 @@ fn program_of(catalog: Catalog, climber: Climber, risks: [Risk?], fates: [Fate])
   program = Program { student: climber.student.id, bookings, total }
 
   spec calendar = rules.calendar_of(catalog.source, climber.student, program)
-  spec work = Work { calendar, climber, risks, fates }
+  spec work = Work { calendar, climber, risks, fates, open_days: offers.days }
   prove work.agrees()
+  proof prerequisites_are_kept(work)
+  proof places_are_real(work)
   proof cancellations_are_blamed(work)
   proof policies_are_true(work)
   program

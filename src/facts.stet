@@ -17,6 +17,11 @@ pub spec fn module_named(season: Season, id: Str) -> Module? {
   season.modules.first_where(module => module.id == id)
 }
 
+// Whether this is one of the season's make-up days, and is still to run.
+pub spec fn is_on_offer(season: Season, day: MakeUpDay) -> Bool {
+  make_up_day_named(season, day.id) == day and day.cancelled is none and day.date > season.as_of
+}
+
 // Whether the cause's policy is one of the season's, word for word.
 pub spec fn has_policy(season: Season, cause: Cause) -> Bool {
   match cause {
@@ -68,6 +73,13 @@ pub proof fn days_are_in_place(season: Season, bookings: [Booking], at: Int) {
 pub spec fn BookedDay.was_attended(self) -> Bool {
   @booking.attendance.first_where(record => record.date == @day.date) is some(record)
     and record.attended
+}
+
+pub spec fn BookedDay.can_go_ahead(self, season: Season) -> Bool {
+  @day.date > season.as_of
+    and @day.cancelled is none
+    and @booking.attendance.first_where(record => record.date == @day.date)?.absent is none
+    and @promise() is none
 }
 
 pub spec fn BookedDay.was_repaid(self) -> Bool { @booking.repaid.has(@day.date) }

@@ -55,6 +55,15 @@ pub spec fn Lesson.has_place_of(self, season: Season, student: Student, booked: 
     and @needs == facts.needs_of(season, booked.course, booked.day)
 }
 
+pub spec fn Lesson.has_state_of(self, season: Season, student: Student, booked: BookedDay) -> Bool {
+  if @state is :attended { return @date <= season.as_of }
+  if @state is not :expected { return true }
+  moved = booked.moved_to(season, student) else return booked.can_go_ahead(season)
+  facts.is_on_offer(season, moved)
+    and @module == moved.module
+    and not facts.is_away(season, student, moved.date)
+}
+
 pub spec fn Lesson.has_cause_of(self, season: Season, booked: BookedDay) -> Bool {
   booked.is_cancelled(season) == (@cause is some(:cancellation(_)))
     and is_cause_for(season, booked.day, @cause)
@@ -73,6 +82,7 @@ pub spec fn is_cause_for(season: Season, day: CourseDay, cause: Cause?) -> Bool 
 pub spec fn Lesson.describes(self, season: Season, student: Student, booked: BookedDay) -> Bool {
   @has_history_of(booked)
     and @has_place_of(season, student, booked)
+    and @has_state_of(season, student, booked)
     and @has_cause_of(season, booked)
 }
 
@@ -122,6 +132,8 @@ pub fn Roster.of(season: Season) -> Roster {
 }
 
 pub fn Roster.open_make_up_days(self) -> List<MakeUpDay> {
+  claim every day in result { facts.is_on_offer(@catalog.source, day) }
+
   @catalog.make_up_days.values().filter(day => is_open(@catalog, day))
 }
 
@@ -269,6 +281,7 @@ fn lesson_of(
   proved require are_dates_away(catalog.source, student, away)
   claim if succeeds { result.has_history_of(booked) }
   claim if succeeds { result.has_place_of(catalog.source, student, booked) }
+  claim if succeeds { result.has_state_of(catalog.source, student, booked) }
   claim if succeeds { result.has_cause_of(catalog.source, booked) }
 
   record = booking.attendance.first_where(each_record => each_record.date == day.date)

@@ -5,7 +5,7 @@ import ./billing
 import ./facts { BookedDay }
 import ./money
 import ./season { Booking, Season, Student }
-import ./settlement { Program, SettledBooking, SettledDay, Settlement }
+import ./settlement { MadeUp, Program, SettledBooking, SettledDay, Settlement }
 import ./skills { Need }
 
 pub spec fn are_kept(season: Season, settled: Settlement) -> Bool {
@@ -18,6 +18,9 @@ pub spec fn are_kept_for(season: Season, student: Student, program: Program) -> 
   opaque
   calendar = calendar_of(season, student, program)
   is_fair_to(season, student, program)
+    and calendar.keeps_prerequisites()
+    and calendar.has_one_place_per_date()
+    and calendar.has_only_real_places()
     and calendar.blames_cancellations()
     and calendar.applies_true_policies()
 }
@@ -92,6 +95,54 @@ pub spec fn Calendar.has_before(self, module: Text, deadline: Date) -> Bool {
   @student.has.has(module) or any entry in @entries {
     entry.booked.day.module == module and entry.climbed_on() is some(date) and date < deadline
   }
+}
+
+pub spec fn Calendar.to_come(self, entry: Entry) -> Date? {
+  if entry.climbed_on() is some(date) and date > @season.as_of { date } else { none }
+}
+
+// I'm never put on a trip or a lesson before I have its prerequisites.
+pub spec fn Calendar.keeps_prerequisites(self) -> Bool {
+  every entry in @entries {
+    if @to_come(entry) is some(date) {
+      every need in @needs_of(entry) { @has_before(need.module, deadline_of(need, date)) }
+    }
+  }
+}
+
+pub spec fn Calendar.has_one_place_per_date(self) -> Bool {
+  every at, entry in @entries {
+    every other_at, other in @entries {
+      other_at == at or @to_come(entry) is none or @to_come(entry) != @to_come(other)
+    }
+  }
+}
+
+// Each day to come is running, and I can come to it. A make-up day teaches the module that I
+// missed, and either its cause's policy offers one or I was promised it.
+pub spec fn Calendar.has_only_real_places(self) -> Bool {
+  every entry in @entries {
+    match entry.settled.outcome {
+      :going_ahead => entry.booked.can_go_ahead(@season)
+      :made_up(made_up) => @is_real_place(entry.booked, made_up)
+      else => true
+    }
+  }
+}
+
+pub spec fn Calendar.is_real_place(self, booked: BookedDay, made_up: MadeUp) -> Bool {
+  day = facts.make_up_day_named(@season, made_up.make_up_day) else return false
+  if made_up.date != day.date or made_up.guide != day.guide { return false }
+  if booked.was_made_up() { return booked.promised_day(@season) == day }
+  facts.is_on_offer(@season, day)
+    and booked.day.module == day.module
+    and not facts.is_away(@season, @student, day.date)
+    and match made_up.cause {
+      some(:cancellation(policy)) => policy.offers_make_up
+      some(:absence(policy)) => policy.offers_make_up
+      some(:not_booked) => false
+      none => booked.promised_day(@season) == day
+    }
 }
 
 // Whether a chain of at most `links` missing prerequisites leads from this day back to a

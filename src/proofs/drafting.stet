@@ -2,12 +2,21 @@
 part of drafting
 
 // Each stage of the work on one student's program.
-spec data Work { calendar: Calendar, climber: Climber, risks: List<Risk?>, fates: List<Fate> }
+spec data Work {
+  calendar: Calendar,
+  climber: Climber,
+  risks: List<Risk?>,
+  fates: List<Fate>,
+  open_days: List<MakeUpDay>,
+}
 
 spec fn Work.agrees(self) -> Bool {
   @climber.student == @calendar.student
+    and roster.are_dates_away(@calendar.season, @calendar.student, @climber.away)
     and risk.are_traced(@climber, @risks)
     and planner.are_possible(@climber, @risks, @fates)
+    and planner.are_safe(@climber, @fates, @open_days)
+    and every day in @open_days { facts.is_on_offer(@calendar.season, day) }
     and @calendar.entries.size == @climber.lessons.size
     and every at, entry in @calendar.entries {
       lesson = @climber.lessons[at]
@@ -35,6 +44,44 @@ proof fn history_is_kept(
   require 0 <= at < fates.size and climber.lessons[at].has_history_of(booked)
   require billing.shows(day, climber.lessons[at].booked_for, climber.lessons[at].module, fates[at])
   claim rules.keeps_history_of(booked, day)
+}
+
+proof fn dates_agree(work: Work) {
+  require work.agrees()
+  claim every at, entry in work.calendar.entries {
+    entry.climbed_on() == planner.taken_on(work.climber.lessons[at], work.fates[at])
+  }
+
+  claim every at, entry in work.calendar.entries {
+    (work.calendar.to_come(entry) is not none)
+      == planner.is_to_come(work.climber.lessons[at], work.fates[at])
+  }
+
+  prove planner.use_open_days(work.climber, work.fates, work.open_days)
+}
+
+proof fn prerequisites_are_kept(work: Work) {
+  require work.agrees()
+  claim work.calendar.keeps_prerequisites()
+  claim work.calendar.has_one_place_per_date()
+
+  dates_agree(work)
+  prove planner.have_prerequisites(work.climber, work.fates)
+  prove planner.are_on_separate_dates(work.climber, work.fates)
+  prove every module: Text {
+    every deadline: Date {
+      if planner.is_taught(work.climber, work.fates, module, deadline) {
+        work.calendar.has_before(module, deadline)
+      }
+    }
+  }
+}
+
+proof fn places_are_real(work: Work) {
+  require work.agrees()
+  claim work.calendar.has_only_real_places()
+
+  prove planner.use_open_days(work.climber, work.fates, work.open_days)
 }
 
 proof fn safe_lessons_are_climbed(work: Work) {
