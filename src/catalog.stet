@@ -21,6 +21,9 @@ pub type Catalog {
   claim every id: Text {
     @make_up_days.get(id) == facts.make_up_day_named(@source, id)
   }
+  claim every id: Text {
+    @guides.get(id) == @source.guides.first_where(guide => guide.id == id)
+  }
   claim every id: Text { @modules.get(id) == facts.module_named(@source, id) }
   claim every id: Text {
     @cancellation_policies.get(id)
@@ -30,8 +33,23 @@ pub type Catalog {
     @absence_policies.get(id) == @source.absence_policies.first_where(policy => policy.cause == id)
   }
 
+pub spec fn Catalog.has_one_make_up_per_group(self) -> Bool {
+  every id, day in @make_up_days {
+    every other_id, other in @make_up_days { id == other_id or not share_a_group(day, other) }
+  }
+}
+
+pub spec fn share_a_group(day: MakeUpDay, other: MakeUpDay) -> Bool {
+  day.cancelled is none
+    and other.cancelled is none
+    and day.guide == other.guide
+    and day.date == other.date
+}
+
 pub fn Catalog.of(season: Season) -> Catalog {
-  claim if succeeds { result.source == season }
+  claim if succeeds {
+    result.source == season and result.has_one_make_up_per_group()
+  }
 
   catalog = Catalog {
     source: proof_only(season),
@@ -92,6 +110,8 @@ pub fn find<T>(index: Map<Text, T>, place: Str, kind: Str, id: Str) -> read T {
   index.get(id) else fail Invalid { place, flaw: :unknown("{kind} {id}") }
 }
 
+pub fn Catalog.is_open(self, day: MakeUpDay) -> Bool { day.cancelled is none and day.date > @as_of }
+
 pub fn Catalog.check_modules(self, place: Str, ids: [Text]) {
   for id in ids { _ = find(@modules, place, "module", id) }
 }
@@ -133,8 +153,23 @@ fn Catalog.check_course(self, course: Course) {
 
 // A guide teaches one make-up day on a date, so that no two of them share a group limit.
 fn Catalog.check_make_up_days(self) {
+  claim if succeeds { @has_one_make_up_per_group() }
+
   var groups = Set<(Text, Date)>()
   for id, day in @make_up_days {
+    invariant every done_id, done in @make_up_days {
+      _rest.has(done_id) or done.cancelled is not none or groups.has((done.guide, done.date))
+    }
+
+    invariant every done_id, done in @make_up_days {
+      every other_id, other in @make_up_days {
+        _rest.has(done_id)
+          or _rest.has(other_id)
+          or done_id == other_id
+          or not share_a_group(done, other)
+      }
+    }
+
     place = "make-up day {id}"
     @check_day(place, day.guide, day.module, day.cancelled)
     if day.cancelled is none and not groups.add((day.guide, day.date)) {

@@ -138,3 +138,35 @@ pub spec fn needs_of(season: Season, course: Course, day: CourseDay) -> [Need] {
 
   of_course
 }
+
+// Everyone who's with a guide on a date, or just those of them who are on the make-up day.
+pub data Group { guide: Text, date: Date, is_make_up_only: Bool }
+
+pub spec fn group_on(day: MakeUpDay, is_make_up_only: Bool) -> Group {
+  Group { guide: day.guide, date: day.date, is_make_up_only }
+}
+
+pub spec fn group_limit(season: Season, id: Text) -> Int {
+  season.guides.first_where(guide => guide.id == id)?.group_limit else 0
+}
+
+pub spec fn runs_with(day: MakeUpDay, as_of: Date, guide: Text, date: Date) -> Bool {
+  day.guide == guide and day.date == date and day.date > as_of and day.cancelled is none
+}
+
+// Those who'll be with the guide that day, but have no booking here.
+pub spec fn outsiders(days: [MakeUpDay], as_of: Date, guide: Text, date: Date) -> Int {
+  days.sum(day => if runs_with(day, as_of, guide, date) { day.other_students } else { 0 })
+}
+
+// Whether the group has room for this many of the season's students.
+pub spec fn has_room(season: Season, group: Group, count: Int) -> Bool {
+  if group.is_make_up_only {
+    every day in season.make_up_days {
+      if is_on_offer(season, day) and group_on(day, true) == group { count <= day.spare_places }
+    }
+  } else {
+    count + outsiders(season.make_up_days, season.as_of, group.guide, group.date)
+      <= group_limit(season, group.guide)
+  }
+}

@@ -3,6 +3,7 @@ import time { Date }
 import ./catalog { Catalog, by_id, find }
 import ./cause { Cause, kinder }
 import ./facts { BookedDay }
+import ./headcounts { Headcounts, Room }
 import ./invalid { Invalid }
 import ./season {
   Attendance, Booking, Course, CourseDay, Finding, MakeUpDay, PolicyName, Promise, Season, Student,
@@ -12,9 +13,10 @@ import ./skills { Need }
 pub type Roster {
   pub readonly catalog: Catalog,
   pub readonly climbers: List<Climber>,  // One for each of the season's students, in order.
-  group_sizes: Map<(Text, Date), Int>,   // How many each guide expects on each date to come.
-  promised_places: Map<Text, Int>,       // By the id of each make-up day.
+  headcounts: Headcounts,
 }
+  claim @catalog.has_one_make_up_per_group()
+  claim @headcounts.cover(@catalog, @climbers)
 
 pub data Climber {
   student: Student,
@@ -126,30 +128,49 @@ pub fn Roster.of(season: Season) -> Roster {
   _ = by_id(season.students, "season", "student", student => student.id)
   check_payments(season.students)
   climbers = season.students.map(student => climber_of(catalog, student))
-  group_sizes = count_groups(catalog, climbers)
-  promised_places = count_promises(catalog, climbers)
-  Roster { catalog, climbers, group_sizes, promised_places }
+  prove every at, climber in climbers { climber.describes(season, season.students[at]) }
+  prove every at, climber in climbers { headcounts.name_their_days(climber.lessons, season) } by {
+    promises_name_their_days(catalog, climber, season.students[at])
+  }
+
+  Roster { headcounts: Headcounts.of(catalog, season.make_up_days, climbers), catalog, climbers }
+}
+
+proof fn promises_name_their_days(catalog: Catalog, climber: Climber, student: Student) {
+  require catalog.has_one_make_up_per_group() and climber.describes(catalog.source, student)
+  claim headcounts.name_their_days(climber.lessons, catalog.source)
+
+  prove every lesson in climber.lessons {
+    if lesson.state is :expected and lesson.promised_day is some(id) {
+      catalog.make_up_days.get(id) is some(day)
+        and day.cancelled is none
+        and day.guide == lesson.guide
+        and day.date == lesson.date
+    }
+  }
+
+  prove every day: MakeUpDay {
+    if facts.is_on_offer(catalog.source, day) { catalog.make_up_days.get(day.id) == day }
+  }
 }
 
 pub fn Roster.open_make_up_days(self) -> List<MakeUpDay> {
   claim every day in result { facts.is_on_offer(@catalog.source, day) }
+  claim result.all_distinct(day => facts.group_on(day, false))
 
-  @catalog.make_up_days.values().filter(day => is_open(@catalog, day))
+  @catalog.make_up_days.values().filter(day => @catalog.is_open(day))
 }
-
-// The two limits on how many places can be given out on a make-up day.
-pub data Room { spare_places: Int, in_group: Int }
 
 pub fn Roster.room_on(self, day: MakeUpDay) -> Room {
-  group_limit = @catalog.guides[day.guide].group_limit
-  Room {
-    spare_places: day.spare_places - @promised_places[day.id],
-    in_group: group_limit - @group_sizes[(day.guide, day.date)],
+  claim if facts.is_on_offer(@catalog.source, day) {
+    result.is_really_on(day, @catalog.source, @climbers)
   }
+
+  @headcounts.room_on(@catalog, day)
 }
 
-fn is_open(catalog: Catalog, day: MakeUpDay) -> Bool {
-  day.cancelled is none and day.date > catalog.as_of
+pub proof fn no_group_starts_overfull(roster: Roster, group: facts.Group) {
+  claim facts.has_room(roster.catalog.source, group, headcounts.expected_in(group, roster.climbers))
 }
 
 // No repayment is above its payment, so after this check no total can overflow.
@@ -417,54 +438,4 @@ fn state_of(catalog: Catalog, place: Str, date: Date, is_attended: Bool, is_miss
   if is_missed { return :missed }
   if is_past { fail Invalid { place, flaw: :no_attendance(date) } }
   :expected
-}
-
-// Everyone who's with a guide on a date is one group, whichever course or make-up day they're on.
-fn count_groups(catalog: Catalog, climbers: [Climber]) -> Map<(Text, Date), Int> {
-  var sizes = Map<(Text, Date), Int>()
-  for _, day in catalog.make_up_days {
-    if is_open(catalog, day) {
-      add_to_group(catalog, edit sizes, day.guide, day.date, day.other_students)
-    }
-  }
-
-  for climber in climbers {
-    for lesson in climber.lessons {
-      if lesson.state is :expected {
-        add_to_group(catalog, edit sizes, lesson.guide, lesson.date, 1)
-      }
-    }
-  }
-
-  sizes
-}
-
-fn add_to_group(
-  catalog: Catalog,
-  edit sizes: Map<(Text, Date), Int>,
-  guide: Text,
-  date: Date,
-  count: Int,
-) {
-  edit size = sizes.get_or_insert((guide, date), 0)
-  if count > catalog.guides[guide].group_limit - size {
-    fail Invalid { place: "guide {guide}", flaw: :over_group_limit(date) }
-  }
-
-  size += count
-}
-
-fn count_promises(catalog: Catalog, climbers: [Climber]) -> Map<Text, Int> {
-  var counts = Map.of(catalog.make_up_days.keys(), id => (id, 0))
-  for climber in climbers {
-    for lesson in climber.lessons {
-      id = lesson.promised_day else continue
-      if lesson.state is :expected { counts.increment(id) }
-      if counts[id] > catalog.make_up_days[id].spare_places {
-        fail Invalid { place: "make-up day {id}", flaw: :over_spare_places }
-      }
-    }
-  }
-
-  counts
 }

@@ -1,7 +1,8 @@
 // Who holds which make-up place. To find one student a place, others may be moved to another day,
 // but never to one that fails a need of theirs.
 import ./diary { Diary, Offers, Place }
-import ./roster { Lesson, Room }
+import ./headcounts { Room }
+import ./roster { Lesson }
 import ./skills { Need }
 
 // `diaries` and `places` have an entry for each student, and the others have one for each offer.
