@@ -17,6 +17,9 @@ pub type Offers {
   claim every module, offers in @by_module {
     every offer in offers { offer < @days.size and @days[offer].module == module }
   }
+  claim every group, offer in @by_group {
+    offer < @days.size and (@days[offer].guide, @days[offer].date) == group
+  }
 
 pub fn Offers.new(days: [MakeUpDay]) -> Offers {
   claim is_permutation(result.days, days)
@@ -105,6 +108,12 @@ pub fn Diary.allow_make_up(edit self, at: Size, lesson: Lesson) {
 
 pub spec fn Diary.has_more_needs_than(self, before: Diary) -> Bool {
   identical(self, Diary { ..before, needs: @needs }) and before.needs.is_prefix_of(@needs)
+}
+
+pub spec fn Diary.is_freed_from(self, before: Diary, freed: Date) -> Bool {
+  identical(self, Diary { ..before, booked: @booked }) and every date: Date {
+    @booked.has(date) == (before.booked.has(date) and date != freed)
+  }
 }
 
 pub fn Diary.add_needs(edit self, needs: [Need]) {

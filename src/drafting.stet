@@ -5,7 +5,7 @@ import time { Date }
 import ./billing { Fate, PlannedDay }
 import ./catalog { Catalog }
 import ./diary { Offers }
-import ./facts
+import ./facts { Group }
 import ./money
 import ./planner
 import ./risk { Risk, trace_risks }
@@ -26,9 +26,16 @@ pub fn draft(season: Season) -> Settlement {
   for at, climber in roster.climbers {
     invariant programs.size == at and every done, program in programs {
       rules.are_kept_for(season, season.students[done], program)
+        and has_planned_groups(season, roster.climbers[done], fates[done], program)
     }
 
     programs.push(program_of(roster.catalog, proof_only(offers), climber, risks[at], fates[at]))
+  }
+
+  prove every group: Group {
+    rules.headcount(group, season, programs) == planner.planned_in(group, roster.climbers, fates)
+  } by {
+    headcounts_agree(group, season, roster.climbers, fates, programs)
   }
 
   Settlement { total: money.total(programs.map(program => program.total)), programs }
@@ -46,6 +53,7 @@ fn program_of(
   proved require planner.are_safe(climber, fates, offers.days)
   proved require every day in offers.days { facts.is_on_offer(catalog.source, day) }
   claim rules.are_kept_for(catalog.source, climber.student, result)
+  claim has_planned_groups(catalog.source, climber, fates, result)
 
   bookings = settle_bookings(catalog, climber, risks, fates)
   total = money.total(bookings.map(booking => booking.total))
@@ -56,6 +64,7 @@ fn program_of(
   prove work.agrees()
   proof prerequisites_are_kept(work)
   proof places_are_real(work)
+  proof groups_agree(work)
   proof cancellations_are_blamed(work)
   proof policies_are_true(work)
   program

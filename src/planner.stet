@@ -2,15 +2,17 @@
 //
 // Endangered days are taken in date order, so the most urgent has first call on the places. Each is
 // rescued or given up for good. Places that are left then go to the other missed modules.
-part proofs/planner
+part proofs/planner, proofs/groups
 
 import time { Date }
 import ./billing { Fate }
 import ./diary { Diary, Offers, Owed, Place }
+import ./facts { Group, group_on }
+import ./headcounts { expected_in, expects, is_expected }
 import ./risk { Risk }
-import ./roster { Climber, Lesson, Roster }
-import ./season { MakeUpDay }
-import ./seating { Seating }
+import ./roster { Climber, Lesson, Roster, no_group_starts_overfull }
+import ./season { MakeUpDay, Season }
+import ./seating { Seating, gain_only_place_of, holds, seated }
 import ./settlement { MadeUp }
 import ./skills { Need, Skills }
 
@@ -99,34 +101,52 @@ pub spec fn is_place_on(made_up: MadeUp, day: MakeUpDay, lesson: Lesson) -> Bool
     and cause.offers_make_up()
 }
 
+pub spec fn joins(group: Group, climber: Climber, fates: [Fate]) -> Bool {
+  opaque
+  any at, lesson in climber.lessons { at < fates.size and puts_in(group, lesson, fates[at]) }
+}
+
+pub spec fn puts_in(group: Group, lesson: Lesson, fate: Fate) -> Bool {
+  (fate == delivered(lesson) and is_expected(lesson, group))
+    or (new_place(fate) is some(place) and place.guide == group.guide and place.date == group.date)
+}
+
+pub spec fn planned_in(group: Group, climbers: [Climber], fates: [List<Fate>]) -> Int {
+  range_list(0, climbers.size)
+    .count(at => 0 <= at < min(climbers.size, fates.size) and joins(group, climbers[at], fates[at]))
+}
+
 // Returns the fate of each lesson of each student. `risks` has the same shape.
 pub fn plan(roster: Roster, offers: Offers, risks: [List<Risk?>]) -> List<List<Fate>> {
   proved require risks.size == roster.climbers.size
   proved require every at, climber in roster.climbers { risk.are_traced(climber, risks[at]) }
   proved require every climber in roster.climbers { climber.has_no_clash() }
+  proved require every day in offers.days { facts.is_on_offer(roster.catalog.source, day) }
+  proved require offers.days.all_distinct(day => group_on(day, false))
   claim result.size == risks.size
   claim every at, climber in roster.climbers { are_possible(climber, risks[at], result[at]) }
   claim every at, climber in roster.climbers { are_safe(climber, result[at], offers.days) }
+  claim every group: Group {
+    facts.has_room(roster.catalog.source, group, planned_in(group, roster.climbers, result))
+  }
 
-  var fates = List.filled_by(risks.size, at => fates_without_help(roster.climbers[at], risks[at]))
+  climbers = roster.climbers
+  var fates = List.filled_by(risks.size, at => fates_without_help(climbers[at], risks[at]))
   var seating = Seating.new(
-    diaries: List.filled_by(risks.size, at => diary_of(roster.climbers[at], risks[at], fates[at])),
+    diaries: List.filled_by(risks.size, at => diary_of(climbers[at], risks[at], fates[at])),
     rooms: offers.days.map(day => roster.room_on(day)),
   )
-  cases = cases_by_date(roster.climbers, fates)
+  cases = cases_by_date(climbers, fates)
 
-  rescue_endangered(edit seating, edit fates, offers, roster.climbers, cases)
-  share_leftovers(edit seating, fates, offers, roster.climbers, cases)
-  List.filled_by(
-    fates.size,
-    at => with_places(
-      roster.climbers[at],
-      fates[at],
-      seating.diaries[at],
-      seating.places[at],
-      offers,
-    ),
-  )
+  spec first = seating
+  rescue_endangered(edit seating, edit fates, offers, climbers, cases)
+  share_leftovers(edit seating, fates, offers, climbers, cases)
+  revised = List.filled_by(fates.size, at => {
+    with_places(climbers[at], fates[at], seating.diaries[at], seating.places[at], offers)
+  })
+
+  proof every_group_has_room(Sharing { roster, offers, first, last: seating, fates: revised })
+  revised
 }
 
 fn rescue_endangered(
@@ -142,17 +162,21 @@ fn rescue_endangered(
   proved require every case in cases { case.is_waiting(seating.diaries, climbers, fates) }
   claim seating.serves_everyone(offers) and all_track(seating.diaries, climbers, fates)
   claim every at, climber in climbers { are_rescued_from(climber, old fates[at], fates[at]) }
+  claim invents_no_room(old seating, seating, offers, climbers)
 
   for step, case in cases {
     invariant seating.serves_everyone(offers) and all_track(seating.diaries, climbers, fates)
     invariant every at, climber in climbers { are_rescued_from(climber, old fates[at], fates[at]) }
+    invariant invents_no_room(old seating, seating, offers, climbers)
     invariant every later in step..cases.size {
       cases[later].is_waiting(seating.diaries, climbers, fates)
     }
 
     climber = climbers[case.student]
     if climber.lessons[case.lesson].state is :expected {
+      spec before = seating
       decide(edit seating, edit fates[case.student], offers, climber, case)
+      proof decisions_invent_no_room(before, seating, offers, climbers, case)
     }
   }
 }
@@ -179,11 +203,7 @@ fn decide(
   claim seating.serves_everyone(offers) and seating.changes_only(old seating, case.student)
   claim tracks(seating.diaries[case.student], climber, fates)
   claim fates == old fates or fates == (old fates).with_item_at(lesson_at, delivered(endangered))
-  claim every date: Date {
-    date == endangered.date
-      or seating.diaries[case.student].booked.has(date)
-        == (old seating).diaries[case.student].booked.has(date)
-  }
+  claim frees_at_most(old seating, seating, offers, case.student, endangered)
 
   spec before = seating.diaries[case.student]
   lesson = climber.lessons[case.lesson]
@@ -204,8 +224,10 @@ fn share_leftovers(
 ) {
   proved require seating.serves_everyone(offers) and all_track(seating.diaries, climbers, fates)
   claim seating.serves_everyone(offers) and all_track(seating.diaries, climbers, fates)
+  claim invents_no_room(old seating, seating, offers, climbers)
 
   for case in cases {
+    invariant seating.rooms == (old seating).rooms
     invariant seating.serves_everyone(offers) and seating.diaries.size == climbers.size
     invariant every at, diary in seating.diaries {
       diary.has_more_needs_than((old seating).diaries[at])
@@ -217,6 +239,7 @@ fn share_leftovers(
     }
   }
 
+  proof needs_invent_no_room(old seating, seating, offers, climbers)
   prove every at, diary in seating.diaries { tracks(diary, climbers[at], fates[at]) } by {
     more_needs_are_tracked((old seating).diaries[at], diary, climbers[at], fates[at])
   }
@@ -235,6 +258,7 @@ fn with_places(
     and diary.allows(offers, places)
   claim are_given(fates, result, diary, places, offers)
   claim are_safe(climber, result, offers.days)
+  claim is_counted(climber, result, diary, places, offers)
 
   var revised = copy fates
   for done, place in places {
@@ -244,15 +268,9 @@ fn with_places(
     fate = made_up_on(offers.days[place.offer], fate)
   }
 
-  proof given_places_are_safe(Handover {
-    climber,
-    diary,
-    places,
-    offers,
-    before: fates,
-    after: revised,
-  })
-
+  spec step = Handover { climber, diary, places, offers, before: fates, after: revised }
+  proof given_places_are_safe(step)
+  proof given_places_are_counted(step)
   revised
 }
 
@@ -346,6 +364,7 @@ fn rescue(
 ) -> Bool {
   proved require seating.serves_everyone(offers) and case.student < seating.diaries.size
   claim seating.serves_everyone(offers) and seating.changes_only(old seating, case.student)
+  claim frees_at_most(old seating, seating, offers, case.student, lesson)
   claim if result {
     is_after_rescue((old seating).diaries[case.student], seating.diaries[case.student], lesson)
   } else {

@@ -2,7 +2,7 @@
 // billing.stet.
 import time { Date }
 import ./billing
-import ./facts { BookedDay }
+import ./facts { BookedDay, Group }
 import ./money
 import ./season { Booking, Season, Student }
 import ./settlement { MadeUp, Program, SettledBooking, SettledDay, Settlement }
@@ -12,6 +12,10 @@ pub spec fn are_kept(season: Season, settled: Settlement) -> Bool {
   settled.programs.size == season.students.size
     and every at, student in season.students { are_kept_for(season, student, settled.programs[at]) }
     and money.adds_up(settled.total, settled.programs.map(program => program.total))
+    // No guide is over their group limit, and no make-up day is over its spare places.
+    and every group: Group {
+      facts.has_room(season, group, headcount(group, season, settled.programs))
+    }
 }
 
 pub spec fn are_kept_for(season: Season, student: Student, program: Program) -> Bool {
@@ -143,6 +147,26 @@ pub spec fn Calendar.is_real_place(self, booked: BookedDay, made_up: MadeUp) -> 
       some(:not_booked) => false
       none => booked.promised_day(@season) == day
     }
+}
+
+pub spec fn Calendar.puts_in(self, group: Group, entry: Entry) -> Bool {
+  @to_come(entry) == group.date and match entry.settled.outcome {
+    :made_up(made_up) => made_up.guide == group.guide
+    else => entry.booked.day.guide == group.guide and not group.is_make_up_only
+  }
+}
+
+pub spec fn is_in(group: Group, season: Season, student: Student, program: Program) -> Bool {
+  opaque
+  calendar = calendar_of(season, student, program)
+  any entry in calendar.entries { calendar.puts_in(group, entry) }
+}
+
+pub spec fn headcount(group: Group, season: Season, programs: [Program]) -> Int {
+  range_list(0, programs.size).count(at => {
+    0 <= at < min(programs.size, season.students.size)
+      and is_in(group, season, season.students[at], programs[at])
+  })
 }
 
 // Whether a chain of at most `links` missing prerequisites leads from this day back to a

@@ -77,8 +77,29 @@ pub fn Seating.new(take diaries: List<Diary>, take rooms: List<Room>) -> Seating
   Seating { diaries, places, rooms, holders }
 }
 
+// The only new room is what this lesson took up.
+pub spec fn gain_only_place_of(
+  before: [Room],
+  after: [Room],
+  offers: Offers,
+  lesson: Lesson,
+) -> Bool {
+  after.size == before.size and every offer, room in after {
+    shares_group =
+      offers.days.get(offer) is some(day) and day.guide == lesson.guide and day.date == lesson.date
+    room.in_group <= before[offer].in_group + Int(shares_group)
+      and room.spare_places
+        <= before[offer].spare_places + Int(shares_group and lesson.promised_day is not none)
+  }
+}
+
 // Takes a student off a lesson, which leaves room on any make-up day that shares its group.
 pub fn Seating.withdraw(edit self, offers: Offers, student: Size, lesson: Lesson) {
+  claim @places == old @places and @changes_only(old self, student)
+  claim student < @diaries.size
+    and @diaries[student].is_freed_from(old @diaries[student], lesson.date)
+  claim gain_only_place_of(old @rooms, @rooms, offers, lesson)
+
   _ = @diaries[student].booked.swap_remove(lesson.date)
   offer = offers.led_by(lesson.guide, lesson.date) else return
   @rooms[offer].in_group += 1

@@ -84,6 +84,46 @@ proof fn places_are_real(work: Work) {
   prove planner.use_open_days(work.climber, work.fates, work.open_days)
 }
 
+spec fn has_planned_groups(
+  season: Season,
+  climber: Climber,
+  fates: [Fate],
+  program: Program,
+) -> Bool {
+  opaque
+  every group: Group {
+    rules.is_in(group, season, climber.student, program) == planner.joins(group, climber, fates)
+  }
+}
+
+proof fn groups_agree(work: Work) {
+  require work.agrees()
+  claim every group: Group {
+    every at, entry in work.calendar.entries {
+      work.calendar.puts_in(group, entry)
+        == planner.puts_in(group, work.climber.lessons[at], work.fates[at])
+    }
+  }
+
+  dates_agree(work)
+}
+
+proof fn headcounts_agree(
+  group: Group,
+  season: Season,
+  climbers: [Climber],
+  fates: [List<Fate>],
+  programs: [Program],
+) {
+  require season.students.size == climbers.size == fates.size == programs.size
+  require every at, climber in climbers {
+    climber.student == season.students[at]
+      and has_planned_groups(season, climber, fates[at], programs[at])
+  }
+
+  claim rules.headcount(group, season, programs) == planner.planned_in(group, climbers, fates)
+}
+
 proof fn safe_lessons_are_climbed(work: Work) {
   require work.agrees()
   claim every at, entry in work.calendar.entries {

@@ -1,0 +1,205 @@
+// Why the planner overfills no group. A make-up day's room only grows when someone leaves its
+// group, and the seating stays within that room.
+part of planner
+
+spec fn stays(group: Group, climbers: [Climber], diaries: [Diary], at: Int) -> Bool {
+  0 <= at < min(climbers.size, diaries.size)
+    and expects(group, climbers[at].lessons)
+    and diaries[at].booked.has(group.date)
+}
+
+// The students who were expected in the group, and haven't been taken off it.
+spec fn staying_in(group: Group, climbers: [Climber], diaries: [Diary]) -> Int {
+  opaque
+  range_list(0, climbers.size).count(at => stays(group, climbers, diaries, at))
+}
+
+spec fn invents_no_room(
+  before: Seating,
+  after: Seating,
+  offers: Offers,
+  climbers: [Climber],
+) -> Bool {
+  after.rooms.size == before.rooms.size
+    and every offer in 0..min(offers.days.size, after.rooms.size) {
+      every is_make_up_only: Bool {
+        group = group_on(offers.days[offer], is_make_up_only)
+        after.rooms[offer].left(is_make_up_only) + staying_in(group, climbers, after.diaries)
+          <= before.rooms[offer].left(is_make_up_only) + staying_in(group, climbers, before.diaries)
+      }
+    }
+}
+
+// Either the student keeps all their dates, or they give up this lesson's and its place is freed.
+spec fn frees_at_most(
+  before: Seating,
+  after: Seating,
+  offers: Offers,
+  student: Size,
+  lesson: Lesson,
+) -> Bool {
+  was_booked = before.diaries.get(student)?.booked else return false
+  booked = after.diaries.get(student)?.booked else return false
+  (identical(booked, was_booked) and after.rooms == before.rooms)
+    or (gain_only_place_of(before.rooms, after.rooms, offers, lesson) and every date: Date {
+      booked.has(date) == (was_booked.has(date) and date != lesson.date)
+    })
+}
+
+proof fn decisions_invent_no_room(
+  before: Seating,
+  after: Seating,
+  offers: Offers,
+  climbers: [Climber],
+  case: Case,
+) {
+  require case.student < climbers.size == before.diaries.size
+    and after.changes_only(before, case.student)
+  require case.lesson < climbers[case.student].lessons.size
+
+  spec lesson = climbers[case.student].lessons[case.lesson]
+
+  require lesson.state is :expected and before.diaries[case.student].booked.has(lesson.date)
+  require frees_at_most(before, after, offers, case.student, lesson)
+
+  claim invents_no_room(before, after, offers, climbers)
+
+  prove every group: Group {
+    staying_in(group, climbers, after.diaries)
+        - Int(stays(group, climbers, after.diaries, case.student))
+      == staying_in(group, climbers, before.diaries)
+        - Int(stays(group, climbers, before.diaries, case.student))
+  } by {
+    count_differs_at(
+      range_list(0, climbers.size),
+      case.student,
+      at => stays(group, climbers, after.diaries, at),
+      at => stays(group, climbers, before.diaries, at),
+    )
+  }
+
+  prove every group: Group {
+    if is_expected(lesson, group) { expects(group, climbers[case.student].lessons) }
+  }
+}
+
+proof fn needs_invent_no_room(
+  before: Seating,
+  after: Seating,
+  offers: Offers,
+  climbers: [Climber],
+) {
+  require after.rooms == before.rooms and after.diaries.size == before.diaries.size
+  require every at, diary in after.diaries { diary.has_more_needs_than(before.diaries[at]) }
+  claim invents_no_room(before, after, offers, climbers)
+
+  prove every group: Group {
+    staying_in(group, climbers, after.diaries) == staying_in(group, climbers, before.diaries)
+  }
+}
+
+// The student is only in a group by staying in it, or by holding a place on its make-up day.
+spec fn is_counted(
+  climber: Climber,
+  fates: [Fate],
+  diary: Diary,
+  places: [Place],
+  offers: Offers,
+) -> Bool {
+  opaque
+  every group: Group {
+    if joins(group, climber, fates) {
+      (expects(group, climber.lessons) and diary.booked.has(group.date))
+        or any place in places { is_offer_of(group, offers, place.offer) }
+    }
+  }
+}
+
+spec fn is_offer_of(group: Group, offers: Offers, offer: Int) -> Bool {
+  0 <= offer < offers.days.size
+    and offers.days[offer].guide == group.guide
+    and offers.days[offer].date == group.date
+}
+
+proof fn given_places_are_counted(step: Handover) {
+  require step.is_sound()
+  claim is_counted(step.climber, step.after, step.diary, step.places, step.offers)
+
+  fates_are_kept_or_given(step)
+}
+
+// The whole of the planner's work, from its first seating to its answer.
+spec data Sharing {
+  roster: Roster,
+  offers: Offers,
+  first: Seating,
+  last: Seating,
+  fates: List<List<Fate>>,
+}
+
+spec fn Sharing.is_sound(self) -> Bool {
+  climbers = @roster.climbers
+  climbers.size == @fates.size == @last.diaries.size == @last.places.size
+    and @offers.days.all_distinct(day => group_on(day, false))
+    and @first.rooms.size == @offers.days.size
+    and every offer, day in @offers.days {
+      @first.rooms[offer].is_really_on(day, @roster.catalog.source, climbers)
+    }
+    and invents_no_room(@first, @last, @offers, climbers)
+    and every at, climber in climbers {
+      is_counted(climber, @fates[at], @last.diaries[at], @last.places[at], @offers)
+    }
+}
+
+proof fn every_group_has_room(work: Sharing) {
+  require work.is_sound()
+  claim every group: Group {
+    facts.has_room(
+      work.roster.catalog.source,
+      group,
+      planned_in(group, work.roster.climbers, work.fates),
+    )
+  } by {
+    group_has_room(work, group)
+  }
+}
+
+proof fn group_has_room(work: Sharing, group: Group) {
+  spec climbers = work.roster.climbers
+  spec planned = planned_in(group, climbers, work.fates)
+
+  require work.is_sound()
+
+  claim facts.has_room(work.roster.catalog.source, group, planned)
+
+  spec staying = staying_in(group, climbers, work.last.diaries)
+  spec expected = expected_in(group, climbers)
+  no_group_starts_overfull(work.roster, group)
+  prove staying <= expected
+  prove staying_in(group, climbers, work.first.diaries) <= expected
+  if work.offers.days.find_where(day => day.guide == group.guide and day.date == group.date)
+      is some(offer) {
+    spec room = work.first.rooms[offer].left(group.is_make_up_only)
+    prove group_on(work.offers.days[offer], group.is_make_up_only) == group
+    prove every other: Int {
+      if is_offer_of(group, work.offers, other) { other == offer }
+    }
+
+    prove every at, climber in climbers {
+      if joins(group, climber, work.fates[at]) {
+        stays(group, climbers, work.last.diaries, at) or holds(work.last.places[at], offer)
+      }
+    }
+
+    prove planned <= staying + seated(work.last.places, offer)
+    prove work.last.rooms[offer].left(group.is_make_up_only) + staying <= room + expected
+    prove planned <= expected or planned <= expected + room
+    prove facts.has_room(work.roster.catalog.source, group, expected + room)
+  } else {
+    prove every at, climber in climbers {
+      if joins(group, climber, work.fates[at]) { stays(group, climbers, work.last.diaries, at) }
+    }
+
+    prove planned <= staying
+  }
+}
