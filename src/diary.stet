@@ -52,17 +52,22 @@ pub data Diary {
 
 // The student can take all of these places, and would then have all that they need in time.
 pub spec fn Diary.allows(self, offers: Offers, places: [Place]) -> Bool {
-  are_in_order(places)
+  @can_follow(places)
     and every place in places { @fits(offers, place) }
     and @qualifies_for(places)
     and @is_met_with(places)
 }
 
-pub spec fn are_in_order(places: [Place]) -> Bool {
+// Each place is on a later date than those before it, and teaches another module.
+pub spec fn Diary.can_follow(self, places: [Place]) -> Bool {
   every later, place in places {
-    every earlier in 0..later { places[earlier].date < place.date }
+    every earlier in 0..later {
+      places[earlier].date < place.date and @module_of(places[earlier]) != @module_of(place)
+    }
   }
 }
+
+pub spec fn Diary.module_of(self, place: Place) -> Text? { @owed.get(place.owed)?.module }
 
 pub spec fn Diary.fits(self, offers: Offers, place: Place) -> Bool {
   place.offer < offers.days.size
@@ -164,12 +169,12 @@ spec fn are_by_date(options: [Place]) -> Bool {
 }
 
 fn Diary.without_spares(self, take places: List<Place>) -> List<Place> {
-  proved require are_in_order(places) and @qualifies_for(places) and @is_met_with(places)
-  claim are_in_order(result) and @qualifies_for(result) and @is_met_with(result)
+  proved require @can_follow(places) and @qualifies_for(places) and @is_met_with(places)
+  claim @can_follow(result) and @qualifies_for(result) and @is_met_with(result)
   claim every place in result { (old places).has(place) }
 
   for at in reverse 0..places.size {
-    invariant are_in_order(places) and @qualifies_for(places) and @is_met_with(places)
+    invariant @can_follow(places) and @qualifies_for(places) and @is_met_with(places)
     invariant every place in places { (old places).has(place) }
 
     spec before = places
@@ -240,14 +245,18 @@ fn Diary.search(
   known: Skills,
   edit dead_ends: Set<Progress>,
 ) -> List<Place>? {
-  proved require are_in_order(chosen) and @qualifies_for(chosen) and @accounts_for(chosen, known)
+  proved require @can_follow(chosen) and @qualifies_for(chosen) and @accounts_for(chosen, known)
   proved require are_by_date(options)
   proved require every place in chosen {
-    every option in options { place.date < option.date }
+    every option in options {
+      place.date < option.date
+        and @module_of(place) is some(module)
+        and known.has(module, option.date)
+    }
   }
 
   claim if result is some(places) {
-    are_in_order(places) and @qualifies_for(places) and @is_met_with(places)
+    @can_follow(places) and @qualifies_for(places) and @is_met_with(places)
   }
 
   claim if result is some(places) {

@@ -328,7 +328,10 @@ fn diary_of(climber: Climber, risks: [Risk?], fates: [Fate]) -> Diary {
   var diary = Diary { skills: Skills.new(climber.student.has), booked: Set(), away: climber.away }
   for at, lesson in climber.lessons {
     invariant identical(diary.away, climber.away) and diary.needs.is_empty()
-    invariant every owed in diary.owed { is_owed(owed, climber, fates) }
+    invariant every owed in diary.owed {
+      is_owed(owed, climber, fates) and climber.lessons[owed.lesson].state is :missed
+    }
+
     invariant every done in 0..at {
       if climber.lessons[done].state is :expected { diary.booked.has(climber.lessons[done].date) }
     }
@@ -349,6 +352,8 @@ fn diary_of(climber: Climber, risks: [Risk?], fates: [Fate]) -> Diary {
 }
 
 fn made_up_on(day: MakeUpDay, fate: Fate) -> Fate {
+  proved require fate is :given_up(_)
+
   :given_up(cause) = fate else panic("only a missed lesson gets a place, and it gets just one")
   :made_up(MadeUp { make_up_day: day.id, date: day.date, guide: day.guide, cause })
 }

@@ -45,7 +45,9 @@ spec fn tracks(diary: Diary, climber: Climber, fates: [Fate]) -> Bool {
   fates.size == climber.lessons.size
     and identical(diary.away, climber.away)
     and are_earned(diary.skills, climber, fates)
-    and every owed in diary.owed { is_owed(owed, climber, fates) }
+    and every owed in diary.owed {
+      is_owed(owed, climber, fates) and is_past_rescue(diary, climber.lessons[owed.lesson])
+    }
     and every at, lesson in climber.lessons {
       if lesson.state is :expected and fates[at] == delivered(lesson) { protects(diary, lesson) }
     }
@@ -70,7 +72,11 @@ spec fn is_owed(owed: Owed, climber: Climber, fates: [Fate]) -> Bool {
   owed.lesson < min(climber.lessons.size, fates.size)
     and climber.lessons[owed.lesson].module == owed.module
     and climber.lessons[owed.lesson].needs == owed.needs
-    and if fates[owed.lesson] is :given_up(cause) { cause.offers_make_up() }
+    and fates[owed.lesson].offers_make_up()
+}
+
+spec fn is_past_rescue(diary: Diary, lesson: Lesson) -> Bool {
+  lesson.state is not :expected or not diary.booked.has(lesson.date)
 }
 
 spec fn protects(diary: Diary, lesson: Lesson) -> Bool {
@@ -127,7 +133,7 @@ spec fn is_after_loss(
 
 proof fn rescue_is_tracked(before: Diary, after: Diary, climber: Climber, fates: [Fate], at: Size) {
   require tracks(before, climber, fates) and at < climber.lessons.size == fates.size
-  require before.booked.has(climber.lessons[at].date)
+  require climber.lessons[at].state is :expected and before.booked.has(climber.lessons[at].date)
   claim if is_after_rescue(before, after, climber.lessons[at]) {
     tracks(after, climber, fates.with_item_at(at, delivered(climber.lessons[at])))
   }
