@@ -14,7 +14,7 @@ pub type Catalog {
   pub readonly absence_policies: Map<Text, AbsencePolicy>,
   pub readonly courses: Map<Text, Course>,
   pub readonly make_up_days: Map<Text, MakeUpDay>,
-  pub readonly source: ProofOnly<Season>,
+  pub readonly source: ProofOnly<Season>,  // What it was made from, for claims to refer to.
 }
   claim @as_of == @source.as_of
   claim every id: Text { @courses.get(id) == facts.course_named(@source, id) }

@@ -149,8 +149,6 @@ fn Diary.options(self, offers: Offers, is_open: fn(Size) -> Bool) -> List<Place>
     invariant every option in options { @fits(offers, option) and is_open(option.offer) }
 
     for offer in offers.by_module.get(@owed[owed].module) else continue {
-      invariant every option in options { @fits(offers, option) and is_open(option.offer) }
-
       date = offers.days[offer].date
       if is_open(offer) and not @booked.has(date) and not @away.has(date) {
         options.push(Place { offer, owed, date })
@@ -174,15 +172,8 @@ fn Diary.without_spares(self, take places: List<Place>) -> List<Place> {
   claim every place in result { (old places).has(place) }
 
   for at in reverse 0..places.size {
-    invariant @can_follow(places) and @qualifies_for(places) and @is_met_with(places)
-    invariant every place in places { (old places).has(place) }
-
-    spec before = places
     place = places.remove(at)
-    if not @is_served_by(places) {
-      places.insert(at, place)
-      prove places == before
-    }
+    if not @is_served_by(places) { places.insert(at, place) }
   }
 
   places

@@ -61,6 +61,8 @@ fn program_of(
 
   spec calendar = rules.calendar_of(catalog.source, climber.student, program)
   spec work = Work { calendar, climber, risks, fates, open_days: offers.days }
+
+  // The calendar has an entry for each lesson, so what's proved of the lessons carries over.
   prove work.agrees()
   proof prerequisites_are_kept(work)
   proof places_are_real(work)

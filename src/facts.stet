@@ -64,10 +64,6 @@ pub proof fn days_are_in_place(season: Season, bookings: [Booking], at: Int) {
 
   claim booked_days(season, bookings[..at + 1]).size == earlier.size + own.size <= all.size
   claim every day_at, day in own { all[earlier.size + day_at] == day }
-
-  prove bookings == bookings[..at + 1] + bookings[at + 1..]
-  flat_map_join(bookings[..at + 1], bookings[at + 1..], booking => days_of(season, booking))
-  prove booked_days(season, bookings[..at + 1]) == earlier + own
 }
 
 pub spec fn BookedDay.was_attended(self) -> Bool {

@@ -151,12 +151,7 @@ fn add_lessons(catalog: Catalog, edit sizes: GroupSizes, lessons: [Lesson]) {
     }
   }
 
-  for at, lesson in lessons {
-    invariant are_within_limits(sizes, catalog.source)
-    invariant every group: Group {
-      size_of(sizes, group) >= size_of(old sizes, group) + Int(expects(group, lessons[..at]))
-    }
-
+  for lesson in lessons {
     if lesson.state is :expected {
       add_to_group(catalog, edit sizes, lesson.guide, lesson.date, 1)
     }

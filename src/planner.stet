@@ -166,7 +166,6 @@ fn rescue_endangered(
 
   for step, case in cases {
     invariant seating.serves_everyone(offers) and all_track(seating.diaries, climbers, fates)
-    invariant every at, climber in climbers { are_rescued_from(climber, old fates[at], fates[at]) }
     invariant invents_no_room(old seating, seating, offers, climbers)
     invariant every later in step..cases.size {
       cases[later].is_waiting(seating.diaries, climbers, fates)
@@ -210,8 +209,6 @@ fn decide(
   if rescue(edit seating, offers, case, lesson, fates[case.lesson].offers_make_up()) {
     proof rescue_is_tracked(before, seating.diaries[case.student], climber, fates, case.lesson)
     fates[case.lesson] = delivered(lesson)
-  } else {
-    proof loss_is_tracked(before, seating.diaries[case.student], climber, fates, case.lesson)
   }
 }
 
@@ -227,8 +224,6 @@ fn share_leftovers(
   claim invents_no_room(old seating, seating, offers, climbers)
 
   for case in cases {
-    invariant seating.rooms == (old seating).rooms
-    invariant seating.serves_everyone(offers) and seating.diaries.size == climbers.size
     invariant every at, diary in seating.diaries {
       diary.has_more_needs_than((old seating).diaries[at])
     }
@@ -239,7 +234,6 @@ fn share_leftovers(
     }
   }
 
-  proof needs_invent_no_room(old seating, seating, offers, climbers)
   prove every at, diary in seating.diaries { tracks(diary, climbers[at], fates[at]) } by {
     more_needs_are_tracked((old seating).diaries[at], diary, climbers[at], fates[at])
   }
@@ -306,11 +300,6 @@ fn cases_by_date(climbers: [Climber], fates: [List<Fate>]) -> List<Case> {
       and every case in cases { case.is_given_up(fates) and case.student < student }
 
     for lesson, fate in own_fates {
-      invariant are_distinct(cases) and every case in cases {
-        case.is_given_up(fates)
-          and (case.student < student or (case.student == student and case.lesson < lesson))
-      }
-
       if fate is :given_up(_) { cases.push(Case { student, lesson }) }
     }
   }

@@ -110,9 +110,7 @@ fn record_promises(edit promises: List<Promise>, days: [SettledDay]) {
 fn record_findings(edit findings: List<Finding>, days: [SettledDay]) {
   claim has_findings_recorded(old findings, days, findings)
 
-  for at, day in days {
-    invariant has_findings_recorded(old findings, days[..at], findings)
-
+  for day in days {
     cause = day.cause()?.policy_name() else continue
     promised_for: Date? = if day.outcome is :made_up(made_up) { made_up.date } else { none }
     findings.push_unique(Finding { date: day.date, cause, promised_for })

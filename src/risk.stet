@@ -106,15 +106,6 @@ pub fn trace_risks(climber: Climber) -> List<Risk?> {
         climber.lessons[order[done]],
         risks[order[done]],
       )
-    } by {
-      later_days_change_nothing(
-        climber,
-        risks,
-        climber.lessons[order[done]],
-        risks[order[done]],
-        at,
-        found,
-      )
     }
 
     proof later_days_change_nothing(climber, risks, lesson, found, at, found)
@@ -229,7 +220,6 @@ fn why_lacking(module: Text, deadline: Date, lessons: [Lesson], risks: [Risk?]) 
 
   var found: Cause? = none
   for at, lesson in lessons {
-    invariant if found is some(so_far) { is_on_record(lessons, so_far) }
     invariant found is some(:cancellation(_))
       or every done in 0..at { not takes_away(lessons[done], risks[done], module, deadline) }
 

@@ -139,19 +139,6 @@ pub fn Roster.of(season: Season) -> Roster {
 proof fn promises_name_their_days(catalog: Catalog, climber: Climber, student: Student) {
   require catalog.has_one_make_up_per_group() and climber.describes(catalog.source, student)
   claim headcounts.name_their_days(climber.lessons, catalog.source)
-
-  prove every lesson in climber.lessons {
-    if lesson.state is :expected and lesson.promised_day is some(id) {
-      catalog.make_up_days.get(id) is some(day)
-        and day.cancelled is none
-        and day.guide == lesson.guide
-        and day.date == lesson.date
-    }
-  }
-
-  prove every day: MakeUpDay {
-    if facts.is_on_offer(catalog.source, day) { catalog.make_up_days.get(day.id) == day }
-  }
 }
 
 pub fn Roster.open_make_up_days(self) -> List<MakeUpDay> {
@@ -213,7 +200,6 @@ fn check_clashes(place: Str, lessons: [Lesson]) {
 
   var dates = Set<Date>()
   for at, lesson in lessons {
-    invariant have_no_clash(lessons[..at])
     invariant every done in lessons[..at] {
       if done.state is :expected { dates.has(done.date) }
     }
@@ -232,16 +218,7 @@ fn dates_away(catalog: Catalog, student: Student) -> Set<Date> {
   claim are_dates_away(catalog.source, student, result)
 
   var away = Set.of(student.away)
-  for at, booking in student.bookings {
-    invariant every date: Date {
-      away.has(date)
-        == (student.away.has(date) or any done in 0..at {
-          facts.has_absence(catalog.source, student.bookings[done], date)
-        })
-    }
-
-    add_absences(catalog, booking, edit away)
-  }
+  for booking in student.bookings { add_absences(catalog, booking, edit away) }
 
   away
 }

@@ -142,8 +142,6 @@ fn Seating.arrange(
   attempt.waiting.push(student)
   var found: List<Place>? = none
   loop {
-    invariant @is_rearranged_from(old self, offers)
-
     found = @diaries[student].find_places(
       offers,
       offer => @is_free(offer, student, leaving, reserved_for_others),
@@ -172,8 +170,6 @@ fn Seating.open_place(edit self, offers: Offers, offer: Size, edit attempt: Atte
 
   attempt.tried.add(offer)
   for holder in copy @holders[offer] {
-    invariant @is_rearranged_from(old self, offers)
-
     if not attempt.waiting.has(holder) and @arrange(offers, holder, leaving: offer, edit attempt) {
       attempt.reserved.push(offer)
       return
@@ -210,10 +206,7 @@ fn Seating.move_to(edit self, student: Size, take places: List<Place>) {
     @holders[place.offer].retain(holder => holder != student)
   }
 
-  for at, place in places {
-    invariant @holders.size == @rooms.size
-      and lists_holders(@holders, @places.with_item_at(student, places[..at]))
-
+  for place in places {
     @holders[place.offer].push(student)
     _ = @stuck.swap_remove(place.offer)
   }
@@ -231,10 +224,5 @@ proof fn seated_are_listed(places: [List<Place>], offer: Int, listed: [Size]) {
   claim seated(places, offer) <= listed.count(holder => holder < places.size)
   decreases places.size
 
-  if places.size > 0 {
-    seated_are_listed(places[..places.size - 1], offer, listed)
-    prove listed.count(holder => holder < places.size)
-      == listed.count(holder => holder < places.size - 1)
-        + listed.count(holder => holder == places.size - 1)
-  }
+  if places.size > 0 { seated_are_listed(places[..places.size - 1], offer, listed) }
 }

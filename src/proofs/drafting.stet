@@ -66,7 +66,6 @@ proof fn prerequisites_are_kept(work: Work) {
   claim work.calendar.has_one_place_per_date()
 
   dates_agree(work)
-  prove planner.have_prerequisites(work.climber, work.fates)
   prove planner.are_on_separate_dates(work.climber, work.fates)
   prove every module: Text {
     every deadline: Date {
@@ -151,8 +150,6 @@ proof fn blame_is_passed_on(work: Work, at: Int, need: Need, earlier: Int) {
   claim work.risks[at] is none or work.blames_school(at)
 
   safe_lessons_are_climbed(work)
-  prove deadline == need.deadline(work.climber.lessons[at].date)
-  prove not risk.is_safely_taught(work.climber, work.risks, need.module, deadline)
   prove risk.takes_away(work.climber.lessons[earlier], work.risks[earlier], need.module, deadline)
 }
 
@@ -187,18 +184,10 @@ proof fn chains_are_traced(work: Work, at: Int, links: Int) {
   }
 }
 
-proof fn causes_are_the_traced_ones(work: Work) {
-  require work.agrees()
-  claim every at, entry in work.calendar.entries {
-    if entry.settled.cause() is some(cause) { work.risks[at]?.cause == cause }
-  }
-}
-
 proof fn cancellations_are_blamed(work: Work) {
   require work.agrees()
   claim work.calendar.blames_cancellations()
 
-  causes_are_the_traced_ones(work)
   prove every at, entry in work.calendar.entries {
     every links: Size {
       if work.calendar.is_hit_by_cancellation(entry, links) {
@@ -213,6 +202,4 @@ proof fn cancellations_are_blamed(work: Work) {
 proof fn policies_are_true(work: Work) {
   require work.agrees()
   claim work.calendar.applies_true_policies()
-
-  causes_are_the_traced_ones(work)
 }

@@ -77,25 +77,6 @@ proof fn decisions_invent_no_room(
       at => stays(group, climbers, before.diaries, at),
     )
   }
-
-  prove every group: Group {
-    if is_expected(lesson, group) { expects(group, climbers[case.student].lessons) }
-  }
-}
-
-proof fn needs_invent_no_room(
-  before: Seating,
-  after: Seating,
-  offers: Offers,
-  climbers: [Climber],
-) {
-  require after.rooms == before.rooms and after.diaries.size == before.diaries.size
-  require every at, diary in after.diaries { diary.has_more_needs_than(before.diaries[at]) }
-  claim invents_no_room(before, after, offers, climbers)
-
-  prove every group: Group {
-    staying_in(group, climbers, after.diaries) == staying_in(group, climbers, before.diaries)
-  }
 }
 
 // The student is only in a group by staying in it, or by holding a place on its make-up day.
@@ -124,8 +105,6 @@ spec fn is_offer_of(group: Group, offers: Offers, offer: Int) -> Bool {
 proof fn given_places_are_counted(step: Handover) {
   require step.is_sound()
   claim is_counted(step.climber, step.after, step.diary, step.places, step.offers)
-
-  fates_are_kept_or_given(step)
 }
 
 // The whole of the planner's work, from its first seating to its answer.
@@ -193,13 +172,10 @@ proof fn group_has_room(work: Sharing, group: Group) {
 
     prove planned <= staying + seated(work.last.places, offer)
     prove work.last.rooms[offer].left(group.is_make_up_only) + staying <= room + expected
-    prove planned <= expected or planned <= expected + room
     prove facts.has_room(work.roster.catalog.source, group, expected + room)
   } else {
     prove every at, climber in climbers {
       if joins(group, climber, work.fates[at]) { stays(group, climbers, work.last.diaries, at) }
     }
-
-    prove planned <= staying
   }
 }

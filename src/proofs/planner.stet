@@ -139,16 +139,6 @@ proof fn rescue_is_tracked(before: Diary, after: Diary, climber: Climber, fates:
   }
 }
 
-proof fn loss_is_tracked(before: Diary, after: Diary, climber: Climber, fates: [Fate], at: Size) {
-  require tracks(before, climber, fates) and at < climber.lessons.size == fates.size
-  require climber.has_no_clash()
-    and climber.lessons[at].state is :expected
-    and fates[at] is :given_up(_)
-  claim if is_after_loss(before, after, at, climber.lessons[at], fates[at].offers_make_up()) {
-    tracks(after, climber, fates)
-  }
-}
-
 proof fn more_needs_are_tracked(before: Diary, after: Diary, climber: Climber, fates: [Fate]) {
   require tracks(before, climber, fates) and after.has_more_needs_than(before)
   claim tracks(after, climber, fates)
@@ -227,8 +217,6 @@ proof fn what_is_known_is_taught(step: Handover) {
       }
     }
   }
-
-  fates_are_kept_or_given(step)
 }
 
 proof fn given_places_are_safe(step: Handover) {
@@ -237,6 +225,4 @@ proof fn given_places_are_safe(step: Handover) {
 
   fates_are_kept_or_given(step)
   prove have_prerequisites(step.climber, step.after) by { what_is_known_is_taught(step) }
-  prove are_on_separate_dates(step.climber, step.after)
-  prove use_open_days(step.climber, step.after, step.offers.days)
 }
