@@ -66,6 +66,7 @@ fn program_of(
   prove work.agrees()
   proof prerequisites_are_kept(work)
   proof places_are_real(work)
+  proof unaffected_days_are_spared(work)
   proof groups_agree(work)
   proof cancellations_are_blamed(work)
   proof policies_are_true(work)

@@ -15,6 +15,19 @@ pub spec fn are_traced(climber: Climber, risks: [Risk?]) -> Bool {
   risks.size == climber.lessons.size and every at, lesson in climber.lessons {
     is_traced(climber, risks, lesson, risks[at])
       and has_a_true_cause(climber.lessons, lesson, risks[at])
+      and if is_assured(climber, lesson) { risks[at] is none }
+  }
+}
+
+// The lesson is to come, and the student has already taken all that it needs.
+pub spec fn is_assured(climber: Climber, lesson: Lesson) -> Bool {
+  opaque
+  lesson.state is :expected and every need in lesson.needs {
+    climber.student.has.has(need.module) or any taken in climber.lessons {
+      taken.state is :attended
+        and taken.module == need.module
+        and taken.date < need.deadline(lesson.date)
+    }
   }
 }
 
@@ -67,6 +80,10 @@ pub spec fn is_on_record(lessons: [Lesson], cause: Cause) -> Bool {
   cause is :not_booked or any lesson in lessons { lesson.cause == cause }
 }
 
+spec fn lacks_something(learned: Skills, lesson: Lesson) -> Bool {
+  any need in lesson.needs { not learned.has(need.module, need.deadline(lesson.date)) }
+}
+
 spec fn have_true_causes(lessons: [Lesson], risks: [Risk?]) -> Bool {
   risks.size == lessons.size
     and every at, lesson in lessons { has_a_true_cause(lessons, lesson, risks[at]) }
@@ -97,7 +114,27 @@ pub fn trace_risks(climber: Climber) -> List<Risk?> {
       }
     }
 
+    invariant every done in 0..step {
+      if is_assured(climber, climber.lessons[order[done]]) { risks[order[done]] is none }
+    }
+
+    invariant every module in climber.student.has {
+      every deadline: Date { learned.has(module, deadline) }
+    }
+
+    invariant every done in 0..step { is_credited(learned, climber.lessons[order[done]]) }
+
     lesson = climber.lessons[at]
+    prove every other_at, other in climber.lessons {
+      if other.date < lesson.date { is_credited(learned, other) }
+    } by {
+      prove order.has(other_at)
+    }
+
+    prove if is_assured(climber, lesson) {
+      every need in lesson.needs { learned.has(need.module, need.deadline(lesson.date)) }
+    }
+
     found = trace_lesson(climber, risks, learned, lesson)
     prove every done in 0..step {
       is_traced(
@@ -114,6 +151,14 @@ pub fn trace_risks(climber: Climber) -> List<Risk?> {
   }
 
   risks
+}
+
+spec fn is_credited(learned: Skills, lesson: Lesson) -> Bool {
+  if lesson.state is :attended and lesson.module is some(module) {
+    every deadline: Date {
+      if lesson.date < deadline { learned.has(module, deadline) }
+    }
+  }
 }
 
 proof fn later_days_change_nothing(
@@ -157,6 +202,7 @@ fn trace_lesson(climber: Climber, risks: [Risk?], learned: Skills, lesson: Lesso
 
   claim is_traced(climber, risks, lesson, result)
   claim has_a_true_cause(climber.lessons, lesson, result)
+  claim result is none or lesson.state is not :expected or lacks_something(learned, lesson)
 
   if lesson.state is :attended { return none }
   risk_of(lesson, gaps_of(lesson, learned, climber.lessons, risks))
@@ -190,6 +236,7 @@ fn risk_of(lesson: Lesson, take gaps: List<Gap>) -> Risk? {
 
 fn gaps_of(lesson: Lesson, learned: Skills, lessons: [Lesson], risks: [Risk?]) -> List<Gap> {
   proved require have_true_causes(lessons, risks)
+  claim result.is_empty() or lacks_something(learned, lesson)
   claim every gap in result { is_on_record(lessons, gap.cause) }
   claim every need in lesson.needs {
     deadline = need.deadline(lesson.date)

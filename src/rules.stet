@@ -25,6 +25,7 @@ pub spec fn are_kept_for(season: Season, student: Student, program: Program) -> 
     and calendar.keeps_prerequisites()
     and calendar.has_one_place_per_date()
     and calendar.has_only_real_places()
+    and calendar.spares_unaffected_days()
     and calendar.blames_cancellations()
     and calendar.applies_true_policies()
 }
@@ -147,6 +148,28 @@ pub spec fn Calendar.is_real_place(self, booked: BookedDay, made_up: MadeUp) -> 
       some(:not_booked) => false
       none => booked.promised_day(@season) == day
     }
+}
+
+// I'm not taken off a day that's running, if I can come and already have its prerequisites. Without
+// this, repaying every day would keep all the other rules.
+pub spec fn Calendar.spares_unaffected_days(self) -> Bool {
+  every entry in @entries {
+    if entry.booked.can_go_ahead(@season)
+        and not entry.booked.was_repaid()
+        and @is_ready_for(entry) {
+      entry.settled.outcome is :going_ahead
+    }
+  }
+}
+
+pub spec fn Calendar.is_ready_for(self, entry: Entry) -> Bool {
+  every need in @needs_of(entry) {
+    @student.has.has(need.module) or any earlier in @entries {
+      earlier.booked.was_attended()
+        and earlier.booked.day.module == need.module
+        and earlier.booked.day.date < deadline_of(need, entry.booked.day.date)
+    }
+  }
 }
 
 pub spec fn Calendar.puts_in(self, group: Group, entry: Entry) -> Bool {

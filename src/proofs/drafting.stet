@@ -83,6 +83,19 @@ proof fn places_are_real(work: Work) {
   prove planner.use_open_days(work.climber, work.fates, work.open_days)
 }
 
+proof fn unaffected_days_are_spared(work: Work) {
+  require work.agrees()
+  claim work.calendar.spares_unaffected_days()
+
+  prove every at, entry in work.calendar.entries {
+    if entry.booked.can_go_ahead(work.calendar.season)
+        and not entry.booked.was_repaid()
+        and work.calendar.is_ready_for(entry) {
+      risk.is_assured(work.climber, work.climber.lessons[at])
+    }
+  }
+}
+
 spec fn has_planned_groups(
   season: Season,
   climber: Climber,
