@@ -1,11 +1,12 @@
 // Holds `settle` to the rules in NOTES.md on drawn seasons, by slow and obvious means.
+import json
 import random
 import time { Date }
 import ./cause { Cause }
 import ./climbing_days { record, settle }
 import ./money { Repayment }
 import ./samples { day, jan, make_up, school_with }
-import ./season { Course, CourseDay, MakeUpDay, Season, Student }
+import ./season { Course, CourseDay, MakeUpDay, Promise, Season, Student }
 import ./settlement { Outcome, Program, Settlement }
 import ./worlds { course_of, draw_season, hear_news, pass_time }
 
@@ -221,16 +222,52 @@ fn expect_no_place_wasted(round: Round) {
     given = places_given(round, student_at)
     usable = open.filter(offered => can_come(student, given, offered.date))
     for at, entry in entries {
-      if entry.outcome is not :repaid(_) or entry.day.date <= world.as_of { continue }
-      if entry.day.cancelled is not none or is_absent(student, entry.day.date) { continue }
-
-      // A student who was moved to a make-up day has given up their place on the booked one.
-      if given.any(place => place.is_for(entry)) { continue }
-      var with_day = copy entries
-      with_day[at].on = entry.day.date
-      expect not can_be_completed(world, student, with_day, usable, 0)
+      if entry.outcome is not :repaid(_) { continue }
+      for date in chances_for(world, student, entries, entry, given, usable) {
+        var with_day = copy entries
+        with_day[at].on = date
+        expect not can_be_completed(world, student, with_day, usable, 0)
+      }
     }
   }
+}
+
+// The dates on which a repaid day had a place: its own, a promised one, or one that's still empty.
+fn chances_for(
+  world: Season,
+  student: Student,
+  entries: [Entry],
+  entry: Entry,
+  given: [Given],
+  usable: [MakeUpDay],
+) -> List<Date> {
+  var dates = List<Date>()
+
+  // A student who was moved to a make-up day has given up their place on the booked one.
+  was_moved = given.any(place => place.is_for(entry))
+  if entry.day.cancelled is none and not is_absent(student, entry.day.date) and not was_moved {
+    dates.push(entry.day.date)
+  }
+
+  promises = student.bookings
+    .filter(booking => booking.course == entry.course.id)
+    .flat_map(booking => booking.promises)
+  for offered in world.make_up_days {
+    is_promised = promises.has(Promise { missed: entry.day.date, make_up_day: offered.id })
+    if is_promised and offered.cancelled is none and can_come(student, given, offered.date) {
+      dates.push(offered.date)
+    }
+  }
+
+  if entry.day.module is some(module)
+      and entry.outcome is :repaid(repaid)
+      and repaid.cause.offers_make_up()
+      and not student.has.has(module)
+      and not entries.any(other => other.day.module == module and other.on is not none) {
+    dates += usable.filter(offered => offered.module == module).map(offered => offered.date)
+  }
+
+  dates.filter(date => date > world.as_of)
 }
 
 fn Given.is_for(self, entry: Entry) -> Bool {
@@ -304,6 +341,12 @@ test "over a season of settlements, each day is delivered or repaid just once" (
     // Settling again, with nothing new, changes nothing.
     world = record(round.world, round.settled)
     expect settle(world).total == Repayment {} and record(world, settle(world)) == world
+  }
+}
+
+test "a recorded season reads back from JSON as it was written" (seed: u64) {
+  for round in rounds_of(seed) {
+    expect json.decode_strict<Season>(json.encode(round.world)) == round.world
   }
 }
 
