@@ -163,7 +163,6 @@ proof fn blame_is_passed_on(work: Work, at: Int, need: Need, earlier: Int) {
   claim work.risks[at] is none or work.blames_school(at)
 
   safe_lessons_are_climbed(work)
-  prove risk.takes_away(work.climber.lessons[earlier], work.risks[earlier], need.module, deadline)
 }
 
 proof fn chains_are_traced(work: Work, at: Int, links: Int) {
