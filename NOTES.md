@@ -11,6 +11,9 @@
 - **What if the student is partly to blame?** If the cancellation of a day that they booked or were
   promised has any part in a loss, there's no penalty. Nor is there for missing the make-up day of a
   cancelled module.
+- **Were any seasons recorded before bookings had `findings`?** They still settle, but don't show a
+  cancelled make-up day whose promise was already replaced or repaid. Its finding has to be added by
+  hand, or that student could be charged a penalty.
 
 ## Rules that must always hold
 1. I'm never put on a trip or a lesson before I have its prerequisites.
@@ -29,6 +32,7 @@ Prerequisites
   them then can't join later, or make up its days.
 - A day whose module lacks a prerequisite is missed too, for the same cause, and may be made up.
 - A day whose prerequisite the student never booked in time is refunded in cash, with no penalty.
+  That cause outweighs an absence that has a penalty.
 
 Make-up days
 - A make-up day is given in place of repayment if the cause's policy offers one. A student declines

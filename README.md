@@ -30,8 +30,8 @@ In that example a thaw cancels day two of a course, and the make-up day's guide 
     In all: cash $550.00, credit $210.00
 
 `--print json` gives the same as JSON, in cents. Once you've acted on a settlement, keep the season
-that `--print season` gives in place of the old one. It records what was repaid and promised, so the
-next thaw's settlement pays only for what's new:
+that `--print season` gives in place of the old one. It records what was repaid and promised, and why,
+so the next thaw's settlement pays only for what's new:
 
     tmp/main examples/thaw.json --print season > tmp/next.json
     tmp/main tmp/next.json
@@ -60,27 +60,48 @@ days teach none. NOTES.md has the rules that were chosen where SPEC.md is silent
 
 ## How sure it is
 
-**Proved,** for every settlement that `settle` returns:
+**Proved,** for every settlement that `settle` returns. src/rules.stet states these against the
+season's own records, and their proofs don't rely on the audit below.
+- Nobody is on a day to come before its prerequisites, or in two places on one date. A course's own
+  prerequisites are met by its first day that runs.
+- No group to come is over its guide's limit, and no make-up day to come is over its spare places.
+- A make-up day to come is one of the school's, isn't cancelled, and teaches the missed module. It
+  isn't on a date that the student is away or absent. Either it was promised, or the policy of its
+  cause offers one.
+- A day that's lost through a cancellation has no penalty, however long the chain of missing
+  prerequisites between them. That includes a cancelled make-up day that was promised. The chain is
+  read from the records, and not from the cause that the settlement names.
+- If a cancellation has a day repaid now, and none of that booking is delivered, all that wasn't
+  repaid earlier comes back in cash. Otherwise each repaid day is in cash or credit, less any
+  penalty, as the season's policy for its cause says. A cancelled day gets its own cause's policy.
 - The prices of a booking's days add up to what was paid for it. A day that's delivered isn't repaid.
-  One that's repaid now is split into cash, credit and penalty that add up to just its price.
-- No booking's cash, credit and penalty come to more than was paid, and every total is the sum of its
-  parts.
-- A day that's repaid because of a cancellation has no penalty. If none of that booking is delivered,
-  all that wasn't repaid earlier comes back in cash. Tracing a loss to its cause is only tested.
-
-**Checked on every call,** against the school's own records, by src/audit.stet. A breach would be a
-panic, and no settlement. The check itself is tested.
-- Nobody is on a day to come before its prerequisites, or in two places on one date.
-- No group to come is over its guide's limit, and no make-up day is over its spare places.
+  One that's repaid now is split into cash, credit and penalty that add up to just its price. Every
+  total is the sum of its parts.
 - A day that's on record as attended, made up or repaid isn't made up or repaid again.
+- A booked day that's still to run goes ahead for a student who has already taken its prerequisites
+  as booked, unless they're absent from it, or it was repaid or moved earlier.
 
-**Only tested,** by examples, and on drawn seasons against a slow model:
-- A penalty is only for a day that the student's own absence cost them.
-- No day is lost while the places that would save it stand empty. When everyone missed the same one
-  module, as many students are rescued as could be. When they need several, the planner goes by
-  urgency, and another sharing of the places may rescue more.
-- Over a season of recorded settlements, every cent is delivered or settled once.
+**Proved of `record`:** it adds just the days that were repaid, keeps each promise until its day is
+settled afresh, and forgets no cancellation that a settlement named. So no day is repaid twice, and
+all of a booking's settlements together stay within what was paid (src/proved.stet). That supposes
+that you record each settlement, start the next from that season, and don't change the booking's
+payment, its repaid dates or its course's dates.
 
-Reading and printing, and which seasons are refused, are tested by examples. A season of 10,000
-students who all compete for places takes a few seconds, and a student who has missed 60 modules
-takes under one. The search for one student's days is exhaustive, so it has no proved time limit.
+**Checked on every call.** src/audit.stet checks the prerequisites, limits, places and blame for
+cancellations again, in separate code. A breach would be a panic, and no settlement.
+
+**Only tested,** by examples, and on each of a drawn season's six settlements against a slow model:
+- That `settle` returns at all. It isn't proved to accept every sound season, or never to panic, as
+  it would if the audit raised a false alarm.
+- A penalty is only for a day that the student's own absence cost them. Which policy applies to a
+  day that wasn't itself cancelled is tested by examples.
+- No day is lost while the places that would save it stand empty, and a promised place is honoured
+  if it can be. When everyone missed the same one module, a first settlement rescues as many students
+  as could be. When they need several, the planner goes by urgency, and another sharing of the places
+  may rescue more.
+- A date that a student declined isn't offered to them in a later settlement.
+
+Reading and printing, a booking's status and `endangered_by`, and which seasons are refused, are
+tested by examples. A season of 10,000 students who all compete for places takes a few seconds, and a
+student who has missed 60 modules takes under one. The search for one student's days is exhaustive,
+so it has no proved time limit.
