@@ -226,3 +226,17 @@ test "the date of a cancelled make-up day is remembered once the missed day is r
   third.students[0].bookings[4].attendance = [absent(18, "ill")]
   expect settle(third).total == Repayment { cash_cents: 120_000 }
 }
+
+// Ann paid $420 for a two-day trip, and has been credited $210 for its first day.
+fn season_with_credit() -> Season {
+  var first = school_with(["ann"])
+  first.courses = [Course { id: "trip", days: [day(20, cancelled: "thaw"), day(21)] }]
+  first.students[0].bookings = [Booking { course: "trip", paid_cents: 42_000 }]
+  record(first, settle(first))
+}
+
+test "a day that's added to a course can't take its repayments above what was paid" {
+  var given = season_with_credit()
+  given.courses[0].days = [20, 21, 22].map(date => day(date, cancelled: "thaw"))
+  expect settle(given).total == Repayment { cash_cents: 21_000 }
+}
