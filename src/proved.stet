@@ -26,6 +26,7 @@ pub proof fn repayments_stay_within_payment(
   booking: Booking,
   settled: SettledBooking,
   recorded: Booking,
+  later_season: Season,
 ) {
   // These are claims of `settle` and `record`.
   require billing.is_fair(booking.paid_cents, settled)
@@ -35,6 +36,9 @@ pub proof fn repayments_stay_within_payment(
   claim 0 <= repaid_cents(season, booking)
   claim repaid_cents(season, booking) + settled.total.whole() <= repaid_cents(season, recorded)
   claim repaid_cents(season, recorded) <= booking.paid_cents
+
+  // The next settlement counts all of that as gone, whatever has happened to the course.
+  claim repaid_cents(later_season, recorded) == repaid_cents(season, recorded)
 
   spec days = settled.days
   spec after = days.sum(day => if recorded.repaid.has(day.date) { day.price_cents } else { 0 })

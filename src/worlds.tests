@@ -116,7 +116,7 @@ pub fn pass_time(edit rng: Rng, edit world: Season, until: Int) {
 }
 
 // What else reaches the office between two settlements: more make-up days, climbers from outside,
-// late bookings, notices of absence and places that are declined.
+// late bookings, notices of absence, places that are declined and courses that change their length.
 pub fn hear_news(edit rng: Rng, edit world: Season) {
   for _ in 0..rng.below(5) { offer_make_up_day(edit rng, edit world) }
   for at in 0..world.make_up_days.size {
@@ -139,6 +139,21 @@ pub fn hear_news(edit rng: Rng, edit world: Season) {
   }
 
   if world.as_of < jan(16) and rng.chance(0.3) { sell_late_trip(edit rng, edit world) }
+  if rng.chance(0.3) { add_or_drop_extra_day(edit rng, edit world) }
+}
+
+// Each of the first five courses has its own date for one, after the last settlement.
+fn add_or_drop_extra_day(edit rng: Rng, edit world: Season) {
+  at = rng.below(5)
+  date = jan(26 + at)
+  edit days = world.courses[at].days
+  if days.all(day => day.date < date) {
+    days.push(CourseDay { date, guide: "mara" })
+  } else if not world.students
+      .flat_map(student => student.bookings)
+      .any(booking => booking.repaid.has(date) or has_record(booking, date)) {
+    _ = days.pop()
+  }
 }
 
 fn offer_make_up_day(edit rng: Rng, edit world: Season) {
