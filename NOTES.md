@@ -5,7 +5,8 @@
   with nothing delivered is refunded in cash, whatever the policy says. A partly delivered one
   follows the policy.
 - **What is a module worth?** The spec gives no prices, so a booking's days share its payment equally,
-  and the earliest get any odd cents.
+  and the earliest get any odd cents. A repaid day keeps its price. If the course's days or the
+  payment change afterwards, the other days share what's left.
 - **Who gets a scarce place?** The student whose endangered day is earliest, and on a tie, the one
   who's listed first. Missed modules that endanger nothing get what's left, oldest first.
 - **What if the student is partly to blame?** If the cancellation of a day that they booked or were
@@ -58,6 +59,8 @@ Money
 Recording
 - The cause of each day that's repaid or promised is kept in its booking's `findings`, and counts as
   one of that day's own causes from then on.
+- The price of each repaid day is kept in its booking's `repaid_prices`. One that has none there takes
+  an equal share, so record an older season once before changing its courses.
 - The date of a promised place that the student missed or declined is added to their `away`.
 
 A season is refused whole, with the record named, if:
@@ -67,4 +70,6 @@ A season is refused whole, with the record named, if:
 - a student books a course twice, or is booked twice on a date to come;
 - a past day that ran has no attendance, or a day is marked attended that couldn't have been;
 - a promise is for another module, or a finding is for a day that's neither repaid nor promised;
+- a booking's repaid prices aren't for its repaid days in order, are above its payment, or leave some
+  of the payment with no day;
 - the payments don't add up within a 64-bit number.

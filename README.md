@@ -84,8 +84,9 @@ season's own records, and their proofs don't rely on the audit below.
 **Proved of `record`:** it adds just the days that were repaid, keeps each promise until its day is
 settled afresh, and forgets no cancellation that a settlement named. So no day is repaid twice, and
 all of a booking's settlements together stay within what was paid (src/proved.stet). That supposes
-that you record each settlement, start the next from that season, and don't change the booking's
-payment, its repaid dates or its course's dates.
+that you record each settlement, start the next from that season, and leave the booking's `repaid` and
+`repaid_prices` alone. A course may gain or lose days, but a day is known by its date, so don't move
+one that has been repaid or promised.
 
 **Checked on every call.** src/audit.stet checks the prerequisites, limits, places and blame for
 cancellations again, in separate code. A breach would be a panic, and no settlement.

@@ -3,7 +3,7 @@ import time { Date }
 import ./cause { Cause }
 import ./money { Repayment }
 import ./risk { Gap }
-import ./season { Booking, Cents }
+import ./season { Booking, Cents, DayPrice }
 import ./settlement { MadeUp, Outcome, Repaid, SettledBooking, SettledDay, Status }
 
 pub type Fate = attended | going_ahead | made_up(MadeUp) | given_up(Cause) | repaid_earlier
@@ -13,13 +13,14 @@ pub fn Fate.offers_make_up(self) -> Bool { self is :given_up(cause) and cause.of
 pub data PlannedDay { date: Date, module: Text?, gaps: List<Gap>, fate: Fate }
 
 // The rules about money, as a student would put them.
-pub spec fn is_fair(paid: Cents, settled: SettledBooking) -> Bool {
+pub spec fn is_fair(booking: Booking, settled: SettledBooking) -> Bool {
+  paid = booking.paid_cents
   settled.paid_cents == paid
-    and are_priced(paid, settled.days)
+    and are_priced(booking, settled.days)
     and every day in settled.days { is_settled_once(day) and has_no_unfair_penalty(day) }
     and money.adds_up(settled.total, settled.days.map(day => day.repayment()))
-    // I never get back more than I paid.
-    and settled.total.whole() <= paid
+    // I never get back more than I paid, counting what I've had already.
+    and repaid_cents(booking) + settled.total.whole() <= paid
     // If a cancellation costs me the whole booking, I get every cent that's left back in cash.
     and if is_lost_to_the_school(settled.days) {
       settled.total.cash_cents == paid - settled.days.sum(day => earlier_cents(day))
@@ -28,10 +29,19 @@ pub spec fn is_fair(paid: Cents, settled: SettledBooking) -> Bool {
     }
 }
 
-// A day's price is the same in every settlement.
-spec fn are_priced(paid: Cents, days: [SettledDay]) -> Bool {
-  days.sum(day => day.price_cents) == paid
-    and every at, day in days { day.price_cents == money.price_of(paid, days.size, at) }
+// What earlier settlements are on record as having returned, or kept as a penalty.
+pub spec fn repaid_cents(booking: Booking) -> Int {
+  booking.repaid_prices.sum(price => price.cents)
+}
+
+// A repaid day keeps the price that it had then, and the other days share the rest.
+spec fn are_priced(booking: Booking, days: [SettledDay]) -> Bool {
+  fixed = days.map(day => repaid_price(booking, day.date)?.cents)
+  days.sum(day => day.price_cents) == booking.paid_cents
+    and every at, day in days {
+      day.price_cents == money.price_of(booking.paid_cents, fixed, at)
+    }
+    and repaid_cents(booking) <= days.sum(day => earlier_cents(day))
 }
 
 spec fn is_repaid_by_policy(day: SettledDay) -> Bool {
@@ -79,12 +89,17 @@ spec fn show(days: [SettledDay], planned: [PlannedDay]) -> Bool {
     and every at, day in planned { shows(days[at], day.date, day.module, day.fate) }
 }
 
-pub fn settle_booking(booking: Booking, planned: [PlannedDay]) -> SettledBooking {
-  require planned.size > 0
-  claim is_fair(booking.paid_cents, result)
-  claim result.course == booking.course and show(result.days, planned)
+// Returns none if the booking's repaid prices can't be right.
+pub fn settle_booking(booking: Booking, planned: [PlannedDay]) -> SettledBooking? {
+  claim if result is some(settled) { is_fair(booking, settled) }
+  claim if result is some(settled) {
+    settled.course == booking.course and show(settled.days, planned)
+  }
 
-  days = settle_days(booking.paid_cents, planned)
+  days = settle_days(try prices_of(booking, planned), planned)
+  prove are_priced(booking, days)
+  prove days.sum(day => earlier_cents(day)) + days.sum(day => day.repayment().whole())
+    <= booking.paid_cents
   endangered_by = distinct_gaps(planned)
   SettledBooking {
     course: booking.course,
@@ -96,10 +111,52 @@ pub fn settle_booking(booking: Booking, planned: [PlannedDay]) -> SettledBooking
   }
 }
 
-fn settle_days(paid: Cents, planned: [PlannedDay]) -> List<SettledDay> {
-  require planned.size > 0
+fn prices_of(booking: Booking, planned: [PlannedDay]) -> List<Cents>? {
+  claim if result is some(prices) {
+    prices.size == planned.size
+      and prices.sum() == booking.paid_cents
+      and every at, price in prices {
+        price == money.price_of(
+          booking.paid_cents,
+          planned.map(day => repaid_price(booking, day.date)?.cents),
+          at,
+        )
+      }
+  }
+
+  claim if result is not none {
+    repaid_cents(booking) == planned.sum(day => repaid_price(booking, day.date)?.cents else 0)
+      and every day in planned {
+        day.fate is :repaid_earlier or repaid_price(booking, day.date) is none
+      }
+  }
+
+  // The cents of a price that matched no repaid day could be paid out again.
+  priced = planned.filter(day => repaid_price(booking, day.date) is not none)
+  if priced.any(day => day.fate is not :repaid_earlier) { return none }
+  if planned.filter_map(day => repaid_price(booking, day.date)) != booking.repaid_prices {
+    return none
+  }
+
+  proof matched_prices_add_up(booking, planned)
+  money.day_prices(booking.paid_cents, planned.map(day => repaid_price(booking, day.date)?.cents))
+}
+
+proof fn matched_prices_add_up(booking: Booking, planned: [PlannedDay]) {
+  claim planned.filter_map(day => repaid_price(booking, day.date)).sum(price => price.cents)
+    == planned.sum(day => repaid_price(booking, day.date)?.cents else 0)
+
+  if planned.size > 0 { matched_prices_add_up(booking, planned[..planned.size - 1]) }
+}
+
+fn repaid_price(booking: Booking, date: Date) -> DayPrice? {
+  booking.repaid_prices.first_where(price => price.date == date)
+}
+
+fn settle_days(prices: [Cents], planned: [PlannedDay]) -> List<SettledDay> {
+  proved require prices.size == planned.size
   claim show(result, planned)
-  claim are_priced(paid, result)
+  claim result.map(day => day.price_cents) == prices
   claim every day in result { is_settled_once(day) and has_no_unfair_penalty(day) }
   claim if is_lost_to_the_school(result) {
     every day in result {
@@ -109,7 +166,6 @@ fn settle_days(paid: Cents, planned: [PlannedDay]) -> List<SettledDay> {
     every day in result { is_repaid_by_policy(day) }
   }
 
-  prices = money.day_prices(paid, planned.size)
   refunds_all = is_lost_through_cancellation(planned)
   List.filled_by(planned.size, at => {
     day = planned[at]

@@ -6,6 +6,7 @@ import ./billing { Fate, PlannedDay }
 import ./catalog { Catalog }
 import ./diary { Offers }
 import ./facts { Group }
+import ./invalid { Invalid }
 import ./money
 import ./planner
 import ./risk { Risk, trace_risks }
@@ -52,8 +53,8 @@ fn program_of(
   proved require risk.are_traced(climber, risks) and planner.are_possible(climber, risks, fates)
   proved require planner.are_safe(climber, fates, offers.days)
   proved require every day in offers.days { facts.is_on_offer(catalog.source, day) }
-  claim rules.are_kept_for(catalog.source, climber.student, result)
-  claim has_planned_groups(catalog.source, climber, fates, result)
+  claim if succeeds { rules.are_kept_for(catalog.source, climber.student, result) }
+  claim if succeeds { has_planned_groups(catalog.source, climber, fates, result) }
 
   bookings = settle_bookings(catalog, climber, risks, fates)
   total = money.total(bookings.map(booking => booking.total))
@@ -82,8 +83,13 @@ fn settle_bookings(
 ) -> List<SettledBooking> {
   proved require climber.describes(catalog.source, climber.student)
   proved require risk.are_traced(climber, risks) and planner.are_possible(climber, risks, fates)
-  claim rules.are_fair(catalog.source, climber.student.bookings, result)
-  claim show_fates(rules.settled_days(result), climber.lessons, fates, climber.lessons.size)
+  claim if succeeds {
+    rules.are_fair(catalog.source, climber.student.bookings, result)
+  }
+
+  claim if succeeds {
+    show_fates(rules.settled_days(result), climber.lessons, fates, climber.lessons.size)
+  }
 
   bookings = climber.student.bookings
   planned = planned_days(climber.lessons, risks, fates)
@@ -95,7 +101,11 @@ fn settle_bookings(
 
     proof facts.days_are_in_place(catalog.source, bookings, at)
     end = start + catalog.courses[booking.course].days.size
-    next = billing.settle_booking(booking, planned[start..end])
+    next = billing.settle_booking(booking, planned[start..end]) else fail Invalid {
+      place: "student {climber.student.id}, course {booking.course}",
+      flaw: :wrong_repaid_prices,
+    }
+
     prove every day_at, booked in facts.days_of(catalog.source, booking) {
       rules.keeps_history_of(booked, next.days[day_at])
     } by {

@@ -19,6 +19,7 @@ pub type Flaw =
   | over_group_limit(Date)
   | over_spare_places
   | wrong_module(Text)
+  | wrong_repaid_prices
   | too_many_cents
 
 fn Flaw.message(self) -> Text {
@@ -36,6 +37,7 @@ fn Flaw.message(self) -> Text {
     :over_group_limit(date) => "their group on {date} is already over its limit"
     :over_spare_places => "more places are promised than it has"
     :wrong_module(id) => "make-up day {id} doesn't teach the module that was missed"
+    :wrong_repaid_prices => "its repaid prices don't fit its course's days and its payment"
     :too_many_cents => "the payments add up to more than {Int.max_value()} cents"
   }
 }

@@ -23,23 +23,61 @@ pub fn total(parts: [Repayment]) -> Repayment {
   }
 }
 
-// A booking's days share its payment equally. The earliest get any odd cents.
-pub spec fn price_of(paid: Cents, day_count: Int, at: Int) -> Int {
-  if day_count <= 0 { 0 } else { paid / day_count + Int(at < paid % day_count) }
+// Days share an amount equally. The earliest get any odd cents.
+spec fn share_of(cents: Int, day_count: Int, at: Int) -> Int {
+  if day_count <= 0 { 0 } else { cents / day_count + Int(at < cents % day_count) }
 }
 
-pub fn day_prices(paid: Cents, day_count: Size) -> List<Cents> {
+fn equal_shares(cents: Cents, day_count: Size) -> List<Cents> {
   require day_count > 0
-  claim result.size == day_count and result.sum() == paid
-  claim every at, price in result { price == price_of(paid, day_count, at) }
+  claim result.size == day_count and result.sum() == cents
+  claim every at, price in result { price == share_of(cents, day_count, at) }
 
-  share = paid / day_count
-  odd_cents = paid % day_count
+  share = cents / day_count
+  odd_cents = cents % day_count
   var prices = List<Cents>()
   for at in 0..day_count {
     invariant prices.sum() == share * at + min(at, odd_cents)
 
     prices.push(if at < odd_cents { share + 1 } else { share })
+  }
+
+  prices
+}
+
+// A day whose price is fixed keeps it, and the others share the rest of the payment.
+pub spec fn price_of(paid: Cents, fixed: [Cents?], at: Int) -> Int {
+  if not 0 <= at < fixed.size { return 0 }
+  if fixed[at] is some(price) { return price }
+  share_of(
+    paid - fixed.sum(price => price else 0),
+    fixed.count(price => price is none),
+    fixed[..at].count(price => price is none),
+  )
+}
+
+// Returns none if the fixed prices are above the payment, or leave some of it to no day.
+pub fn day_prices(paid: Cents, fixed: [Cents?]) -> List<Cents>? {
+  spec rest = paid - fixed.sum(price => price else 0)
+
+  claim (result is none) == (rest < 0 or (rest > 0 and fixed.count(price => price is none) == 0))
+  claim if result is some(prices) {
+    prices.size == fixed.size
+      and prices.sum() == paid
+      and every at, price in prices { price == price_of(paid, fixed, at) }
+  }
+
+  left = try Cents.of(paid - fixed.sum(price => i128(price else 0)))
+  open_count = fixed.count(price => price is none)
+  if open_count == 0 and left > 0 { return none }
+  shares: List<Cents> = if open_count == 0 { [] } else { equal_shares(left, open_count) }
+  var prices = List<Cents>(), used = 0
+  for at, known in fixed {
+    invariant used == fixed[..at].count(price => price is none)
+    invariant prices.sum() == fixed[..at].sum(price => price else 0) + shares[..used].sum()
+
+    prices.push(known else shares[used])
+    if known is none { used += 1 }
   }
 
   prices

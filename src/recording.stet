@@ -1,6 +1,6 @@
 // Writes a student's program into their bookings, for the next settlement to start from.
 import time { Date }
-import ./season { Booking, Finding, MakeUpDay, Promise, Student }
+import ./season { Booking, DayPrice, Finding, MakeUpDay, Promise, Student }
 import ./settlement { Program, SettledBooking, SettledDay }
 
 pub spec fn is_recorded(before: Student, program: Program, after: Student) -> Bool {
@@ -21,6 +21,9 @@ pub spec fn has_days_recorded(before: Booking, days: [SettledDay], after: Bookin
     // No repayment is forgotten, and none is invented.
     and after.repaid
       == before.repaid + days.filter(day => day.outcome is :repaid(_)).map(day => day.date)
+    and after.repaid_prices == days
+      .filter(day => not day.is_delivered())
+      .map(day => DayPrice { date: day.date, cents: day.price_cents })
     and has_promises_recorded(before.promises, days, after.promises)
     and has_findings_recorded(before.findings, days, after.findings)
 }
@@ -89,6 +92,9 @@ fn record_booking(edit booking: Booking, settled: SettledBooking) {
   claim has_days_recorded(old booking, settled.days, booking)
 
   booking.repaid += settled.days.filter(day => day.outcome is :repaid(_)).map(day => day.date)
+  booking.repaid_prices = settled.days
+    .filter(day => not day.is_delivered())
+    .map(day => DayPrice { date: day.date, cents: day.price_cents })
   record_promises(edit booking.promises, settled.days)
   record_findings(edit booking.findings, settled.days)
 }

@@ -39,7 +39,7 @@ pub spec fn is_fair_to(season: Season, student: Student, program: Program) -> Bo
 
 pub spec fn are_fair(season: Season, bookings: [Booking], settled: [SettledBooking]) -> Bool {
   settled.size == bookings.size and every at, booking in bookings {
-    billing.is_fair(booking.paid_cents, settled[at]) and keeps_history(season, booking, settled[at])
+    billing.is_fair(booking, settled[at]) and keeps_history(season, booking, settled[at])
   }
 }
 

@@ -71,10 +71,13 @@ pub data Booking {
   course: Text,
   paid_cents: Cents,
   attendance: List<Attendance> = [],
-  repaid: List<Date> = [],  // The course's days that an earlier settlement repaid.
+  repaid: List<Date> = [],             // The course's days that an earlier settlement repaid.
+  repaid_prices: List<DayPrice> = [],  // What those days were worth then, in date order.
   promises: List<Promise> = [],
   findings: List<Finding> = [],
 }
+
+pub data DayPrice { date: Date, cents: Cents }
 
 // What an earlier settlement found to be the cause of missing the course's day on `date`. Once a
 // promise has been replaced, nothing else may show that a cancellation had a part in it.

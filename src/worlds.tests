@@ -149,11 +149,18 @@ fn add_or_drop_extra_day(edit rng: Rng, edit world: Season) {
   edit days = world.courses[at].days
   if days.all(day => day.date < date) {
     days.push(CourseDay { date, guide: "mara" })
-  } else if not world.students
-      .flat_map(student => student.bookings)
-      .any(booking => booking.repaid.has(date) or has_record(booking, date)) {
-    _ = days.pop()
+    return
   }
+
+  // A season is refused if it drops a day that's on record, or the last that a booking is owed.
+  is_needed = world.students.flat_map(student => student.bookings).any(booking => {
+    booking.course == "c{at}"
+      and (booking.repaid.has(date)
+        or has_record(booking, date)
+        or booking.repaid.size == days.size - 1)
+  })
+
+  if not is_needed { _ = days.pop() }
 }
 
 fn offer_make_up_day(edit rng: Rng, edit world: Season) {
