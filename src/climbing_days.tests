@@ -269,3 +269,30 @@ test "repaid prices have to fit the repaid days and the payment" {
     flaw: :wrong_repaid_prices,
   }
 }
+
+// Ann was ill for the intro course. She was to learn movement at a clinic, and then make up anchors
+// on January 15. But a thaw has cancelled the clinic.
+fn season_with_unreachable_promise() -> Season {
+  var first = school_with(["ann"], [make_up("anchors", 15)])
+  first.courses[0].days[1].cancelled = none
+  first.courses.push(Course { id: "clinic", days: [day(14, "movement")] })
+  first.students[0].bookings[0].attendance = [absent(9, "ill"), absent(10, "ill")]
+  first.students[0].bookings.push(Booking { course: "clinic", paid_cents: 0 })
+  var second = record(first, settle(first))
+  second.courses[3].days[0].cancelled = "thaw"
+  second
+}
+
+test "there's no penalty for missing a make-up day that a cancellation left out of reach" {
+  var given = season_with_unreachable_promise()
+  match each(0..4) {
+    0 => {}
+    1 => given.students[0].away = [jan(15)]
+    step => {
+      given.students[0].bookings[0].promises[0].attended = false
+      if step == 3 { given.as_of = jan(15) }
+    }
+  }
+
+  expect settle(given).total == Repayment { cash_cents: 140_000 }
+}
