@@ -106,6 +106,12 @@ pub spec fn BookedDay.due_on(self, season: Season, student: Student) -> Date {
   @moved_to(season, student)?.date else @day.date
 }
 
+// A student has to be ready for a promised day too, whether or not they came to it.
+pub spec fn BookedDay.dates_due(self, season: Season, student: Student) -> [Date] {
+  due = @due_on(season, student)
+  [due, @promised_day(season)?.date else due]
+}
+
 // Whether the school cancelled it or its promised day, or an earlier settlement blamed the school.
 pub spec fn BookedDay.is_cancelled(self, season: Season) -> Bool {
   @day.cancelled is not none

@@ -198,11 +198,13 @@ pub spec fn Calendar.is_hit_by_cancellation(self, entry: Entry, links: Int) -> B
   decreases links
 
   if entry.booked.is_cancelled(@season) { return true }
-  links > 0 and any need in @needs_of(entry) {
-    deadline = deadline_of(need, entry.booked.due_on(@season, @student))
-    not @has_before(need.module, deadline) and any earlier in @entries {
-      @should_have_taught(earlier.booked, need.module, deadline)
-        and @is_hit_by_cancellation(earlier, links - 1)
+  links > 0 and any date in entry.booked.dates_due(@season, @student) {
+    any need in @needs_of(entry) {
+      deadline = deadline_of(need, date)
+      not @has_before(need.module, deadline) and any earlier in @entries {
+        @should_have_taught(earlier.booked, need.module, deadline)
+          and @is_hit_by_cancellation(earlier, links - 1)
+      }
     }
   }
 }
