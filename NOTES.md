@@ -11,7 +11,7 @@
   who's listed first. Missed modules that endanger nothing get what's left, oldest first.
 - **What if the student is partly to blame?** If the cancellation of a day that they booked or were
   promised has any part in a loss, there's no penalty. Nor is there for missing the make-up day of a
-  cancelled module.
+  cancelled module, or one that a cancellation left them unqualified for.
 - **Were any seasons recorded before bookings had `findings`?** They still settle, but don't show a
   cancelled make-up day whose promise was already replaced or repaid. Its finding has to be added by
   hand, or that student could be charged a penalty.

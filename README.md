@@ -69,8 +69,9 @@ season's own records, and their proofs don't rely on the audit below.
   isn't on a date that the student is away or absent. Either it was promised, or the policy of its
   cause offers one.
 - A day that's lost through a cancellation has no penalty, however long the chain of missing
-  prerequisites between them. That includes a cancelled make-up day that was promised. The chain is
-  read from the records, and not from the cause that the settlement names.
+  prerequisites between them. That includes a promised make-up day that was cancelled, or whose
+  prerequisite was. The chain is read from the records, and not from the cause that the settlement
+  names.
 - If a cancellation has a day repaid now, and none of that booking is delivered, all that wasn't
   repaid earlier comes back in cash. Otherwise each repaid day is in cash or credit, less any
   penalty, as the season's policy for its cause says. A cancelled day gets its own cause's policy.

@@ -296,3 +296,27 @@ test "there's no penalty for missing a make-up day that a cancellation left out 
 
   expect settle(given).total == Repayment { cash_cents: 140_000 }
 }
+
+test "a student who could have taken their make-up day still pays for the absence" {
+  var given = season_with_unreachable_promise()
+  given.courses[3].days[0].cancelled = none
+  given.students[0].bookings[0].promises[0].attended = false
+  expect settle(given).total == Repayment { credit_cents: 105_000, penalty_cents: 35_000 }
+}
+
+test "a make-up day that was out of reach waives the penalty even if it was ahead of the missed day" {
+  var given = season_with_unreachable_promise()
+  given.courses.push(Course { id: "again", days: [day(25, "anchors")] })
+  edit bookings = given.students[0].bookings
+  bookings[0].promises.clear()
+  bookings[0].repaid.push(jan(10))
+  promise = Promise { missed: jan(25), make_up_day: "anchors-15", attended: false }
+  bookings.push(Booking {
+    course: "again",
+    paid_cents: 0,
+    attendance: [absent(25, "ill")],
+    promises: [promise],
+  })
+
+  expect settle(given).total == Repayment { cash_cents: 120_000 }
+}

@@ -51,6 +51,7 @@ fn program_of(
 ) -> Program {
   proved require climber.describes(catalog.source, climber.student)
   proved require risk.are_traced(climber, risks) and planner.are_possible(climber, risks, fates)
+  proved require risk.are_promises_traced(climber, risks)
   proved require planner.are_safe(climber, fates, offers.days)
   proved require every day in offers.days { facts.is_on_offer(catalog.source, day) }
   claim if succeeds { rules.are_kept_for(catalog.source, climber.student, result) }

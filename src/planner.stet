@@ -314,7 +314,7 @@ fn diary_of(climber: Climber, risks: [Risk?], fates: [Fate]) -> Diary {
     if lesson.state is :expected { result.booked.has(lesson.date) }
   }
 
-  var diary = Diary { skills: Skills.new(climber.student.has), booked: Set(), away: climber.away }
+  var diary = Diary { skills: risk.safe_skills(climber, risks), booked: Set(), away: climber.away }
   for at, lesson in climber.lessons {
     invariant identical(diary.away, climber.away) and diary.needs.is_empty()
     invariant every owed in diary.owed {
@@ -325,14 +325,6 @@ fn diary_of(climber: Climber, risks: [Risk?], fates: [Fate]) -> Diary {
       if climber.lessons[done].state is :expected { diary.booked.has(climber.lessons[done].date) }
     }
 
-    invariant every module: Text {
-      every deadline: Date {
-        diary.skills.has(module, deadline)
-          == risk.is_safely_taught(climber, risks[..at], module, deadline)
-      }
-    }
-
-    if risks[at] is none { diary.skills.learn(lesson.module, lesson.date) }
     if lesson.state is :expected { diary.booked.add(lesson.date) }
     if lesson.state is :missed and fates[at].offers_make_up() { diary.allow_make_up(at, lesson) }
   }

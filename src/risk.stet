@@ -3,7 +3,7 @@
 import time { Date }
 import ./cause { Cause, kinder }
 import ./roster { Climber, Lesson }
-import ./skills { Skills }
+import ./skills { Need, Skills }
 
 // A prerequisite that the student won't have in time, and why.
 pub data Gap { module: Text, cause: Cause }
@@ -80,8 +80,8 @@ pub spec fn is_on_record(lessons: [Lesson], cause: Cause) -> Bool {
   cause is :not_booked or any lesson in lessons { lesson.cause == cause }
 }
 
-spec fn lacks_something(learned: Skills, lesson: Lesson) -> Bool {
-  any need in lesson.needs { not learned.has(need.module, need.deadline(lesson.date)) }
+spec fn lacks_something(learned: Skills, needs: [Need], date: Date) -> Bool {
+  any need in needs { not learned.has(need.module, need.deadline(date)) }
 }
 
 spec fn have_true_causes(lessons: [Lesson], risks: [Risk?]) -> Bool {
@@ -90,7 +90,131 @@ spec fn have_true_causes(lessons: [Lesson], risks: [Risk?]) -> Bool {
 }
 
 // Returns an entry for each lesson, which is none if it was attended or can go ahead as it is.
+//
+// A promise that fell through can depend on days after the one that it was for, which one pass in
+// date order can't see. So its lesson takes any cancellation behind that as its own, and the days
+// are traced again.
 pub fn trace_risks(climber: Climber) -> List<Risk?> {
+  claim are_traced(climber, result) and are_promises_traced(climber, result)
+
+  var excused = copy climber
+  loop {
+    invariant has_only_excuses_added(climber, excused)
+
+    risks = trace_in_date_order(excused)
+    excuse = next_excuse(excused, risks) else {
+      proof excuses_hide_nothing(climber, excused, risks)
+      return risks
+    }
+
+    excused.lessons[excuse.lesson].cause = excuse.cause
+  }
+}
+
+// If a cancellation left the student unready for a promised place, then a cancellation is to blame.
+pub spec fn are_promises_traced(climber: Climber, risks: [Risk?]) -> Bool {
+  opaque
+  every at, lesson in climber.lessons {
+    if lesson.promised_for is some(date) and at < risks.size and risks[at] is some(risk) {
+      risk.cause is :cancellation(_) or not is_out_of_reach(climber, risks, lesson.needs, date)
+    }
+  }
+}
+
+spec fn is_out_of_reach(climber: Climber, risks: [Risk?], needs: [Need], date: Date) -> Bool {
+  any need in needs {
+    not is_safely_taught(climber, risks, need.module, need.deadline(date))
+      and is_taken_away(climber.lessons, risks, need.module, need.deadline(date))
+  }
+}
+
+spec fn has_only_excuses_added(climber: Climber, excused: Climber) -> Bool {
+  excused.student == climber.student
+    and excused.lessons.size == climber.lessons.size
+    and every at, lesson in climber.lessons {
+      cause = excused.lessons[at].cause
+      excused.lessons[at] == Lesson { ..lesson, cause }
+        and (cause == lesson.cause
+          or (lesson.cause is not some(:cancellation(_))
+            and cause is some(excuse)
+            and excuse is :cancellation(_)
+            and is_on_record(climber.lessons, excuse)))
+    }
+}
+
+proof fn excuses_hide_nothing(climber: Climber, excused: Climber, risks: [Risk?]) {
+  require has_only_excuses_added(climber, excused)
+  require are_traced(excused, risks) and are_promises_traced(excused, risks)
+  claim are_traced(climber, risks)
+  claim are_promises_traced(climber, risks)
+
+  prove every module: Text {
+    every deadline: Date {
+      is_safely_taught(climber, risks, module, deadline)
+          == is_safely_taught(excused, risks, module, deadline)
+        and if is_taken_away(climber.lessons, risks, module, deadline) {
+          is_taken_away(excused.lessons, risks, module, deadline)
+        }
+    }
+  }
+
+  prove every at, lesson in climber.lessons {
+    if is_assured(climber, lesson) { is_assured(excused, excused.lessons[at]) }
+  }
+}
+
+// A cancellation that put a lesson's promised place out of reach.
+data Excuse { lesson: Size, cause: Cause }
+
+fn next_excuse(climber: Climber, risks: [Risk?]) -> Excuse? {
+  proved require are_traced(climber, risks)
+  claim if result is some(excuse) {
+    climber.lessons.get(excuse.lesson) is some(lesson)
+      and lesson.cause is not some(:cancellation(_))
+      and excuse.cause is :cancellation(_)
+      and is_on_record(climber.lessons, excuse.cause)
+  } else {
+    are_promises_traced(climber, risks)
+  }
+
+  learned = safe_skills(climber, risks)
+  for at, lesson in climber.lessons {
+    date = lesson.promised_for else continue
+    found = risks[at] else continue
+    if date == lesson.date or lesson.cause is some(:cancellation(_)) { continue }
+    gaps = gaps_of(lesson.needs, date, learned, climber.lessons, risks)
+    if gaps.first_where(gap => gap.cause is :cancellation(_)) is some(gap) {
+      return Excuse { lesson: at, cause: kinder(found.cause, gap.cause) }
+    }
+  }
+
+  none
+}
+
+// What the student will have if no make-up day is arranged.
+pub fn safe_skills(climber: Climber, risks: [Risk?]) -> Skills {
+  proved require risks.size == climber.lessons.size
+  claim every module: Text {
+    every deadline: Date {
+      result.has(module, deadline) == is_safely_taught(climber, risks, module, deadline)
+    }
+  }
+
+  var learned = Skills.new(climber.student.has)
+  for at, lesson in climber.lessons {
+    invariant every module: Text {
+      every deadline: Date {
+        learned.has(module, deadline) == is_safely_taught(climber, risks[..at], module, deadline)
+      }
+    }
+
+    if risks[at] is none { learned.learn(lesson.module, lesson.date) }
+  }
+
+  learned
+}
+
+fn trace_in_date_order(climber: Climber) -> List<Risk?> {
   claim are_traced(climber, result)
 
   var risks = List<Risk?>.filled(climber.lessons.size, none)
@@ -202,10 +326,12 @@ fn trace_lesson(climber: Climber, risks: [Risk?], learned: Skills, lesson: Lesso
 
   claim is_traced(climber, risks, lesson, result)
   claim has_a_true_cause(climber.lessons, lesson, result)
-  claim result is none or lesson.state is not :expected or lacks_something(learned, lesson)
+  claim result is none
+    or lesson.state is not :expected
+    or lacks_something(learned, lesson.needs, lesson.date)
 
   if lesson.state is :attended { return none }
-  risk_of(lesson, gaps_of(lesson, learned, climber.lessons, risks))
+  risk_of(lesson, gaps_of(lesson.needs, lesson.date, learned, climber.lessons, risks))
 }
 
 // The school's cancellation is the cause whenever it has any part in the loss. That includes an
@@ -234,20 +360,26 @@ fn risk_of(lesson: Lesson, take gaps: List<Gap>) -> Risk? {
   Risk { cause: found else :not_booked, gaps }
 }
 
-fn gaps_of(lesson: Lesson, learned: Skills, lessons: [Lesson], risks: [Risk?]) -> List<Gap> {
+fn gaps_of(
+  needs: [Need],
+  date: Date,
+  learned: Skills,
+  lessons: [Lesson],
+  risks: [Risk?],
+) -> List<Gap> {
   proved require have_true_causes(lessons, risks)
-  claim result.is_empty() or lacks_something(learned, lesson)
+  claim result.is_empty() or lacks_something(learned, needs, date)
   claim every gap in result { is_on_record(lessons, gap.cause) }
-  claim every need in lesson.needs {
-    deadline = need.deadline(lesson.date)
+  claim every need in needs {
+    deadline = need.deadline(date)
     learned.has(need.module, deadline) or any gap in result {
       gap.cause is :cancellation(_) or not is_taken_away(lessons, risks, need.module, deadline)
     }
   }
 
   var gaps = List<Gap>()
-  for need in lesson.needs {
-    deadline = need.deadline(lesson.date)
+  for need in needs {
+    deadline = need.deadline(date)
     if not learned.has(need.module, deadline) {
       gaps.push(Gap {
         module: need.module,

@@ -30,6 +30,7 @@ pub data Lesson {
   booked_for: Date,
   first_offered: Date,  // The earliest date that it was ever booked or promised for.
   promised_day: Text?,
+  promised_for: Date?,  // The date of its promise, even one that has fallen through.
   date: Date,
   guide: Text,
   module: Text?,
@@ -54,6 +55,7 @@ pub spec fn Lesson.has_place_of(self, season: Season, student: Student, booked: 
   @date == booked.due_on(season, student)
     and @guide == (moved?.guide else booked.day.guide)
     and @promised_day == moved?.id
+    and @promised_for == booked.promised_day(season)?.date
     and @needs == facts.needs_of(season, booked.course, booked.day)
 }
 
@@ -293,6 +295,7 @@ fn lesson_of(
     booked_for: day.date,
     first_offered: day.date,
     promised_day: none,
+    promised_for: none,
     date: day.date,
     guide: day.guide,
     module: day.module,
@@ -356,6 +359,7 @@ fn check_dates(course: Course, place: Str, kind: Str, dates: [Date]) {
 fn Lesson.follow(edit self, promise: Promise, catalog: Catalog, place: Str, away: Set<Date>) {
   day = find(catalog.make_up_days, place, "make-up day", promise.make_up_day)
   if @module != day.module { fail Invalid { place, flaw: :wrong_module(day.id) } }
+  @promised_for = day.date
   @first_offered = min(@first_offered, day.date)
   if day.cancelled is some(id) {
     @cause = kinder(@cause, :cancellation(catalog.cancellation_policies[id]))

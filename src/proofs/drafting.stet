@@ -14,6 +14,7 @@ spec fn Work.agrees(self) -> Bool {
   @climber.student == @calendar.student
     and roster.are_dates_away(@calendar.season, @calendar.student, @climber.away)
     and risk.are_traced(@climber, @risks)
+    and risk.are_promises_traced(@climber, @risks)
     and planner.are_possible(@climber, @risks, @fates)
     and planner.are_safe(@climber, @fates, @open_days)
     and every day in @open_days { facts.is_on_offer(@calendar.season, day) }
@@ -148,13 +149,14 @@ spec fn Work.blames_school(self, at: Int) -> Bool {
 }
 
 // One link of a chain: the lesson at `earlier` should have met a need of the one at `at`.
-proof fn blame_is_passed_on(work: Work, at: Int, need: Need, earlier: Int) {
+proof fn blame_is_passed_on(work: Work, at: Int, date: Date, need: Need, earlier: Int) {
   spec entries = work.calendar.entries
 
   require work.agrees() and 0 <= at < entries.size and 0 <= earlier < entries.size
 
-  spec deadline = rules.deadline_of(need, work.climber.lessons[at].date)
+  spec deadline = rules.deadline_of(need, date)
 
+  require date == work.climber.lessons[at].date or date == work.climber.lessons[at].promised_for
   require work.climber.lessons[at].needs.has(need)
   require not work.calendar.has_before(need.module, deadline)
   require work.calendar.should_have_taught(entries[earlier].booked, need.module, deadline)
@@ -177,21 +179,23 @@ proof fn chains_are_traced(work: Work, at: Int, links: Int) {
 
   if not calendar.entries[at].booked.is_cancelled(calendar.season) {
     spec lesson = work.climber.lessons[at]
-    prove every need in lesson.needs {
-      every earlier, entry in calendar.entries {
-        if not calendar.has_before(need.module, rules.deadline_of(need, lesson.date))
-            and calendar.should_have_taught(
-              entry.booked,
-              need.module,
-              rules.deadline_of(need, lesson.date),
-            )
-            and calendar.is_hit_by_cancellation(entry, links - 1) {
-          work.risks[at] is none or work.blames_school(at)
+    prove every date in calendar.entries[at].booked.dates_due(calendar.season, calendar.student) {
+      every need in lesson.needs {
+        every earlier, entry in calendar.entries {
+          if not calendar.has_before(need.module, rules.deadline_of(need, date))
+              and calendar.should_have_taught(
+                entry.booked,
+                need.module,
+                rules.deadline_of(need, date),
+              )
+              and calendar.is_hit_by_cancellation(entry, links - 1) {
+            work.risks[at] is none or work.blames_school(at)
+          }
         }
       }
     } by {
       chains_are_traced(work, earlier, links - 1)
-      blame_is_passed_on(work, at, need, earlier)
+      blame_is_passed_on(work, at, date, need, earlier)
     }
   }
 }
