@@ -1,8 +1,9 @@
 // The planner is tested through `settle`, whose programs are easier to read than its own answer.
 import ./climbing_days { record, settle }
 import ./money { Repayment }
-import ./samples { absent, day, jan, make_up, school_with, student }
+import ./samples { absent, day, enrol, jan, make_up, school_with, student, thawed_school }
 import ./season { Attendance, Booking, Course, Season, Student }
+import ./settlement { Status }
 
 // A line for each student, with the status of each booking and any make-up days that it has.
 fn outline(given: Season) -> List<Text> {
@@ -156,4 +157,13 @@ test "a promised place that can't be used goes to someone else" {
   second.courses[1].days[0].cancelled = "thaw"
   second.students.push(Student { ..student("bo"), has: ["anchors"] })
   expect outline(second) == [unrescued, "partly delivered, made up on leading-22, rescued"]
+}
+
+test "a trip isn't lost if its student ends up with every make-up day that it needs" {
+  var given = thawed_school([("a", 11), ("a", 12), ("a", 13), ("b", 11), ("b", 12), ("b", 13)])
+  enrol(edit given, ["a", "b"])
+  enrol(edit given, ["a", "b"], away: [13])
+  enrol(edit given, ["a", "b"], away: [11])
+  expect settle(given).programs.map(program => program.bookings.map(booking => booking.status))
+    == List<List<Status>>.filled(3, [:made_up, :made_up, :rescued])
 }

@@ -67,3 +67,26 @@ pub fn student(id: Str) -> Student {
 pub fn school_with(ids: [Str], make_up_days: [MakeUpDay] = []) -> Season {
   Season { ..school(), students: ids.map(id => student(id)), make_up_days }
 }
+
+// A thaw has cancelled three one-day courses, which taught modules a, b and c.
+pub fn thawed_school(make_up_days: [(Str, Int)]) -> Season {
+  ids: List<Text> = ["a", "b", "c"]
+  Season {
+    ..school(),
+    modules: ids.map(id => Module { id }),
+    guides: (ids + ["mara"]).map(id => Guide { id, group_limit: 9 }),
+    courses: List.filled_by(3, at => Course {
+      id: ids[at],
+      days: [day(1 + at, ids[at], cancelled: "thaw")],
+    }),
+    make_up_days: make_up_days.map(((module, date)) => make_up(module, date, guide: module)),
+  }
+}
+
+// Adds a student who has missed these modules at the thawed school, and has a trip that needs them.
+pub fn enrol(edit thawed: Season, modules: [Text], away: [Int] = [], trip_date: Int = 20) {
+  id = "{thawed.students.size}"
+  thawed.courses.push(Course { id, requires: modules, days: [day(trip_date)] })
+  bookings = (modules + [id]).map(course => Booking { course, paid_cents: 100 })
+  thawed.students.push(Student { id, away: away.map(jan), bookings })
+}
