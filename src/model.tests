@@ -5,10 +5,10 @@ import time { Date }
 import ./cause { Cause }
 import ./climbing_days { record, settle }
 import ./money { Repayment }
-import ./samples { day, jan, make_up, school_with }
+import ./samples { day, enrol, jan, make_up, school_with, thawed_school }
 import ./season { Course, CourseDay, MakeUpDay, Promise, Season, Student }
 import ./settlement { Outcome, Program, Settlement }
-import ./worlds { course_of, draw_season, hear_news, pass_time }
+import ./worlds { course_of, draw_crowd, draw_season, hear_news, pass_time }
 
 // A booked day. `on` is the date that the student climbs it, if they do.
 data Entry { course: Course, day: CourseDay, outcome: Outcome, on: Date? }
@@ -276,6 +276,37 @@ fn Given.is_for(self, entry: Entry) -> Bool {
 
 test "no day is lost while the places that would save it stand empty" (seed: u64) {
   for round in rounds_of(seed) { expect_no_place_wasted(round) }
+}
+
+fn expect_well_shared(world: Season) {
+  round = Round { world, settled: settle(world), earlier: [], history: [world] }
+  expect_safe(round)
+  expect_no_place_wasted(round)
+}
+
+test "no three students who compete for two modules lose a day that could be saved" {
+  wants: List<List<Text>> = [["a"], ["b"], ["a", "b"]]
+  var worlds: List<Season> = [
+    thawed_school([("a", 11), ("a", 12), ("a", 13), ("b", 11), ("b", 12), ("b", 13)]),
+  ]
+  for _ in 0..3 {
+    for world in replace(edit worlds, []) {
+      for modules in wants {
+        for away in 11..=14 {
+          var larger = copy world
+          enrol(edit larger, modules, [away])
+          worlds.push(larger)
+        }
+      }
+    }
+  }
+
+  for world in worlds { expect_well_shared(world) }
+}
+
+test "nobody in a crowd loses a day that could be saved" (seed: u64) {
+  var rng = random.new(seed)
+  for _ in 0..20 { expect_well_shared(draw_crowd(edit rng)) }
 }
 
 fn expect_fair_penalties(round: Round) {

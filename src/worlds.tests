@@ -1,7 +1,7 @@
 // Small, crowded seasons that are drawn from a seed, and in which time can pass.
 import random { Rng }
 import time { Date }
-import ./samples { jan, school }
+import ./samples { enrol, jan, school, thawed_school }
 import ./season {
   Attendance, Booking, Course, CourseDay, Guide, MakeUpDay, Module, Season, Student,
 }
@@ -66,6 +66,29 @@ fn draw_student(edit rng: Rng, at: Int, courses: [Course]) -> Student {
   rng.shuffle(edit bookings)
   away = List.filled_by(rng.below(3), _ => jan(rng.between(4, 13)))
   Student { id: "s{at}", has: some_of(edit rng, module_ids, 0.1), away, bookings }
+}
+
+// Several students compete for several modules at once, on a few dates.
+pub fn draw_crowd(edit rng: Rng) -> Season {
+  var days = List<(Str, Int)>()
+  for date in 11..15 {
+    for module in ["a", "b", "c"] {
+      if rng.chance(0.8) { days.push((module, date)) }
+    }
+  }
+
+  var drawn = thawed_school(days)
+  for at, edit module in drawn.modules {
+    module.requires = some_of(edit rng, module_ids[..at], 0.1)
+  }
+
+  for _ in 0..rng.between(3, 6) {
+    away = [11, 12, 13, 14].filter(_ => rng.chance(0.25))
+    modules = some_of(edit rng, module_ids[..3], 0.7)
+    enrol(edit drawn, modules, away, trip_date: rng.between(14, 20))
+  }
+
+  drawn
 }
 
 // Moves on to a later date. Some days are cancelled, up to two days ahead, and attendance is taken.
