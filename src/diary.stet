@@ -20,6 +20,7 @@ pub type Offers {
   claim every group, offer in @by_group {
     offer < @days.size and (@days[offer].guide, @days[offer].date) == group
   }
+  claim every day in @days { @by_group.has((day.guide, day.date)) }
 
 pub fn Offers.new(days: [MakeUpDay]) -> Offers {
   claim is_permutation(result.days, days)

@@ -1,7 +1,8 @@
 // Shares the make-up places among the students.
 //
 // Endangered days are taken in date order, so the most urgent has first call on the places. Each is
-// rescued or given up for good. Places that are left then go to the other missed modules.
+// rescued or given up. Places that are left then go to the other missed modules. Last, what was
+// given up is tried again, since moving students about can open a place after it was refused.
 part proofs/planner, proofs/groups
 
 import time { Date }
@@ -12,7 +13,7 @@ import ./headcounts { expected_in, expects, is_expected }
 import ./risk { Risk }
 import ./roster { Climber, Lesson, Roster, no_group_starts_overfull }
 import ./season { MakeUpDay, Season }
-import ./seating { Seating, gain_only_place_of, holds, seated }
+import ./seating { Seating, gain_only_place_of, holds, lose_place_of, seated }
 import ./settlement { MadeUp }
 import ./skills { Need, Skills }
 
@@ -141,6 +142,7 @@ pub fn plan(roster: Roster, offers: Offers, risks: [List<Risk?>]) -> List<List<F
   spec first = seating
   rescue_endangered(edit seating, edit fates, offers, climbers, cases)
   share_leftovers(edit seating, fates, offers, climbers, cases)
+  retry_losses(edit seating, edit fates, offers, climbers, cases)
   revised = List.filled_by(fates.size, at => {
     with_places(climbers[at], fates[at], seating.diaries[at], seating.places[at], offers)
   })
@@ -237,6 +239,106 @@ fn share_leftovers(
   prove every at, diary in seating.diaries { tracks(diary, climbers[at], fates[at]) } by {
     more_needs_are_tracked((old seating).diaries[at], diary, climbers[at], fates[at])
   }
+}
+
+// Goes on until no lost day can be saved by its student's own places and the empty ones.
+fn retry_losses(
+  edit seating: Seating,
+  edit fates: List<List<Fate>>,
+  offers: Offers,
+  climbers: [Climber],
+  cases: [Case],
+) {
+  proved require seating.serves_everyone(offers) and all_track(seating.diaries, climbers, fates)
+  proved require every climber in climbers { climber.has_no_clash() }
+  proved require offers.days.all_distinct(day => group_on(day, false))
+  claim seating.serves_everyone(offers) and all_track(seating.diaries, climbers, fates)
+  claim every at, climber in climbers { are_rescued_from(climber, old fates[at], fates[at]) }
+  claim invents_no_room(old seating, seating, offers, climbers)
+
+  var has_gained = true
+  while has_gained {
+    invariant seating.serves_everyone(offers) and all_track(seating.diaries, climbers, fates)
+    invariant every at, climber in climbers { are_rescued_from(climber, old fates[at], fates[at]) }
+    invariant invents_no_room(old seating, seating, offers, climbers)
+
+    has_gained = false
+    for case in cases {
+      invariant seating.serves_everyone(offers) and all_track(seating.diaries, climbers, fates)
+      invariant every at, climber in climbers {
+        are_rescued_from(climber, old fates[at], fates[at])
+      }
+
+      invariant invents_no_room(old seating, seating, offers, climbers)
+
+      if retry(edit seating, edit fates[case.student], offers, climbers, case) { has_gained = true }
+    }
+  }
+}
+
+// Tries to put the student back on a lost lesson, or else to make it up. Nobody else is moved.
+fn retry(
+  edit seating: Seating,
+  edit fates: List<Fate>,
+  offers: Offers,
+  climbers: [Climber],
+  case: Case,
+) -> Bool {
+  proved require case.student < climbers.size == seating.diaries.size
+
+  spec climber = climbers[case.student]
+
+  proved require seating.serves_everyone(offers)
+    and tracks(seating.diaries[case.student], climber, fates)
+  proved require climber.has_no_clash() and offers.days.all_distinct(day => group_on(day, false))
+  claim seating.serves_everyone(offers) and seating.changes_only(old seating, case.student)
+  claim tracks(seating.diaries[case.student], climber, fates)
+  claim are_rescued_from(climber, old fates, fates)
+  claim invents_no_room(old seating, seating, offers, climbers)
+
+  spec before = seating
+  lesson = climbers[case.student].lessons[case.lesson]
+  if fates[case.lesson] is not :given_up(_) { return false }
+  if lesson.state is :expected {
+    diary = rebooked(seating.diaries[case.student], climbers[case.student], case.lesson)
+    if seating.readmit(offers, case.student, lesson, diary) {
+      proof readmissions_invent_no_room(before, seating, offers, climbers, case)
+      fates[case.lesson] = delivered(lesson)
+      return true
+    }
+  }
+
+  need = Need { module: lesson.module else return false, before: none }
+  var asking = copy seating.diaries[case.student]
+  if not fates[case.lesson].offers_make_up() or asking.needs.has(need) { return false }
+  asking.add_needs([need])
+  proof more_needs_are_tracked(seating.diaries[case.student], asking, climber, fates)
+  is_served = seating.adopt(offers, case.student, asking)
+  proof same_dates_invent_no_room(before, seating, offers, climbers)
+  is_served
+}
+
+// The diary with a lesson put back, and asking for all that it needs.
+fn rebooked(diary: Diary, climber: Climber, at: Size) -> Diary {
+  proved require at < climber.lessons.size and climber.lessons[at].state is :expected
+  proved require climber.has_no_clash()
+  claim every date: Date {
+    result.booked.has(date) == (diary.booked.has(date) or date == climber.lessons[at].date)
+  }
+
+  claim every fates: List<Fate> {
+    if tracks(diary, climber, fates) {
+      tracks(result, climber, fates.with_item_at(at, delivered(climber.lessons[at])))
+    }
+  }
+
+  lesson = climber.lessons[at]
+  var changed = copy diary
+  changed.owed.retain(owed => owed.lesson != at)
+  changed.booked.add(lesson.date)
+  changed.skills.learn(lesson.module, lesson.date)
+  changed.add_needs(lesson.dated_needs())
+  changed
 }
 
 fn with_places(
@@ -363,8 +465,7 @@ fn rescue(
     )
   }
 
-  needs = lesson.needs.map(need => Need { ..need, before: need.deadline(lesson.date) })
-  if seating.provide(offers, case.student, needs) {
+  if seating.provide(offers, case.student, lesson.dated_needs()) {
     seating.diaries[case.student].skills.learn(lesson.module, lesson.date)
     return true
   }

@@ -159,11 +159,26 @@ test "a promised place that can't be used goes to someone else" {
   expect outline(second) == [unrescued, "partly delivered, made up on leading-22, rescued"]
 }
 
-test "a trip isn't lost if its student ends up with every make-up day that it needs" {
+// The third student is refused at first, and later moves open the places that they needed.
+fn tight_season() -> Season {
   var given = thawed_school([("a", 11), ("a", 12), ("a", 13), ("b", 11), ("b", 12), ("b", 13)])
   enrol(edit given, ["a", "b"])
   enrol(edit given, ["a", "b"], away: [13])
   enrol(edit given, ["a", "b"], away: [11])
-  expect settle(given).programs.map(program => program.bookings.map(booking => booking.status))
+  given
+}
+
+test "a trip isn't lost if its student ends up with every make-up day that it needs" {
+  expect settle(tight_season()).programs
+      .map(program => program.bookings.map(booking => booking.status))
     == List<List<Status>>.filled(3, [:made_up, :made_up, :rescued])
+}
+
+test "a student is only put back on a trip if its guide still has room" {
+  var given = tight_season()
+  given.make_up_days.push(make_up("c", 20, guide: "mara"))
+  enrol(edit given, ["c"], trip_date: 21)
+  limit = each(3, 4)
+  given.guides[3].group_limit = limit
+  expect outline(given).count(line => line.ends_with("rescued")) == limit
 }

@@ -41,6 +41,11 @@ pub data Lesson {
 
 pub type State = attended | expected | missed | repaid_earlier
 
+// What the student needs in order to take it on its date.
+pub fn Lesson.dated_needs(self) -> List<Need> {
+  @needs.map(need => Need { ..need, before: need.deadline(@date) })
+}
+
 // The lesson says of its day what the records do.
 pub spec fn Lesson.has_history_of(self, booked: BookedDay) -> Bool {
   @booked_for == booked.day.date

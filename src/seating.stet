@@ -11,7 +11,7 @@ pub type Seating {
   pub readonly places: List<List<Place>>,
   pub readonly rooms: List<Room>,
   holders: List<List<Size>>,
-  // Offers that a failed request couldn't open. Needs are only ever added, so these aren't tried
+  // Offers that a failed request couldn't open. A later one seldom could, so these aren't tried
   // again until their holders change. Otherwise each refusal would ask every holder to move.
   stuck: Set<Size> = Set(),
 }
@@ -104,6 +104,59 @@ pub fn Seating.withdraw(edit self, offers: Offers, student: Size, lesson: Lesson
   offer = offers.led_by(lesson.guide, lesson.date) else return
   @rooms[offer].in_group += 1
   if lesson.promised_day is not none { @rooms[offer].spare_places += 1 }
+}
+
+// The lesson takes up its room again, and there's no other change.
+pub spec fn lose_place_of(before: [Room], after: [Room], offers: Offers, lesson: Lesson) -> Bool {
+  after.size == before.size and every offer, room in after {
+    shares_group = offers.led_by(lesson.guide, lesson.date) is some(shared) and shared == offer
+    room.in_group == before[offer].in_group - Int(shares_group)
+      and room.spare_places
+        == before[offer].spare_places - Int(shares_group and lesson.promised_day is not none)
+  }
+}
+
+// Undoes a withdrawal, if the lesson's group still has room and the student can follow `diary`.
+pub fn Seating.readmit(
+  edit self,
+  offers: Offers,
+  student: Size,
+  lesson: Lesson,
+  take diary: Diary,
+) -> Bool {
+  proved require @serves_everyone(offers) and student < @diaries.size
+  claim @serves_everyone(offers) and @changes_only(old self, student)
+  claim if result {
+    identical(@diaries[student], old diary) and lose_place_of(old @rooms, @rooms, offers, lesson)
+  } else {
+    identical(@diaries, old @diaries) and @rooms == old @rooms
+  }
+
+  offer = offers.led_by(lesson.guide, lesson.date) else return @adopt(offers, student, diary)
+  room = @rooms[offer]
+  smaller = Room {
+    in_group: room.in_group - 1,
+    spare_places: room.spare_places - Int(lesson.promised_day is not none),
+  }
+
+  if @holders[offer].size > min(smaller.spare_places, smaller.in_group) { return false }
+  proof seated_are_listed(@places, offer, @holders[offer])
+  @rooms[offer] = smaller
+  if @adopt(offers, student, diary) { return true }
+  @rooms[offer] = room
+  false
+}
+
+// Gives a student a new diary, if their own places and the empty ones can serve it.
+pub fn Seating.adopt(edit self, offers: Offers, student: Size, take diary: Diary) -> Bool {
+  proved require @serves_everyone(offers) and student < @diaries.size
+  claim @serves_everyone(offers) and @changes_only(old self, student) and @rooms == old @rooms
+  claim if result { identical(@diaries[student], old diary) } else { identical(self, old self) }
+
+  places = diary.find_places(offers, offer => @is_free(offer, student, none, [])) else return false
+  @move_to(student, places)
+  @diaries[student] = diary
+  true
 }
 
 // Tries to meet more of a student's needs, as well as all those that were met before.

@@ -64,15 +64,66 @@ proof fn decisions_invent_no_room(
 
   claim invents_no_room(before, after, offers, climbers)
 
+  others_stay(before, after, climbers, case.student)
+}
+
+proof fn readmissions_invent_no_room(
+  before: Seating,
+  after: Seating,
+  offers: Offers,
+  climbers: [Climber],
+  case: Case,
+) {
+  require case.student < climbers.size == before.diaries.size
+    and after.changes_only(before, case.student)
+  require case.lesson < climbers[case.student].lessons.size
+
+  spec lesson = climbers[case.student].lessons[case.lesson]
+
+  require lesson.state is :expected and climbers[case.student].has_no_clash()
+  require offers.days.all_distinct(day => group_on(day, false))
+  require lose_place_of(before.rooms, after.rooms, offers, lesson)
+  require every date: Date {
+    after.diaries[case.student].booked.has(date)
+      == (before.diaries[case.student].booked.has(date) or date == lesson.date)
+  }
+
+  claim invents_no_room(before, after, offers, climbers)
+
+  others_stay(before, after, climbers, case.student)
   prove every group: Group {
-    staying_in(group, climbers, after.diaries)
-        - Int(stays(group, climbers, after.diaries, case.student))
+    if group.date == lesson.date and expects(group, climbers[case.student].lessons) {
+      is_expected(lesson, group)
+    }
+  }
+
+  prove every offer, day in offers.days {
+    offers.led_by(day.guide, day.date) is some(found) and found == offer
+  }
+}
+
+proof fn same_dates_invent_no_room(
+  before: Seating,
+  after: Seating,
+  offers: Offers,
+  climbers: [Climber],
+) {
+  require after.rooms == before.rooms and after.diaries.size == before.diaries.size
+  require every at, diary in after.diaries { identical(diary.booked, before.diaries[at].booked) }
+  claim invents_no_room(before, after, offers, climbers)
+}
+
+proof fn others_stay(before: Seating, after: Seating, climbers: [Climber], student: Size) {
+  require student < climbers.size == before.diaries.size and after.changes_only(before, student)
+
+  claim every group: Group {
+    staying_in(group, climbers, after.diaries) - Int(stays(group, climbers, after.diaries, student))
       == staying_in(group, climbers, before.diaries)
-        - Int(stays(group, climbers, before.diaries, case.student))
+        - Int(stays(group, climbers, before.diaries, student))
   } by {
     count_differs_at(
       range_list(0, climbers.size),
-      case.student,
+      student,
       at => stays(group, climbers, after.diaries, at),
       at => stays(group, climbers, before.diaries, at),
     )
