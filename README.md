@@ -90,20 +90,22 @@ that you record each settlement, start the next from that season, and leave the 
 one that has been repaid or promised.
 
 **Checked on every call.** src/audit.stet checks the prerequisites, limits, places and blame for
-cancellations again, in separate code. A breach would be a panic, and no settlement.
+cancellations again, in separate code. A breach would be a panic, and no settlement. It doesn't look at
+the prerequisites of a promise that has fallen through.
 
 **Only tested,** by examples, and on each of a drawn season's six settlements against a slow model:
 - That `settle` returns at all. It isn't proved to accept every sound season, or never to panic, as
   it would if the audit raised a false alarm.
 - A penalty is only for a day that the student's own absence cost them. Which policy applies to a
   day that wasn't itself cancelled is tested by examples.
-- No day is lost while the places that would save it stand empty, and a promised place is honoured
-  if it can be. When everyone missed the same one module, a first settlement rescues as many students
-  as could be. When they need several, the planner goes by urgency, and another sharing of the places
-  may rescue more.
+- No day is lost while the places that would save it are the student's own or stand empty, and a
+  promised place is honoured if it can be. That's also tested on crowds that compete for several
+  modules. When everyone missed the same one module and has one day that needs it, a first settlement
+  rescues as many students as could be. Otherwise another sharing of the places may rescue more.
 - A date that a student declined isn't offered to them in a later settlement.
 
 Reading and printing, a booking's status and `endangered_by`, and which seasons are refused, are
-tested by examples. A season of 10,000 students who all compete for places takes a few seconds, and a
-student who has missed 60 modules takes under one. The search for one student's days is exhaustive,
-so it has no proved time limit.
+tested by examples. No time limit is proved, and the time depends on the season's shape. A few hundred
+students take under a second. 10,000 who compete for two modules take a few seconds, and for three or
+four, up to a few minutes. The search for one student's days is exhaustive: 60 missed modules can take
+under a second, but 20 that are all offered on the same dates can take minutes.
