@@ -260,17 +260,9 @@ fn retry_losses(
   while has_gained {
     invariant seating.serves_everyone(offers) and all_track(seating.diaries, climbers, fates)
     invariant every at, climber in climbers { are_rescued_from(climber, old fates[at], fates[at]) }
-    invariant invents_no_room(old seating, seating, offers, climbers)
 
     has_gained = false
     for case in cases {
-      invariant seating.serves_everyone(offers) and all_track(seating.diaries, climbers, fates)
-      invariant every at, climber in climbers {
-        are_rescued_from(climber, old fates[at], fates[at])
-      }
-
-      invariant invents_no_room(old seating, seating, offers, climbers)
-
       if retry(edit seating, edit fates[case.student], offers, climbers, case) { has_gained = true }
     }
   }
@@ -312,7 +304,6 @@ fn retry(
   var asking = copy seating.diaries[case.student]
   if not fates[case.lesson].offers_make_up() or asking.needs.has(need) { return false }
   asking.add_needs([need])
-  proof more_needs_are_tracked(seating.diaries[case.student], asking, climber, fates)
   is_served = seating.adopt(offers, case.student, asking)
   proof same_dates_invent_no_room(before, seating, offers, climbers)
   is_served
@@ -421,10 +412,6 @@ fn diary_of(climber: Climber, risks: [Risk?], fates: [Fate]) -> Diary {
     invariant identical(diary.away, climber.away) and diary.needs.is_empty()
     invariant every owed in diary.owed {
       is_owed(owed, climber, fates) and climber.lessons[owed.lesson].state is :missed
-    }
-
-    invariant every done in 0..at {
-      if climber.lessons[done].state is :expected { diary.booked.has(climber.lessons[done].date) }
     }
 
     if lesson.state is :expected { diary.booked.add(lesson.date) }

@@ -147,20 +147,6 @@ proof fn excuses_hide_nothing(climber: Climber, excused: Climber, risks: [Risk?]
   require are_traced(excused, risks) and are_promises_traced(excused, risks)
   claim are_traced(climber, risks)
   claim are_promises_traced(climber, risks)
-
-  prove every module: Text {
-    every deadline: Date {
-      is_safely_taught(climber, risks, module, deadline)
-          == is_safely_taught(excused, risks, module, deadline)
-        and if is_taken_away(climber.lessons, risks, module, deadline) {
-          is_taken_away(excused.lessons, risks, module, deadline)
-        }
-    }
-  }
-
-  prove every at, lesson in climber.lessons {
-    if is_assured(climber, lesson) { is_assured(excused, excused.lessons[at]) }
-  }
 }
 
 // A cancellation that put a lesson's promised place out of reach.
@@ -202,12 +188,6 @@ pub fn safe_skills(climber: Climber, risks: [Risk?]) -> Skills {
 
   var learned = Skills.new(climber.student.has)
   for at, lesson in climber.lessons {
-    invariant every module: Text {
-      every deadline: Date {
-        learned.has(module, deadline) == is_safely_taught(climber, risks[..at], module, deadline)
-      }
-    }
-
     if risks[at] is none { learned.learn(lesson.module, lesson.date) }
   }
 

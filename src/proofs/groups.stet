@@ -91,6 +91,8 @@ proof fn readmissions_invent_no_room(
   claim invents_no_room(before, after, offers, climbers)
 
   others_stay(before, after, climbers, case.student)
+
+  // The student has no other lesson that day, so this is the only group that they rejoin.
   prove every group: Group {
     if group.date == lesson.date and expects(group, climbers[case.student].lessons) {
       is_expected(lesson, group)
