@@ -1,38 +1,5 @@
 # Notes
 
-## Open questions
-- **Should a cause that's been made up still count?** A day's cause is fixed before any make-up day is
-  arranged. Say that it needs one module that a thaw cancelled, and another that a no-show or a closed
-  road cost. If only the thaw's is made up, the lost day can still get the thaw's policy: no penalty
-  for the no-show, or credit where the road's gives cash. Going by what's lacking in the end would
-  charge more penalties.
-- **Is credit a penalty?** For a whole booking, it's taken to be. If a cancellation has a day repaid
-  now and nothing is delivered, all that's left is refunded in cash, whatever the policy says. A partly
-  delivered booking follows the policy.
-- **Should a later settlement reopen an earlier one?** It doesn't, so timing matters. A $420 trip whose
-  first day thaws and whose second is a no-show gives $420 in cash if they're settled together. Settled
-  apart, it gives $210 of credit and the no-show's penalty. Nor does credit turn into cash when the
-  rest of its booking is cancelled later.
-- **What is a module worth?** The spec gives no prices, so a booking's days share its payment equally,
-  and the earliest get any odd cents. A repaid day keeps its price. If the course's days or the
-  payment change afterwards, the other days share what's left.
-- **Who gets a scarce place?** The student whose endangered day is earliest, and on a tie, the one
-  who's listed first. Missed modules that endanger nothing get what's left, oldest first.
-- **Is the best possible sharing needed?** Students are moved to make room, but never swapped, and not
-  every chain of moves is tried. Say that Ann holds module b on the 11th and Bo holds it on the 12th.
-  If Ann then needs module a, which runs only on the 11th, she loses that trip. A less urgent student
-  can also end up with a place that was refused to a more urgent one. An exact search would be far
-  slower on a large season.
-- **Which day is made up, if one module was missed in two bookings?** Usually that of the booking that's
-  listed first. The other is repaid, so if one was an absence, the order decides whether there's a
-  penalty. It could be chosen in the student's favour.
-- **What if the student is partly to blame?** If the cancellation of a day that they booked or were
-  promised has any part in a loss, there's no penalty. Nor is there for missing the make-up day of a
-  cancelled module, or one that a cancellation left them unqualified for.
-- **Were any seasons recorded before bookings had `findings`?** They still settle, but don't show a
-  cancelled make-up day whose promise was already replaced or repaid. Its finding has to be added by
-  hand, or that student could be charged a penalty.
-
 ## Rules that must always hold
 1. I'm never put on a trip or a lesson before I have its prerequisites.
 2. My guide never has more students than their group limit, and no make-up day gives out more
@@ -42,6 +9,9 @@
 5. I never get back more than the cents that I paid, and every cent is accounted for.
 6. I'm never expected in two places on one date.
 7. I don't lose a booking while the make-up places that would save it stand empty.
+8. A make-up day that could stand for either of two days that I missed goes to the one with the
+   larger penalty, however my bookings are listed.
+9. A cancellation waives my penalty only if it had a part in my loss.
 
 ## Other rules
 Prerequisites
@@ -60,11 +30,25 @@ Make-up days
 - A module that the student has, or gets from another booking in time, is repaid and not made up.
   A trip day is never made up.
 - A rescue that needs several make-up days takes all of them or none.
+- A scarce place goes to the student whose endangered day is earliest, and on a tie, to the one who's
+  listed first. Missed modules that endanger nothing get what's left, oldest first.
+- Students are moved to make room, but never swapped, and the sharing needn't be the best possible. So
+  a less urgent student can end up with a place that was refused to a more urgent one.
 - Everyone who's with a guide on a date is one group. A student who's taken off a day leaves room in it.
 - A promised place is never moved. If its day is cancelled, or the student can't come or lacks a
   prerequisite, the missed day is settled afresh. They don't get their place on the booked day back.
 
 Money
+- A booking's days share its payment equally, and the earliest get any odd cents. A repaid day keeps
+  its price. If the course's days or the payment change afterwards, the other days share what's left.
+- A booking that's wholly lost to a cancellation is refunded in cash, whatever the policy says, apart
+  from what an earlier settlement repaid. That's when none of it is delivered, and a cancellation has
+  one of its days repaid now. A partly delivered booking follows the policy.
+- A settlement is final. Its credit and penalties are never reopened, so timing can matter.
+- A day's cause is fixed before make-up days are arranged, and still counts once its module is made up.
+- There's no penalty where the cancellation of a day that the student booked or was promised has any
+  part in a loss. Nor is there for missing the make-up day of a cancelled module, or one that a
+  cancellation left them unqualified for.
 - Only an absence policy has a penalty, which is rounded down. It also applies to later days that are
   lost through that absence alone.
 - An absence from a day that the student wasn't on track to qualify for takes the cause of that gap,
