@@ -1,7 +1,7 @@
 // A small school, and short ways to change it, for the tests of every module.
 import time { Date }
 import ./season {
-  AbsencePolicy, Attendance, Booking, Student, CancellationPolicy, Course, CourseDay, Guide,
+  AbsencePolicy, Attendance, Booking, Student, CancellationPolicy, Cents, Course, CourseDay, Guide,
   MakeUpDay, Module, Season,
 }
 
@@ -89,4 +89,38 @@ pub fn enrol(edit thawed: Season, modules: [Text], away: [Int] = [], trip_date: 
   thawed.courses.push(Course { id, requires: modules, days: [day(trip_date)] })
   bookings = (modules + [id]).map(course => Booking { course, paid_cents: 100 })
   thawed.students.push(Student { id, away: away.map(jan), bookings })
+}
+
+// Ann is the only student, and has booked nothing yet. Leading requires anchors, one guide does all
+// the teaching, and each make-up day has three places.
+pub fn solo_school(make_up_days: [(Str, Int)]) -> Season {
+  work = AbsencePolicy {
+    cause: "work",
+    offers_make_up: true,
+    repay_in: :credit,
+    penalty_percent: 50,
+  }
+
+  Season {
+    ..school(),
+    modules: [Module { id: "anchors" }, Module { id: "leading", requires: ["anchors"] }],
+    guides: [Guide { id: "mara", group_limit: 6 }],
+    absence_policies: school().absence_policies + [work],
+    courses: [],
+    make_up_days: make_up_days.map(((module, date)) => make_up(module, date, 3, "mara")),
+    students: [Student { id: "ann", bookings: [] }],
+  }
+}
+
+// Adds a course, and the first student's booking of it.
+pub fn book(
+  edit season: Season,
+  id: Text,
+  paid_cents: Cents,
+  days: [CourseDay],
+  attendance: [Attendance] = [],
+  requires: [Text] = [],
+) {
+  season.courses.push(Course { id, requires, days })
+  season.students[0].bookings.push(Booking { course: id, paid_cents, attendance })
 }
