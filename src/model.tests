@@ -8,7 +8,7 @@ import ./money { Repayment }
 import ./samples { day, enrol, jan, make_up, school_with, thawed_school }
 import ./season { Course, CourseDay, MakeUpDay, Promise, Season, Student }
 import ./settlement { Outcome, Program, Settlement }
-import ./worlds { course_of, draw_crowd, draw_season, hear_news, pass_time }
+import ./worlds { course_of, draw_crowd, draw_repeats, draw_season, hear_news, pass_time }
 
 // A booked day. `on` is the date that the student climbs it, if they do.
 data Entry { course: Course, day: CourseDay, outcome: Outcome, on: Date? }
@@ -307,6 +307,54 @@ test "no three students who compete for two modules lose a day that could be sav
 test "nobody in a crowd loses a day that could be saved" (seed: u64) {
   var rng = random.new(seed)
   for _ in 0..20 { expect_well_shared(draw_crowd(edit rng)) }
+}
+
+fn expect_right_days_made_up(world: Season, settled: Settlement) {
+  for student_at, student in world.students {
+    entries = entries_of(world, student, settled.programs[student_at])
+    days = settled.programs[student_at].bookings.flat_map(booking => booking.days)
+    penalties = days.map(missed => {
+      :absence(policy) = (missed.cause() else return 0) else return 0
+      missed.price_cents * policy.penalty_percent / 100
+    })
+
+    for at, entry in entries {
+      :made_up(place) = entry.outcome else continue
+      if place.cause is none { continue }
+      for other_at, other in entries {
+        :repaid(repaid) = other.outcome else continue
+        if other.day.module != entry.day.module or not repaid.cause.offers_make_up() { continue }
+        var swapped = copy entries
+        swapped[at].on = none
+        swapped[other_at].on = place.date
+        if is_possible(world, student, swapped) {
+          expect (penalties[at], other.day.date, other_at)
+            > (penalties[other_at], entry.day.date, at)
+        }
+      }
+    }
+  }
+}
+
+test "a make-up day goes to the day with the largest penalty, and then the earliest" (seed: u64) {
+  for round in rounds_of(seed) { expect_right_days_made_up(round.world, round.settled) }
+  var rng = random.new(seed)
+  for _ in 0..20 {
+    world = draw_repeats(edit rng)
+    expect_right_days_made_up(world, settle(world))
+  }
+}
+
+test "the order of a student's bookings changes none of their days or amounts" (seed: u64) {
+  var rng = random.new(seed)
+  for _ in 0..20 {
+    world = draw_repeats(edit rng)
+    var shuffled = copy world
+    for edit student in shuffled.students { rng.shuffle(edit student.bookings) }
+    var settled = settle(shuffled)
+    for edit program in settled.programs { program.bookings.sort_by(booking => booking.course) }
+    expect settled == settle(world)
+  }
 }
 
 fn expect_fair_penalties(round: Round) {

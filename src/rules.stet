@@ -25,6 +25,7 @@ pub spec fn are_kept_for(season: Season, student: Student, program: Program) -> 
     and calendar.keeps_prerequisites()
     and calendar.has_one_place_per_date()
     and calendar.has_only_real_places()
+    and calendar.makes_up_the_right_days()
     and calendar.spares_unaffected_days()
     and calendar.blames_cancellations()
     and calendar.applies_true_policies()
@@ -148,6 +149,40 @@ pub spec fn Calendar.is_real_place(self, booked: BookedDay, made_up: MadeUp) -> 
       some(:not_booked) => false
       none => booked.promised_day(@season) == day
     }
+}
+
+// Of the days that a new make-up day could stand for, it goes to the one with the largest penalty,
+// then to the earliest, and then to that of the booking that's listed first.
+pub spec fn Calendar.makes_up_the_right_days(self) -> Bool {
+  every at, entry in @entries {
+    every other_at, other in @entries {
+      if @could_take_place_of(other, entry) {
+        entry.penalty() >= other.penalty()
+          and if entry.penalty() == other.penalty() {
+            entry.booked.day.date < other.booked.day.date
+              or (entry.booked.day.date == other.booked.day.date and at < other_at)
+          }
+      }
+    }
+  }
+}
+
+pub spec fn Calendar.could_take_place_of(self, other: Entry, entry: Entry) -> Bool {
+  entry.settled.outcome is :made_up(made_up)
+    and made_up.cause is not none
+    and other.settled.outcome is :repaid(repaid)
+    and repaid.cause.offers_make_up()
+    and other.booked.day.module == entry.booked.day.module
+    and every need in @needs_of(other) { @has_before(need.module, deadline_of(need, made_up.date)) }
+}
+
+// Its cause's percentage of its price, rounded down.
+pub spec fn Entry.penalty(self) -> Int {
+  if @settled.cause() is some(:absence(policy)) {
+    @settled.price_cents * policy.penalty_percent / 100
+  } else {
+    0
+  }
 }
 
 // I'm not taken off a day that's running, if I can come and already have its prerequisites. Without

@@ -1,7 +1,7 @@
 // Small, crowded seasons that are drawn from a seed, and in which time can pass.
 import random { Rng }
 import time { Date }
-import ./samples { enrol, jan, school, thawed_school }
+import ./samples { enrol, jan, make_up, school, solo_school, thawed_school }
 import ./season {
   Attendance, Booking, Course, CourseDay, Guide, MakeUpDay, Module, Season, Student,
 }
@@ -89,6 +89,56 @@ pub fn draw_crowd(edit rng: Rng) -> Season {
   }
 
   drawn
+}
+
+// Students miss the same two modules in several courses, some of which have prerequisites of their
+// own. No two courses share a date, and prices are small, so that penalties often tie.
+pub fn draw_repeats(edit rng: Rng) -> Season {
+  ids = module_ids[..2]
+  var drawn = Season { ..solo_school([]), modules: ids.map(id => Module { id }), students: [] }
+  for at, start in [1, 3, 5, 7, 17, 19, 21, 23] {
+    modules = some_of(edit rng, ids, 0.5)
+    days = List.filled_by(max(modules.size, 1), day_at => CourseDay {
+      date: jan(start + day_at),
+      guide: "mara",
+      module: modules.get(day_at),
+      cancelled: if rng.chance(0.2) { "thaw" } else { none },
+    })
+
+    requires = some_of(edit rng, ids.filter(id => not modules.has(id)), 0.4)
+    drawn.courses.push(Course { id: "c{at}", requires, days })
+  }
+
+  for date in [11, 12, 13, 14, 15, 16, 18, 20] {
+    if rng.chance(0.6) {
+      drawn.make_up_days.push(make_up(one_of(edit rng, ids), date, 1, "jo"))
+    }
+  }
+
+  drawn.guides.push(Guide { id: "jo", group_limit: 1 })
+  for at in 0..rng.between(1, 3) {
+    bookings = drawn.courses
+      .filter(_ => rng.chance(0.6))
+      .map(course => draw_absences(edit rng, course, drawn.as_of))
+    drawn.students.push(Student { id: "s{at}", bookings })
+  }
+
+  drawn
+}
+
+fn draw_absences(edit rng: Rng, course: Course, as_of: Date) -> Booking {
+  var booking = Booking { course: course.id, paid_cents: rng.below(40) }
+  for day in course.days {
+    if day.cancelled is not none { continue }
+    if rng.chance(if day.date <= as_of { 0.9 } else { 0.6 }) {
+      cause = one_of(edit rng, ["ill", "ill", "work", "work", "no-show"])
+      booking.attendance.push(Attendance { date: day.date, absent: cause })
+    } else if day.date <= as_of {
+      booking.attendance.push(Attendance { date: day.date, attended: true })
+    }
+  }
+
+  booking
 }
 
 // Moves on to a later date. Some days are cancelled, up to two days ahead, and attendance is taken.
