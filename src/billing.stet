@@ -89,17 +89,25 @@ spec fn show(days: [SettledDay], planned: [PlannedDay]) -> Bool {
     and every at, day in planned { shows(days[at], day.date, day.module, day.fate) }
 }
 
-// Returns none if the booking's repaid prices can't be right.
-pub fn settle_booking(booking: Booking, planned: [PlannedDay]) -> SettledBooking? {
-  claim if result is some(settled) { is_fair(booking, settled) }
-  claim if result is some(settled) {
-    settled.course == booking.course and show(settled.days, planned)
+pub fn settle_booking(booking: Booking, prices: [Cents], planned: [PlannedDay]) -> SettledBooking {
+  proved require are_prices_of(booking, planned.map(day => day.date), prices)
+  proved require every day in planned {
+    if booking.repaid.has(day.date) { day.fate is :repaid_earlier }
   }
 
-  days = settle_days(try prices_of(booking, planned), planned)
+  claim is_fair(booking, result)
+  claim result.course == booking.course and show(result.days, planned)
+  claim result.days.map(day => day.price_cents) == prices
+
+  days = settle_days(prices, planned)
   prove are_priced(booking, days)
   prove days.sum(day => earlier_cents(day)) + days.sum(day => day.repayment().whole())
     <= booking.paid_cents
+  prove if is_lost_to_the_school(days) {
+    days.sum(day => day.repayment().cash_cents)
+      == days.sum(day => day.price_cents) - days.sum(day => earlier_cents(day))
+  }
+
   endangered_by = distinct_gaps(planned)
   SettledBooking {
     course: booking.course,
@@ -111,42 +119,35 @@ pub fn settle_booking(booking: Booking, planned: [PlannedDay]) -> SettledBooking
   }
 }
 
-fn prices_of(booking: Booking, planned: [PlannedDay]) -> List<Cents>? {
-  claim if result is some(prices) {
-    prices.size == planned.size
-      and prices.sum() == booking.paid_cents
-      and every at, price in prices {
-        price == money.price_of(
-          booking.paid_cents,
-          planned.map(day => repaid_price(booking, day.date)?.cents),
-          at,
-        )
-      }
-  }
-
-  claim if result is not none {
-    repaid_cents(booking) == planned.sum(day => repaid_price(booking, day.date)?.cents else 0)
-      and every day in planned {
-        day.fate is :repaid_earlier or repaid_price(booking, day.date) is none
-      }
-  }
-
-  // The cents of a price that matched no repaid day could be paid out again.
-  priced = planned.filter(day => repaid_price(booking, day.date) is not none)
-  if priced.any(day => day.fate is not :repaid_earlier) { return none }
-  if planned.filter_map(day => repaid_price(booking, day.date)) != booking.repaid_prices {
-    return none
-  }
-
-  proof matched_prices_add_up(booking, planned)
-  money.day_prices(booking.paid_cents, planned.map(day => repaid_price(booking, day.date)?.cents))
+pub spec fn are_prices_of(booking: Booking, dates: [Date], prices: [Cents]) -> Bool {
+  fixed = dates.map(date => repaid_price(booking, date)?.cents)
+  prices.size == dates.size
+    and prices.sum() == booking.paid_cents
+    and every at, price in prices { price == money.price_of(booking.paid_cents, fixed, at) }
+    and repaid_cents(booking) == dates.sum(date => repaid_price(booking, date)?.cents else 0)
+    and every date in dates {
+      booking.repaid.has(date) or repaid_price(booking, date) is none
+    }
 }
 
-proof fn matched_prices_add_up(booking: Booking, planned: [PlannedDay]) {
-  claim planned.filter_map(day => repaid_price(booking, day.date)).sum(price => price.cents)
-    == planned.sum(day => repaid_price(booking, day.date)?.cents else 0)
+// Prices the booking's day on each date. Returns none if its repaid prices can't be right.
+pub fn prices_of(booking: Booking, dates: [Date]) -> List<Cents>? {
+  claim if result is some(prices) { are_prices_of(booking, dates, prices) }
 
-  if planned.size > 0 { matched_prices_add_up(booking, planned[..planned.size - 1]) }
+  // The cents of a price that matched no repaid day could be paid out again.
+  priced = dates.filter(date => repaid_price(booking, date) is not none)
+  if priced.any(date => not booking.repaid.has(date)) { return none }
+  if dates.filter_map(date => repaid_price(booking, date)) != booking.repaid_prices { return none }
+
+  proof matched_prices_add_up(booking, dates)
+  money.day_prices(booking.paid_cents, dates.map(date => repaid_price(booking, date)?.cents))
+}
+
+proof fn matched_prices_add_up(booking: Booking, dates: [Date]) {
+  claim dates.filter_map(date => repaid_price(booking, date)).sum(price => price.cents)
+    == dates.sum(date => repaid_price(booking, date)?.cents else 0)
+
+  if dates.size > 0 { matched_prices_add_up(booking, dates[..dates.size - 1]) }
 }
 
 fn repaid_price(booking: Booking, date: Date) -> DayPrice? {

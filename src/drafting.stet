@@ -12,7 +12,7 @@ import ./planner
 import ./risk { Risk, trace_risks }
 import ./roster { Climber, Lesson, Roster }
 import ./rules { Calendar }
-import ./season { MakeUpDay, Season }
+import ./season { Booking, Cents, MakeUpDay, Season, Student }
 import ./settlement { Program, SettledBooking, SettledDay, Settlement }
 import ./skills { Need }
 
@@ -21,6 +21,7 @@ pub fn draft(season: Season) -> Settlement {
 
   roster = Roster.of(season)
   risks = roster.climbers.map(trace_risks)
+  prices = roster.climbers.map(climber => price_bookings(roster.catalog, climber.student))
   offers = Offers.new(roster.open_make_up_days())
   fates = planner.plan(roster, offers, risks)
   var programs = List<Program>()
@@ -30,7 +31,9 @@ pub fn draft(season: Season) -> Settlement {
         and has_planned_groups(season, roster.climbers[done], fates[done], program)
     }
 
-    programs.push(program_of(roster.catalog, proof_only(offers), climber, risks[at], fates[at]))
+    programs.push(
+      program_of(roster.catalog, proof_only(offers), climber, prices[at], risks[at], fates[at])
+    )
   }
 
   prove every group: Group {
@@ -42,22 +45,37 @@ pub fn draft(season: Season) -> Settlement {
   Settlement { total: money.total(programs.map(program => program.total)), programs }
 }
 
+// The price of each day of each booking.
+fn price_bookings(catalog: Catalog, student: Student) -> List<List<Cents>> {
+  claim if succeeds { are_priced(catalog.source, student.bookings, result) }
+
+  student.bookings.map(booking => {
+    dates = catalog.courses[booking.course].days.map(day => day.date)
+    billing.prices_of(booking, dates) else fail Invalid {
+      place: "student {student.id}, course {booking.course}",
+      flaw: :wrong_repaid_prices,
+    }
+  })
+}
+
 fn program_of(
   catalog: Catalog,
   offers: ProofOnly<Offers>,
   climber: Climber,
+  prices: [List<Cents>],
   risks: [Risk?],
   fates: [Fate],
 ) -> Program {
   proved require climber.describes(catalog.source, climber.student)
   proved require risk.are_traced(climber, risks) and planner.are_possible(climber, risks, fates)
+  proved require are_priced(catalog.source, climber.student.bookings, prices)
   proved require risk.are_promises_traced(climber, risks)
   proved require planner.are_safe(climber, fates, offers.days)
   proved require every day in offers.days { facts.is_on_offer(catalog.source, day) }
-  claim if succeeds { rules.are_kept_for(catalog.source, climber.student, result) }
-  claim if succeeds { has_planned_groups(catalog.source, climber, fates, result) }
+  claim rules.are_kept_for(catalog.source, climber.student, result)
+  claim has_planned_groups(catalog.source, climber, fates, result)
 
-  bookings = settle_bookings(catalog, climber, risks, fates)
+  bookings = settle_bookings(proof_only(catalog.source), climber, prices, risks, fates)
   total = money.total(bookings.map(booking => booking.total))
   program = Program { student: climber.student.id, bookings, total }
 
@@ -77,37 +95,33 @@ fn program_of(
 
 // Gives each booking its own run of the student's lessons.
 fn settle_bookings(
-  catalog: Catalog,
+  season: ProofOnly<Season>,
   climber: Climber,
+  prices: [List<Cents>],
   risks: [Risk?],
   fates: [Fate],
 ) -> List<SettledBooking> {
-  proved require climber.describes(catalog.source, climber.student)
+  proved require climber.describes(season, climber.student)
   proved require risk.are_traced(climber, risks) and planner.are_possible(climber, risks, fates)
-  claim if succeeds {
-    rules.are_fair(catalog.source, climber.student.bookings, result)
-  }
-
-  claim if succeeds {
-    show_fates(rules.settled_days(result), climber.lessons, fates, climber.lessons.size)
-  }
+  proved require are_priced(season, climber.student.bookings, prices)
+  claim rules.are_fair(season, climber.student.bookings, result)
+  claim show_fates(rules.settled_days(result), climber.lessons, fates, climber.lessons.size)
 
   bookings = climber.student.bookings
   planned = planned_days(climber.lessons, risks, fates)
   var settled = List<SettledBooking>(), start = 0
   for at, booking in bookings {
-    invariant start == facts.booked_days(catalog.source, bookings[..at]).size
-    invariant rules.are_fair(catalog.source, bookings[..at], settled)
+    invariant start == facts.booked_days(season, bookings[..at]).size
+    invariant rules.are_fair(season, bookings[..at], settled)
     invariant show_fates(rules.settled_days(settled), climber.lessons, fates, start)
 
-    proof facts.days_are_in_place(catalog.source, bookings, at)
-    end = start + catalog.courses[booking.course].days.size
-    next = billing.settle_booking(booking, planned[start..end]) else fail Invalid {
-      place: "student {climber.student.id}, course {booking.course}",
-      flaw: :wrong_repaid_prices,
-    }
+    proof facts.days_are_in_place(season, bookings, at)
+    end = start + prices[at].size
+    prove planned[start..end].map(day => day.date)
+      == facts.days_of(season, booking).map(booked => booked.day.date)
+    next = billing.settle_booking(booking, prices[at], planned[start..end])
 
-    prove every day_at, booked in facts.days_of(catalog.source, booking) {
+    prove every day_at, booked in facts.days_of(season, booking) {
       rules.keeps_history_of(booked, next.days[day_at])
     } by {
       history_is_kept(climber, risks, fates, start + day_at, booked, next.days[day_at])

@@ -26,6 +26,13 @@ spec fn Work.agrees(self) -> Bool {
     }
 }
 
+spec fn are_priced(season: Season, bookings: [Booking], prices: [List<Cents>]) -> Bool {
+  prices.size == bookings.size and every at, booking in bookings {
+    dates = facts.days_of(season, booking).map(booked => booked.day.date)
+    billing.are_prices_of(booking, dates, prices[at])
+  }
+}
+
 // The days are those of the first `count` lessons.
 spec fn show_fates(days: [SettledDay], lessons: [Lesson], fates: [Fate], count: Int) -> Bool {
   days.size == count <= lessons.size == fates.size and every at, day in days {
