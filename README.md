@@ -39,6 +39,16 @@ so the next thaw's settlement pays only for what's new:
 With no file, it reads standard input. It exits with 1 if the season is malformed or contradicts
 itself, with 2 for a wrong option or a file that can't be read, and with 3 if output was lost.
 
+## Which day is made up
+
+A student may have missed the same module in several bookings. Its make-up day then goes to the day
+with the largest penalty, which is its cause's percentage of its price, in cents, rounded down. On a
+tie it goes to the earliest day, and then to the booking that's listed first. The others are repaid.
+That's so whether or not the make-up day rescues a later day.
+
+A day is only a candidate if its cause's policy offers a make-up day, and the student would have its
+prerequisites in time, including those of its course. A promise that still stands is never moved.
+
 ## The library
 
 Import src/climbing_days.stet. It uses no files and no clock.

@@ -9,6 +9,7 @@ import ./facts { Group }
 import ./invalid { Invalid }
 import ./money
 import ./planner
+import ./priority { Rank }
 import ./risk { Risk, trace_risks }
 import ./roster { Climber, Lesson, Roster }
 import ./rules { Calendar }
@@ -22,8 +23,12 @@ pub fn draft(season: Season) -> Settlement {
   roster = Roster.of(season)
   risks = roster.climbers.map(trace_risks)
   prices = roster.climbers.map(climber => price_bookings(roster.catalog, climber.student))
+  ranks = List.filled_by(risks.size, at => {
+    priority.ranks_of(roster.climbers[at].lessons, risks[at], prices[at].flat_map(own => own))
+  })
+
   offers = Offers.new(roster.open_make_up_days())
-  fates = planner.plan(roster, offers, risks)
+  fates = planner.plan(roster, offers, risks, ranks)
   var programs = List<Program>()
   for at, climber in roster.climbers {
     invariant programs.size == at and every done, program in programs {
@@ -32,7 +37,15 @@ pub fn draft(season: Season) -> Settlement {
     }
 
     programs.push(
-      program_of(roster.catalog, proof_only(offers), climber, prices[at], risks[at], fates[at])
+      program_of(
+        roster.catalog,
+        proof_only(offers),
+        proof_only(ranks[at]),
+        climber,
+        prices[at],
+        risks[at],
+        fates[at],
+      )
     )
   }
 
@@ -61,6 +74,7 @@ fn price_bookings(catalog: Catalog, student: Student) -> List<List<Cents>> {
 fn program_of(
   catalog: Catalog,
   offers: ProofOnly<Offers>,
+  ranks: ProofOnly<List<Rank>>,
   climber: Climber,
   prices: [List<Cents>],
   risks: [Risk?],
@@ -70,6 +84,8 @@ fn program_of(
   proved require risk.are_traced(climber, risks) and planner.are_possible(climber, risks, fates)
   proved require are_priced(catalog.source, climber.student.bookings, prices)
   proved require risk.are_promises_traced(climber, risks)
+  proved require priority.are_ranks_of(climber.lessons, risks, prices.flat_map(own => own), ranks)
+  proved require priority.are_in_rank_order(climber, ranks, fates)
   proved require planner.are_safe(climber, fates, offers.days)
   proved require every day in offers.days { facts.is_on_offer(catalog.source, day) }
   claim rules.are_kept_for(catalog.source, climber.student, result)
@@ -86,6 +102,7 @@ fn program_of(
   prove work.agrees()
   proof prerequisites_are_kept(work)
   proof places_are_real(work)
+  proof right_days_are_made_up(work, prices.flat_map(own => own), ranks)
   proof unaffected_days_are_spared(work)
   proof groups_agree(work)
   proof cancellations_are_blamed(work)
@@ -106,6 +123,7 @@ fn settle_bookings(
   proved require are_priced(season, climber.student.bookings, prices)
   claim rules.are_fair(season, climber.student.bookings, result)
   claim show_fates(rules.settled_days(result), climber.lessons, fates, climber.lessons.size)
+  claim rules.settled_days(result).map(day => day.price_cents) == prices.flat_map(own => own)
 
   bookings = climber.student.bookings
   planned = planned_days(climber.lessons, risks, fates)
@@ -114,6 +132,8 @@ fn settle_bookings(
     invariant start == facts.booked_days(season, bookings[..at]).size
     invariant rules.are_fair(season, bookings[..at], settled)
     invariant show_fates(rules.settled_days(settled), climber.lessons, fates, start)
+    invariant rules.settled_days(settled).map(day => day.price_cents)
+      == prices[..at].flat_map(own => own)
 
     proof facts.days_are_in_place(season, bookings, at)
     end = start + prices[at].size

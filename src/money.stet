@@ -100,10 +100,16 @@ pub spec fn follows_policy(amount: Repayment, price: Cents, cause: Cause) -> Boo
   }
 }
 
+pub fn penalty(price: Cents, cause: Cause) -> Cents {
+  claim result == price * cause.penalty_percent() / 100
+
+  price.mul_div(cause.penalty_percent(), 100, :floor) else never
+}
+
 pub fn repay(price: Cents, cause: Cause) -> Repayment {
   claim follows_policy(result, price, cause)
 
-  penalty_cents = price.mul_div(cause.penalty_percent(), 100, :floor) else never
+  penalty_cents = penalty(price, cause)
   match cause.tender() {
     :cash => Repayment { cash_cents: price - penalty_cents, penalty_cents }
     :credit => Repayment { credit_cents: price - penalty_cents, penalty_cents }

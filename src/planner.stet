@@ -10,6 +10,7 @@ import ./billing { Fate }
 import ./diary { Diary, Offers, Owed, Place }
 import ./facts { Group, group_on }
 import ./headcounts { expected_in, expects, is_expected }
+import ./priority { Rank }
 import ./risk { Risk }
 import ./roster { Climber, Lesson, Roster, no_group_starts_overfull }
 import ./season { MakeUpDay, Season }
@@ -38,7 +39,7 @@ pub spec fn are_possible(climber: Climber, risks: [Risk?], fates: [Fate]) -> Boo
 }
 
 // The make-up place that this settlement gives, as opposed to one that was promised.
-pub spec fn new_place(fate: Fate) -> MadeUp? {
+pub fn new_place(fate: Fate) -> MadeUp? {
   if fate is :made_up(made_up) and made_up.cause is not none { made_up } else { none }
 }
 
@@ -46,7 +47,7 @@ pub spec fn is_to_come(lesson: Lesson, fate: Fate) -> Bool {
   (lesson.state is :expected and fate == delivered(lesson)) or new_place(fate) is not none
 }
 
-pub spec fn taken_on(lesson: Lesson, fate: Fate) -> Date? {
+pub fn taken_on(lesson: Lesson, fate: Fate) -> Date? {
   if fate == delivered(lesson) { lesson.date } else { new_place(fate)?.date }
 }
 
@@ -117,9 +118,15 @@ pub spec fn planned_in(group: Group, climbers: [Climber], fates: [List<Fate>]) -
     .count(at => 0 <= at < min(climbers.size, fates.size) and joins(group, climbers[at], fates[at]))
 }
 
-// Returns the fate of each lesson of each student. `risks` has the same shape.
-pub fn plan(roster: Roster, offers: Offers, risks: [List<Risk?>]) -> List<List<Fate>> {
-  proved require risks.size == roster.climbers.size
+// Returns the fate of each lesson of each student. `risks` and `ranks` have the same shape.
+pub fn plan(
+  roster: Roster,
+  offers: Offers,
+  risks: [List<Risk?>],
+  ranks: [List<Rank>],
+) -> List<List<Fate>> {
+  proved require risks.size == roster.climbers.size == ranks.size
+  proved require every at, climber in roster.climbers { ranks[at].size == climber.lessons.size }
   proved require every at, climber in roster.climbers { risk.are_traced(climber, risks[at]) }
   proved require every climber in roster.climbers { climber.has_no_clash() }
   proved require every day in offers.days { facts.is_on_offer(roster.catalog.source, day) }
@@ -127,6 +134,10 @@ pub fn plan(roster: Roster, offers: Offers, risks: [List<Risk?>]) -> List<List<F
   claim result.size == risks.size
   claim every at, climber in roster.climbers { are_possible(climber, risks[at], result[at]) }
   claim every at, climber in roster.climbers { are_safe(climber, result[at], offers.days) }
+  claim every at, climber in roster.climbers {
+    priority.are_in_rank_order(climber, ranks[at], result[at])
+  }
+
   claim every group: Group {
     facts.has_room(roster.catalog.source, group, planned_in(group, roster.climbers, result))
   }
@@ -144,7 +155,7 @@ pub fn plan(roster: Roster, offers: Offers, risks: [List<Risk?>]) -> List<List<F
   share_leftovers(edit seating, fates, offers, climbers, cases)
   retry_losses(edit seating, edit fates, offers, climbers, cases)
   revised = List.filled_by(fates.size, at => {
-    with_places(climbers[at], fates[at], seating.diaries[at], seating.places[at], offers)
+    with_places(climbers[at], fates[at], ranks[at], seating.diaries[at], seating.places[at], offers)
   })
 
   proof every_group_has_room(Sharing { roster, offers, first, last: seating, fates: revised })
@@ -335,15 +346,20 @@ fn rebooked(diary: Diary, climber: Climber, at: Size) -> Diary {
 fn with_places(
   climber: Climber,
   fates: [Fate],
+  ranks: [Rank],
   diary: Diary,
   places: [Place],
   offers: Offers,
 ) -> List<Fate> {
-  proved require climber.has_no_clash()
+  proved require climber.has_no_clash() and ranks.size == climber.lessons.size
   proved require tracks(diary, climber, fates)
     and has_no_new_place(fates)
     and diary.allows(offers, places)
-  claim are_given(fates, result, diary, places, offers)
+  claim every risks: List<Risk?> {
+    if are_possible(climber, risks, fates) { are_possible(climber, risks, result) }
+  }
+
+  claim priority.are_in_rank_order(climber, ranks, result)
   claim are_safe(climber, result, offers.days)
   claim is_counted(climber, result, diary, places, offers)
 
@@ -358,7 +374,7 @@ fn with_places(
   spec step = Handover { climber, diary, places, offers, before: fates, after: revised }
   proof given_places_are_safe(step)
   proof given_places_are_counted(step)
-  revised
+  priority.reassign(climber, ranks, revised)
 }
 
 fn fates_without_help(climber: Climber, risks: [Risk?]) -> List<Fate> {

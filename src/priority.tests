@@ -1,8 +1,8 @@
 // Which missed day a make-up day stands for is tested through `settle`.
-import ./climbing_days { settle }
+import ./climbing_days { record, settle }
 import ./money { Repayment }
-import ./samples { absent, book, day, solo_school }
-import ./season { Cents, Season }
+import ./samples { absent, attended, book, day, jan, solo_school }
+import ./season { Cents, DayPrice, Module, Season }
 import ./settlement { Program }
 
 // Books a one-day course in anchors, which Ann misses through a thaw or an absence.
@@ -67,4 +67,61 @@ test "of two days with no penalty, the earlier is made up" {
   ann = in_either_order(missed_twice(20_000, "thaw", 30_000, "thaw"))
   expect made_up(ann) == ["A on anchors-16"]
   expect ann.total == Repayment { cash_cents: 30_000 }
+}
+
+test "penalties are rounded down before they're compared" {
+  (cents, course) = each((403, "A"), (404, "B"))
+  expect made_up(in_either_order(missed_twice(200, "work", cents, "ill")))
+    == ["{course} on anchors-16"]
+}
+
+test "of two days with the same penalty and date, the one that's listed first is made up" {
+  var given = solo_school([("anchors", 16)])
+  miss(edit given, "A", 3, 20_000, "thaw")
+  miss(edit given, "B", 3, 30_000, "thaw")
+  ann = in_either_order(given)
+  expect made_up(ann) == ["{ann.bookings[0].course} on anchors-16"]
+}
+
+test "a penalty is on the day's own price, which is a share of what hasn't been repaid" {
+  var given = solo_school([("anchors", 16)])
+  miss(edit given, "A", 3, 20_000, "ill")
+  days = [day(8, cancelled: "thaw"), day(9), day(10, "anchors")]
+  book(edit given, "B", 60_000, days, [attended(9), absent(10, "ill")])
+  (cents, course) = each((20_000, "A"), (10_000, "B"))
+  given.students[0].bookings[1].repaid = [jan(8)]
+  given.students[0].bookings[1].repaid_prices = [DayPrice { date: jan(8), cents }]
+  expect made_up(in_either_order(given)) == ["{course} on anchors-16"]
+}
+
+test "a day is only a candidate if its course's prerequisites are met by the make-up day" {
+  var given = solo_school([("anchors", 16)])
+  given.modules.push(Module { id: "rescue" })
+  (date, course) = each((15, "B"), (17, "A"))
+  book(edit given, "aid", 0, [day(date, "rescue")])
+  miss(edit given, "A", 3, 21_000, "thaw")
+  miss(edit given, "B", 25, 21_000, "ill", requires: ["rescue"])
+  expect made_up(in_either_order(given)) == ["{course} on anchors-16"]
+}
+
+test "a day that's lost for lack of a prerequisite is a candidate too" {
+  var given = solo_school([("anchors", 14), ("leading", 16)])
+  miss(edit given, "A", 3, 21_000, "ill")
+  book(edit given, "cheap", 10_000, [day(4, "leading")], [absent(4, "ill")])
+  book(edit given, "dear", 40_000, [day(12, "leading")])
+  book(edit given, "trip", 55_000, [day(23)], requires: ["leading"])
+  ann = in_either_order(given)
+  expect made_up(ann) == ["A on anchors-14", "dear on leading-16"]
+  expect ann.total == Repayment { credit_cents: 7_500, penalty_cents: 2_500 }
+}
+
+test "a promise is never moved to a day with a larger penalty, but is once it has fallen through" {
+  var first = solo_school([("anchors", 16), ("anchors", 18)])
+  miss(edit first, "A", 3, 21_000, "thaw")
+  var second = record(first, settle(first))
+  miss(edit second, "B", 25, 21_000, "ill")
+  stands = each(true, false)
+  if not stands { second.make_up_days[0].cancelled = "thaw" }
+  expect made_up(in_either_order(second))
+    == [if stands { "A on anchors-16" } else { "B on anchors-18" }]
 }

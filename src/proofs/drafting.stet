@@ -91,6 +91,39 @@ proof fn places_are_real(work: Work) {
   prove planner.use_open_days(work.climber, work.fates, work.open_days)
 }
 
+proof fn right_days_are_made_up(work: Work, prices: [Cents], ranks: [Rank]) {
+  spec entries = work.calendar.entries
+
+  require work.agrees() and prices.size == entries.size
+  require every at, entry in entries { entry.settled.price_cents == prices[at] }
+  require priority.are_ranks_of(work.climber.lessons, work.risks, prices, ranks)
+  require priority.are_in_rank_order(work.climber, ranks, work.fates)
+
+  claim work.calendar.makes_up_the_right_days()
+
+  dates_agree(work)
+  prove every module: Text {
+    every deadline: Date {
+      if work.calendar.has_before(module, deadline) {
+        planner.is_taught(work.climber, work.fates, module, deadline)
+      }
+    }
+  }
+
+  prove every at, entry in entries {
+    ranks[at].booked_for == entry.booked.day.date
+      and if entry.settled.cause() is not none { entry.penalty() == -ranks[at].minus_penalty }
+  }
+
+  prove every at, entry in entries {
+    every other_at, other in entries {
+      if work.calendar.could_take_place_of(other, entry) {
+        priority.could_replace(work.climber, work.fates, other_at, at)
+      }
+    }
+  }
+}
+
 proof fn unaffected_days_are_spared(work: Work) {
   require work.agrees()
   claim work.calendar.spares_unaffected_days()
