@@ -1,8 +1,8 @@
 // Which missed day a make-up day stands for is tested through `settle`.
 import ./climbing_days { record, settle }
 import ./money { Repayment }
-import ./samples { absent, attended, book, day, jan, solo_school }
-import ./season { Cents, DayPrice, Module, Season }
+import ./samples { absent, attended, book, day, jan, make_up, solo_school }
+import ./season { Booking, Cents, Course, DayPrice, Module, Season, Student }
 import ./settlement { Program }
 
 // Books a one-day course in anchors, which Ann misses through a thaw or an absence.
@@ -124,4 +124,25 @@ test "a promise is never moved to a day with a larger penalty, but is once it ha
   if not stands { second.make_up_days[0].cancelled = "thaw" }
   expect made_up(in_either_order(second))
     == [if stands { "A on anchors-16" } else { "B on anchors-18" }]
+}
+
+// Only B's course requires rescue, and one of rescue's two places is in time for it. Bo can use
+// either.
+test "the order of bookings doesn't decide who gets the prerequisite of the day that ranks first" {
+  var given = solo_school([("anchors", 16)])
+  given.modules.push(Module { id: "rescue" })
+  given.make_up_days += [12, 19].map(date => make_up("rescue", date, 1, "mara"))
+  book(edit given, "aid", 0, [day(2, "rescue")], [absent(2, "ill")])
+  miss(edit given, "A", 3, 21_000, "thaw")
+  miss(edit given, "B", 25, 21_000, "ill", requires: ["rescue"])
+  book(edit given, "trip", 55_000, [day(20)], requires: ["anchors"])
+  given.courses.push(Course { id: "patrol", requires: ["rescue"], days: [day(22)] })
+  bookings: List<Booking> = [
+    given.students[0].bookings[0],
+    Booking { course: "patrol", paid_cents: 0 },
+  ]
+  given.students.push(Student { id: "bo", bookings })
+  ann = in_either_order(given)
+  expect made_up(ann) == ["B on anchors-16", "aid on rescue-12"]
+  expect ann.total == Repayment { cash_cents: 21_000 }
 }
