@@ -1,6 +1,7 @@
 // One student's calendar, and the search for make-up days that fit it.
 import graph
 import time { Date }
+import ./priority { Rank }
 import ./roster { Lesson }
 import ./season { MakeUpDay }
 import ./skills { Need, Skills, is_in_time }
@@ -47,6 +48,7 @@ pub data Diary {
   skills: Skills,  // From the lessons that were attended or are going ahead, and no make-up days.
   booked: Set<Date>,
   away: Set<Date>,
+  ranks: List<Rank>,  // One for each of the student's lessons.
   owed: List<Owed> = [],
   needs: List<Need> = [],  // What the student's make-up days have to teach, and by when.
 }
@@ -157,7 +159,9 @@ fn Diary.options(self, offers: Offers, is_open: fn(Size) -> Bool) -> List<Place>
     }
   }
 
-  options.sort_by(option => (option.offer, option.owed))
+  // Days that teach one module may differ in their prerequisites, so the first-ranked is tried
+  // first.
+  options.sort_by(option => (option.offer, @ranks[@owed[option.owed].lesson]))
   options
 }
 

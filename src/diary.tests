@@ -8,6 +8,7 @@ fn diary_with(needs: [Need]) -> Diary {
     skills: Skills.new([]),
     booked: Set.of([jan(13)]),
     away: Set.of([jan(14)]),
+    ranks: List.filled_by(30, lesson => Rank { minus_penalty: 0, booked_for: jan(1), lesson }),
     owed: [
       Owed { lesson: 0, module: "a", needs: [] },
       Owed { lesson: 1, module: "b", needs: [] },

@@ -145,7 +145,10 @@ pub fn plan(
   climbers = roster.climbers
   var fates = List.filled_by(risks.size, at => fates_without_help(climbers[at], risks[at]))
   var seating = Seating.new(
-    diaries: List.filled_by(risks.size, at => diary_of(climbers[at], risks[at], fates[at])),
+    diaries: List.filled_by(
+      risks.size,
+      at => diary_of(climbers[at], risks[at], ranks[at], fates[at]),
+    ),
     rooms: offers.days.map(day => roster.room_on(day)),
   )
   cases = cases_by_date(climbers, fates)
@@ -416,14 +419,20 @@ fn cases_by_date(climbers: [Climber], fates: [List<Fate>]) -> List<Case> {
   cases.sorted_by(case => climbers[case.student].lessons[case.lesson].date)
 }
 
-fn diary_of(climber: Climber, risks: [Risk?], fates: [Fate]) -> Diary {
+fn diary_of(climber: Climber, risks: [Risk?], ranks: [Rank], fates: [Fate]) -> Diary {
   proved require risk.are_traced(climber, risks) and are_unhelped(climber, risks, fates)
   claim tracks(result, climber, fates) and result.needs.is_empty()
   claim every lesson in climber.lessons {
     if lesson.state is :expected { result.booked.has(lesson.date) }
   }
 
-  var diary = Diary { skills: risk.safe_skills(climber, risks), booked: Set(), away: climber.away }
+  var diary = Diary {
+    skills: risk.safe_skills(climber, risks),
+    booked: Set(),
+    away: climber.away,
+    ranks,
+  }
+
   for at, lesson in climber.lessons {
     invariant identical(diary.away, climber.away) and diary.needs.is_empty()
     invariant every owed in diary.owed {
