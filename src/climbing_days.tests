@@ -1,6 +1,8 @@
 import ./invalid { Invalid }
 import ./money { Repayment }
-import ./samples { absent, attended, day, jan, make_up, school, school_with, student }
+import ./samples {
+  absent, attended, book, day, jan, make_up, school, school_with, solo_school, student,
+}
 import ./season { Booking, Course, DayPrice, Promise }
 import ./settlement { Program, Status }
 
@@ -319,4 +321,29 @@ test "a make-up day that was out of reach waives the penalty even if it was ahea
   })
 
   expect settle(given).total == Repayment { cash_cents: 120_000 }
+}
+
+test "a thaw that comes after a trip isn't blamed for losing it" {
+  var given = solo_school([])
+  book(edit given, "A", 21_000, [day(3, "anchors")], [absent(3, "ill")])
+  book(edit given, "trip", 55_000, [day(23)], requires: ["anchors"])
+  book(edit given, "B", 21_000, [day(30, "anchors", cancelled: "thaw")])
+  ann = settle(given).programs[0]
+  expect ann.bookings[1].total == Repayment { credit_cents: 41_250, penalty_cents: 13_750 }
+  expect ann.total == Repayment { cash_cents: 21_000, credit_cents: 57_000, penalty_cents: 19_000 }
+}
+
+test "the cancellation of a module that was already taken doesn't excuse a missed make-up day" {
+  var first = solo_school([("leading", 16)])
+  days = [day(2, "anchors"), day(3, "leading")]
+  book(edit first, "A", 42_000, days, [attended(2), absent(3, "ill")])
+  book(edit first, "B", 21_000, [day(10, "anchors", cancelled: "thaw")])
+  expect settle(first).total == Repayment { cash_cents: 21_000 }
+
+  var second = record(first, settle(first))
+  edit promises = second.students[0].bookings[0].promises
+  expect promises == [Promise { missed: jan(3), make_up_day: "leading-16" }]
+  promises[0].attended = false
+  second.as_of = jan(17)
+  expect settle(second).total == Repayment { credit_cents: 15_750, penalty_cents: 5_250 }
 }
