@@ -5,6 +5,9 @@ import ./cause { Cause }
 import ./season { Booking, Course, CourseDay, MakeUpDay, Module, Promise, Season, Student }
 import ./skills { Need }
 
+// A number that's smaller for an earlier date, to show that going back through the days ends.
+pub spec fn ordinal(date: Date) -> Int { 10_000 * date.year + 100 * date.month + date.day }
+
 pub spec fn course_named(season: Season, id: Str) -> Course? {
   season.courses.first_where(course => course.id == id)
 }
@@ -90,6 +93,8 @@ pub spec fn BookedDay.was_made_up(self) -> Bool {
   @promise() is some(promise) and promise.attended == true
 }
 
+pub spec fn BookedDay.was_taken(self) -> Bool { @was_attended() or @was_made_up() }
+
 pub spec fn BookedDay.promised_day(self, season: Season) -> MakeUpDay? {
   promise = @promise() else return none
   make_up_day_named(season, promise.make_up_day)
@@ -100,6 +105,11 @@ pub spec fn BookedDay.moved_to(self, season: Season, student: Student) -> MakeUp
   day = @promised_day(season) else return none
   is_coming = @promise()?.attended else (not is_away(season, student, day.date))
   if day.cancelled is none and is_coming { day } else { none }
+}
+
+// Whether the student has a place for it that they can come to, as booked or as promised.
+pub spec fn BookedDay.is_expected(self, season: Season, student: Student) -> Bool {
+  not @was_repaid() and (@can_go_ahead(season) or @moved_to(season, student) is not none)
 }
 
 pub spec fn BookedDay.due_on(self, season: Season, student: Student) -> Date {

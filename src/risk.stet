@@ -2,6 +2,7 @@
 // to lose if no make-up day is arranged, and whose doing that is.
 import time { Date }
 import ./cause { Cause, kinder }
+import ./facts
 import ./roster { Climber, Lesson }
 import ./skills { Need, Skills }
 
@@ -15,19 +16,27 @@ pub spec fn are_traced(climber: Climber, risks: [Risk?]) -> Bool {
   risks.size == climber.lessons.size and every at, lesson in climber.lessons {
     is_traced(climber, risks, lesson, risks[at])
       and has_a_true_cause(climber.lessons, lesson, risks[at])
-      and if is_assured(climber, lesson) { risks[at] is none }
+      and if is_on_track(climber, lesson) { risks[at] is none }
   }
 }
 
-// The lesson is to come, and the student has already taken all that it needs.
-pub spec fn is_assured(climber: Climber, lesson: Lesson) -> Bool {
+// The lesson has been taken, or it's to come and needs no new make-up day.
+pub spec fn is_on_track(climber: Climber, lesson: Lesson) -> Bool {
   opaque
-  lesson.state is :expected and every need in lesson.needs {
-    climber.student.has.has(need.module) or any taken in climber.lessons {
-      taken.state is :attended
-        and taken.module == need.module
-        and taken.date < need.deadline(lesson.date)
-    }
+
+  decreases (facts.ordinal(lesson.date), 1)
+
+  lesson.state is :attended
+    or (lesson.state is :expected and every need in lesson.needs {
+      is_on_track_for(climber, need.module, need.deadline(lesson.date))
+    })
+}
+
+pub spec fn is_on_track_for(climber: Climber, module: Text, deadline: Date) -> Bool {
+  decreases (facts.ordinal(deadline), 0)
+
+  climber.student.has.has(module) or any lesson in climber.lessons {
+    lesson.module == module and lesson.date < deadline and is_on_track(climber, lesson)
   }
 }
 
@@ -147,6 +156,30 @@ proof fn excuses_hide_nothing(climber: Climber, excused: Climber, risks: [Risk?]
   require are_traced(excused, risks) and are_promises_traced(excused, risks)
   claim are_traced(climber, risks)
   claim are_promises_traced(climber, risks)
+
+  prove every at, lesson in climber.lessons {
+    is_on_track(excused, excused.lessons[at]) == is_on_track(climber, lesson)
+  } by {
+    excuses_keep_track(climber, excused, at)
+  }
+}
+
+proof fn excuses_keep_track(climber: Climber, excused: Climber, at: Int) {
+  require has_only_excuses_added(climber, excused) and 0 <= at < climber.lessons.size
+
+  spec date = climber.lessons[at].date
+
+  claim is_on_track(excused, excused.lessons[at]) == is_on_track(climber, climber.lessons[at])
+
+  decreases facts.ordinal(date)
+
+  prove every earlier, lesson in climber.lessons {
+    if lesson.date < date {
+      is_on_track(excused, excused.lessons[earlier]) == is_on_track(climber, lesson)
+    }
+  } by {
+    excuses_keep_track(climber, excused, earlier)
+  }
 }
 
 // A cancellation that put a lesson's promised place out of reach.
@@ -219,23 +252,23 @@ fn trace_in_date_order(climber: Climber) -> List<Risk?> {
     }
 
     invariant every done in 0..step {
-      if is_assured(climber, climber.lessons[order[done]]) { risks[order[done]] is none }
+      if is_on_track(climber, climber.lessons[order[done]]) { risks[order[done]] is none }
     }
 
     invariant every module in climber.student.has {
       every deadline: Date { learned.has(module, deadline) }
     }
 
-    invariant every done in 0..step { is_credited(learned, climber.lessons[order[done]]) }
+    invariant every done in 0..step { is_credited(climber, learned, climber.lessons[order[done]]) }
 
     lesson = climber.lessons[at]
     prove every other_at, other in climber.lessons {
-      if other.date < lesson.date { is_credited(learned, other) }
+      if other.date < lesson.date { is_credited(climber, learned, other) }
     } by {
       prove order.has(other_at)
     }
 
-    prove if is_assured(climber, lesson) {
+    prove if is_on_track(climber, lesson) and lesson.state is :expected {
       every need in lesson.needs { learned.has(need.module, need.deadline(lesson.date)) }
     }
 
@@ -257,8 +290,8 @@ fn trace_in_date_order(climber: Climber) -> List<Risk?> {
   risks
 }
 
-spec fn is_credited(learned: Skills, lesson: Lesson) -> Bool {
-  if lesson.state is :attended and lesson.module is some(module) {
+spec fn is_credited(climber: Climber, learned: Skills, lesson: Lesson) -> Bool {
+  if is_on_track(climber, lesson) and lesson.module is some(module) {
     every deadline: Date {
       if lesson.date < deadline { learned.has(module, deadline) }
     }

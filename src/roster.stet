@@ -67,7 +67,7 @@ pub spec fn Lesson.has_place_of(self, season: Season, student: Student, booked: 
 pub spec fn Lesson.has_state_of(self, season: Season, student: Student, booked: BookedDay) -> Bool {
   if @state is :attended { return @date <= season.as_of }
   if @state is :repaid_earlier { return true }
-  if @state is :missed { return not booked.can_go_ahead(season) }
+  if @state is :missed { return not booked.is_expected(season, student) }
   moved = booked.moved_to(season, student) else return booked.can_go_ahead(season)
   facts.is_on_offer(season, moved)
     and @module == moved.module

@@ -185,25 +185,33 @@ pub spec fn Entry.penalty(self) -> Int {
   }
 }
 
-// I'm not taken off a day that's running, if I can come and already have its prerequisites. Without
-// this, repaying every day would keep all the other rules.
+// I'm not taken off a day that's running, if I can come and am on track for its prerequisites.
+// Without this, repaying every day would keep all the other rules.
 pub spec fn Calendar.spares_unaffected_days(self) -> Bool {
   every entry in @entries {
-    if entry.booked.can_go_ahead(@season)
-        and not entry.booked.was_repaid()
-        and @is_ready_for(entry) {
+    if entry.booked.can_go_ahead(@season) and @is_on_track(entry) {
       entry.settled.outcome is :going_ahead
     }
   }
 }
 
-pub spec fn Calendar.is_ready_for(self, entry: Entry) -> Bool {
-  every need in @needs_of(entry) {
-    @student.has.has(need.module) or any earlier in @entries {
-      earlier.booked.was_attended()
-        and earlier.booked.day.module == need.module
-        and earlier.booked.day.date < deadline_of(need, entry.booked.day.date)
-    }
+// By the records alone, I've taken this day, or I can take it with no new make-up day.
+pub spec fn Calendar.is_on_track(self, entry: Entry) -> Bool {
+  decreases (facts.ordinal(entry.booked.due_on(@season, @student)), 1)
+
+  date = entry.booked.due_on(@season, @student)
+  entry.booked.was_taken()
+    or (entry.booked.is_expected(@season, @student)
+      and every need in @needs_of(entry) { @is_on_track_for(need.module, deadline_of(need, date)) })
+}
+
+pub spec fn Calendar.is_on_track_for(self, module: Text, deadline: Date) -> Bool {
+  decreases (facts.ordinal(deadline), 0)
+
+  @student.has.has(module) or any entry in @entries {
+    entry.booked.day.module == module
+      and entry.booked.due_on(@season, @student) < deadline
+      and @is_on_track(entry)
   }
 }
 

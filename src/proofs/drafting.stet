@@ -124,16 +124,44 @@ proof fn right_days_are_made_up(work: Work, prices: [Cents], ranks: [Rank]) {
   }
 }
 
+proof fn tracks_agree(work: Work, at: Int) {
+  spec entries = work.calendar.entries
+
+  require work.agrees() and 0 <= at < entries.size
+
+  spec date = work.climber.lessons[at].date
+
+  claim work.calendar.is_on_track(entries[at])
+    == risk.is_on_track(work.climber, work.climber.lessons[at])
+
+  decreases facts.ordinal(date)
+
+  prove every earlier, lesson in work.climber.lessons {
+    if lesson.date < date {
+      work.calendar.is_on_track(entries[earlier]) == risk.is_on_track(work.climber, lesson)
+    }
+  } by {
+    tracks_agree(work, earlier)
+  }
+
+  prove every module: Text {
+    every deadline: Date {
+      if deadline <= date {
+        work.calendar.is_on_track_for(module, deadline)
+          == risk.is_on_track_for(work.climber, module, deadline)
+      }
+    }
+  }
+}
+
 proof fn unaffected_days_are_spared(work: Work) {
   require work.agrees()
   claim work.calendar.spares_unaffected_days()
 
   prove every at, entry in work.calendar.entries {
-    if entry.booked.can_go_ahead(work.calendar.season)
-        and not entry.booked.was_repaid()
-        and work.calendar.is_ready_for(entry) {
-      risk.is_assured(work.climber, work.climber.lessons[at])
-    }
+    work.calendar.is_on_track(entry) == risk.is_on_track(work.climber, work.climber.lessons[at])
+  } by {
+    tracks_agree(work, at)
   }
 }
 
