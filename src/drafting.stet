@@ -5,7 +5,7 @@ import time { Date }
 import ./billing { Fate, PlannedDay }
 import ./catalog { Catalog }
 import ./diary { Offers }
-import ./facts { Group }
+import ./facts { Chain, Group }
 import ./invalid { Invalid }
 import ./money
 import ./planner
@@ -13,7 +13,7 @@ import ./priority { Rank }
 import ./risk { Risk, trace_risks }
 import ./roster { Climber, Lesson, Roster }
 import ./rules { Calendar }
-import ./season { Booking, Cents, MakeUpDay, Season, Student }
+import ./season { Booking, CancellationPolicy, Cents, MakeUpDay, Season, Student }
 import ./settlement { Program, SettledBooking, SettledDay, Settlement }
 import ./skills { Need }
 
@@ -83,7 +83,7 @@ fn program_of(
   proved require climber.describes(catalog.source, climber.student)
   proved require risk.are_traced(climber, risks) and planner.are_possible(climber, risks, fates)
   proved require are_priced(catalog.source, climber.student.bookings, prices)
-  proved require risk.are_promises_traced(climber, risks)
+  proved require risk.are_promises_traced(climber, risks) and risk.are_fairly_blamed(climber, risks)
   proved require priority.are_ranks_of(climber.lessons, risks, prices.flat_map(own => own), ranks)
   proved require priority.are_in_rank_order(climber, ranks, fates)
   proved require planner.are_safe(climber, fates, offers.days)
@@ -106,6 +106,7 @@ fn program_of(
   proof unaffected_days_are_spared(work)
   proof groups_agree(work)
   proof cancellations_are_blamed(work)
+  proof no_other_cancellation_is_blamed(work)
   proof policies_are_true(work)
   program
 }

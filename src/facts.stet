@@ -131,6 +131,17 @@ pub spec fn BookedDay.is_cancelled(self, season: Season) -> Bool {
     }
 }
 
+pub spec fn BookedDay.is_cancelled_by(self, season: Season, cause: Text) -> Bool {
+  @day.cancelled == cause
+    or @promised_day(season)?.cancelled == cause
+    or any finding in @booking.findings {
+      finding.date == @day.date and finding.cause == :cancellation(cause)
+    }
+}
+
+// The length of a chain of prerequisites. Unlike an Int of its own, it has no limit.
+pub spec data Chain { links: Int }
+
 // Whether it was ever booked or promised for an earlier date than `deadline`.
 pub spec fn BookedDay.was_offered_before(self, season: Season, deadline: Date) -> Bool {
   @day.date < deadline

@@ -1,8 +1,10 @@
 // Traces each missed module into the later days that depend on it. This finds what a student stands
 // to lose if no make-up day is arranged, and whose doing that is.
+part proofs/risk
+
 import time { Date }
 import ./cause { Cause, kinder }
-import ./facts
+import ./facts { Chain }
 import ./roster { Climber, Lesson }
 import ./skills { Need, Skills }
 
@@ -89,6 +91,52 @@ pub spec fn is_on_record(lessons: [Lesson], cause: Cause) -> Bool {
   cause is :not_booked or any lesson in lessons { lesson.cause == cause }
 }
 
+// A cancellation is only the cause of a lesson whose loss it had a part in.
+pub spec fn are_fairly_blamed(climber: Climber, risks: [Risk?]) -> Bool {
+  opaque
+  every at, lesson in climber.lessons {
+    if risks.get(at) is some(some(risk)) { is_fairly_blamed(climber, lesson, risk.cause) }
+  }
+}
+
+pub spec fn is_fairly_blamed(climber: Climber, lesson: Lesson, cause: Cause) -> Bool {
+  opaque
+  if cause is :cancellation(_) {
+    any chain: Chain { leads_back_to(climber, lesson, cause, chain.links) }
+  }
+}
+
+pub spec fn leads_back_to(climber: Climber, lesson: Lesson, cause: Cause, links: Int) -> Bool {
+  decreases links
+
+  if lesson.cause == cause { return true }
+  links > 0 and any date in [lesson.date, lesson.promised_for else lesson.date] {
+    any need in lesson.needs {
+      any earlier in climber.lessons {
+        depends_on(climber, lesson, need, date, earlier)
+          and leads_back_to(climber, earlier, cause, links - 1)
+      }
+    }
+  }
+}
+
+pub spec fn depends_on(
+  climber: Climber,
+  lesson: Lesson,
+  need: Need,
+  date: Date,
+  earlier: Lesson,
+) -> Bool {
+  lesson.state is not :attended
+    and not is_on_track_for(climber, need.module, need.deadline(date))
+    and should_have_taught(earlier, need.module, need.deadline(date))
+}
+
+spec fn should_have_taught(lesson: Lesson, module: Text, deadline: Date) -> Bool {
+  lesson.module == module
+    and (lesson.first_offered < deadline or lesson.booked_for < deadline or lesson.date < deadline)
+}
+
 spec fn lacks_something(learned: Skills, needs: [Need], date: Date) -> Bool {
   any need in needs { not learned.has(need.module, need.deadline(date)) }
 }
@@ -105,17 +153,20 @@ spec fn have_true_causes(lessons: [Lesson], risks: [Risk?]) -> Bool {
 // are traced again.
 pub fn trace_risks(climber: Climber) -> List<Risk?> {
   claim are_traced(climber, result) and are_promises_traced(climber, result)
+  claim are_fairly_blamed(climber, result)
 
   var excused = copy climber
   loop {
-    invariant has_only_excuses_added(climber, excused)
+    invariant has_only_excuses_added(climber, excused) and has_fair_excuses(climber, excused)
 
     risks = trace_in_date_order(excused)
     excuse = next_excuse(excused, risks) else {
       proof excuses_hide_nothing(climber, excused, risks)
+      proof excuses_blame_fairly(climber, excused, risks)
       return risks
     }
 
+    proof blame_needs_no_excuse(climber, excused, excuse.lesson, excuse.cause)
     excused.lessons[excuse.lesson].cause = excuse.cause
   }
 }
@@ -186,12 +237,13 @@ proof fn excuses_keep_track(climber: Climber, excused: Climber, at: Int) {
 data Excuse { lesson: Size, cause: Cause }
 
 fn next_excuse(climber: Climber, risks: [Risk?]) -> Excuse? {
-  proved require are_traced(climber, risks)
+  proved require are_traced(climber, risks) and are_fairly_blamed(climber, risks)
   claim if result is some(excuse) {
     climber.lessons.get(excuse.lesson) is some(lesson)
       and lesson.cause is not some(:cancellation(_))
       and excuse.cause is :cancellation(_)
       and is_on_record(climber.lessons, excuse.cause)
+      and is_fairly_blamed(climber, lesson, excuse.cause)
   } else {
     are_promises_traced(climber, risks)
   }
@@ -203,6 +255,7 @@ fn next_excuse(climber: Climber, risks: [Risk?]) -> Excuse? {
     if date == lesson.date or lesson.cause is some(:cancellation(_)) { continue }
     gaps = gaps_of(lesson.needs, date, learned, climber.lessons, risks)
     if gaps.first_where(gap => gap.cause is :cancellation(_)) is some(gap) {
+      proof gaps_blame_fairly(climber, risks, learned, lesson, date, gap.cause)
       return Excuse { lesson: at, cause: kinder(found.cause, gap.cause) }
     }
   }
@@ -228,14 +281,14 @@ pub fn safe_skills(climber: Climber, risks: [Risk?]) -> Skills {
 }
 
 fn trace_in_date_order(climber: Climber) -> List<Risk?> {
-  claim are_traced(climber, result)
+  claim are_traced(climber, result) and are_fairly_blamed(climber, result)
 
   var risks = List<Risk?>.filled(climber.lessons.size, none)
   var learned = Skills.new(climber.student.has)
   order = in_date_order(climber.lessons)
 
   for step, at in order {
-    invariant have_true_causes(climber.lessons, risks)
+    invariant have_true_causes(climber.lessons, risks) and are_fairly_blamed(climber, risks)
     invariant every done in 0..step {
       is_traced(climber, risks, climber.lessons[order[done]], risks[order[done]])
     }
@@ -272,6 +325,7 @@ fn trace_in_date_order(climber: Climber) -> List<Risk?> {
       every need in lesson.needs { learned.has(need.module, need.deadline(lesson.date)) }
     }
 
+    prove knows_what_is_on_track(climber, learned, lesson.date)
     found = trace_lesson(climber, risks, learned, lesson)
     prove every done in 0..step {
       is_traced(
@@ -330,6 +384,8 @@ fn in_date_order(lessons: [Lesson]) -> List<Int> {
 // `risks` and `learned` cover the lessons before this one.
 fn trace_lesson(climber: Climber, risks: [Risk?], learned: Skills, lesson: Lesson) -> Risk? {
   proved require have_true_causes(climber.lessons, risks) and climber.lessons.has(lesson)
+  proved require are_fairly_blamed(climber, risks)
+    and knows_what_is_on_track(climber, learned, lesson.date)
   proved require every need in lesson.needs {
     deadline = need.deadline(lesson.date)
     if learned.has(need.module, deadline) {
@@ -339,12 +395,19 @@ fn trace_lesson(climber: Climber, risks: [Risk?], learned: Skills, lesson: Lesso
 
   claim is_traced(climber, risks, lesson, result)
   claim has_a_true_cause(climber.lessons, lesson, result)
+  claim if result is some(risk) { is_fairly_blamed(climber, lesson, risk.cause) }
   claim result is none
     or lesson.state is not :expected
     or lacks_something(learned, lesson.needs, lesson.date)
 
   if lesson.state is :attended { return none }
-  risk_of(lesson, gaps_of(lesson.needs, lesson.date, learned, climber.lessons, risks))
+  gaps = gaps_of(lesson.needs, lesson.date, learned, climber.lessons, risks)
+  prove every gap in gaps { is_fairly_blamed(climber, lesson, gap.cause) } by {
+    gaps_blame_fairly(climber, risks, learned, lesson, lesson.date, gap.cause)
+  }
+
+  proof own_cause_is_fair(climber, lesson)
+  risk_of(lesson, gaps)
 }
 
 // The school's cancellation is the cause whenever it has any part in the loss. That includes an
@@ -383,6 +446,10 @@ fn gaps_of(
   proved require have_true_causes(lessons, risks)
   claim result.is_empty() or lacks_something(learned, needs, date)
   claim every gap in result { is_on_record(lessons, gap.cause) }
+  claim every gap in result {
+    is_behind_a_gap(needs, date, learned, lessons, risks, gap.cause)
+  }
+
   claim every need in needs {
     deadline = need.deadline(date)
     learned.has(need.module, deadline) or any gap in result {
@@ -408,6 +475,7 @@ fn gaps_of(
 fn why_lacking(module: Text, deadline: Date, lessons: [Lesson], risks: [Risk?]) -> Cause {
   proved require have_true_causes(lessons, risks)
   claim is_on_record(lessons, result)
+  claim result is :not_booked or is_passed_on(lessons, risks, module, deadline, result)
   claim if is_taken_away(lessons, risks, module, deadline) { result is :cancellation(_) }
 
   var found: Cause? = none

@@ -77,8 +77,9 @@ pub spec fn Lesson.has_state_of(self, season: Season, student: Student, booked: 
 pub spec fn Lesson.has_cause_of(self, season: Season, booked: BookedDay) -> Bool {
   booked.is_cancelled(season) == (@cause is some(:cancellation(_)))
     and is_cause_for(season, booked.day, @cause)
+    and (if @cause is some(:cancellation(policy)) { booked.is_cancelled_by(season, policy.cause) })
     and every deadline: Date {
-      if booked.was_offered_before(season, deadline) { @first_offered < deadline }
+      booked.was_offered_before(season, deadline) == (@first_offered < deadline)
     }
 }
 
@@ -326,7 +327,19 @@ fn Lesson.recall(edit self, findings: [Finding], catalog: Catalog, place: Str) {
     or (old @cause is not some(:cancellation(_))
       and @cause is some(cause)
       and facts.has_policy(catalog.source, cause))
+  claim if @cause != old @cause and @cause is some(:cancellation(policy)) {
+    any finding in findings {
+      finding.date == @booked_for and finding.cause == :cancellation(policy.cause)
+    }
+  }
+
   claim @first_offered <= old @first_offered
+  claim @first_offered == old @first_offered
+    or @first_offered == @booked_for
+    or any finding in findings {
+      finding.date == @booked_for and finding.promised_for == @first_offered
+    }
+
   claim if succeeds {
     (@cause is some(:cancellation(_)))
       == (old @cause is some(:cancellation(_)) or any finding in findings {

@@ -2,7 +2,7 @@
 // billing.stet.
 import time { Date }
 import ./billing
-import ./facts { BookedDay, Group }
+import ./facts { BookedDay, Chain, Group }
 import ./money
 import ./season { Booking, Season, Student }
 import ./settlement { MadeUp, Program, SettledBooking, SettledDay, Settlement }
@@ -28,6 +28,7 @@ pub spec fn are_kept_for(season: Season, student: Student, program: Program) -> 
     and calendar.makes_up_the_right_days()
     and calendar.spares_unaffected_days()
     and calendar.blames_cancellations()
+    and calendar.blames_no_other_cancellation()
     and calendar.applies_true_policies()
 }
 
@@ -274,6 +275,36 @@ pub spec fn Calendar.blames_cancellations(self) -> Bool {
       if @is_hit_by_cancellation(entry, links) and entry.settled.cause() is some(cause) {
         cause is :cancellation(_) and entry.settled.repayment().penalty_cents == 0
       }
+    }
+  }
+}
+
+// Whether a chain of at most `links` prerequisites leads from this day back to a cancellation with
+// this cause. At each link I wasn't on track for a module, and the day before was to teach it in
+// time.
+pub spec fn Calendar.leads_back_to(self, entry: Entry, cause: Text, links: Int) -> Bool {
+  decreases links
+
+  if entry.booked.is_cancelled_by(@season, cause) { return true }
+  links > 0
+    and not entry.booked.was_taken()
+    and any date in entry.booked.dates_due(@season, @student) {
+      any need in @needs_of(entry) {
+        deadline = deadline_of(need, date)
+        not @is_on_track_for(need.module, deadline) and any earlier in @entries {
+          earlier.booked.day.module == need.module
+            and earlier.booked.was_offered_before(@season, deadline)
+            and @leads_back_to(earlier, cause, links - 1)
+        }
+      }
+    }
+}
+
+// A day is only put down to a cancellation that had a part in its loss.
+pub spec fn Calendar.blames_no_other_cancellation(self) -> Bool {
+  every entry in @entries {
+    if entry.settled.cause() is some(:cancellation(policy)) {
+      any chain: Chain { @leads_back_to(entry, policy.cause, chain.links) }
     }
   }
 }

@@ -15,6 +15,7 @@ spec fn Work.agrees(self) -> Bool {
     and roster.are_dates_away(@calendar.season, @calendar.student, @climber.away)
     and risk.are_traced(@climber, @risks)
     and risk.are_promises_traced(@climber, @risks)
+    and risk.are_fairly_blamed(@climber, @risks)
     and planner.are_possible(@climber, @risks, @fates)
     and planner.are_safe(@climber, @fates, @open_days)
     and every day in @open_days { facts.is_on_offer(@calendar.season, day) }
@@ -280,6 +281,63 @@ proof fn cancellations_are_blamed(work: Work) {
     }
   } by {
     chains_are_traced(work, at, links)
+  }
+}
+
+proof fn chains_are_on_record(work: Work, at: Int, policy: CancellationPolicy, links: Int) {
+  spec calendar = work.calendar
+
+  require work.agrees() and 0 <= at < calendar.entries.size
+  require risk.leads_back_to(work.climber, work.climber.lessons[at], :cancellation(policy), links)
+
+  claim calendar.leads_back_to(calendar.entries[at], policy.cause, links)
+
+  decreases links
+
+  if links > 0 {
+    prove every earlier, lesson in work.climber.lessons {
+      if risk.leads_back_to(work.climber, lesson, :cancellation(policy), links - 1) {
+        calendar.leads_back_to(calendar.entries[earlier], policy.cause, links - 1)
+      }
+    } by {
+      chains_are_on_record(work, earlier, policy, links - 1)
+    }
+
+    prove every other_at, entry in calendar.entries {
+      calendar.is_on_track(entry) == risk.is_on_track(work.climber, work.climber.lessons[other_at])
+    } by {
+      tracks_agree(work, other_at)
+    }
+
+    prove every module: Text {
+      every deadline: Date {
+        if calendar.is_on_track_for(module, deadline) {
+          risk.is_on_track_for(work.climber, module, deadline)
+        }
+      }
+    }
+  }
+}
+
+proof fn no_other_cancellation_is_blamed(work: Work) {
+  require work.agrees()
+  claim work.calendar.blames_no_other_cancellation()
+
+  prove every at, entry in work.calendar.entries {
+    every policy: CancellationPolicy {
+      every chain: Chain {
+        if risk.leads_back_to(
+          work.climber,
+          work.climber.lessons[at],
+          :cancellation(policy),
+          chain.links,
+        ) {
+          work.calendar.leads_back_to(entry, policy.cause, chain.links)
+        }
+      }
+    }
+  } by {
+    chains_are_on_record(work, at, policy, chain.links)
   }
 }
 
