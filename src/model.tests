@@ -6,7 +6,7 @@ import ./cause { Cause }
 import ./climbing_days { record, settle }
 import ./money { Repayment }
 import ./samples { day, enrol, jan, make_up, school_with, thawed_school }
-import ./season { Course, CourseDay, MakeUpDay, Promise, Season, Student }
+import ./season { Booking, Course, CourseDay, MakeUpDay, Promise, Season, Student }
 import ./settlement { Outcome, Program, Settlement }
 import ./worlds { course_of, draw_crowd, draw_repeats, draw_season, hear_news, pass_time }
 
@@ -380,6 +380,34 @@ fn expect_fair_penalties(round: Round) {
 
 test "a penalty is only ever for a day that the student's own absence cost them" (seed: u64) {
   for round in rounds_of(seed) { expect_fair_penalties(round) }
+}
+
+// Books each student on a cancelled day of each module. It's on the date that they took that
+// module, or else after all their other days, so it can't have cost them anything.
+fn expect_needless_days_to_excuse_nothing(round: Round) {
+  var world = copy round.world
+  for student_at, student in round.world.students {
+    entries = entries_of(round.world, student, round.settled.programs[student_at])
+    for module in round.world.modules {
+      taken = entries
+        .filter(entry => entry.day.module == module.id)
+        .filter_map(entry => entry.on)
+        .first_where(date => date <= world.as_of)
+      id = "{student.id} {module.id}"
+      needless = CourseDay { ..day(31, module.id, cancelled: "road"), date: taken else jan(31) }
+      world.courses.push(Course { id, days: [needless] })
+      world.students[student_at].bookings.push(Booking { course: id, paid_cents: 0 })
+    }
+  }
+
+  for at, program in settle(world).programs {
+    before = round.settled.programs[at]
+    expect program.bookings[..before.bookings.size] == before.bookings
+  }
+}
+
+test "cancelling a day that a student had no use for changes nothing else" (seed: u64) {
+  for round in rounds_of(seed) { expect_needless_days_to_excuse_nothing(round) }
 }
 
 fn expect_really_not_booked(round: Round) {
