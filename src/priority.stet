@@ -72,9 +72,6 @@ pub fn reassign(climber: Climber, ranks: [Rank], take fates: List<Fate>) -> List
   claim are_equivalent(climber, old fates, result)
 
   while next_transfer(climber, ranks, fates) is some((from, to)) {
-    invariant fates.size == climber.lessons.size
-    invariant are_equivalent(climber, old fates, fates)
-
     spec before = fates
     place = new_place(fates[from]) else never
     :given_up(cause) = fates[to] else never
@@ -106,7 +103,6 @@ fn next_transfer(climber: Climber, ranks: [Rank], fates: [Fate]) -> (Int, Int)? 
     place = new_place(fates[at]) else continue
     var first = at
     for other_at, other in climber.lessons {
-      invariant first == at or could_replace(climber, fates, first, at)
       invariant if first == at {
         every done in 0..other_at {
           if could_replace(climber, fates, done, at) { ranks[at] <= ranks[done] }

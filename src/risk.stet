@@ -160,11 +160,7 @@ pub fn trace_risks(climber: Climber) -> List<Risk?> {
     invariant has_only_excuses_added(climber, excused) and has_fair_excuses(climber, excused)
 
     risks = trace_in_date_order(excused)
-    excuse = next_excuse(excused, risks) else {
-      proof excuses_hide_nothing(climber, excused, risks)
-      proof excuses_blame_fairly(climber, excused, risks)
-      return risks
-    }
+    excuse = next_excuse(excused, risks) else return risks
 
     proof blame_needs_no_excuse(climber, excused, excuse.lesson, excuse.cause)
     excused.lessons[excuse.lesson].cause = excuse.cause
@@ -200,37 +196,6 @@ spec fn has_only_excuses_added(climber: Climber, excused: Climber) -> Bool {
             and excuse is :cancellation(_)
             and is_on_record(climber.lessons, excuse)))
     }
-}
-
-proof fn excuses_hide_nothing(climber: Climber, excused: Climber, risks: [Risk?]) {
-  require has_only_excuses_added(climber, excused)
-  require are_traced(excused, risks) and are_promises_traced(excused, risks)
-  claim are_traced(climber, risks)
-  claim are_promises_traced(climber, risks)
-
-  prove every at, lesson in climber.lessons {
-    is_on_track(excused, excused.lessons[at]) == is_on_track(climber, lesson)
-  } by {
-    excuses_keep_track(climber, excused, at)
-  }
-}
-
-proof fn excuses_keep_track(climber: Climber, excused: Climber, at: Int) {
-  require has_only_excuses_added(climber, excused) and 0 <= at < climber.lessons.size
-
-  spec date = climber.lessons[at].date
-
-  claim is_on_track(excused, excused.lessons[at]) == is_on_track(climber, climber.lessons[at])
-
-  decreases facts.ordinal(date)
-
-  prove every earlier, lesson in climber.lessons {
-    if lesson.date < date {
-      is_on_track(excused, excused.lessons[earlier]) == is_on_track(climber, lesson)
-    }
-  } by {
-    excuses_keep_track(climber, excused, earlier)
-  }
 }
 
 // A cancellation that put a lesson's promised place out of reach.
@@ -308,10 +273,6 @@ fn trace_in_date_order(climber: Climber) -> List<Risk?> {
       if is_on_track(climber, climber.lessons[order[done]]) { risks[order[done]] is none }
     }
 
-    invariant every module in climber.student.has {
-      every deadline: Date { learned.has(module, deadline) }
-    }
-
     invariant every done in 0..step { is_credited(climber, learned, climber.lessons[order[done]]) }
 
     lesson = climber.lessons[at]
@@ -327,14 +288,6 @@ fn trace_in_date_order(climber: Climber) -> List<Risk?> {
 
     prove knows_what_is_on_track(climber, learned, lesson.date)
     found = trace_lesson(climber, risks, learned, lesson)
-    prove every done in 0..step {
-      is_traced(
-        climber,
-        risks.with_item_at(at, found),
-        climber.lessons[order[done]],
-        risks[order[done]],
-      )
-    }
 
     proof later_days_change_nothing(climber, risks, lesson, found, at, found)
     if found is none { learned.learn(lesson.module, lesson.date) }
@@ -406,7 +359,6 @@ fn trace_lesson(climber: Climber, risks: [Risk?], learned: Skills, lesson: Lesso
     gaps_blame_fairly(climber, risks, learned, lesson, lesson.date, gap.cause)
   }
 
-  proof own_cause_is_fair(climber, lesson)
   risk_of(lesson, gaps)
 }
 

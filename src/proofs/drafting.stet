@@ -102,7 +102,6 @@ proof fn right_days_are_made_up(work: Work, prices: [Cents], ranks: [Rank]) {
 
   claim work.calendar.makes_up_the_right_days()
 
-  dates_agree(work)
   prove every module: Text {
     every deadline: Date {
       if work.calendar.has_before(module, deadline) {

@@ -39,12 +39,6 @@ spec fn knows_what_is_on_track(climber: Climber, learned: Skills, until: Date) -
   }
 }
 
-proof fn own_cause_is_fair(climber: Climber, lesson: Lesson) {
-  claim if lesson.cause is some(cause) { is_fairly_blamed(climber, lesson, cause) }
-
-  if lesson.cause is some(cause) { chain_is_fair(climber, lesson, cause, Chain { links: 0 }) }
-}
-
 proof fn chain_is_fair(climber: Climber, lesson: Lesson, cause: Cause, chain: Chain) {
   require leads_back_to(climber, lesson, cause, chain.links)
   claim is_fairly_blamed(climber, lesson, cause)
@@ -86,12 +80,6 @@ proof fn gaps_blame_fairly(
   require is_behind_a_gap(lesson.needs, date, learned, climber.lessons, risks, cause)
   claim is_fairly_blamed(climber, lesson, cause)
 
-  prove every earlier in climber.lessons {
-    if earlier.cause == cause { is_fairly_blamed(climber, earlier, cause) }
-  } by {
-    own_cause_is_fair(climber, earlier)
-  }
-
   prove every need in lesson.needs {
     every earlier in climber.lessons {
       if depends_on(climber, lesson, need, date, earlier)
@@ -112,6 +100,24 @@ spec fn has_fair_excuses(climber: Climber, excused: Climber) -> Bool {
   }
 }
 
+proof fn excuses_keep_track(climber: Climber, excused: Climber, at: Int) {
+  require has_only_excuses_added(climber, excused) and 0 <= at < climber.lessons.size
+
+  spec date = climber.lessons[at].date
+
+  claim is_on_track(excused, excused.lessons[at]) == is_on_track(climber, climber.lessons[at])
+
+  decreases facts.ordinal(date)
+
+  prove every earlier, lesson in climber.lessons {
+    if lesson.date < date {
+      is_on_track(excused, excused.lessons[earlier]) == is_on_track(climber, lesson)
+    }
+  } by {
+    excuses_keep_track(climber, excused, earlier)
+  }
+}
+
 // A chain that ends at an excuse goes on from there to the cancellation behind it.
 proof fn chains_go_past_excuses(
   climber: Climber,
@@ -128,7 +134,6 @@ proof fn chains_go_past_excuses(
   decreases links
 
   spec lesson = climber.lessons[at]
-  own_cause_is_fair(climber, lesson)
   if excused.lessons[at].cause != cause {
     prove every other_at, other in climber.lessons {
       is_on_track(excused, excused.lessons[other_at]) == is_on_track(climber, other)
@@ -163,19 +168,5 @@ proof fn blame_needs_no_excuse(climber: Climber, excused: Climber, at: Int, caus
     }
   } by {
     chains_go_past_excuses(climber, excused, at, cause, chain.links)
-  }
-}
-
-proof fn excuses_blame_fairly(climber: Climber, excused: Climber, risks: [Risk?]) {
-  require has_only_excuses_added(climber, excused) and has_fair_excuses(climber, excused)
-  require are_fairly_blamed(excused, risks)
-  claim are_fairly_blamed(climber, risks)
-
-  prove every at, lesson in climber.lessons {
-    if risks.get(at) is some(some(risk)) { is_fairly_blamed(climber, lesson, risk.cause) }
-  } by {
-    if risks.get(at) is some(some(found)) {
-      blame_needs_no_excuse(climber, excused, at, found.cause)
-    }
   }
 }
