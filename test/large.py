@@ -88,6 +88,23 @@ def one_date_short(count):
                      [{"id": "ann", "bookings": [booking("term"), booking("exam")]}])
 
 
+# One student has been ill for each module in many courses, and each course cost more than the last.
+def often_missed(module_count, course_count):
+    modules = [{"id": f"m{at}"} for at in range(module_count)]
+    courses, bookings = [], []
+    for course in range(course_count):
+        days = [{"date": date((course - course_count) * module_count + at), "guide": "mara",
+                 "module": module["id"]} for at, module in enumerate(modules)]
+        courses.append({"id": f"c{course}", "days": days})
+        bookings.append({"course": f"c{course}", "paid_cents": 1_000 * course,
+                         "attendance": [{"date": day["date"], "absent": "ill"} for day in days]})
+    days = [make_up(module["id"], 10 + at, "jo", 1) for at, module in enumerate(modules)]
+    season = season_of(modules, courses, days, [{"id": "ann", "bookings": bookings}])
+    season["absence_policies"] = [
+        {"cause": "ill", "offers_make_up": True, "repay_in": "credit", "penalty_percent": 25}]
+    return season
+
+
 crowd = crowded(10_000)
 settled = settle("10,000 students", crowd)
 # Students can take both modules or just the first, so no place on that one is left empty.
@@ -100,3 +117,7 @@ assert run(run(crowd, "season"), "json")["total"] == {
 settled = settle("60 missed modules", one_date_short(60))
 assert made_up_days(settled) == 59
 assert settled["programs"][0]["bookings"][1]["total"]["cash_cents"] == 50_001
+
+settled = settle("20 modules missed in each of 100 courses", often_missed(20, 100))
+assert made_up_days(settled) == 20
+assert settled["programs"][0]["bookings"][-1]["status"] == "made_up"
