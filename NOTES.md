@@ -1,5 +1,19 @@
 # Notes
 
+## Open questions
+- **Does a make-up day that was too late to help have a part in a loss?** It's taken to, though rule 9
+  can be read the other way. Say that Ann was ill for anchors on the 3rd, is promised the 30th, and then
+  books a $550 trip on the 23rd. She loses it with a $137.50 penalty. But if a thaw has cancelled the
+  30th, she gets $550 in cash, since that counts as a cancellation of the day that she missed.
+- **Should the order of bookings break any other tie?** It still does. If a thaw and a closed
+  road each cancelled the same prerequisite, a later day gets the policy of the booking that's listed
+  first, which can be credit or cash. The same goes for two absences with equal percentages. And of two
+  different modules that were missed on one date, the first listed has first call on a free date.
+- **Should a penalty that wouldn't be charged count in choosing a day?** It does. Say that Ann was ill
+  for anchors in a $200 course, and in a $600 one whose other day thawed. The dearer day is made up,
+  and she pays $50 on the other. The other way round, the $600 would be wholly lost to the thaw, and
+  she'd pay nothing.
+
 ## Rules that must always hold
 1. I'm never put on a trip or a lesson before I have its prerequisites.
 2. My guide never has more students than their group limit, and no make-up day gives out more
@@ -29,6 +43,8 @@ Make-up days
   is climbing, away or absent.
 - A module that the student has, or gets from another booking in time, is repaid and not made up.
   A trip day is never made up.
+- Of several missed days of one module, the search starts with the one that README.md puts first. So a
+  prerequisite of that day's course may be made up early for its sake.
 - A rescue that needs several make-up days takes all of them or none.
 - A scarce place goes to the student whose endangered day is earliest, and on a tie, to the one who's
   listed first. Missed modules that endanger nothing get what's left, oldest first.

@@ -78,10 +78,16 @@ season's own records, and their proofs don't rely on the audit below.
 - A make-up day to come is one of the school's, isn't cancelled, and teaches the missed module. It
   isn't on a date that the student is away or absent. Either it was promised, or the policy of its
   cause offers one.
+- A new make-up day goes to the day that "Which day is made up" says, of those that it could stand for
+  in the revised program.
 - A day that's lost through a cancellation has no penalty, however long the chain of missing
   prerequisites between them. That includes a promised make-up day that was cancelled, or whose
   prerequisite was. The chain is read from the records, and not from the cause that the settlement
   names.
+- A day is only put down to a cancellation if such a chain leads back to one with that cause. At each
+  link, the student wouldn't have had the module in time without a new make-up day, and the earlier day
+  was booked or promised in time to teach it. A day counts as cancelled if its promised day was,
+  whatever that one's date, or if its booking's `findings` say so.
 - If a cancellation has a day repaid now, and none of that booking is delivered, all that wasn't
   repaid earlier comes back in cash. Otherwise each repaid day is in cash or credit, less any
   penalty, as the season's policy for its cause says. A cancelled day gets its own cause's policy.
@@ -89,8 +95,8 @@ season's own records, and their proofs don't rely on the audit below.
   One that's repaid now is split into cash, credit and penalty that add up to just its price. Every
   total is the sum of its parts.
 - A day that's on record as attended, made up or repaid isn't made up or repaid again.
-- A booked day that's still to run goes ahead for a student who has already taken its prerequisites
-  as booked, unless they're absent from it, or it was repaid or moved earlier.
+- A booked day that's still to run goes ahead for a student who'll have its prerequisites with no new
+  make-up day, unless they're absent from it, or it was repaid or moved earlier.
 
 **Proved of `record`:** it adds just the days that were repaid, keeps each promise until its day is
 settled afresh, and forgets no cancellation that a settlement named. So no day is repaid twice, and
@@ -112,6 +118,8 @@ the prerequisites of a promise that has fallen through.
   promised place is honoured if it can be. That's also tested on crowds that compete for several
   modules. When everyone missed the same one module and has one day that needs it, a first settlement
   rescues as many students as could be. Otherwise another sharing of the places may rescue more.
+- The order of a student's bookings changes no day or amount, apart from ties. That's tested on first
+  settlements in which students miss a module in several courses. NOTES.md lists the other ties.
 - A date that a student declined isn't offered to them in a later settlement.
 
 Reading and printing, a booking's status and `endangered_by`, and which seasons are refused, are
