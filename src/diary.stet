@@ -159,8 +159,7 @@ fn Diary.options(self, offers: Offers, is_open: fn(Size) -> Bool) -> List<Place>
     }
   }
 
-  // Days that teach one module may differ in their prerequisites, so the first-ranked is tried
-  // first.
+  // Of several lessons that an offer could stand for, the search takes the first that's ready.
   options.sort_by(option => (option.offer, @ranks[@owed[option.owed].lesson]))
   options
 }

@@ -63,9 +63,11 @@ pub spec fn are_in_rank_order(climber: Climber, ranks: [Rank], fates: [Fate]) ->
   }
 }
 
-// Gives each new make-up day to the first lesson that it could stand for. This has to wait until
-// the places are all shared out, since a lesson can be lost, or get its prerequisites, after its
-// module's make-up day was found. The student climbs on the same dates, and learns the same things.
+// Gives each new make-up day to the first lesson that it could stand for. The student climbs on the
+// same dates, and learns the same things.
+//
+// The search already tries lessons in rank order, and no season is known in which it chooses
+// wrongly. But that depends on when each student's places were last searched for, and this doesn't.
 pub fn reassign(climber: Climber, ranks: [Rank], take fates: List<Fate>) -> List<Fate> {
   proved require fates.size == climber.lessons.size == ranks.size
   claim are_in_rank_order(climber, ranks, result)

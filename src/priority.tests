@@ -1,6 +1,8 @@
-// Which missed day a make-up day stands for is tested through `settle`.
+// Which missed day a make-up day stands for is mostly tested through `settle`.
 import ./climbing_days { record, settle }
 import ./money { Repayment }
+import ./risk
+import ./roster { Roster }
 import ./samples { absent, attended, book, day, jan, make_up, solo_school }
 import ./season { Booking, Cents, Course, DayPrice, Module, Season, Student }
 import ./settlement { Program }
@@ -145,4 +147,14 @@ test "the order of bookings doesn't decide who gets the prerequisite of the day 
   ann = in_either_order(given)
   expect made_up(ann) == ["B on anchors-16", "aid on rescue-12"]
   expect ann.total == Repayment { cash_cents: 21_000 }
+}
+
+test "a make-up day that was found for the wrong day is handed to the right one" {
+  climber = Roster.of(missed_twice(21_000, "ill", 21_000, "thaw")).climbers[0]
+  risks = risk.trace_risks(climber)
+  [ill, thaw] = risks.filter_map(found => found?.cause) else panic("Ann missed two days")
+  place = MadeUp { make_up_day: "anchors-16", date: jan(16), guide: "mara", cause: thaw }
+  ranks = ranks_of(climber.lessons, risks, [21_000, 21_000])
+  expect reassign(climber, ranks, [:given_up(ill), :made_up(place)])
+    == [:made_up(MadeUp { ..place, cause: ill }), :given_up(thaw)]
 }
