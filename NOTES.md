@@ -1,18 +1,13 @@
 # Notes
 
 ## Open questions
-- **Does a make-up day that was too late to help have a part in a loss?** It's taken to, though rule 9
-  can be read the other way. Say that Ann was ill for anchors on the 3rd, is promised the 30th, and then
-  books a $550 trip on the 23rd. She loses it with a $137.50 penalty. But if a thaw has cancelled the
-  30th, she gets $550 in cash, since that counts as a cancellation of the day that she missed.
-- **Should the order of bookings break any other tie?** It still does. If a thaw and a closed
-  road each cancelled the same prerequisite, a later day gets the policy of the booking that's listed
-  first, which can be credit or cash. The same goes for two absences with equal percentages. And of two
-  different modules that were missed on one date, the first listed has first call on a free date.
-- **Should a penalty that wouldn't be charged count in choosing a day?** It does. Say that Ann was ill
-  for anchors in a $200 course, and in a $600 one whose other day thawed. The dearer day is made up,
-  and she pays $50 on the other. The other way round, the $600 would be wholly lost to the thaw, and
-  she'd pay nothing.
+- **Can a student decline a transfer once it's recorded?** Not by `away`, which has never taken anyone
+  off a booked day. Say that Ann's move to 6 February is recorded, and she then lists that date. Her
+  trip still goes ahead, until she gives notice of absence for it. That's free if she was moved for a
+  cancellation, and otherwise has its policy's penalty if there's no later running.
+- **Does one cancelled day waive the penalty for every day of a transferred trip?**
+  It doesn't, since each day keeps its own cause. If a thaw took day one and illness day two, missing
+  just the new day two has a penalty.
 
 ## Rules that must always hold
 1. I'm never put on a trip or a lesson before I have its prerequisites.
@@ -26,6 +21,12 @@
 8. A make-up day that could stand for either of two days that I missed goes to the one with the
    larger penalty, however my bookings are listed.
 9. A cancellation waives my penalty only if it had a part in my loss.
+10. A transfer never puts me on a trip before its prerequisites, in two places on one date, or in a
+    group that's over its guide's limit.
+11. A settlement transfers my trip or repays it, never both. However often it moves, I never get back
+    more than I paid.
+12. No transfer costs me a booked day or a promised place, and I'm not refused a transfer while the
+    places that it needs stand empty.
 
 ## Other rules
 Prerequisites
@@ -45,14 +46,29 @@ Make-up days
   A trip day is never made up.
 - Of several missed days of one module, the search starts with the one that README.md puts first. So a
   prerequisite of that day's course may be made up early for its sake.
+- In choosing which day to make up, a penalty counts even if it wouldn't be charged.
 - A rescue that needs several make-up days takes all of them or none.
 - A scarce place goes to the student whose endangered day is earliest, and on a tie, to the one who's
-  listed first. Missed modules that endanger nothing get what's left, oldest first.
+  listed first. Transfers come next. Missed modules that endanger nothing get what's left, oldest first.
 - Students are moved to make room, but never swapped, and the sharing needn't be the best possible. So
   a less urgent student can end up with a place that was refused to a more urgent one.
 - Everyone who's with a guide on a date is one group. A student who's taken off a day leaves room in it.
 - A promised place is never moved. If its day is cancelled, or the student can't come or lacks a
   prerequisite, the missed day is settled afresh. They don't get their place on the booked day back.
+
+Transfers
+- A booking is transferred, in place of repayment, when none of its days would be delivered, none was
+  repaid earlier, and the cause of each offers a transfer. It moves whole, and no money moves.
+- It goes to the earliest running of its series, or on a tie the first listed, that:
+  - starts after `as_of`, and after the first day of the running that it's on;
+  - has as many days, with none cancelled, and isn't one that the student has booked;
+  - has no day on which the student is climbing, away or absent;
+  - has room in its guide's group on every day;
+  - starts after the student will have its prerequisites. They get all the make-up days for that, or none.
+- Of two lost trips, the one that starts earlier comes first, and then the student who's listed first.
+- Every booked day or promised place that would be kept with no transfers is kept with them.
+- A make-up place that hasn't been promised may be moved to another day to let a transfer in, whether
+  it's the student's own or someone else's.
 
 Money
 - A booking's days share its payment equally, and the earliest get any odd cents. A repaid day keeps
@@ -65,6 +81,7 @@ Money
 - There's no penalty where the cancellation of a day that the student booked or was promised has any
   part in a loss. Nor is there for missing the make-up day of a cancelled module, or one that a
   cancellation left them unqualified for.
+- Cancelling a promised make-up day counts as cancelling the missed day, whatever its date.
 - Only an absence policy has a penalty, which is rounded down. It also applies to later days that are
   lost through that absence alone.
 - An absence from a day that the student wasn't on track to qualify for takes the cause of that gap,
@@ -72,6 +89,7 @@ Money
 - Of several absences, the one with the smallest penalty applies. Of several cancellations, the day's
   own applies, then its promised day's, then one that was recorded, and then that of its first
   missing prerequisite.
+- The order of bookings breaks the remaining ties.
 
 Recording
 - The cause of each day that's repaid or promised is kept in its booking's `findings`, and counts as
@@ -79,14 +97,19 @@ Recording
 - The price of each repaid day is kept in its booking's `repaid_prices`. One that has none there takes
   an equal share, so record an older season once before changing its courses.
 - The date of a promised place that the student missed or declined is added to their `away`.
+- A transferred booking becomes one for the new running, with the same payment and no attendance. Its
+  `transferred_from` names the running that it last left. Its dates of absence are added to `away`.
+- A day that's transferred for a cancellation keeps that in `findings`, under its new date, however
+  often it moves. So missing it carries no penalty. An absence isn't carried over.
 
 A season is refused whole, with the record named, if:
 - an id is unknown or repeated, prerequisites form a circle, or a field is misspelled;
 - a course has no days, has them out of order, or teaches a module twice;
+- a course that teaches a module has a series;
 - a guide has two make-up days on a date, or a group or a make-up day is already overfull;
 - a student books a course twice, or is booked twice on a date to come;
 - a past day that ran has no attendance, or a day is marked attended that couldn't have been;
-- a promise is for another module, or a finding is for a day that's neither repaid nor promised;
+- a promise is for another module, or a finding is for a day that wasn't repaid, promised or transferred;
 - a booking's repaid prices aren't for its repaid days in order, are above its payment, or leave some
   of the payment with no day;
 - the payments don't add up within a 64-bit number.
