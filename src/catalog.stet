@@ -147,6 +147,10 @@ fn Catalog.check_course(self, course: Course) {
     }
   }
 
+  if course.series is not none and course.days.any(day => day.module is not none) {
+    fail Invalid { place, flaw: :series_teaches_module }
+  }
+
   // A module that ran over two days would count as learned after only one of them.
   _ = by_id(course.days.filter_map(day => day.module), place, "module", id => id)
 }

@@ -56,3 +56,11 @@ test "a guide runs one make-up day on a date" {
     == "make-up day rescue-15: its guide has another make-up day on that date"
   expect refusal(s => s.make_up_days = [MakeUpDay { ..days[0], cancelled: "thaw" }, days[1]]) == ""
 }
+
+test "only a trip can have a series" {
+  expect refusal(s => s.courses[2].series = "wall") == ""
+  expect refusal(s => {
+    s.courses[1].series = "wall"
+    if each(false, true) { s.courses[1].days.insert(0, day(19)) }
+  }) == "course lead: it teaches a module, so it can't have a series"
+}

@@ -12,6 +12,7 @@ pub type Flaw =
   | circular_prerequisites(List<Text>)
   | no_days
   | days_out_of_order
+  | series_teaches_module
   | guide_has_another_make_up_day
   | no_attendance(Date)
   | could_not_have_attended(Date)
@@ -29,6 +30,7 @@ fn Flaw.message(self) -> Text {
     :circular_prerequisites(modules) => "prerequisites form a circle: {modules.join(", ")}"
     :no_days => "it has no days"
     :days_out_of_order => "each day has to be later than the one before"
+    :series_teaches_module => "it teaches a module, so it can't have a series"
     :guide_has_another_make_up_day => "its guide has another make-up day on that date"
     :no_attendance(date) => "{date} has passed, and is marked neither attended nor absent"
     :could_not_have_attended(date) =>

@@ -57,3 +57,11 @@ test "a file that can't be read exits with 2" with scenarios {
       == CommandResult { exit_code: 2, stderr: "climbing-days: \"x\": no such file or folder\n" }
   })
 }
+
+test "a season without transfers is printed with none of their fields" with scenarios {
+  with_tool(() => {
+    printed = run_command("school.json --print {each("json", "season")}").stdout
+    expect printed.contains("offers_make_up")
+    expect not printed.contains("transfer") and not printed.contains("series")
+  })
+}

@@ -27,18 +27,29 @@ pub data Guide { id: Text, group_limit: Headcount }
 pub type Tender = cash | credit
 
 // There's no penalty here, so no policy can charge a student for the school's cancellation.
-pub data CancellationPolicy { cause: Text, offers_make_up: Bool, repay_in: Tender }
+pub data CancellationPolicy {
+  cause: Text,
+  offers_make_up: Bool,
+  offers_transfer: Bool = false,
+  repay_in: Tender,
+}
 
 pub data AbsencePolicy {
   cause: Text,
   offers_make_up: Bool,
+  offers_transfer: Bool = false,
   repay_in: Tender,
   penalty_percent: Percent,
 }
 
+// A school that offers no transfers sees no mention of them in what's printed.
+pub CancellationPolicy is Json { omits_defaults = true }
+pub AbsencePolicy is Json { omits_defaults = true }
+
 // Anything that can be booked. A trip is a course whose days teach no module.
 pub data Course {
   id: Text,
+  series: Text? = none,       // Trips with the same series are runnings of one trip.
   requires: List<Text> = [],  // The modules that a student needs before the course starts.
   days: List<CourseDay>,
 }
@@ -63,7 +74,7 @@ pub data MakeUpDay {
 pub data Student {
   id: Text,
   has: List<Text> = [],   // The modules that they took before this season.
-  away: List<Date> = [],  // The dates on which they can't come to a make-up day.
+  away: List<Date> = [],  // The dates on which they can't take a make-up day or a transfer.
   bookings: List<Booking>,
 }
 
