@@ -73,20 +73,20 @@ pub fn reassign(climber: Climber, ranks: [Rank], take fates: List<Fate>) -> List
   claim are_in_rank_order(climber, ranks, result)
   claim are_equivalent(climber, old fates, result)
 
-  while next_transfer(climber, ranks, fates) is some((from, to)) {
+  while next_swap(climber, ranks, fates) is some((from, to)) {
     spec before = fates
     place = new_place(fates[from]) else never
     :given_up(cause) = fates[to] else never
     fates[to] = :made_up(MadeUp { ..place, cause })
     fates[from] = :given_up(place.cause else never)
-    proof transfers_are_harmless(climber, before, fates, from, to)
+    proof swaps_are_harmless(climber, before, fates, from, to)
   }
 
   fates
 }
 
 // A lesson that has a new make-up day, and the one that should have it instead.
-fn next_transfer(climber: Climber, ranks: [Rank], fates: [Fate]) -> (Int, Int)? {
+fn next_swap(climber: Climber, ranks: [Rank], fates: [Fate]) -> (Int, Int)? {
   proved require fates.size == climber.lessons.size == ranks.size
   claim if result is some((from, to)) {
     could_replace(climber, fates, to, from)
@@ -155,13 +155,7 @@ pub spec fn are_equivalent(climber: Climber, before: [Fate], after: [Fate]) -> B
     }
 }
 
-proof fn transfers_are_harmless(
-  climber: Climber,
-  before: [Fate],
-  after: [Fate],
-  from: Int,
-  to: Int,
-) {
+proof fn swaps_are_harmless(climber: Climber, before: [Fate], after: [Fate], from: Int, to: Int) {
   require before.size == climber.lessons.size and could_replace(climber, before, to, from)
   require before[from] is :made_up(place)
     and place.cause is some(own)
