@@ -4,7 +4,7 @@
 import time { Date }
 import ./cause { Cause }
 import ./season { Attendance, Booking, Course, CourseDay, MakeUpDay, Season, Student }
-import ./settlement { MadeUp, Outcome, Program, Settlement }
+import ./settlement { MadeUp, Outcome, Program, SettledDay, Settlement }
 
 pub type Breach =
   | contradicts_records(student: Text, date: Date)
@@ -25,6 +25,7 @@ data Records {
   courses: Map<Text, Course>,
   make_up_days: Map<Text, MakeUpDay>,
   causes_with_make_up: List<Cause>,
+  causes_with_transfer: List<Cause>,
 }
 
 // The season has to be one that `settle` accepts, and the settlement has to have its days.
@@ -40,6 +41,7 @@ fn check(season: Season, settlement: Settlement) {
     courses: Map.of(season.courses, course => (course.id, course)),
     make_up_days: Map.of(season.make_up_days, day => (day.id, day)),
     causes_with_make_up: causes_with_make_up(season),
+    causes_with_transfer: causes_with_transfer(season),
   }
 
   var to_come = List<Outing>()
@@ -56,6 +58,13 @@ fn check(season: Season, settlement: Settlement) {
 fn causes_with_make_up(season: Season) -> List<Cause> {
   cancellations = season.cancellation_policies.filter(policy => policy.offers_make_up)
   absences = season.absence_policies.filter(policy => policy.offers_make_up)
+  cancellations.map(policy => Cause.cancellation(policy))
+    + absences.map(policy => Cause.absence(policy))
+}
+
+fn causes_with_transfer(season: Season) -> List<Cause> {
+  cancellations = season.cancellation_policies.filter(policy => policy.offers_transfer)
+  absences = season.absence_policies.filter(policy => policy.offers_transfer)
   cancellations.map(policy => Cause.cancellation(policy))
     + absences.map(policy => Cause.absence(policy))
 }
@@ -82,6 +91,24 @@ fn outings_of(records: Records, student: Student, program: Program) -> List<Outi
       }
 
       if outcome is :repaid(_) | :repaid_earlier { continue }
+      if outcome is :transferred(new) {
+        running = records.courses[new.course]
+        if not moves_whole(program.bookings[booking_at].days, running) {
+          fail Breach.contradicts_records(student.id, day.date)
+        }
+
+        requires = prerequisites(records, running, running.days[day_at], new.date)
+        outings.push(Outing {
+          date: new.date,
+          guide: new.guide,
+          teaches: none,
+          requires,
+          make_up_day: none,
+        })
+
+        continue
+      }
+
       moved: MadeUp? = if outcome is :made_up(made_up) { made_up } else { none }
       date = moved?.date else day.date
       outings.push(Outing {
@@ -131,8 +158,31 @@ fn agrees_with_records(
         some(cause) => records.causes_with_make_up.has(cause) and fits_day(cause, day)
         none => promise?.make_up_day == offered.id
       }
+    :transferred(new) => records.courses.get(new.course) is some(running)
+      and is_later_running(records.as_of, records.courses[booking.course], running)
+      and not student.bookings.any(other => other.course == new.course)
+      and can_come(records, student, new.date)
+      and records.causes_with_transfer.has(new.cause)
+      and fits_day(new.cause, day)
     :repaid(repaid) => fits_day(repaid.cause, day)
   }
+}
+
+fn is_later_running(as_of: Date, trip: Course, running: Course) -> Bool {
+  trip.series is not none
+    and running.series == trip.series
+    and running.days[0].date > max(as_of, trip.days[0].date)
+    and running.days.all(day => day.cancelled is none)
+}
+
+// The booking's days go to the running's, one for one and in order.
+fn moves_whole(days: [SettledDay], running: Course) -> Bool {
+  places = days.filter_map(day => {
+    :transferred(new) = day.outcome else return none
+    (new.course, new.date, new.guide)
+  })
+
+  places.size == days.size and places == running.days.map(day => (running.id, day.date, day.guide))
 }
 
 // A cancelled day is settled by its own cancellation's policy.

@@ -1,7 +1,7 @@
 // Each test spoils a sound settlement, or the season under it, and expects the audit to notice.
 import ./climbing_days { record, settle }
 import ./money { Repayment }
-import ./samples { absent, day, jan, make_up, school_with }
+import ./samples { absent, buyer, cancel, day, feb, jan, make_up, school_with, series_school }
 import ./season { Promise }
 import ./settlement { Repaid }
 
@@ -156,4 +156,34 @@ test "an absence may be blamed when the thaw cost the student no prerequisite" {
   given.students[0].has = ["anchors"]
   given.students[0].bookings[1].attendance = [absent(20, "ill")]
   expect breach_after_blaming(given, 2) is none
+}
+
+// Ann and Bo are both transferred from ridge-jan to ridge-feb, which is the last course.
+fn breach_after_transfer(spoil: fn(edit Season, edit Program)) -> Breach? {
+  var given = series_school([buyer("ann", ["ridge-jan"]), buyer("bo", ["ridge-jan"])])
+  cancel(edit given, "ridge-jan")
+  var settled = settle(given)
+  spoil(edit given, edit settled.programs[0])
+  first_breach(given, settled)
+}
+
+test "an unsafe transfer is caught" {
+  expect breach_after_transfer((_, _) => {}) is none
+  expect breach_after_transfer((s, _) => s.courses[5].requires = ["anchors"])
+    == :lacks_prerequisite("ann", feb(13))
+  expect breach_after_transfer((s, _) => s.guides[1].group_limit = 1)
+    == :over_group_limit("jo", feb(13))
+}
+
+test "a transfer that the records rule out is caught" {
+  expect breach_after_transfer((s, ann) => match each(0..8) {
+    0 => s.courses[5].series = "wall"
+    1 => s.courses[5].days[1].cancelled = "thaw"
+    2 => s.courses[5].days[1].guide = "mara"
+    3 => s.as_of = feb(13)
+    4 => s.students[0].away = [feb(13)]
+    5 => s.students[0] = buyer("ann", ["ridge-jan", "ridge-feb"])
+    6 => s.cancellation_policies[0].offers_transfer = false
+    else => ann.bookings[0].days[1].outcome = repaid()
+  }) == :contradicts_records("ann", jan(26))
 }

@@ -4,11 +4,19 @@ import ./cause { Cause }
 import ./money { Repayment }
 import ./risk { Gap }
 import ./season { Booking, Cents, DayPrice }
-import ./settlement { MadeUp, Outcome, Repaid, SettledBooking, SettledDay, Status }
+import ./settlement { MadeUp, Outcome, Repaid, SettledBooking, SettledDay, Status, Transferred }
 
-pub type Fate = attended | going_ahead | made_up(MadeUp) | given_up(Cause) | repaid_earlier
+pub type Fate =
+  | attended
+  | going_ahead
+  | made_up(MadeUp)
+  | transferred(Transferred)
+  | given_up(Cause)
+  | repaid_earlier
 
 pub fn Fate.offers_make_up(self) -> Bool { self is :given_up(cause) and cause.offers_make_up() }
+
+pub fn Fate.offers_transfer(self) -> Bool { self is :given_up(cause) and cause.offers_transfer() }
 
 pub data PlannedDay { date: Date, module: Text?, gaps: List<Gap>, fate: Fate }
 
@@ -79,6 +87,7 @@ pub spec fn shows(day: SettledDay, date: Date, module: Text?, fate: Fate) -> Boo
     :attended => fate is :attended
     :going_ahead => fate is :going_ahead
     :made_up(made_up) => fate == :made_up(made_up)
+    :transferred(moved) => fate == :transferred(moved)
     :repaid(repaid) => fate == :given_up(repaid.cause) and has_no_unfair_penalty(day)
     :repaid_earlier => fate is :repaid_earlier
   }
@@ -196,6 +205,7 @@ fn outcome_of(fate: Fate, price: Cents, refunds_all: Bool) -> Outcome {
     :going_ahead => :going_ahead
     :repaid_earlier => :repaid_earlier
     :made_up(made_up) => :made_up(made_up)
+    :transferred(moved) => :transferred(moved)
     :given_up(cause) => {
       amount = if refunds_all { Repayment { cash_cents: price } } else { money.repay(price, cause) }
       :repaid(Repaid { amount, cause })
@@ -204,6 +214,7 @@ fn outcome_of(fate: Fate, price: Cents, refunds_all: Bool) -> Outcome {
 }
 
 fn status_of(days: [SettledDay], is_endangered: Bool) -> Status {
+  if days.any(day => day.outcome is :transferred(_)) { return :transferred }
   delivered = days.count(day => day.is_delivered())
   if delivered == 0 { return :lost }
   if delivered < days.size { return :partly_delivered }

@@ -14,6 +14,7 @@ pub type Catalog {
   pub readonly absence_policies: Map<Text, AbsencePolicy>,
   pub readonly courses: Map<Text, Course>,
   pub readonly make_up_days: Map<Text, MakeUpDay>,
+  open_runnings: Map<Text, List<Course>>,  // By their series.
   pub readonly source: ProofOnly<Season>,  // What it was made from, for claims to refer to.
 }
   claim @as_of == @source.as_of
@@ -70,6 +71,7 @@ pub fn Catalog.of(season: Season) -> Catalog {
     ),
     courses: by_id(season.courses, "season", "course", course => course.id),
     make_up_days: by_id(season.make_up_days, "season", "make-up day", day => day.id),
+    open_runnings: open_runnings(season),
   }
 
   catalog.check_prerequisites()
@@ -103,6 +105,27 @@ pub fn by_id<T: Copy + Owned>(
   }
 
   index
+}
+
+fn open_runnings(season: Season) -> Map<Text, List<Course>> {
+  var by_series = Map<Text, List<Course>>()
+  open = season.courses.filter(course => {
+    course.days.first() is some(first)
+      and first.date > season.as_of
+      and course.days.all(day => day.cancelled is none)
+  })
+
+  for course in open.sorted_by(course => course.days[0].date) {
+    if course.series is some(series) { by_series.get_or_insert(series, []).push(course) }
+  }
+
+  by_series
+}
+
+// The runnings of a trip's series that are still to start and have no cancelled day. The earliest
+// comes first, or on a tie the one that's listed first.
+pub fn Catalog.open_runnings_of(self, trip: Course) -> [Course] {
+  @open_runnings.get(trip.series else return []) else return []
 }
 
 // Looks up an id that the record at `place` mentions.

@@ -37,6 +37,14 @@ pub fn Cause.offers_make_up(self) -> Bool {
   }
 }
 
+pub fn Cause.offers_transfer(self) -> Bool {
+  match self {
+    :cancellation(policy) => policy.offers_transfer
+    :absence(policy) => policy.offers_transfer
+    :not_booked => false
+  }
+}
+
 pub fn Cause.tender(self) -> Tender {
   match self {
     :cancellation(policy) => policy.repay_in

@@ -1,10 +1,12 @@
 // One student's calendar, and the search for make-up days that fit it.
 import graph
 import time { Date }
+import ./facts { Group }
 import ./priority { Rank }
 import ./roster { Lesson }
 import ./season { MakeUpDay }
 import ./skills { Need, Skills, is_in_time }
+import ./transfer { Transfer, whole_group }
 
 // The make-up days that are still to run, in date order. An offer is a position in `days`.
 pub type Offers {
@@ -50,7 +52,29 @@ pub data Diary {
   away: Set<Date>,
   ranks: List<Rank>,  // One for each of the student's lessons.
   owed: List<Owed> = [],
-  needs: List<Need> = [],  // What the student's make-up days have to teach, and by when.
+  needs: List<Need> = [],          // What the student's make-up days have to teach, and by when.
+  transfers: List<Transfer> = [],  // Their dates aren't in `booked`, nor their needs in `needs`.
+}
+
+pub fn Diary.is_free_on(self, date: Date) -> Bool {
+  not @booked.has(date) and not @away.has(date) and not @transfers.any(given => given.is_on(date))
+}
+
+// The groups that the student is transferred into.
+pub fn Diary.joined_groups(self) -> Set<Group> {
+  var groups = Set<Group>()
+  for given in @transfers {
+    for day in given.running.days { groups.add(whole_group(day)) }
+  }
+
+  groups
+}
+
+fn Diary.all_needs(self) -> List<Need> { @needs + @transfers.flat_map(given => given.needs()) }
+
+// The same as `all_needs().any(test)`, but it doesn't copy them at each step of a search.
+fn Diary.has_need(self, test: fn(Need) -> Bool) -> Bool {
+  @needs.any(test) or @transfers.any(given => given.needs().any(test))
 }
 
 // The student can take all of these places, and would then have all that they need in time.
@@ -77,8 +101,7 @@ pub spec fn Diary.fits(self, offers: Offers, place: Place) -> Bool {
     and place.owed < @owed.size
     and offers.days[place.offer].date == place.date
     and offers.days[place.offer].module == @owed[place.owed].module
-    and not @booked.has(place.date)
-    and not @away.has(place.date)
+    and @is_free_on(place.date)
 }
 
 pub spec fn Diary.qualifies_for(self, places: [Place]) -> Bool {
@@ -153,9 +176,7 @@ fn Diary.options(self, offers: Offers, is_open: fn(Size) -> Bool) -> List<Place>
 
     for offer in offers.by_module.get(@owed[owed].module) else continue {
       date = offers.days[offer].date
-      if is_open(offer) and not @booked.has(date) and not @away.has(date) {
-        options.push(Place { offer, owed, date })
-      }
+      if is_open(offer) and @is_free_on(date) { options.push(Place { offer, owed, date }) }
     }
   }
 
@@ -199,7 +220,7 @@ pub fn Diary.is_served_by(self, places: [Place]) -> Bool {
 }
 
 fn Diary.is_met_by(self, known: Skills) -> Bool {
-  @needs.all(need => known.has(need.module, need.before))
+  not @has_need(need => not known.has(need.module, need.before))
 }
 
 // A make-up day is worth taking if it teaches something new, and its prerequisites are in hand.
@@ -213,7 +234,7 @@ fn Diary.is_qualified_for(self, place: Place, known: Skills) -> Bool {
 
 // The owed lessons that teach a needed module, or a prerequisite of such a lesson.
 fn Diary.useful_lessons(self) -> List<Size> {
-  var useful = List<Size>(), seen = Set<Text>(), wanted = @needs.map(need => need.module)
+  var useful = List<Size>(), seen = Set<Text>(), wanted = @all_needs().map(need => need.module)
   while wanted.pop() is some(module) {
     if not seen.add(module) { continue }
     for at, owed in @owed {
@@ -261,7 +282,7 @@ fn Diary.search(
   if @is_met_by(known) { return copy chosen }
   rest = options[try options.find_where(option => @is_ready_for(option, known))..]
   date = rest[0].date
-  if @needs.any(need => is_too_late(need, date, known)) { return none }
+  if @has_need(need => is_too_late(need, date, known)) { return none }
 
   progress = Progress {
     options_left: rest.size,
@@ -315,7 +336,7 @@ fn Diary.has_enough_dates(self, options: [Place], known: Skills) -> Bool {
 
 // The needs that are still open, with the prerequisites that they can't be met without.
 fn Diary.unmet_needs(self, known: Skills) -> List<Need> {
-  var unmet = Set<Need>(), wanted = copy @needs
+  var unmet = Set<Need>(), wanted = @all_needs()
   while wanted.pop() is some(need) {
     if known.has(need.module, need.before) or not unmet.add(need) { continue }
     if @owed.filter(owed => owed.module == need.module) is [only] {

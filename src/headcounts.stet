@@ -4,7 +4,7 @@ import ./catalog { Catalog }
 import ./facts { Group, group_on }
 import ./invalid { Invalid }
 import ./roster { Climber, Lesson }
-import ./season { MakeUpDay, Season }
+import ./season { Headcount, MakeUpDay, Season }
 
 pub type Headcounts {
   group_sizes: GroupSizes,
@@ -105,6 +105,10 @@ pub fn Headcounts.room_on(self, catalog: Catalog, day: MakeUpDay) -> Room {
     spare_places: day.spare_places - @promised_places[day.id],
     in_group: group_limit - @group_sizes[(day.guide, day.date)],
   }
+}
+
+pub fn Headcounts.room_in(self, catalog: Catalog, guide: Text, date: Date) -> Headcount {
+  catalog.guides[guide].group_limit - (@group_sizes.get((guide, date)) else 0)
 }
 
 // The day's group could take this much more than it expects.

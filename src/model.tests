@@ -22,6 +22,7 @@ fn entries_of(world: Season, student: Student, program: Program) -> List<Entry> 
       on: Date? = match outcome {
         :attended | :going_ahead => booked.date
         :made_up(made_up) => made_up.date
+        :transferred(moved) => moved.date
         :repaid(_) | :repaid_earlier => none
       }
 

@@ -3,7 +3,7 @@
 // Endangered days are taken in date order, so the most urgent has first call on the places. Each is
 // rescued or given up. Places that are left then go to the other missed modules. Last, what was
 // given up is tried again, since moving students about can open a place after it was refused.
-part proofs/planner, proofs/groups
+part transferring, proofs/planner, proofs/groups
 
 import time { Date }
 import ./billing { Fate }
@@ -15,8 +15,9 @@ import ./risk { Risk }
 import ./roster { Climber, Lesson, Roster, no_group_starts_overfull }
 import ./season { MakeUpDay, Season }
 import ./seating { Seating, gain_only_place_of, holds, lose_place_of, seated }
-import ./settlement { MadeUp }
+import ./settlement { MadeUp, Transferred }
 import ./skills { Need, Skills }
+import ./transfer { Transfer, Trip, trips_of }
 
 // A lesson that's missed or endangered, by its student's position and its own.
 data Case { student: Size, lesson: Size }
@@ -150,6 +151,7 @@ pub fn plan(
       at => diary_of(climbers[at], risks[at], ranks[at], fates[at]),
     ),
     rooms: offers.days.map(day => roster.room_on(day)),
+    trip_rooms: roster.trip_rooms(),
   )
   cases = cases_by_date(climbers, fates)
 
@@ -157,8 +159,11 @@ pub fn plan(
   rescue_endangered(edit seating, edit fates, offers, climbers, cases)
   share_leftovers(edit seating, fates, offers, climbers, cases)
   retry_losses(edit seating, edit fates, offers, climbers, cases)
+  for lost in lost_trips(roster, fates) { _ = move_trip(edit seating, offers, roster, lost) }
   revised = List.filled_by(fates.size, at => {
-    with_places(climbers[at], fates[at], ranks[at], seating.diaries[at], seating.places[at], offers)
+    diary = seating.diaries[at]
+    placed = with_places(climbers[at], fates[at], ranks[at], diary, seating.places[at], offers)
+    with_transfers(placed, diary.transfers)
   })
 
   proof every_group_has_room(Sharing { roster, offers, first, last: seating, fates: revised })

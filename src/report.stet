@@ -40,6 +40,8 @@ fn outcome_text(outcome: Outcome) -> Text {
       why = if made_up.cause is some(cause) { cause.name() } else { "promised earlier" }
       "make-up day on {made_up.date} with {made_up.guide} ({why})"
     }
+    :transferred(moved) =>
+      "transferred to {moved.course} on {moved.date} with {moved.guide} ({moved.cause.name()})"
     :repaid(repaid) => "{parts(repaid.amount)} ({repaid.cause.name()})"
     :repaid_earlier => "repaid earlier"
   }

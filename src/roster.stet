@@ -6,7 +6,8 @@ import ./facts { BookedDay }
 import ./headcounts { Headcounts, Room }
 import ./invalid { Invalid }
 import ./season {
-  Attendance, Booking, Course, CourseDay, Finding, MakeUpDay, PolicyName, Promise, Season, Student,
+  Attendance, Booking, Course, CourseDay, Finding, Headcount, MakeUpDay, PolicyName, Promise,
+  Season, Student,
 }
 import ./skills { Need }
 
@@ -163,6 +164,19 @@ pub fn Roster.room_on(self, day: MakeUpDay) -> Room {
   }
 
   @headcounts.room_on(@catalog, day)
+}
+
+// How many more the guide could take, on each day of each trip that has a series.
+pub fn Roster.trip_rooms(self) -> Map<(Text, Date), Headcount> {
+  var rooms = Map<(Text, Date), Headcount>()
+  for _, course in @catalog.courses {
+    if course.series is none { continue }
+    for day in course.days {
+      rooms[(day.guide, day.date)] = @headcounts.room_in(@catalog, day.guide, day.date)
+    }
+  }
+
+  rooms
 }
 
 pub proof fn no_group_starts_overfull(roster: Roster, group: facts.Group) {

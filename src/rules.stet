@@ -86,6 +86,7 @@ pub spec fn Entry.climbed_on(self) -> Date? {
   match @settled.outcome {
     :attended | :going_ahead => @booked.day.date
     :made_up(made_up) => made_up.date
+    :transferred(moved) => moved.date
     :repaid(_) | :repaid_earlier => none
   }
 }

@@ -124,3 +124,61 @@ pub fn book(
   season.courses.push(Course { id, requires, days })
   season.students[0].bookings.push(Booking { course: id, paid_cents, attendance })
 }
+
+pub fn feb(day: Int) -> Date { Date.of(2027, 2, day) else panic("February has that day") }
+
+pub fn mar(day: Int) -> Date { Date.of(2027, 3, day) else panic("March has that day") }
+
+// A trip with Jo, whose series is the part of its id before the hyphen.
+pub fn running(id: Text, dates: [Date], requires: [Text] = []) -> Course {
+  days = dates.map(date => CourseDay { date, guide: "jo" })
+  Course { id, series: id.cut('-').0, requires, days }
+}
+
+pub fn anchors_on(date: Date, guide: Text = "mara") -> MakeUpDay {
+  MakeUpDay { id: "{date}", date, guide, module: "anchors", spare_places: 1 }
+}
+
+// A thaw and an illness each offer a transfer. A thaw has cancelled the intro course, and its one
+// make-up place is too late for the first running of the wall.
+pub fn series_school(students: [Student]) -> Season {
+  var season = Season {
+    ..school(),
+    modules: [Module { id: "anchors" }],
+    guides: [Guide { id: "mara", group_limit: 6 }, Guide { id: "jo", group_limit: 2 }],
+    courses: [
+      Course { id: "intro", days: [day(10, "anchors", cancelled: "thaw")] },
+      running("wall-jan", [jan(23)], ["anchors"]),
+      running("wall-feb", [feb(6)], ["anchors"]),
+      running("wall-mar", [mar(6)], ["anchors"]),
+      running("ridge-jan", [jan(26), jan(27)]),
+      running("ridge-feb", [feb(13), feb(14)]),
+    ],
+    make_up_days: [anchors_on(jan(30))],
+    students,
+  }
+
+  season.cancellation_policies[0].offers_transfer = true
+  season.absence_policies[0].offers_transfer = true
+  season
+}
+
+// Has paid $210 for the intro course, $550 for the wall, and $600 for anything else.
+pub fn buyer(id: Text, courses: [Text], has: [Text] = []) -> Student {
+  bookings = courses.map(course => {
+    paid_cents = match course.cut('-').0 {
+      "intro" => 21_000
+      "wall" => 55_000
+      else => 60_000
+    }
+
+    Booking { course, paid_cents }
+  })
+
+  Student { id, has, bookings }
+}
+
+pub fn cancel(edit season: Season, id: Str, cause: Text = "thaw") {
+  edit course = season.courses.first_where(each => each.id == id) else panic("it names a course")
+  for edit cancelled in course.days { cancelled.cancelled = cause }
+}

@@ -1,16 +1,22 @@
-// Who holds which make-up place. To find one student a place, others may be moved to another day,
-// but never to one that fails a need of theirs.
+// Who holds which make-up place, and what room that leaves for transfers. To find one student a
+// place, others may be moved to another day, but never to one that fails a need of theirs.
+import time { Date }
 import ./diary { Diary, Offers, Place }
+import ./facts { Group }
 import ./headcounts { Room }
 import ./roster { Lesson }
+import ./season { Headcount }
 import ./skills { Need }
 
-// `diaries` and `places` have an entry for each student, and the others have one for each offer.
+// `diaries` and `places` have an entry for each student, and the other lists have one for each
+// offer.
 pub type Seating {
   pub diaries: List<Diary>,
   pub readonly places: List<List<Place>>,
   pub readonly rooms: List<Room>,
   holders: List<List<Size>>,
+  // The room with a guide on a date when they lead no make-up day. When they do, it's in `rooms`.
+  pub readonly trip_rooms: Map<(Text, Date), Headcount>,
   // Offers that a failed request couldn't open. A later one seldom could, so these aren't tried
   // again until their holders change. Otherwise each refusal would ask every holder to move.
   stuck: Set<Size> = Set(),
@@ -68,13 +74,17 @@ data Attempt {
   reserved: List<Size> = [],  // The offers that have been opened for those students.
 }
 
-pub fn Seating.new(take diaries: List<Diary>, take rooms: List<Room>) -> Seating {
+pub fn Seating.new(
+  take diaries: List<Diary>,
+  take rooms: List<Room>,
+  take trip_rooms: Map<(Text, Date), Headcount>,
+) -> Seating {
   claim identical(result.diaries, old diaries) and result.rooms == old rooms
   claim result.places.size == result.diaries.size and every own in result.places { own.is_empty() }
 
   places = List.filled(diaries.size, List<Place>())
   holders = List.filled(rooms.size, List<Size>())
-  Seating { diaries, places, rooms, holders }
+  Seating { diaries, places, rooms, holders, trip_rooms }
 }
 
 // The only new room is what this lesson took up.
@@ -93,7 +103,7 @@ pub spec fn gain_only_place_of(
   }
 }
 
-// Takes a student off a lesson, which leaves room on any make-up day that shares its group.
+// Takes a student off a lesson, which leaves room in its group.
 pub fn Seating.withdraw(edit self, offers: Offers, student: Size, lesson: Lesson) {
   claim @places == old @places and @changes_only(old self, student)
   claim student < @diaries.size
@@ -101,9 +111,7 @@ pub fn Seating.withdraw(edit self, offers: Offers, student: Size, lesson: Lesson
   claim gain_only_place_of(old @rooms, @rooms, offers, lesson)
 
   _ = @diaries[student].booked.swap_remove(lesson.date)
-  offer = offers.led_by(lesson.guide, lesson.date) else return
-  @rooms[offer].in_group += 1
-  if lesson.promised_day is not none { @rooms[offer].spare_places += 1 }
+  @free_room(offers, group_of(lesson))
 }
 
 // The lesson takes up its room again, and there's no other change.
@@ -132,19 +140,74 @@ pub fn Seating.readmit(
     identical(@diaries, old @diaries) and @rooms == old @rooms
   }
 
-  offer = offers.led_by(lesson.guide, lesson.date) else return @adopt(offers, student, diary)
-  room = @rooms[offer]
-  smaller = Room {
-    in_group: room.in_group - 1,
-    spare_places: room.spare_places - Int(lesson.promised_day is not none),
+  if not @take_room(offers, group_of(lesson)) { return false }
+  if @rebook(offers, student, diary) { return true }
+  @free_room(offers, group_of(lesson))
+  false
+}
+
+// Gives a student a diary that may have other transfers, if their groups have room and the
+// student's own places and the empty ones can serve it.
+pub fn Seating.rebook(edit self, offers: Offers, student: Size, take diary: Diary) -> Bool {
+  (held, wanted) = (@diaries[student].joined_groups(), diary.joined_groups())
+  joining = wanted.difference(held)
+  if not @join(offers, joining) { return false }
+  is_served = @adopt(offers, student, diary)
+  @leave(offers, if is_served { held.difference(wanted) } else { joining })
+  is_served
+}
+
+// Takes room for one in all of these groups, or in none.
+fn Seating.join(edit self, offers: Offers, groups: Set<Group>) -> Bool {
+  var joined = Set<Group>()
+  for group in groups {
+    if not @take_room(offers, group) {
+      @leave(offers, joined)
+      return false
+    }
+
+    joined.add(group)
   }
 
-  if @holders[offer].size > min(smaller.spare_places, smaller.in_group) { return false }
-  proof seated_are_listed(@places, offer, @holders[offer])
-  @rooms[offer] = smaller
-  if @adopt(offers, student, diary) { return true }
-  @rooms[offer] = room
-  false
+  true
+}
+
+fn Seating.leave(edit self, offers: Offers, groups: Set<Group>) {
+  for group in groups { @free_room(offers, group) }
+}
+
+// A promised place takes up one of its make-up day's spare places, as well as room with its guide.
+pub fn group_of(lesson: Lesson) -> Group {
+  Group { guide: lesson.guide, date: lesson.date, is_make_up_only: lesson.promised_day is not none }
+}
+
+fn Seating.has_room(self, offers: Offers, group: Group) -> Bool {
+  offer = offers.led_by(group.guide, group.date)
+    else return @trip_rooms.get((group.guide, group.date)) is some(left) and left > 0
+  (room, taken) = (@rooms[offer], @holders[offer].size)
+  taken < room.in_group and (taken < room.spare_places or not group.is_make_up_only)
+}
+
+fn Seating.take_room(edit self, offers: Offers, group: Group) -> Bool {
+  if not @has_room(offers, group) { return false }
+  if offers.led_by(group.guide, group.date) is some(offer) {
+    proof seated_are_listed(@places, offer, @holders[offer])
+    @rooms[offer].in_group -= 1
+    if group.is_make_up_only { @rooms[offer].spare_places -= 1 }
+  } else {
+    @trip_rooms[(group.guide, group.date)] -= 1
+  }
+
+  true
+}
+
+fn Seating.free_room(edit self, offers: Offers, group: Group) {
+  if offers.led_by(group.guide, group.date) is some(offer) {
+    @rooms[offer].in_group += 1
+    if group.is_make_up_only { @rooms[offer].spare_places += 1 }
+  } else {
+    @trip_rooms.get_or_insert((group.guide, group.date), 0) += 1
+  }
 }
 
 // Gives a student a new diary, if their own places and the empty ones can serve it.

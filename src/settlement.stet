@@ -22,19 +22,29 @@ pub data SettledBooking {
 
 pub table Status   | words: Str {
   unchanged        | "unchanged"
-  made_up          | "made up"  // Every day is delivered, and some of them on make-up days.
-  rescued          | "rescued"  // It was endangered, but every day is delivered.
+  made_up          | "made up"      // Every day is delivered, and some of them on make-up days.
+  rescued          | "rescued"      // It was endangered, but every day is delivered.
+  transferred      | "transferred"  // Every day is moved to a later running of the trip.
   partly_delivered | "partly delivered"
   lost             | "lost"  // No day is delivered.
 }
 
 pub data SettledDay { date: Date, module: Text?, price_cents: Cents, outcome: Outcome }
 
-// A day has just one outcome, so it can't be both made up and repaid.
-pub type Outcome = attended | going_ahead | made_up(MadeUp) | repaid(Repaid) | repaid_earlier
+// A day has just one outcome, so one that's made up or transferred can't be repaid too.
+pub type Outcome =
+  | attended
+  | going_ahead
+  | made_up(MadeUp)
+  | transferred(Transferred)
+  | repaid(Repaid)
+  | repaid_earlier
 
 // There's no cause if an earlier settlement promised the place.
 pub data MadeUp { make_up_day: Text, date: Date, guide: Text, cause: Cause? }
+
+// The new running, and its day that stands for this one.
+pub data Transferred { course: Text, date: Date, guide: Text, cause: Cause }
 
 pub data Repaid { amount: Repayment, cause: Cause }
 
@@ -47,11 +57,12 @@ pub fn SettledDay.repayment(self) -> Repayment {
   if @outcome is :repaid(repaid) { repaid.amount } else { Repayment {} }
 }
 
-// Why the day is repaid or made up, if it's this settlement that does so.
+// Why the day is repaid, made up or transferred, if it's this settlement that does so.
 pub fn SettledDay.cause(self) -> Cause? {
   match @outcome {
     :repaid(repaid) => repaid.cause
     :made_up(made_up) => made_up.cause
+    :transferred(moved) => moved.cause
     :attended | :going_ahead | :repaid_earlier => none
   }
 }

@@ -1,0 +1,196 @@
+// Transfers are tested through `settle`.
+import ./climbing_days { settle }
+import ./money { Repayment }
+import ./report
+import ./samples { absent, anchors_on, buyer, cancel, feb, jan, mar, running, series_school }
+import ./season { Attendance, Season }
+
+// A line for each student, with the status of each booking and the new date of each day that moves.
+fn outline(given: Season) -> List<Text> {
+  settle(given).programs.map(program => {
+    program.bookings
+      .map(booking => {
+        moves = booking.days.map(settled => match settled.outcome {
+          :made_up(place) => " {place.date}"
+          :transferred(moved) => " {moved.course} {moved.date}"
+          else => ""
+        })
+
+        "{booking.status.words}{moves.join("")}"
+      })
+      .join(", ")
+  })
+}
+
+fn totals(given: Season) -> List<Repayment> { settle(given).programs.map(program => program.total) }
+
+fn cash(dollars: Size) -> Repayment { Repayment { cash_cents: 100 * dollars } }
+
+const made_up = "made up 2027-01-30"
+const to_feb = "transferred wall-feb 2027-02-06"
+const to_mar = "transferred wall-mar 2027-03-06"
+const to_ridge = "transferred ridge-feb 2027-02-13 ridge-feb 2027-02-14"
+
+// Ann's make-up day comes a week too late for her trip.
+fn too_late() -> Season { series_school([buyer("ann", ["intro", "wall-jan"])]) }
+
+// These students have anchors, and a thaw has cancelled their trip.
+fn thawed(course: Text, ids: [Text] = ["ann"]) -> Season {
+  var given = series_school(ids.map(id => buyer(id, [course], has: ["anchors"])))
+  cancel(edit given, course)
+  given
+}
+
+test "a trip that a make-up day is too late for is transferred, and no money moves" {
+  expect report.text_of(settle(too_late())) == """
+    ann: cash $0.00, credit $0.00
+      intro, paid $210.00: made up
+        2027-01-10  anchors  make-up day on 2027-01-30 with mara (thaw)
+      wall-jan, paid $550.00: transferred
+        endangered for lack of anchors (thaw)
+        2027-01-23  trip day  transferred to wall-feb on 2027-02-06 with jo (thaw)
+
+    In all: cash $0.00, credit $0.00
+
+    """
+}
+
+test "a trip that can be rescued doesn't move" {
+  given = Season { ..too_late(), make_up_days: [anchors_on(jan(16))] }
+  expect outline(given) == ["made up 2027-01-16, rescued"] and totals(given) == [cash(0)]
+}
+
+test "a trip is repaid if no make-up day teaches what the later runnings need" {
+  given = Season { ..too_late(), make_up_days: [] }
+  expect outline(given) == ["lost, lost"] and totals(given) == [cash(760)]
+}
+
+test "a trip is repaid if its policy offers no transfer, it has no series or the student declines" {
+  var given = too_late()
+  match each(0..3) {
+    0 => given.cancellation_policies[0].offers_transfer = false
+    1 => for edit course in given.courses { course.series = none }
+    else => given.students[0].away = [feb(6), mar(6)]
+  }
+
+  expect outline(given) == ["{made_up}, lost"] and totals(given) == [cash(550)]
+}
+
+test "a running is passed over if it doesn't suit" {
+  var given = too_late()
+  match each(0..5) {
+    0 => given.students[0].away = [feb(6)]
+    1 => cancel(edit given, "wall-feb")
+    2 => given.make_up_days = [anchors_on(feb(6))]
+    3 => given.courses[2] = running("wall-feb", [feb(6), feb(7)])
+    else => given.courses[2].series = "ridge"
+  }
+
+  expect outline(given) == ["made up {given.make_up_days[0].date}, {to_mar}"]
+  expect totals(given) == [cash(0)]
+}
+
+test "a running has to start after today, and after the trip's own first day" {
+  var given = thawed("wall-jan")
+  given.courses.push(running("wall-early", [jan(each(22, 23))]))
+  expect outline(given) == [to_feb]
+  given.as_of = feb(6)
+  expect outline(given) == [to_mar]
+}
+
+test "the earliest running is chosen, and on a tie the one that's listed first" {
+  var given = thawed("wall-jan")
+  given.courses.reverse()
+  given.courses.push(running("wall-also", [feb(6)]))
+  expect outline(given) == [to_feb]
+}
+
+test "a running is passed over if the student has booked it, or is climbing or absent that day" {
+  var given = thawed("wall-jan")
+  given.courses.push(running("hike", [feb(6)]))
+  given.students = [buyer("ann", ["wall-jan", each("wall-feb", "hike")], has: ["anchors"])]
+  edit other = given.students[0].bookings[1]
+  step = each(0..3)
+  if step == 1 {
+    other.attendance = [Attendance { date: feb(6), absent: "no-show" }]
+  }
+
+  if step == 2 { other.repaid = [feb(6)] }
+  moved = if step == 2 and other.course == "hike" { to_feb } else { to_mar }
+  expect outline(given) == ["{moved}, {if step == 0 { "unchanged" } else { "lost" }}"]
+}
+
+test "two of a student's trips aren't moved to one date" {
+  var given = series_school([buyer("ann", ["ridge-jan", "wall-jan"], has: ["anchors"])])
+  given.courses[5] = running("ridge-feb", [feb(5), feb(6)])
+  for id in ["ridge-jan", "wall-jan"] { cancel(edit given, id) }
+  expect outline(given) == ["lost, {to_feb}"]
+}
+
+test "it's the new running's prerequisites that count" {
+  var given = Season { ..too_late(), make_up_days: [] }
+  given.courses[3].requires = []
+  expect outline(given) == ["lost, {to_mar}"] and totals(given) == [cash(210)]
+}
+
+test "a booked student keeps their place, and the first listed gets the last one" {
+  var given = thawed("wall-jan", ["ann", "bo"])
+  given.students.push(buyer("cy", ["wall-feb"], has: ["anchors"]))
+  expect outline(given) == [to_feb, to_mar, "unchanged"] and settle(given).total == cash(0)
+
+  // Without anchors, Cy is taken off the trip, which leaves room on it.
+  given.students[2].has = []
+  expect outline(given) == [to_feb, to_feb, "lost"]
+}
+
+test "a running shares its guide's limit with a make-up day" {
+  var given = thawed("wall-jan", ["ann", "bo"])
+  given.make_up_days = [anchors_on(feb(6), "jo")]
+  given.make_up_days[0].other_students = 1
+  given.make_up_days[0].spare_places = each(0, 1)
+  expect outline(given) == [to_feb, to_mar]
+}
+
+test "a trip of several days moves whole, and its days pair up in order" {
+  expect outline(thawed("ridge-jan")) == [to_ridge] and totals(thawed("ridge-jan")) == [cash(0)]
+}
+
+test "a partly delivered trip isn't transferred" {
+  var given = thawed("ridge-jan")
+  given.courses[4].days[1].cancelled = none
+  expect settle(given).programs[0].bookings[0].days[1].outcome == :going_ahead
+  expect totals(given) == [Repayment { credit_cents: 30_000 }]
+}
+
+test "a trip isn't transferred if a day was repaid, or has a cause that offers no transfer" {
+  var given = thawed("ridge-jan")
+  was_repaid = each(false, true)
+  if was_repaid {
+    given.students[0].bookings[0].repaid = [jan(each(26, 27))]
+  } else {
+    given.courses[4].days[each(0, 1)].cancelled = "road"
+  }
+
+  expect outline(given) == ["lost"] and totals(given) == [cash(if was_repaid { 300 } else { 600 })]
+}
+
+test "a running needs room on every day, and a refusal takes up none" {
+  var given = thawed("ridge-jan")
+  given.courses += [running("hike", [feb(14)]), running("pitch-jan", [jan(28)])]
+  given.students += [buyer("bo", ["hike"]), buyer("cy", ["hike"])]
+  expect totals(given) == [cash(600), cash(0), cash(0)]
+
+  given.courses.push(running("pitch-feb", [feb(13)]))
+  given.students += [buyer("di", ["pitch-jan"]), buyer("ed", ["pitch-jan"])]
+  cancel(edit given, "pitch-jan")
+  expect outline(given)[3..].all(line => line == "transferred pitch-feb 2027-02-13")
+}
+
+test "notice of illness gets a transfer with no penalty, and a no-show gets none" {
+  var given = series_school([buyer("ann", ["wall-jan"], has: ["anchors"])])
+  given.students[0].bookings[0].attendance = [absent(23, "ill")]
+  expect outline(given) == [to_feb] and totals(given) == [cash(0)]
+  expect settle(given).programs[0].bookings[0].days[0].cause()?.name() == "ill"
+  given.students[0].bookings[0].attendance = [absent(23, "no-show")]
+  expect totals(given) == [Repayment { penalty_cents: 55_000 }]
+}

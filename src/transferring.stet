@@ -1,0 +1,41 @@
+// Moves lost trips to later runnings.
+part of planner
+
+data LostTrip { student: Size, trip: Trip }
+
+// The trips that are owed a transfer, earliest first. On one date, the student who's listed first
+// comes first.
+fn lost_trips(roster: Roster, fates: [List<Fate>]) -> List<LostTrip> {
+  var trips = List<LostTrip>()
+  for student, climber in roster.climbers {
+    for trip in trips_of(roster.catalog, climber.student) {
+      if trip.is_owed_a_transfer(fates[student]) { trips.push(LostTrip { student, trip }) }
+    }
+  }
+
+  trips.sorted_by(lost => lost.trip.course.days[0].date)
+}
+
+// Tries to move a trip to the earliest running that will take it.
+fn move_trip(edit seating: Seating, offers: Offers, roster: Roster, lost: LostTrip) -> Bool {
+  LostTrip { student, trip } = lost
+  own = seating.diaries[student]
+  for running in roster.catalog.open_runnings_of(trip.course) {
+    if not trip.can_move_to(running, roster.climbers[student].student) { continue }
+    if not running.days.all(day => own.is_free_on(day.date)) { continue }
+    asking = Diary { ..own, transfers: own.transfers + [Transfer { trip, running }] }
+    if seating.rebook(offers, student, asking) { return true }
+  }
+
+  false
+}
+
+// Old and new days pair up in order.
+fn with_transfers(fates: [Fate], transfers: [Transfer]) -> List<Fate> {
+  List.filled_by(fates.size, at => {
+    given = transfers.first_where(each => each.trip.has_lesson(at)) else return fates[at]
+    day = given.running.days[at - given.trip.first_lesson]
+    :given_up(cause) = fates[at] else panic("only a trip that's wholly lost is transferred")
+    :transferred(Transferred { course: given.running.id, date: day.date, guide: day.guide, cause })
+  })
+}
