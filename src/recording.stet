@@ -11,13 +11,12 @@ pub spec fn is_recorded(before: Student, program: Program, after: Student) -> Bo
     and program.bookings.size == before.bookings.size
     and every at, booking in before.bookings {
       has_days_recorded(booking, program.bookings[at].days, after.bookings[at])
+        and has_absences_kept(booking, program.bookings[at].days, after.away)
     }
 }
 
 pub spec fn has_days_recorded(before: Booking, days: [SettledDay], after: Booking) -> Bool {
-  after.course == before.course
-    and after.paid_cents == before.paid_cents
-    and after.attendance == before.attendance
+  after.paid_cents == before.paid_cents
     // No repayment is forgotten, and none is invented.
     and after.repaid
       == before.repaid + days.filter(day => day.outcome is :repaid(_)).map(day => day.date)
@@ -25,7 +24,23 @@ pub spec fn has_days_recorded(before: Booking, days: [SettledDay], after: Bookin
       .filter(day => not day.is_delivered())
       .map(day => DayPrice { date: day.date, cents: day.price_cents })
     and has_promises_recorded(before.promises, days, after.promises)
-    and has_findings_recorded(before.findings, days, after.findings)
+    and if new_running(days) is some(course) {
+      after.course == course
+        and after.transferred_from == before.course
+        and after.attendance.is_empty()
+        and has_findings_carried(before.findings, days, after.findings)
+    } else {
+      after.course == before.course
+        and after.transferred_from == before.transferred_from
+        and after.attendance == before.attendance
+        and has_findings_recorded(before.findings, days, after.findings)
+    }
+}
+
+// A transfer clears the booking's attendance, but the student still can't come on those dates.
+spec fn has_absences_kept(booking: Booking, days: [SettledDay], away: [Date]) -> Bool {
+  new_running(days) is none
+    or every record in booking.attendance { record.absent is none or away.has(record.date) }
 }
 
 // A promise stands until its day is settled afresh, and there's a new one for each new place.
@@ -65,12 +80,46 @@ spec fn has_findings_recorded(before: [Finding], days: [SettledDay], after: [Fin
   }
 }
 
+// Each new day has just the cancellations of the day that it stands for, and none of its absences.
+spec fn has_findings_carried(before: [Finding], days: [SettledDay], after: [Finding]) -> Bool {
+  every finding: Finding {
+    after.has(finding) == any day in days { is_carried(finding, before, day) }
+  }
+}
+
+spec fn is_carried(finding: Finding, before: [Finding], day: SettledDay) -> Bool {
+  day.outcome is :transferred(moved)
+    and finding.date == moved.date
+    and finding.promised_for is none
+    and finding.cause is :cancellation(name)
+    and ((moved.cause is :cancellation(policy) and policy.cause == name)
+      or any earlier in before { earlier.date == day.date and earlier.cause == finding.cause })
+}
+
 pub fn record_program(edit student: Student, program: Program, make_up_days: [MakeUpDay]) {
   require program.bookings.size == student.bookings.size
   claim is_recorded(old student, program, student)
 
   keep_declined_dates(edit student.away, student.bookings, make_up_days)
-  for at, booking in program.bookings { record_booking(edit student.bookings[at], booking) }
+  for at, booking in program.bookings {
+    if new_running(booking.days) is not none {
+      keep_absences(edit student.away, student.bookings[at])
+    }
+
+    record_booking(edit student.bookings[at], booking)
+  }
+}
+
+// A booking moves whole, so its first day says where to.
+fn new_running(days: [SettledDay]) -> Text? { days.first()?.transfer()?.course }
+
+fn keep_absences(edit away: List<Date>, booking: Booking) {
+  claim every date in old away { away.has(date) }
+  claim every record in booking.attendance { record.absent is none or away.has(record.date) }
+
+  for record in booking.attendance {
+    if record.absent is not none { away.push_unique(record.date) }
+  }
 }
 
 // A promise that the student declined is about to be replaced, but they still can't come that day.
@@ -96,7 +145,13 @@ fn record_booking(edit booking: Booking, settled: SettledBooking) {
     .filter(day => not day.is_delivered())
     .map(day => DayPrice { date: day.date, cents: day.price_cents })
   record_promises(edit booking.promises, settled.days)
-  record_findings(edit booking.findings, settled.days)
+  if new_running(settled.days) is some(course) {
+    booking.transferred_from = replace(edit booking.course, course)
+    booking.attendance.clear()
+    booking.findings = carried_findings(booking.findings, settled.days)
+  } else {
+    record_findings(edit booking.findings, settled.days)
+  }
 }
 
 fn record_promises(edit promises: List<Promise>, days: [SettledDay]) {
@@ -121,4 +176,21 @@ fn record_findings(edit findings: List<Finding>, days: [SettledDay]) {
     promised_for: Date? = if day.outcome is :made_up(made_up) { made_up.date } else { none }
     findings.push_unique(Finding { date: day.date, cause, promised_for })
   }
+}
+
+// A day's older cancellations stay ahead of its new one, since the first is the one that applies.
+fn carried_findings(findings: [Finding], days: [SettledDay]) -> List<Finding> {
+  claim has_findings_carried(findings, days, result)
+
+  var carried = List<Finding>()
+  for day in days {
+    moved = day.transfer() else continue
+    var causes = findings.filter(finding => finding.date == day.date).map(finding => finding.cause)
+    if moved.cause.policy_name() is some(cause) { causes.push(cause) }
+    for cause in causes {
+      if cause is :cancellation(_) { carried.push_unique(Finding { date: moved.date, cause }) }
+    }
+  }
+
+  carried
 }

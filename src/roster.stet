@@ -280,7 +280,10 @@ fn lessons_of(
   check_dates(course, place, "day", booking.attendance.map(record => record.date))
   check_dates(course, place, "settled day", settled_dates)
   for finding in booking.findings {
-    if not settled_dates.has(finding.date) {
+    is_carried_over = booking.transferred_from is not none
+      and finding.cause is :cancellation(_)
+      and course.days.any(day => day.date == finding.date)
+    if not settled_dates.has(finding.date) and not is_carried_over {
       fail Invalid { place, flaw: :unknown("settled day {finding.date}") }
     }
   }

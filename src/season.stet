@@ -86,12 +86,14 @@ pub data Booking {
   repaid_prices: List<DayPrice> = [],  // What those days were worth then, in date order.
   promises: List<Promise> = [],
   findings: List<Finding> = [],
+  transferred_from: Text? = none,  // The running that an earlier settlement last moved it from.
 }
 
 pub data DayPrice { date: Date, cents: Cents }
 
 // What an earlier settlement found to be the cause of missing the course's day on `date`. Once a
-// promise has been replaced, nothing else may show that a cancellation had a part in it.
+// promise has been replaced, nothing else may show that a cancellation had a part in it. A day that
+// was transferred for a cancellation has one under its new date.
 pub data Finding {
   date: Date,
   cause: PolicyName,

@@ -57,6 +57,10 @@ pub fn SettledDay.repayment(self) -> Repayment {
   if @outcome is :repaid(repaid) { repaid.amount } else { Repayment {} }
 }
 
+pub fn SettledDay.transfer(self) -> Transferred? {
+  if @outcome is :transferred(moved) { moved } else { none }
+}
+
 // Why the day is repaid, made up or transferred, if it's this settlement that does so.
 pub fn SettledDay.cause(self) -> Cause? {
   match @outcome {

@@ -1,9 +1,11 @@
-// Transfers are tested through `settle`.
-import ./climbing_days { settle }
+// Transfers are tested through `settle` and `record`.
+import time { Date }
+import ./climbing_days { record, settle }
+import ./invalid { Invalid }
 import ./money { Repayment }
 import ./report
 import ./samples { absent, anchors_on, buyer, cancel, feb, jan, mar, running, series_school }
-import ./season { Attendance, Season }
+import ./season { Attendance, Booking, Finding, Season }
 
 // A line for each student, with the status of each booking and the new date of each day that moves.
 fn outline(given: Season) -> List<Text> {
@@ -193,4 +195,121 @@ test "notice of illness gets a transfer with no penalty, and a no-show gets none
   expect settle(given).programs[0].bookings[0].days[0].cause()?.name() == "ill"
   given.students[0].bookings[0].attendance = [absent(23, "no-show")]
   expect totals(given) == [Repayment { penalty_cents: 55_000 }]
+}
+
+fn recorded(given: Season) -> Season { record(given, settle(given)) }
+
+// Moves on to the day after `date`. Ann came to any make-up day, but not to her last booking.
+fn miss_trip(edit given: Season, date: Date) {
+  given.as_of = date.plus_days(1) else panic("the date is in 2027")
+  edit bookings = given.students[0].bookings
+  for edit promise in bookings[0].promises { promise.attended = true }
+  bookings[bookings.size - 1].attendance.push(Attendance { date, absent: "no-show" })
+}
+
+test "a recorded transfer is a booking of the new running, which goes ahead" {
+  second = recorded(too_late())
+  expect second.students[0].bookings[1] == Booking {
+    course: "wall-feb",
+    paid_cents: 55_000,
+    findings: [Finding { date: feb(6), cause: :cancellation("thaw") }],
+    transferred_from: "wall-jan",
+  }
+
+  expect outline(second) == ["{made_up}, unchanged"] and recorded(second) == second
+}
+
+test "a recorded transfer holds its new place, and frees its old one" {
+  var second = recorded(too_late())
+  for id in ["cy", "bo"] {
+    second.students.insert(0, buyer(id, ["wall-jan"], has: ["anchors"]))
+  }
+
+  expect outline(second) == ["unchanged", "unchanged", "{made_up}, unchanged"]
+  cancel(edit second, "wall-jan")
+  expect outline(second) == [to_feb, to_mar, "{made_up}, unchanged"]
+}
+
+test "missing a trip that was moved for a thaw has no penalty, however often it moves" {
+  var second = recorded(too_late())
+  miss_trip(edit second, feb(6))
+  expect outline(second) == ["{made_up}, {to_mar}"] and totals(second) == [cash(0)]
+  expect settle(second).programs[0].bookings[1].days[0].cause()?.name() == "thaw"
+
+  var third = recorded(second)
+  miss_trip(edit third, mar(6))
+  expect totals(third) == [cash(550)] and totals(recorded(third)) == [cash(0)]
+
+  second.students[0].away.push(mar(6))
+  expect totals(second) == [cash(550)]
+}
+
+test "a transferred trip can be endangered, and then repaid, rescued or transferred again" {
+  var second = recorded(too_late())
+  second.make_up_days[0].cancelled = "thaw"
+  expect totals(second) == [cash(760)]
+  second.make_up_days.push(anchors_on(feb(20)))
+  expect outline(second) == ["made up 2027-02-20, {to_mar}"] and totals(second) == [cash(0)]
+  second.make_up_days.push(anchors_on(feb(5)))
+  expect outline(second) == ["made up 2027-02-05, rescued"]
+}
+
+fn recorded_after_illness() -> Season {
+  var first = series_school([buyer("ann", ["wall-jan"], has: ["anchors"])])
+  first.students[0].bookings[0].attendance = [absent(23, "ill")]
+  recorded(first)
+}
+
+test "an absence isn't carried over as a cause" {
+  var second = recorded_after_illness()
+  miss_trip(edit second, feb(6))
+  expect outline(second) == ["lost"] and totals(second) == [Repayment { penalty_cents: 55_000 }]
+}
+
+test "a date of absence still isn't offered once its trip has moved" {
+  var second = recorded_after_illness()
+  second.students[0].bookings += buyer("ann", ["intro"]).bookings
+  second.students[0].has = []
+  second.make_up_days.push(anchors_on(jan(23)))
+  expect outline(second) == ["rescued, {made_up}"]
+}
+
+test "each day carries only its own cancellation" {
+  var first = thawed("ridge-jan")
+  first.courses[4].days[1].cancelled = none
+  first.students[0].bookings[0].attendance = [absent(27, "ill")]
+  expect outline(first) == [to_ridge]
+
+  var second = recorded(first)
+  (missed, climbed, total) = each(
+    (13, 14, Repayment { credit_cents: 30_000 }),
+    (14, 13, Repayment { penalty_cents: 30_000 }),
+  )
+  miss_trip(edit second, feb(missed))
+  second.students[0].bookings[0].attendance.push(Attendance { date: feb(climbed), attended: true })
+  expect totals(second) == [total]
+}
+
+test "the new running's own cancellation decides whether the trip moves again" {
+  var second = recorded(thawed("wall-jan"))
+  cancel(edit second, "wall-feb", "road")
+  expect totals(second) == [cash(550)]
+  second.cancellation_policies[1].offers_transfer = true
+  expect recorded(second).students[0].bookings[0].findings
+    == ["thaw", "road"].map(cause => Finding { date: mar(6), cause: :cancellation(cause) })
+}
+
+test "only a transferred day's cancellation can be on record before the day is settled" {
+  var second = recorded(thawed("wall-jan"))
+  edit booking = second.students[0].bookings[0]
+  match each(0..3) {
+    0 => booking.transferred_from = none
+    1 => booking.findings[0].cause = :absence("ill")
+    else => second.courses[2].days[0].date = feb(7)
+  }
+
+  expect settle(second) fails Invalid {
+    place: "student ann, course wall-feb",
+    flaw: :unknown("settled day 2027-02-06"),
+  }
 }
