@@ -1,8 +1,9 @@
 // Shares the make-up places among the students.
 //
 // Endangered days are taken in date order, so the most urgent has first call on the places. Each is
-// rescued or given up. Places that are left then go to the other missed modules. Last, what was
-// given up is tried again, since moving students about can open a place after it was refused.
+// rescued or given up. Places that are left then go to the other missed modules. Next, what was
+// given up is tried again, since moving students about can open a place after it was refused. Last,
+// trips that are still lost are transferred.
 part transferring, proofs/planner, proofs/groups
 
 import time { Date }
@@ -159,7 +160,7 @@ pub fn plan(
   rescue_endangered(edit seating, edit fates, offers, climbers, cases)
   share_leftovers(edit seating, fates, offers, climbers, cases)
   retry_losses(edit seating, edit fates, offers, climbers, cases)
-  for lost in lost_trips(roster, fates) { _ = move_trip(edit seating, offers, roster, lost) }
+  transfer_lost_trips(edit seating, fates, offers, roster, cases)
   revised = List.filled_by(fates.size, at => {
     diary = seating.diaries[at]
     placed = with_places(climbers[at], fates[at], ranks[at], diary, seating.places[at], offers)

@@ -141,26 +141,38 @@ pub fn Seating.readmit(
   }
 
   if not @take_room(offers, group_of(lesson)) { return false }
-  if @rebook(offers, student, diary) { return true }
+  if @rebook(offers, student, diary, may_move_others: false) { return true }
   @free_room(offers, group_of(lesson))
   false
 }
 
-// Gives a student a diary that may have other transfers, if their groups have room and the
-// student's own places and the empty ones can serve it.
-pub fn Seating.rebook(edit self, offers: Offers, student: Size, take diary: Diary) -> Bool {
+// Gives a student a diary that may have other transfers, if their groups have room and there are
+// places to serve it.
+pub fn Seating.rebook(
+  edit self,
+  offers: Offers,
+  student: Size,
+  take diary: Diary,
+  may_move_others: Bool,
+) -> Bool {
   (held, wanted) = (@diaries[student].joined_groups(), diary.joined_groups())
   joining = wanted.difference(held)
-  if not @join(offers, joining) { return false }
-  is_served = @adopt(offers, student, diary)
+  if not @join(offers, joining, may_move_others) { return false }
+  is_served = if may_move_others {
+    @make_way_for(offers, student, diary)
+  } else {
+    @adopt(offers, student, diary)
+  }
+
   @leave(offers, if is_served { held.difference(wanted) } else { joining })
   is_served
 }
 
 // Takes room for one in all of these groups, or in none.
-fn Seating.join(edit self, offers: Offers, groups: Set<Group>) -> Bool {
+fn Seating.join(edit self, offers: Offers, groups: Set<Group>, may_move_others: Bool) -> Bool {
   var joined = Set<Group>()
   for group in groups {
+    if may_move_others { @open_room(offers, group) }
     if not @take_room(offers, group) {
       @leave(offers, joined)
       return false
@@ -186,6 +198,15 @@ fn Seating.has_room(self, offers: Offers, group: Group) -> Bool {
     else return @trip_rooms.get((group.guide, group.date)) is some(left) and left > 0
   (room, taken) = (@rooms[offer], @holders[offer].size)
   taken < room.in_group and (taken < room.spare_places or not group.is_make_up_only)
+}
+
+// If the group is full, tries to move someone off its make-up day.
+fn Seating.open_room(edit self, offers: Offers, group: Group) {
+  offer = offers.led_by(group.guide, group.date) else return
+  if @has_room(offers, group) or @stuck.has(offer) { return }
+  var attempt = Attempt { tried: @stuck }
+  @open_place(offers, offer, edit attempt)
+  if not @has_room(offers, group) { @stuck = attempt.tried }
 }
 
 fn Seating.take_room(edit self, offers: Offers, group: Group) -> Bool {
@@ -222,6 +243,25 @@ pub fn Seating.adopt(edit self, offers: Offers, student: Size, take diary: Diary
   true
 }
 
+// Like `adopt`, but other students may be moved.
+fn Seating.make_way_for(edit self, offers: Offers, student: Size, take diary: Diary) -> Bool {
+  earlier = replace(edit @diaries[student], diary)
+  if @request(offers, student) { return true }
+  @diaries[student] = earlier
+  false
+}
+
+// Takes back each place that no day depends on.
+pub fn Seating.release_leftovers(edit self, offers: Offers) {
+  for student in 0..@diaries.size {
+    var diary = copy @diaries[student]
+    diary.needs.retain(need => need.before is not none)
+    _ = @adopt(offers, student, diary)  // Their own places are always enough.
+  }
+
+  @stuck.clear()
+}
+
 // Tries to meet more of a student's needs, as well as all those that were met before.
 pub fn Seating.provide(edit self, offers: Offers, student: Size, needs: [Need]) -> Bool {
   claim if (old self).serves_everyone(offers) { @serves_everyone(offers) }
@@ -234,10 +274,14 @@ pub fn Seating.provide(edit self, offers: Offers, student: Size, needs: [Need]) 
   earlier_count = @diaries[student].needs.size
   @diaries[student].add_needs(needs)
   if @diaries[student].is_served_by(@places[student]) { return true }
+  if @request(offers, student) { return true }
+  @diaries[student].needs.truncate(earlier_count)
+  false
+}
 
+fn Seating.request(edit self, offers: Offers, student: Size) -> Bool {
   var attempt = Attempt { tried: @stuck }
   if @arrange(offers, student, leaving: none, edit attempt) { return true }
-  @diaries[student].needs.truncate(earlier_count)
   @stuck = attempt.tried
   false
 }

@@ -4,8 +4,10 @@ import ./climbing_days { record, settle }
 import ./invalid { Invalid }
 import ./money { Repayment }
 import ./report
-import ./samples { absent, anchors_on, buyer, cancel, feb, jan, mar, running, series_school }
-import ./season { Attendance, Booking, Finding, Season }
+import ./samples {
+  absent, anchors_on, buyer, cancel, day, feb, jan, make_up, mar, running, series_school,
+}
+import ./season { Attendance, Booking, Course, Finding, Module, Season }
 
 // A line for each student, with the status of each booking and the new date of each day that moves.
 fn outline(given: Season) -> List<Text> {
@@ -195,6 +197,67 @@ test "notice of illness gets a transfer with no penalty, and a no-show gets none
   expect settle(given).programs[0].bookings[0].days[0].cause()?.name() == "ill"
   given.students[0].bookings[0].attendance = [absent(23, "no-show")]
   expect totals(given) == [Repayment { penalty_cents: 55_000 }]
+}
+
+test "a scarce place goes to a rescue, then to a transfer, and then to any other missed module" {
+  var given = series_school([buyer("di", ["intro"]), buyer("ann", ["intro", "wall-jan"])])
+  expect outline(given) == ["lost", "{made_up}, {to_feb}"]
+  expect totals(given) == [cash(210), cash(0)]
+
+  given.students.push(buyer("bo", ["intro", "wall-feb"]))
+  expect outline(given) == ["lost", "lost, lost", "{made_up}, rescued"]
+  expect totals(given) == [cash(210), cash(760), cash(0)]
+}
+
+test "of two transfers, the trip that starts earlier comes first" {
+  var given = series_school([buyer("bo", ["intro", "wall-feb"]), too_late().students[0]])
+  cancel(edit given, "wall-feb")
+  expect outline(given) == ["lost, lost", "{made_up}, {to_mar}"]
+}
+
+test "a transfer that needs two make-up days takes both or neither" {
+  var given = series_school([buyer("di", ["intro"]), buyer("ann", ["intro", "wall-jan", "aid"])])
+  given.modules.push(Module { id: "rescue" })
+  given.courses.push(Course { id: "aid", days: [day(9, "rescue", cancelled: "thaw")] })
+  for edit course in given.courses[2..4] { course.requires.push("rescue") }
+  expect outline(given) == [made_up, "lost, lost, lost"]
+
+  given.make_up_days.push(make_up("rescue", 31))
+  expect outline(given) == ["lost", "{made_up}, {to_feb}, made up 2027-01-31"]
+}
+
+test "a student who can be rescued on another day gives way to a transfer" {
+  var given = too_late()
+  given.students.push(buyer("bo", ["intro", "wall-mar"]))
+  given.make_up_days.push(anchors_on(feb(20)))
+  expect outline(given) == ["{made_up}, {to_feb}", "made up 2027-02-20, rescued"]
+}
+
+test "room with a guide goes to a rescue, then to a transfer, and then to any other missed module" {
+  var given = thawed("wall-jan")
+  given.guides[1].group_limit = 1
+  given.courses[3].days[0].guide = "mara"
+  given.make_up_days = [anchors_on(feb(6), "jo")]
+  given.students.insert(0, buyer("di", ["intro"]))
+  expect outline(given) == ["lost", to_feb]
+
+  given.students[0] = buyer("di", ["intro", "wall-mar"])
+  expect outline(given) == ["made up 2027-02-06, rescued", to_mar]
+  given.make_up_days.push(anchors_on(feb(20)))
+  expect outline(given) == ["made up 2027-02-20, rescued", to_feb]
+}
+
+test "a student's own make-up day moves for a transfer, unless it's promised or that loses a trip" {
+  var given = series_school([buyer("ann", ["intro", "wall-mar", "ridge-jan"])])
+  step = each(0..3)
+  given.make_up_days = [anchors_on(feb(13)), anchors_on(if step == 1 { mar(7) } else { feb(20) })]
+  if step == 2 { given = recorded(given) }
+  cancel(edit given, "ridge-jan")
+  expect outline(given)[0] == match step {
+    0 => "made up 2027-02-20, rescued, {to_ridge}"
+    1 => "made up 2027-02-13, rescued, lost"
+    else => "made up 2027-02-13, unchanged, lost"
+  }
 }
 
 fn recorded(given: Season) -> Season { record(given, settle(given)) }

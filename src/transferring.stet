@@ -3,6 +3,23 @@ part of planner
 
 data LostTrip { student: Size, trip: Trip }
 
+// A transfer comes ahead of a missed module that endangers nothing. Those have already had their
+// turn, though, since the moves that they set off can save a booked day, and no transfer may cost
+// anyone that. So their places are taken back, and what's left is shared again.
+fn transfer_lost_trips(
+  edit seating: Seating,
+  fates: [List<Fate>],
+  offers: Offers,
+  roster: Roster,
+  cases: [Case],
+) {
+  trips = lost_trips(roster, fates)
+  if trips.is_empty() { return }
+  seating.release_leftovers(offers)
+  for lost in trips { _ = move_trip(edit seating, offers, roster, lost) }
+  share_leftovers(edit seating, fates, offers, roster.climbers, cases)
+}
+
 // The trips that are owed a transfer, earliest first. On one date, the student who's listed first
 // comes first.
 fn lost_trips(roster: Roster, fates: [List<Fate>]) -> List<LostTrip> {
@@ -24,7 +41,7 @@ fn move_trip(edit seating: Seating, offers: Offers, roster: Roster, lost: LostTr
     if not trip.can_move_to(running, roster.climbers[student].student) { continue }
     if not running.days.all(day => own.is_free_on(day.date)) { continue }
     asking = Diary { ..own, transfers: own.transfers + [Transfer { trip, running }] }
-    if seating.rebook(offers, student, asking) { return true }
+    if seating.rebook(offers, student, asking, may_move_others: true) { return true }
   }
 
   false
