@@ -7,8 +7,11 @@ import ./climbing_days { record, settle }
 import ./money { Repayment }
 import ./samples { day, enrol, jan, make_up, school_with, thawed_school }
 import ./season { Booking, Course, CourseDay, MakeUpDay, Promise, Season, Student }
-import ./settlement { Outcome, Program, Settlement }
-import ./worlds { course_of, draw_crowd, draw_repeats, draw_season, hear_news, pass_time }
+import ./settlement { Outcome, Program, SettledBooking, Settlement }
+import ./worlds {
+  course_of, draw_crowd, draw_repeats, draw_season, hear_news, hear_of_places, offer_transfers,
+  pass_time,
+}
 
 // A booked day. `on` is the date that the student climbs it, if they do.
 data Entry { course: Course, day: CourseDay, outcome: Outcome, on: Date? }
@@ -22,7 +25,17 @@ fn entries_of(world: Season, student: Student, program: Program) -> List<Entry> 
       on: Date? = match outcome {
         :attended | :going_ahead => booked.date
         :made_up(made_up) => made_up.date
-        :transferred(moved) => moved.date
+        :transferred(moved) => {
+          running = course_of(world.courses, Booking { ..booking, course: moved.course })
+          entries.push(Entry {
+            course: running,
+            day: running.days[day_at],
+            outcome,
+            on: moved.date,
+          })
+
+          continue
+        }
         :repaid(_) | :repaid_earlier => none
       }
 
@@ -58,32 +71,51 @@ fn is_possible(world: Season, student: Student, entries: [Entry]) -> Bool {
   })
 }
 
-fn empty_places(world: Season, settled: Settlement, offered: MakeUpDay) -> Int {
-  var given = 0, group = offered.other_students
+// The days that students spend with a guide on a date.
+fn group_with(world: Season, settled: Settlement, guide: Text, date: Date) -> List<Entry> {
+  var group = List<Entry>()
   for at, student in world.students {
     for entry in entries_of(world, student, settled.programs[at]) {
-      if entry.on != offered.date { continue }
-      guide = if entry.outcome is :made_up(made_up) { made_up.guide } else { entry.day.guide }
-      if guide == offered.guide { group += 1 }
-      if entry.outcome is :made_up(made_up) and made_up.make_up_day == offered.id { given += 1 }
+      leader = if entry.outcome is :made_up(made_up) { made_up.guide } else { entry.day.guide }
+      if entry.on == date and leader == guide { group.push(entry) }
     }
   }
 
-  limit =
-    world.guides.sum(guide => if guide.id == offered.guide { Int(guide.group_limit) } else { 0 })
-  min(offered.spare_places - given, limit - group)
+  group
+}
+
+fn room_with(world: Season, settled: Settlement, id: Text, date: Date) -> Int {
+  limit = world.guides.sum(guide => if guide.id == id { Int(guide.group_limit) } else { 0 })
+  outsiders = world.make_up_days
+    .filter(offered => offered.guide == id and offered.date == date and offered.cancelled is none)
+    .sum(offered => Int(offered.other_students))
+  limit - outsiders - group_with(world, settled, id, date).size
+}
+
+fn empty_places(world: Season, settled: Settlement, offered: MakeUpDay) -> Int {
+  given = group_with(world, settled, offered.guide, offered.date)
+    .count(entry => entry.outcome is :made_up(made_up) and made_up.make_up_day == offered.id)
+  min(offered.spare_places - given, room_with(world, settled, offered.guide, offered.date))
 }
 
 // One settlement of a season. It has the earlier ones, and the season as each so far found it, so
 // that the model doesn't depend on what `record` keeps.
 data Round { world: Season, settled: Settlement, earlier: List<Settlement>, history: List<Season> }
 
-fn rounds_of(seed: u64) -> List<Round> {
+fn rounds_of(seed: u64, has_transfers: Bool = false) -> List<Round> {
   var rng = random.new(seed)
   var world = draw_season(edit rng), rounds = List<Round>()
+  if has_transfers { offer_transfers(edit rng, edit world) }
   for until in [rng.between(2, 5), 5, 6, 8, 11, 25] {
     pass_time(edit rng, edit world, until)
-    hear_news(edit rng, edit world)
+
+    // A late booking or an extra day could fall on the date of a transfer, and so be refused.
+    if has_transfers {
+      hear_of_places(edit rng, edit world)
+    } else {
+      hear_news(edit rng, edit world)
+    }
+
     settled = settle(world)
     earlier = rounds.map(round => round.settled)
     history = rounds.map(round => round.world) + [world]
@@ -210,14 +242,17 @@ test "every program can be followed, and no make-up day is overfilled" (seed: u6
   for round in rounds_of(seed) { expect_safe(round) }
 }
 
-fn expect_no_place_wasted(round: Round) {
-  Round { world, settled, .. } = round
-  open = world.make_up_days.filter(offered => {
+fn days_with_places(world: Season, settled: Settlement) -> List<MakeUpDay> {
+  world.make_up_days.filter(offered => {
     offered.date > world.as_of
       and offered.cancelled is none
       and empty_places(world, settled, offered) > 0
   })
+}
 
+fn expect_no_place_wasted(round: Round) {
+  Round { world, settled, .. } = round
+  open = days_with_places(world, settled)
   for student_at, student in world.students {
     entries = entries_of(world, student, settled.programs[student_at])
     given = places_given(round, student_at)
@@ -492,4 +527,118 @@ test "when everyone missed one module, as many are rescued as could be" (seed: u
 
   rescued = settle(world).programs.count(program => program.bookings[1].status is :rescued)
   expect rescued == most_seated(usable, room)
+}
+
+// A season's six settlements, and the first of several crowds', all with transfers on offer.
+fn transfer_rounds(seed: u64) -> List<Round> {
+  var rng = random.new(seed), rounds = rounds_of(seed, has_transfers: true)
+  for _ in 0..10 {
+    var world = draw_crowd(edit rng)
+    offer_transfers(edit rng, edit world)
+    rounds.push(Round { world, settled: settle(world), earlier: [], history: [world] })
+  }
+
+  rounds
+}
+
+test "programs with transfers can be followed, and waste no place" (seed: u64) {
+  for round in transfer_rounds(seed) {
+    expect_safe(round)
+    expect_no_place_wasted(round)
+    expect_right_days_made_up(round.world, round.settled)
+  }
+}
+
+fn is_owed_a_transfer(booking: SettledBooking) -> Bool {
+  booking.days.all(
+    lost => lost.outcome is :repaid(_) | :transferred(_) and match lost.cause() {
+      some(:cancellation(policy)) => policy.offers_transfer
+      some(:absence(policy)) => policy.offers_transfer
+      else => false
+    }
+  )
+}
+
+// Whether the student can come, going by all that the office has ever heard from them.
+fn is_available(round: Round, student_at: Int, date: Date) -> Bool {
+  given = places_given(round, student_at)
+  round.history.all(world => can_come(world.students[student_at], given, date))
+}
+
+// The runnings that the records alone allow for a trip, in the order that they're to be tried.
+fn later_runnings(round: Round, student_at: Int, trip: Course) -> List<Course> {
+  allowed = round.world.courses.filter(running => {
+    trip.series is not none
+      and running.series == trip.series
+      and running.days[0].date > max(round.world.as_of, trip.days[0].date)
+      and running.days.size == trip.days.size
+      and running.days.all(
+        new => new.cancelled is none and is_available(round, student_at, new.date)
+      )
+      and not round.world.students[student_at].bookings.any(booking => booking.course == running.id)
+  })
+
+  allowed.sorted_by(running => running.days[0].date)
+}
+
+fn expect_earliest_running(round: Round, open: [MakeUpDay], student_at: Int, at: Int) {
+  (world, student) = (round.world, round.world.students[student_at])
+  booking = round.settled.programs[student_at].bookings[at]
+  moves = booking.days.filter_map(lost => lost.transfer())
+  expect (booking.status is :transferred) == not moves.is_empty()
+  trip = course_of(world.courses, student.bookings[at])
+  if trip.series is none or not is_owed_a_transfer(booking) {
+    expect moves.is_empty()
+    return
+  }
+
+  // What would be empty if this booking held nothing.
+  var without = copy round.settled
+  for edit lost in without.programs[student_at].bookings[at].days { lost.outcome = :repaid_earlier }
+  usable = open.filter(offered => is_available(round, student_at, offered.date))
+
+  for booked in trip.days {
+    if booked.cancelled is none and not is_absent(student, booked.date) {
+      expect not could_join(world, without, student_at, trip, [booked], usable)
+    }
+  }
+
+  for running in later_runnings(round, student_at, trip) {
+    is_open = could_join(world, without, student_at, running, running.days, usable)
+    expect is_open == (moves.first()?.course == running.id)
+    if is_open {
+      expect moves.map(moved => (moved.course, moved.date, moved.guide))
+        == running.days.map(new => (running.id, new.date, new.guide))
+      expect booking.total == Repayment {}
+      return
+    }
+  }
+
+  expect moves.is_empty()
+}
+
+fn could_join(
+  world: Season,
+  settled: Settlement,
+  student_at: Int,
+  course: Course,
+  days: [CourseDay],
+  usable: [MakeUpDay],
+) -> Bool {
+  student = world.students[student_at]
+  entries = entries_of(world, student, settled.programs[student_at])
+    + days.map(new => Entry { course, day: new, outcome: :going_ahead, on: new.date })
+  days.all(new => room_with(world, settled, new.guide, new.date) > 0)
+    and can_be_completed(world, student, entries, usable, 0)
+}
+
+fn expect_earliest_runnings(round: Round) {
+  open = days_with_places(round.world, round.settled)
+  for student_at, student in round.world.students {
+    for at in 0..student.bookings.size { expect_earliest_running(round, open, student_at, at) }
+  }
+}
+
+test "a trip that can't be rescued goes to the earliest running that could take it" (seed: u64) {
+  for round in transfer_rounds(seed) { expect_earliest_runnings(round) }
 }

@@ -159,8 +159,8 @@ pub fn plan(
   spec first = seating
   rescue_endangered(edit seating, edit fates, offers, climbers, cases)
   share_leftovers(edit seating, fates, offers, climbers, cases)
-  retry_losses(edit seating, edit fates, offers, climbers, cases)
-  transfer_lost_trips(edit seating, fates, offers, roster, cases)
+  retry_losses(edit seating, edit fates, offers, roster, cases, trips: [], with_leftovers: true)
+  transfer_lost_trips(edit seating, edit fates, offers, roster, cases)
   revised = List.filled_by(fates.size, at => {
     diary = seating.diaries[at]
     placed = with_places(climbers[at], fates[at], ranks[at], diary, seating.places[at], offers)
@@ -261,14 +261,19 @@ fn share_leftovers(
   }
 }
 
-// Goes on until no lost day can be saved by its student's own places and the empty ones.
+// Goes on until no lost day can be saved, and none of `trips` can get a running or an earlier one,
+// by its student's own places and the empty ones.
 fn retry_losses(
   edit seating: Seating,
   edit fates: List<List<Fate>>,
   offers: Offers,
-  climbers: [Climber],
+  roster: Roster,
   cases: [Case],
+  trips: [LostTrip],
+  with_leftovers: Bool,
 ) {
+  spec climbers = roster.climbers
+
   proved require seating.serves_everyone(offers) and all_track(seating.diaries, climbers, fates)
   proved require every climber in climbers { climber.has_no_clash() }
   proved require offers.days.all_distinct(day => group_on(day, false))
@@ -283,7 +288,23 @@ fn retry_losses(
 
     has_gained = false
     for case in cases {
-      if retry(edit seating, edit fates[case.student], offers, climbers, case) { has_gained = true }
+      edit own = fates[case.student]
+      if retry(edit seating, edit own, offers, roster.climbers, case, with_leftovers) {
+        has_gained = true
+      }
+    }
+
+    for lost in trips {
+      if move_trip(
+        edit seating,
+        fates[lost.student],
+        offers,
+        roster,
+        lost,
+        may_move_others: false,
+      ) {
+        has_gained = true
+      }
     }
   }
 }
@@ -295,6 +316,7 @@ fn retry(
   offers: Offers,
   climbers: [Climber],
   case: Case,
+  may_make_up: Bool,
 ) -> Bool {
   proved require case.student < climbers.size == seating.diaries.size
 
@@ -320,6 +342,7 @@ fn retry(
     }
   }
 
+  if not may_make_up { return false }
   need = Need { module: lesson.module else return false, before: none }
   var asking = copy seating.diaries[case.student]
   if not fates[case.lesson].offers_make_up() or asking.needs.has(need) { return false }
@@ -329,7 +352,8 @@ fn retry(
   is_served
 }
 
-// The diary with a lesson put back, and asking for all that it needs.
+// The diary with a lesson put back, and asking for all that it needs. It gives up any transfer of
+// that lesson, or onto its date.
 fn rebooked(diary: Diary, climber: Climber, at: Size) -> Diary {
   proved require at < climber.lessons.size and climber.lessons[at].state is :expected
   proved require climber.has_no_clash()
@@ -346,6 +370,7 @@ fn rebooked(diary: Diary, climber: Climber, at: Size) -> Diary {
   lesson = climber.lessons[at]
   var changed = copy diary
   changed.owed.retain(owed => owed.lesson != at)
+  changed.transfers.retain(given => not given.trip.has_lesson(at) and not given.is_on(lesson.date))
   changed.booked.add(lesson.date)
   changed.skills.learn(lesson.module, lesson.date)
   changed.add_needs(lesson.dated_needs())

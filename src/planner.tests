@@ -1,8 +1,8 @@
 // The planner is tested through `settle`, whose programs are easier to read than its own answer.
 import ./climbing_days { record, settle }
 import ./money { Repayment }
-import ./samples { absent, day, enrol, jan, make_up, school_with, student, thawed_school }
-import ./season { Attendance, Booking, Course, Season, Student }
+import ./samples { absent, day, enrol, jan, make_up, running, school_with, student, thawed_school }
+import ./season { Attendance, Booking, Course, Guide, Season, Student }
 import ./settlement { Status }
 
 // A line for each student, with the status of each booking and any make-up days that it has.
@@ -181,4 +181,18 @@ test "a student is only put back on a trip if its guide still has room" {
   limit = each(3, 4)
   given.guides[3].group_limit = limit
   expect outline(given).count(line => line.ends_with("rescued")) == limit
+}
+
+test "a trip that later moves can save isn't transferred" {
+  var given = tight_season()
+  given.cancellation_policies[0].offers_transfer = true
+  given.guides.push(Guide { id: "jo", group_limit: 9 })
+  for edit trip in given.courses[3..] { trip.series = "wall" }
+  given.courses.push(running("wall-late", [jan(30)], ["a", "b"]))
+  expect outline(given) == outline(tight_season())
+
+  // A fourth student's transfer would need the places that save it.
+  enrol(edit given, ["a", "b"], trip_date: 11)
+  given.courses[7].series = "wall"
+  expect outline(given) == outline(tight_season()) + ["lost, lost, lost"]
 }

@@ -8,7 +8,7 @@ data LostTrip { student: Size, trip: Trip }
 // anyone that. So their places are taken back, and what's left is shared again.
 fn transfer_lost_trips(
   edit seating: Seating,
-  fates: [List<Fate>],
+  edit fates: List<List<Fate>>,
   offers: Offers,
   roster: Roster,
   cases: [Case],
@@ -16,8 +16,14 @@ fn transfer_lost_trips(
   trips = lost_trips(roster, fates)
   if trips.is_empty() { return }
   seating.release_leftovers(offers)
-  for lost in trips { _ = move_trip(edit seating, offers, roster, lost) }
+  retry_losses(edit seating, edit fates, offers, roster, cases, trips: [], with_leftovers: false)
+  for lost in trips {
+    _ = move_trip(edit seating, fates[lost.student], offers, roster, lost, may_move_others: true)
+  }
+
+  retry_losses(edit seating, edit fates, offers, roster, cases, trips, with_leftovers: false)
   share_leftovers(edit seating, fates, offers, roster.climbers, cases)
+  retry_losses(edit seating, edit fates, offers, roster, cases, trips, with_leftovers: true)
 }
 
 // The trips that are owed a transfer, earliest first. On one date, the student who's listed first
@@ -33,15 +39,27 @@ fn lost_trips(roster: Roster, fates: [List<Fate>]) -> List<LostTrip> {
   trips.sorted_by(lost => lost.trip.course.days[0].date)
 }
 
-// Tries to move a trip to the earliest running that will take it.
-fn move_trip(edit seating: Seating, offers: Offers, roster: Roster, lost: LostTrip) -> Bool {
+// Tries to move a trip to the earliest running that will take it, if that's ahead of any that it
+// has.
+fn move_trip(
+  edit seating: Seating,
+  fates: [Fate],
+  offers: Offers,
+  roster: Roster,
+  lost: LostTrip,
+  may_move_others: Bool,
+) -> Bool {
   LostTrip { student, trip } = lost
-  own = seating.diaries[student]
+  if not trip.is_owed_a_transfer(fates) { return false }
+  var own = copy seating.diaries[student]
+  current = own.transfers.first_where(given => given.trip == trip)?.running.id
+  own.transfers.retain(given => given.trip != trip)
   for running in roster.catalog.open_runnings_of(trip.course) {
+    if running.id == current { break }
     if not trip.can_move_to(running, roster.climbers[student].student) { continue }
     if not running.days.all(day => own.is_free_on(day.date)) { continue }
     asking = Diary { ..own, transfers: own.transfers + [Transfer { trip, running }] }
-    if seating.rebook(offers, student, asking, may_move_others: true) { return true }
+    if seating.rebook(offers, student, asking, may_move_others) { return true }
   }
 
   false

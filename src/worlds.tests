@@ -141,6 +141,34 @@ fn draw_absences(edit rng: Rng, course: Course, as_of: Date) -> Booking {
   booking
 }
 
+// Puts each trip in one of two series, and adds runnings that nobody has booked. Lee's groups are
+// small, and the other guides also lead make-up days.
+pub fn offer_transfers(edit rng: Rng, edit world: Season) {
+  for edit policy in world.cancellation_policies { policy.offers_transfer = rng.chance(0.9) }
+  for edit policy in world.absence_policies { policy.offers_transfer = rng.chance(0.7) }
+  guides = world.guides.map(guide => guide.id)
+  modules = world.modules.map(module => module.id)
+  world.guides.push(Guide { id: "lee", group_limit: rng.between(1, 2) })
+
+  var runnings = List<Course>()
+  for edit trip in world.courses {
+    if trip.days.any(day => day.module is not none) { continue }
+    trip.series = one_of(edit rng, ["wall", "ridge"])
+    for _ in 0..rng.below(5) {
+      start = trip.days[0].date.day + rng.between(-1, 7)
+      days = List.filled_by(trip.days.size, at => CourseDay {
+        date: jan(start + at),
+        guide: if rng.chance(0.4) { "lee" } else { one_of(edit rng, guides) },
+      })
+
+      requires = if rng.chance(0.8) { trip.requires } else { some_of(edit rng, modules, 0.4) }
+      runnings.push(Course { id: "r{runnings.size}", series: trip.series, requires, days })
+    }
+  }
+
+  world.courses += runnings
+}
+
 // Moves on to a later date. Some days are cancelled, up to two days ahead, and attendance is taken.
 pub fn pass_time(edit rng: Rng, edit world: Season, until: Int) {
   (from, to) = (world.as_of, jan(until))
@@ -191,6 +219,13 @@ pub fn pass_time(edit rng: Rng, edit world: Season, until: Int) {
 // What else reaches the office between two settlements: more make-up days, climbers from outside,
 // late bookings, notices of absence, places that are declined and courses that change their length.
 pub fn hear_news(edit rng: Rng, edit world: Season) {
+  hear_of_places(edit rng, edit world)
+  if world.as_of < jan(16) and rng.chance(0.3) { sell_late_trip(edit rng, edit world) }
+  if rng.chance(0.3) { add_or_drop_extra_day(edit rng, edit world) }
+}
+
+// The news that leaves the courses as they are.
+pub fn hear_of_places(edit rng: Rng, edit world: Season) {
   for _ in 0..rng.below(5) { offer_make_up_day(edit rng, edit world) }
   for at in 0..world.make_up_days.size {
     if rng.chance(0.1) { fill_group(edit rng, edit world, at) }
@@ -210,9 +245,6 @@ pub fn hear_news(edit rng: Rng, edit world: Season) {
       }
     }
   }
-
-  if world.as_of < jan(16) and rng.chance(0.3) { sell_late_trip(edit rng, edit world) }
-  if rng.chance(0.3) { add_or_drop_extra_day(edit rng, edit world) }
 }
 
 // Each of the first five courses has its own date for one, after the last settlement.
