@@ -642,3 +642,30 @@ fn expect_earliest_runnings(round: Round) {
 test "a trip that can't be rescued goes to the earliest running that could take it" (seed: u64) {
   for round in transfer_rounds(seed) { expect_earliest_runnings(round) }
 }
+
+fn expect_nothing_lost_to_transfers(round: Round) {
+  var plain = copy round.world
+  for edit course in plain.courses { course.series = none }
+  before = settle(plain).programs.flat_map(program => program.bookings)
+  after = round.settled.programs.flat_map(program => program.bookings)
+  var is_any_saved = false
+  for at, booking in before {
+    if is_owed_a_transfer(booking)
+        and after[at].status is not :lost
+        and booking.days.all(lost => lost.module is none) {
+      is_any_saved = true
+    }
+
+    for day_at, kept in booking.days {
+      if kept.cause() is none { expect after[at].days[day_at] == kept }
+    }
+  }
+
+  expect is_any_saved or after == before
+}
+
+test "transfers cost nobody a booked day or a promised place, and change nothing if all fail" (
+  seed: u64,
+) {
+  for round in transfer_rounds(seed) { expect_nothing_lost_to_transfers(round) }
+}

@@ -3,6 +3,11 @@ part of planner
 
 data LostTrip { student: Size, trip: Trip }
 
+// Whether it has been transferred, or rescued after all.
+fn LostTrip.is_saved(self, diary: Diary, fates: [Fate]) -> Bool {
+  diary.transfers.any(given => given.trip == @trip) or not @trip.is_owed_a_transfer(fates)
+}
+
 // A transfer comes ahead of a missed module that endangers nothing. Those have already had their
 // turn, though, since the moves that they set off can save a booked day, and no transfer may cost
 // anyone that. So their places are taken back, and what's left is shared again.
@@ -15,6 +20,7 @@ fn transfer_lost_trips(
 ) {
   trips = lost_trips(roster, fates)
   if trips.is_empty() { return }
+  untouched = (seating, fates)
   seating.release_leftovers(offers)
   retry_losses(edit seating, edit fates, offers, roster, cases, trips: [], with_leftovers: false)
   for lost in trips {
@@ -22,7 +28,13 @@ fn transfer_lost_trips(
   }
 
   retry_losses(edit seating, edit fates, offers, roster, cases, trips, with_leftovers: false)
-  share_leftovers(edit seating, fates, offers, roster.climbers, cases)
+  if trips.any(lost => lost.is_saved(seating.diaries[lost.student], fates[lost.student])) {
+    share_leftovers(edit seating, fates, offers, roster.climbers, cases)
+  } else {
+    // Nobody's make-up day changes for the sake of transfers that came to nothing.
+    (seating, fates) = untouched
+  }
+
   retry_losses(edit seating, edit fates, offers, roster, cases, trips, with_leftovers: true)
 }
 
