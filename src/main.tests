@@ -1,6 +1,6 @@
 // These tests run the real main on a simulated machine.
 import server/scenarios { CommandResult, run_command }
-import ./samples { school_with }
+import ./samples { buyer, school_with, series_school }
 import ./settlement { Settlement }
 
 fn with_tool(scene: fn()) {
@@ -63,5 +63,22 @@ test "a season without transfers is printed with none of their fields" with scen
     printed = run_command("school.json --print {each("json", "season")}").stdout
     expect printed.contains("offers_make_up")
     expect not printed.contains("transfer") and not printed.contains("series")
+  })
+}
+
+test "a transfer is printed as JSON, and the season that's printed has the new booking"
+    with scenarios {
+  input = json.encode(series_school([buyer("ann", ["wall-jan", "intro"])]))
+  with_tool(() => {
+    printed = json.parse(run_command("--print json", input: input).stdout)
+    trip = printed.at("programs").item(0).at("bookings").item(0)
+    expect trip.at("status").text() == "transferred"
+    outcome = trip.at("days").item(0).at("outcome")
+    expect ["type", "course", "date", "guide"].map(name => outcome.at(name).text())
+      == ["transferred", "wall-feb", "2027-02-06", "jo"]
+    expect outcome.at("cause").at("cause").text() == "thaw"
+
+    next = run_command("--print season", input: input).stdout
+    expect run_command("", input: next).stdout.contains("  wall-feb, paid $550.00: unchanged\n")
   })
 }

@@ -669,3 +669,41 @@ test "transfers cost nobody a booked day or a promised place, and change nothing
 ) {
   for round in transfer_rounds(seed) { expect_nothing_lost_to_transfers(round) }
 }
+
+// A booking and its days keep their positions as they move.
+fn expect_fair_over_transfers(rounds: [Round]) {
+  var returned = Map<(Text, Int), Int>(), excused = Set<(Text, Int, Int)>()
+  for round in rounds {
+    for student_at, program in round.settled.programs {
+      for at, booking in program.bookings {
+        total = booking.total
+        edit so_far = returned.get_or_insert((program.student, at), 0)
+        so_far += total.cash_cents + total.credit_cents + total.penalty_cents
+        delivered =
+          booking.days.filter(each_day => each_day.outcome is not :repaid(_) | :repaid_earlier)
+        expect so_far + delivered.sum(each_day => Int(each_day.price_cents))
+          == rounds[0].world.students[student_at].bookings[at].paid_cents
+
+        for day_at, missed in booking.days {
+          cause = missed.cause() else continue
+          key = (program.student, at, day_at)
+          if excused.has(key) {
+            expect cause is :cancellation(_) and missed.repayment().penalty_cents == 0
+          }
+
+          if missed.outcome is :transferred(_) and cause is :cancellation(_) { excused.add(key) }
+        }
+      }
+    }
+
+    world = record(round.world, round.settled)
+    expect settle(world).total == Repayment {} and record(world, settle(world)) == world
+    expect json.decode_strict<Season>(json.encode(world)) == world
+  }
+}
+
+test "however often a trip moves, it's repaid at most once, and keeps its cancellations" (
+  seed: u64,
+) {
+  expect_fair_over_transfers(rounds_of(seed, has_transfers: true))
+}
