@@ -168,6 +168,23 @@ pub fn Seating.rebook(
   is_served
 }
 
+// Whether there's any hope of places that serve `diary`, and teach these modules too at some time.
+pub fn Seating.might_teach(
+  self,
+  offers: Offers,
+  student: Size,
+  take diary: Diary,
+  modules: [Text],
+  may_move_others: Bool,
+) -> Bool {
+  diary.add_needs(modules.map(module => Need { module, before: none }))
+  places = diary.find_places(offers, offer => {
+    @is_free(offer, student, none, []) or (may_move_others and not @stuck.has(offer))
+  })
+
+  places is not none
+}
+
 // Takes room for one in all of these groups, or in none.
 fn Seating.join(edit self, offers: Offers, groups: Set<Group>, may_move_others: Bool) -> Bool {
   var joined = Set<Group>()

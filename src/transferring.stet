@@ -66,10 +66,18 @@ fn move_trip(
   var own = copy seating.diaries[student]
   current = own.transfers.first_where(given => given.trip == trip)?.running.id
   own.transfers.retain(given => given.trip != trip)
+  var is_in_reach = Map<List<Text>, Bool>()
   for running in roster.catalog.open_runnings_of(trip.course) {
     if running.id == current { break }
     if not trip.can_move_to(running, roster.climbers[student].student) { continue }
     if not running.days.all(day => own.is_free_on(day.date)) { continue }
+
+    // Runnings tend to need the same modules, so one search can rule them all out.
+    is_worth_trying = is_in_reach.get_or_insert_by(running.requires, () => {
+      seating.might_teach(offers, student, copy own, running.requires, may_move_others)
+    })
+
+    if not is_worth_trying { continue }
     asking = Diary { ..own, transfers: own.transfers + [Transfer { trip, running }] }
     if seating.rebook(offers, student, asking, may_move_others) { return true }
   }

@@ -53,6 +53,11 @@ def made_up_days(settled):
                for booked in program["bookings"] for day in booked["days"])
 
 
+def transfers(settled):
+    return sum(booked["status"] == "transferred" for program in settled["programs"]
+               for booked in program["bookings"])
+
+
 # Every student has lost two modules and has a trip that needs both. There are places for half.
 def crowded(student_count):
     rng = random.Random(1)
@@ -72,6 +77,20 @@ def crowded(student_count):
     days = [make_up(modules[at % 2]["id"], rng.randrange(10, 80), f"spare{at}", 6)
             for at in range(student_count // 6)]
     return season_of(modules, courses, days, students)
+
+
+# The same crowd, but every trip is a running of one series, with room for three times its students.
+# Of each three runnings, a thaw has cancelled `thawed`.
+def crowded_series(student_count, thawed):
+    season = crowded(student_count)
+    season["cancellation_policies"][0]["offers_transfer"] = True
+    for guide in season["guides"]:
+        guide["group_limit"] = 24
+    for at, trip in enumerate(season["courses"][1::2]):
+        trip["series"] = "wall"
+        if at % 3 < thawed:
+            trip["days"][0]["cancelled"] = "thaw"
+    return season
 
 
 # One student has lost many modules, and each is offered on every date. There's one date too few.
@@ -113,6 +132,23 @@ assert places <= made_up_days(settled) <= 6 * len(crowd["make_up_days"])
 assert any(program["bookings"][1]["status"] == "rescued" for program in settled["programs"])
 assert run(run(crowd, "season"), "json")["total"] == {
     "cash_cents": 0, "credit_cents": 0, "penalty_cents": 0}
+
+crowd = crowded_series(3_000, thawed=2)
+assert transfers(settle("3,000 students who need make-up days to be transferred", crowd)) > 0
+settled = run(run(crowd, "season"), "json")
+assert transfers(settled) == 0 and not any(settled["total"].values())
+
+# Here the rescues take every place, so each lost trip is refused by hundreds of runnings.
+crowd = crowded_series(10_000, thawed=1)
+assert transfers(settle("10,000 students with no places for transfers", crowd)) == 0
+
+for student in crowd["students"]:
+    student["has"] = ["anchors", "leading"]
+crowd["guides"].append({"id": "last", "group_limit": 10_000})
+crowd["courses"].append({"id": "last", "series": "wall",
+                         "days": [{"date": date(90), "guide": "last"}]})
+thawed = sum("cancelled" in course["days"][0] for course in crowd["courses"] if "series" in course)
+assert transfers(settle("10,000 students who are ready to be transferred", crowd)) == 8 * thawed
 
 settled = settle("60 missed modules", one_date_short(60))
 assert made_up_days(settled) == 59
