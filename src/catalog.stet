@@ -33,6 +33,23 @@ pub type Catalog {
   claim every id: Text {
     @absence_policies.get(id) == @source.absence_policies.first_where(policy => policy.cause == id)
   }
+  claim are_open(@source, @open_runnings)
+
+spec fn are_open(season: Season, by_series: Map<Text, List<Course>>) -> Bool {
+  every series, runnings in by_series {
+    every running in runnings { running.series == series and facts.is_open(season, running) }
+  }
+}
+
+pub spec fn Catalog.has_days_in_order(self) -> Bool {
+  every course in @source.courses { is_in_order(course) }
+}
+
+pub spec fn is_in_order(course: Course) -> Bool {
+  every later, day in course.days {
+    every earlier in 0..later { course.days[earlier].date < day.date }
+  }
+}
 
 pub spec fn Catalog.has_one_make_up_per_group(self) -> Bool {
   every id, day in @make_up_days {
@@ -49,10 +66,10 @@ pub spec fn share_a_group(day: MakeUpDay, other: MakeUpDay) -> Bool {
 
 pub fn Catalog.of(season: Season) -> Catalog {
   claim if succeeds {
-    result.source == season and result.has_one_make_up_per_group()
+    result.source == season and result.has_one_make_up_per_group() and result.has_days_in_order()
   }
 
-  catalog = Catalog {
+  var catalog = Catalog {
     source: proof_only(season),
     as_of: season.as_of,
     modules: by_id(season.modules, "season", "module", module => module.id),
@@ -71,12 +88,13 @@ pub fn Catalog.of(season: Season) -> Catalog {
     ),
     courses: by_id(season.courses, "season", "course", course => course.id),
     make_up_days: by_id(season.make_up_days, "season", "make-up day", day => day.id),
-    open_runnings: open_runnings(season),
+    open_runnings: Map(),
   }
 
   catalog.check_prerequisites()
   for course in season.courses { catalog.check_course(course) }
   catalog.check_make_up_days()
+  catalog.open_runnings = catalog.find_open_runnings()
   catalog
 }
 
@@ -107,14 +125,15 @@ pub fn by_id<T: Copy + Owned>(
   index
 }
 
-fn open_runnings(season: Season) -> Map<Text, List<Course>> {
-  var by_series = Map<Text, List<Course>>()
-  open = season.courses.filter(course => {
-    course.days.first() is some(first)
-      and first.date > season.as_of
-      and course.days.all(day => day.cancelled is none)
+fn Catalog.find_open_runnings(self) -> Map<Text, List<Course>> {
+  claim are_open(@source, result)
+
+  open = @courses.values().filter(course => {
+    course.days[0].date > @as_of and course.days.all(day => day.cancelled is none)
   })
 
+  prove every course in open { facts.is_open(@source, course) }
+  var by_series = Map<Text, List<Course>>()
   for course in open.sorted_by(course => course.days[0].date) {
     if course.series is some(series) { by_series.get_or_insert(series, []).push(course) }
   }
@@ -160,6 +179,8 @@ fn Catalog.check_day(self, place: Str, guide: Str, module: Text?, cancelled: Tex
 }
 
 fn Catalog.check_course(self, course: Course) {
+  claim if succeeds { is_in_order(course) }
+
   place = "course {course.id}"
   @check_modules(place, course.requires)
   if course.days.is_empty() { fail Invalid { place, flaw: :no_days } }

@@ -40,6 +40,11 @@ pub fn Offers.new(days: [MakeUpDay]) -> Offers {
 
 pub fn Offers.led_by(self, guide: Text, date: Date) -> Size? { @by_group.get((guide, date)) }
 
+// With no make-up day, there are no spare places to count.
+pub spec fn Offers.limits(self, group: Group) -> Bool {
+  not group.is_make_up_only or @led_by(group.guide, group.date) is not none
+}
+
 // A missed lesson that may be made up. `lesson` is its position among the student's lessons.
 pub data Owed { lesson: Size, module: Text, needs: List<Need> }
 
@@ -60,8 +65,16 @@ pub fn Diary.is_free_on(self, date: Date) -> Bool {
   not @booked.has(date) and not @away.has(date) and not @transfers.any(given => given.is_on(date))
 }
 
+pub spec fn Diary.joins(self, group: Group) -> Bool {
+  any given in @transfers {
+    any day in given.running.days { whole_group(day) == group }
+  }
+}
+
 // The groups that the student is transferred into.
 pub fn Diary.joined_groups(self) -> Set<Group> {
+  claim every group: Group { result.has(group) == @joins(group) }
+
   var groups = Set<Group>()
   for given in @transfers {
     for day in given.running.days { groups.add(whole_group(day)) }
@@ -113,7 +126,9 @@ pub spec fn Diary.qualifies_for(self, places: [Place]) -> Bool {
 }
 
 pub spec fn Diary.is_met_with(self, places: [Place]) -> Bool {
-  every need in @needs { @knows(places, need.module, need.before) }
+  every need in @needs { @knows(places, need.module, need.before) } and every given in @transfers {
+    every module in given.running.requires { @knows(places, module, given.start()) }
+  }
 }
 
 pub spec fn Diary.knows(self, places: [Place], module: Text, before: Date?) -> Bool {
@@ -139,6 +154,11 @@ pub fn Diary.allow_make_up(edit self, at: Size, lesson: Lesson) {
 
 pub spec fn Diary.has_more_needs_than(self, before: Diary) -> Bool {
   identical(self, Diary { ..before, needs: @needs }) and before.needs.is_prefix_of(@needs)
+}
+
+pub spec fn Diary.keeps_deadlines_of(self, before: Diary) -> Bool {
+  identical(self, Diary { ..before, needs: @needs })
+    and every need in before.needs { need.before is none or @needs.has(need) }
 }
 
 pub spec fn Diary.is_freed_from(self, before: Diary, freed: Date) -> Bool {
@@ -220,6 +240,12 @@ pub fn Diary.is_served_by(self, places: [Place]) -> Bool {
 }
 
 fn Diary.is_met_by(self, known: Skills) -> Bool {
+  claim if result {
+    every need in @needs { known.has(need.module, need.before) } and every given in @transfers {
+      every module in given.running.requires { known.has(module, given.start()) }
+    }
+  }
+
   not @has_need(need => not known.has(need.module, need.before))
 }
 

@@ -16,6 +16,7 @@ import ./rules { Calendar }
 import ./season { Booking, CancellationPolicy, Cents, MakeUpDay, Season, Student }
 import ./settlement { Program, SettledBooking, SettledDay, Settlement }
 import ./skills { Need }
+import ./transfer { Transfer }
 
 pub fn draft(season: Season) -> Settlement {
   claim if succeeds { rules.are_kept(season, result) }
@@ -87,6 +88,8 @@ fn program_of(
   proved require priority.are_ranks_of(climber.lessons, risks, prices.flat_map(own => own), ranks)
   proved require priority.are_in_rank_order(climber, ranks, fates)
   proved require planner.are_safe(climber, fates, offers.days)
+  proved require planner.are_safely_transferred(catalog.source, climber, fates)
+  proved require planner.move_whole(catalog.source, climber.student, fates)
   proved require every day in offers.days { facts.is_on_offer(catalog.source, day) }
   claim rules.are_kept_for(catalog.source, climber.student, result)
   claim has_planned_groups(catalog.source, climber, fates, result)
@@ -122,7 +125,9 @@ fn settle_bookings(
   proved require climber.describes(season, climber.student)
   proved require risk.are_traced(climber, risks) and planner.are_possible(climber, risks, fates)
   proved require are_priced(season, climber.student.bookings, prices)
+  proved require planner.move_whole(season, climber.student, fates)
   claim rules.are_fair(season, climber.student.bookings, result)
+  claim rules.move_whole(season, climber.student, climber.student.bookings, result)
   claim show_fates(rules.settled_days(result), climber.lessons, fates, climber.lessons.size)
   claim rules.settled_days(result).map(day => day.price_cents) == prices.flat_map(own => own)
 
@@ -132,6 +137,7 @@ fn settle_bookings(
   for at, booking in bookings {
     invariant start == facts.booked_days(season, bookings[..at]).size
     invariant rules.are_fair(season, bookings[..at], settled)
+    invariant rules.move_whole(season, climber.student, bookings[..at], settled)
     invariant show_fates(rules.settled_days(settled), climber.lessons, fates, start)
     invariant rules.settled_days(settled).map(day => day.price_cents)
       == prices[..at].flat_map(own => own)
@@ -148,6 +154,7 @@ fn settle_bookings(
       history_is_kept(climber, risks, fates, start + day_at, booked, next.days[day_at])
     }
 
+    proof booking_moves_whole(season, climber.student, at, fates, next.days)
     prove rules.settled_days(settled + [next]) == rules.settled_days(settled) + next.days
     settled.push(next)
     start = end

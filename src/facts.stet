@@ -25,6 +25,30 @@ pub spec fn is_on_offer(season: Season, day: MakeUpDay) -> Bool {
   make_up_day_named(season, day.id) == day and day.cancelled is none and day.date > season.as_of
 }
 
+// Whether this is one of the season's courses, and all of it is still to run.
+pub spec fn is_open(season: Season, course: Course) -> Bool {
+  course_named(season, course.id) == course
+    and course.days.first() is some(first)
+    and first.date > season.as_of
+    and every day in course.days { day.cancelled is none }
+}
+
+// Whether the records let the student's trip move to this running, if they're free and ready for
+// it.
+pub spec fn is_later_running(
+  season: Season,
+  student: Student,
+  trip: Course,
+  running: Course,
+) -> Bool {
+  is_open(season, running)
+    and trip.series is not none
+    and running.series == trip.series
+    and running.days.size == trip.days.size
+    and running.days[0].date > trip.days[0].date
+    and every booking in student.bookings { booking.course != running.id }
+}
+
 // Whether the cause's policy is one of the season's, word for word.
 pub spec fn has_policy(season: Season, cause: Cause) -> Bool {
   match cause {

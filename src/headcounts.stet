@@ -15,7 +15,7 @@ pub type Headcounts {
 type GroupSizes = Map<(Text, Date), Int>
 
 // The two limits on how many places can be given out on a make-up day.
-pub data Room { spare_places: Int, in_group: Int }
+pub data Room { spare_places: Headcount, in_group: Headcount }
 
 pub spec fn Room.left(self, is_make_up_only: Bool) -> Int {
   if is_make_up_only { @spare_places } else { @in_group }
@@ -107,8 +107,19 @@ pub fn Headcounts.room_on(self, catalog: Catalog, day: MakeUpDay) -> Room {
   }
 }
 
-pub fn Headcounts.room_in(self, catalog: Catalog, guide: Text, date: Date) -> Headcount {
+pub fn Headcounts.room_with(self, catalog: Catalog, guide: Text, date: Date) -> Headcount {
   catalog.guides[guide].group_limit - (@group_sizes.get((guide, date)) else 0)
+}
+
+pub spec fn has_room_for(
+  more: Int,
+  guide: Text,
+  date: Date,
+  season: Season,
+  climbers: [Climber],
+) -> Bool {
+  group = Group { guide, date, is_make_up_only: false }
+  facts.has_room(season, group, expected_in(group, climbers) + more)
 }
 
 // The day's group could take this much more than it expects.

@@ -4,21 +4,23 @@
 // rescued or given up. Places that are left then go to the other missed modules. Next, what was
 // given up is tried again, since moving students about can open a place after it was refused. Last,
 // trips that are still lost are transferred.
-part transferring, proofs/planner, proofs/groups
+part transferring, proofs/planner, proofs/groups, proofs/transferring
 
 import time { Date }
 import ./billing { Fate }
+import ./catalog { Catalog }
+import ./cause { Cause }
 import ./diary { Diary, Offers, Owed, Place }
 import ./facts { Group, group_on }
 import ./headcounts { expected_in, expects, is_expected }
 import ./priority { Rank }
 import ./risk { Risk }
 import ./roster { Climber, Lesson, Roster, no_group_starts_overfull }
-import ./season { MakeUpDay, Season }
-import ./seating { Seating, gain_only_place_of, holds, lose_place_of, seated }
+import ./season { MakeUpDay, Season, Student }
+import ./seating { Seating, holds, same_transfers_keep_capacity, seated, transferred_into }
 import ./settlement { MadeUp, Transferred }
 import ./skills { Need, Skills }
-import ./transfer { Transfer, Trip, trips_of }
+import ./transfer { Transfer, Trip, bookings_are_apart, trips_of }
 
 // A lesson that's missed or endangered, by its student's position and its own.
 data Case { student: Size, lesson: Size }
@@ -30,6 +32,7 @@ pub spec fn is_possible(lesson: Lesson, found: Risk?, fate: Fate) -> Bool {
   found is some(traced) and match fate {
     :given_up(cause) => cause == traced.cause
     :made_up(made_up) => made_up.cause == traced.cause
+    :transferred(moved) => moved.cause == traced.cause
     else => false
   }
 }
@@ -105,6 +108,59 @@ pub spec fn is_place_on(made_up: MadeUp, day: MakeUpDay, lesson: Lesson) -> Bool
     and cause.offers_make_up()
 }
 
+// `are_safe` is about the days that aren't transferred, and this is about the rest.
+pub spec fn are_safely_transferred(season: Season, climber: Climber, fates: [Fate]) -> Bool {
+  opaque
+  fates.size == climber.lessons.size and every at, fate in fates {
+    if fate is :transferred(moved) {
+      can_take(season, climber, fates, moved)
+        and has_nothing_else_on(climber, fates, moved.date, at)
+    }
+  }
+}
+
+pub spec fn can_take(season: Season, climber: Climber, fates: [Fate], moved: Transferred) -> Bool {
+  moved.cause.offers_transfer()
+    and not climber.away.has(moved.date)
+    and facts.course_named(season, moved.course) is some(running)
+    and running.days.first() is some(first)
+    and season.as_of < first.date <= moved.date
+    and every module in running.requires { is_taught(climber, fates, module, first.date) }
+}
+
+pub spec fn has_nothing_else_on(climber: Climber, fates: [Fate], date: Date, at: Int) -> Bool {
+  every other_at, other in climber.lessons {
+    if other_at != at and other_at < fates.size {
+      not (fates[other_at] is :transferred(moved) and moved.date == date)
+        and not (is_to_come(other, fates[other_at]) and taken_on(other, fates[other_at]) == date)
+    }
+  }
+}
+
+// A lesson only moves along with the rest of its trip.
+pub spec fn move_whole(season: Season, student: Student, fates: [Fate]) -> Bool {
+  opaque
+  every at, fate in fates {
+    if fate is :transferred(_) {
+      any given: Transfer {
+        given.is_allowed(season, student) and given.trip.has_lesson(at) and given.is_shown_in(fates)
+      }
+    }
+  }
+}
+
+// A day that's given up may gain a make-up place or lose one, but its cause stays the same.
+// No other day changes.
+pub spec fn keep_causes(before: [Fate], after: [Fate]) -> Bool {
+  after.size == before.size and every at, fate in after {
+    cause_of(fate) == cause_of(before[at]) and (fate == before[at] or cause_of(fate) is not none)
+  }
+}
+
+pub spec fn cause_of(fate: Fate) -> Cause? {
+  if fate is :given_up(cause) { cause } else { new_place(fate)?.cause }
+}
+
 pub spec fn joins(group: Group, climber: Climber, fates: [Fate]) -> Bool {
   opaque
   any at, lesson in climber.lessons { at < fates.size and puts_in(group, lesson, fates[at]) }
@@ -113,6 +169,8 @@ pub spec fn joins(group: Group, climber: Climber, fates: [Fate]) -> Bool {
 pub spec fn puts_in(group: Group, lesson: Lesson, fate: Fate) -> Bool {
   (fate == delivered(lesson) and is_expected(lesson, group))
     or (new_place(fate) is some(place) and place.guide == group.guide and place.date == group.date)
+    or (fate is :transferred(moved)
+      and group == Group { guide: moved.guide, date: moved.date, is_make_up_only: false })
 }
 
 pub spec fn planned_in(group: Group, climbers: [Climber], fates: [List<Fate>]) -> Int {
@@ -137,6 +195,11 @@ pub fn plan(
   claim every at, climber in roster.climbers { are_possible(climber, risks[at], result[at]) }
   claim every at, climber in roster.climbers { are_safe(climber, result[at], offers.days) }
   claim every at, climber in roster.climbers {
+    are_safely_transferred(roster.catalog.source, climber, result[at])
+      and move_whole(roster.catalog.source, climber.student, result[at])
+  }
+
+  claim every at, climber in roster.climbers {
     priority.are_in_rank_order(climber, ranks[at], result[at])
   }
 
@@ -157,14 +220,22 @@ pub fn plan(
   cases = cases_by_date(climbers, fates)
 
   spec first = seating
+  proof first_capacity_is_real(first, offers, roster)
   rescue_endangered(edit seating, edit fates, offers, climbers, cases)
   share_leftovers(edit seating, fates, offers, climbers, cases)
+  prove every diary in seating.diaries { diary.transfers.is_empty() }
   retry_losses(edit seating, edit fates, offers, roster, cases, trips: [], with_leftovers: true)
   transfer_lost_trips(edit seating, edit fates, offers, roster, cases)
   revised = List.filled_by(fates.size, at => {
-    diary = seating.diaries[at]
-    placed = with_places(climbers[at], fates[at], ranks[at], diary, seating.places[at], offers)
-    with_transfers(placed, diary.transfers)
+    revised_fates(
+      roster.catalog,
+      climbers[at],
+      fates[at],
+      ranks[at],
+      seating.diaries[at],
+      seating.places[at],
+      offers,
+    )
   })
 
   proof every_group_has_room(Sharing { roster, offers, first, last: seating, fates: revised })
@@ -185,8 +256,10 @@ fn rescue_endangered(
   claim seating.serves_everyone(offers) and all_track(seating.diaries, climbers, fates)
   claim every at, climber in climbers { are_rescued_from(climber, old fates[at], fates[at]) }
   claim invents_no_room(old seating, seating, offers, climbers)
+  claim have_same_transfers((old seating).diaries, seating.diaries)
 
   for step, case in cases {
+    invariant have_same_transfers((old seating).diaries, seating.diaries)
     invariant seating.serves_everyone(offers) and all_track(seating.diaries, climbers, fates)
     invariant invents_no_room(old seating, seating, offers, climbers)
     invariant every later in step..cases.size {
@@ -225,6 +298,7 @@ fn decide(
   claim tracks(seating.diaries[case.student], climber, fates)
   claim fates == old fates or fates == (old fates).with_item_at(lesson_at, delivered(endangered))
   claim frees_at_most(old seating, seating, offers, case.student, endangered)
+  claim have_same_transfers((old seating).diaries, seating.diaries)
 
   spec before = seating.diaries[case.student]
   lesson = climber.lessons[case.lesson]
@@ -244,8 +318,10 @@ fn share_leftovers(
   proved require seating.serves_everyone(offers) and all_track(seating.diaries, climbers, fates)
   claim seating.serves_everyone(offers) and all_track(seating.diaries, climbers, fates)
   claim invents_no_room(old seating, seating, offers, climbers)
+  claim every at, diary in seating.diaries { diary.has_more_needs_than((old seating).diaries[at]) }
 
   for case in cases {
+    invariant seating.has_rooms_of(old seating)
     invariant every at, diary in seating.diaries {
       diary.has_more_needs_than((old seating).diaries[at])
     }
@@ -259,6 +335,9 @@ fn share_leftovers(
   prove every at, diary in seating.diaries { tracks(diary, climbers[at], fates[at]) } by {
     more_needs_are_tracked((old seating).diaries[at], diary, climbers[at], fates[at])
   }
+
+  proof same_transfers_keep_capacity(old seating, seating, offers)
+  proof same_dates_invent_no_room(old seating, seating, offers, climbers)
 }
 
 // Goes on until no lost day can be saved, and none of `trips` can get a running or an earlier one,
@@ -272,39 +351,31 @@ fn retry_losses(
   trips: [LostTrip],
   with_leftovers: Bool,
 ) {
-  spec climbers = roster.climbers
-
-  proved require seating.serves_everyone(offers) and all_track(seating.diaries, climbers, fates)
-  proved require every climber in climbers { climber.has_no_clash() }
-  proved require offers.days.all_distinct(day => group_on(day, false))
-  claim seating.serves_everyone(offers) and all_track(seating.diaries, climbers, fates)
-  claim every at, climber in climbers { are_rescued_from(climber, old fates[at], fates[at]) }
-  claim invents_no_room(old seating, seating, offers, climbers)
+  proved require is_in_step(seating, fates, offers, roster)
+  proved require every lost in trips { lost.is_in(roster) }
+  claim is_in_step(seating, fates, offers, roster)
+  claim are_all_rescued_from(roster.climbers, old fates, fates)
+  claim invents_no_room(old seating, seating, offers, roster.climbers)
 
   var has_gained = true
   while has_gained {
-    invariant seating.serves_everyone(offers) and all_track(seating.diaries, climbers, fates)
-    invariant every at, climber in climbers { are_rescued_from(climber, old fates[at], fates[at]) }
+    invariant is_in_step(seating, fates, offers, roster)
+    invariant are_all_rescued_from(roster.climbers, old fates, fates)
+    invariant invents_no_room(old seating, seating, offers, roster.climbers)
 
     has_gained = false
     for case in cases {
-      edit own = fates[case.student]
-      if retry(edit seating, edit own, offers, roster.climbers, case, with_leftovers) {
+      invariant is_in_step(seating, fates, offers, roster)
+      invariant are_all_rescued_from(roster.climbers, old fates, fates)
+      invariant invents_no_room(old seating, seating, offers, roster.climbers)
+
+      if retry(edit seating, edit fates[case.student], offers, roster, case, with_leftovers) {
         has_gained = true
       }
     }
 
-    for lost in trips {
-      if move_trip(
-        edit seating,
-        fates[lost.student],
-        offers,
-        roster,
-        lost,
-        may_move_others: false,
-      ) {
-        has_gained = true
-      }
+    if move_trips(edit seating, fates, offers, roster, trips, may_move_others: false) {
+      has_gained = true
     }
   }
 }
@@ -314,27 +385,31 @@ fn retry(
   edit seating: Seating,
   edit fates: List<Fate>,
   offers: Offers,
-  climbers: [Climber],
+  roster: Roster,
   case: Case,
   may_make_up: Bool,
 ) -> Bool {
+  spec climbers = roster.climbers
+
   proved require case.student < climbers.size == seating.diaries.size
 
   spec climber = climbers[case.student]
 
   proved require seating.serves_everyone(offers)
     and tracks(seating.diaries[case.student], climber, fates)
-  proved require climber.has_no_clash() and offers.days.all_distinct(day => group_on(day, false))
+  proved require climber.has_no_clash()
+  proved require may_transfer(roster.catalog.source, seating.diaries[case.student], climber, fates)
+  claim may_transfer(roster.catalog.source, seating.diaries[case.student], climber, fates)
   claim seating.serves_everyone(offers) and seating.changes_only(old seating, case.student)
   claim tracks(seating.diaries[case.student], climber, fates)
   claim are_rescued_from(climber, old fates, fates)
   claim invents_no_room(old seating, seating, offers, climbers)
 
   spec before = seating
-  lesson = climbers[case.student].lessons[case.lesson]
+  lesson = roster.climbers[case.student].lessons[case.lesson]
   if fates[case.lesson] is not :given_up(_) { return false }
   if lesson.state is :expected {
-    diary = rebooked(seating.diaries[case.student], climbers[case.student], case.lesson)
+    diary = rebooked(seating.diaries[case.student], roster.climbers[case.student], case.lesson)
     if seating.readmit(offers, case.student, lesson, diary) {
       proof readmissions_invent_no_room(before, seating, offers, climbers, case)
       fates[case.lesson] = delivered(lesson)
@@ -347,7 +422,9 @@ fn retry(
   var asking = copy seating.diaries[case.student]
   if not fates[case.lesson].offers_make_up() or asking.needs.has(need) { return false }
   asking.add_needs([need])
+  spec unserved = seating
   is_served = seating.adopt(offers, case.student, asking)
+  proof same_transfers_keep_capacity(unserved, seating, offers)
   proof same_dates_invent_no_room(before, seating, offers, climbers)
   is_served
 }
@@ -367,6 +444,19 @@ fn rebooked(diary: Diary, climber: Climber, at: Size) -> Diary {
     }
   }
 
+  claim every season: Season {
+    every fates: List<Fate> {
+      if at < fates.size and may_transfer(season, diary, climber, fates) {
+        may_transfer(
+          season,
+          result,
+          climber,
+          fates.with_item_at(at, delivered(climber.lessons[at])),
+        )
+      }
+    }
+  }
+
   lesson = climber.lessons[at]
   var changed = copy diary
   changed.owed.retain(owed => owed.lesson != at)
@@ -375,6 +465,41 @@ fn rebooked(diary: Diary, climber: Climber, at: Size) -> Diary {
   changed.skills.learn(lesson.module, lesson.date)
   changed.add_needs(lesson.dated_needs())
   changed
+}
+
+fn revised_fates(
+  catalog: Catalog,
+  climber: Climber,
+  fates: [Fate],
+  ranks: [Rank],
+  diary: Diary,
+  places: [Place],
+  offers: Offers,
+) -> List<Fate> {
+  spec season = catalog.source
+
+  proved require climber.has_no_clash() and ranks.size == climber.lessons.size
+  proved require tracks(diary, climber, fates) and may_transfer(season, diary, climber, fates)
+  proved require has_no_new_place(fates) and diary.allows(offers, places)
+  claim every risks: List<Risk?> {
+    if are_possible(climber, risks, fates) { are_possible(climber, risks, result) }
+  }
+
+  claim priority.are_in_rank_order(climber, ranks, result)
+  claim are_safe(climber, result, offers.days)
+  claim are_safely_transferred(season, climber, result)
+    and move_whole(season, climber.student, result)
+  claim is_counted(climber, result, diary, places, offers)
+
+  placed = with_places(climber, fates, ranks, diary, places, offers)
+  revised = with_transfers(placed, diary.transfers)
+
+  spec step = Moving { season, climber, diary, places, offers, before: placed, after: revised }
+  proof other_days_are_unharmed(step, ranks)
+  proof transfers_are_safe(step)
+  proof transfers_are_counted(step)
+  proof trips_move_whole(step)
+  revised
 }
 
 fn with_places(
@@ -395,7 +520,9 @@ fn with_places(
 
   claim priority.are_in_rank_order(climber, ranks, result)
   claim are_safe(climber, result, offers.days)
-  claim is_counted(climber, result, diary, places, offers)
+  claim is_counted(climber, result, Diary { ..diary, transfers: [] }, places, offers)
+  claim teaches_what_is_known(climber, result, diary, places)
+  claim keep_causes(fates, result)
 
   var revised = copy fates
   for done, place in places {
@@ -408,6 +535,8 @@ fn with_places(
   spec step = Handover { climber, diary, places, offers, before: fates, after: revised }
   proof given_places_are_safe(step)
   proof given_places_are_counted(step)
+  proof what_is_known_is_taught(step)
+  prove keep_causes(fates, revised)
   priority.reassign(climber, ranks, revised)
 }
 
@@ -452,7 +581,7 @@ fn cases_by_date(climbers: [Climber], fates: [List<Fate>]) -> List<Case> {
 
 fn diary_of(climber: Climber, risks: [Risk?], ranks: [Rank], fates: [Fate]) -> Diary {
   proved require risk.are_traced(climber, risks) and are_unhelped(climber, risks, fates)
-  claim tracks(result, climber, fates) and result.needs.is_empty()
+  claim tracks(result, climber, fates) and result.needs.is_empty() and result.transfers.is_empty()
   claim every lesson in climber.lessons {
     if lesson.state is :expected { result.booked.has(lesson.date) }
   }
@@ -496,6 +625,7 @@ fn rescue(
   proved require seating.serves_everyone(offers) and case.student < seating.diaries.size
   claim seating.serves_everyone(offers) and seating.changes_only(old seating, case.student)
   claim frees_at_most(old seating, seating, offers, case.student, lesson)
+  claim have_same_transfers((old seating).diaries, seating.diaries)
   claim if result {
     is_after_rescue((old seating).diaries[case.student], seating.diaries[case.student], lesson)
   } else {
@@ -510,9 +640,11 @@ fn rescue(
 
   if seating.provide(offers, case.student, lesson.dated_needs()) {
     seating.diaries[case.student].skills.learn(lesson.module, lesson.date)
+    proof same_transfers_keep_capacity(old seating, seating, offers)
     return true
   }
 
+  proof same_transfers_keep_capacity(old seating, seating, offers)
   seating.withdraw(offers, case.student, lesson)
   if offers_make_up {
     seating.diaries[case.student].allow_make_up(case.lesson, lesson)

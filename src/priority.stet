@@ -143,7 +143,12 @@ fn skills_with(climber: Climber, fates: [Fate]) -> Skills {
 
 // All that the planner proves of the first fates holds of the second too.
 pub spec fn are_equivalent(climber: Climber, before: [Fate], after: [Fate]) -> Bool {
-  after.size == before.size
+  planner.keep_causes(before, after)
+    and every module: Text {
+      every deadline: Date {
+        is_taught(climber, after, module, deadline) == is_taught(climber, before, module, deadline)
+      }
+    }
     and every risks: List<Risk?> {
       if are_possible(climber, risks, before) { are_possible(climber, risks, after) }
     }

@@ -178,18 +178,29 @@ fn record_findings(edit findings: List<Finding>, days: [SettledDay]) {
   }
 }
 
-// A day's older cancellations stay ahead of its new one, since the first is the one that applies.
 fn carried_findings(findings: [Finding], days: [SettledDay]) -> List<Finding> {
   claim has_findings_carried(findings, days, result)
 
   var carried = List<Finding>()
-  for day in days {
-    moved = day.transfer() else continue
-    var causes = findings.filter(finding => finding.date == day.date).map(finding => finding.cause)
-    if moved.cause.policy_name() is some(cause) { causes.push(cause) }
-    for cause in causes {
-      if cause is :cancellation(_) { carried.push_unique(Finding { date: moved.date, cause }) }
-    }
+  for at, day in days {
+    invariant has_findings_carried(findings, days[..at], carried)
+
+    carried += findings_carried_by(day, findings)
+  }
+
+  carried
+}
+
+// Its older cancellations stay ahead of its new one, since the first is the one that applies.
+fn findings_carried_by(day: SettledDay, findings: [Finding]) -> List<Finding> {
+  claim every finding: Finding { result.has(finding) == is_carried(finding, findings, day) }
+
+  moved = day.transfer() else return []
+  var carried = findings
+    .filter(finding => finding.date == day.date and finding.cause is :cancellation(_))
+    .map(finding => Finding { date: moved.date, cause: finding.cause })
+  if moved.cause is :cancellation(policy) {
+    carried.push_unique(Finding { date: moved.date, cause: :cancellation(policy.cause) })
   }
 
   carried

@@ -16,7 +16,7 @@ pub type Roster {
   pub readonly climbers: List<Climber>,  // One for each of the season's students, in order.
   headcounts: Headcounts,
 }
-  claim @catalog.has_one_make_up_per_group()
+  claim @catalog.has_one_make_up_per_group() and @catalog.has_days_in_order()
   claim @headcounts.cover(@catalog, @climbers)
 
 pub data Climber {
@@ -168,15 +168,25 @@ pub fn Roster.room_on(self, day: MakeUpDay) -> Room {
 
 // How many more the guide could take, on each day of each trip that has a series.
 pub fn Roster.trip_rooms(self) -> Map<(Text, Date), Headcount> {
+  claim every (guide, date), room in result {
+    headcounts.has_room_for(room, guide, date, @catalog.source, @climbers)
+  }
+
   var rooms = Map<(Text, Date), Headcount>()
   for _, course in @catalog.courses {
     if course.series is none { continue }
     for day in course.days {
-      rooms[(day.guide, day.date)] = @headcounts.room_in(@catalog, day.guide, day.date)
+      rooms[(day.guide, day.date)] = @room_with(day.guide, day.date)
     }
   }
 
   rooms
+}
+
+fn Roster.room_with(self, guide: Text, date: Date) -> Headcount {
+  claim headcounts.has_room_for(result, guide, date, @catalog.source, @climbers)
+
+  @headcounts.room_with(@catalog, guide, date)
 }
 
 pub proof fn no_group_starts_overfull(roster: Roster, group: facts.Group) {

@@ -4,8 +4,8 @@ import time { Date }
 import ./billing
 import ./facts { BookedDay, Chain, Group }
 import ./money
-import ./season { Booking, Season, Student }
-import ./settlement { MadeUp, Program, SettledBooking, SettledDay, Settlement }
+import ./season { Booking, Course, Season, Student }
+import ./settlement { MadeUp, Program, SettledBooking, SettledDay, Settlement, Transferred }
 import ./skills { Need }
 
 pub spec fn are_kept(season: Season, settled: Settlement) -> Bool {
@@ -22,6 +22,7 @@ pub spec fn are_kept_for(season: Season, student: Student, program: Program) -> 
   opaque
   calendar = calendar_of(season, student, program)
   is_fair_to(season, student, program)
+    and move_whole(season, student, student.bookings, program.bookings)
     and calendar.keeps_prerequisites()
     and calendar.has_one_place_per_date()
     and calendar.has_only_real_places()
@@ -59,6 +60,44 @@ pub spec fn keeps_history_of(booked: BookedDay, day: SettledDay) -> Bool {
     and (day.outcome is :attended) == booked.was_attended()
     and (day.outcome is :repaid_earlier) == booked.was_repaid()
     and if booked.was_made_up() { day.outcome is :made_up(made_up) and made_up.cause is none }
+}
+
+pub spec fn move_whole(
+  season: Season,
+  student: Student,
+  bookings: [Booking],
+  settled: [SettledBooking],
+) -> Bool {
+  settled.size == bookings.size
+    and every at, booking in bookings { moves_whole(season, student, booking, settled[at].days) }
+}
+
+// If any day of my trip is transferred, they all are, to one later running. So none is repaid, now
+// or earlier.
+pub spec fn moves_whole(
+  season: Season,
+  student: Student,
+  booking: Booking,
+  days: [SettledDay],
+) -> Bool {
+  opaque
+  every day in days {
+    if day.outcome is :transferred(moved) {
+      facts.course_named(season, booking.course) is some(trip)
+        and facts.course_named(season, moved.course) is some(running)
+        and facts.is_later_running(season, student, trip, running)
+        and pair_up(days, running)
+    }
+  }
+}
+
+pub spec fn pair_up(days: [SettledDay], running: Course) -> Bool {
+  days.size == running.days.size and every at, new in running.days {
+    days[at].outcome is :transferred(moved)
+      and moved.course == running.id
+      and moved.date == new.date
+      and moved.guide == new.guide
+  }
 }
 
 // All of a student's booked days, each beside what their revised program makes of it.
@@ -99,9 +138,13 @@ pub spec fn deadline_of(need: Need, date: Date) -> Date {
   if need.before is some(start) and start < date { start } else { date }
 }
 
+// Only a trip is transferred, so such a day never counts as a lesson.
 pub spec fn Calendar.has_before(self, module: Text, deadline: Date) -> Bool {
   @student.has.has(module) or any entry in @entries {
-    entry.booked.day.module == module and entry.climbed_on() is some(date) and date < deadline
+    entry.booked.day.module == module
+      and entry.settled.outcome is not :transferred(_)
+      and entry.climbed_on() is some(date)
+      and date < deadline
   }
 }
 
@@ -112,10 +155,19 @@ pub spec fn Calendar.to_come(self, entry: Entry) -> Date? {
 // I'm never put on a trip or a lesson before I have its prerequisites.
 pub spec fn Calendar.keeps_prerequisites(self) -> Bool {
   every entry in @entries {
-    if @to_come(entry) is some(date) {
+    if entry.settled.outcome is :transferred(moved) {
+      @is_ready_for(moved)
+    } else if @to_come(entry) is some(date) {
       every need in @needs_of(entry) { @has_before(need.module, deadline_of(need, date)) }
     }
   }
+}
+
+pub spec fn Calendar.is_ready_for(self, moved: Transferred) -> Bool {
+  facts.course_named(@season, moved.course) is some(running)
+    and running.days.first() is some(first)
+    and first.date <= moved.date
+    and every module in running.requires { @has_before(module, first.date) }
 }
 
 pub spec fn Calendar.has_one_place_per_date(self) -> Bool {
@@ -127,12 +179,20 @@ pub spec fn Calendar.has_one_place_per_date(self) -> Bool {
 }
 
 // Each day to come is running, and I can come to it. A make-up day teaches the module that I
-// missed, and either its cause's policy offers one or I was promised it.
+// missed, and either its cause's policy offers one or I was promised it. A transfer is one that its
+// cause's policy offers.
 pub spec fn Calendar.has_only_real_places(self) -> Bool {
   every entry in @entries {
     match entry.settled.outcome {
       :going_ahead => entry.booked.can_go_ahead(@season)
       :made_up(made_up) => @is_real_place(entry.booked, made_up)
+      :transferred(moved) => moved.date > @season.as_of
+        and not facts.is_away(@season, @student, moved.date)
+        and match moved.cause {
+          :cancellation(policy) => policy.offers_transfer
+          :absence(policy) => policy.offers_transfer
+          :not_booked => false
+        }
       else => true
     }
   }
@@ -220,6 +280,7 @@ pub spec fn Calendar.is_on_track_for(self, module: Text, deadline: Date) -> Bool
 pub spec fn Calendar.puts_in(self, group: Group, entry: Entry) -> Bool {
   @to_come(entry) == group.date and match entry.settled.outcome {
     :made_up(made_up) => made_up.guide == group.guide
+    :transferred(moved) => moved.guide == group.guide and not group.is_make_up_only
     else => entry.booked.day.guide == group.guide and not group.is_make_up_only
   }
 }

@@ -24,7 +24,7 @@ pub type Seating {
   claim @holders.size == @rooms.size and lists_holders(@holders, @places)
   // No make-up day is ever overfilled, even in the middle of a chain of moves.
   claim every offer, room in @rooms {
-    seated(@places, offer) == 0 or seated(@places, offer) <= min(room.spare_places, room.in_group)
+    seated(@places, offer) <= min(room.spare_places, room.in_group)
   }
 
 pub spec fn holds(own: [Place], offer: Int) -> Bool {
@@ -53,6 +53,51 @@ spec fn Seating.serves(self, offers: Offers, student: Int) -> Bool {
     and @diaries[student].allows(offers, @places[student])
 }
 
+// What a group has for new make-up places, including those that are held.
+pub spec fn Seating.room_in(self, offers: Offers, group: Group) -> Int {
+  offer = offers.led_by(group.guide, group.date)
+    else return @trip_rooms.get((group.guide, group.date)) else 0
+  if offer < @rooms.size { @rooms[offer].left(group.is_make_up_only) } else { 0 }
+}
+
+pub spec fn transferred_into(group: Group, diaries: [Diary]) -> Int {
+  diaries.count(diary => diary.joins(group))
+}
+
+// What it has for those and for transfers.
+pub spec fn Seating.capacity_of(self, offers: Offers, group: Group) -> Int {
+  opaque
+  @room_in(offers, group) + transferred_into(group, @diaries)
+}
+
+pub spec fn Seating.has_capacity_of(self, other: Seating, offers: Offers) -> Bool {
+  every group: Group {
+    if offers.limits(group) {
+      @capacity_of(offers, group) == other.capacity_of(offers, group)
+    }
+  }
+}
+
+// The only extra capacity is what this lesson takes up.
+pub spec fn Seating.has_freed(self, lesson: Lesson, other: Seating, offers: Offers) -> Bool {
+  every group: Group {
+    if offers.limits(group) {
+      @capacity_of(offers, group)
+        == other.capacity_of(offers, group) + Int(is_within(group_of(lesson), group))
+    }
+  }
+}
+
+pub spec fn is_within(part: Group, group: Group) -> Bool {
+  part.guide == group.guide
+    and part.date == group.date
+    and (part.is_make_up_only or not group.is_make_up_only)
+}
+
+pub spec fn Seating.has_rooms_of(self, other: Seating) -> Bool {
+  @rooms == other.rooms and identical(@trip_rooms, other.trip_rooms)
+}
+
 // Nobody else's diary has changed.
 pub spec fn Seating.changes_only(self, before: Seating, student: Size) -> Bool {
   @diaries.size == before.diaries.size
@@ -62,7 +107,7 @@ pub spec fn Seating.changes_only(self, before: Seating, student: Size) -> Bool {
 // All that has changed is that some students have moved to places that serve them.
 spec fn Seating.is_rearranged_from(self, before: Seating, offers: Offers) -> Bool {
   identical(@diaries, before.diaries)
-    and @rooms == before.rooms
+    and @has_rooms_of(before)
     and @places.size == before.places.size
     and every student, own in @places { own == before.places[student] or @serves(offers, student) }
 }
@@ -80,6 +125,7 @@ pub fn Seating.new(
   take trip_rooms: Map<(Text, Date), Headcount>,
 ) -> Seating {
   claim identical(result.diaries, old diaries) and result.rooms == old rooms
+  claim identical(result.trip_rooms, old trip_rooms)
   claim result.places.size == result.diaries.size and every own in result.places { own.is_empty() }
 
   places = List.filled(diaries.size, List<Place>())
@@ -87,41 +133,16 @@ pub fn Seating.new(
   Seating { diaries, places, rooms, holders, trip_rooms }
 }
 
-// The only new room is what this lesson took up.
-pub spec fn gain_only_place_of(
-  before: [Room],
-  after: [Room],
-  offers: Offers,
-  lesson: Lesson,
-) -> Bool {
-  after.size == before.size and every offer, room in after {
-    shares_group =
-      offers.days.get(offer) is some(day) and day.guide == lesson.guide and day.date == lesson.date
-    room.in_group <= before[offer].in_group + Int(shares_group)
-      and room.spare_places
-        <= before[offer].spare_places + Int(shares_group and lesson.promised_day is not none)
-  }
-}
-
 // Takes a student off a lesson, which leaves room in its group.
 pub fn Seating.withdraw(edit self, offers: Offers, student: Size, lesson: Lesson) {
   claim @places == old @places and @changes_only(old self, student)
   claim student < @diaries.size
     and @diaries[student].is_freed_from(old @diaries[student], lesson.date)
-  claim gain_only_place_of(old @rooms, @rooms, offers, lesson)
+  claim @has_freed(lesson, old self, offers)
 
   _ = @diaries[student].booked.swap_remove(lesson.date)
   @free_room(offers, group_of(lesson))
-}
-
-// The lesson takes up its room again, and there's no other change.
-pub spec fn lose_place_of(before: [Room], after: [Room], offers: Offers, lesson: Lesson) -> Bool {
-  after.size == before.size and every offer, room in after {
-    shares_group = offers.led_by(lesson.guide, lesson.date) is some(shared) and shared == offer
-    room.in_group == before[offer].in_group - Int(shares_group)
-      and room.spare_places
-        == before[offer].spare_places - Int(shares_group and lesson.promised_day is not none)
-  }
+  proof others_are_still_counted(old self, self, student)
 }
 
 // Undoes a withdrawal, if the lesson's group still has room and the student can follow `diary`.
@@ -135,9 +156,9 @@ pub fn Seating.readmit(
   proved require @serves_everyone(offers) and student < @diaries.size
   claim @serves_everyone(offers) and @changes_only(old self, student)
   claim if result {
-    identical(@diaries[student], old diary) and lose_place_of(old @rooms, @rooms, offers, lesson)
+    identical(@diaries[student], old diary) and (old self).has_freed(lesson, self, offers)
   } else {
-    identical(@diaries, old @diaries) and @rooms == old @rooms
+    identical(@diaries, old @diaries) and @has_capacity_of(old self, offers)
   }
 
   if not @take_room(offers, group_of(lesson)) { return false }
@@ -155,6 +176,15 @@ pub fn Seating.rebook(
   take diary: Diary,
   may_move_others: Bool,
 ) -> Bool {
+  proved require @serves_everyone(offers) and student < @diaries.size
+  claim @serves_everyone(offers) and @changes_only(old self, student)
+  claim @has_capacity_of(old self, offers)
+  claim if result {
+    identical(@diaries[student], old diary)
+  } else {
+    identical(@diaries, old @diaries)
+  }
+
   (held, wanted) = (@diaries[student].joined_groups(), diary.joined_groups())
   joining = wanted.difference(held)
   if not @join(offers, joining, may_move_others) { return false }
@@ -165,6 +195,7 @@ pub fn Seating.rebook(
   }
 
   @leave(offers, if is_served { held.difference(wanted) } else { joining })
+  proof others_are_still_counted(old self, self, student)
   is_served
 }
 
@@ -187,8 +218,28 @@ pub fn Seating.might_teach(
 
 // Takes room for one in all of these groups, or in none.
 fn Seating.join(edit self, offers: Offers, groups: Set<Group>, may_move_others: Bool) -> Bool {
+  proved require @serves_everyone(offers) and every group in groups { not group.is_make_up_only }
+  claim @serves_everyone(offers) and identical(@diaries, old @diaries)
+  claim every group: Group {
+    if offers.limits(group) {
+      @room_in(offers, group)
+        == (old self).room_in(offers, group) - Int(result and groups.has(group))
+    }
+  }
+
   var joined = Set<Group>()
   for group in groups {
+    invariant @serves_everyone(offers) and identical(@diaries, old @diaries)
+    invariant every other: Group {
+      joined.has(other) == (groups.has(other) and not _rest.has(other))
+    }
+
+    invariant every other: Group {
+      if offers.limits(other) {
+        @room_in(offers, other) == (old self).room_in(offers, other) - Int(joined.has(other))
+      }
+    }
+
     if may_move_others { @open_room(offers, group) }
     if not @take_room(offers, group) {
       @leave(offers, joined)
@@ -202,7 +253,24 @@ fn Seating.join(edit self, offers: Offers, groups: Set<Group>, may_move_others: 
 }
 
 fn Seating.leave(edit self, offers: Offers, groups: Set<Group>) {
-  for group in groups { @free_room(offers, group) }
+  proved require every group in groups { not group.is_make_up_only }
+  claim @places == old @places and identical(@diaries, old @diaries)
+  claim every group: Group {
+    if offers.limits(group) {
+      @room_in(offers, group) == (old self).room_in(offers, group) + Int(groups.has(group))
+    }
+  }
+
+  for group in groups {
+    invariant every other: Group {
+      if offers.limits(other) {
+        @room_in(offers, other)
+          == (old self).room_in(offers, other) + Int(groups.has(other) and not _rest.has(other))
+      }
+    }
+
+    @free_room(offers, group)
+  }
 }
 
 // A promised place takes up one of its make-up day's spare places, as well as room with its guide.
@@ -219,6 +287,8 @@ fn Seating.has_room(self, offers: Offers, group: Group) -> Bool {
 
 // If the group is full, tries to move someone off its make-up day.
 fn Seating.open_room(edit self, offers: Offers, group: Group) {
+  claim @is_rearranged_from(old self, offers)
+
   offer = offers.led_by(group.guide, group.date) else return
   if @has_room(offers, group) or @stuck.has(offer) { return }
   var attempt = Attempt { tried: @stuck }
@@ -227,6 +297,14 @@ fn Seating.open_room(edit self, offers: Offers, group: Group) {
 }
 
 fn Seating.take_room(edit self, offers: Offers, group: Group) -> Bool {
+  claim @places == old @places and identical(@diaries, old @diaries)
+  claim every other: Group {
+    if offers.limits(other) {
+      @room_in(offers, other)
+        == (old self).room_in(offers, other) - Int(result and is_within(group, other))
+    }
+  }
+
   if not @has_room(offers, group) { return false }
   if offers.led_by(group.guide, group.date) is some(offer) {
     proof seated_are_listed(@places, offer, @holders[offer])
@@ -240,6 +318,13 @@ fn Seating.take_room(edit self, offers: Offers, group: Group) -> Bool {
 }
 
 fn Seating.free_room(edit self, offers: Offers, group: Group) {
+  claim @places == old @places and identical(@diaries, old @diaries)
+  claim every other: Group {
+    if offers.limits(other) {
+      @room_in(offers, other) == (old self).room_in(offers, other) + Int(is_within(group, other))
+    }
+  }
+
   if offers.led_by(group.guide, group.date) is some(offer) {
     @rooms[offer].in_group += 1
     if group.is_make_up_only { @rooms[offer].spare_places += 1 }
@@ -251,7 +336,7 @@ fn Seating.free_room(edit self, offers: Offers, group: Group) {
 // Gives a student a new diary, if their own places and the empty ones can serve it.
 pub fn Seating.adopt(edit self, offers: Offers, student: Size, take diary: Diary) -> Bool {
   proved require @serves_everyone(offers) and student < @diaries.size
-  claim @serves_everyone(offers) and @changes_only(old self, student) and @rooms == old @rooms
+  claim @serves_everyone(offers) and @changes_only(old self, student) and @has_rooms_of(old self)
   claim if result { identical(@diaries[student], old diary) } else { identical(self, old self) }
 
   places = diary.find_places(offers, offer => @is_free(offer, student, none, [])) else return false
@@ -262,6 +347,14 @@ pub fn Seating.adopt(edit self, offers: Offers, student: Size, take diary: Diary
 
 // Like `adopt`, but other students may be moved.
 fn Seating.make_way_for(edit self, offers: Offers, student: Size, take diary: Diary) -> Bool {
+  proved require @serves_everyone(offers) and student < @diaries.size
+  claim @serves_everyone(offers) and @changes_only(old self, student) and @has_rooms_of(old self)
+  claim if result {
+    identical(@diaries[student], old diary)
+  } else {
+    identical(@diaries, old @diaries)
+  }
+
   earlier = replace(edit @diaries[student], diary)
   if @request(offers, student) { return true }
   @diaries[student] = earlier
@@ -270,7 +363,16 @@ fn Seating.make_way_for(edit self, offers: Offers, student: Size, take diary: Di
 
 // Takes back each place that no day depends on.
 pub fn Seating.release_leftovers(edit self, offers: Offers) {
+  proved require @serves_everyone(offers)
+  claim @serves_everyone(offers) and @has_rooms_of(old self) and @diaries.size == old @diaries.size
+  claim every at, diary in @diaries { diary.keeps_deadlines_of(old @diaries[at]) }
+
   for student in 0..@diaries.size {
+    invariant @serves_everyone(offers)
+      and @has_rooms_of(old self)
+      and @diaries.size == old @diaries.size
+    invariant every at, kept in @diaries { kept.keeps_deadlines_of(old @diaries[at]) }
+
     var diary = copy @diaries[student]
     diary.needs.retain(need => need.before is not none)
     _ = @adopt(offers, student, diary)  // Their own places are always enough.
@@ -282,7 +384,7 @@ pub fn Seating.release_leftovers(edit self, offers: Offers) {
 // Tries to meet more of a student's needs, as well as all those that were met before.
 pub fn Seating.provide(edit self, offers: Offers, student: Size, needs: [Need]) -> Bool {
   claim if (old self).serves_everyone(offers) { @serves_everyone(offers) }
-  claim @rooms == old @rooms and @changes_only(old self, student)
+  claim @has_rooms_of(old self) and @changes_only(old self, student)
   claim every at, diary in @diaries { diary.has_more_needs_than(old @diaries[at]) }
   claim if result {
     every need in needs { @diaries[student].needs.has(need) }
@@ -297,6 +399,13 @@ pub fn Seating.provide(edit self, offers: Offers, student: Size, needs: [Need]) 
 }
 
 fn Seating.request(edit self, offers: Offers, student: Size) -> Bool {
+  claim @is_rearranged_from(old self, offers)
+  claim if result {
+    @serves(offers, student)
+  } else {
+    @places.get(student) == (old @places).get(student)
+  }
+
   var attempt = Attempt { tried: @stuck }
   if @arrange(offers, student, leaving: none, edit attempt) { return true }
   @stuck = attempt.tried
@@ -313,12 +422,25 @@ fn Seating.arrange(
   edit attempt: Attempt,
 ) -> Bool {
   claim @is_rearranged_from(old self, offers)
-  claim if result { @serves(offers, student) }
+  claim if result {
+    @serves(offers, student)
+  } else {
+    @places.get(student) == (old @places).get(student)
+  }
+
+  claim attempt.waiting == old attempt.waiting
+  claim every other in attempt.waiting {
+    other == student or @places.get(other) == (old @places).get(other)
+  }
 
   reserved_for_others = copy attempt.reserved
   attempt.waiting.push(student)
   var found: List<Place>? = none
   loop {
+    invariant @is_rearranged_from(old self, offers)
+    invariant attempt.waiting == old attempt.waiting + [student]
+    invariant every other in attempt.waiting { @places.get(other) == (old @places).get(other) }
+
     found = @diaries[student].find_places(
       offers,
       offer => @is_free(offer, student, leaving, reserved_for_others),
@@ -344,6 +466,8 @@ fn Seating.arrange(
 
 fn Seating.open_place(edit self, offers: Offers, offer: Size, edit attempt: Attempt) {
   claim @is_rearranged_from(old self, offers)
+  claim attempt.waiting == old attempt.waiting
+  claim every other in attempt.waiting { @places.get(other) == (old @places).get(other) }
 
   attempt.tried.add(offer)
   for holder in copy @holders[offer] {
@@ -369,7 +493,7 @@ fn Seating.move_to(edit self, student: Size, take places: List<Place>) {
           < min(@rooms[place.offer].spare_places, @rooms[place.offer].in_group))
   }
 
-  claim identical(@diaries, old @diaries) and @rooms == old @rooms
+  claim identical(@diaries, old @diaries) and @has_rooms_of(old self)
   claim @places == (old @places).with_item_at(student, old places)
 
   prove every offer, listed in @holders { seated(@places, offer) <= listed.size } by {
@@ -402,4 +526,27 @@ proof fn seated_are_listed(places: [List<Place>], offer: Int, listed: [Size]) {
   decreases places.size
 
   if places.size > 0 { seated_are_listed(places[..places.size - 1], offer, listed) }
+}
+
+proof fn others_are_still_counted(before: Seating, after: Seating, student: Size) {
+  require student < before.diaries.size and after.changes_only(before, student)
+
+  claim every group: Group {
+    transferred_into(group, after.diaries) - Int(after.diaries[student].joins(group))
+      == transferred_into(group, before.diaries) - Int(before.diaries[student].joins(group))
+  } by {
+    count_with(before.diaries, student, after.diaries[student], diary => diary.joins(group))
+  }
+
+  prove identical(after.diaries, before.diaries.with_item_at(student, after.diaries[student]))
+}
+
+pub proof fn same_transfers_keep_capacity(before: Seating, after: Seating, offers: Offers) {
+  require after.has_rooms_of(before) and after.diaries.size == before.diaries.size
+  require every at, diary in after.diaries { diary.transfers == before.diaries[at].transfers }
+  claim after.has_capacity_of(before, offers)
+
+  prove every group: Group {
+    transferred_into(group, after.diaries) == transferred_into(group, before.diaries)
+  }
 }

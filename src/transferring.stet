@@ -18,18 +18,23 @@ fn transfer_lost_trips(
   roster: Roster,
   cases: [Case],
 ) {
+  proved require is_in_step(seating, fates, offers, roster)
+  claim is_in_step(seating, fates, offers, roster)
+  claim are_all_rescued_from(roster.climbers, old fates, fates)
+  claim invents_no_room(old seating, seating, offers, roster.climbers)
+
   trips = lost_trips(roster, fates)
   if trips.is_empty() { return }
   untouched = (seating, fates)
   seating.release_leftovers(offers)
+  proof other_needs_change_nothing(old seating, seating, fates, offers, roster)
   retry_losses(edit seating, edit fates, offers, roster, cases, trips: [], with_leftovers: false)
-  for lost in trips {
-    _ = move_trip(edit seating, fates[lost.student], offers, roster, lost, may_move_others: true)
-  }
-
+  _ = move_trips(edit seating, fates, offers, roster, trips, may_move_others: true)
   retry_losses(edit seating, edit fates, offers, roster, cases, trips, with_leftovers: false)
   if trips.any(lost => lost.is_saved(seating.diaries[lost.student], fates[lost.student])) {
+    spec before = seating
     share_leftovers(edit seating, fates, offers, roster.climbers, cases)
+    proof other_needs_change_nothing(before, seating, fates, offers, roster)
   } else {
     // Nobody's make-up day changes for the sake of transfers that came to nothing.
     (seating, fates) = untouched
@@ -41,6 +46,8 @@ fn transfer_lost_trips(
 // The trips that are owed a transfer, earliest first. On one date, the student who's listed first
 // comes first.
 fn lost_trips(roster: Roster, fates: [List<Fate>]) -> List<LostTrip> {
+  claim every lost in result { lost.is_in(roster) }
+
   var trips = List<LostTrip>()
   for student, climber in roster.climbers {
     for trip in trips_of(roster.catalog, climber.student) {
@@ -51,23 +58,56 @@ fn lost_trips(roster: Roster, fates: [List<Fate>]) -> List<LostTrip> {
   trips.sorted_by(lost => lost.trip.course.days[0].date)
 }
 
+// Returns whether any of them moved.
+fn move_trips(
+  edit seating: Seating,
+  fates: [List<Fate>],
+  offers: Offers,
+  roster: Roster,
+  trips: [LostTrip],
+  may_move_others: Bool,
+) -> Bool {
+  proved require is_in_step(seating, fates, offers, roster)
+  proved require every lost in trips { lost.is_in(roster) }
+  claim is_in_step(seating, fates, offers, roster)
+  claim invents_no_room(old seating, seating, offers, roster.climbers)
+
+  var has_moved = false
+  for lost in trips {
+    invariant is_in_step(seating, fates, offers, roster)
+    invariant invents_no_room(old seating, seating, offers, roster.climbers)
+
+    if move_trip(edit seating, fates, offers, roster, lost, may_move_others) { has_moved = true }
+  }
+
+  has_moved
+}
+
 // Tries to move a trip to the earliest running that will take it, if that's ahead of any that it
 // has.
 fn move_trip(
   edit seating: Seating,
-  fates: [Fate],
+  fates: [List<Fate>],
   offers: Offers,
   roster: Roster,
   lost: LostTrip,
   may_move_others: Bool,
 ) -> Bool {
+  proved require is_in_step(seating, fates, offers, roster) and lost.is_in(roster)
+  claim is_in_step(seating, fates, offers, roster)
+  claim invents_no_room(old seating, seating, offers, roster.climbers)
+
   LostTrip { student, trip } = lost
-  if not trip.is_owed_a_transfer(fates) { return false }
+  if not trip.is_owed_a_transfer(fates[student]) { return false }
   var own = copy seating.diaries[student]
   current = own.transfers.first_where(given => given.trip == trip)?.running.id
   own.transfers.retain(given => given.trip != trip)
+  prove may_transfer(roster.catalog.source, own, roster.climbers[student], fates[student])
   var is_in_reach = Map<List<Text>, Bool>()
   for running in roster.catalog.open_runnings_of(trip.course) {
+    invariant seating.serves_everyone(offers) and seating.has_capacity_of(old seating, offers)
+    invariant identical(seating.diaries, (old seating).diaries)
+
     if running.id == current { break }
     if not trip.can_move_to(running, roster.climbers[student].student) { continue }
     if not running.days.all(day => own.is_free_on(day.date)) { continue }
@@ -79,7 +119,18 @@ fn move_trip(
 
     if not is_worth_trying { continue }
     asking = Diary { ..own, transfers: own.transfers + [Transfer { trip, running }] }
-    if seating.rebook(offers, student, asking, may_move_others) { return true }
+    proof another_transfer_fits(
+      roster.catalog.source,
+      own,
+      asking,
+      Transfer { trip, running },
+      roster.climbers[student],
+      fates[student],
+    )
+    if seating.rebook(offers, student, asking, may_move_others) {
+      proof transfers_change_nothing_else(old seating, seating, student, fates, offers, roster)
+      return true
+    }
   }
 
   false
@@ -87,10 +138,16 @@ fn move_trip(
 
 // Old and new days pair up in order.
 fn with_transfers(fates: [Fate], transfers: [Transfer]) -> List<Fate> {
+  claim are_transferred(fates, result, transfers)
+
   List.filled_by(fates.size, at => {
-    given = transfers.first_where(each => each.trip.has_lesson(at)) else return fates[at]
+    given = transfer_of(transfers, at) else return fates[at]
     day = given.running.days[at - given.trip.first_lesson]
     :given_up(cause) = fates[at] else panic("only a trip that's wholly lost is transferred")
     :transferred(Transferred { course: given.running.id, date: day.date, guide: day.guide, cause })
   })
+}
+
+fn transfer_of(transfers: [Transfer], lesson: Int) -> Transfer? {
+  transfers.first_where(given => given.trip.has_lesson(lesson))
 }

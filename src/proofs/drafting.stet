@@ -18,6 +18,7 @@ spec fn Work.agrees(self) -> Bool {
     and risk.are_fairly_blamed(@climber, @risks)
     and planner.are_possible(@climber, @risks, @fates)
     and planner.are_safe(@climber, @fates, @open_days)
+    and planner.are_safely_transferred(@calendar.season, @climber, @fates)
     and every day in @open_days { facts.is_on_offer(@calendar.season, day) }
     and @calendar.entries.size == @climber.lessons.size
     and every at, entry in @calendar.entries {
@@ -55,15 +56,57 @@ proof fn history_is_kept(
   claim rules.keeps_history_of(booked, day)
 }
 
+proof fn booking_moves_whole(
+  season: Season,
+  student: Student,
+  at: Int,
+  fates: [Fate],
+  days: [SettledDay],
+) {
+  require planner.move_whole(season, student, fates) and 0 <= at < student.bookings.size
+
+  spec booking = student.bookings[at]
+  spec start = facts.booked_days(season, student.bookings[..at]).size
+
+  require days.size == facts.days_of(season, booking).size and start + days.size <= fates.size
+  require every day_at, day in days {
+    billing.shows(day, day.date, day.module, fates[start + day_at])
+  }
+
+  claim rules.moves_whole(season, student, booking, days)
+
+  prove every day_at in 0..days.size {
+    every given: Transfer {
+      if given.is_allowed(season, student) and given.trip.has_lesson(start + day_at) {
+        given.trip.booking == at
+      }
+    }
+  } by {
+    transfer.bookings_are_apart(season, student, given.trip, at, start + day_at)
+  }
+
+  prove every given: Transfer {
+    if given.is_allowed(season, student) and given.trip.booking == at and given.is_shown_in(fates) {
+      rules.pair_up(days, given.running)
+    }
+  }
+}
+
 proof fn dates_agree(work: Work) {
   require work.agrees()
   claim every at, entry in work.calendar.entries {
-    entry.climbed_on() == planner.taken_on(work.climber.lessons[at], work.fates[at])
+    if work.fates[at] is :transferred(moved) {
+      entry.settled.outcome == :transferred(moved)
+    } else {
+      entry.settled.outcome is not :transferred(_)
+        and entry.climbed_on() == planner.taken_on(work.climber.lessons[at], work.fates[at])
+    }
   }
 
   claim every at, entry in work.calendar.entries {
     (work.calendar.to_come(entry) is not none)
-      == planner.is_to_come(work.climber.lessons[at], work.fates[at])
+      == (planner.is_to_come(work.climber.lessons[at], work.fates[at])
+        or work.fates[at] is :transferred(_))
   }
 
   prove planner.use_open_days(work.climber, work.fates, work.open_days)

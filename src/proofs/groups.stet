@@ -1,5 +1,5 @@
-// Why the planner overfills no group. A make-up day's room only grows when someone leaves its
-// group, and the seating stays within that room.
+// Why the planner overfills no group. A group's capacity only grows when someone leaves it, and
+// make-up places and transfers together stay within that.
 part of planner
 
 spec fn stays(group: Group, climbers: [Climber], diaries: [Diary], at: Int) -> Bool {
@@ -20,14 +20,12 @@ spec fn invents_no_room(
   offers: Offers,
   climbers: [Climber],
 ) -> Bool {
-  after.rooms.size == before.rooms.size
-    and every offer in 0..min(offers.days.size, after.rooms.size) {
-      every is_make_up_only: Bool {
-        group = group_on(offers.days[offer], is_make_up_only)
-        after.rooms[offer].left(is_make_up_only) + staying_in(group, climbers, after.diaries)
-          <= before.rooms[offer].left(is_make_up_only) + staying_in(group, climbers, before.diaries)
-      }
+  every group: Group {
+    if offers.limits(group) {
+      after.capacity_of(offers, group) + staying_in(group, climbers, after.diaries)
+        <= before.capacity_of(offers, group) + staying_in(group, climbers, before.diaries)
     }
+  }
 }
 
 // Either the student keeps all their dates, or they give up this lesson's and its place is freed.
@@ -40,8 +38,8 @@ spec fn frees_at_most(
 ) -> Bool {
   was_booked = before.diaries.get(student)?.booked else return false
   booked = after.diaries.get(student)?.booked else return false
-  (identical(booked, was_booked) and after.rooms == before.rooms)
-    or (gain_only_place_of(before.rooms, after.rooms, offers, lesson) and every date: Date {
+  (identical(booked, was_booked) and after.has_capacity_of(before, offers))
+    or (after.has_freed(lesson, before, offers) and every date: Date {
       booked.has(date) == (was_booked.has(date) and date != lesson.date)
     })
 }
@@ -81,8 +79,7 @@ proof fn readmissions_invent_no_room(
   spec lesson = climbers[case.student].lessons[case.lesson]
 
   require lesson.state is :expected and climbers[case.student].has_no_clash()
-  require offers.days.all_distinct(day => group_on(day, false))
-  require lose_place_of(before.rooms, after.rooms, offers, lesson)
+  require before.has_freed(lesson, after, offers)
   require every date: Date {
     after.diaries[case.student].booked.has(date)
       == (before.diaries[case.student].booked.has(date) or date == lesson.date)
@@ -98,10 +95,6 @@ proof fn readmissions_invent_no_room(
       is_expected(lesson, group)
     }
   }
-
-  prove every offer, day in offers.days {
-    offers.led_by(day.guide, day.date) is some(found) and found == offer
-  }
 }
 
 proof fn same_dates_invent_no_room(
@@ -110,7 +103,7 @@ proof fn same_dates_invent_no_room(
   offers: Offers,
   climbers: [Climber],
 ) {
-  require after.rooms == before.rooms and after.diaries.size == before.diaries.size
+  require after.has_capacity_of(before, offers) and after.diaries.size == before.diaries.size
   require every at, diary in after.diaries { identical(diary.booked, before.diaries[at].booked) }
   claim invents_no_room(before, after, offers, climbers)
 }
@@ -132,7 +125,8 @@ proof fn others_stay(before: Seating, after: Seating, climbers: [Climber], stude
   }
 }
 
-// The student is only in a group by staying in it, or by holding a place on its make-up day.
+// The student is only in a group by staying in it, by a transfer, or by holding a place on its
+// make-up day.
 spec fn is_counted(
   climber: Climber,
   fates: [Fate],
@@ -144,6 +138,7 @@ spec fn is_counted(
   every group: Group {
     if joins(group, climber, fates) {
       (expects(group, climber.lessons) and diary.booked.has(group.date))
+        or diary.joins(group)
         or any place in places { is_offer_of(group, offers, place.offer) }
     }
   }
@@ -160,6 +155,36 @@ proof fn given_places_are_counted(step: Handover) {
   claim is_counted(step.climber, step.after, step.diary, step.places, step.offers)
 }
 
+spec fn has_real_capacity(seating: Seating, offers: Offers, roster: Roster) -> Bool {
+  opaque
+  every group: Group {
+    if offers.limits(group) {
+      most = expected_in(group, roster.climbers) + seating.capacity_of(offers, group)
+      facts.has_room(roster.catalog.source, group, most)
+    }
+  }
+}
+
+proof fn first_capacity_is_real(seating: Seating, offers: Offers, roster: Roster) {
+  require seating.rooms.size == offers.days.size and every offer, day in offers.days {
+    seating.rooms[offer].is_really_on(day, roster.catalog.source, roster.climbers)
+  }
+
+  require every (guide, date), room in seating.trip_rooms {
+    headcounts.has_room_for(room, guide, date, roster.catalog.source, roster.climbers)
+  }
+
+  require every diary in seating.diaries { diary.transfers.is_empty() }
+  claim has_real_capacity(seating, offers, roster)
+
+  prove every group: Group { transferred_into(group, seating.diaries) == 0 }
+  prove every group: Group {
+    facts.has_room(roster.catalog.source, group, expected_in(group, roster.climbers))
+  } by {
+    no_group_starts_overfull(roster, group)
+  }
+}
+
 // The whole of the planner's work, from its first seating to its answer.
 spec data Sharing {
   roster: Roster,
@@ -173,10 +198,7 @@ spec fn Sharing.is_sound(self) -> Bool {
   climbers = @roster.climbers
   climbers.size == @fates.size == @last.diaries.size == @last.places.size
     and @offers.days.all_distinct(day => group_on(day, false))
-    and @first.rooms.size == @offers.days.size
-    and every offer, day in @offers.days {
-      @first.rooms[offer].is_really_on(day, @roster.catalog.source, climbers)
-    }
+    and has_real_capacity(@first, @offers, @roster)
     and invents_no_room(@first, @last, @offers, climbers)
     and every at, climber in climbers {
       is_counted(climber, @fates[at], @last.diaries[at], @last.places[at], @offers)
@@ -209,26 +231,35 @@ proof fn group_has_room(work: Sharing, group: Group) {
   no_group_starts_overfull(work.roster, group)
   prove staying <= expected
   prove staying_in(group, climbers, work.first.diaries) <= expected
-  if work.offers.days.find_where(day => day.guide == group.guide and day.date == group.date)
-      is some(offer) {
-    spec room = work.first.rooms[offer].left(group.is_make_up_only)
-    prove group_on(work.offers.days[offer], group.is_make_up_only) == group
+  spec transferred = transferred_into(group, work.last.diaries)
+  if work.offers.led_by(group.guide, group.date) is some(offer) {
     prove every other: Int {
       if is_offer_of(group, work.offers, other) { other == offer }
     }
 
     prove every at, climber in climbers {
       if joins(group, climber, work.fates[at]) {
-        stays(group, climbers, work.last.diaries, at) or holds(work.last.places[at], offer)
+        stays(group, climbers, work.last.diaries, at)
+          or work.last.diaries[at].joins(group)
+          or holds(work.last.places[at], offer)
       }
     }
 
-    prove planned <= staying + seated(work.last.places, offer)
-    prove work.last.rooms[offer].left(group.is_make_up_only) + staying <= room + expected
-    prove facts.has_room(work.roster.catalog.source, group, expected + room)
+    prove planned <= staying + transferred + seated(work.last.places, offer)
+    prove seated(work.last.places, offer) <= work.last.room_in(work.offers, group)
+    prove planned <= expected + work.first.capacity_of(work.offers, group)
   } else {
     prove every at, climber in climbers {
-      if joins(group, climber, work.fates[at]) { stays(group, climbers, work.last.diaries, at) }
+      if joins(group, climber, work.fates[at]) {
+        stays(group, climbers, work.last.diaries, at) or work.last.diaries[at].joins(group)
+      }
+    }
+
+    prove planned <= staying + transferred
+    if group.is_make_up_only {
+      prove transferred == 0
+    } else {
+      prove planned <= expected + work.first.capacity_of(work.offers, group)
     }
   }
 }

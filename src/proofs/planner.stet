@@ -16,6 +16,15 @@ spec fn are_rescued_from(climber: Climber, before: [Fate], after: [Fate]) -> Boo
   }
 }
 
+spec fn are_all_rescued_from(
+  climbers: [Climber],
+  before: [List<Fate>],
+  after: [List<Fate>],
+) -> Bool {
+  before.size == climbers.size == after.size
+    and every at, climber in climbers { are_rescued_from(climber, before[at], after[at]) }
+}
+
 // Each place makes up the lesson that it's for, and nothing else changes.
 spec fn are_given(
   before: [Fate],
@@ -161,7 +170,7 @@ spec fn Case.is_waiting(self, diaries: [Diary], climbers: [Climber], fates: [Lis
 spec fn are_distinct(cases: [Case]) -> Bool { cases.all_distinct(case => case) }
 
 spec fn has_no_new_place(fates: [Fate]) -> Bool {
-  every fate in fates { new_place(fate) is none }
+  every fate in fates { new_place(fate) is none and fate is not :transferred(_) }
 }
 
 // One student's side of the planner, just before and after their places are written into fates.
@@ -208,15 +217,22 @@ proof fn fates_are_kept_or_given(step: Handover) {
   }
 }
 
-proof fn what_is_known_is_taught(step: Handover) {
-  require step.is_sound()
-  claim every module: Text {
+spec fn teaches_what_is_known(
+  climber: Climber,
+  fates: [Fate],
+  diary: Diary,
+  places: [Place],
+) -> Bool {
+  every module: Text {
     every deadline: Date {
-      if step.diary.knows(step.places, module, deadline) {
-        is_taught(step.climber, step.after, module, deadline)
-      }
+      if diary.knows(places, module, deadline) { is_taught(climber, fates, module, deadline) }
     }
   }
+}
+
+proof fn what_is_known_is_taught(step: Handover) {
+  require step.is_sound()
+  claim teaches_what_is_known(step.climber, step.after, step.diary, step.places)
 }
 
 proof fn given_places_are_safe(step: Handover) {
