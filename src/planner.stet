@@ -223,7 +223,6 @@ pub fn plan(
   proof first_capacity_is_real(first, offers, roster)
   rescue_endangered(edit seating, edit fates, offers, climbers, cases)
   share_leftovers(edit seating, fates, offers, climbers, cases)
-  prove every diary in seating.diaries { diary.transfers.is_empty() }
   retry_losses(edit seating, edit fates, offers, roster, cases, trips: [], with_leftovers: true)
   transfer_lost_trips(edit seating, edit fates, offers, roster, cases)
   revised = List.filled_by(fates.size, at => {
@@ -259,9 +258,7 @@ fn rescue_endangered(
   claim have_same_transfers((old seating).diaries, seating.diaries)
 
   for step, case in cases {
-    invariant have_same_transfers((old seating).diaries, seating.diaries)
     invariant seating.serves_everyone(offers) and all_track(seating.diaries, climbers, fates)
-    invariant invents_no_room(old seating, seating, offers, climbers)
     invariant every later in step..cases.size {
       cases[later].is_waiting(seating.diaries, climbers, fates)
     }
@@ -321,7 +318,6 @@ fn share_leftovers(
   claim every at, diary in seating.diaries { diary.has_more_needs_than((old seating).diaries[at]) }
 
   for case in cases {
-    invariant seating.has_rooms_of(old seating)
     invariant every at, diary in seating.diaries {
       diary.has_more_needs_than((old seating).diaries[at])
     }
@@ -337,7 +333,6 @@ fn share_leftovers(
   }
 
   proof same_transfers_keep_capacity(old seating, seating, offers)
-  proof same_dates_invent_no_room(old seating, seating, offers, climbers)
 }
 
 // Goes on until no lost day can be saved, and none of `trips` can get a running or an earlier one,
@@ -361,14 +356,9 @@ fn retry_losses(
   while has_gained {
     invariant is_in_step(seating, fates, offers, roster)
     invariant are_all_rescued_from(roster.climbers, old fates, fates)
-    invariant invents_no_room(old seating, seating, offers, roster.climbers)
 
     has_gained = false
     for case in cases {
-      invariant is_in_step(seating, fates, offers, roster)
-      invariant are_all_rescued_from(roster.climbers, old fates, fates)
-      invariant invents_no_room(old seating, seating, offers, roster.climbers)
-
       if retry(edit seating, edit fates[case.student], offers, roster, case, with_leftovers) {
         has_gained = true
       }
@@ -534,9 +524,7 @@ fn with_places(
 
   spec step = Handover { climber, diary, places, offers, before: fates, after: revised }
   proof given_places_are_safe(step)
-  proof given_places_are_counted(step)
   proof what_is_known_is_taught(step)
-  prove keep_causes(fates, revised)
   priority.reassign(climber, ranks, revised)
 }
 

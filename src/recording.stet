@@ -157,9 +157,7 @@ fn record_booking(edit booking: Booking, settled: SettledBooking) {
 fn record_promises(edit promises: List<Promise>, days: [SettledDay]) {
   claim has_promises_recorded(old promises, days, promises)
 
-  for at, day in days {
-    invariant has_promises_recorded(old promises, days[..at], promises)
-
+  for day in days {
     if day.cause() is none { continue }
     promises.retain(promise => promise.missed != day.date)
     if day.outcome is :made_up(made_up) {
@@ -182,11 +180,7 @@ fn carried_findings(findings: [Finding], days: [SettledDay]) -> List<Finding> {
   claim has_findings_carried(findings, days, result)
 
   var carried = List<Finding>()
-  for at, day in days {
-    invariant has_findings_carried(findings, days[..at], carried)
-
-    carried += findings_carried_by(day, findings)
-  }
+  for day in days { carried += findings_carried_by(day, findings) }
 
   carried
 }

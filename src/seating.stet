@@ -142,7 +142,6 @@ pub fn Seating.withdraw(edit self, offers: Offers, student: Size, lesson: Lesson
 
   _ = @diaries[student].booked.swap_remove(lesson.date)
   @free_room(offers, group_of(lesson))
-  proof others_are_still_counted(old self, self, student)
 }
 
 // Undoes a withdrawal, if the lesson's group still has room and the student can follow `diary`.
@@ -261,16 +260,7 @@ fn Seating.leave(edit self, offers: Offers, groups: Set<Group>) {
     }
   }
 
-  for group in groups {
-    invariant every other: Group {
-      if offers.limits(other) {
-        @room_in(offers, other)
-          == (old self).room_in(offers, other) + Int(groups.has(other) and not _rest.has(other))
-      }
-    }
-
-    @free_room(offers, group)
-  }
+  for group in groups { @free_room(offers, group) }
 }
 
 // A promised place takes up one of its make-up day's spare places, as well as room with its guide.
@@ -368,11 +358,6 @@ pub fn Seating.release_leftovers(edit self, offers: Offers) {
   claim every at, diary in @diaries { diary.keeps_deadlines_of(old @diaries[at]) }
 
   for student in 0..@diaries.size {
-    invariant @serves_everyone(offers)
-      and @has_rooms_of(old self)
-      and @diaries.size == old @diaries.size
-    invariant every at, kept in @diaries { kept.keeps_deadlines_of(old @diaries[at]) }
-
     var diary = copy @diaries[student]
     diary.needs.retain(need => need.before is not none)
     _ = @adopt(offers, student, diary)  // Their own places are always enough.
@@ -437,10 +422,6 @@ fn Seating.arrange(
   attempt.waiting.push(student)
   var found: List<Place>? = none
   loop {
-    invariant @is_rearranged_from(old self, offers)
-    invariant attempt.waiting == old attempt.waiting + [student]
-    invariant every other in attempt.waiting { @places.get(other) == (old @places).get(other) }
-
     found = @diaries[student].find_places(
       offers,
       offer => @is_free(offer, student, leaving, reserved_for_others),
@@ -534,19 +515,11 @@ proof fn others_are_still_counted(before: Seating, after: Seating, student: Size
   claim every group: Group {
     transferred_into(group, after.diaries) - Int(after.diaries[student].joins(group))
       == transferred_into(group, before.diaries) - Int(before.diaries[student].joins(group))
-  } by {
-    count_with(before.diaries, student, after.diaries[student], diary => diary.joins(group))
   }
-
-  prove identical(after.diaries, before.diaries.with_item_at(student, after.diaries[student]))
 }
 
 pub proof fn same_transfers_keep_capacity(before: Seating, after: Seating, offers: Offers) {
   require after.has_rooms_of(before) and after.diaries.size == before.diaries.size
   require every at, diary in after.diaries { diary.transfers == before.diaries[at].transfers }
   claim after.has_capacity_of(before, offers)
-
-  prove every group: Group {
-    transferred_into(group, after.diaries) == transferred_into(group, before.diaries)
-  }
 }

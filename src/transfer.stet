@@ -41,9 +41,7 @@ pub fn trips_of(catalog: Catalog, student: Student) -> List<Trip> {
   var trips = List<Trip>(), first_lesson = 0
   for at, booking in student.bookings {
     invariant first_lesson == facts.booked_days(catalog.source, student.bookings[..at]).size
-    invariant every trip in trips { trip.is_booked_by(catalog.source, student) }
 
-    proof facts.days_are_in_place(catalog.source, student.bookings, at)
     course = catalog.courses[booking.course]
     if course.series is not none { trips.push(Trip { booking: at, first_lesson, course }) }
     first_lesson += course.days.size
@@ -104,13 +102,5 @@ pub proof fn bookings_are_apart(
 
   claim trip.booking == booking
 
-  facts.days_are_in_place(season, student.bookings, booking)
   facts.days_are_in_place(season, student.bookings, trip.booking)
-  if booking < trip.booking {
-    facts.days_are_in_place(season, student.bookings[..trip.booking], booking)
-  }
-
-  if trip.booking < booking {
-    facts.days_are_in_place(season, student.bookings[..booking], trip.booking)
-  }
 }

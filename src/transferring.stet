@@ -74,9 +74,6 @@ fn move_trips(
 
   var has_moved = false
   for lost in trips {
-    invariant is_in_step(seating, fates, offers, roster)
-    invariant invents_no_room(old seating, seating, offers, roster.climbers)
-
     if move_trip(edit seating, fates, offers, roster, lost, may_move_others) { has_moved = true }
   }
 

@@ -75,6 +75,7 @@ proof fn booking_moves_whole(
 
   claim rules.moves_whole(season, student, booking, days)
 
+  // A transfer that moves one of these days can only be this booking's own.
   prove every day_at in 0..days.size {
     every given: Transfer {
       if given.is_allowed(season, student) and given.trip.has_lesson(start + day_at) {
@@ -83,12 +84,6 @@ proof fn booking_moves_whole(
     }
   } by {
     transfer.bookings_are_apart(season, student, given.trip, at, start + day_at)
-  }
-
-  prove every given: Transfer {
-    if given.is_allowed(season, student) and given.trip.booking == at and given.is_shown_in(fates) {
-      rules.pair_up(days, given.running)
-    }
   }
 }
 

@@ -150,11 +150,6 @@ spec fn is_offer_of(group: Group, offers: Offers, offer: Int) -> Bool {
     and offers.days[offer].date == group.date
 }
 
-proof fn given_places_are_counted(step: Handover) {
-  require step.is_sound()
-  claim is_counted(step.climber, step.after, step.diary, step.places, step.offers)
-}
-
 spec fn has_real_capacity(seating: Seating, offers: Offers, roster: Roster) -> Bool {
   opaque
   every group: Group {

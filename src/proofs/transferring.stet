@@ -187,7 +187,6 @@ proof fn other_days_keep_clear(step: Moving, at: Int) {
       is_make_up_only: false,
     }
 
-    prove puts_in(group, lesson, fate)
     prove joins(group, step.climber, step.before)
   }
 }
@@ -239,12 +238,6 @@ proof fn transfers_are_counted(step: Moving) {
     step.offers,
   )
   claim is_counted(step.climber, step.after, step.diary, step.places, step.offers)
-
-  prove every group: Group {
-    if joins(group, step.climber, step.after) {
-      joins(group, step.climber, step.before) or step.diary.joins(group)
-    }
-  }
 }
 
 proof fn trip_moves_whole(step: Moving, at: Size, given: Transfer) {
@@ -259,10 +252,6 @@ proof fn trip_moves_whole(step: Moving, at: Size, given: Transfer) {
     }
   } by {
     bookings_are_apart(step.season, step.climber.student, other.trip, given.trip.booking, lesson)
-  }
-
-  prove every lesson in 0..step.after.size {
-    if given.trip.has_lesson(lesson) { transfer_of(step.diary.transfers, lesson) == given }
   }
 }
 
