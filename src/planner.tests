@@ -196,3 +196,85 @@ test "a trip that later moves can save isn't transferred" {
   given.courses[7].series = "wall"
   expect outline(given) == outline(tight_season()) + ["lost, lost, lost"]
 }
+
+// The modules that a student missed, the dates that they're away, and the date of their trip.
+type Entrant = (List<Text>, List<Int>, Int)
+
+// Modules a and b have one place on each of these dates, and every trip runs again on the 20th and
+// the 30th. Returns the date that each student climbs theirs.
+fn trip_dates(a_dates: [Int], b_dates: [Int], entrants: [Entrant]) -> List<Int?> {
+  var given = thawed_school([])
+  given.make_up_days = a_dates.map(date => make_up("a", date, guide: "a"))
+    + b_dates.map(date => make_up("b", date, guide: "b"))
+  given.cancellation_policies[0].offers_transfer = true
+  for at, (modules, away, date) in entrants {
+    enrol(edit given, modules, away, date)
+    given.courses[given.courses.size - 1].series = "{at}"
+    for later in [20, 30] {
+      given.courses.push(Course {
+        id: "{at}-{later}",
+        series: "{at}",
+        requires: modules,
+        days: [day(later)],
+      })
+    }
+  }
+
+  settle(given).programs.map(program => {
+    trip = program.bookings[program.bookings.size - 1].days[0]
+    if trip.is_delivered() { some(Int((trip.transfer()?.date else trip.date).day)) } else { none }
+  })
+}
+
+// In each of these seasons a request is refused at first, and a later move opens its places.
+test "a place that's taken back goes to a rescue before a transfer" {
+  expect trip_dates(
+    [12, 13, 14],
+    [11, 13, 14],
+    [
+      (["a", "b"], [], 15),
+      (["a"], [], 11),
+      (["a", "b"], [14], 15),
+      (["a", "b"], [12], 15),
+      (["a", "b"], [13], 11),
+    ],
+  ) == [15, none, 15, 15, none]
+}
+
+test "a transfer that was refused is tried again before the leftovers are shared" {
+  expect trip_dates(
+    [11, 12, 13, 14],
+    [11, 12, 14, 21],
+    [
+      (["a", "b"], [11, 13], 11),
+      (["a", "b"], [14], 15),
+      (["a"], [14], 11),
+      (["a", "b"], [11], 15),
+      (["a", "b"], [11], 15),
+    ],
+  ) == [20, 15, 20, 15, none]
+}
+
+test "a transfer that was refused is tried again after the leftovers are shared" {
+  expect trip_dates(
+    [11, 12],
+    [12, 13, 21],
+    [(["a", "b"], [], 15), (["a", "b"], [12], 15), (["b"], [], 25)],
+  ) == [15, 30, 25]
+}
+
+test "a transfer moves up to an earlier running that comes within reach" {
+  expect trip_dates(
+    [11, 12, 14, 21, 22],
+    [11, 12, 13],
+    [(["a"], [], 25), (["a", "b"], [], 11), (["a", "b"], [12], 15), (["a", "b"], [11], 11)],
+  ) == [25, 20, 15, 20]
+}
+
+test "a transfer is given up if the trip can be rescued after all" {
+  expect trip_dates(
+    [12, 13, 21, 22],
+    [11, 12, 13, 21, 22],
+    [(["b"], [], 15), (["a", "b"], [], 15), (["a", "b"], [13], 15)],
+  ) == [15, 15, 15]
+}

@@ -231,6 +231,10 @@ test "a student who can be rescued on another day gives way to a transfer" {
   given.students.push(buyer("bo", ["intro", "wall-mar"]))
   given.make_up_days.push(anchors_on(feb(20)))
   expect outline(given) == ["{made_up}, {to_feb}", "made up 2027-02-20, rescued"]
+
+  // That's so even if someone with no trip would otherwise have had the other day.
+  given.students.insert(0, buyer("di", ["intro"]))
+  expect outline(given) == ["lost", "{made_up}, {to_feb}", "made up 2027-02-20, rescued"]
 }
 
 test "room with a guide goes to a rescue, then to a transfer, and then to any other missed module" {
