@@ -157,7 +157,8 @@ pub spec fn Diary.has_more_needs_than(self, before: Diary) -> Bool {
 }
 
 pub spec fn Diary.keeps_deadlines_of(self, before: Diary) -> Bool {
-  identical(self, Diary { ..before, needs: @needs })
+  identical(self, Diary { ..before, needs: @needs, transfers: @transfers })
+    and (@transfers == before.transfers or @transfers.is_empty())
     and every need in before.needs { need.before is none or @needs.has(need) }
 }
 

@@ -5,7 +5,7 @@ import time { Date }
 import ./cause { Cause }
 import ./climbing_days { record, settle }
 import ./money { Repayment }
-import ./samples { day, enrol, jan, make_up, school_with, thawed_school }
+import ./samples { day, enrol, jan, make_trips_private, make_up, school_with, thawed_school }
 import ./season { Booking, Course, CourseDay, MakeUpDay, Promise, Season, Student }
 import ./settlement { Outcome, Program, SettledBooking, Settlement }
 import ./worlds {
@@ -535,6 +535,7 @@ fn transfer_rounds(seed: u64) -> List<Round> {
   for _ in 0..10 {
     var world = draw_crowd(edit rng)
     offer_transfers(edit rng, edit world)
+    if rng.chance(0.5) { make_trips_private(edit world) }
     rounds.push(Round { world, settled: settle(world), earlier: [], history: [world] })
   }
 
@@ -650,14 +651,13 @@ fn expect_nothing_lost_to_transfers(round: Round) {
   after = round.settled.programs.flat_map(program => program.bookings)
   var is_any_saved = false
   for at, booking in before {
-    if is_owed_a_transfer(booking)
-        and after[at].status is not :lost
-        and booking.days.all(lost => lost.module is none) {
-      is_any_saved = true
-    }
-
-    for day_at, kept in booking.days {
-      if kept.cause() is none { expect after[at].days[day_at] == kept }
+    for day_at, plain_day in booking.days {
+      revised = after[at].days[day_at]
+      if plain_day.cause() is none {
+        expect revised == plain_day
+      } else if revised.cause() is none or revised.outcome is :transferred(_) {
+        is_any_saved = true
+      }
     }
   }
 

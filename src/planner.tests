@@ -1,7 +1,10 @@
 // The planner is tested through `settle`, whose programs are easier to read than its own answer.
 import ./climbing_days { record, settle }
 import ./money { Repayment }
-import ./samples { absent, day, enrol, jan, make_up, running, school_with, student, thawed_school }
+import ./samples {
+  absent, day, enrol, jan, make_trips_private, make_up, running, school_with, student,
+  thawed_school,
+}
 import ./season { Attendance, Booking, Course, Guide, Season, Student }
 import ./settlement { Status }
 
@@ -201,8 +204,8 @@ test "a trip that later moves can save isn't transferred" {
 type Entrant = (List<Text>, List<Int>, Int)
 
 // Modules a and b have one place on each of these dates, and every trip runs again on the 20th and
-// the 30th. Returns the date that each student climbs theirs.
-fn trip_dates(a_dates: [Int], b_dates: [Int], entrants: [Entrant]) -> List<Int?> {
+// the 30th.
+fn contest(a_dates: [Int], b_dates: [Int], entrants: [Entrant]) -> Season {
   var given = thawed_school([])
   given.make_up_days = a_dates.map(date => make_up("a", date, guide: "a"))
     + b_dates.map(date => make_up("b", date, guide: "b"))
@@ -220,6 +223,11 @@ fn trip_dates(a_dates: [Int], b_dates: [Int], entrants: [Entrant]) -> List<Int?>
     }
   }
 
+  given
+}
+
+// The date on which each student climbs their trip.
+fn trip_dates(given: Season) -> List<Int?> {
   settle(given).programs.map(program => {
     trip = program.bookings[program.bookings.size - 1].days[0]
     if trip.is_delivered() { some(Int((trip.transfer()?.date else trip.date).day)) } else { none }
@@ -228,7 +236,7 @@ fn trip_dates(a_dates: [Int], b_dates: [Int], entrants: [Entrant]) -> List<Int?>
 
 // In each of these seasons a request is refused at first, and a later move opens its places.
 test "a place that's taken back goes to a rescue before a transfer" {
-  expect trip_dates(
+  given = contest(
     [12, 13, 14],
     [11, 13, 14],
     [
@@ -238,11 +246,12 @@ test "a place that's taken back goes to a rescue before a transfer" {
       (["a", "b"], [12], 15),
       (["a", "b"], [13], 11),
     ],
-  ) == [15, none, 15, 15, none]
+  )
+  expect trip_dates(given) == [15, none, 15, 15, none]
 }
 
 test "a transfer that was refused is tried again before the leftovers are shared" {
-  expect trip_dates(
+  given = contest(
     [11, 12, 13, 14],
     [11, 12, 14, 21],
     [
@@ -252,29 +261,43 @@ test "a transfer that was refused is tried again before the leftovers are shared
       (["a", "b"], [11], 15),
       (["a", "b"], [11], 15),
     ],
-  ) == [20, 15, 20, 15, none]
+  )
+  expect trip_dates(given) == [20, 15, 20, 15, none]
 }
 
 test "a transfer that was refused is tried again after the leftovers are shared" {
-  expect trip_dates(
-    [11, 12],
-    [12, 13, 21],
-    [(["a", "b"], [], 15), (["a", "b"], [12], 15), (["b"], [], 25)],
-  ) == [15, 30, 25]
+  given =
+    contest([11, 12], [12, 13, 21], [(["a", "b"], [], 15), (["a", "b"], [12], 15), (["b"], [], 25)])
+  expect trip_dates(given) == [15, 30, 25]
 }
 
 test "a transfer moves up to an earlier running that comes within reach" {
-  expect trip_dates(
+  given = contest(
     [11, 12, 14, 21, 22],
     [11, 12, 13],
     [(["a"], [], 25), (["a", "b"], [], 11), (["a", "b"], [12], 15), (["a", "b"], [11], 11)],
-  ) == [25, 20, 15, 20]
+  )
+  expect trip_dates(given) == [25, 20, 15, 20]
 }
 
 test "a transfer is given up if the trip can be rescued after all" {
-  expect trip_dates(
+  given = contest(
     [12, 13, 21, 22],
     [11, 12, 13, 21, 22],
     [(["b"], [], 15), (["a", "b"], [], 15), (["a", "b"], [13], 15)],
-  ) == [15, 15, 15]
+  )
+  expect trip_dates(given) == [15, 15, 15]
+}
+
+test "a transfer gives way if the student whose place it took can be rescued after all" {
+  var given = contest(
+    [12, 13, 21, 22],
+    [11, 12, 13, 21, 22],
+    [(["b"], [], 15), (["a", "b"], [], 15), (["a", "b"], [13], 15)],
+  )
+  given.courses.push(Course { id: "early", series: "2", days: [day(11, cancelled: "thaw")] })
+  bookings: List<Booking> = [Booking { course: "early", paid_cents: 100 }]
+  given.students.push(Student { id: "ann", has: ["a", "b"], bookings })
+  make_trips_private(edit given)
+  expect trip_dates(given) == [15, 15, 15, 20]
 }

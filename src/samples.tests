@@ -91,6 +91,15 @@ pub fn enrol(edit thawed: Season, modules: [Text], away: [Int] = [], trip_date: 
   thawed.students.push(Student { id, away: away.map(jan), bookings })
 }
 
+// Gives each running a guide of its own, who takes one student.
+pub fn make_trips_private(edit season: Season) {
+  for edit trip in season.courses {
+    if trip.series is none { continue }
+    season.guides.push(Guide { id: trip.id, group_limit: 1 })
+    for edit led in trip.days { led.guide = trip.id }
+  }
+}
+
 // Ann is the only student, and has booked nothing yet. Leading requires anchors, one guide does all
 // the teaching, and each make-up day has three places.
 pub fn solo_school(make_up_days: [(Str, Int)]) -> Season {

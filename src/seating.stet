@@ -351,16 +351,18 @@ fn Seating.make_way_for(edit self, offers: Offers, student: Size, take diary: Di
   false
 }
 
-// Takes back each place that no day depends on.
-pub fn Seating.release_leftovers(edit self, offers: Offers) {
+// Takes back every transfer, and each place that no booked or promised day depends on.
+pub fn Seating.keep_only_rescues(edit self, offers: Offers) {
   proved require @serves_everyone(offers)
-  claim @serves_everyone(offers) and @has_rooms_of(old self) and @diaries.size == old @diaries.size
-  claim every at, diary in @diaries { diary.keeps_deadlines_of(old @diaries[at]) }
+  claim @serves_everyone(offers) and @has_capacity_of(old self, offers)
+  claim @diaries.size == old @diaries.size
+    and every at, diary in @diaries { diary.keeps_deadlines_of(old @diaries[at]) }
 
   for student in 0..@diaries.size {
     var diary = copy @diaries[student]
+    diary.transfers.clear()
     diary.needs.retain(need => need.before is not none)
-    _ = @adopt(offers, student, diary)  // Their own places are always enough.
+    _ = @rebook(offers, student, diary, may_move_others: false)  // Their own places are enough.
   }
 
   @stuck.clear()

@@ -3,11 +3,6 @@ part of planner
 
 data LostTrip { student: Size, trip: Trip }
 
-// Whether it has been transferred, or rescued after all.
-fn LostTrip.is_saved(self, diary: Diary, fates: [Fate]) -> Bool {
-  diary.transfers.any(given => given.trip == @trip) or not @trip.is_owed_a_transfer(fates)
-}
-
 // A transfer comes ahead of a missed module that endangers nothing. Those have already had their
 // turn, though, since the moves that they set off can save a booked day, and no transfer may cost
 // anyone that. So their places are taken back, and what's left is shared again.
@@ -25,22 +20,52 @@ fn transfer_lost_trips(
 
   trips = lost_trips(roster, fates)
   if trips.is_empty() { return }
-  untouched = (seating, fates)
-  seating.release_leftovers(offers)
-  proof other_needs_change_nothing(old seating, seating, fates, offers, roster)
-  retry_losses(edit seating, edit fates, offers, roster, cases, trips: [], with_leftovers: false)
-  _ = move_trips(edit seating, fates, offers, roster, trips, may_move_others: true)
-  retry_losses(edit seating, edit fates, offers, roster, cases, trips, with_leftovers: false)
-  if trips.any(lost => lost.is_saved(seating.diaries[lost.student], fates[lost.student])) {
-    spec before = seating
-    share_leftovers(edit seating, fates, offers, roster.climbers, cases)
-    proof other_needs_change_nothing(before, seating, fates, offers, roster)
-  } else {
-    // Nobody's make-up day changes for the sake of transfers that came to nothing.
-    (seating, fates) = untouched
-  }
+  (first_seating, first_fates) = (seating, fates)
+  _ = put_rescues_first(edit seating, edit fates, offers, roster, cases)
+  loop {
+    invariant is_in_step(seating, fates, offers, roster)
+    invariant are_all_rescued_from(roster.climbers, old fates, fates)
+    invariant invents_no_room(old seating, seating, offers, roster.climbers)
 
-  retry_losses(edit seating, edit fates, offers, roster, cases, trips, with_leftovers: true)
+    _ = move_trips(edit seating, fates, offers, roster, trips, may_move_others: true)
+    retry_losses(edit seating, edit fates, offers, roster, cases, trips, with_leftovers: false)
+    if fates == first_fates and seating.diaries.all(diary => diary.transfers.is_empty()) {
+      // Nobody's make-up day changes for the sake of transfers that came to nothing.
+      seating = copy first_seating
+    } else {
+      spec before = seating
+      share_leftovers(edit seating, fates, offers, roster.climbers, cases)
+      proof deadlines_keep_step(before, seating, fates, offers, roster)
+    }
+
+    retry_losses(edit seating, edit fates, offers, roster, cases, trips, with_leftovers: true)
+
+    // If these moves have brought a booked day within reach, no transfer may stand in its way.
+    var freed = copy seating
+    if not put_rescues_first(edit freed, edit fates, offers, roster, cases) { return }
+    seating = freed
+  }
+}
+
+// Takes back every transfer and leftover place, and returns whether that saves any booked day.
+fn put_rescues_first(
+  edit seating: Seating,
+  edit fates: List<List<Fate>>,
+  offers: Offers,
+  roster: Roster,
+  cases: [Case],
+) -> Bool {
+  proved require is_in_step(seating, fates, offers, roster)
+  claim is_in_step(seating, fates, offers, roster)
+  claim are_all_rescued_from(roster.climbers, old fates, fates) and (result or fates == old fates)
+  claim invents_no_room(old seating, seating, offers, roster.climbers)
+
+  earlier = copy fates
+  seating.keep_only_rescues(offers)
+  proof deadlines_keep_step(old seating, seating, fates, offers, roster)
+  proof same_dates_invent_no_room(old seating, seating, offers, roster.climbers)
+  retry_losses(edit seating, edit fates, offers, roster, cases, trips: [], with_leftovers: false)
+  fates != earlier
 }
 
 // The trips that are owed a transfer, earliest first. On one date, the student who's listed first

@@ -37,7 +37,7 @@ spec fn LostTrip.is_in(self, roster: Roster) -> Bool {
     and @trip.is_booked_by(roster.catalog.source, roster.climbers[@student].student)
 }
 
-proof fn other_needs_change_nothing(
+proof fn deadlines_keep_step(
   before: Seating,
   after: Seating,
   fates: [List<Fate>],
@@ -45,13 +45,9 @@ proof fn other_needs_change_nothing(
   roster: Roster,
 ) {
   require is_in_step(before, fates, offers, roster) and after.serves_everyone(offers)
-  require after.has_rooms_of(before) and after.diaries.size == before.diaries.size
+  require after.diaries.size == before.diaries.size
   require every at, diary in after.diaries { diary.keeps_deadlines_of(before.diaries[at]) }
   claim is_in_step(after, fates, offers, roster)
-  claim invents_no_room(before, after, offers, roster.climbers)
-
-  same_transfers_keep_capacity(before, after, offers)
-  same_dates_invent_no_room(before, after, offers, roster.climbers)
 }
 
 proof fn another_transfer_fits(
