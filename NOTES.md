@@ -100,7 +100,8 @@ Recording
 - A transferred booking becomes one for the new running, with the same payment and no attendance. Its
   `transferred_from` names the running that it last left. Its dates of absence are added to `away`.
 - A day that's transferred for a cancellation keeps that in `findings`, under its new date, however
-  often it moves. So missing it carries no penalty. An absence isn't carried over.
+  often it moves. So missing it carries no penalty. An absence isn't carried over. If the school changes
+  that day's date, the season is refused until the finding's date is changed too.
 
 A season is refused whole, with the record named, if:
 - an id is unknown or repeated, prerequisites form a circle, or a field is misspelled;

@@ -2,7 +2,8 @@
 
 A library, with a small command, that settles partly delivered ice climbing courses. It traces each
 missed module into the later bookings that need it, rescues those with make-up days where it can,
-and returns each student's revised program, with cash refunds and credits shown separately.
+and transfers lost trips to later runnings. It returns each student's revised program, with cash
+refunds and credits shown separately.
 
 ## The command
 
@@ -30,8 +31,8 @@ In that example a thaw cancels day two of a course, and the make-up day's guide 
     In all: cash $550.00, credit $210.00
 
 `--print json` gives the same as JSON, in cents. Once you've acted on a settlement, keep the season
-that `--print season` gives in place of the old one. It records what was repaid and promised, and why,
-so the next thaw's settlement pays only for what's new:
+that `--print season` gives in place of the old one. It records what was repaid, promised and
+transferred, and why, so the next thaw's settlement pays only for what's new:
 
     tmp/main examples/thaw.json --print season > tmp/next.json
     tmp/main tmp/next.json
@@ -48,6 +49,20 @@ That's so whether or not the make-up day rescues a later day.
 
 A day is only a candidate if its cause's policy offers a make-up day, and the student would have its
 prerequisites in time, including those of its course. A promise that still stands is never moved.
+
+## Transfers
+
+Give the runnings of a trip the same `series`, and set `offers_transfer` on the policies that allow it.
+A trip that's wholly lost then moves to the earliest later running that the student is free and ready
+for, and that has room. No money moves. In examples/transfer.json, the make-up day is a week too late:
+
+      wall-jan, paid $550.00: transferred
+        endangered for lack of anchors (thaw)
+        2027-01-23  trip day  transferred to wall-feb on 2027-02-06 with jo (thaw)
+
+A student declines a running by listing one of its dates as `away`, before the settlement is recorded.
+After that their booking is for the new running, so take attendance there. Scarce places go to rescues
+first, then to transfers, and then to other missed modules. NOTES.md has the rules in full.
 
 ## The library
 
@@ -73,8 +88,12 @@ days teach none. NOTES.md has the rules that were chosen where SPEC.md is silent
 **Proved,** for every settlement that `settle` returns. src/rules.stet states these against the
 season's own records, and their proofs don't rely on the audit below.
 - Nobody is on a day to come before its prerequisites, or in two places on one date. A course's own
-  prerequisites are met by its first day that runs.
-- No group to come is over its guide's limit, and no make-up day to come is over its spare places.
+  prerequisites are met by its first day that runs. For a transfer, they're the new running's.
+- No group to come is over its guide's limit, counting those who are transferred into it, and no
+  make-up day to come is over its spare places.
+- A transferred trip moves whole, day for day, and none of it is repaid. The new running is of the same
+  series, starts later and after `as_of`, has no cancelled day, and isn't one that the student has
+  booked. They aren't away or absent on any of its days, and each day's cause offers a transfer.
 - A make-up day to come is one of the school's, isn't cancelled, and teaches the missed module. It
   isn't on a date that the student is away or absent. Either it was promised, or the policy of its
   cause offers one.
@@ -99,11 +118,13 @@ season's own records, and their proofs don't rely on the audit below.
   make-up day, unless they're absent from it, or it was repaid or moved earlier.
 
 **Proved of `record`:** it adds just the days that were repaid, keeps each promise until its day is
-settled afresh, and forgets no cancellation that a settlement named. So no day is repaid twice, and
-all of a booking's settlements together stay within what was paid (src/proved.stet). That supposes
-that you record each settlement, start the next from that season, and leave the booking's `repaid` and
+settled afresh, and forgets no cancellation that a settlement named. A transferred booking is for the
+new running, with the same payment. Its dates of absence go into `away`, and each day keeps its
+cancellations and none of its absences. So no day is repaid twice, and all of a booking's settlements
+together stay within what was paid, however often it moves (src/proved.stet). That supposes that you
+record each settlement, start the next from that season, and leave the booking's `repaid` and
 `repaid_prices` alone. A course may gain or lose days, but a day is known by its date, so don't move
-one that has been repaid or promised.
+or drop one that has been repaid or promised, or that someone was transferred to.
 
 **Checked on every call.** src/audit.stet checks the prerequisites, limits, places and blame for
 cancellations again, in separate code. A breach would be a panic, and no settlement. It doesn't look at
@@ -118,6 +139,9 @@ the prerequisites of a promise that has fallen through.
   promised place is honoured if it can be. That's also tested on crowds that compete for several
   modules. When everyone missed the same one module and has one day that needs it, a first settlement
   rescues as many students as could be. Otherwise another sharing of the places may rescue more.
+- A trip gets the earliest running that it could with the student's own places and the empty ones,
+  and is only repaid if there's none. Every booked day and promised place that would be kept without
+  transfers is kept with them. Who comes first for a transfer's places is tested by examples.
 - The order of a student's bookings changes no day or amount, apart from ties. That's tested on first
   settlements in which students miss a module in several courses. NOTES.md lists the other ties.
 - A date that a student declined isn't offered to them in a later settlement.
@@ -125,5 +149,6 @@ the prerequisites of a promise that has fallen through.
 Reading and printing, a booking's status and `endangered_by`, and which seasons are refused, are
 tested by examples. No time limit is proved, and the time depends on the season's shape. A few hundred
 students take under a second. 10,000 who compete for two modules take a few seconds, and for three or
-four, up to a few minutes. The search for one student's days is exhaustive: 60 missed modules can take
-under a second, but 20 that are all offered on the same dates can take minutes.
+four, up to a few minutes. If thousands of the 10,000 need make-up days for transfers, two modules can
+take over a minute. The search for one student's days is exhaustive: 60 missed modules can take under
+a second, but 20 that are all offered on the same dates can take minutes.

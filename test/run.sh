@@ -1,5 +1,5 @@
 #!/bin/sh
-# Runs the built program on the example, as README.md does.
+# Runs the built program on the examples, as README.md does.
 set -eu
 example="$(dirname "$0")/../examples/thaw.json"
 
@@ -10,6 +10,10 @@ grep -qxF '  weeping-wall, paid $550.00: rescued' report
 "$PROGRAM" "$example" --print season > next.json
 "$PROGRAM" < next.json > report
 grep -qxF 'In all: cash $0.00, credit $0.00' report
+
+example="$(dirname "$0")/../examples/transfer.json"
+"$PROGRAM" "$example" > report
+grep -qxF '    2027-01-23  trip day  transferred to wall-feb on 2027-02-06 with jo (thaw)' report
 
 code=0
 echo '{' | "$PROGRAM" > report 2> error || code=$?
