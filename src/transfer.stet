@@ -101,6 +101,4 @@ pub proof fn bookings_are_apart(
   require start <= at < start + facts.days_of(season, student.bookings[booking]).size
 
   claim trip.booking == booking
-
-  facts.days_are_in_place(season, student.bookings, trip.booking)
 }

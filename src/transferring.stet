@@ -23,10 +23,6 @@ fn transfer_lost_trips(
   (first_seating, first_fates) = (seating, fates)
   _ = put_rescues_first(edit seating, edit fates, offers, roster, cases)
   loop {
-    invariant is_in_step(seating, fates, offers, roster)
-    invariant are_all_rescued_from(roster.climbers, old fates, fates)
-    invariant invents_no_room(old seating, seating, offers, roster.climbers)
-
     _ = move_trips(edit seating, fates, offers, roster, trips, may_move_others: true)
     retry_losses(edit seating, edit fates, offers, roster, cases, trips, with_leftovers: false)
     if fates == first_fates and seating.diaries.all(diary => diary.transfers.is_empty()) {

@@ -75,7 +75,6 @@ proof fn booking_moves_whole(
 
   claim rules.moves_whole(season, student, booking, days)
 
-  // A transfer that moves one of these days can only be this booking's own.
   prove every day_at in 0..days.size {
     every given: Transfer {
       if given.is_allowed(season, student) and given.trip.has_lesson(start + day_at) {
@@ -83,6 +82,7 @@ proof fn booking_moves_whole(
       }
     }
   } by {
+    // A transfer that moves one of these days can only be this booking's own.
     transfer.bookings_are_apart(season, student, given.trip, at, start + day_at)
   }
 }
