@@ -1,13 +1,13 @@
 # Notes
 
 ## Open questions
-- **Can a student decline a transfer once it's recorded?** Not by `away`, which has never taken anyone
-  off a booked day. Say that Ann's move to 6 February is recorded, and she then lists that date. Her
-  trip still goes ahead, until she gives notice of absence for it. That's free if she was moved for a
-  cancellation, and otherwise has its policy's penalty if there's no later running.
-- **Does one cancelled day waive the penalty for every day of a transferred trip?**
-  It doesn't, since each day keeps its own cause. If a thaw took day one and illness day two, missing
-  just the new day two has a penalty.
+- **What if a day's price is below its course's minimum?** The penalty stops at the price, since rule 5
+  outranks the minimum. Say that Ann paid $100 for a day whose minimum is $150. The school keeps the
+  $100, and the other $50 is neither billed nor taken from her other days.
+- **Does the minimum apply to a day that the student couldn't have joined anyway?** It doesn't. Say that
+  Ann never booked anchors, and is also injured for the wall, at 0%. If the wall has a minimum, its
+  cause is "not booked", as it would be for an illness at 25%. So she gets a full refund in cash, and no
+  make-up day or transfer. If it has none, the cause is the injury.
 
 ## Rules that must always hold
 1. I'm never put on a trip or a lesson before I have its prerequisites.
@@ -27,6 +27,9 @@
     more than I paid.
 12. No transfer costs me a booked day or a promised place, and I'm not refused a transfer while the
     places that it needs stand empty.
+13. For one day I pay the percentage or the minimum, never both, and only once, however often the
+    season is settled.
+14. Attending a day, making it up or being transferred never costs me the minimum.
 
 ## Other rules
 Prerequisites
@@ -46,7 +49,8 @@ Make-up days
   A trip day is never made up.
 - Of several missed days of one module, the search starts with the one that README.md puts first. So a
   prerequisite of that day's course may be made up early for its sake.
-- In choosing which day to make up, a penalty counts even if it wouldn't be charged.
+- In choosing which day to make up, a penalty includes its minimum, and counts even if it wouldn't
+  be charged.
 - A rescue that needs several make-up days takes all of them or none.
 - A scarce place goes to the student whose endangered day is earliest, and on a tie, to the one who's
   listed first. Transfers come next. Missed modules that endanger nothing get what's left, oldest first.
@@ -69,6 +73,9 @@ Transfers
 - Every booked day or promised place that would be kept with no transfers is kept with them.
 - A make-up place that hasn't been promised may be moved to another day to let a transfer in, whether
   it's the student's own or someone else's.
+- Once a transfer is recorded, listing its date as `away` doesn't decline it.
+- A transferred trip's causes carry over day by day. If a thaw took day one and illness day two, missing
+  just the new day two has a penalty.
 
 Money
 - A booking's days share its payment equally, and the earliest get any odd cents. A repaid day keeps
@@ -82,11 +89,15 @@ Money
   part in a loss. Nor is there for missing the make-up day of a cancelled module, or one that a
   cancellation left them unqualified for.
 - Cancelling a promised make-up day counts as cancelling the missed day, whatever its date.
-- Only an absence policy has a penalty, which is rounded down. It also applies to later days that are
-  lost through that absence alone.
+- Only an absence has a penalty. It's the policy's percentage of the day's price, rounded down, or the
+  course's `minimum_penalty_cents` if that's larger, even at 0%. It's never above the day's price.
+- The penalty also applies to later days that are lost through that absence alone, each with its own
+  course's minimum. A transferred booking has the minimum of the running that it's now on.
 - An absence from a day that the student wasn't on track to qualify for takes the cause of that gap,
-  if its penalty is smaller.
-- Of several absences, the one with the smallest penalty applies. Of several cancellations, the day's
+  if its percentage is smaller.
+- A day that has a minimum is put down to no absence if a prerequisite that was never booked also has a
+  part in its loss, however far back.
+- Of several absences, the one with the smallest percentage applies. Of several cancellations, the day's
   own applies, then its promised day's, then one that was recorded, and then that of its first
   missing prerequisite.
 - The order of bookings breaks the remaining ties.
@@ -100,13 +111,13 @@ Recording
 - A transferred booking becomes one for the new running, with the same payment and no attendance. Its
   `transferred_from` names the running that it last left. Its dates of absence are added to `away`.
 - A day that's transferred for a cancellation keeps that in `findings`, under its new date, however
-  often it moves. So missing it carries no penalty. An absence isn't carried over. If the school changes
-  that day's date, the season is refused until the finding's date is changed too.
+  often it moves. So missing it carries no penalty. An absence isn't carried over. If the school moves
+  or drops that day, the season is refused until its finding is changed too.
 
 A season is refused whole, with the record named, if:
 - an id is unknown or repeated, prerequisites form a circle, or a field is misspelled;
 - a course has no days, has them out of order, or teaches a module twice;
-- a course that teaches a module has a series;
+- a course that teaches a module has a series, or a course's minimum penalty is negative;
 - a guide has two make-up days on a date, or a group or a make-up day is already overfull;
 - a student books a course twice, or is booked twice on a date to come;
 - a past day that ran has no attendance, or a day is marked attended that couldn't have been;
