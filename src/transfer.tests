@@ -286,6 +286,12 @@ test "a recorded transfer is a booking of the new running, which goes ahead" {
   expect outline(second) == ["{made_up}, unchanged"] and recorded(second) == second
 }
 
+test "listing the date of a recorded transfer as away doesn't decline it" {
+  var second = recorded(too_late())
+  second.students[0].away.push(feb(6))
+  expect outline(second) == ["{made_up}, unchanged"]
+}
+
 test "a recorded transfer holds its new place, and frees its old one" {
   var second = recorded(too_late())
   for id in ["cy", "bo"] {
