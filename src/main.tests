@@ -82,3 +82,26 @@ test "a transfer is printed as JSON, and the season that's printed has the new b
     expect run_command("", input: next).stdout.contains("  wall-feb, paid $550.00: unchanged\n")
   })
 }
+
+fn input_with_minimum() -> Text {
+  var given = school_with(["ann"])
+  given.courses[2].minimum_penalty_cents = 15_001
+  json.encode(given)
+}
+
+test "the season that's printed keeps each minimum, and adds none" with scenarios {
+  with_tool(() => {
+    next = run_command("--print season", input: input_with_minimum()).stdout
+    expect json.decode_strict<Season>(next).courses.map(course => course.minimum_penalty_cents)
+      == [none, none, 15_001]
+    printed = run_command("school.json --print {each("json", "season")}").stdout
+    expect printed.contains("intro") and not printed.contains("minimum")
+  })
+}
+
+test "a negative minimum is refused by name" with scenarios {
+  with_tool(() => {
+    expect run_command("", input: input_with_minimum().replace("15001", "-1"))
+      == refused(`"courses[2].minimum_penalty_cents": must be at least 0`)
+  })
+}

@@ -52,7 +52,12 @@ pub data Course {
   series: Text? = none,       // Trips with the same series are runnings of one trip.
   requires: List<Text> = [],  // The modules that a student needs before the course starts.
   days: List<CourseDay>,
+  // The least that's kept of each day that's repaid for an absence. It's optional so that a course
+  // without one is printed without one.
+  minimum_penalty_cents: Cents? = none,
 }
+
+pub fn Course.minimum_penalty(self) -> Cents { @minimum_penalty_cents else 0 }
 
 pub data CourseDay {
   date: Date,
