@@ -20,8 +20,8 @@ pub fn Fate.offers_transfer(self) -> Bool { self is :given_up(cause) and cause.o
 
 pub data PlannedDay { date: Date, module: Text?, gaps: List<Gap>, fate: Fate }
 
-// The rules about money, as a student would put them.
-pub spec fn is_fair(booking: Booking, settled: SettledBooking) -> Bool {
+// The rules about money, as a student would put them. `minimum` is the course's minimum penalty.
+pub spec fn is_fair(booking: Booking, minimum: Int, settled: SettledBooking) -> Bool {
   paid = booking.paid_cents
   settled.paid_cents == paid
     and are_priced(booking, settled.days)
@@ -33,7 +33,7 @@ pub spec fn is_fair(booking: Booking, settled: SettledBooking) -> Bool {
     and if is_lost_to_the_school(settled.days) {
       settled.total.cash_cents == paid - settled.days.sum(day => earlier_cents(day))
     } else {
-      every day in settled.days { is_repaid_by_policy(day) }
+      every day in settled.days { is_repaid_by_policy(day, minimum) }
     }
 }
 
@@ -52,9 +52,9 @@ spec fn are_priced(booking: Booking, days: [SettledDay]) -> Bool {
     and repaid_cents(booking) <= days.sum(day => earlier_cents(day))
 }
 
-spec fn is_repaid_by_policy(day: SettledDay) -> Bool {
+spec fn is_repaid_by_policy(day: SettledDay, minimum: Int) -> Bool {
   if day.outcome is :repaid(repaid) {
-    money.follows_policy(repaid.amount, day.price_cents, repaid.cause)
+    money.follows_policy(repaid.amount, day.price_cents, minimum, repaid.cause)
   }
 }
 
@@ -98,17 +98,22 @@ spec fn show(days: [SettledDay], planned: [PlannedDay]) -> Bool {
     and every at, day in planned { shows(days[at], day.date, day.module, day.fate) }
 }
 
-pub fn settle_booking(booking: Booking, prices: [Cents], planned: [PlannedDay]) -> SettledBooking {
+pub fn settle_booking(
+  booking: Booking,
+  prices: [Cents],
+  minimum: Cents,
+  planned: [PlannedDay],
+) -> SettledBooking {
   proved require are_prices_of(booking, planned.map(day => day.date), prices)
   proved require every day in planned {
     if booking.repaid.has(day.date) { day.fate is :repaid_earlier }
   }
 
-  claim is_fair(booking, result)
+  claim is_fair(booking, minimum, result)
   claim result.course == booking.course and show(result.days, planned)
   claim result.days.map(day => day.price_cents) == prices
 
-  days = settle_days(prices, planned)
+  days = settle_days(prices, minimum, planned)
   prove are_priced(booking, days)
   prove days.sum(day => earlier_cents(day)) + days.sum(day => day.repayment().whole())
     <= booking.paid_cents
@@ -163,7 +168,7 @@ fn repaid_price(booking: Booking, date: Date) -> DayPrice? {
   booking.repaid_prices.first_where(price => price.date == date)
 }
 
-fn settle_days(prices: [Cents], planned: [PlannedDay]) -> List<SettledDay> {
+fn settle_days(prices: [Cents], minimum: Cents, planned: [PlannedDay]) -> List<SettledDay> {
   proved require prices.size == planned.size
   claim show(result, planned)
   claim result.map(day => day.price_cents) == prices
@@ -173,13 +178,13 @@ fn settle_days(prices: [Cents], planned: [PlannedDay]) -> List<SettledDay> {
       day.repayment().cash_cents == day.price_cents - earlier_cents(day)
     }
   } else {
-    every day in result { is_repaid_by_policy(day) }
+    every day in result { is_repaid_by_policy(day, minimum) }
   }
 
   refunds_all = is_lost_through_cancellation(planned)
   List.filled_by(planned.size, at => {
     day = planned[at]
-    outcome = outcome_of(day.fate, prices[at], refunds_all)
+    outcome = outcome_of(day.fate, prices[at], minimum, refunds_all)
     SettledDay { date: day.date, module: day.module, price_cents: prices[at], outcome }
   })
 }
@@ -199,7 +204,7 @@ fn is_lost_through_cancellation(planned: [PlannedDay]) -> Bool {
 }
 
 // Credit in place of a whole booking would be a penalty of a kind, so `refunds_all` pays cash.
-fn outcome_of(fate: Fate, price: Cents, refunds_all: Bool) -> Outcome {
+fn outcome_of(fate: Fate, price: Cents, minimum: Cents, refunds_all: Bool) -> Outcome {
   match fate {
     :attended => :attended
     :going_ahead => :going_ahead
@@ -207,7 +212,12 @@ fn outcome_of(fate: Fate, price: Cents, refunds_all: Bool) -> Outcome {
     :made_up(made_up) => :made_up(made_up)
     :transferred(moved) => :transferred(moved)
     :given_up(cause) => {
-      amount = if refunds_all { Repayment { cash_cents: price } } else { money.repay(price, cause) }
+      amount = if refunds_all {
+        Repayment { cash_cents: price }
+      } else {
+        money.repay(price, minimum, cause)
+      }
+
       :repaid(Repaid { amount, cause })
     }
   }

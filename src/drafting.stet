@@ -94,7 +94,7 @@ fn program_of(
   claim rules.are_kept_for(catalog.source, climber.student, result)
   claim has_planned_groups(catalog.source, climber, fates, result)
 
-  bookings = settle_bookings(proof_only(catalog.source), climber, prices, risks, fates)
+  bookings = settle_bookings(catalog, climber, prices, risks, fates)
   total = money.total(bookings.map(booking => booking.total))
   program = Program { student: climber.student.id, bookings, total }
 
@@ -116,12 +116,14 @@ fn program_of(
 
 // Gives each booking its own run of the student's lessons.
 fn settle_bookings(
-  season: ProofOnly<Season>,
+  catalog: Catalog,
   climber: Climber,
   prices: [List<Cents>],
   risks: [Risk?],
   fates: [Fate],
 ) -> List<SettledBooking> {
+  spec season = catalog.source
+
   proved require climber.describes(season, climber.student)
   proved require risk.are_traced(climber, risks) and planner.are_possible(climber, risks, fates)
   proved require are_priced(season, climber.student.bookings, prices)
@@ -146,7 +148,8 @@ fn settle_bookings(
     end = start + prices[at].size
     prove planned[start..end].map(day => day.date)
       == facts.days_of(season, booking).map(booked => booked.day.date)
-    next = billing.settle_booking(booking, prices[at], planned[start..end])
+    minimum = catalog.courses[booking.course].minimum_penalty()
+    next = billing.settle_booking(booking, prices[at], minimum, planned[start..end])
 
     prove every day_at, booked in facts.days_of(season, booking) {
       rules.keeps_history_of(booked, next.days[day_at])

@@ -49,6 +49,11 @@ pub spec fn is_later_running(
     and every booking in student.bookings { booking.course != running.id }
 }
 
+// The minimum penalty of the course that the booking is now for.
+pub spec fn minimum_of(season: Season, booking: Booking) -> Int {
+  course_named(season, booking.course)?.minimum_penalty_cents else 0
+}
+
 // Whether the cause's policy is one of the season's, word for word.
 pub spec fn has_policy(season: Season, cause: Cause) -> Bool {
   match cause {
@@ -92,6 +97,8 @@ pub proof fn days_are_in_place(season: Season, bookings: [Booking], at: Int) {
   claim booked_days(season, bookings[..at + 1]).size == earlier.size + own.size <= all.size
   claim every day_at, day in own { all[earlier.size + day_at] == day }
 }
+
+pub spec fn BookedDay.minimum(self) -> Int { @course.minimum_penalty_cents else 0 }
 
 pub spec fn BookedDay.was_attended(self) -> Bool {
   @booking.attendance.first_where(record => record.date == @day.date) is some(record)

@@ -1,6 +1,6 @@
 // What each day of a booking is worth, and how that's repaid.
 import ./cause { Cause }
-import ./season { Cents }
+import ./season { Cents, Percent }
 
 // The penalty is what the school keeps of a day that it didn't deliver.
 pub data Repayment { cash_cents: Cents = 0, credit_cents: Cents = 0, penalty_cents: Cents = 0 }
@@ -83,15 +83,21 @@ pub fn day_prices(paid: Cents, fixed: [Cents?]) -> List<Cents>? {
   prices
 }
 
-// A missed day is repaid in the tender that its cause's policy names, less only that policy's
-// penalty, which is rounded down.
-pub spec fn follows_policy(amount: Repayment, price: Cents, cause: Cause) -> Bool {
+// A percentage of the price, rounded down, or the minimum if that's larger. The school can't keep
+// more than the day's price, whatever the minimum.
+pub spec fn penalty_due(price: Cents, minimum: Int, percent: Percent) -> Int {
+  if minimum >= price { price } else { max(price * percent / 100, minimum) }
+}
+
+// A missed day is repaid in the tender that its cause's policy names, less only the penalty for an
+// absence.
+pub spec fn follows_policy(amount: Repayment, price: Cents, minimum: Int, cause: Cause) -> Bool {
   amount.whole() == price and match cause {
     :cancellation(policy) => price == match policy.repay_in {
       :cash => amount.cash_cents
       :credit => amount.credit_cents
     }
-    :absence(policy) => amount.penalty_cents == price * policy.penalty_percent / 100
+    :absence(policy) => amount.penalty_cents == penalty_due(price, minimum, policy.penalty_percent)
       and 0 == match policy.repay_in {
         :cash => amount.credit_cents
         :credit => amount.cash_cents
@@ -100,16 +106,24 @@ pub spec fn follows_policy(amount: Repayment, price: Cents, cause: Cause) -> Boo
   }
 }
 
-pub fn penalty(price: Cents, cause: Cause) -> Cents {
-  claim result == price * cause.penalty_percent() / 100
+pub fn penalty(price: Cents, minimum: Cents, cause: Cause) -> Cents {
+  claim result == match cause {
+    :absence(policy) => penalty_due(price, minimum, policy.penalty_percent)
+    :cancellation(_) | :not_booked => 0
+  }
 
-  price.mul_div(cause.penalty_percent(), 100, :floor) else never
+  // Missing a day never costs me more than I paid for it.
+  claim result <= price
+
+  :absence(policy) = cause else return 0
+  share = price.mul_div(policy.penalty_percent, 100, :floor) else never
+  max(share, min(minimum, price))
 }
 
-pub fn repay(price: Cents, cause: Cause) -> Repayment {
-  claim follows_policy(result, price, cause)
+pub fn repay(price: Cents, minimum: Cents, cause: Cause) -> Repayment {
+  claim follows_policy(result, price, minimum, cause)
 
-  penalty_cents = penalty(price, cause)
+  penalty_cents = penalty(price, minimum, cause)
   match cause.tender() {
     :cash => Repayment { cash_cents: price - penalty_cents, penalty_cents }
     :credit => Repayment { credit_cents: price - penalty_cents, penalty_cents }

@@ -25,9 +25,9 @@ test "a day is repaid as its policy says" {
   road = Cause.cancellation(school().cancellation_policies[1])
   ill = Cause.absence(school().absence_policies[0])
   no_show = Cause.absence(school().absence_policies[1])
-  expect repay(999, thaw) == Repayment { credit_cents: 999 }
-  expect repay(999, road) == Repayment { cash_cents: 999 }
-  expect repay(999, ill) == Repayment { credit_cents: 750, penalty_cents: 249 }
-  expect repay(Int.max_value(), no_show) == Repayment { penalty_cents: Int.max_value() }
-  expect repay(999, :not_booked) == Repayment { cash_cents: 999 }
+  expect repay(999, 0, thaw) == Repayment { credit_cents: 999 }
+  expect repay(999, 0, road) == Repayment { cash_cents: 999 }
+  expect repay(999, 0, ill) == Repayment { credit_cents: 750, penalty_cents: 249 }
+  expect repay(Int.max_value(), 0, no_show) == Repayment { penalty_cents: Int.max_value() }
+  expect repay(999, 0, :not_booked) == Repayment { cash_cents: 999 }
 }

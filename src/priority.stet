@@ -27,7 +27,7 @@ pub spec fn are_ranks_of(
       and rank.booked_for == lessons[at].booked_for
       and if risks.get(at) is some(some(found)) {
         prices.get(at) is some(price)
-          and -rank.minus_penalty == price * found.cause.penalty_percent() / 100
+          and -rank.minus_penalty == money.penalty(price, lessons[at].minimum_penalty, found.cause)
       }
   }
 }
@@ -36,7 +36,12 @@ pub fn ranks_of(lessons: [Lesson], risks: [Risk?], prices: [Cents]) -> List<Rank
   claim are_ranks_of(lessons, risks, prices, result)
 
   List.filled_by(lessons.size, at => {
-    penalty = if risks[at] is some(found) { money.penalty(prices[at], found.cause) } else { 0 }
+    penalty = if risks[at] is some(found) {
+      money.penalty(prices[at], lessons[at].minimum_penalty, found.cause)
+    } else {
+      0
+    }
+
     Rank { minus_penalty: -penalty, booked_for: lessons[at].booked_for, lesson: at }
   })
 }

@@ -59,6 +59,25 @@ test "penalties are compared in cents, and not as percentages" {
   expect ann.total == Repayment { credit_cents: 5_000, penalty_cents: 5_000 }
 }
 
+test "a penalty includes its course's minimum" {
+  var given = missed_twice(40_000, "ill", 21_000, "ill")
+  if each(false, true) {
+    book(edit given, "trip", 55_000, [day(23)], requires: ["anchors"])
+  }
+
+  (minimum, course) = each((10_000, "A"), (10_001, "B"))
+  given.courses[1].minimum_penalty_cents = minimum
+  ann = in_either_order(given)
+  expect made_up(ann) == ["{course} on anchors-16"] and ann.total.penalty_cents == 10_000
+}
+
+test "a minimum counts only up to its day's price, and not at all for a cancelled day" {
+  (cents, cause) = each((5_000, "ill"), (21_000, "thaw"))
+  var given = missed_twice(cents, cause, 40_000, "ill")
+  given.courses[0].minimum_penalty_cents = 15_000
+  expect made_up(in_either_order(given)) == ["B on anchors-16"]
+}
+
 test "a day whose policy offers no make-up day isn't a candidate" {
   ann = in_either_order(missed_twice(21_000, "no-show", 21_000, "thaw"))
   expect made_up(ann) == ["B on anchors-16"]

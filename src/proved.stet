@@ -10,11 +10,12 @@ import ./settlement { SettledBooking }
 // stay within it, whatever happens to its course between them.
 pub proof fn repayments_stay_within_payment(
   booking: Booking,
+  minimum: Int,
   settled: SettledBooking,
   recorded: Booking,
 ) {
   // These are claims of `settle` and `record`.
-  require billing.is_fair(booking, settled)
+  require billing.is_fair(booking, minimum, settled)
   require recording.has_days_recorded(booking, settled.days, recorded)
 
   claim 0 <= billing.repaid_cents(booking)

@@ -6,7 +6,7 @@ import ./facts { BookedDay }
 import ./headcounts { Headcounts, Room }
 import ./invalid { Invalid }
 import ./season {
-  Attendance, Booking, Course, CourseDay, Finding, Headcount, MakeUpDay, PolicyName, Promise,
+  Attendance, Booking, Cents, Course, CourseDay, Finding, Headcount, MakeUpDay, PolicyName, Promise,
   Season, Student,
 }
 import ./skills { Need }
@@ -36,6 +36,7 @@ pub data Lesson {
   guide: Text,
   module: Text?,
   needs: List<Need>,
+  minimum_penalty: Cents,  // That of its course.
   state: State,
   cause: Cause?,  // The cancellation or absence that's on record for the course's day.
 }
@@ -51,6 +52,7 @@ pub fn Lesson.dated_needs(self) -> List<Need> {
 pub spec fn Lesson.has_history_of(self, booked: BookedDay) -> Bool {
   @booked_for == booked.day.date
     and @module == booked.day.module
+    and @minimum_penalty == booked.minimum()
     and (@state is :attended and @promised_day is none) == booked.was_attended()
     and (@state is :attended and @promised_day is not none) == booked.was_made_up()
     and (@state is :repaid_earlier) == booked.was_repaid()
@@ -333,6 +335,7 @@ fn lesson_of(
     guide: day.guide,
     module: day.module,
     needs: needs_of(catalog, course, day),
+    minimum_penalty: course.minimum_penalty(),
     state: state_of(catalog, place, day.date, record.attended, is_missed),
     cause,
   }

@@ -42,7 +42,8 @@ pub spec fn is_fair_to(season: Season, student: Student, program: Program) -> Bo
 
 pub spec fn are_fair(season: Season, bookings: [Booking], settled: [SettledBooking]) -> Bool {
   settled.size == bookings.size and every at, booking in bookings {
-    billing.is_fair(booking, settled[at]) and keeps_history(season, booking, settled[at])
+    billing.is_fair(booking, facts.minimum_of(season, booking), settled[at])
+      and keeps_history(season, booking, settled[at])
   }
 }
 
@@ -238,10 +239,10 @@ pub spec fn Calendar.could_take_place_of(self, other: Entry, entry: Entry) -> Bo
     and every need in @needs_of(other) { @has_before(need.module, deadline_of(need, made_up.date)) }
 }
 
-// Its cause's percentage of its price, rounded down.
+// What its cause's policy and its course's minimum would keep of its price.
 pub spec fn Entry.penalty(self) -> Int {
   if @settled.cause() is some(:absence(policy)) {
-    @settled.price_cents * policy.penalty_percent / 100
+    money.penalty_due(@settled.price_cents, @booked.minimum(), policy.penalty_percent)
   } else {
     0
   }

@@ -1,0 +1,169 @@
+// A course's minimum penalty is tested through `settle` and `record`.
+import ./climbing_days { record, settle }
+import ./report
+import ./samples { absent, attended, book, cancel, day, feb, make_up, running, solo_school }
+import ./season { AbsencePolicy, Attendance, Course, Season }
+
+fn credit(credit_cents: Cents, penalty_cents: Cents) -> Repayment {
+  Repayment { credit_cents, penalty_cents }
+}
+
+fn cash(cash_cents: Cents, penalty_cents: Cents) -> Repayment {
+  Repayment { cash_cents, penalty_cents }
+}
+
+// What Ann gets for each of her bookings.
+fn totals(given: Season) -> List<Repayment> {
+  settle(given).programs[0].bookings.map(booking => booking.total)
+}
+
+fn recorded(given: Season) -> Season { record(given, settle(given)) }
+
+// Ann has anchors, and has paid $550 for the wall, whose minimum is $150.
+fn wall(absent_for: Text?) -> Season {
+  var given = solo_school([])
+  given.absence_policies.push(AbsencePolicy {
+    cause: "injury",
+    offers_make_up: false,
+    repay_in: :cash,
+    penalty_percent: 0,
+  })
+
+  given.students[0].has = ["anchors"]
+  attendance: List<Attendance> = if absent_for is some(cause) { [absent(23, cause)] } else { [] }
+  book(edit given, "wall", 55_000, [day(23)], attendance, requires: ["anchors"])
+  given.courses[0].minimum_penalty_cents = 15_000
+  given
+}
+
+test "a minimum is shown as any other penalty is" {
+  expect report.text_of(settle(wall("ill"))) == """
+    ann: cash $0.00, credit $400.00, penalty $150.00
+      wall, paid $550.00: lost
+        2027-01-23  trip day  credit $400.00, penalty $150.00 (ill)
+
+    In all: cash $0.00, credit $400.00, penalty $150.00
+
+    """
+}
+
+test "the penalty is the percentage or the minimum, whichever is larger" {
+  var given = wall("ill")
+  given.courses[0].minimum_penalty_cents = each(none, 0, 10_000, 13_750)
+  expect totals(given) == [credit(41_250, 13_750)]
+  given.courses[0].minimum_penalty_cents = 13_751
+  expect totals(given) == [credit(41_249, 13_751)]
+}
+
+test "the minimum applies at 0%, and adds nothing at 100%" {
+  expect totals(wall("injury")) == [cash(40_000, 15_000)]
+  expect totals(wall("no-show")) == [cash(0, 55_000)]
+}
+
+test "a minimum never keeps more than was paid" {
+  var given = wall(each("ill", "injury"))
+  paid = each(0, 10_000, 15_000)
+  given.students[0].bookings[0].paid_cents = paid
+  given.courses[0].minimum_penalty_cents = each(15_000, Int.max_value())
+  expect totals(given) == [Repayment { penalty_cents: paid }]
+}
+
+// Ann has paid $600.01 for two days on the ridge.
+fn ridge(ill_on: [Int], minimum: Cents = 9_000) -> Season {
+  var given = solo_school([])
+  book(edit given, "ridge", 60_001, [day(26), day(27)], ill_on.map(date => absent(date, "ill")))
+  given.courses[0].minimum_penalty_cents = minimum
+  given
+}
+
+test "the minimum is for each day that's missed" {
+  expect totals(ridge([26, 27])) == [credit(42_001, 18_000)]
+  expect totals(ridge([27])) == [credit(21_000, 9_000)]
+  expect settle(ridge([27])).programs[0].bookings[0].days[0].outcome is :going_ahead
+}
+
+test "a day that can't cover its minimum takes nothing from one that's attended" {
+  var given = ridge([27], minimum: 40_000)
+  given.as_of = feb(1)
+  given.students[0].bookings[0].attendance.push(attended(26))
+  expect totals(given) == [credit(0, 30_000)]
+}
+
+// Ann has missed the $210 course that was to teach her anchors for the wall. It has no minimum.
+fn intro_missed(cause: Text, wall_absent_for: Text? = none) -> Season {
+  var given = wall(wall_absent_for)
+  given.students[0].has = []
+  book(edit given, "intro", 21_000, [day(10, "anchors")], [absent(10, cause)])
+  given
+}
+
+test "a later day that's lost through an absence has its own course's minimum" {
+  var given = intro_missed("ill")
+  expect totals(given) == [credit(40_000, 15_000), credit(15_750, 5_250)]
+  given.courses[0].minimum_penalty_cents = none
+  given.courses[1].minimum_penalty_cents = 20_000
+  expect totals(given) == [credit(41_250, 13_750), credit(1_000, 20_000)]
+}
+
+test "a day that's made up or rescued costs no minimum" {
+  var given = intro_missed("ill")
+  given.make_up_days = [make_up("anchors", 16, guide: "mara")]
+  given.courses[1].minimum_penalty_cents = each(none, 6_000)
+  expect settle(given).programs[0].bookings.map(booking => booking.status) == [:rescued, :made_up]
+  expect settle(given).total == Repayment {}
+}
+
+test "of two absences, the smaller percentage applies even if the minimum is above both" {
+  (first, second) = each(("ill", "injury"), ("injury", "ill"))
+  expect totals(intro_missed(first, second))[0] == cash(40_000, 15_000)
+}
+
+test "there's no minimum where a cancellation has a part in the loss" {
+  var given = intro_missed("ill", "ill")
+  cancel(edit given, each("wall", "intro"))
+  expect totals(given)[0] == cash(55_000, 0)
+}
+
+test "a cancelled day has no minimum, and nor has the rest of a booking that's wholly lost" {
+  is_ill = each(false, true)
+  var given = if is_ill { ridge([27]) } else { ridge([]) }
+  given.courses[0].days[0].cancelled = "thaw"
+  expect totals(given) == [if is_ill { cash(60_001, 0) } else { credit(30_001, 0) }]
+}
+
+// The wall runs again on 6 February, with a minimum of $200.
+fn with_later_running(take given: Season) -> Season {
+  given.cancellation_policies[0].offers_transfer = true
+  given.absence_policies[0].offers_transfer = true
+  given.courses[0].series = "wall"
+  var later = Course { ..running("wall-feb", [feb(6)], ["anchors"]), minimum_penalty_cents: 20_000 }
+  later.days[0].guide = "mara"
+  given.courses.push(later)
+  given
+}
+
+fn ill_after_transfer(first: Season) -> Season {
+  var second = Season { ..recorded(first), as_of: feb(7) }
+  second.students[0].bookings[0].attendance = [Attendance { date: feb(6), absent: "ill" }]
+  second
+}
+
+test "a transfer costs no minimum, and the booking then has that of its new running" {
+  first = with_later_running(wall("ill"))
+  expect totals(first) == [Repayment {}]
+  expect recorded(first).students[0].bookings[0].course == "wall-feb"
+  expect totals(ill_after_transfer(first)) == [credit(35_000, 20_000)]
+}
+
+test "missing a trip that was moved for a thaw costs no minimum" {
+  var first = with_later_running(wall(none))
+  cancel(edit first, "wall")
+  expect totals(ill_after_transfer(first)) == [cash(55_000, 0)]
+}
+
+test "raising the minimum doesn't reopen a day that was repaid" {
+  var second = recorded(wall("ill"))
+  second.courses[0].minimum_penalty_cents = 20_000
+  expect settle(second).programs[0].bookings[0].days[0].outcome is :repaid_earlier
+  expect totals(second) == [Repayment {}]
+}
