@@ -2,7 +2,7 @@
 import ./climbing_days { record, settle }
 import ./report
 import ./samples { absent, attended, book, cancel, day, feb, make_up, running, solo_school }
-import ./season { AbsencePolicy, Attendance, Course, Season }
+import ./season { AbsencePolicy, Attendance, Course, Module, Season }
 
 fn credit(credit_cents: Cents, penalty_cents: Cents) -> Repayment {
   Repayment { credit_cents, penalty_cents }
@@ -166,4 +166,34 @@ test "raising the minimum doesn't reopen a day that was repaid" {
   second.courses[0].minimum_penalty_cents = 20_000
   expect settle(second).programs[0].bookings[0].days[0].outcome is :repaid_earlier
   expect totals(second) == [Repayment {}]
+}
+
+fn causes(given: Season) -> List<Text?> {
+  settle(given).programs[0].bookings.map(booking => booking.days[0].cause()?.name())
+}
+
+test "an absence costs no minimum on a day that the student could never have joined" {
+  var given = wall(each("ill", "injury"))
+  given.students[0].has = []
+  expect totals(given) == [cash(55_000, 0)] and causes(given) == ["not booked"]
+}
+
+test "with no minimum, an absence at 0% is still the cause of such a day" {
+  var given = wall("injury")
+  given.students[0].has = []
+  given.courses[0].minimum_penalty_cents = each(none, 0)
+  expect totals(given) == [cash(55_000, 0)] and causes(given) == ["injury"]
+}
+
+test "a prerequisite that was never booked waives the minimum from however far back" {
+  var given = intro_missed("injury")
+  given.modules.push(Module { id: "movement" })
+  given.courses[1].requires = ["movement"]
+  given.courses[0].requires = ["leading"]
+  book(edit given, "lead", 30_000, [day(20, "leading")])
+  expect causes(given) == ["not booked", "injury", "injury"]
+  expect totals(given) == [cash(55_000, 0), cash(21_000, 0), cash(30_000, 0)]
+
+  given.students[0].has = ["movement"]
+  expect totals(given)[0] == cash(40_000, 15_000)
 }

@@ -12,7 +12,11 @@ import ./skills { Need, Skills }
 pub data Gap { module: Text, cause: Cause }
 
 // Why a lesson was missed, or will be unless its gaps are filled.
-pub data Risk { cause: Cause, gaps: List<Gap> }
+pub data Risk {
+  cause: Cause,
+  gaps: List<Gap>,
+  is_unbooked: Bool,  // Whether a prerequisite that was never booked has a part, however far back.
+}
 
 pub spec fn are_traced(climber: Climber, risks: [Risk?]) -> Bool {
   risks.size == climber.lessons.size and every at, lesson in climber.lessons {
@@ -359,12 +363,30 @@ fn trace_lesson(climber: Climber, risks: [Risk?], learned: Skills, lesson: Lesso
     gaps_blame_fairly(climber, risks, learned, lesson, lesson.date, gap.cause)
   }
 
-  risk_of(lesson, gaps)
+  risk_of(lesson, gaps, follows_unbooked(lesson, learned, climber.lessons, risks))
+}
+
+// Whether the student lacks a module because they never booked what its own lesson needed.
+fn follows_unbooked(lesson: Lesson, learned: Skills, lessons: [Lesson], risks: [Risk?]) -> Bool {
+  for need in lesson.needs {
+    deadline = need.deadline(lesson.date)
+    if learned.has(need.module, deadline) { continue }
+    for at, earlier in lessons {
+      if risks[at] is some(found)
+          and found.is_unbooked
+          and earlier.module == need.module
+          and was_due_before(earlier, deadline) {
+        return true
+      }
+    }
+  }
+
+  false
 }
 
 // The school's cancellation is the cause whenever it has any part in the loss. That includes an
 // absence from a day which the student couldn't have joined anyway.
-fn risk_of(lesson: Lesson, take gaps: List<Gap>) -> Risk? {
+fn risk_of(lesson: Lesson, take gaps: List<Gap>, is_after_unbooked: Bool) -> Risk? {
   claim (result is none) == (lesson.state is :expected and (old gaps).is_empty())
   claim if result is some(risk)
       and (lesson.cause is some(:cancellation(_))
@@ -385,7 +407,13 @@ fn risk_of(lesson: Lesson, take gaps: List<Gap>) -> Risk? {
   if lesson.state is :expected and gaps.is_empty() { return none }
   var found = lesson.cause
   for gap in gaps { found = kinder(found, gap.cause) }
-  Risk { cause: found else :not_booked, gaps }
+  var cause = found else :not_booked
+  is_unbooked =
+    is_after_unbooked or cause is :not_booked or gaps.any(gap => gap.cause is :not_booked)
+
+  // With a minimum even an absence at 0% has a penalty, so it gives way as any other would.
+  if is_unbooked and cause is :absence(_) and lesson.minimum_penalty > 0 { cause = :not_booked }
+  Risk { cause, gaps, is_unbooked }
 }
 
 fn gaps_of(
