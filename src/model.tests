@@ -7,10 +7,10 @@ import ./climbing_days { record, settle }
 import ./money { Repayment }
 import ./samples { day, enrol, jan, make_trips_private, make_up, school_with, thawed_school }
 import ./season { Booking, Course, CourseDay, MakeUpDay, Promise, Season, Student }
-import ./settlement { Outcome, Program, SettledBooking, Settlement }
+import ./settlement { Outcome, Program, SettledBooking, SettledDay, Settlement }
 import ./worlds {
-  course_of, draw_crowd, draw_repeats, draw_season, hear_news, hear_of_places, offer_transfers,
-  pass_time,
+  change_minimums, course_of, draw_crowd, draw_repeats, draw_season, hear_news, hear_of_places,
+  offer_transfers, pass_time,
 }
 
 // A booked day. `on` is the date that the student climbs it, if they do.
@@ -106,8 +106,10 @@ fn rounds_of(seed: u64, has_transfers: Bool = false) -> List<Round> {
   var rng = random.new(seed)
   var world = draw_season(edit rng), rounds = List<Round>()
   if has_transfers { offer_transfers(edit rng, edit world) }
+  if rng.chance(0.3) { world.absence_policies[0].penalty_percent = 0 }
   for until in [rng.between(2, 5), 5, 6, 8, 11, 25] {
     pass_time(edit rng, edit world, until)
+    change_minimums(edit rng, edit world, below: 400)
 
     // A late booking or an extra day could fall on the date of a transfer, and so be refused.
     if has_transfers {
@@ -345,15 +347,18 @@ test "nobody in a crowd loses a day that could be saved" (seed: u64) {
   for _ in 0..20 { expect_well_shared(draw_crowd(edit rng)) }
 }
 
+fn penalty_of(missed: SettledDay, course: Course) -> Int {
+  some(:absence(policy)) = missed.cause() else return 0
+  var cents: Int = missed.price_cents * policy.penalty_percent / 100
+  while cents < (course.minimum_penalty_cents else 0) and cents < missed.price_cents { cents += 1 }
+  cents
+}
+
 fn expect_right_days_made_up(world: Season, settled: Settlement) {
   for student_at, student in world.students {
     entries = entries_of(world, student, settled.programs[student_at])
     days = settled.programs[student_at].bookings.flat_map(booking => booking.days)
-    penalties = days.map(missed => {
-      :absence(policy) = (missed.cause() else return 0) else return 0
-      missed.price_cents * policy.penalty_percent / 100
-    })
-
+    penalties = List.filled_by(days.size, at => penalty_of(days[at], entries[at].course))
     for at, entry in entries {
       :made_up(place) = entry.outcome else continue
       if place.cause is none { continue }
@@ -706,4 +711,42 @@ test "however often a trip moves, it's repaid at most once, and keeps its cancel
   seed: u64,
 ) {
   expect_fair_over_transfers(rounds_of(seed, has_transfers: true))
+}
+
+fn expect_right_penalties(world: Season, booking: SettledBooking) {
+  course = course_of(world.courses, Booking { course: booking.course, paid_cents: 0 })
+  is_waived =
+    booking.status is :lost and booking.days.any(missed => missed.cause() is some(:cancellation(_)))
+  due = booking.days
+    .filter(missed => missed.outcome is :repaid(_) and not is_waived)
+    .sum(missed => penalty_of(missed, course))
+  expect booking.total.penalty_cents == due
+}
+
+test "only a repaid absence has a penalty, the larger of its percentage and its minimum" (
+  seed: u64,
+) {
+  for round in rounds_of(seed) + rounds_of(seed, has_transfers: true) {
+    for program in round.settled.programs {
+      for booking in program.bookings { expect_right_penalties(round.world, booking) }
+    }
+  }
+}
+
+fn days_with_illness_at(take world: Season, percent: Size) -> List<SettledDay> {
+  world.absence_policies[0].penalty_percent = percent
+  settle(world).programs.flat_map(program => program.bookings).flat_map(booking => booking.days)
+}
+
+test "no day has a penalty at 0% that would be put down to something else at 25%" (seed: u64) {
+  var rng = random.new(seed)
+  repeats = List.filled_by(10, _ => draw_repeats(edit rng))
+  for world in rounds_of(seed).map(round => round.world) + repeats {
+    stricter = days_with_illness_at(world, 25)
+    for at, missed in days_with_illness_at(world, 0) {
+      if stricter[at].cause() is some(:not_booked | :cancellation(_)) {
+        expect missed.repayment().penalty_cents == 0
+      }
+    }
+  }
 }

@@ -123,6 +123,7 @@ pub fn draw_repeats(edit rng: Rng) -> Season {
     drawn.students.push(Student { id: "s{at}", bookings })
   }
 
+  change_minimums(edit rng, edit drawn, below: 20)
   drawn
 }
 
@@ -167,6 +168,14 @@ pub fn offer_transfers(edit rng: Rng, edit world: Season) {
   }
 
   world.courses += runnings
+}
+
+// Gives some courses a new minimum penalty, which may be above a day's price.
+pub fn change_minimums(edit rng: Rng, edit world: Season, below: Size) {
+  chance = if rng.chance(0.5) { 0.6 } else { 0.0 }
+  for edit course in world.courses {
+    if rng.chance(chance) { course.minimum_penalty_cents = rng.below(below) }
+  }
 }
 
 // Moves on to a later date. Some days are cancelled, up to two days ahead, and attendance is taken.

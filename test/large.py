@@ -157,3 +157,24 @@ assert settled["programs"][0]["bookings"][1]["total"]["cash_cents"] == 50_001
 settled = settle("20 modules missed in each of 100 courses", often_missed(20, 100))
 assert made_up_days(settled) == 20
 assert settled["programs"][0]["bookings"][-1]["status"] == "made_up"
+
+# A minimum makes the second course's days the dearest to miss.
+season = often_missed(20, 100)
+season["students"][0]["bookings"][1]["paid_cents"] = 60_000
+season["courses"][1]["minimum_penalty_cents"] = 2_000
+settled = settle("the same, with a minimum", season)
+assert settled["programs"][0]["bookings"][1]["status"] == "made_up"
+
+# Everyone was ill for the two modules, and each course has a minimum.
+crowd = crowded(10_000)
+crowd["absence_policies"] = season["absence_policies"]
+for course in crowd["courses"]:
+    course["minimum_penalty_cents"] = 15_000
+    for day in course["days"]:
+        day.pop("cancelled", None)
+for student in crowd["students"]:
+    student["bookings"][0]["attendance"] = [{"date": date(day), "absent": "ill"} for day in (8, 9)]
+settled = settle("10,000 students with minimums", crowd)
+assert settled["total"]["penalty_cents"] == 15_000 * (30_000 - made_up_days(settled) - sum(
+    program["bookings"][1]["status"] == "rescued" for program in settled["programs"])) > 0
+assert not any(run(run(crowd, "season"), "json")["total"].values())
