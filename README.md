@@ -40,10 +40,22 @@ transferred, and why, so the next thaw's settlement pays only for what's new:
 With no file, it reads standard input. It exits with 1 if the season is malformed or contradicts
 itself, with 2 for a wrong option or a file that can't be read, and with 3 if output was lost.
 
+## Penalties
+
+A day that's repaid for an absence has a penalty: the policy's percentage of its price, rounded down,
+or its course's `minimum_penalty_cents` if that's larger, even at 0%. The minimum is for each day, and
+is 0 if it's left out. With 25% for illness and a minimum of $150:
+
+      wall, paid $550.00: lost
+        2027-01-23  trip day  credit $400.00, penalty $150.00 (illness)
+
+A penalty is never above the day's price. There's none where a cancellation has a part in the loss, or
+a prerequisite that the student never booked does.
+
 ## Which day is made up
 
 A student may have missed the same module in several bookings. Its make-up day then goes to the day
-with the largest penalty, which is its cause's percentage of its price, in cents, rounded down. On a
+with the largest penalty, in cents, which includes its course's minimum as described above. On a
 tie it goes to the earliest day, and then to the booking that's listed first. The others are repaid.
 That's so whether or not the make-up day rescues a later day.
 
@@ -110,6 +122,9 @@ season's own records, and their proofs don't rely on the audit below.
 - If a cancellation has a day repaid now, and none of that booking is delivered, all that wasn't
   repaid earlier comes back in cash. Otherwise each repaid day is in cash or credit, less any
   penalty, as the season's policy for its cause says. A cancelled day gets its own cause's policy.
+- Outside such a full refund, a day that's repaid for an absence has just the penalty that "Penalties"
+  gives, with the minimum of the course that the booking is now for. No other day has any penalty, so
+  none that's attended, made up, transferred or was repaid earlier does.
 - The prices of a booking's days add up to what was paid for it. A day that's delivered isn't repaid.
   One that's repaid now is split into cash, credit and penalty that add up to just its price. Every
   total is the sum of its parts.
@@ -135,6 +150,7 @@ the prerequisites of a promise that has fallen through.
   it would if the audit raised a false alarm.
 - A penalty is only for a day that the student's own absence cost them. Which policy applies to a
   day that wasn't itself cancelled is tested by examples.
+- A prerequisite that was never booked waives the minimum, even for an absence at 0%.
 - No day is lost while the places that would save it are the student's own or stand empty, and a
   promised place is honoured if it can be. That's also tested on crowds that compete for several
   modules. When everyone missed the same one module and has one day that needs it, a first settlement
