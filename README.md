@@ -111,26 +111,31 @@ season's own records, and their proofs don't rely on the audit below.
   cause offers one.
 - A new make-up day goes to the day that "Which day is made up" says, of those that it could stand for
   in the revised program.
-- A day that's lost through a cancellation has no penalty, however long the chain of missing
-  prerequisites between them. That includes a promised make-up day that was cancelled, or whose
-  prerequisite was. The chain is read from the records, and not from the cause that the settlement
-  names.
-- A day is only put down to a cancellation if such a chain leads back to one with that cause. At each
-  link, the student wouldn't have had the module in time without a new make-up day, and the earlier day
-  was booked or promised in time to teach it. A day counts as cancelled if its promised day was,
-  whatever that one's date, or if its booking's `findings` say so.
-- If a cancellation has a day repaid now, and none of that booking is delivered, all that wasn't
-  repaid earlier comes back in cash. Otherwise each repaid day is in cash or credit, less any
-  penalty, as the season's policy for its cause says. A cancelled day gets its own cause's policy.
-- Outside such a full refund, a day that's repaid for an absence has just the penalty that "Penalties"
-  gives, with the minimum of the course that the booking is now for. No other day has any penalty, so
-  none that's attended, made up, transferred or was repaid earlier does.
+- A cancelled day has no penalty. A day also counts as cancelled if its promised make-up day was, or
+  if its booking's `findings` say so. Changing a make-up day's date isn't a cancellation.
+- Nor is there a penalty for a day that's lost through a cancellation, however long the chain of missing
+  prerequisites between them, including those of a promised make-up day. The proof leaves out one case:
+  a lesson in the chain wasn't cancelled itself, and now falls too late for the day that needs it.
+  **If a promise moved it there, the program can charge a penalty wrongly** (bug 1 in REVIEWS.md).
+- A day is only put down to a cancellation if it was cancelled, or such a chain leads back to that
+  cancellation. Each link is a module that the student booked or was promised in time, but wouldn't
+  have in time without a new make-up day.
+- If none of a booking is delivered, and one of its days is repaid now for a cancellation, all that
+  wasn't repaid earlier comes back in cash. Otherwise each repaid day is in cash or credit, as the
+  season's policy for its cause says. A cancelled day gets its own cause's policy.
+- Outside such a full refund, a repaid day that's put down to an absence has a penalty. It's the
+  policy's percentage or the minimum of the course that's now booked, whichever is larger, and never
+  above the day's price. No other day has one, so a day that's attended, made up, transferred or
+  was repaid earlier doesn't.
 - The prices of a booking's days add up to what was paid for it. A day that's delivered isn't repaid.
   One that's repaid now is split into cash, credit and penalty that add up to just its price. Every
   total is the sum of its parts.
 - A day that's on record as attended, made up or repaid isn't made up or repaid again.
 - A booked day that's still to run goes ahead for a student who'll have its prerequisites with no new
   make-up day, unless they're absent from it, or it was repaid or moved earlier.
+
+Where no cancellation is to blame, these rules take the cause that the settlement names on trust. It's
+only tested that it names the right absence, or rightly says "not booked", which has no penalty.
 
 **Proved of `record`:** it adds just the days that were repaid, keeps each promise until its day is
 settled afresh, and forgets no cancellation that a settlement named. A transferred booking is for the
@@ -150,7 +155,8 @@ the prerequisites of a promise that has fallen through.
   it would if the audit raised a false alarm.
 - A penalty is only for a day that the student's own absence cost them. Which policy applies to a
   day that wasn't itself cancelled is tested by examples.
-- A prerequisite that was never booked waives the minimum, even for an absence at 0%.
+- A prerequisite that was never booked waives the minimum, even for an absence at 0%. One case is known
+  to fail (bug 2 in REVIEWS.md).
 - No day is lost while the places that would save it are the student's own or stand empty, and a
   promised place is honoured if it can be. That's also tested on crowds that compete for several
   modules. When everyone missed the same one module and has one day that needs it, a first settlement
@@ -162,9 +168,10 @@ the prerequisites of a promise that has fallen through.
   settlements in which students miss a module in several courses. NOTES.md lists the other ties.
 - A date that a student declined isn't offered to them in a later settlement.
 
-Reading and printing, a booking's status and `endangered_by`, and which seasons are refused, are
-tested by examples. No time limit is proved, and the time depends on the season's shape. A few hundred
-students take under a second. 10,000 who compete for two modules take a few seconds, and for three or
-four, up to a few minutes. If thousands of the 10,000 need make-up days for transfers, two modules can
-take over a minute. The search for one student's days is exhaustive: 60 missed modules can take under
-a second, but 20 that are all offered on the same dates can take minutes.
+Reading and printing, a booking's status and `endangered_by`, and which seasons are refused, are tested
+by examples. No time limit is proved, and the time depends on the season's shape. A few hundred
+students take under a second if each missed a few modules, but 300 who each missed 16 can take half a
+minute. 10,000 who compete for two modules take a few seconds, and for three or four, up to a few
+minutes. If thousands of the 10,000 need make-up days for transfers, two modules can take over a
+minute. The search for one student's days is exhaustive: 60 missed modules can take under a second, but
+20 that are all offered on the same dates can take minutes.
