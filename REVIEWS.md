@@ -92,3 +92,135 @@ and policies are those of the ticket about minimums.
    says not to do that, but the season isn't refused.
 9. **A few hundred students can be slow.** 300 who each missed 8 to 12 modules took up to 5 s, and 16
    modules took 33 s.
+
+## 2027-01-08, second review, at 0ef2da2
+
+The code is as it was, so the two bugs above still stand. This review looked at how places are shared.
+Tried, with the built command:
+- One student's rescues that compete with each other, and rescues that only open up after others move.
+- 40,000 drawn seasons with scarce places, half with transfers, against a brute-force check that lets a
+  student give up a module that endangers nothing. One showed bug 2. None panicked or missed a transfer.
+- 240 seasons of up to 300 students, five missed modules and 1,650 make-up days. The slowest took 7 s.
+- Repeated keys, nulls, fractions of cents, odd dates, a byte order mark, and module names that are
+  empty, wide or have line breaks. Each was read or refused properly.
+
+### Bugs
+
+**1. The only student loses her trip, while the three places that would save it stand empty.**
+- Input:
+
+```json
+{"as_of": "2027-01-10",
+ "modules": [{"id": "anchors"}, {"id": "rappel"}, {"id": "leading", "requires": ["anchors"]}],
+ "guides": [{"id": "jo", "group_limit": 6}, {"id": "mara", "group_limit": 6}],
+ "cancellation_policies": [{"cause": "thaw", "offers_make_up": true, "repay_in": "credit"}],
+ "courses": [
+  {"id": "intro", "days": [
+   {"date": "2027-01-09", "guide": "jo", "module": "anchors", "cancelled": "thaw"},
+   {"date": "2027-01-10", "guide": "jo", "module": "rappel", "cancelled": "thaw"},
+   {"date": "2027-01-15", "guide": "jo", "module": "leading"}]},
+  {"id": "wall", "requires": ["leading", "rappel"], "days": [{"date": "2027-01-23", "guide": "jo"}]}],
+ "make_up_days": [
+  {"id": "a14", "date": "2027-01-14", "guide": "jo", "module": "anchors", "spare_places": 1},
+  {"id": "r14", "date": "2027-01-14", "guide": "mara", "module": "rappel", "spare_places": 1},
+  {"id": "a16", "date": "2027-01-16", "guide": "jo", "module": "anchors", "spare_places": 1},
+  {"id": "l18", "date": "2027-01-18", "guide": "jo", "module": "leading", "spare_places": 1}],
+ "students": [{"id": "ann", "bookings": [
+  {"course": "intro", "paid_cents": 63000}, {"course": "wall", "paid_cents": 55000}]}]}
+```
+
+- Right answer: rappel on the 14th, anchors on the 16th and leading on the 18th. Every day of both
+  bookings is delivered, and no money moves. Rule 7 in NOTES.md says that no booking is lost while the
+  places that would save it stand empty, and README.md says so too. Neither puts a lesson's booked date
+  ahead of that. The program gives this very answer if a14 is deleted, so adding a make-up day costs
+  Ann her trip.
+- What it did: it kept leading on the 15th, and left r14, a16 and l18 empty.
+
+      intro, paid $630.00: partly delivered
+        endangered for lack of anchors (thaw)
+        2027-01-09  anchors  make-up day on 2027-01-14 with jo (thaw)
+        2027-01-10  rappel   credit $210.00 (thaw)
+        2027-01-15  leading  going ahead
+      wall, paid $550.00: lost
+        endangered for lack of leading (thaw), rappel (thaw)
+        2027-01-23  trip day  cash $550.00 (thaw)
+
+- It does the same with r14 on the 15th. If she missed the two days through illness, at 25%, and the
+  wall has a $150 minimum, she also pays $202.50 in penalties.
+
+**2. A student who has every prerequisite in time loses her trip to a module that endangers nothing.**
+- Input:
+
+```json
+{"as_of": "2027-01-10",
+ "modules": [{"id": "anchors"}, {"id": "rappel"}, {"id": "knots"}],
+ "guides": [{"id": "jo", "group_limit": 6}, {"id": "mara", "group_limit": 6}],
+ "cancellation_policies": [{"cause": "thaw", "offers_make_up": true, "repay_in": "credit"}],
+ "courses": [
+  {"id": "intro", "days": [
+   {"date": "2027-01-08", "guide": "jo", "module": "anchors", "cancelled": "thaw"},
+   {"date": "2027-01-09", "guide": "jo", "module": "rappel", "cancelled": "thaw"},
+   {"date": "2027-01-10", "guide": "jo", "module": "knots", "cancelled": "thaw"}]},
+  {"id": "wall", "requires": ["anchors", "rappel"], "days": [{"date": "2027-01-23", "guide": "jo"}]}],
+ "make_up_days": [
+  {"id": "a11", "date": "2027-01-11", "guide": "jo", "module": "anchors", "spare_places": 1},
+  {"id": "a12", "date": "2027-01-12", "guide": "jo", "module": "anchors", "spare_places": 1},
+  {"id": "a13", "date": "2027-01-13", "guide": "jo", "module": "anchors", "spare_places": 1},
+  {"id": "r11", "date": "2027-01-11", "guide": "mara", "module": "rappel", "spare_places": 1},
+  {"id": "r12", "date": "2027-01-12", "guide": "mara", "module": "rappel", "spare_places": 1},
+  {"id": "r13", "date": "2027-01-13", "guide": "mara", "module": "rappel", "spare_places": 1},
+  {"id": "k23", "date": "2027-01-23", "guide": "mara", "module": "knots", "spare_places": 1}],
+ "students": [
+  {"id": "ann", "bookings": [
+   {"course": "intro", "paid_cents": 63000}, {"course": "wall", "paid_cents": 55000}]},
+  {"id": "bo", "away": ["2027-01-13"], "bookings": [
+   {"course": "intro", "paid_cents": 63000}, {"course": "wall", "paid_cents": 55000}]},
+  {"id": "cy", "away": ["2027-01-11"], "bookings": [
+   {"course": "intro", "paid_cents": 63000}, {"course": "wall", "paid_cents": 55000}]}]}
+```
+
+- Right answer: Cy's wall is rescued, and she gets $210 of credit for knots, as Ann and Bo do. README.md
+  says that no day is lost while the places that would save it are the student's own. NOTES.md says that
+  modules that endanger nothing get what's left. The program gives this answer if k23 is deleted, and
+  also if the wall has a series and the thaw offers a transfer, though there's no later running.
+- What it did: it gave Cy both prerequisites ten days ahead, refunded the wall for lack of them, and
+  sent her to knots on its date. The wall's guide has four places free.
+
+      intro, paid $630.00: made up
+        2027-01-08  anchors  make-up day on 2027-01-13 with jo (thaw)
+        2027-01-09  rappel   make-up day on 2027-01-12 with mara (thaw)
+        2027-01-10  knots    make-up day on 2027-01-23 with mara (thaw)
+      wall, paid $550.00: lost
+        endangered for lack of anchors (thaw), rappel (thaw)
+        2027-01-23  trip day  cash $550.00 (thaw)
+
+**3. A promised place is given to someone else, though its student has every prerequisite in time.**
+- Input: bug 2's season, without the knots day and k23, and with these changes:
+  - Add a module, leading, that requires anchors and rappel. A course, lead, teaches it on the 10th with
+    jo, cancelled by the thaw. Its make-up day, l23, is on the 23rd with mara, and has one place.
+  - In place of Cy's wall, put `{"course": "lead", "paid_cents": 30000, "promises": [{"missed":
+    "2027-01-10", "make_up_day": "l23"}]}`.
+  - Add Dee last, who has anchors and rappel, and has booked only lead, with no promise.
+- Right answer: Cy keeps l23, and Dee is refunded. NOTES.md ends a promise only if its day is cancelled,
+  or the student can't come or lacks a prerequisite. README.md says that it's honoured if it can be.
+  Without Dee, Cy keeps it.
+- What it did: Cy gets anchors on the 13th and rappel on the 12th, but her lead is lost for lack of
+  them, with `cash $300.00 (thaw)`. Dee gets l23.
+
+### For the owner to decide
+
+1. **A student who was fully refunded is put back on a trip for free.** A thaw cancels the wall, and
+   Ann's $550 refund is recorded. Add a replacement day to that course, and she's "going ahead" on it at
+   $0. If she has since booked something else on that date, the whole season is refused.
+2. **Notice of a no-show costs $0 or $550, by when it's given.** Ann's anchors day was thawed, and she
+   gets a make-up day a week before the wall. If her notice for the wall is in that settlement, she gets
+   $550 in cash (thaw). If it's in the next, she gets nothing. The notes fix a cause before make-up days
+   are arranged, but that sits badly with rule 9.
+3. **A course's own trip day can't require the module that it teaches.** With anchors on day one and a
+   climb on day two, a thaw on day one leaves Ann on the climb without anchors. Put anchors in the
+   course's `requires`, and the season is accepted, but she's refunded both days as "not booked", even
+   with no thaw.
+4. **A scarce place can rescue a trip that its student is away for.** Ann lists the wall's date as
+   `away`, and still gets the only place, so Bo loses his trip.
+5. **`"attended": false` declines a promise, but does nothing on a booked day to come.** With no `absent`
+   beside it, the student is "going ahead", with no warning.
