@@ -1,14 +1,5 @@
 # Notes
 
-## Open questions
-- **What if a day's price is below its course's minimum?** The penalty stops at the price, since rule 5
-  outranks the minimum. Say that Ann paid $100 for a day whose minimum is $150. The school keeps the
-  $100, and the other $50 is neither billed nor taken from her other days.
-- **Does the minimum apply to a day that the student couldn't have joined anyway?** It doesn't. Say that
-  Ann never booked anchors, and is also injured for the wall, at 0%. If the wall has a minimum, its
-  cause is "not booked", as it would be for an illness at 25%. So she gets a full refund in cash, and no
-  make-up day or transfer. If it has none, the cause is the injury.
-
 ## Rules that must always hold
 1. I'm never put on a trip or a lesson before I have its prerequisites.
 2. My guide never has more students than their group limit, and no make-up day gives out more
@@ -30,6 +21,9 @@
 13. For one day I pay the percentage or the minimum, never both, and only once, however often the
     season is settled.
 14. Attending a day, making it up or being transferred never costs me the minimum.
+15. A penalty stops at the day's price. The rest of the minimum is neither billed nor taken from my
+    other days.
+16. I pay no minimum for a day whose prerequisite I never booked in time.
 
 ## Other rules
 Prerequisites
