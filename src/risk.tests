@@ -1,5 +1,9 @@
+import ./climbing_days { record, settle }
+import ./money { Repayment }
 import ./roster { Roster }
-import ./samples { absent, attended, day, jan, school_with }
+import ./samples {
+  absent, attended, book, book_wall, cancel, day, jan, make_up, school_with, wall_school,
+}
 import ./season { Season }
 
 // Describes each of Ann's days after a change: its cause, and then what she lacks for it.
@@ -63,4 +67,57 @@ test "of two absences, the one with the smaller penalty applies" {
     s.courses[0].days[1].cancelled = none
     s.students[0].bookings[0].attendance = [absent(9, first), absent(10, second)]
   })[3] == "ill leading"
+}
+
+// Ann has booked anchors, and is absent for leading on the 15th. She's been promised the 25th.
+fn promised_late(absent_for: Text = "injury", anchors_on: Int = 12) -> Season {
+  var first = wall_school([make_up("leading", 25)])
+  book(edit first, "intro", 21_000, [day(anchors_on, "anchors")])
+  book(edit first, "lead", 30_000, [day(15, "leading")], [absent(15, absent_for)])
+  record(first, settle(first))
+}
+
+// Why she loses the wall if she buys it now, and what she gets for it.
+fn wall_loss(take given: Season) -> (Text?, Repayment) {
+  book_wall(edit given, ["leading"])
+  wall = settle(given).programs[0].bookings[2]
+  (wall.days[0].cause()?.name(), wall.total)
+}
+
+const in_full = Repayment { cash_cents: 55_000 }
+const less_minimum = Repayment { cash_cents: 40_000, penalty_cents: 15_000 }
+
+test "a thaw is passed on by a lesson that was promised for after the trip" {
+  var given = promised_late()
+  expect wall_loss(given) == ("injury", less_minimum)
+
+  cancel(edit given, "intro")
+  expect wall_loss(given) == ("thaw", in_full)
+  book_wall(edit given, ["leading"])
+  expect settle(given).total == Repayment { cash_cents: 106_000 }
+}
+
+test "a thaw is passed on if it ruled out the booked day, though the promised one is safe" {
+  var given = promised_late()
+  cancel(edit given, "intro")
+  given.make_up_days.push(make_up("anchors", 20))
+  if each(false, true) { given = record(given, settle(given)) }
+  expect wall_loss(given) == ("thaw", in_full)
+}
+
+test "a thaw that was made good before the booked day isn't passed on" {
+  var given = promised_late()
+  cancel(edit given, "intro")
+  given.make_up_days.push(make_up("anchors", 14))
+  expect wall_loss(record(given, settle(given))) == ("injury", less_minimum)
+}
+
+test "a prerequisite that was booked too late is passed on by a promised lesson" {
+  expect wall_loss(promised_late(anchors_on: each(20, 24))) == ("not booked", in_full)
+}
+
+test "an absence with a smaller percentage is passed on by a promised lesson" {
+  var given = promised_late("ill")
+  given.students[0].bookings[0].attendance = [absent(12, "injury")]
+  expect wall_loss(given) == ("injury", less_minimum)
 }

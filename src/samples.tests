@@ -191,3 +191,21 @@ pub fn cancel(edit season: Season, id: Str, cause: Text = "thaw") {
   edit course = season.courses.first_where(each => each.id == id) else panic("it names a course")
   for edit cancelled in course.days { cancelled.cancelled = cause }
 }
+
+// Ann has booked nothing yet, and an injury is repaid in cash with a penalty of 0%. Mara leads the
+// courses, and each guide takes six.
+pub fn wall_school(make_up_days: [MakeUpDay]) -> Season {
+  var season = Season { ..solo_school([]), make_up_days }
+  season.modules.append([Module { id: "rappel" }, Module { id: "knots" }])
+  season.guides.push(Guide { id: "jo", group_limit: 6 })
+  season.absence_policies.push(
+    AbsencePolicy { cause: "injury", offers_make_up: true, repay_in: :cash, penalty_percent: 0 }
+  )
+  season
+}
+
+// The wall is a trip on the 23rd that costs $550, and has a minimum penalty of $150.
+pub fn book_wall(edit season: Season, requires: [Text]) {
+  book(edit season, "wall", 55_000, [day(23)], requires: requires)
+  season.courses[season.courses.size - 1].minimum_penalty_cents = 15_000
+}
