@@ -147,10 +147,16 @@ pub spec fn BookedDay.due_on(self, season: Season, student: Student) -> Date {
   @moved_to(season, student)?.date else @day.date
 }
 
-// A student has to be ready for a promised day too, whether or not they came to it.
+// A student has to be ready for a promised day too, whether or not they came to it. If that's later
+// than the booked day, they missed the booked one, even if they've since made it up.
 pub spec fn BookedDay.dates_due(self, season: Season, student: Student) -> [Date] {
   due = @due_on(season, student)
-  [due, @promised_day(season)?.date else due]
+  if not @was_taken() {
+    return [due, @promised_day(season)?.date else due, min(@day.date, due)]
+  }
+
+  if @day.date < due { return [@day.date] }
+  []
 }
 
 // Whether the school cancelled it or its promised day, or an earlier settlement blamed the school.

@@ -326,7 +326,7 @@ pub spec fn Calendar.should_have_taught(
     and if booked.is_cancelled(@season) {
       booked.was_offered_before(@season, deadline)
     } else {
-      booked.due_on(@season, @student) < deadline
+      booked.day.date < deadline or booked.due_on(@season, @student) < deadline
     }
 }
 
@@ -349,18 +349,16 @@ pub spec fn Calendar.leads_back_to(self, entry: Entry, cause: Text, links: Int) 
   decreases links
 
   if entry.booked.is_cancelled_by(@season, cause) { return true }
-  links > 0
-    and not entry.booked.was_taken()
-    and any date in entry.booked.dates_due(@season, @student) {
-      any need in @needs_of(entry) {
-        deadline = deadline_of(need, date)
-        not @is_on_track_for(need.module, deadline) and any earlier in @entries {
-          earlier.booked.day.module == need.module
-            and earlier.booked.was_offered_before(@season, deadline)
-            and @leads_back_to(earlier, cause, links - 1)
-        }
+  links > 0 and any date in entry.booked.dates_due(@season, @student) {
+    any need in @needs_of(entry) {
+      deadline = deadline_of(need, date)
+      not @is_on_track_for(need.module, deadline) and any earlier in @entries {
+        earlier.booked.day.module == need.module
+          and earlier.booked.was_offered_before(@season, deadline)
+          and @leads_back_to(earlier, cause, links - 1)
       }
     }
+  }
 }
 
 // A day is only put down to a cancellation that had a part in its loss.

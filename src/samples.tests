@@ -198,9 +198,13 @@ pub fn wall_school(make_up_days: [MakeUpDay]) -> Season {
   var season = Season { ..solo_school([]), make_up_days }
   season.modules.append([Module { id: "rappel" }, Module { id: "knots" }])
   season.guides.push(Guide { id: "jo", group_limit: 6 })
-  season.absence_policies.push(
-    AbsencePolicy { cause: "injury", offers_make_up: true, repay_in: :cash, penalty_percent: 0 }
-  )
+  season.absence_policies.push(AbsencePolicy {
+    cause: "injury",
+    offers_make_up: true,
+    repay_in: :cash,
+    penalty_percent: 0,
+  })
+
   season
 }
 
