@@ -83,6 +83,8 @@ Money
   part in a loss. Nor is there for missing the make-up day of a cancelled module, or one that a
   cancellation left them unqualified for.
 - Cancelling a promised make-up day counts as cancelling the missed day, whatever its date.
+- A lesson that's promised for a later date still passes its cause on to the days that needed it as
+  booked. That's the kindest of its own cause and those of its gaps, on its booked and promised dates.
 - Only an absence has a penalty. It's the policy's percentage of the day's price, rounded down, or the
   course's `minimum_penalty_cents` if that's larger, even at 0%. It's never above the day's price.
 - The penalty also applies to later days that are lost through that absence alone, each with its own

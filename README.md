@@ -114,9 +114,8 @@ season's own records, and their proofs don't rely on the audit below.
 - A cancelled day has no penalty. A day also counts as cancelled if its promised make-up day was, or
   if its booking's `findings` say so. Changing a make-up day's date isn't a cancellation.
 - Nor is there a penalty for a day that's lost through a cancellation, however long the chain of missing
-  prerequisites between them, including those of a promised make-up day. The proof leaves out one case:
-  a lesson in the chain wasn't cancelled itself, and now falls too late for the day that needs it.
-  **If a promise moved it there, the program can charge a penalty wrongly** (bug 1 in REVIEWS.md).
+  prerequisites between them, including those of a promised make-up day. A lesson that was booked in
+  time is a link of that chain, whatever date it has since been promised for.
 - A day is only put down to a cancellation if it was cancelled, or such a chain leads back to that
   cancellation. Each link is a module that the student booked or was promised in time, but wouldn't
   have in time without a new make-up day.
@@ -148,15 +147,14 @@ or drop one that has been repaid or promised, or that someone was transferred to
 
 **Checked on every call.** src/audit.stet checks the prerequisites, limits, places and blame for
 cancellations again, in separate code. A breach would be a panic, and no settlement. It doesn't look at
-the prerequisites of a promise that has fallen through.
+the prerequisites of a promise that has fallen through, or of one that's too late for a later day.
 
 **Only tested,** by examples, and on each of a drawn season's six settlements against a slow model:
 - That `settle` returns at all. It isn't proved to accept every sound season, or never to panic, as
   it would if the audit raised a false alarm.
 - A penalty is only for a day that the student's own absence cost them. Which policy applies to a
   day that wasn't itself cancelled is tested by examples.
-- A prerequisite that was never booked waives the minimum, even for an absence at 0%. One case is known
-  to fail (bug 2 in REVIEWS.md).
+- A prerequisite that was never booked waives the minimum, even for an absence at 0%.
 - No day is lost while the places that would save it are the student's own or stand empty, and a
   promised place is honoured if it can be. That's also tested on crowds that compete for several
   modules. When everyone missed the same one module and has one day that needs it, a first settlement

@@ -453,7 +453,7 @@ fn rebooked(diary: Diary, climber: Climber, at: Size) -> Diary {
   changed.transfers.retain(given => not given.trip.has_lesson(at) and not given.is_on(lesson.date))
   changed.booked.add(lesson.date)
   changed.skills.learn(lesson.module, lesson.date)
-  changed.add_needs(lesson.dated_needs())
+  changed.add_needs(lesson.needs_on(lesson.date))
   changed
 }
 
@@ -626,7 +626,7 @@ fn rescue(
     )
   }
 
-  if seating.provide(offers, case.student, lesson.dated_needs()) {
+  if seating.provide(offers, case.student, lesson.needs_on(lesson.date)) {
     seating.diaries[case.student].skills.learn(lesson.module, lesson.date)
     proof same_transfers_keep_capacity(old seating, seating, offers)
     return true

@@ -114,25 +114,27 @@ pub spec fn leads_back_to(climber: Climber, lesson: Lesson, cause: Cause, links:
   decreases links
 
   if lesson.cause == cause { return true }
-  links > 0 and any date in [lesson.date, lesson.promised_for else lesson.date] {
+  links > 0 and any date in dates_due(lesson) {
     any need in lesson.needs {
       any earlier in climber.lessons {
-        depends_on(climber, lesson, need, date, earlier)
+        depends_on(climber, need, date, earlier)
           and leads_back_to(climber, earlier, cause, links - 1)
       }
     }
   }
 }
 
-pub spec fn depends_on(
-  climber: Climber,
-  lesson: Lesson,
-  need: Need,
-  date: Date,
-  earlier: Lesson,
-) -> Bool {
-  lesson.state is not :attended
-    and not is_on_track_for(climber, need.module, need.deadline(date))
+pub spec fn dates_due(lesson: Lesson) -> [Date] {
+  if lesson.state is not :attended {
+    return [lesson.date, lesson.promised_for else lesson.date, min(lesson.booked_for, lesson.date)]
+  }
+
+  if lesson.booked_for < lesson.date { return [lesson.booked_for] }
+  []
+}
+
+pub spec fn depends_on(climber: Climber, need: Need, date: Date, earlier: Lesson) -> Bool {
+  not is_on_track_for(climber, need.module, need.deadline(date))
     and should_have_taught(earlier, need.module, need.deadline(date))
 }
 
@@ -152,9 +154,9 @@ spec fn have_true_causes(lessons: [Lesson], risks: [Risk?]) -> Bool {
 
 // Returns an entry for each lesson, which is none if it was attended or can go ahead as it is.
 //
-// A promise that fell through can depend on days after the one that it was for, which one pass in
-// date order can't see. So its lesson takes any cancellation behind that as its own, and the days
-// are traced again.
+// One pass in date order can't see all that a promise does. One that fell through can depend on
+// later days, and one that stands can put its lesson after the days that needed it. So such a
+// lesson takes the cause behind it as its own, and the days are traced again.
 pub fn trace_risks(climber: Climber) -> List<Risk?> {
   claim are_traced(climber, result) and are_promises_traced(climber, result)
   claim are_fairly_blamed(climber, result)
@@ -171,12 +173,23 @@ pub fn trace_risks(climber: Climber) -> List<Risk?> {
   }
 }
 
-// If a cancellation left the student unready for a promised place, then a cancellation is to blame.
+// If a cancellation left the student unready for a promised lesson, then a cancellation is to
+// blame.
 pub spec fn are_promises_traced(climber: Climber, risks: [Risk?]) -> Bool {
   opaque
-  every at, lesson in climber.lessons {
-    if lesson.promised_for is some(date) and at < risks.size and risks[at] is some(risk) {
-      risk.cause is :cancellation(_) or not is_out_of_reach(climber, risks, lesson.needs, date)
+  any excused: Climber { has_every_excuse(climber, excused, risks) }
+}
+
+pub spec fn has_every_excuse(climber: Climber, excused: Climber, risks: [Risk?]) -> Bool {
+  has_only_excuses_added(climber, excused)
+    and are_traced(excused, risks)
+    and needs_no_excuse(excused, risks)
+}
+
+spec fn needs_no_excuse(climber: Climber, risks: [Risk?]) -> Bool {
+  every lesson in climber.lessons {
+    lesson.cause is some(:cancellation(_)) or every date in dates_out_of_turn(lesson) {
+      not is_out_of_reach(climber, risks, lesson.needs, date)
     }
   }
 }
@@ -197,12 +210,11 @@ spec fn has_only_excuses_added(climber: Climber, excused: Climber) -> Bool {
         and (cause == lesson.cause
           or (lesson.cause is not some(:cancellation(_))
             and cause is some(excuse)
-            and excuse is :cancellation(_)
             and is_on_record(climber.lessons, excuse)))
     }
 }
 
-// A cancellation that put a lesson's promised place out of reach.
+// What left the student unready for a promised lesson.
 data Excuse { lesson: Size, cause: Cause }
 
 fn next_excuse(climber: Climber, risks: [Risk?]) -> Excuse? {
@@ -210,26 +222,44 @@ fn next_excuse(climber: Climber, risks: [Risk?]) -> Excuse? {
   claim if result is some(excuse) {
     climber.lessons.get(excuse.lesson) is some(lesson)
       and lesson.cause is not some(:cancellation(_))
-      and excuse.cause is :cancellation(_)
       and is_on_record(climber.lessons, excuse.cause)
       and is_fairly_blamed(climber, lesson, excuse.cause)
   } else {
-    are_promises_traced(climber, risks)
+    needs_no_excuse(climber, risks)
   }
 
   learned = safe_skills(climber, risks)
   for at, lesson in climber.lessons {
-    date = lesson.promised_for else continue
-    found = risks[at] else continue
-    if date == lesson.date or lesson.cause is some(:cancellation(_)) { continue }
-    gaps = gaps_of(lesson.needs, date, learned, climber.lessons, risks)
-    if gaps.first_where(gap => gap.cause is :cancellation(_)) is some(gap) {
-      proof gaps_blame_fairly(climber, risks, learned, lesson, date, gap.cause)
-      return Excuse { lesson: at, cause: kinder(found.cause, gap.cause) }
+    if lesson.cause is some(:cancellation(_)) { continue }
+    for date in dates_out_of_turn(lesson) {
+      gaps = gaps_of(lesson.needs, date, learned, climber.lessons, risks)
+      if gaps.first_where(gap => excuses(gap.cause, lesson)) is some(gap) {
+        proof gaps_blame_fairly(climber, risks, learned, lesson, date, gap.cause)
+        return Excuse { lesson: at, cause: kinder(risks[at]?.cause, gap.cause) }
+      }
     }
   }
 
   none
+}
+
+// The dates that a lesson was due on, whose gaps a pass in date order finds too late or not at all.
+fn dates_out_of_turn(lesson: Lesson) -> List<Date> {
+  is_moved_later = lesson.booked_for < lesson.date
+  if lesson.state is :attended {
+    return if is_moved_later { [lesson.booked_for] } else { [] }
+  }
+
+  if is_moved_later { return [lesson.date, lesson.booked_for] }
+  if lesson.promised_for is some(date) and date != lesson.date { [date] } else { [] }
+}
+
+// Only a cancellation excuses a promise that fell through.
+fn excuses(cause: Cause, lesson: Lesson) -> Bool {
+  :absence(policy) = cause else return cause is :cancellation(_)
+  lesson.promised_day is not none
+    and lesson.cause is some(own)
+    and policy.penalty_percent < own.penalty_percent()
 }
 
 // What the student will have if no make-up day is arranged.
@@ -368,15 +398,20 @@ fn trace_lesson(climber: Climber, risks: [Risk?], learned: Skills, lesson: Lesso
 
 // Whether the student lacks a module because they never booked what its own lesson needed.
 fn follows_unbooked(lesson: Lesson, learned: Skills, lessons: [Lesson], risks: [Risk?]) -> Bool {
-  for need in lesson.needs {
+  proved require have_true_causes(lessons, risks)
+
+  var wanted = copy lesson.needs, seen = Set<Size>()
+  while wanted.pop() is some(need) {
     deadline = need.deadline(lesson.date)
     if learned.has(need.module, deadline) { continue }
+    if why_lacking(need.module, deadline, lessons, risks) is :not_booked { return true }
     for at, earlier in lessons {
-      if risks[at] is some(found)
-          and found.is_unbooked
-          and earlier.module == need.module
-          and was_due_before(earlier, deadline) {
-        return true
+      if earlier.module != need.module or not was_due_before(earlier, deadline) { continue }
+      if risks[at] is some(found) and found.is_unbooked { return true }
+
+      // One that has been moved past the deadline isn't traced yet.
+      if earlier.booked_for < deadline <= earlier.date and seen.add(at) {
+        wanted.append(earlier.needs_on(earlier.booked_for))
       }
     }
   }

@@ -105,6 +105,16 @@ test "a thaw is passed on if it ruled out the booked day, though the promised on
   expect wall_loss(given) == ("thaw", in_full)
 }
 
+test "a thaw is still passed on once the promised day has been attended" {
+  var given = promised_late()
+  cancel(edit given, "intro")
+  book_wall(edit given, ["leading"])
+  given.as_of = jan(25)
+  given.students[0].bookings[1].promises[0].attended = true
+  given.students[0].bookings[2].attendance = [absent(23, "injury")]
+  expect settle(given).programs[0].bookings[2].total == in_full
+}
+
 test "a thaw that was made good before the booked day isn't passed on" {
   var given = promised_late()
   cancel(edit given, "intro")

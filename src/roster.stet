@@ -43,9 +43,9 @@ pub data Lesson {
 
 pub type State = attended | expected | missed | repaid_earlier
 
-// What the student needs in order to take it on its date.
-pub fn Lesson.dated_needs(self) -> List<Need> {
-  @needs.map(need => Need { ..need, before: need.deadline(@date) })
+// What the student needs in order to take it on that date.
+pub fn Lesson.needs_on(self, date: Date) -> List<Need> {
+  @needs.map(need => Need { ..need, before: need.deadline(date) })
 }
 
 // The lesson says of its day what the records do.

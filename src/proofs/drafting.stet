@@ -243,6 +243,12 @@ proof fn headcounts_agree(
   claim rules.headcount(group, season, programs) == planner.planned_in(group, climbers, fates)
 }
 
+proof fn dates_due_agree(work: Work, at: Int) {
+  require work.agrees() and 0 <= at < work.calendar.entries.size
+  claim risk.dates_due(work.climber.lessons[at])
+    == work.calendar.entries[at].booked.dates_due(work.calendar.season, work.calendar.student)
+}
+
 proof fn safe_lessons_are_climbed(work: Work) {
   require work.agrees()
   claim every at, entry in work.calendar.entries {
@@ -250,36 +256,50 @@ proof fn safe_lessons_are_climbed(work: Work) {
   }
 }
 
-spec fn Work.blames_school(self, at: Int) -> Bool {
-  0 <= at < @risks.size and @risks[at] is some(found) and found.cause is :cancellation(_)
+spec fn Work.blames_school(self, excused: Climber, at: Int) -> Bool {
+  0 <= at < min(excused.lessons.size, @risks.size)
+    and risk.blames_school(excused.lessons[at], @risks[at])
 }
 
 // One link of a chain: the lesson at `earlier` should have met a need of the one at `at`.
-proof fn blame_is_passed_on(work: Work, at: Int, date: Date, need: Need, earlier: Int) {
+proof fn blame_is_passed_on(
+  work: Work,
+  excused: Climber,
+  at: Int,
+  date: Date,
+  need: Need,
+  earlier: Int,
+) {
   spec entries = work.calendar.entries
 
   require work.agrees() and 0 <= at < entries.size and 0 <= earlier < entries.size
+  require risk.has_every_excuse(work.climber, excused, work.risks)
 
   spec deadline = rules.deadline_of(need, date)
 
-  require date == work.climber.lessons[at].date or date == work.climber.lessons[at].promised_for
+  require entries[at].booked.dates_due(work.calendar.season, work.calendar.student).has(date)
   require work.climber.lessons[at].needs.has(need)
   require not work.calendar.has_before(need.module, deadline)
   require work.calendar.should_have_taught(entries[earlier].booked, need.module, deadline)
-  require work.risks[earlier] is none or work.blames_school(earlier)
+  require work.blames_school(excused, earlier)
 
-  claim work.risks[at] is none or work.blames_school(at)
+  claim work.blames_school(excused, at)
 
   safe_lessons_are_climbed(work)
+  prove not risk.is_safely_taught(excused, work.risks, need.module, deadline)
+  prove risk.takes_away(excused.lessons[earlier], work.risks[earlier], need.module, deadline)
+  dates_due_agree(work, at)
+  risk.gaps_are_blamed(excused, work.risks, at, date, need)
 }
 
-proof fn chains_are_traced(work: Work, at: Int, links: Int) {
+proof fn chains_are_traced(work: Work, excused: Climber, at: Int, links: Int) {
   spec calendar = work.calendar
 
   require work.agrees() and 0 <= at < calendar.entries.size
+  require risk.has_every_excuse(work.climber, excused, work.risks)
   require calendar.is_hit_by_cancellation(calendar.entries[at], links)
 
-  claim work.risks[at] is none or work.blames_school(at)
+  claim work.blames_school(excused, at)
 
   decreases links
 
@@ -295,13 +315,13 @@ proof fn chains_are_traced(work: Work, at: Int, links: Int) {
                 rules.deadline_of(need, date),
               )
               and calendar.is_hit_by_cancellation(entry, links - 1) {
-            work.risks[at] is none or work.blames_school(at)
+            work.blames_school(excused, at)
           }
         }
       }
     } by {
-      chains_are_traced(work, earlier, links - 1)
-      blame_is_passed_on(work, at, date, need, earlier)
+      chains_are_traced(work, excused, earlier, links - 1)
+      blame_is_passed_on(work, excused, at, date, need, earlier)
     }
   }
 }
@@ -310,14 +330,18 @@ proof fn cancellations_are_blamed(work: Work) {
   require work.agrees()
   claim work.calendar.blames_cancellations()
 
-  prove every at, entry in work.calendar.entries {
-    every links: Size {
-      if work.calendar.is_hit_by_cancellation(entry, links) {
-        work.risks[at] is none or work.blames_school(at)
-      }
+  prove every excused: Climber {
+    if risk.has_every_excuse(work.climber, excused, work.risks) {
+      work.calendar.blames_cancellations()
     }
   } by {
-    chains_are_traced(work, at, links)
+    prove every at, entry in work.calendar.entries {
+      every links: Size {
+        if work.calendar.is_hit_by_cancellation(entry, links) { work.blames_school(excused, at) }
+      }
+    } by {
+      chains_are_traced(work, excused, at, links)
+    }
   }
 }
 
@@ -332,6 +356,7 @@ proof fn chains_are_on_record(work: Work, at: Int, policy: CancellationPolicy, l
   decreases links
 
   if links > 0 {
+    dates_due_agree(work, at)
     prove every earlier, lesson in work.climber.lessons {
       if risk.leads_back_to(work.climber, lesson, :cancellation(policy), links - 1) {
         calendar.leads_back_to(calendar.entries[earlier], policy.cause, links - 1)

@@ -1,4 +1,4 @@
-// Why a cancellation is only blamed for a loss that it had a part in.
+// Why a cancellation is blamed for just the losses that it had a part in.
 part of risk
 
 // It's the cause of a lesson that should have taught the module in time.
@@ -52,10 +52,9 @@ proof fn chain_grows(
   earlier: Lesson,
   cause: Cause,
 ) {
-  require date == lesson.date or date == lesson.promised_for
+  require dates_due(lesson).has(date)
   require lesson.needs.has(need) and climber.lessons.has(earlier)
-  require depends_on(climber, lesson, need, date, earlier)
-    and is_fairly_blamed(climber, earlier, cause)
+  require depends_on(climber, need, date, earlier) and is_fairly_blamed(climber, earlier, cause)
   claim is_fairly_blamed(climber, lesson, cause)
 
   prove every chain: Chain {
@@ -75,15 +74,14 @@ proof fn gaps_blame_fairly(
   date: Date,
   cause: Cause,
 ) {
-  require (date == lesson.date or date == lesson.promised_for) and lesson.state is not :attended
+  require dates_due(lesson).has(date)
   require are_fairly_blamed(climber, risks) and knows_what_is_on_track(climber, learned, date)
   require is_behind_a_gap(lesson.needs, date, learned, climber.lessons, risks, cause)
   claim is_fairly_blamed(climber, lesson, cause)
 
   prove every need in lesson.needs {
     every earlier in climber.lessons {
-      if depends_on(climber, lesson, need, date, earlier)
-          and is_fairly_blamed(climber, earlier, cause) {
+      if depends_on(climber, need, date, earlier) and is_fairly_blamed(climber, earlier, cause) {
         is_fairly_blamed(climber, lesson, cause)
       }
     }
@@ -141,10 +139,10 @@ proof fn chains_go_past_excuses(
       excuses_keep_track(climber, excused, other_at)
     }
 
-    prove every date in [lesson.date, lesson.promised_for else lesson.date] {
+    prove every date in dates_due(lesson) {
       every need in lesson.needs {
         every earlier_at, earlier in excused.lessons {
-          if depends_on(excused, excused.lessons[at], need, date, earlier)
+          if depends_on(excused, need, date, earlier)
               and leads_back_to(excused, earlier, cause, links - 1) {
             is_fairly_blamed(climber, lesson, cause)
           }
@@ -169,4 +167,27 @@ proof fn blame_needs_no_excuse(climber: Climber, excused: Climber, at: Int, caus
   } by {
     chains_go_past_excuses(climber, excused, at, cause, chain.links)
   }
+}
+
+// A cancellation is the lesson's own cause or its excuse, or else it was traced in time to pass on.
+pub spec fn blames_school(lesson: Lesson, found: Risk?) -> Bool {
+  lesson.cause is some(:cancellation(_))
+    or (lesson.date <= lesson.booked_for and found is some(risk) and risk.cause is :cancellation(_))
+}
+
+pub proof fn gaps_are_blamed(climber: Climber, risks: [Risk?], at: Int, date: Date, need: Need) {
+  require are_traced(climber, risks) and needs_no_excuse(climber, risks) and 0 <= at < risks.size
+
+  spec lesson = climber.lessons[at]
+
+  require lesson.date == lesson.booked_for or lesson.date == lesson.promised_for
+  require dates_due(lesson).has(date) and lesson.needs.has(need)
+  require not is_safely_taught(climber, risks, need.module, need.deadline(date))
+  require is_taken_away(climber.lessons, risks, need.module, need.deadline(date))
+
+  claim blames_school(lesson, risks[at])
+
+  prove is_out_of_reach(climber, risks, lesson.needs, date)
+  prove dates_out_of_turn(lesson).has(date)
+    or (date == lesson.date <= lesson.booked_for and lesson.state is not :attended)
 }
