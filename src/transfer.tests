@@ -386,3 +386,12 @@ test "only a transferred day's cancellation can be on record before the day is s
     flaw: :unknown("settled day 2027-02-06"),
   }
 }
+
+test "a booking can't have been transferred from a course that isn't there" {
+  var given = too_late()
+  given.students[0].bookings[1].transferred_from = "nope"
+  expect settle(given) fails Invalid {
+    place: "student ann, course wall-jan",
+    flaw: :unknown("course nope"),
+  }
+}
