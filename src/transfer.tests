@@ -1,4 +1,5 @@
 // Transfers are tested through `settle` and `record`.
+import json
 import time { Date }
 import ./climbing_days { record, settle }
 import ./invalid { Invalid }
@@ -393,5 +394,24 @@ test "a booking can't have been transferred from a course that isn't there" {
   expect settle(given) fails Invalid {
     place: "student ann, course wall-jan",
     flaw: :unknown("course nope"),
+  }
+}
+
+test "a recorded season is refused if any one mention of an id is misspelled" {
+  var first = too_late()
+  first.students.push(buyer("bo", ["ridge-jan"], has: ["anchors"]))
+  first.students[1].bookings[0].attendance = [absent(27, "ill")]
+  season = recorded(first)
+  ids = season.modules.map(module => module.id)
+    + season.guides.map(guide => guide.id)
+    + season.courses.map(course => course.id)
+    + ["thaw", "ill"]
+
+  parts = json.encode(season).split('"').map(part => "{part}")
+  for at, part in parts {
+    if not ids.has(part) or parts[at - 2] == "id" { continue }
+    var misspelled = copy parts
+    misspelled[at] = "nope"
+    expect settle(json.decode<Season>(misspelled.join(`"`))) fails Invalid { flaw: :unknown(_), .. }
   }
 }
