@@ -73,8 +73,9 @@ for, and that has room. No money moves. In examples/transfer.json, the make-up d
         2027-01-23  trip day  transferred to wall-feb on 2027-02-06 with jo (thaw)
 
 A student declines a running by listing one of its dates as `away`, before the settlement is recorded.
-After that their booking is for the new running, so take attendance there. Scarce places go to rescues
-first, then to transfers, and then to other missed modules. NOTES.md has the rules in full.
+After that their booking is for the new running, so take attendance there, but keep the old one in the
+season. Scarce places go to rescues first, then to transfers, and then to other missed modules.
+NOTES.md has the rules in full.
 
 ## The library
 

@@ -288,6 +288,7 @@ fn lessons_of(
 
   course = find(catalog.courses, "student {student.id}", "course", booking.course)
   place = "student {student.id}, course {course.id}"
+  if booking.transferred_from is some(id) { _ = find(catalog.courses, place, "course", id) }
   settled_dates = booking.repaid + booking.promises.map(promise => promise.missed)
   check_dates(course, place, "day", booking.attendance.map(record => record.date))
   check_dates(course, place, "settled day", settled_dates)
