@@ -48,3 +48,21 @@ pub proof fn no_day_is_repaid_twice(
     }
   }
 }
+
+// Once my whole booking is repaid and recorded, I'm on none of its days unless I pay again, and no
+// money moves, whatever days its course has by then.
+pub proof fn a_repaid_booking_stays_repaid(
+  booking: Booking,
+  minimum: Int,
+  settled: SettledBooking,
+  recorded: Booking,
+  later_season: Season,
+  later_settled: SettledBooking,
+) {
+  require billing.is_fair(booking, minimum, settled)
+  require every day in settled.days { not day.is_delivered() }
+  require recording.has_days_recorded(booking, settled.days, recorded)
+  require rules.keeps_history(later_season, recorded, later_settled)
+
+  claim every day in later_settled.days { day.outcome is :repaid_earlier }
+}
