@@ -24,6 +24,7 @@
 15. A penalty stops at the day's price. The rest of the minimum is neither billed nor taken from my
     other days.
 16. I pay no minimum for a day whose prerequisite I never booked in time.
+17. Once my whole booking is repaid, I'm expected on none of its days unless I pay again.
 
 ## Other rules
 Prerequisites
@@ -103,6 +104,9 @@ Recording
   one of that day's own causes from then on.
 - The price of each repaid day is kept in its booking's `repaid_prices`. One that has none there takes
   an equal share, so record an older season once before changing its courses.
+- A day that's added to a fully repaid booking isn't listed in its `repaid`. Cancelling it waives none
+  of that student's penalties. Paying again puts them on every added day, so one that has passed then
+  needs attendance, or else has to be listed as repaid at $0.
 - The date of a promised place that the student missed or declined is added to their `away`.
 - A transferred booking becomes one for the new running, with the same payment and no attendance. Its
   `transferred_from` names the running that it last left. Its dates of absence are added to `away`.

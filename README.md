@@ -52,6 +52,16 @@ is 0 if it's left out. With 25% for illness and a minimum of $150:
 A penalty is never above the day's price. There's none where a cancellation has a part in the loss, or
 a prerequisite that the student never booked does.
 
+## Adding a day to a refunded course
+
+Once every day of a booking is repaid, recording marks it `"fully_repaid": true`. A day that's then added
+to its course reads "repaid earlier", at $0. It takes no place, leaves the date free, needs no attendance
+and teaches nothing. Raise `paid_cents` above what the repaid days were worth, and the student is on the
+added days. So is one who was only partly repaid.
+
+**A season that was recorded before there was `fully_repaid` has to be recorded again before you add a
+day.** Run it through `--print season` once. If you've already added the day, mark the booking by hand.
+
 ## Which day is made up
 
 A student may have missed the same module in several bookings. Its make-up day then goes to the day
@@ -144,7 +154,8 @@ cancellations and none of its absences. So no day is repaid twice, and all of a 
 together stay within what was paid, however often it moves (src/proved.stet). That supposes that you
 record each settlement, start the next from that season, and leave the booking's `repaid` and
 `repaid_prices` alone. A course may gain or lose days, but a day is known by its date, so don't move
-or drop one that has been repaid or promised, or that someone was transferred to.
+or drop one that has been repaid or promised, or that someone was transferred to. A booking that's
+recorded as fully repaid, and left as it is, has every day repaid earlier, whatever days its course gains.
 
 **Checked on every call.** src/audit.stet checks the prerequisites, limits, places and blame for
 cancellations again, in separate code. A breach would be a panic, and no settlement. It doesn't look at

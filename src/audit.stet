@@ -137,7 +137,10 @@ fn agrees_with_records(
 
   // What has been delivered or repaid stays that way.
   if record.attended { return outcome is :attended }
-  if booking.repaid.has(day.date) { return outcome is :repaid_earlier }
+  if booking.repaid.has(day.date) or is_added_after_refund(booking, day) {
+    return outcome is :repaid_earlier
+  }
+
   if promise is some(kept) and kept.attended == true {
     return outcome is :made_up(moved) and is_on(moved, records.make_up_days[kept.make_up_day])
   }
@@ -166,6 +169,12 @@ fn agrees_with_records(
       and fits_day(new.cause, day)
     :repaid(repaid) => fits_day(repaid.cause, day)
   }
+}
+
+fn is_added_after_refund(booking: Booking, day: CourseDay) -> Bool {
+  booking.fully_repaid == true
+    and not booking.repaid.has(day.date)
+    and booking.repaid_prices.sum(price => Int(price.cents)) == booking.paid_cents
 }
 
 fn is_later_running(as_of: Date, trip: Course, running: Course) -> Bool {
@@ -237,7 +246,8 @@ fn losses_of(records: Records, student: Student, program: Program) -> List<Loss>
   for booking_at, booking in student.bookings {
     for day_at, day in records.courses[booking.course].days {
       settled = program.bookings[booking_at].days[day_at]
-      if settled.outcome is not :attended | :going_ahead {
+      if not is_added_after_refund(booking, day)
+          and settled.outcome is not :attended | :going_ahead {
         losses.push(loss_of(records, student, booking, day, settled.cause()))
       }
     }

@@ -1,6 +1,7 @@
 // Turns what becomes of each booked day into money.
 import time { Date }
 import ./cause { Cause }
+import ./facts
 import ./money { Repayment }
 import ./risk { Gap }
 import ./season { Booking, Cents, DayPrice }
@@ -50,6 +51,8 @@ spec fn are_priced(booking: Booking, days: [SettledDay]) -> Bool {
       day.price_cents == money.price_of(booking.paid_cents, fixed, at)
     }
     and repaid_cents(booking) <= days.sum(day => earlier_cents(day))
+    // A day that was added after a full repayment is worth nothing.
+    and every day in days { booking.repaid.has(day.date) or earlier_cents(day) == 0 }
 }
 
 spec fn is_repaid_by_policy(day: SettledDay, minimum: Int) -> Bool {
@@ -106,7 +109,7 @@ pub fn settle_booking(
 ) -> SettledBooking {
   proved require are_prices_of(booking, planned.map(day => day.date), prices)
   proved require every day in planned {
-    if booking.repaid.has(day.date) { day.fate is :repaid_earlier }
+    (day.fate is :repaid_earlier) == (booking.repaid.has(day.date) or facts.is_closed(booking))
   }
 
   claim is_fair(booking, minimum, result)

@@ -21,8 +21,9 @@ pub spec fn has_days_recorded(before: Booking, days: [SettledDay], after: Bookin
     and after.repaid
       == before.repaid + days.filter(day => day.outcome is :repaid(_)).map(day => day.date)
     and after.repaid_prices == days
-      .filter(day => not day.is_delivered())
+      .filter(day => is_paid_back(before, day))
       .map(day => DayPrice { date: day.date, cents: day.price_cents })
+    and (after.fully_repaid == true) == every day in days { not day.is_delivered() }
     and has_promises_recorded(before.promises, days, after.promises)
     and if new_running(days) is some(course) {
       after.course == course
@@ -35,6 +36,11 @@ pub spec fn has_days_recorded(before: Booking, days: [SettledDay], after: Bookin
         and after.attendance == before.attendance
         and has_findings_recorded(before.findings, days, after.findings)
     }
+}
+
+// A day that was added after a full repayment isn't listed, so that paying again still buys it.
+fn is_paid_back(booking: Booking, day: SettledDay) -> Bool {
+  day.outcome is :repaid(_) or (day.outcome is :repaid_earlier and booking.repaid.has(day.date))
 }
 
 // A transfer clears the booking's attendance, but the student still can't come on those dates.
@@ -140,10 +146,11 @@ fn record_booking(edit booking: Booking, settled: SettledBooking) {
   require settled.course == booking.course
   claim has_days_recorded(old booking, settled.days, booking)
 
-  booking.repaid += settled.days.filter(day => day.outcome is :repaid(_)).map(day => day.date)
   booking.repaid_prices = settled.days
-    .filter(day => not day.is_delivered())
+    .filter(day => is_paid_back(booking, day))
     .map(day => DayPrice { date: day.date, cents: day.price_cents })
+  booking.repaid += settled.days.filter(day => day.outcome is :repaid(_)).map(day => day.date)
+  booking.fully_repaid = if settled.days.any(day => day.is_delivered()) { none } else { true }
   record_promises(edit booking.promises, settled.days)
   if new_running(settled.days) is some(course) {
     booking.transferred_from = replace(edit booking.course, course)

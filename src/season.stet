@@ -89,9 +89,19 @@ pub data Booking {
   attendance: List<Attendance> = [],
   repaid: List<Date> = [],             // The course's days that an earlier settlement repaid.
   repaid_prices: List<DayPrice> = [],  // What those days were worth then, in date order.
+  // Whether those were all of its days when it was last recorded. It's optional so that any other
+  // booking is printed without it.
+  fully_repaid: Bool? = none,
   promises: List<Promise> = [],
   findings: List<Finding> = [],
   transferred_from: Text? = none,  // The running that an earlier settlement last moved it from.
+}
+
+// A day that's added after a full repayment isn't the student's, unless they pay again.
+pub fn Booking.has_bought(self, date: Date) -> Bool {
+  @fully_repaid != true
+    or @repaid.has(date)
+    or @paid_cents > @repaid_prices.sum(price => i128(price.cents))
 }
 
 pub data DayPrice { date: Date, cents: Cents }
