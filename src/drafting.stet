@@ -107,6 +107,7 @@ fn program_of(
   proof places_are_real(work)
   proof right_days_are_made_up(work, prices.flat_map(own => own), ranks)
   proof unaffected_days_are_spared(work)
+  proof days_in_reach_are_kept(work)
   proof groups_agree(work)
   proof cancellations_are_blamed(work)
   proof no_other_cancellation_is_blamed(work)

@@ -28,6 +28,7 @@ pub spec fn are_kept_for(season: Season, student: Student, program: Program) -> 
     and calendar.has_only_real_places()
     and calendar.makes_up_the_right_days()
     and calendar.spares_unaffected_days()
+    and calendar.keeps_days_that_are_in_reach()
     and calendar.blames_cancellations()
     and calendar.blames_no_other_cancellation()
     and calendar.applies_true_policies()
@@ -254,6 +255,21 @@ pub spec fn Calendar.spares_unaffected_days(self) -> Bool {
   every entry in @entries {
     if entry.booked.can_go_ahead(@season) and @is_on_track(entry) {
       entry.settled.outcome is :going_ahead
+    }
+  }
+}
+
+// I never lose a day or a promised place for lack of modules that I'll have in time.
+pub spec fn Calendar.keeps_days_that_are_in_reach(self) -> Bool {
+  every entry in @entries {
+    date = entry.booked.due_on(@season, @student)
+    if entry.booked.is_expected(@season, @student)
+        and every need in @needs_of(entry) { @has_before(need.module, deadline_of(need, date)) } {
+      match entry.settled.outcome {
+        :going_ahead => true
+        :made_up(made_up) => made_up.cause is none or entry.booked.promise() is none
+        else => false
+      }
     }
   }
 }

@@ -203,6 +203,11 @@ proof fn unaffected_days_are_spared(work: Work) {
   }
 }
 
+proof fn days_in_reach_are_kept(work: Work) {
+  require work.agrees()
+  claim work.calendar.keeps_days_that_are_in_reach()
+}
+
 spec fn has_planned_groups(
   season: Season,
   climber: Climber,
