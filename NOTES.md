@@ -25,6 +25,7 @@
     other days.
 16. I pay no minimum for a day whose prerequisite I never booked in time.
 17. Once my whole booking is repaid, I'm expected on none of its days unless I pay again.
+18. I never lose a day or a promised place for lack of modules that I'll have in time.
 
 ## Other rules
 Prerequisites

@@ -143,6 +143,8 @@ season's own records, and their proofs don't rely on the audit below.
 - A day that's on record as attended, made up or repaid isn't made up or repaid again.
 - A booked day that's still to run goes ahead for a student who'll have its prerequisites with no new
   make-up day, unless they're absent from it, or it was repaid or moved earlier.
+- If the revised program gives a student a day's prerequisites in time, and the day is running and they
+  can come, it's neither repaid nor transferred. If it's a promised place, they keep that very place.
 
 Where no cancellation is to blame, these rules take the cause that the settlement names on trust. It's
 only tested that it names the right absence, or rightly says "not booked", which has no penalty.

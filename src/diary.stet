@@ -46,7 +46,13 @@ pub spec fn Offers.limits(self, group: Group) -> Bool {
 }
 
 // A missed lesson that may be made up. `lesson` is its position among the student's lessons.
-pub data Owed { lesson: Size, module: Text, needs: List<Need> }
+pub data Owed {
+  lesson: Size,
+  module: Text,
+  needs: List<Need>,
+  // The date of its promise. A student who's ready before that has to keep the promise.
+  after: Date? = none,
+}
 
 // A place on a make-up day. `owed` is a position in the diary's list.
 pub data Place { offer: Size, owed: Size, date: Date }
@@ -149,7 +155,9 @@ spec fn Diary.accounts_for(self, places: [Place], known: Skills) -> Bool {
 }
 
 pub fn Diary.allow_make_up(edit self, at: Size, lesson: Lesson) {
-  if lesson.module is some(module) { @owed.push(Owed { lesson: at, module, needs: lesson.needs }) }
+  module = lesson.module else return
+  after: Date? = if lesson.promised_day is none { none } else { lesson.date }
+  @owed.push(Owed { lesson: at, module, needs: lesson.needs, after })
 }
 
 pub spec fn Diary.has_more_needs_than(self, before: Diary) -> Bool {
@@ -197,6 +205,7 @@ fn Diary.options(self, offers: Offers, is_open: fn(Size) -> Bool) -> List<Place>
 
     for offer in offers.by_module.get(@owed[owed].module) else continue {
       date = offers.days[offer].date
+      if @owed[owed].after is some(promised) and date <= promised { continue }
       if is_open(offer) and @is_free_on(date) { options.push(Place { offer, owed, date }) }
     }
   }

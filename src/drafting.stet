@@ -88,6 +88,7 @@ fn program_of(
   proved require priority.are_ranks_of(climber.lessons, risks, prices.flat_map(own => own), ranks)
   proved require priority.are_in_rank_order(climber, ranks, fates)
   proved require planner.are_safe(climber, fates, offers.days)
+    and planner.strand_nothing(climber, fates)
   proved require planner.are_safely_transferred(catalog.source, climber, fates)
   proved require planner.move_whole(catalog.source, climber.student, fates)
   proved require every day in offers.days { facts.is_on_offer(catalog.source, day) }

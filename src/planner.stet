@@ -4,7 +4,7 @@
 // rescued or given up. Places that are left then go to the other missed modules. Next, what was
 // given up is tried again, since moving students about can open a place after it was refused. Last,
 // trips that are still lost are transferred.
-part transferring, proofs/planner, proofs/groups, proofs/transferring
+part holding, transferring, proofs/planner, proofs/groups, proofs/transferring
 
 import time { Date }
 import ./billing { Fate }
@@ -178,6 +178,43 @@ pub spec fn planned_in(group: Group, climbers: [Climber], fates: [List<Fate>]) -
     .count(at => 0 <= at < min(climbers.size, fates.size) and joins(group, climbers[at], fates[at]))
 }
 
+pub spec fn can_be_planned(
+  roster: Roster,
+  offers: Offers,
+  risks: [List<Risk?>],
+  ranks: [List<Rank>],
+) -> Bool {
+  risks.size == roster.climbers.size == ranks.size
+    and every at, climber in roster.climbers { ranks[at].size == climber.lessons.size }
+    and every at, climber in roster.climbers { risk.are_traced(climber, risks[at]) }
+    and every climber in roster.climbers { climber.has_no_clash() }
+    and every day in offers.days { facts.is_on_offer(roster.catalog.source, day) }
+    and offers.days.all_distinct(day => group_on(day, false))
+}
+
+pub spec fn can_be_followed(
+  roster: Roster,
+  offers: Offers,
+  risks: [List<Risk?>],
+  ranks: [List<Rank>],
+  fates: [List<Fate>],
+) -> Bool {
+  fates.size == risks.size == ranks.size == roster.climbers.size
+    and every at, climber in roster.climbers {
+      are_possible(climber, risks[at], fates[at])
+        and are_safe(climber, fates[at], offers.days)
+        and are_safely_transferred(roster.catalog.source, climber, fates[at])
+        and move_whole(roster.catalog.source, climber.student, fates[at])
+        and priority.are_in_rank_order(climber, ranks[at], fates[at])
+    }
+}
+
+pub spec fn overfill_no_group(roster: Roster, fates: [List<Fate>]) -> Bool {
+  every group: Group {
+    facts.has_room(roster.catalog.source, group, planned_in(group, roster.climbers, fates))
+  }
+}
+
 // Returns the fate of each lesson of each student. `risks` and `ranks` have the same shape.
 pub fn plan(
   roster: Roster,
@@ -185,27 +222,28 @@ pub fn plan(
   risks: [List<Risk?>],
   ranks: [List<Rank>],
 ) -> List<List<Fate>> {
-  proved require risks.size == roster.climbers.size == ranks.size
-  proved require every at, climber in roster.climbers { ranks[at].size == climber.lessons.size }
-  proved require every at, climber in roster.climbers { risk.are_traced(climber, risks[at]) }
-  proved require every climber in roster.climbers { climber.has_no_clash() }
-  proved require every day in offers.days { facts.is_on_offer(roster.catalog.source, day) }
-  proved require offers.days.all_distinct(day => group_on(day, false))
-  claim result.size == risks.size
-  claim every at, climber in roster.climbers { are_possible(climber, risks[at], result[at]) }
-  claim every at, climber in roster.climbers { are_safe(climber, result[at], offers.days) }
-  claim every at, climber in roster.climbers {
-    are_safely_transferred(roster.catalog.source, climber, result[at])
-      and move_whole(roster.catalog.source, climber.student, result[at])
-  }
+  proved require can_be_planned(roster, offers, risks, ranks)
+  claim can_be_followed(roster, offers, risks, ranks, result) and overfill_no_group(roster, result)
+  claim every at, climber in roster.climbers { strand_nothing(climber, result[at]) }
 
-  claim every at, climber in roster.climbers {
-    priority.are_in_rank_order(climber, ranks[at], result[at])
+  var holds = Map<Case, Hold>()
+  loop {
+    fates = share_places(roster, offers, risks, ranks, holds)
+    stranded = stranded_cases(roster.climbers, fates)
+    if stranded.is_empty() { return fates }
+    for case in stranded { holds[case] = longer_hold(holds.get(case)) }
   }
+}
 
-  claim every group: Group {
-    facts.has_room(roster.catalog.source, group, planned_in(group, roster.climbers, result))
-  }
+fn share_places(
+  roster: Roster,
+  offers: Offers,
+  risks: [List<Risk?>],
+  ranks: [List<Rank>],
+  holds: Map<Case, Hold>,
+) -> List<List<Fate>> {
+  proved require can_be_planned(roster, offers, risks, ranks)
+  claim can_be_followed(roster, offers, risks, ranks, result) and overfill_no_group(roster, result)
 
   climbers = roster.climbers
   var fates = List.filled_by(risks.size, at => fates_without_help(climbers[at], risks[at]))
@@ -221,14 +259,49 @@ pub fn plan(
 
   spec first = seating
   proof first_capacity_is_real(first, offers, roster)
-  rescue_endangered(edit seating, edit fates, offers, climbers, cases)
+  rescue_endangered(edit seating, edit fates, offers, climbers, cases, holds)
   share_leftovers(edit seating, fates, offers, climbers, cases)
+  prove await_places(climbers, risks, fates)
   retry_losses(edit seating, edit fates, offers, roster, cases, trips: [], with_leftovers: true)
-  transfer_lost_trips(edit seating, edit fates, offers, roster, cases)
-  revised = List.filled_by(fates.size, at => {
+  if end_holds(edit seating, fates, offers, roster, holds) {
+    retry_losses(edit seating, edit fates, offers, roster, cases, trips: [], with_leftovers: false)
+    retry_losses(edit seating, edit fates, offers, roster, cases, trips: [], with_leftovers: true)
+  }
+
+  // Holds are settled before any transfer, so that the same days are kept as if there were none.
+  untransferred = revise_all(seating, fates, offers, roster, proof_only(risks), ranks)
+  proof every_group_has_room(Sharing { roster, offers, first, last: seating, fates: untransferred })
+  trips = lost_trips(roster, fates)
+  if trips.is_empty() or not stranded_cases(climbers, untransferred).is_empty() {
+    return untransferred
+  }
+
+  transfer_lost_trips(edit seating, edit fates, offers, roster, cases, trips)
+  revised = revise_all(seating, fates, offers, roster, proof_only(risks), ranks)
+  proof every_group_has_room(Sharing { roster, offers, first, last: seating, fates: revised })
+  revised
+}
+
+fn revise_all(
+  seating: Seating,
+  fates: [List<Fate>],
+  offers: Offers,
+  roster: Roster,
+  risks: ProofOnly<List<List<Risk?>>>,
+  ranks: [List<Rank>],
+) -> List<List<Fate>> {
+  proved require can_be_planned(roster, offers, risks, ranks)
+  proved require is_in_step(seating, fates, offers, roster)
+    and await_places(roster.climbers, risks, fates)
+  claim can_be_followed(roster, offers, risks, ranks, result)
+  claim every at, climber in roster.climbers {
+    is_counted(climber, result[at], seating.diaries[at], seating.places[at], offers)
+  }
+
+  List.filled_by(fates.size, at => {
     revised_fates(
       roster.catalog,
-      climbers[at],
+      roster.climbers[at],
       fates[at],
       ranks[at],
       seating.diaries[at],
@@ -236,9 +309,6 @@ pub fn plan(
       offers,
     )
   })
-
-  proof every_group_has_room(Sharing { roster, offers, first, last: seating, fates: revised })
-  revised
 }
 
 fn rescue_endangered(
@@ -247,6 +317,7 @@ fn rescue_endangered(
   offers: Offers,
   climbers: [Climber],
   cases: [Case],
+  holds: Map<Case, Hold>,
 ) {
   proved require seating.serves_everyone(offers) and all_track(seating.diaries, climbers, fates)
   proved require every climber in climbers { climber.has_no_clash() }
@@ -266,7 +337,7 @@ fn rescue_endangered(
     climber = climbers[case.student]
     if climber.lessons[case.lesson].state is :expected {
       spec before = seating
-      decide(edit seating, edit fates[case.student], offers, climber, case)
+      decide(edit seating, edit fates[case.student], offers, climber, case, holds.has(case))
       proof decisions_invent_no_room(before, seating, offers, climbers, case)
     }
   }
@@ -278,6 +349,7 @@ fn decide(
   offers: Offers,
   climber: Climber,
   case: Case,
+  is_held: Bool,
 ) {
   proved require case.student < seating.diaries.size
     and case.lesson < climber.lessons.size == fates.size
@@ -291,6 +363,13 @@ fn decide(
     and endangered.state is :expected
     and fates[lesson_at] is :given_up(_)
   proved require seating.diaries[case.student].booked.has(endangered.date)
+  proved require not owes(seating.diaries[case.student], lesson_at)
+  claim every other: Size {
+    if other != lesson_at and owes(seating.diaries[case.student], other) {
+      owes((old seating).diaries[case.student], other)
+    }
+  }
+
   claim seating.serves_everyone(offers) and seating.changes_only(old seating, case.student)
   claim tracks(seating.diaries[case.student], climber, fates)
   claim fates == old fates or fates == (old fates).with_item_at(lesson_at, delivered(endangered))
@@ -299,7 +378,7 @@ fn decide(
 
   spec before = seating.diaries[case.student]
   lesson = climber.lessons[case.lesson]
-  if rescue(edit seating, offers, case, lesson, fates[case.lesson].offers_make_up()) {
+  if rescue(edit seating, offers, case, lesson, fates[case.lesson].offers_make_up(), is_held) {
     proof rescue_is_tracked(before, seating.diaries[case.student], climber, fates, case.lesson)
     fates[case.lesson] = delivered(lesson)
   }
@@ -574,6 +653,8 @@ fn diary_of(climber: Climber, risks: [Risk?], ranks: [Rank], fates: [Fate]) -> D
     if lesson.state is :expected { result.booked.has(lesson.date) }
   }
 
+  claim every owed in result.owed { climber.lessons.get(owed.lesson)?.state is some(:missed) }
+
   var diary = Diary {
     skills: risk.safe_skills(climber, risks),
     booked: Set(),
@@ -601,14 +682,15 @@ fn made_up_on(day: MakeUpDay, fate: Fate) -> Fate {
   :made_up(MadeUp { make_up_day: day.id, date: day.date, guide: day.guide, cause })
 }
 
-// Tries to keep the student on an endangered lesson. Otherwise its date is freed, and the lesson
-// itself may be made up later.
+// Tries to keep the student on an endangered lesson. Otherwise its date is freed, unless it's held,
+// and the lesson itself may be made up later.
 fn rescue(
   edit seating: Seating,
   offers: Offers,
   case: Case,
   lesson: Lesson,
   offers_make_up: Bool,
+  is_held: Bool,
 ) -> Bool {
   proved require seating.serves_everyone(offers) and case.student < seating.diaries.size
   claim seating.serves_everyone(offers) and seating.changes_only(old seating, case.student)
@@ -633,7 +715,7 @@ fn rescue(
   }
 
   proof same_transfers_keep_capacity(old seating, seating, offers)
-  seating.withdraw(offers, case.student, lesson)
+  if not is_held { seating.withdraw(offers, case.student, lesson) }
   if offers_make_up {
     seating.diaries[case.student].allow_make_up(case.lesson, lesson)
   }

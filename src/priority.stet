@@ -130,7 +130,7 @@ fn next_swap(climber: Climber, ranks: [Rank], fates: [Fate]) -> (Int, Int)? {
   none
 }
 
-fn skills_with(climber: Climber, fates: [Fate]) -> Skills {
+pub fn skills_with(climber: Climber, fates: [Fate]) -> Skills {
   proved require fates.size == climber.lessons.size
   claim every module: Text {
     every deadline: Date {

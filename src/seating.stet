@@ -88,6 +88,21 @@ pub spec fn Seating.has_freed(self, lesson: Lesson, other: Seating, offers: Offe
   }
 }
 
+pub spec fn Seating.has_room_taken_for(
+  self,
+  lesson: Lesson,
+  student: Size,
+  before: Seating,
+  offers: Offers,
+) -> Bool {
+  diary = before.diaries.get(student) else return false
+  if diary.booked.has(lesson.date) {
+    @has_capacity_of(before, offers)
+  } else {
+    before.has_freed(lesson, self, offers)
+  }
+}
+
 pub spec fn is_within(part: Group, group: Group) -> Bool {
   part.guide == group.guide
     and part.date == group.date
@@ -145,6 +160,7 @@ pub fn Seating.withdraw(edit self, offers: Offers, student: Size, lesson: Lesson
 }
 
 // Undoes a withdrawal, if the lesson's group still has room and the student can follow `diary`.
+// One whose place was held has the room already.
 pub fn Seating.readmit(
   edit self,
   offers: Offers,
@@ -155,9 +171,14 @@ pub fn Seating.readmit(
   proved require @serves_everyone(offers) and student < @diaries.size
   claim @serves_everyone(offers) and @changes_only(old self, student)
   claim if result {
-    identical(@diaries[student], old diary) and (old self).has_freed(lesson, self, offers)
+    identical(@diaries[student], old diary)
+      and @has_room_taken_for(lesson, student, old self, offers)
   } else {
     identical(@diaries, old @diaries) and @has_capacity_of(old self, offers)
+  }
+
+  if @diaries[student].booked.has(lesson.date) {
+    return @rebook(offers, student, diary, may_move_others: false)
   }
 
   if not @take_room(offers, group_of(lesson)) { return false }

@@ -12,14 +12,14 @@ fn transfer_lost_trips(
   offers: Offers,
   roster: Roster,
   cases: [Case],
+  trips: [LostTrip],
 ) {
   proved require is_in_step(seating, fates, offers, roster)
+  proved require every lost in trips { lost.is_in(roster) }
   claim is_in_step(seating, fates, offers, roster)
   claim are_all_rescued_from(roster.climbers, old fates, fates)
   claim invents_no_room(old seating, seating, offers, roster.climbers)
 
-  trips = lost_trips(roster, fates)
-  if trips.is_empty() { return }
   (first_seating, first_fates) = (seating, fates)
   _ = put_rescues_first(edit seating, edit fates, offers, roster, cases)
   loop {

@@ -204,8 +204,16 @@ proof fn unaffected_days_are_spared(work: Work) {
 }
 
 proof fn days_in_reach_are_kept(work: Work) {
-  require work.agrees()
+  require work.agrees() and planner.strand_nothing(work.climber, work.fates)
   claim work.calendar.keeps_days_that_are_in_reach()
+
+  prove every module: Text {
+    every deadline: Date {
+      if work.calendar.has_before(module, deadline) {
+        planner.is_taught(work.climber, work.fates, module, deadline)
+      }
+    }
+  }
 }
 
 spec fn has_planned_groups(

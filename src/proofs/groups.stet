@@ -79,7 +79,7 @@ proof fn readmissions_invent_no_room(
   spec lesson = climbers[case.student].lessons[case.lesson]
 
   require lesson.state is :expected and climbers[case.student].has_no_clash()
-  require before.has_freed(lesson, after, offers)
+  require after.has_room_taken_for(lesson, case.student, before, offers)
   require every date: Date {
     after.diaries[case.student].booked.has(date)
       == (before.diaries[case.student].booked.has(date) or date == lesson.date)

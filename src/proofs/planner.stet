@@ -54,9 +54,7 @@ spec fn tracks(diary: Diary, climber: Climber, fates: [Fate]) -> Bool {
   fates.size == climber.lessons.size
     and identical(diary.away, climber.away)
     and are_earned(diary.skills, climber, fates)
-    and every owed in diary.owed {
-      is_owed(owed, climber, fates) and is_past_rescue(diary, climber.lessons[owed.lesson])
-    }
+    and every owed in diary.owed { is_owed(owed, climber, fates) }
     and every at, lesson in climber.lessons {
       if lesson.state is :expected and fates[at] == delivered(lesson) { protects(diary, lesson) }
     }
@@ -84,8 +82,8 @@ spec fn is_owed(owed: Owed, climber: Climber, fates: [Fate]) -> Bool {
     and fates[owed.lesson].offers_make_up()
 }
 
-spec fn is_past_rescue(diary: Diary, lesson: Lesson) -> Bool {
-  lesson.state is not :expected or not diary.booked.has(lesson.date)
+spec fn owes(diary: Diary, lesson: Size) -> Bool {
+  any owed in diary.owed { owed.lesson == lesson }
 }
 
 spec fn protects(diary: Diary, lesson: Lesson) -> Bool {
@@ -129,7 +127,7 @@ spec fn is_after_loss(
     and identical(after.away, before.away)
     and before.needs.is_prefix_of(after.needs)
     and every date: Date {
-      after.booked.has(date) == (before.booked.has(date) and date != lesson.date)
+      date == lesson.date or after.booked.has(date) == before.booked.has(date)
     }
     and every owed in after.owed {
       before.owed.has(owed)
@@ -143,6 +141,7 @@ spec fn is_after_loss(
 proof fn rescue_is_tracked(before: Diary, after: Diary, climber: Climber, fates: [Fate], at: Size) {
   require tracks(before, climber, fates) and at < climber.lessons.size == fates.size
   require climber.lessons[at].state is :expected and before.booked.has(climber.lessons[at].date)
+  require not owes(before, at)
   claim if is_after_rescue(before, after, climber.lessons[at]) {
     tracks(after, climber, fates.with_item_at(at, delivered(climber.lessons[at])))
   }
@@ -164,13 +163,22 @@ spec fn Case.is_waiting(self, diaries: [Diary], climbers: [Climber], fates: [Lis
   @is_given_up(fates)
     and @student < min(diaries.size, climbers.size)
     and climbers[@student].lessons.get(@lesson) is some(lesson)
-    and if lesson.state is :expected { diaries[@student].booked.has(lesson.date) }
+    and if lesson.state is :expected {
+      diaries[@student].booked.has(lesson.date) and not owes(diaries[@student], @lesson)
+    }
 }
 
 spec fn are_distinct(cases: [Case]) -> Bool { cases.all_distinct(case => case) }
 
 spec fn has_no_new_place(fates: [Fate]) -> Bool {
   every fate in fates { new_place(fate) is none and fate is not :transferred(_) }
+}
+
+// The fates only say so far which lessons are kept, and why the others aren't.
+spec fn await_places(climbers: [Climber], risks: [List<Risk?>], fates: [List<Fate>]) -> Bool {
+  risks.size == climbers.size == fates.size and every at, climber in climbers {
+    are_possible(climber, risks[at], fates[at]) and has_no_new_place(fates[at])
+  }
 }
 
 // One student's side of the planner, just before and after their places are written into fates.

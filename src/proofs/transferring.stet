@@ -50,6 +50,33 @@ proof fn deadlines_keep_step(
   claim is_in_step(after, fates, offers, roster)
 }
 
+proof fn withdrawals_keep_step(
+  before: Seating,
+  after: Seating,
+  fates: [List<Fate>],
+  offers: Offers,
+  roster: Roster,
+  case: Case,
+) {
+  require is_in_step(before, fates, offers, roster) and case.student < fates.size
+
+  spec climber = roster.climbers[case.student]
+
+  require case.lesson < min(climber.lessons.size, fates[case.student].size)
+  require has_lost_place(climber.lessons[case.lesson], fates[case.student][case.lesson])
+  require after.places == before.places and after.changes_only(before, case.student)
+
+  spec diary = after.diaries[case.student]
+
+  require diary.is_freed_from(before.diaries[case.student], climber.lessons[case.lesson].date)
+
+  claim is_in_step(after, fates, offers, roster)
+
+  prove tracks(diary, climber, fates[case.student])
+  prove may_transfer(roster.catalog.source, diary, climber, fates[case.student])
+  prove diary.allows(offers, after.places[case.student])
+}
+
 proof fn another_transfer_fits(
   season: Season,
   before: Diary,
