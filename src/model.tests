@@ -9,8 +9,8 @@ import ./samples { day, enrol, jan, make_trips_private, make_up, school_with, th
 import ./season { Booking, Course, CourseDay, MakeUpDay, Promise, Season, Student }
 import ./settlement { Outcome, Program, SettledBooking, SettledDay, Settlement }
 import ./worlds {
-  change_minimums, course_of, draw_crowd, draw_repeats, draw_season, hear_news, hear_of_places,
-  offer_transfers, pass_time,
+  change_minimums, course_of, draw_crowd, draw_repeats, draw_season, draw_week, hear_news,
+  hear_of_places, offer_transfers, pass_time,
 }
 
 // A booked day. `on` is the date that the student climbs it, if they do.
@@ -345,6 +345,107 @@ test "no three students who compete for two modules lose a day that could be sav
 test "nobody in a crowd loses a day that could be saved" (seed: u64) {
   var rng = random.new(seed)
   for _ in 0..20 { expect_well_shared(draw_crowd(edit rng)) }
+}
+
+// Tries every way to give the entries from `from` on one of their dates, where none is to lose it.
+fn can_be_arranged(
+  world: Season,
+  student: Student,
+  edit entries: List<Entry>,
+  choices: [List<Date?>],
+  from: Int,
+) -> Bool {
+  if from == entries.size { return is_possible(world, student, entries) }
+  for on in choices[from] {
+    if on is not none and entries[..from].any(other => other.on == on) { continue }
+    entries[from].on = on
+    if can_be_arranged(world, student, edit entries, choices, from + 1) { return true }
+  }
+
+  false
+}
+
+// Where each of a student's days could go, by their own places and the empty ones. A promise and a
+// day that isn't endangered stay put, and no lesson that's still running is given up.
+fn choices_for(
+  world: Season,
+  student: Student,
+  entries: [Entry],
+  empty: [MakeUpDay],
+) -> List<List<Date?>> {
+  own = entries.filter_map(entry => {
+    :made_up(place) = entry.outcome else return none
+    place.make_up_day
+  })
+
+  usable = world.make_up_days.filter(
+    offered => (own.has(offered.id) or empty.has(offered)) and not student.away.has(offered.date)
+  )
+  is_kept = entries.map(
+    entry => entry.outcome is :going_ahead
+      or (entry.outcome is :made_up(place) and place.cause is none)
+  )
+  unhelped = without_cancellations(
+    world,
+    student,
+    entries,
+    (entry, date) => entry.on == date
+      and is_kept[entries.find(entry) else panic("it's one of them")],
+  )
+
+  List.filled_by(entries.size, at => {
+    entry = entries[at]
+    var dates: List<Date?> = [entry.on]
+    if is_kept[at] and (entry.outcome is :made_up(_) or unhelped[at].on is not none) {
+      return dates
+    }
+
+    for offered in usable {
+      if entry.day.module == offered.module { dates.push_unique(offered.date) }
+    }
+
+    dates
+  })
+}
+
+// Each booking in a drawn week is one day, and each cause offers a make-up day.
+fn expect_no_booking_wasted(world: Season, settled: Settlement) {
+  empty = days_with_places(world, settled)
+  for student_at, student in world.students {
+    entries = entries_of(world, student, settled.programs[student_at])
+    for at, lost in entries {
+      if lost.on is not none { continue }
+      var choices = choices_for(world, student, entries, empty), tried = copy entries
+      choices[at].retain(date => date is not none)
+      expect choices[at].is_empty() or not can_be_arranged(world, student, edit tried, choices, 0)
+
+      // To keep its own date, it may also take the place of a module that endangers nothing.
+      if lost.day.cancelled is not none
+          or room_with(world, settled, lost.day.guide, lost.day.date) == 0 {
+        continue
+      }
+
+      choices[at] = [lost.day.date]
+      for other_at, other in entries {
+        if other.day.cancelled is not none and student.bookings[other_at].promises.is_empty() {
+          choices[other_at].push_unique(none)
+        }
+      }
+
+      expect not can_be_arranged(world, student, edit tried, choices, 0)
+    }
+  }
+}
+
+test "no booking is lost that some order of a student's own places and the empty ones would save" (
+  seed: u64,
+) {
+  var rng = random.new(seed)
+  for _ in 0..10 {
+    world = draw_week(edit rng)
+    expect_well_shared(world)
+    expect_no_booking_wasted(world, settle(world))
+  }
 }
 
 fn penalty_of(missed: SettledDay, course: Course) -> Int {

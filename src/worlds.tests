@@ -3,7 +3,7 @@ import random { Rng }
 import time { Date }
 import ./samples { enrol, jan, make_up, school, solo_school, thawed_school }
 import ./season {
-  Attendance, Booking, Course, CourseDay, Guide, MakeUpDay, Module, Season, Student,
+  Attendance, Booking, Course, CourseDay, Guide, MakeUpDay, Module, Promise, Season, Student,
 }
 
 const module_ids: List<Text> = ["a", "b", "c", "d"]
@@ -89,6 +89,49 @@ pub fn draw_crowd(edit rng: Rng) -> Season {
   }
 
   drawn
+}
+
+// A thaw took modules a and b. Students are booked or promised c and d soon after, and then a trip.
+// Make-up days fall on all of those dates, with the same guides.
+pub fn draw_week(edit rng: Rng) -> Season {
+  var days = List<(Str, Int)>()
+  for date in 11..19 {
+    for module in ["a", "b", "c", "d"] {
+      if rng.chance(if (date < 15) == (module < "c") { 0.6 } else { 0.3 }) { days.push((module, date)) }
+    }
+  }
+
+  var drawn = thawed_school(days)
+  drawn.modules[2].requires = some_of(edit rng, module_ids[..2], 0.6)
+  drawn.modules.push(Module { id: "d", requires: some_of(edit rng, module_ids[..3], 0.4) })
+  count = rng.between(1, 3)
+  drawn.guides = (module_ids + ["mara"]).map(id => Guide { id, group_limit: count })
+  for at in 0..count {
+    away = [11, 12, 13, 14].filter(_ => rng.chance(0.25))
+    enrol(edit drawn, module_ids[..2], away, trip_date: rng.between(17, 19))
+    drawn.courses[drawn.courses.size - 1].requires = some_of(edit rng, module_ids, 0.6)
+    book_lesson(edit rng, edit drawn, at, "c", jan(rng.between(12, 14)))
+    book_lesson(edit rng, edit drawn, at, "d", jan(rng.between(15, 16)))
+  }
+
+  drawn
+}
+
+// The lesson may be cancelled. If so, the student may have been promised it on that date.
+fn book_lesson(edit rng: Rng, edit world: Season, student_at: Int, module: Text, date: Date) {
+  var booking = Booking { course: "{module}{student_at}", paid_cents: 100 }
+  var day = CourseDay { date, guide: one_of(edit rng, module_ids), module }
+  if rng.chance(0.3) {
+    day = CourseDay { ..day, date: jan(9), cancelled: "thaw" }
+    promise = Promise { missed: day.date, make_up_day: make_up(module, date.day).id }
+    is_taken = world.students.any(student => student.bookings.any(other => other.promises.has(promise)))
+    if not is_taken and world.make_up_days.any(offered => offered.id == promise.make_up_day) {
+      booking.promises.push(promise)
+    }
+  }
+
+  world.courses.push(Course { id: booking.course, days: [day] })
+  world.students[student_at].bookings.push(booking)
 }
 
 // Students miss the same two modules in several courses, some of which have prerequisites of their
