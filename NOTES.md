@@ -1,14 +1,28 @@
 # Notes
 
+## Open questions
+- **Should postponing a lesson come ahead of someone else's make-up day that endangers nothing?** It
+  doesn't, as it has to cost nobody a day. If Bo has the only rappel place, Ann still loses her trip. Her
+  own such make-up day does give way to an endangered day, and is repaid.
+- **What counts as saving a booking?** Keeping or making up an endangered day does, and so does making
+  up a day of a booking that would be wholly lost. No lesson is postponed just to make up a missed day
+  of a booking that's partly delivered anyway.
+- **What if rules 7 and 18 can't both hold?** Rule 18 wins. Say that the only way to make up Ann's
+  rappel would leave her ready for a trip, but busy on its date. No lesson is postponed for that, and
+  the place stays empty. Rarely, a place is also held for a student who doesn't end up ready for it,
+  because giving it away would set off the moves that make her ready.
+
 ## Rules that must always hold
 1. I'm never put on a trip or a lesson before I have its prerequisites.
 2. My guide never has more students than their group limit, and no make-up day gives out more
    places than it has.
-3. If I lose a booking because the school cancelled something, I pay no penalty.
+3. If a cancellation has a part in my loss, I pay no penalty, whatever I was promised and whenever I
+   booked.
 4. Each module that I miss is made up or repaid, once, and never both.
 5. I never get back more than the cents that I paid, and every cent is accounted for.
 6. I'm never expected in two places on one date.
-7. I don't lose a booking while the make-up places that would save it stand empty.
+7. I don't lose a booking while the make-up places that would save it stand empty. A promise still
+   isn't moved for that.
 8. A make-up day that could stand for either of two days that I missed goes to the one with the
    larger penalty, however my bookings are listed.
 9. A cancellation waives my penalty only if it had a part in my loss.
@@ -56,6 +70,16 @@ Make-up days
 - A promised place is never moved. If its day is cancelled, or the student can't come or lacks a
   prerequisite, the missed day is settled afresh. They don't get their place on the booked day back.
 
+Postponing
+- An endangered lesson is made up on another date, usually a later one, if that saves one of the
+  student's bookings with their own places and the empty ones. Nobody else is moved for it.
+- It's never given up for that. So it keeps its date if its cause offers no make-up day, or if another
+  missed day of its module has that make-up day or could claim it by rule 8.
+- Only the lessons that have to move do, and earlier ones keep their dates first. Of two endangered
+  lessons in one module, only the earlier may move.
+- A postponed lesson's place and the day that it saved come ahead of transfers. No lesson is postponed
+  for a transfer.
+
 Transfers
 - A booking is transferred, in place of repayment, when none of its days would be delivered, none was
   repaid earlier, and the cause of each offers a transfer. It moves whole, and no money moves.
@@ -66,7 +90,8 @@ Transfers
   - has room in its guide's group on every day;
   - starts after the student will have its prerequisites. They get all the make-up days for that, or none.
 - Of two lost trips, the one that starts earlier comes first, and then the student who's listed first.
-- Every booked day or promised place that would be kept with no transfers is kept with them.
+- Every booked day or promised place that would be kept with no transfers is kept with them, though
+  the places that they free may let a lesson be postponed to save another of its student's bookings.
 - A make-up place that hasn't been promised may be moved to another day to let a transfer in, whether
   it's the student's own or someone else's.
 - Once a transfer is recorded, listing its date as `away` doesn't decline it.

@@ -72,6 +72,21 @@ That's so whether or not the make-up day rescues a later day.
 A day is only a candidate if its cause's policy offers a make-up day, and the student would have its
 prerequisites in time, including those of its course. A promise that still stands is never moved.
 
+## Postponing a lesson
+
+An endangered lesson keeps its booked date if it can, unless making it up later saves a booking. Here
+the 14th is the only date for rappel, so anchors can't come in time for leading:
+
+      intro, paid $630.00: rescued
+        endangered for lack of anchors (thaw)
+        2027-01-09  anchors  make-up day on 2027-01-16 with jo (thaw)
+        2027-01-10  rappel   make-up day on 2027-01-14 with mara (thaw)
+        2027-01-15  leading  make-up day on 2027-01-18 with jo (thaw)
+      wall, paid $550.00: rescued
+
+That uses only the student's own places and empty ones. The lesson is never given up for it, and neither
+a promise nor a lesson that isn't endangered is moved.
+
 ## Transfers
 
 Give the runnings of a trip the same `series`, and set `offers_transfer` on the policies that allow it.
@@ -173,6 +188,9 @@ the prerequisites of a promise that has fallen through, or of one that's too lat
   promised place is honoured if it can be. That's also tested on crowds that compete for several
   modules. When everyone missed the same one module and has one day that needs it, a first settlement
   rescues as many students as could be. Otherwise another sharing of the places may rescue more.
+- No booking is lost that postponing a lesson would save, apart from the cases in NOTES.md. That's tested
+  against every order of a student's days, on first settlements with one lesson in each module. That a
+  postponed lesson is always made up, and costs nobody else a day, is tested by examples.
 - A trip gets the earliest running that it could with the student's own places and the empty ones,
   and is only repaid if there's none. Every booked day and promised place that would be kept without
   transfers is kept with them. Who comes first for a transfer's places is tested by examples.
@@ -186,4 +204,5 @@ students take under a second if each missed a few modules, but 300 who each miss
 minute. 10,000 who compete for two modules take a few seconds, and for three or four, up to a few
 minutes. If thousands of the 10,000 need make-up days for transfers, two modules can take over a
 minute. The search for one student's days is exhaustive: 60 missed modules can take under a second, but
-20 that are all offered on the same dates can take minutes.
+20 that are all offered on the same dates can take minutes. Looking for lessons to postpone adds a few
+seconds for 300 students who each have 16 endangered ones, and 10,000 who all postpone one take 40 s.

@@ -63,7 +63,8 @@ pub data Diary {
   away: Set<Date>,
   ranks: List<Rank>,  // One for each of the student's lessons.
   owed: List<Owed> = [],
-  needs: List<Need> = [],          // What the student's make-up days have to teach, and by when.
+  needs: List<Need> = [],  // What the student's make-up days have to teach, and by when.
+  assured: List<Size> = [],  // The owed lessons that have to get a place, whatever they teach.
   transfers: List<Transfer> = [],  // Their dates aren't in `booked`, nor their needs in `needs`.
 }
 
@@ -89,9 +90,14 @@ pub fn Diary.joined_groups(self) -> Set<Group> {
   groups
 }
 
-fn Diary.all_needs(self) -> List<Need> { @needs + @transfers.flat_map(given => given.needs()) }
+fn Diary.all_needs(self) -> List<Need> {
+  assured = @owed.filter(owed => @assured.has(owed.lesson))
+  @needs
+    + @transfers.flat_map(given => given.needs())
+    + assured.map(owed => Need { module: owed.module, before: none })
+}
 
-// The same as `all_needs().any(test)`, but it doesn't copy them at each step of a search.
+// Tests the needs of the diary and its transfers, without copying them at each step of a search.
 fn Diary.has_need(self, test: fn(Need) -> Bool) -> Bool {
   @needs.any(test) or @transfers.any(given => given.needs().any(test))
 }
@@ -195,6 +201,25 @@ pub fn Diary.find_places(self, offers: Offers, is_open: fn(Size) -> Bool) -> Lis
   @without_spares(try @search(options, [], @skills, edit dead_ends))
 }
 
+// Whether `find_places` would succeed if each of these owed lessons could be taken on its own date
+// too.
+pub fn Diary.could_be_served(
+  self,
+  offers: Offers,
+  own_dates: Map<Size, Date>,
+  is_open: fn(Size) -> Bool,
+) -> Bool {
+  var options = @options(offers, is_open)
+  for at, owed in @owed {
+    // The search doesn't look at a place's offer.
+    if own_dates.get(owed.lesson) is some(date) { options.push(Place { offer: 0, owed: at, date }) }
+  }
+
+  options.sort_by(option => option.date)
+  var dead_ends = Set<Progress>()
+  @search(options, [], @skills, edit dead_ends) is not none
+}
+
 fn Diary.options(self, offers: Offers, is_open: fn(Size) -> Bool) -> List<Place> {
   claim every option in result { @fits(offers, option) and is_open(option.offer) }
   claim are_by_date(result)
@@ -239,14 +264,18 @@ pub fn Diary.is_served_by(self, places: [Place]) -> Bool {
   claim if result { @qualifies_for(places) and @is_met_with(places) }
 
   var known = @skills
-  for place in places {
+  for at, place in places {
     invariant @accounts_for(places, known)
 
-    if not @is_ready_for(place, known) { return false }
+    if not @is_ready_for(place, places[..at], known) { return false }
     known.learn(@owed[place.owed].module, place.date)
   }
 
-  @is_met_by(known)
+  @is_met_by(known) and @has_assured_places(places)
+}
+
+fn Diary.has_assured_places(self, places: [Place]) -> Bool {
+  @assured.all(lesson => places.any(place => @owed[place.owed].lesson == lesson))
 }
 
 fn Diary.is_met_by(self, known: Skills) -> Bool {
@@ -259,22 +288,28 @@ fn Diary.is_met_by(self, known: Skills) -> Bool {
   not @has_need(need => not known.has(need.module, need.before))
 }
 
-// A make-up day is worth taking if it teaches something new, and its prerequisites are in hand.
-fn Diary.is_ready_for(self, place: Place, known: Skills) -> Bool {
-  not known.has(@owed[place.owed].module, place.date) and @is_qualified_for(place, known)
+// A make-up day is worth taking if it teaches something new or is assured, and its prerequisites
+// are in hand.
+fn Diary.is_ready_for(self, place: Place, earlier: [Place], known: Skills) -> Bool {
+  owed = @owed[place.owed]
+  is_wanted = not known.has(owed.module, place.date)
+    or (@assured.has(owed.lesson) and earlier.all(other => @owed[other.owed].module != owed.module))
+  is_wanted and @is_qualified_for(place, known)
 }
 
 fn Diary.is_qualified_for(self, place: Place, known: Skills) -> Bool {
   @owed[place.owed].needs.all(need => known.has(need.module, need.deadline(place.date)))
 }
 
-// The owed lessons that teach a needed module, or a prerequisite of such a lesson.
+// The owed lessons that teach a needed module, or a prerequisite of such a lesson. An assured
+// lesson has its module to itself.
 fn Diary.useful_lessons(self) -> List<Size> {
   var useful = List<Size>(), seen = Set<Text>(), wanted = @all_needs().map(need => need.module)
   while wanted.pop() is some(module) {
     if not seen.add(module) { continue }
+    is_assured = @owed.any(owed => @assured.has(owed.lesson) and owed.module == module)
     for at, owed in @owed {
-      if owed.module == module {
+      if owed.module == module and @assured.has(owed.lesson) == is_assured {
         useful.push(at)
         wanted.append(owed.needs.map(need => need.module))
       }
@@ -315,8 +350,8 @@ fn Diary.search(
     every place in places { chosen.has(place) or options.has(place) }
   }
 
-  if @is_met_by(known) { return copy chosen }
-  rest = options[try options.find_where(option => @is_ready_for(option, known))..]
+  if @is_met_by(known) and @has_assured_places(chosen) { return copy chosen }
+  rest = options[try options.find_where(option => @is_ready_for(option, chosen, known))..]
   date = rest[0].date
   if @has_need(need => is_too_late(need, date, known)) { return none }
 
@@ -331,7 +366,7 @@ fn Diary.search(
   later = rest.partition_point(option => option.date == date)
   prove every option in rest[later..] { date < option.date }
   prove every option in rest[..later] { option.date == date }
-  choices = rest[..later].filter(option => @is_ready_for(option, known))
+  choices = rest[..later].filter(option => @is_ready_for(option, chosen, known))
   if choices.size > 1 and not @has_enough_dates(rest, known) { return none }
   for option in choices {
     var with_option = known
@@ -383,6 +418,6 @@ fn Diary.unmet_needs(self, known: Skills) -> List<Need> {
   unmet.keys()
 }
 
-fn is_too_late(need: Need, date: Date, known: Skills) -> Bool {
+pub fn is_too_late(need: Need, date: Date, known: Skills) -> Bool {
   need.before is some(deadline) and deadline <= date and not known.has(need.module, deadline)
 }

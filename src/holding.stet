@@ -67,6 +67,20 @@ fn stranded_cases(climbers: [Climber], fates: [List<Fate>]) -> List<Case> {
   cases
 }
 
+// The same, if the sharing stopped here.
+fn stranded_in(
+  seating: Seating,
+  fates: [List<Fate>],
+  offers: Offers,
+  roster: Roster,
+) -> List<Case> {
+  placed = List.filled_by(
+    roster.climbers.size,
+    at => made_up_at(fates[at], seating.diaries[at], seating.places[at], offers),
+  )
+  stranded_cases(roster.climbers, placed)
+}
+
 fn longer_hold(hold: Hold?) -> Hold {
   match hold {
     none => :until_leftovers_are_shared

@@ -347,22 +347,50 @@ test "nobody in a crowd loses a day that could be saved" (seed: u64) {
   for _ in 0..20 { expect_well_shared(draw_crowd(edit rng)) }
 }
 
-// Tries every way to give the entries from `from` on one of their dates, where none is to lose it.
-fn can_be_arranged(
+// Every way to give the entries from `from` on one of their dates, where none is to lose it.
+fn arrangements(
   world: Season,
   student: Student,
-  edit entries: List<Entry>,
+  take entries: List<Entry>,
   choices: [List<Date?>],
   from: Int,
-) -> Bool {
-  if from == entries.size { return is_possible(world, student, entries) }
+) -> List<List<Entry>> {
+  if from == entries.size {
+    return if is_possible(world, student, entries) { [entries] } else { [] }
+  }
+
+  var found = List<List<Entry>>()
   for on in choices[from] {
     if on is not none and entries[..from].any(other => other.on == on) { continue }
     entries[from].on = on
-    if can_be_arranged(world, student, edit entries, choices, from + 1) { return true }
+    found += arrangements(world, student, entries, choices, from + 1)
+  }
+
+  found
+}
+
+// Whether the student would be ready for a booked day that they lose, or a promise that they don't
+// keep.
+fn is_ready_in_vain(world: Season, student: Student, entries: [Entry]) -> Bool {
+  for at, entry in entries {
+    var dates = world.make_up_days
+      .filter(
+        offered => student.bookings[at].promises.any(promise => promise.make_up_day == offered.id)
+      )
+      .map(offered => offered.date)
+      .filter(date => entry.on != date and not student.away.has(date))
+    if entry.day.cancelled is none and entry.on is none { dates.push(entry.day.date) }
+    if dates.any(date => is_qualified(world, student, entries, entry, date)) { return true }
   }
 
   false
+}
+
+// Rule 7 gives way to rule 18.
+fn expect_no_way(world: Season, student: Student, entries: [Entry], choices: [List<Date?>]) {
+  if choices.any(dates => dates.is_empty()) { return }
+  found = arrangements(world, student, entries, choices, 0)
+  expect found.is_empty() or found.any(way => is_ready_in_vain(world, student, way))
 }
 
 // Where each of a student's days could go, by their own places and the empty ones. A promise and a
@@ -415,9 +443,9 @@ fn expect_no_booking_wasted(world: Season, settled: Settlement) {
     entries = entries_of(world, student, settled.programs[student_at])
     for at, lost in entries {
       if lost.on is not none { continue }
-      var choices = choices_for(world, student, entries, empty), tried = copy entries
+      var choices = choices_for(world, student, entries, empty)
       choices[at].retain(date => date is not none)
-      expect choices[at].is_empty() or not can_be_arranged(world, student, edit tried, choices, 0)
+      expect_no_way(world, student, entries, choices)
 
       // To keep its own date, it may also take the place of a module that endangers nothing.
       if lost.day.cancelled is not none
@@ -432,7 +460,7 @@ fn expect_no_booking_wasted(world: Season, settled: Settlement) {
         }
       }
 
-      expect not can_be_arranged(world, student, edit tried, choices, 0)
+      expect_no_way(world, student, entries, choices)
     }
   }
 }

@@ -2,15 +2,15 @@
 //
 // Endangered days are taken in date order, so the most urgent has first call on the places. Each is
 // rescued or given up. Places that are left then go to the other missed modules. Next, what was
-// given up is tried again, since moving students about can open a place after it was refused. Last,
-// trips that are still lost are transferred.
-part holding, transferring, proofs/planner, proofs/groups, proofs/transferring
+// given up is tried again, since moving students about can open a place after it was refused, and
+// so can postponing a rescued lesson. Last, trips that are still lost are transferred.
+part holding, postponing, transferring, proofs/planner, proofs/groups, proofs/transferring
 
 import time { Date }
 import ./billing { Fate }
 import ./catalog { Catalog }
 import ./cause { Cause }
-import ./diary { Diary, Offers, Owed, Place }
+import ./diary { Diary, Offers, Owed, Place, is_too_late }
 import ./facts { Group, group_on }
 import ./headcounts { expected_in, expects, is_expected }
 import ./priority { Rank }
@@ -268,15 +268,17 @@ fn share_places(
     retry_losses(edit seating, edit fates, offers, roster, cases, trips: [], with_leftovers: true)
   }
 
-  // Holds are settled before any transfer, so that the same days are kept as if there were none.
-  untransferred = revise_all(seating, fates, offers, roster, proof_only(risks), ranks)
-  proof every_group_has_room(Sharing { roster, offers, first, last: seating, fates: untransferred })
-  trips = lost_trips(roster, fates)
-  if trips.is_empty() or not stranded_cases(climbers, untransferred).is_empty() {
-    return untransferred
+  // Each stage waits for the holds that the one before needs, so that it starts from what that
+  // stage would have given alone.
+  if stranded_in(seating, fates, offers, roster).is_empty() {
+    save_bookings(edit seating, edit fates, offers, roster, risks, cases, trips: [])
   }
 
-  transfer_lost_trips(edit seating, edit fates, offers, roster, cases, trips)
+  trips = lost_trips(roster, fates)
+  if not trips.is_empty() and stranded_in(seating, fates, offers, roster).is_empty() {
+    transfer_lost_trips(edit seating, edit fates, offers, roster, risks, cases, trips)
+  }
+
   revised = revise_all(seating, fates, offers, roster, proof_only(risks), ranks)
   proof every_group_has_room(Sharing { roster, offers, first, last: seating, fates: revised })
   revised
@@ -477,6 +479,9 @@ fn retry(
   spec before = seating
   lesson = roster.climbers[case.student].lessons[case.lesson]
   if fates[case.lesson] is not :given_up(_) { return false }
+
+  // A postponed lesson isn't lost, so it has no call on places ahead of the leftovers.
+  if not may_make_up and seating.diaries[case.student].assured.has(case.lesson) { return false }
   if lesson.state is :expected {
     diary = rebooked(seating.diaries[case.student], roster.climbers[case.student], case.lesson)
     if seating.readmit(offers, case.student, lesson, diary) {
@@ -501,7 +506,7 @@ fn retry(
 // The diary with a lesson put back, and asking for all that it needs. It gives up any transfer of
 // that lesson, or onto its date.
 fn rebooked(diary: Diary, climber: Climber, at: Size) -> Diary {
-  proved require at < climber.lessons.size and climber.lessons[at].state is :expected
+  require at < climber.lessons.size and climber.lessons[at].state is :expected
   proved require climber.has_no_clash()
   claim every date: Date {
     result.booked.has(date) == (diary.booked.has(date) or date == climber.lessons[at].date)
@@ -529,6 +534,7 @@ fn rebooked(diary: Diary, climber: Climber, at: Size) -> Diary {
   lesson = climber.lessons[at]
   var changed = copy diary
   changed.owed.retain(owed => owed.lesson != at)
+  changed.assured.retain(other => other != at)
   changed.transfers.retain(given => not given.trip.has_lesson(at) and not given.is_on(lesson.date))
   changed.booked.add(lesson.date)
   changed.skills.learn(lesson.module, lesson.date)
@@ -593,6 +599,17 @@ fn with_places(
   claim teaches_what_is_known(climber, result, diary, places)
   claim keep_causes(fates, result)
 
+  revised = made_up_at(fates, diary, places, offers)
+
+  spec step = Handover { climber, diary, places, offers, before: fates, after: revised }
+  proof given_places_are_safe(step)
+  proof what_is_known_is_taught(step)
+  priority.reassign(climber, ranks, revised)
+}
+
+fn made_up_at(fates: [Fate], diary: Diary, places: [Place], offers: Offers) -> List<Fate> {
+  claim are_given(fates, result, diary, places, offers)
+
   var revised = copy fates
   for done, place in places {
     invariant are_given(fates, revised, diary, places[..done], offers)
@@ -601,10 +618,7 @@ fn with_places(
     fate = made_up_on(offers.days[place.offer], fate)
   }
 
-  spec step = Handover { climber, diary, places, offers, before: fates, after: revised }
-  proof given_places_are_safe(step)
-  proof what_is_known_is_taught(step)
-  priority.reassign(climber, ranks, revised)
+  revised
 }
 
 fn fates_without_help(climber: Climber, risks: [Risk?]) -> List<Fate> {
@@ -676,8 +690,6 @@ fn diary_of(climber: Climber, risks: [Risk?], ranks: [Rank], fates: [Fate]) -> D
 }
 
 fn made_up_on(day: MakeUpDay, fate: Fate) -> Fate {
-  proved require fate is :given_up(_)
-
   :given_up(cause) = fate else panic("only a missed lesson gets a place, and it gets just one")
   :made_up(MadeUp { make_up_day: day.id, date: day.date, guide: day.guide, cause })
 }

@@ -511,3 +511,38 @@ test "a trip that a later lesson can save isn't transferred, and a transfer does
   given.courses[4].series = "ridge"
   expect outline(given) == ["{postponed}, lost"]
 }
+
+// Ann has also been promised knots on the 17th, which needs rappel.
+fn promise_knots(edit given: Season) {
+  given.modules[3].requires = ["rappel"]
+  given.make_up_days.push(make_up("knots", 17, guide: "mara"))
+  book(edit given, "ropes", 21_000, [day(8, "knots", "thaw")])
+  given.students[0].bookings[2].promises = [Promise { missed: jan(8), make_up_day: "knots-17" }]
+}
+
+test "a promise that was out of reach is taken up again, if the trip needs that too" {
+  var given = one_date_short()
+  promise_knots(edit given)
+  given.courses[1].requires = ["knots"]
+  given.make_up_days.append([make_up("rappel", 24), make_up("knots", 25)])
+  expect outline(given) == ["{postponed}, rescued on knots-17"]
+}
+
+test "a lesson keeps its date if moving it would leave the student ready for a day that she loses" {
+  var given = crowded_week([("anchors", 14), ("anchors", 17), ("rappel", 14), ("leading", 18)])
+  promise_knots(edit given)
+  expect outline(given) == ["{not_postponed}, lost"]
+}
+
+test "a transfer that comes to nothing doesn't trade a leftover for a postponed lesson's date" {
+  var given = crowded_week([("anchors", 14), ("rappel", 15), ("rappel", 16), ("leading", 18)])
+  _ = given.students[0].bookings.pop()
+  rappel = given.courses[0].days.remove(1)
+  book(edit given, "descent", 21_000, [rappel])
+  add_bo(edit given, ["rappel"], away: [15])
+  book(edit given, "ridge", 60_000, [day(11, cancelled: "thaw")])
+  given.courses[4].series = "ridge"
+  given.cancellation_policies[0].offers_transfer = each(false, true)
+  expect outline(given)
+    == ["rescued on anchors-14 on leading-18, made up on rappel-15, lost", "made up on rappel-16"]
+}

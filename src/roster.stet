@@ -28,6 +28,7 @@ pub data Climber {
 // One day of one booking. If a make-up place has been promised for it, then `date`, `guide` and
 // `state` are about that make-up day.
 pub data Lesson {
+  course: Text,
   booked_for: Date,
   first_offered: Date,  // The earliest date that it was ever booked or promised for.
   promised_day: Text?,
@@ -332,6 +333,7 @@ fn lesson_of(
   cause = cause_on_record(catalog, place, day, record)
   is_missed = cause is not none or is_repaid or promise is not none
   var lesson = Lesson {
+    course: course.id,
     booked_for: day.date,
     first_offered: day.date,
     promised_day: none,

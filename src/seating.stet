@@ -177,14 +177,28 @@ pub fn Seating.readmit(
     identical(@diaries, old @diaries) and @has_capacity_of(old self, offers)
   }
 
-  if @diaries[student].booked.has(lesson.date) {
-    return @rebook(offers, student, diary, may_move_others: false)
+  is_held = @diaries[student].booked.has(lesson.date)
+  if not @could_readmit(offers, student, lesson) { return false }
+  if not @rebook(offers, student, diary, may_move_others: false) { return false }
+  if not is_held and not @take_room(offers, group_of(lesson)) {
+    panic("the group had room, or the student has just left it")
   }
 
-  if not @take_room(offers, group_of(lesson)) { return false }
-  if @rebook(offers, student, diary, may_move_others: false) { return true }
-  @free_room(offers, group_of(lesson))
-  false
+  true
+}
+
+// Whether the lesson is to come and has room for the student, counting any that they hold in it.
+pub fn Seating.could_readmit(self, offers: Offers, student: Size, lesson: Lesson) -> Bool {
+  if lesson.state is not :expected { return false }
+  @diaries[student].booked.has(lesson.date)
+    or @has_room(offers, group_of(lesson))
+    or @places[student].any(place => place.offer == offers.led_by(lesson.guide, lesson.date))
+}
+
+// Whether the student could have a place, after leaving the booked groups of the `vacated` offers.
+pub fn Seating.would_be_free(self, offer: Size, student: Size, vacated: [Size]) -> Bool {
+  @is_free(offer, student, none, [])
+    or (vacated.has(offer) and @holders[offer].size < @rooms[offer].spare_places)
 }
 
 // Gives a student a diary that may have other transfers, if their groups have room and there are

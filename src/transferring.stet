@@ -11,13 +11,14 @@ fn transfer_lost_trips(
   edit fates: List<List<Fate>>,
   offers: Offers,
   roster: Roster,
+  risks: [List<Risk?>],
   cases: [Case],
   trips: [LostTrip],
 ) {
   proved require is_in_step(seating, fates, offers, roster)
   proved require every lost in trips { lost.is_in(roster) }
-  claim is_in_step(seating, fates, offers, roster)
-  claim are_all_rescued_from(roster.climbers, old fates, fates)
+  proved require await_places(roster.climbers, risks, fates)
+  claim is_in_step(seating, fates, offers, roster) and await_places(roster.climbers, risks, fates)
   claim invents_no_room(old seating, seating, offers, roster.climbers)
 
   (first_seating, first_fates) = (seating, fates)
@@ -35,6 +36,7 @@ fn transfer_lost_trips(
     }
 
     retry_losses(edit seating, edit fates, offers, roster, cases, trips, with_leftovers: true)
+    save_bookings(edit seating, edit fates, offers, roster, risks, cases, trips)
 
     // If these moves have brought a booked day within reach, no transfer may stand in its way.
     var freed = copy seating

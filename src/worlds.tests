@@ -97,7 +97,9 @@ pub fn draw_week(edit rng: Rng) -> Season {
   var days = List<(Str, Int)>()
   for date in 11..19 {
     for module in ["a", "b", "c", "d"] {
-      if rng.chance(if (date < 15) == (module < "c") { 0.6 } else { 0.3 }) { days.push((module, date)) }
+      if rng.chance(if (date < 15) == (module < "c") { 0.6 } else { 0.3 }) {
+        days.push((module, date))
+      }
     }
   }
 
@@ -124,7 +126,8 @@ fn book_lesson(edit rng: Rng, edit world: Season, student_at: Int, module: Text,
   if rng.chance(0.3) {
     day = CourseDay { ..day, date: jan(9), cancelled: "thaw" }
     promise = Promise { missed: day.date, make_up_day: make_up(module, date.day).id }
-    is_taken = world.students.any(student => student.bookings.any(other => other.promises.has(promise)))
+    is_taken =
+      world.students.any(student => student.bookings.any(other => other.promises.has(promise)))
     if not is_taken and world.make_up_days.any(offered => offered.id == promise.make_up_day) {
       booking.promises.push(promise)
     }

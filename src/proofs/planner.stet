@@ -181,6 +181,55 @@ spec fn await_places(climbers: [Climber], risks: [List<Risk?>], fates: [List<Fat
   }
 }
 
+spec fn is_under_way(
+  seating: Seating,
+  fates: [List<Fate>],
+  offers: Offers,
+  roster: Roster,
+  risks: [List<Risk?>],
+) -> Bool {
+  is_in_step(seating, fates, offers, roster) and await_places(roster.climbers, risks, fates)
+}
+
+spec fn changes_one_diary(
+  before: Seating,
+  after: Seating,
+  offers: Offers,
+  climbers: [Climber],
+  student: Size,
+) -> Bool {
+  after.serves_everyone(offers)
+    and after.changes_only(before, student)
+    and invents_no_room(before, after, offers, climbers)
+}
+
+spec fn have_same_dates(diary: Diary, other: Diary) -> Bool {
+  every date: Date { diary.booked.has(date) == other.booked.has(date) }
+}
+
+// One student's share of `is_under_way`.
+spec fn is_in_order(
+  season: Season,
+  diary: Diary,
+  climber: Climber,
+  risks: [Risk?],
+  fates: [Fate],
+) -> Bool {
+  climber.has_no_clash()
+    and tracks(diary, climber, fates)
+    and may_transfer(season, diary, climber, fates)
+    and are_possible(climber, risks, fates)
+    and has_no_new_place(fates)
+}
+
+spec fn lists_needs(needs: [Need], lesson: Lesson, fate: Fate) -> Bool {
+  if lesson.state is :expected and fate == delivered(lesson) {
+    every need in lesson.needs {
+      needs.has(Need { module: need.module, before: need.deadline(lesson.date) })
+    }
+  }
+}
+
 // One student's side of the planner, just before and after their places are written into fates.
 spec data Handover {
   climber: Climber,

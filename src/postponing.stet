@@ -1,0 +1,373 @@
+// Saves a booking by making the student's endangered lessons up on other dates.
+//
+// This comes after everyone's other chances, and uses only the student's own places and the empty
+// ones, so it costs nobody else a day.
+part of planner
+
+// What a student changes to save the lesson at `saved`.
+data Trade {
+  student: Size,
+  saved: Size,
+  keeps_date: Bool,       // Otherwise that lesson is made up.
+  postponed: List<Size>,  // Lessons that were rescued, and are to be made up instead.
+  restored: List<Size>,   // Lessons that were to be made up, and get their own dates back.
+  // Missed modules that endanger nothing, and are to be repaid after all.
+  dropped: List<Text> = [],
+}
+
+// Makes every trade that saves a booking, unless it would leave its student ready for a day that
+// they can't be put back on.
+fn save_bookings(
+  edit seating: Seating,
+  edit fates: List<List<Fate>>,
+  offers: Offers,
+  roster: Roster,
+  risks: [List<Risk?>],
+  cases: [Case],
+  trips: [LostTrip],
+) {
+  proved require is_under_way(seating, fates, offers, roster, risks)
+  proved require every lost in trips { lost.is_in(roster) }
+  claim is_under_way(seating, fates, offers, roster, risks)
+  claim invents_no_room(old seating, seating, offers, roster.climbers)
+
+  if cases.all(case => find_trade(seating, fates, offers, roster, risks, case) is none) { return }
+  (first_seating, first_fates) = (seating, fates)
+  var barred = Set<Case>()
+  loop {
+    invariant is_under_way(seating, fates, offers, roster, risks)
+    invariant invents_no_room(old seating, seating, offers, roster.climbers)
+
+    var last_trades = Map<Size, Case>()
+    allowed = cases.filter(case => not barred.has(case))
+    while make_trades(edit seating, edit fates, offers, roster, risks, allowed, edit last_trades) {
+      invariant is_under_way(seating, fates, offers, roster, risks)
+      invariant invents_no_room(old seating, seating, offers, roster.climbers)
+
+      retry_losses(edit seating, edit fates, offers, roster, cases, trips, with_leftovers: true)
+    }
+
+    harmful =
+      stranded_in(seating, fates, offers, roster).filter_map(case => last_trades.get(case.student))
+    if harmful.is_empty() { return }
+    barred.extend(harmful)
+    seating = copy first_seating
+    fates = copy first_fates
+  }
+}
+
+// Returns whether there were any, and notes the case of each student's last one.
+fn make_trades(
+  edit seating: Seating,
+  edit fates: List<List<Fate>>,
+  offers: Offers,
+  roster: Roster,
+  risks: [List<Risk?>],
+  cases: [Case],
+  edit last_trades: Map<Size, Case>,
+) -> Bool {
+  proved require is_under_way(seating, fates, offers, roster, risks)
+  claim is_under_way(seating, fates, offers, roster, risks)
+  claim invents_no_room(old seating, seating, offers, roster.climbers)
+
+  var has_traded = false
+  for case in cases {
+    invariant is_under_way(seating, fates, offers, roster, risks)
+
+    trade = find_trade(seating, fates, offers, roster, risks, case) else continue
+    make_trade(edit seating, edit fates[trade.student], offers, roster, risks[trade.student], trade)
+    last_trades[case.student] = case
+    has_traded = true
+  }
+
+  has_traded
+}
+
+// Starts by changing all that may be changed, and then leaves out whatever doesn't have to be.
+fn find_trade(
+  seating: Seating,
+  fates: [List<Fate>],
+  offers: Offers,
+  roster: Roster,
+  risks: [List<Risk?>],
+  case: Case,
+) -> Trade? {
+  proved require every climber in roster.climbers { climber.has_no_clash() }
+
+  student = case.student
+  for largest in largest_trades(seating, fates[student], offers, roster, risks[student], case) {
+    found = smallest_of(
+      largest,
+      trade => would_work(
+        trade,
+        seating,
+        fates[student],
+        offers,
+        roster.climbers[student],
+        risks[student],
+      ),
+    )
+    if found is not none { return found }
+  }
+
+  none
+}
+
+fn smallest_of(take trade: Trade, works: fn(Trade) -> Bool) -> Trade? {
+  if not works(trade) { return none }
+  for module in copy trade.dropped {
+    smaller = Trade { ..trade, dropped: trade.dropped.filter(other => other != module) }
+    if works(smaller) { trade = smaller }
+  }
+
+  for at in trade.postponed + trade.restored {
+    smaller = Trade {
+      ..trade,
+      postponed: trade.postponed.filter(other => other != at),
+      restored: trade.restored.filter(other => other != at),
+    }
+
+    if works(smaller) { trade = smaller }
+  }
+
+  trade
+}
+
+// An endangered day is worth a trade. One that's missed in any case is only worth postponing for,
+// and only if its booking would be wholly lost.
+fn largest_trades(
+  seating: Seating,
+  fates: [Fate],
+  offers: Offers,
+  roster: Roster,
+  risks: [Risk?],
+  case: Case,
+) -> List<Trade> {
+  Case { student, lesson: saved } = case
+  climber = roster.climbers[student]
+  diary = seating.diaries[student]
+  made_up = seating.places[student].map(place => diary.owed[place.owed].lesson)
+  if fates[saved] is not :given_up(_) or made_up.has(saved) { return [] }
+
+  lesson = climber.lessons[saved]
+  postponed = movable_lessons(climber, diary, fates, risks, made_up, roster.catalog.as_of)
+  restored = made_up.filter(at => seating.could_readmit(offers, student, climber.lessons[at]))
+  trade = Trade { student, saved, keeps_date: false, postponed, restored }
+  dropped = leftover_modules(climber, made_up)
+  var trades = List<Trade>()
+  if postponed.size + dropped.size > 0 and seating.could_readmit(offers, student, lesson) {
+    trades.push(Trade { ..trade, keeps_date: true, dropped })
+  }
+
+  if not postponed.is_empty()
+      and fates[saved].offers_make_up()
+      and lesson.module is some(module)
+      and not diary.skills.has(module, none)
+      and made_up.all(other => climber.lessons[other].module != module)
+      and (lesson.state is :expected or is_booking_lost(climber, fates, made_up, lesson.course))
+      and comes_first(climber, diary, fates, saved, roster.catalog.as_of) {
+    trades.push(trade)
+  }
+
+  trades
+}
+
+// The rescued lessons that could be made up instead, earliest first. A student has just one new
+// make-up day for a module, and a promise is never moved.
+fn movable_lessons(
+  climber: Climber,
+  diary: Diary,
+  fates: [Fate],
+  risks: [Risk?],
+  made_up: [Size],
+  as_of: Date,
+) -> List<Size> {
+  var movable = List<Size>()
+  for at, lesson in climber.lessons {
+    if fates[at] is :going_ahead
+        and risks[at] is some(found)
+        and found.cause.offers_make_up()
+        and lesson.module is not none
+        and made_up.all(other => climber.lessons[other].module != lesson.module)
+        and comes_first(climber, diary, fates, at, as_of) {
+      movable.push(at)
+    }
+  }
+
+  movable.sort_by(at => climber.lessons[at].date)
+  movable.group_by(at => climber.lessons[at].module).values().map(same => same[0])
+}
+
+// Whether a make-up day for the lesson's module is sure to go to it, and not to another lost day.
+fn comes_first(climber: Climber, diary: Diary, fates: [Fate], at: Size, as_of: Date) -> Bool {
+  for other_at, other in climber.lessons {
+    if other.module != climber.lessons[at].module or not fates[other_at].offers_make_up() {
+      continue
+    }
+
+    is_ruled_out = other.needs.any(need => is_too_late(need, as_of, diary.skills))
+    if diary.ranks[other_at] < diary.ranks[at] and not is_ruled_out { return false }
+  }
+
+  true
+}
+
+// The modules of the missed days that are to be made up, oldest first. Dropping one has no effect
+// if a booked day needs it.
+fn leftover_modules(climber: Climber, made_up: [Size]) -> List<Text> {
+  made_up
+    .filter(at => climber.lessons[at].state is :missed)
+    .sorted_by(at => climber.lessons[at].date)
+    .filter_map(at => climber.lessons[at].module)
+}
+
+fn is_booking_lost(climber: Climber, fates: [Fate], made_up: [Size], course: Str) -> Bool {
+  for at, lesson in climber.lessons {
+    if lesson.course == course
+        and (made_up.has(at) or fates[at] is not :given_up(_) | :repaid_earlier) {
+      return false
+    }
+  }
+
+  true
+}
+
+// Whether there are places for the trade, if each lesson that it postpones or restores may be
+// either on its own date or made up. So one search covers every choice of them.
+fn would_work(
+  trade: Trade,
+  seating: Seating,
+  fates: [Fate],
+  offers: Offers,
+  climber: Climber,
+  risks: [Risk?],
+) -> Bool {
+  proved require climber.has_no_clash()
+
+  lessons = climber.lessons
+  var diary = asking_for(trade, seating.diaries[trade.student]), changed = copy fates
+  for at in trade.postponed { postpone(edit diary, edit changed, climber, risks, at) }
+  if trade.keeps_date { diary = rebooked(diary, climber, trade.saved) }
+  own_dates = Map.of(trade.postponed + trade.restored, at => (at, lessons[at].date))
+  vacated = trade.postponed.filter_map(at => offers.led_by(lessons[at].guide, lessons[at].date))
+  diary.could_be_served(
+    offers,
+    own_dates,
+    offer => seating.would_be_free(offer, trade.student, vacated),
+  )
+}
+
+fn asking_for(trade: Trade, take diary: Diary) -> Diary {
+  diary.needs.retain(need => need.before is not none or not trade.dropped.has(need.module))
+  if not trade.keeps_date { diary.assured.push(trade.saved) }
+  diary
+}
+
+fn make_trade(
+  edit seating: Seating,
+  edit fates: List<Fate>,
+  offers: Offers,
+  roster: Roster,
+  risks: [Risk?],
+  trade: Trade,
+) {
+  spec climbers = roster.climbers
+  spec season = roster.catalog.source
+
+  proved require trade.student < climbers.size == seating.diaries.size
+    and seating.serves_everyone(offers)
+  proved require is_in_order(
+    season,
+    seating.diaries[trade.student],
+    climbers[trade.student],
+    risks,
+    fates,
+  )
+  claim changes_one_diary(old seating, seating, offers, climbers, trade.student)
+  claim is_in_order(season, seating.diaries[trade.student], climbers[trade.student], risks, fates)
+
+  student = trade.student
+  climber = roster.climbers[student]
+  var diary = asking_for(trade, seating.diaries[student])
+  for at in trade.postponed {
+    invariant changes_one_diary(old seating, seating, offers, climbers, student)
+    invariant is_in_order(season, diary, climber, risks, fates)
+    invariant have_same_dates(diary, seating.diaries[student])
+
+    spec before = seating
+    postpone(edit diary, edit fates, climber, risks, at)
+    seating.withdraw(offers, student, climber.lessons[at])
+    proof decisions_invent_no_room(before, seating, offers, climbers, Case { student, lesson: at })
+  }
+
+  var rejoined = copy trade.restored
+  if trade.keeps_date { rejoined.push(trade.saved) }
+  for at in rejoined {
+    invariant changes_one_diary(old seating, seating, offers, climbers, student)
+    invariant is_in_order(season, diary, climber, risks, fates)
+    invariant have_same_dates(diary, seating.diaries[student])
+
+    spec before = seating
+    diary = rebooked(diary, climber, at)
+    fates[at] = delivered(climber.lessons[at])
+
+    // The needs may only be met once the student is back on all of these.
+    undemanding = Diary { ..diary, needs: [], assured: [], transfers: [] }
+    if not seating.readmit(offers, student, climber.lessons[at], undemanding) {
+      panic("the trade's groups had room")
+    }
+
+    proof readmissions_invent_no_room(before, seating, offers, climbers, Case {
+      student,
+      lesson: at,
+    })
+  }
+
+  spec unserved = seating
+  if not seating.rebook(offers, student, diary, may_move_others: false) {
+    panic("the trade's places were free")
+  }
+
+  proof others_stay(unserved, seating, climbers, student)
+}
+
+// Takes the student off a rescued lesson, and insists on a make-up day for it.
+fn postpone(edit diary: Diary, edit fates: List<Fate>, climber: Climber, risks: [Risk?], at: Size) {
+  require at < fates.size == climber.lessons.size
+  require climber.lessons[at].state is :expected and fates[at] == delivered(climber.lessons[at])
+  require risks.get(at) is some(some(found)) and found.cause.offers_make_up()
+  claim every season: Season {
+    if is_in_order(season, old diary, climber, risks, old fates) {
+      is_in_order(season, diary, climber, risks, fates)
+        and (old diary).booked.has(climber.lessons[at].date)
+    }
+  }
+
+  claim every date: Date {
+    diary.booked.has(date) == ((old diary).booked.has(date) and date != climber.lessons[at].date)
+  }
+
+  fates[at] = :given_up(risks[at]?.cause else never)
+  _ = diary.booked.swap_remove(climber.lessons[at].date)
+  diary.skills = priority.skills_with(climber, fates)
+  diary.needs.retain(need => need.before is none)
+  diary.add_needs(needs_of_kept(climber, fates))
+  diary.allow_make_up(at, climber.lessons[at])
+  diary.assured.push(at)
+}
+
+fn needs_of_kept(climber: Climber, fates: [Fate]) -> List<Need> {
+  proved require fates.size == climber.lessons.size
+  claim every at, lesson in climber.lessons { lists_needs(result, lesson, fates[at]) }
+
+  var needs = List<Need>()
+  for at, lesson in climber.lessons {
+    invariant every done in 0..at { lists_needs(needs, climber.lessons[done], fates[done]) }
+
+    if lesson.state is :expected and fates[at] == delivered(lesson) {
+      needs += lesson.needs_on(lesson.date)
+    }
+  }
+
+  needs
+}
