@@ -124,6 +124,32 @@ def often_missed(module_count, course_count):
     return season
 
 
+# Each student's trip can only be saved by making up their first lesson later. They have more lessons
+# that are just as endangered, and each of those is on offer on every one of a run of later dates.
+def crowded_week(student_count, lesson_count):
+    lessons = [f"lesson{at}" for at in range(lesson_count)]
+    modules = [{"id": "anchors"}, {"id": "rappel"}]
+    modules += [{"id": lesson, "requires": ["anchors"]} for lesson in lessons]
+    courses, days, students = [], [], []
+    for group in range(student_count // 8):
+        guide = f"guide{group}"
+        thawed = [{"date": date(8 + at), "guide": guide, "module": module, "cancelled": "thaw"}
+                  for at, module in enumerate(["anchors", "rappel"])]
+        booked = [{"date": date(11 + 2 * at), "guide": guide, "module": lesson}
+                  for at, lesson in enumerate(lessons)]
+        courses.append({"id": f"intro{group}", "days": thawed + booked})
+        courses.append({"id": f"trip{group}", "requires": lessons + ["rappel"],
+                        "days": [{"date": date(300), "guide": guide}]})
+        days += [make_up("anchors", 10, guide, 8), make_up("anchors", 12, guide, 8),
+                 make_up("rappel", 10, f"spare{group}", 8)]
+        days += [make_up(lesson, 200 + day, f"{lesson}/{group}", 8)
+                 for lesson in lessons for day in range(lesson_count)]
+        students += [{"id": f"{group}/{member}",
+                      "bookings": [booking(f"intro{group}"), booking(f"trip{group}")]}
+                     for member in range(8)]
+    return season_of(modules, courses, days, students)
+
+
 crowd = crowded(10_000)
 settled = settle("10,000 students", crowd)
 # Students can take both modules or just the first, so no place on that one is left empty.
@@ -178,3 +204,11 @@ settled = settle("10,000 students with minimums", crowd)
 assert settled["total"]["penalty_cents"] == 15_000 * (30_000 - made_up_days(settled) - sum(
     program["bookings"][1]["status"] == "rescued" for program in settled["programs"])) > 0
 assert not any(run(run(crowd, "season"), "json")["total"].values())
+
+for student_count, lesson_count in (2_000, 1), (8, 30):
+    season = crowded_week(student_count, lesson_count)
+    settled = settle(f"{student_count:,} students who postpone one lesson of {lesson_count}", season)
+    assert made_up_days(settled) == 3 * student_count and not any(settled["total"].values())
+
+    season["make_up_days"] = [day for day in season["make_up_days"] if day["module"] != "lesson0"]
+    assert made_up_days(settle("the same, if it can't be made up", season)) == student_count
