@@ -74,10 +74,14 @@ fn stranded_in(
   offers: Offers,
   roster: Roster,
 ) -> List<Case> {
-  placed = List.filled_by(
-    roster.climbers.size,
-    at => made_up_at(fates[at], seating.diaries[at], seating.places[at], offers),
-  )
+  proved require is_in_step(seating, fates, offers, roster)
+  proved require every own in fates { has_no_new_place(own) }
+
+  placed = List.filled_by(fates.size, at => {
+    diary = seating.diaries[at]
+    with_places(roster.climbers[at], fates[at], diary.ranks, diary, seating.places[at], offers)
+  })
+
   stranded_cases(roster.climbers, placed)
 }
 

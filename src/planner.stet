@@ -585,7 +585,8 @@ fn with_places(
   places: [Place],
   offers: Offers,
 ) -> List<Fate> {
-  proved require climber.has_no_clash() and ranks.size == climber.lessons.size
+  require ranks.size == climber.lessons.size
+  proved require climber.has_no_clash()
   proved require tracks(diary, climber, fates)
     and has_no_new_place(fates)
     and diary.allows(offers, places)
@@ -599,17 +600,6 @@ fn with_places(
   claim teaches_what_is_known(climber, result, diary, places)
   claim keep_causes(fates, result)
 
-  revised = made_up_at(fates, diary, places, offers)
-
-  spec step = Handover { climber, diary, places, offers, before: fates, after: revised }
-  proof given_places_are_safe(step)
-  proof what_is_known_is_taught(step)
-  priority.reassign(climber, ranks, revised)
-}
-
-fn made_up_at(fates: [Fate], diary: Diary, places: [Place], offers: Offers) -> List<Fate> {
-  claim are_given(fates, result, diary, places, offers)
-
   var revised = copy fates
   for done, place in places {
     invariant are_given(fates, revised, diary, places[..done], offers)
@@ -618,7 +608,10 @@ fn made_up_at(fates: [Fate], diary: Diary, places: [Place], offers: Offers) -> L
     fate = made_up_on(offers.days[place.offer], fate)
   }
 
-  revised
+  spec step = Handover { climber, diary, places, offers, before: fates, after: revised }
+  proof given_places_are_safe(step)
+  proof what_is_known_is_taught(step)
+  priority.reassign(climber, ranks, revised)
 }
 
 fn fates_without_help(climber: Climber, risks: [Risk?]) -> List<Fate> {
@@ -690,6 +683,8 @@ fn diary_of(climber: Climber, risks: [Risk?], ranks: [Rank], fates: [Fate]) -> D
 }
 
 fn made_up_on(day: MakeUpDay, fate: Fate) -> Fate {
+  proved require fate is :given_up(_)
+
   :given_up(cause) = fate else panic("only a missed lesson gets a place, and it gets just one")
   :made_up(MadeUp { make_up_day: day.id, date: day.date, guide: day.guide, cause })
 }
