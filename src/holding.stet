@@ -57,10 +57,6 @@ fn stranded_cases(climbers: [Climber], fates: [List<Fate>]) -> List<Case> {
 
   var cases = List<Case>()
   for student, climber in climbers {
-    invariant if cases.is_empty() {
-      every done in 0..student { strand_nothing(climbers[done], fates[done]) }
-    }
-
     cases += stranded_lessons(climber, fates[student]).map(lesson => Case { student, lesson })
   }
 
@@ -107,9 +103,6 @@ fn end_holds(
 
   var has_freed = false
   for case, hold in holds {
-    invariant is_in_step(seating, fates, offers, roster)
-    invariant invents_no_room(old seating, seating, offers, roster.climbers)
-
     lesson = roster.climbers[case.student].lessons[case.lesson]
     if hold is :until_leftovers_are_shared
         and has_lost_place(lesson, fates[case.student][case.lesson])

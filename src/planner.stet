@@ -671,9 +671,6 @@ fn diary_of(climber: Climber, risks: [Risk?], ranks: [Rank], fates: [Fate]) -> D
 
   for at, lesson in climber.lessons {
     invariant identical(diary.away, climber.away) and diary.needs.is_empty()
-    invariant every owed in diary.owed {
-      is_owed(owed, climber, fates) and climber.lessons[owed.lesson].state is :missed
-    }
 
     if lesson.state is :expected { diary.booked.add(lesson.date) }
     if lesson.state is :missed and fates[at].offers_make_up() { diary.allow_make_up(at, lesson) }

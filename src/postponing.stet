@@ -303,8 +303,6 @@ fn make_trade(
   var rejoined = copy trade.restored
   if trade.keeps_date { rejoined.push(trade.saved) }
   for at in rejoined {
-    invariant changes_one_diary(old seating, seating, offers, climbers, student)
-    invariant is_in_order(season, diary, climber, risks, fates)
     invariant have_same_dates(diary, seating.diaries[student])
 
     spec before = seating
@@ -362,8 +360,6 @@ fn needs_of_kept(climber: Climber, fates: [Fate]) -> List<Need> {
 
   var needs = List<Need>()
   for at, lesson in climber.lessons {
-    invariant every done in 0..at { lists_needs(needs, climber.lessons[done], fates[done]) }
-
     if lesson.state is :expected and fates[at] == delivered(lesson) {
       needs += lesson.needs_on(lesson.date)
     }

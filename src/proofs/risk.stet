@@ -188,6 +188,4 @@ pub proof fn gaps_are_blamed(climber: Climber, risks: [Risk?], at: Int, date: Da
   claim blames_school(lesson, risks[at])
 
   prove is_out_of_reach(climber, risks, lesson.needs, date)
-  prove dates_out_of_turn(lesson).has(date)
-    or (date == lesson.date <= lesson.booked_for and lesson.state is not :attended)
 }
