@@ -158,8 +158,9 @@ season's own records, and their proofs don't rely on the audit below.
 - A day that's on record as attended, made up or repaid isn't made up or repaid again.
 - A booked day that's still to run goes ahead for a student who'll have its prerequisites with no new
   make-up day, unless they're absent from it, or it was repaid or moved earlier.
-- If the revised program gives a student a day's prerequisites in time, and the day is running and they
-  can come, it's neither repaid nor transferred. If it's a promised place, they keep that very place.
+- If the revised program gives them its prerequisites in time, such a day goes ahead or is made up. It's
+  never repaid or transferred. Likewise they keep a promised place that's running, if they can come to
+  it and will have its prerequisites in time.
 
 Where no cancellation is to blame, these rules take the cause that the settlement names on trust. It's
 only tested that it names the right absence, or rightly says "not booked", which has no penalty.
@@ -186,7 +187,8 @@ the prerequisites of a promise that has fallen through, or of one that's too lat
 - A prerequisite that was never booked waives the minimum, even for an absence at 0%.
 - No day is lost while the places that would save it are the student's own or stand empty, and a
   promised place is honoured if it can be. That's also tested on crowds that compete for several
-  modules. When everyone missed the same one module and has one day that needs it, a first settlement
+  modules. NOTES.md's last open question gives a rare exception, where a place is held in vain.
+  When everyone missed the same one module and has one day that needs it, a first settlement
   rescues as many students as could be. Otherwise another sharing of the places may rescue more.
 - No booking is lost that postponing a lesson would save, apart from the cases in NOTES.md. That's tested
   against every order of a student's days, on first settlements with one lesson in each module. That a
