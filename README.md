@@ -90,8 +90,9 @@ a promise nor a lesson that isn't endangered is moved.
 ## Transfers
 
 Give the runnings of a trip the same `series`, and set `offers_transfer` on the policies that allow it.
-A trip that's wholly lost then moves to the earliest later running that the student is free and ready
-for, and that has room. No money moves. In examples/transfer.json, the make-up day is a week too late:
+A trip that's wholly lost then moves to the earliest later running that has as many days, that the
+student is free and ready for, and that has room.
+No money moves. In examples/transfer.json, the make-up day is a week too late:
 
       wall-jan, paid $550.00: transferred
         endangered for lack of anchors (thaw)
@@ -100,7 +101,6 @@ for, and that has room. No money moves. In examples/transfer.json, the make-up d
 A student declines a running by listing one of its dates as `away`, before the settlement is recorded.
 After that their booking is for the new running, so take attendance there, but keep the old one in the
 season. Scarce places go to rescues first, then to transfers, and then to other missed modules.
-NOTES.md has the rules in full.
 
 ## The library
 
@@ -187,7 +187,7 @@ the prerequisites of a promise that has fallen through, or of one that's too lat
 - A prerequisite that was never booked waives the minimum, even for an absence at 0%.
 - No day is lost while the places that would save it are the student's own or stand empty, and a
   promised place is honoured if it can be. That's also tested on crowds that compete for several
-  modules. NOTES.md's last open question gives a rare exception, where a place is held in vain.
+  modules. Rule 7 in NOTES.md gives a rare exception, where a place is held in vain.
   When everyone missed the same one module and has one day that needs it, a first settlement
   rescues as many students as could be. Otherwise another sharing of the places may rescue more.
 - No booking is lost that postponing a lesson would save, apart from the cases in NOTES.md. That's tested

@@ -386,7 +386,7 @@ fn is_ready_in_vain(world: Season, student: Student, entries: [Entry]) -> Bool {
   false
 }
 
-// Rule 7 gives way to rule 18.
+// In NOTES.md, rule 7 gives way to rule 6.
 fn expect_no_way(world: Season, student: Student, entries: [Entry], choices: [List<Date?>]) {
   if choices.any(dates => dates.is_empty()) { return }
   found = arrangements(world, student, entries, choices, 0)
