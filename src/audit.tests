@@ -1,5 +1,6 @@
 // Each test spoils a sound settlement, or the season under it, and expects the audit to notice.
-import ./climbing_days { record, settle }
+import ./answers { recorded }
+import ./climbing_days { settle }
 import ./money { Repayment }
 import ./samples { absent, buyer, cancel, day, feb, jan, make_up, school_with, series_school }
 import ./season { Promise }
@@ -143,9 +144,9 @@ test "a cancelled make-up day that's blamed on an absence is caught, even once i
   var given = school_with(["ann"], [make_up("anchors", 15), make_up("anchors", 17)])
   given.courses[0].days[1].cancelled = none
   given.students[0].bookings[0].attendance.push(absent(10, "ill"))
-  given = record(given, settle(given))
+  given = recorded(given)
   given.make_up_days[0].cancelled = "thaw"
-  if each(false, true) { given = record(given, settle(given)) }
+  if each(false, true) { given = recorded(given) }
   given.students[0].away = [jan(17)]
   expect breach_after_blaming(given, 0) == :hides_cancellation("ann", jan(10))
   expect breach_after_blaming(given, 2) == :hides_cancellation("ann", jan(28))

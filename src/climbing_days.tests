@@ -1,3 +1,4 @@
+import ./answers { recorded }
 import ./invalid { Invalid }
 import ./money { Repayment }
 import ./samples {
@@ -83,7 +84,7 @@ test "a day that was repaid earlier is neither repaid again nor made up" {
 // Ann has been promised the one place on January 15, and there's none on January 17 yet.
 fn season_with_promise() -> Season {
   first = school_with(["ann"], [make_up("anchors", 15), make_up("anchors", 17, places: 0)])
-  record(first, settle(first))
+  recorded(first)
 }
 
 fn anchors_day(program: Program) -> Text? {
@@ -92,7 +93,7 @@ fn anchors_day(program: Program) -> Text? {
 
 test "a recorded settlement isn't paid again" {
   first = school_with(["ann"])
-  second = record(first, settle(first))
+  second = recorded(first)
   expect second.students[0].bookings.map(booking => booking.repaid)
     == [[jan(10)], [jan(20)], [jan(27), jan(28)]]
   expect settle(second).total == Repayment {}
@@ -127,7 +128,7 @@ test "a promise that falls through is settled afresh, with no penalty" {
 
   expect settle(given).total == Repayment { cash_cents: 120_000, credit_cents: 20_000 }
   given.make_up_days[1].spare_places = 1
-  expect record(given, settle(given)).students[0].bookings[0].promises
+  expect recorded(given).students[0].bookings[0].promises
     == [Promise { missed: jan(10), make_up_day: "anchors-17" }]
 }
 
@@ -141,7 +142,7 @@ test "a student who was ill pays no penalty if the school cancels their make-up 
 
 test "a promise is withdrawn when its own prerequisite falls through" {
   first = school_with(["ann"], [make_up("anchors", 21), make_up("leading", 22)])
-  var second = record(first, settle(first))
+  var second = recorded(first)
   second.make_up_days[0].cancelled = "thaw"
   expect statuses(settle(second).programs[0]) == [:partly_delivered, :lost, :lost]
   expect settle(second).total == Repayment { cash_cents: 120_000, credit_cents: 20_000 }
@@ -160,7 +161,7 @@ test "a date that the student declined isn't offered again after the next thaw" 
   var second = season_with_promise()
   second.make_up_days.append([make_up("anchors", 12), make_up("leading", 15, guide: "mara")])
   second.students[0].bookings[0].promises[0].attended = false
-  var third = record(second, settle(second))
+  var third = recorded(second)
   third.courses[1].days[0].cancelled = "thaw"
   expect statuses(settle(third).programs[0]) == [:made_up, :lost, :lost]
 }
@@ -170,7 +171,7 @@ fn season_with_cancelled_promise(cause: Text) -> Season {
   var first = school_with(["ann"], [make_up("anchors", 15)])
   first.courses[0].days[1].cancelled = none
   first.students[0].bookings[0].attendance.push(absent(10, "ill"))
-  var second = record(first, settle(first))
+  var second = recorded(first)
   second.make_up_days[0].cancelled = cause
   second
 }
@@ -178,14 +179,14 @@ fn season_with_cancelled_promise(cause: Text) -> Season {
 test "a cancelled make-up day still waives the penalty after it has been replaced" {
   var second = season_with_cancelled_promise("thaw")
   second.make_up_days.push(make_up("anchors", 17))
-  var third = record(second, settle(second))
+  var third = recorded(second)
   third.students[0].away = [jan(17)]
   expect settle(third).total == Repayment { cash_cents: 120_000, credit_cents: 20_000 }
 }
 
 test "a cancelled make-up day still waives the penalty after it has been repaid" {
   second = season_with_cancelled_promise("road")
-  var third = record(second, settle(second))
+  var third = recorded(second)
   third.courses.push(Course { id: "late", requires: ["anchors"], days: [day(30)] })
   third.students[0].bookings.push(Booking { course: "late", paid_cents: 100 })
   expect settle(third).total == Repayment { cash_cents: 100 }
@@ -193,7 +194,7 @@ test "a cancelled make-up day still waives the penalty after it has been repaid"
 
 test "a lesson that was moved for lack of a prerequisite passes on the cause of that" {
   first = school_with(["ann"], [make_up("anchors", 21), make_up("leading", 24)])
-  var second = record(first, settle(first))
+  var second = recorded(first)
   second.courses.push(Course { id: "late", requires: ["leading"], days: [day(23)] })
   second.students[0].bookings.push(Booking { course: "late", paid_cents: 100 })
   gaps = settle(second).programs[0].bookings[3].endangered_by
@@ -210,7 +211,7 @@ fn season_with_cancelled_early_promise() -> Season {
   bookings[0].attendance.push(absent(10, "ill"))
   bookings[0].repaid = [jan(10)]
   bookings.push(Booking { course: "again", paid_cents: 0, attendance: [absent(25, "ill")] })
-  var second = record(first, settle(first))
+  var second = recorded(first)
   second.make_up_days[0].cancelled = "road"
   second
 }
@@ -225,7 +226,7 @@ test "the date of a cancelled make-up day is remembered once the missed day is r
   var second = season_with_cancelled_early_promise()
   second.courses.push(Course { id: "clinic", days: [day(18, "anchors")] })
   second.students[0].bookings.push(Booking { course: "clinic", paid_cents: 0 })
-  var third = record(second, settle(second))
+  var third = recorded(second)
   third.students[0].bookings[4].attendance = [absent(18, "ill")]
   expect settle(third).total == Repayment { cash_cents: 120_000 }
 }
@@ -235,7 +236,7 @@ fn season_with_credit() -> Season {
   var first = school_with(["ann"])
   first.courses = [Course { id: "trip", days: [day(20, cancelled: "thaw"), day(21)] }]
   first.students[0].bookings = [Booking { course: "trip", paid_cents: 42_000 }]
-  record(first, settle(first))
+  recorded(first)
 }
 
 test "a day that's added to a course can't take its repayments above what was paid" {
@@ -254,7 +255,7 @@ test "a corrected payment changes only the days that haven't been repaid" {
 test "a repaid day with no price on record takes an equal share, which is then recorded" {
   var given = season_with_credit()
   given.students[0].bookings[0].repaid_prices.clear()
-  expect record(given, settle(given)) == season_with_credit()
+  expect recorded(given) == season_with_credit()
 }
 
 test "repaid prices have to fit the repaid days and the payment" {
@@ -280,7 +281,7 @@ fn season_with_unreachable_promise() -> Season {
   first.courses.push(Course { id: "clinic", days: [day(14, "movement")] })
   first.students[0].bookings[0].attendance = [absent(9, "ill"), absent(10, "ill")]
   first.students[0].bookings.push(Booking { course: "clinic", paid_cents: 0 })
-  var second = record(first, settle(first))
+  var second = recorded(first)
   second.courses[3].days[0].cancelled = "thaw"
   second
 }
@@ -340,7 +341,7 @@ test "the cancellation of a module that was already taken doesn't excuse a misse
   book(edit first, "B", 21_000, [day(10, "anchors", cancelled: "thaw")])
   expect settle(first).total == Repayment { cash_cents: 21_000 }
 
-  var second = record(first, settle(first))
+  var second = recorded(first)
   edit promises = second.students[0].bookings[0].promises
   expect promises == [Promise { missed: jan(3), make_up_day: "leading-16" }]
   promises[0].attended = false

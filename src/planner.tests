@@ -1,5 +1,6 @@
 // The planner is tested through `settle`, whose programs are easier to read than its own answer.
-import ./climbing_days { record, settle }
+import ./answers { outline, recorded }
+import ./climbing_days { settle }
 import ./money { Repayment }
 import ./samples {
   absent, book, book_wall, day, enrol, jan, make_trips_private, make_up, running, school_with,
@@ -7,22 +8,6 @@ import ./samples {
 }
 import ./season { Attendance, Booking, Course, Guide, Promise, Season, Student }
 import ./settlement { Status }
-
-// A line for each student, with the status of each booking and any make-up days that it has.
-fn outline(given: Season) -> List<Text> {
-  settle(given).programs.map(program => {
-    program.bookings
-      .map(booking => {
-        days = booking.days.filter_map(settled => {
-          :made_up(made_up) = settled.outcome else return none
-          " on {made_up.make_up_day}"
-        })
-
-        "{booking.status.words}{days.join("")}"
-      })
-      .join(", ")
-  })
-}
 
 const unrescued = "partly delivered, lost, lost"
 
@@ -155,7 +140,7 @@ test "a guide whose lesson can't go ahead has room to teach the missed module th
 
 test "a promised place that can't be used goes to someone else" {
   first = school_with(["ann"], [make_up("anchors", 21), make_up("leading", 22)])
-  var second = record(first, settle(first))
+  var second = recorded(first)
   second.make_up_days[0].cancelled = "thaw"
   second.courses[1].days[0].cancelled = "thaw"
   second.students.push(Student { ..student("bo"), has: ["anchors"] })

@@ -1,5 +1,6 @@
 // Which missed day a make-up day stands for is mostly tested through `settle`.
-import ./climbing_days { record, settle }
+import ./answers { recorded }
+import ./climbing_days { settle }
 import ./money { Repayment }
 import ./risk
 import ./roster { Roster }
@@ -139,7 +140,7 @@ test "a day that's lost for lack of a prerequisite is a candidate too" {
 test "a promise is never moved to a day with a larger penalty, but is once it has fallen through" {
   var first = solo_school([("anchors", 16), ("anchors", 18)])
   miss(edit first, "A", 3, 21_000, "thaw")
-  var second = record(first, settle(first))
+  var second = recorded(first)
   miss(edit second, "B", 25, 21_000, "ill")
   stands = each(true, false)
   if not stands { second.make_up_days[0].cancelled = "thaw" }

@@ -1,13 +1,12 @@
 // What a recorded refund means for days that are added later is tested through `settle` and
 // `record`.
-import ./climbing_days { record, settle }
+import ./answers { recorded }
+import ./climbing_days { settle }
 import ./money { Repayment }
 import ./report
 import ./samples { absent, book, book_wall, buyer, cancel, day, jan, wall_school }
 import ./season { Cents, Season }
 import ./settlement { Outcome }
-
-fn recorded(given: Season) -> Season { record(given, settle(given)) }
 
 // Ann's refund for a thawed wall has been recorded, and the wall has since gained a day on the
 // 30th.

@@ -1,4 +1,5 @@
-import ./climbing_days { record, settle }
+import ./answers { recorded }
+import ./climbing_days { settle }
 import ./samples { absent, make_up, school_with }
 
 expect dollars(5) == "$0.05"
@@ -41,7 +42,7 @@ test "cash, credit and penalties are shown apart" {
 
 test "what was settled earlier is shown as such" {
   given = school_with(["ann", "bo"], [make_up("anchors", 15)])
-  text = text_of(settle(record(given, settle(given))))
+  text = text_of(settle(recorded(given)))
   expect text.contains("anchors   make-up day on 2027-01-15 with jo (promised earlier)\n")
   expect text.contains("anchors   repaid earlier\n")
 }

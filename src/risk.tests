@@ -1,4 +1,5 @@
-import ./climbing_days { record, settle }
+import ./answers { recorded }
+import ./climbing_days { settle }
 import ./money { Repayment }
 import ./roster { Roster }
 import ./samples {
@@ -74,7 +75,7 @@ fn promised_late(absent_for: Text = "injury", anchors_on: Int = 12) -> Season {
   var first = wall_school([make_up("leading", 25)])
   book(edit first, "intro", 21_000, [day(anchors_on, "anchors")])
   book(edit first, "lead", 30_000, [day(15, "leading")], [absent(15, absent_for)])
-  record(first, settle(first))
+  recorded(first)
 }
 
 // Why she loses the wall if she buys it now, and what she gets for it.
@@ -101,7 +102,7 @@ test "a thaw is passed on if it ruled out the booked day, though the promised on
   var given = promised_late()
   cancel(edit given, "intro")
   given.make_up_days.push(make_up("anchors", 20))
-  if each(false, true) { given = record(given, settle(given)) }
+  if each(false, true) { given = recorded(given) }
   expect wall_loss(given) == ("thaw", in_full)
 }
 
@@ -119,7 +120,7 @@ test "a thaw that was made good before the booked day isn't passed on" {
   var given = promised_late()
   cancel(edit given, "intro")
   given.make_up_days.push(make_up("anchors", 14))
-  expect wall_loss(record(given, settle(given))) == ("injury", less_minimum)
+  expect wall_loss(recorded(given)) == ("injury", less_minimum)
 }
 
 test "a prerequisite that was booked too late is passed on by a promised lesson" {

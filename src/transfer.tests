@@ -1,7 +1,8 @@
 // Transfers are tested through `settle` and `record`.
 import json
 import time { Date }
-import ./climbing_days { record, settle }
+import ./answers { cash, outline, recorded, student_totals }
+import ./climbing_days { settle }
 import ./invalid { Invalid }
 import ./money { Repayment }
 import ./report
@@ -10,31 +11,10 @@ import ./samples {
 }
 import ./season { Attendance, Booking, Course, Finding, Module, Season }
 
-// A line for each student, with the status of each booking and the new date of each day that moves.
-fn outline(given: Season) -> List<Text> {
-  settle(given).programs.map(program => {
-    program.bookings
-      .map(booking => {
-        moves = booking.days.map(settled => match settled.outcome {
-          :made_up(place) => " {place.date}"
-          :transferred(moved) => " {moved.course} {moved.date}"
-          else => ""
-        })
-
-        "{booking.status.words}{moves.join("")}"
-      })
-      .join(", ")
-  })
-}
-
-fn totals(given: Season) -> List<Repayment> { settle(given).programs.map(program => program.total) }
-
-fn cash(dollars: Size) -> Repayment { Repayment { cash_cents: 100 * dollars } }
-
-const made_up = "made up 2027-01-30"
-const to_feb = "transferred wall-feb 2027-02-06"
-const to_mar = "transferred wall-mar 2027-03-06"
-const to_ridge = "transferred ridge-feb 2027-02-13 ridge-feb 2027-02-14"
+const made_up = "made up on 2027-01-30"
+const to_feb = "transferred to wall-feb 2027-02-06"
+const to_mar = "transferred to wall-mar 2027-03-06"
+const to_ridge = "transferred to ridge-feb 2027-02-13 to ridge-feb 2027-02-14"
 
 // Ann's make-up day comes a week too late for her trip.
 fn too_late() -> Season { series_school([buyer("ann", ["intro", "wall-jan"])]) }
@@ -62,12 +42,12 @@ test "a trip that a make-up day is too late for is transferred, and no money mov
 
 test "a trip that can be rescued doesn't move" {
   given = Season { ..too_late(), make_up_days: [anchors_on(jan(16))] }
-  expect outline(given) == ["made up 2027-01-16, rescued"] and totals(given) == [cash(0)]
+  expect outline(given) == ["made up on 2027-01-16, rescued"] and student_totals(given) == [cash(0)]
 }
 
 test "a trip is repaid if no make-up day teaches what the later runnings need" {
   given = Season { ..too_late(), make_up_days: [] }
-  expect outline(given) == ["lost, lost"] and totals(given) == [cash(760)]
+  expect outline(given) == ["lost, lost"] and student_totals(given) == [cash(76_000)]
 }
 
 test "a trip is repaid if its policy offers no transfer, it has no series or the student declines" {
@@ -78,7 +58,7 @@ test "a trip is repaid if its policy offers no transfer, it has no series or the
     else => given.students[0].away = [feb(6), mar(6)]
   }
 
-  expect outline(given) == ["{made_up}, lost"] and totals(given) == [cash(550)]
+  expect outline(given) == ["{made_up}, lost"] and student_totals(given) == [cash(55_000)]
 }
 
 test "a running is passed over if it doesn't suit" {
@@ -91,8 +71,8 @@ test "a running is passed over if it doesn't suit" {
     else => given.courses[2].series = "ridge"
   }
 
-  expect outline(given) == ["made up {given.make_up_days[0].date}, {to_mar}"]
-  expect totals(given) == [cash(0)]
+  expect outline(given) == ["made up on {given.make_up_days[0].date}, {to_mar}"]
+  expect student_totals(given) == [cash(0)]
 }
 
 test "a running has to start after today, and after the trip's own first day" {
@@ -135,7 +115,7 @@ test "two of a student's trips aren't moved to one date" {
 test "it's the new running's prerequisites that count" {
   var given = Season { ..too_late(), make_up_days: [] }
   given.courses[3].requires = []
-  expect outline(given) == ["lost, {to_mar}"] and totals(given) == [cash(210)]
+  expect outline(given) == ["lost, {to_mar}"] and student_totals(given) == [cash(21_000)]
 }
 
 test "a booked student keeps their place, and the first listed gets the last one" {
@@ -157,14 +137,15 @@ test "a running shares its guide's limit with a make-up day" {
 }
 
 test "a trip of several days moves whole, and its days pair up in order" {
-  expect outline(thawed("ridge-jan")) == [to_ridge] and totals(thawed("ridge-jan")) == [cash(0)]
+  expect outline(thawed("ridge-jan")) == [to_ridge]
+    and student_totals(thawed("ridge-jan")) == [cash(0)]
 }
 
 test "a partly delivered trip isn't transferred" {
   var given = thawed("ridge-jan")
   given.courses[4].days[1].cancelled = none
   expect settle(given).programs[0].bookings[0].days[1].outcome == :going_ahead
-  expect totals(given) == [Repayment { credit_cents: 30_000 }]
+  expect student_totals(given) == [Repayment { credit_cents: 30_000 }]
 }
 
 test "a trip isn't transferred if a day was repaid, or has a cause that offers no transfer" {
@@ -176,38 +157,39 @@ test "a trip isn't transferred if a day was repaid, or has a cause that offers n
     given.courses[4].days[each(0, 1)].cancelled = "road"
   }
 
-  expect outline(given) == ["lost"] and totals(given) == [cash(if was_repaid { 300 } else { 600 })]
+  expect outline(given) == ["lost"]
+    and student_totals(given) == [cash(if was_repaid { 30_000 } else { 60_000 })]
 }
 
 test "a running needs room on every day, and a refusal takes up none" {
   var given = thawed("ridge-jan")
   given.courses += [running("hike", [feb(14)]), running("pitch-jan", [jan(28)])]
   given.students += [buyer("bo", ["hike"]), buyer("cy", ["hike"])]
-  expect totals(given) == [cash(600), cash(0), cash(0)]
+  expect student_totals(given) == [cash(60_000), cash(0), cash(0)]
 
   given.courses.push(running("pitch-feb", [feb(13)]))
   given.students += [buyer("di", ["pitch-jan"]), buyer("ed", ["pitch-jan"])]
   cancel(edit given, "pitch-jan")
-  expect outline(given)[3..].all(line => line == "transferred pitch-feb 2027-02-13")
+  expect outline(given)[3..].all(line => line == "transferred to pitch-feb 2027-02-13")
 }
 
 test "notice of illness gets a transfer with no penalty, and a no-show gets none" {
   var given = series_school([buyer("ann", ["wall-jan"], has: ["anchors"])])
   given.students[0].bookings[0].attendance = [absent(23, "ill")]
-  expect outline(given) == [to_feb] and totals(given) == [cash(0)]
+  expect outline(given) == [to_feb] and student_totals(given) == [cash(0)]
   expect settle(given).programs[0].bookings[0].days[0].cause()?.name() == "ill"
   given.students[0].bookings[0].attendance = [absent(23, "no-show")]
-  expect totals(given) == [Repayment { penalty_cents: 55_000 }]
+  expect student_totals(given) == [Repayment { penalty_cents: 55_000 }]
 }
 
 test "a scarce place goes to a rescue, then to a transfer, and then to any other missed module" {
   var given = series_school([buyer("di", ["intro"]), buyer("ann", ["intro", "wall-jan"])])
   expect outline(given) == ["lost", "{made_up}, {to_feb}"]
-  expect totals(given) == [cash(210), cash(0)]
+  expect student_totals(given) == [cash(21_000), cash(0)]
 
   given.students.push(buyer("bo", ["intro", "wall-feb"]))
   expect outline(given) == ["lost", "lost, lost", "{made_up}, rescued"]
-  expect totals(given) == [cash(210), cash(760), cash(0)]
+  expect student_totals(given) == [cash(21_000), cash(76_000), cash(0)]
 }
 
 test "of two transfers, the trip that starts earlier comes first" {
@@ -224,18 +206,18 @@ test "a transfer that needs two make-up days takes both or neither" {
   expect outline(given) == [made_up, "lost, lost, lost"]
 
   given.make_up_days.push(make_up("rescue", 31))
-  expect outline(given) == ["lost", "{made_up}, {to_feb}, made up 2027-01-31"]
+  expect outline(given) == ["lost", "{made_up}, {to_feb}, made up on rescue-31"]
 }
 
 test "a student who can be rescued on another day gives way to a transfer" {
   var given = too_late()
   given.students.push(buyer("bo", ["intro", "wall-mar"]))
   given.make_up_days.push(anchors_on(feb(20)))
-  expect outline(given) == ["{made_up}, {to_feb}", "made up 2027-02-20, rescued"]
+  expect outline(given) == ["{made_up}, {to_feb}", "made up on 2027-02-20, rescued"]
 
   // That's so even if someone with no trip would otherwise have had the other day.
   given.students.insert(0, buyer("di", ["intro"]))
-  expect outline(given) == ["lost", "{made_up}, {to_feb}", "made up 2027-02-20, rescued"]
+  expect outline(given) == ["lost", "{made_up}, {to_feb}", "made up on 2027-02-20, rescued"]
 }
 
 test "room with a guide goes to a rescue, then to a transfer, and then to any other missed module" {
@@ -247,9 +229,9 @@ test "room with a guide goes to a rescue, then to a transfer, and then to any ot
   expect outline(given) == ["lost", to_feb]
 
   given.students[0] = buyer("di", ["intro", "wall-mar"])
-  expect outline(given) == ["made up 2027-02-06, rescued", to_mar]
+  expect outline(given) == ["made up on 2027-02-06, rescued", to_mar]
   given.make_up_days.push(anchors_on(feb(20)))
-  expect outline(given) == ["made up 2027-02-20, rescued", to_feb]
+  expect outline(given) == ["made up on 2027-02-20, rescued", to_feb]
 }
 
 test "a student's own make-up day moves for a transfer, unless it's promised or that loses a trip" {
@@ -259,13 +241,11 @@ test "a student's own make-up day moves for a transfer, unless it's promised or 
   if step == 2 { given = recorded(given) }
   cancel(edit given, "ridge-jan")
   expect outline(given)[0] == match step {
-    0 => "made up 2027-02-20, rescued, {to_ridge}"
-    1 => "made up 2027-02-13, rescued, lost"
-    else => "made up 2027-02-13, unchanged, lost"
+    0 => "made up on 2027-02-20, rescued, {to_ridge}"
+    1 => "made up on 2027-02-13, rescued, lost"
+    else => "made up on 2027-02-13, unchanged, lost"
   }
 }
-
-fn recorded(given: Season) -> Season { record(given, settle(given)) }
 
 // Moves on to the day after `date`. Ann came to any make-up day, but not to her last booking.
 fn miss_trip(edit given: Season, date: Date) {
@@ -307,25 +287,26 @@ test "a recorded transfer holds its new place, and frees its old one" {
 test "missing a trip that was moved for a thaw has no penalty, however often it moves" {
   var second = recorded(too_late())
   miss_trip(edit second, feb(6))
-  expect outline(second) == ["{made_up}, {to_mar}"] and totals(second) == [cash(0)]
+  expect outline(second) == ["{made_up}, {to_mar}"] and student_totals(second) == [cash(0)]
   expect settle(second).programs[0].bookings[1].days[0].cause()?.name() == "thaw"
 
   var third = recorded(second)
   miss_trip(edit third, mar(6))
-  expect totals(third) == [cash(550)] and totals(recorded(third)) == [cash(0)]
+  expect student_totals(third) == [cash(55_000)] and student_totals(recorded(third)) == [cash(0)]
 
   second.students[0].away.push(mar(6))
-  expect totals(second) == [cash(550)]
+  expect student_totals(second) == [cash(55_000)]
 }
 
 test "a transferred trip can be endangered, and then repaid, rescued or transferred again" {
   var second = recorded(too_late())
   second.make_up_days[0].cancelled = "thaw"
-  expect totals(second) == [cash(760)]
+  expect student_totals(second) == [cash(76_000)]
   second.make_up_days.push(anchors_on(feb(20)))
-  expect outline(second) == ["made up 2027-02-20, {to_mar}"] and totals(second) == [cash(0)]
+  expect outline(second) == ["made up on 2027-02-20, {to_mar}"]
+    and student_totals(second) == [cash(0)]
   second.make_up_days.push(anchors_on(feb(5)))
-  expect outline(second) == ["made up 2027-02-05, rescued"]
+  expect outline(second) == ["made up on 2027-02-05, rescued"]
 }
 
 fn recorded_after_illness() -> Season {
@@ -337,7 +318,8 @@ fn recorded_after_illness() -> Season {
 test "an absence isn't carried over as a cause" {
   var second = recorded_after_illness()
   miss_trip(edit second, feb(6))
-  expect outline(second) == ["lost"] and totals(second) == [Repayment { penalty_cents: 55_000 }]
+  expect outline(second) == ["lost"]
+    and student_totals(second) == [Repayment { penalty_cents: 55_000 }]
 }
 
 test "a date of absence still isn't offered once its trip has moved" {
@@ -361,13 +343,13 @@ test "each day carries only its own cancellation" {
   )
   miss_trip(edit second, feb(missed))
   second.students[0].bookings[0].attendance.push(Attendance { date: feb(climbed), attended: true })
-  expect totals(second) == [total]
+  expect student_totals(second) == [total]
 }
 
 test "the new running's own cancellation decides whether the trip moves again" {
   var second = recorded(thawed("wall-jan"))
   cancel(edit second, "wall-feb", "road")
-  expect totals(second) == [cash(550)]
+  expect student_totals(second) == [cash(55_000)]
   second.cancellation_policies[1].offers_transfer = true
   expect recorded(second).students[0].bookings[0].findings
     == ["thaw", "road"].map(cause => Finding { date: mar(6), cause: :cancellation(cause) })
