@@ -91,6 +91,15 @@ pub fn enrol(edit thawed: Season, modules: [Text], away: [Int] = [], trip_date: 
   thawed.students.push(Student { id, away: away.map(jan), bookings })
 }
 
+// The third student is refused at first, and later moves open the places that they needed.
+pub fn tight_season() -> Season {
+  var given = thawed_school([("a", 11), ("a", 12), ("a", 13), ("b", 11), ("b", 12), ("b", 13)])
+  enrol(edit given, ["a", "b"])
+  enrol(edit given, ["a", "b"], away: [13])
+  enrol(edit given, ["a", "b"], away: [11])
+  given
+}
+
 // Gives each running a guide of its own, who takes one student.
 pub fn make_trips_private(edit season: Season) {
   for edit trip in season.courses {
