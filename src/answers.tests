@@ -2,6 +2,7 @@
 import ./climbing_days { record, settle }
 import ./money { Repayment }
 import ./season { Cents, Season }
+import ./settlement { Program, Status }
 
 // The season to start from once its settlement has been acted on.
 pub fn recorded(given: Season) -> Season { record(given, settle(given)) }
@@ -21,6 +22,10 @@ pub fn outline(given: Season) -> List<Text> {
       })
       .join(", ")
   })
+}
+
+pub fn statuses(program: Program) -> List<Status> {
+  program.bookings.map(booking => booking.status)
 }
 
 // What each student gets.
