@@ -600,24 +600,37 @@ test "a loss is only called not booked if the student booked a day that they cou
   for round in rounds_of(seed) { expect_really_not_booked(round) }
 }
 
-test "over a season of settlements, each day is delivered or repaid just once" (seed: u64) {
-  var returned = Map<(Text, Text), Int>()
-  for round in rounds_of(seed) {
-    for program in round.settled.programs {
-      for booking in program.bookings {
-        total = booking.total
-        edit so_far = returned.get_or_insert((program.student, booking.course), 0)
-        so_far += total.cash_cents + total.credit_cents + total.penalty_cents
-        delivered = booking.days.filter(
-          each_day => each_day.outcome is :attended | :going_ahead | :made_up(_)
-        )
-        expect so_far + delivered.sum(each_day => Int(each_day.price_cents)) == booking.paid_cents
+// What a booking has had back so far, and the days that it still has, add up to its payment. A
+// booking keeps its position when it's transferred.
+fn expect_every_cent_accounted_for(rounds: [Round]) {
+  var unreturned = Map<(Int, Int), Int>()
+  for round in rounds {
+    for student_at, program in round.settled.programs {
+      for at, booking in program.bookings {
+        paid = round.world.students[student_at].bookings[at].paid_cents
+        expect booking.paid_cents == paid
+
+        edit left = unreturned.get_or_insert((student_at, at), paid)
+        left -= booking.total.cash_cents + booking.total.credit_cents + booking.total.penalty_cents
+        delivered =
+          booking.days.filter(each_day => each_day.outcome is not :repaid(_) | :repaid_earlier)
+        expect left == delivered.sum(each_day => Int(each_day.price_cents))
       }
     }
 
     // Settling again, with nothing new, changes nothing.
     world = record(round.world, round.settled)
     expect settle(world).total == Repayment {} and record(world, settle(world)) == world
+    expect json.decode_strict<Season>(json.encode(world)) == world
+  }
+}
+
+test "over a season of settlements, each day is delivered or repaid just once" (seed: u64) {
+  rounds = rounds_of(seed)
+  expect_every_cent_accounted_for(rounds)
+  for round in rounds {
+    bookings = round.settled.programs.flat_map(program => program.bookings)
+    expect bookings.all(booking => booking.days.all(each_day => each_day.transfer() is none))
   }
 }
 
@@ -805,19 +818,11 @@ test "transfers cost nobody a booked day or a promised place, and change nothing
 }
 
 // A booking and its days keep their positions as they move.
-fn expect_fair_over_transfers(rounds: [Round]) {
-  var returned = Map<(Text, Int), Int>(), excused = Set<(Text, Int, Int)>()
+fn expect_cancellations_carried_over(rounds: [Round]) {
+  var excused = Set<(Text, Int, Int)>()
   for round in rounds {
-    for student_at, program in round.settled.programs {
+    for program in round.settled.programs {
       for at, booking in program.bookings {
-        total = booking.total
-        edit so_far = returned.get_or_insert((program.student, at), 0)
-        so_far += total.cash_cents + total.credit_cents + total.penalty_cents
-        delivered =
-          booking.days.filter(each_day => each_day.outcome is not :repaid(_) | :repaid_earlier)
-        expect so_far + delivered.sum(each_day => Int(each_day.price_cents))
-          == rounds[0].world.students[student_at].bookings[at].paid_cents
-
         for day_at, missed in booking.days {
           cause = missed.cause() else continue
           key = (program.student, at, day_at)
@@ -829,17 +834,15 @@ fn expect_fair_over_transfers(rounds: [Round]) {
         }
       }
     }
-
-    world = record(round.world, round.settled)
-    expect settle(world).total == Repayment {} and record(world, settle(world)) == world
-    expect json.decode_strict<Season>(json.encode(world)) == world
   }
 }
 
 test "however often a trip moves, it's repaid at most once, and keeps its cancellations" (
   seed: u64,
 ) {
-  expect_fair_over_transfers(rounds_of(seed, has_transfers: true))
+  rounds = rounds_of(seed, has_transfers: true)
+  expect_every_cent_accounted_for(rounds)
+  expect_cancellations_carried_over(rounds)
 }
 
 fn expect_right_penalties(world: Season, booking: SettledBooking) {
