@@ -44,6 +44,10 @@ def make_up(module, day, guide, places):
             "spare_places": places}
 
 
+def illness():
+    return {"cause": "ill", "offers_make_up": True, "repay_in": "credit", "penalty_percent": 25}
+
+
 def booking(course):
     return {"course": course, "paid_cents": 50_001}
 
@@ -119,8 +123,7 @@ def often_missed(module_count, course_count):
                          "attendance": [{"date": day["date"], "absent": "ill"} for day in days]})
     days = [make_up(module["id"], 10 + at, "jo", 1) for at, module in enumerate(modules)]
     season = season_of(modules, courses, days, [{"id": "ann", "bookings": bookings}])
-    season["absence_policies"] = [
-        {"cause": "ill", "offers_make_up": True, "repay_in": "credit", "penalty_percent": 25}]
+    season["absence_policies"] = [illness()]
     return season
 
 
@@ -150,65 +153,105 @@ def crowded_week(student_count, lesson_count):
     return season_of(modules, courses, days, students)
 
 
-crowd = crowded(10_000)
-settled = settle("10,000 students", crowd)
-# Students can take both modules or just the first, so no place on that one is left empty.
-places = 6 * sum(day["module"] == "anchors" for day in crowd["make_up_days"])
-assert places <= made_up_days(settled) <= 6 * len(crowd["make_up_days"])
-assert any(program["bookings"][1]["status"] == "rescued" for program in settled["programs"])
-assert run(run(crowd, "season"), "json")["total"] == {
-    "cash_cents": 0, "credit_cents": 0, "penalty_cents": 0}
+def check_crowd():
+    season = crowded(10_000)
+    settled = settle("10,000 students", season)
+    # Students can take both modules or just the first, so no place on that one is left empty.
+    places = 6 * sum(day["module"] == "anchors" for day in season["make_up_days"])
+    assert places <= made_up_days(settled) <= 6 * len(season["make_up_days"])
+    assert any(program["bookings"][1]["status"] == "rescued" for program in settled["programs"])
+    assert run(run(season, "season"), "json")["total"] == {
+        "cash_cents": 0, "credit_cents": 0, "penalty_cents": 0}
 
-crowd = crowded_series(3_000, thawed=2)
-assert transfers(settle("3,000 students who need make-up days to be transferred", crowd)) > 0
-settled = run(run(crowd, "season"), "json")
-assert transfers(settled) == 0 and not any(settled["total"].values())
+
+def check_transfers_that_need_make_up_days():
+    season = crowded_series(3_000, thawed=2)
+    assert transfers(settle("3,000 students who need make-up days to be transferred", season)) > 0
+    settled_again = run(run(season, "season"), "json")
+    assert transfers(settled_again) == 0 and not any(settled_again["total"].values())
+
 
 # Here the rescues take every place, so each lost trip is refused by hundreds of runnings.
-crowd = crowded_series(10_000, thawed=1)
-assert transfers(settle("10,000 students with no places for transfers", crowd)) == 0
+def check_transfers_with_no_places():
+    season = crowded_series(10_000, thawed=1)
+    assert transfers(settle("10,000 students with no places for transfers", season)) == 0
 
-for student in crowd["students"]:
-    student["has"] = ["anchors", "leading"]
-crowd["guides"].append({"id": "last", "group_limit": 10_000})
-crowd["courses"].append({"id": "last", "series": "wall",
-                         "days": [{"date": date(90), "guide": "last"}]})
-thawed = sum("cancelled" in course["days"][0] for course in crowd["courses"] if "series" in course)
-assert transfers(settle("10,000 students who are ready to be transferred", crowd)) == 8 * thawed
 
-settled = settle("60 missed modules", one_date_short(60))
-assert made_up_days(settled) == 59
-assert settled["programs"][0]["bookings"][1]["total"]["cash_cents"] == 50_001
+def check_transfers_of_students_who_are_ready():
+    season = crowded_series(10_000, thawed=1)
+    for student in season["students"]:
+        student["has"] = ["anchors", "leading"]
+    season["guides"].append({"id": "last", "group_limit": 10_000})
+    season["courses"].append({"id": "last", "series": "wall",
+                              "days": [{"date": date(90), "guide": "last"}]})
+    thawed = sum("cancelled" in trip["days"][0] for trip in season["courses"] if "series" in trip)
+    settled = settle("10,000 students who are ready to be transferred", season)
+    assert transfers(settled) == 8 * thawed
 
-settled = settle("20 modules missed in each of 100 courses", often_missed(20, 100))
-assert made_up_days(settled) == 20
-assert settled["programs"][0]["bookings"][-1]["status"] == "made_up"
+
+def check_many_missed_modules():
+    settled = settle("60 missed modules", one_date_short(60))
+    assert made_up_days(settled) == 59
+    assert settled["programs"][0]["bookings"][1]["total"]["cash_cents"] == 50_001
+
+
+def check_modules_that_are_often_missed():
+    settled = settle("20 modules missed in each of 100 courses", often_missed(20, 100))
+    assert made_up_days(settled) == 20
+    assert settled["programs"][0]["bookings"][-1]["status"] == "made_up"
+
 
 # A minimum makes the second course's days the dearest to miss.
-season = often_missed(20, 100)
-season["students"][0]["bookings"][1]["paid_cents"] = 60_000
-season["courses"][1]["minimum_penalty_cents"] = 2_000
-settled = settle("the same, with a minimum", season)
-assert settled["programs"][0]["bookings"][1]["status"] == "made_up"
+def check_modules_that_are_often_missed_with_a_minimum():
+    season = often_missed(20, 100)
+    season["students"][0]["bookings"][1]["paid_cents"] = 60_000
+    season["courses"][1]["minimum_penalty_cents"] = 2_000
+    settled = settle("20 modules missed in each of 100 courses, one with a minimum", season)
+    assert settled["programs"][0]["bookings"][1]["status"] == "made_up"
+
 
 # Everyone was ill for the two modules, and each course has a minimum.
-crowd = crowded(10_000)
-crowd["absence_policies"] = season["absence_policies"]
-for course in crowd["courses"]:
-    course["minimum_penalty_cents"] = 15_000
-    for day in course["days"]:
-        day.pop("cancelled", None)
-for student in crowd["students"]:
-    student["bookings"][0]["attendance"] = [{"date": date(day), "absent": "ill"} for day in (8, 9)]
-settled = settle("10,000 students with minimums", crowd)
-assert settled["total"]["penalty_cents"] == 15_000 * (30_000 - made_up_days(settled) - sum(
-    program["bookings"][1]["status"] == "rescued" for program in settled["programs"])) > 0
-assert not any(run(run(crowd, "season"), "json")["total"].values())
+def check_crowd_with_minimums():
+    season = crowded(10_000)
+    season["absence_policies"] = [illness()]
+    for course in season["courses"]:
+        course["minimum_penalty_cents"] = 15_000
+        for day in course["days"]:
+            day.pop("cancelled", None)
+    for student in season["students"]:
+        student["bookings"][0]["attendance"] = [
+            {"date": date(day), "absent": "ill"} for day in (8, 9)]
+    settled = settle("10,000 students with minimums", season)
+    rescued = sum(program["bookings"][1]["status"] == "rescued" for program in settled["programs"])
+    repaid_days = 30_000 - made_up_days(settled) - rescued
+    assert settled["total"]["penalty_cents"] == 15_000 * repaid_days > 0
+    assert not any(run(run(season, "season"), "json")["total"].values())
 
-for student_count, lesson_count in (2_000, 1), (8, 30):
+
+def check_postponing(student_count, lesson_count):
     season = crowded_week(student_count, lesson_count)
-    settled = settle(f"{student_count:,} students who postpone one lesson of {lesson_count}", season)
+    name = f"{student_count:,} students who postpone one lesson of {lesson_count}"
+    settled = settle(name, season)
     assert made_up_days(settled) == 3 * student_count and not any(settled["total"].values())
 
+
+def check_postponing_in_vain(student_count, lesson_count):
+    season = crowded_week(student_count, lesson_count)
     season["make_up_days"] = [day for day in season["make_up_days"] if day["module"] != "lesson0"]
-    assert made_up_days(settle("the same, if it can't be made up", season)) == student_count
+    name = f"{student_count:,} students who can't postpone one lesson of {lesson_count}"
+    assert made_up_days(settle(name, season)) == student_count
+
+
+# Each check builds its own season, so any of them can be run alone.
+check_crowd()
+check_transfers_that_need_make_up_days()
+check_transfers_with_no_places()
+check_transfers_of_students_who_are_ready()
+check_many_missed_modules()
+check_modules_that_are_often_missed()
+check_modules_that_are_often_missed_with_a_minimum()
+check_crowd_with_minimums()
+check_postponing(2_000, 1)
+check_postponing_in_vain(2_000, 1)
+check_postponing(8, 30)
+check_postponing_in_vain(8, 30)
