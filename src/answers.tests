@@ -1,6 +1,7 @@
 // Short ways to settle a season and read the answer, for the tests of every module.
 import ./climbing_days { record, settle }
 import ./money { Repayment }
+import ./report
 import ./season { Cents, Season }
 import ./settlement { Program, Status }
 
@@ -26,6 +27,18 @@ pub fn outline(given: Season) -> List<Text> {
 
 pub fn statuses(program: Program) -> List<Status> {
   program.bookings.map(booking => booking.status)
+}
+
+// What the report says of each day of the first student's booking of a course.
+pub fn reading(given: Season, course: Str) -> List<Text> {
+  var settled = settle(given)
+  settled.programs.truncate(1)
+  settled.programs[0].bookings.retain(booking => booking.course == course)
+  report.text_of(settled).lines().filter_map(row => {
+    if not row.starts_with("    2027-") { return none }
+    last_column = row.split_text("  ").last() else panic("the row isn't empty")
+    "{last_column.trim()}"
+  })
 }
 
 // What each student gets.

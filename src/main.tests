@@ -58,6 +58,13 @@ test "a file that can't be read exits with 2" with scenarios {
   })
 }
 
+test "a wrong option exits with 2, and prints nothing on standard output" with scenarios {
+  with_tool(() => {
+    ended = run_command("school.json --print xml")
+    expect ended.exit_code == 2 and ended.stdout == "" and ended.stderr.contains("--print")
+  })
+}
+
 test "a season without transfers is printed with none of their fields" with scenarios {
   with_tool(() => {
     printed = run_command("school.json --print {each("json", "season")}").stdout

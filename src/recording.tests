@@ -1,6 +1,6 @@
 // What a recorded refund means for days that are added later is tested through `settle` and
 // `record`.
-import ./answers { recorded }
+import ./answers { reading, recorded }
 import ./climbing_days { settle }
 import ./money { Repayment }
 import ./report
@@ -8,14 +8,18 @@ import ./samples { absent, book, book_wall, buyer, cancel, day, jan, wall_school
 import ./season { Cents, Season }
 import ./settlement { Outcome }
 
-// Ann's refund for a thawed wall has been recorded, and the wall has since gained a day on the
-// 30th.
-fn replaced_wall(paid_cents: Cents = 55_000) -> Season {
+// Ann's refund for a thawed wall has been recorded.
+fn refunded_wall(paid_cents: Cents = 55_000) -> Season {
   var given = wall_school([])
   book_wall(edit given, [])
   given.students[0].bookings[0].paid_cents = paid_cents
   cancel(edit given, "wall")
-  given = recorded(given)
+  recorded(given)
+}
+
+// The wall has since gained a day on the 30th.
+fn replaced_wall(paid_cents: Cents = 55_000) -> Season {
+  var given = refunded_wall(paid_cents)
   given.courses[0].days.push(day(30))
   given
 }
@@ -69,6 +73,24 @@ test "a student who pays again is on the added day, even after another settlemen
   if each(false, true) { given = recorded(given) }
   given.students[0].bookings[0].paid_cents = each(55_001, 110_000)
   expect outcomes(given) == [:repaid_earlier, :going_ahead]
+}
+
+test "a student who pays again needs attendance for an added day that has passed" {
+  var given = replaced_wall()
+  given.students[0].bookings[0].paid_cents = 110_000
+  given.as_of = jan(31)
+  expect (report.text_of(settle(given)) catch e { "{e}" })
+    == "student ann, course wall: 2027-01-30 has passed, and is marked neither attended nor absent"
+}
+
+test "an older season has to be recorded again before a day is added" {
+  var given = refunded_wall()
+  given.students[0].bookings[0].fully_repaid = none
+  is_recorded_again = each(false, true)
+  if is_recorded_again { given = recorded(given) }
+  given.courses[0].days.push(day(30))
+  expect reading(given, "wall")
+    == ["repaid earlier", if is_recorded_again { "repaid earlier" } else { "going ahead" }]
 }
 
 test "a second payment that's repaid closes the booking again" {

@@ -1,11 +1,11 @@
-import ./answers { recorded }
+import ./answers { reading, recorded }
 import ./climbing_days { settle }
 import ./money { Repayment }
 import ./roster { Roster }
 import ./samples {
   absent, attended, book, book_wall, cancel, day, jan, make_up, school_with, wall_school,
 }
-import ./season { Season }
+import ./season { AbsencePolicy, Season }
 
 // Describes each of Ann's days after a change: its cause, and then what she lacks for it.
 fn traced(change: fn(edit Season)) -> List<Text> {
@@ -131,4 +131,24 @@ test "an absence with a smaller percentage is passed on by a promised lesson" {
   var given = promised_late("ill")
   given.students[0].bookings[0].attendance = [absent(12, "injury")]
   expect wall_loss(given) == ("injury", less_minimum)
+}
+
+test "of two absences with one percentage, that of the first prerequisite applies" {
+  var given = wall_school([])
+  given.absence_policies[2] = AbsencePolicy {
+    cause: "work",
+    offers_make_up: true,
+    repay_in: :cash,
+    penalty_percent: 25,
+  }
+
+  book(edit given, "intro", 0, [day(9, "anchors")], [absent(9, "ill")])
+  book(edit given, "descent", 0, [day(10, "rappel")], [absent(10, "work")])
+  (first, second, expected) = each(
+    ("anchors", "rappel", "credit $400.00, penalty $150.00 (ill)"),
+    ("rappel", "anchors", "cash $400.00, penalty $150.00 (work)"),
+  )
+  book_wall(edit given, [first, second])
+  if each(false, true) { given.students[0].bookings.reverse() }
+  expect reading(given, "wall") == [expected]
 }

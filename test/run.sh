@@ -20,3 +20,9 @@ echo '{' | "$PROGRAM" > report 2> error || code=$?
 [ "$code" = 1 ]
 [ ! -s report ]
 grep -q '^climbing-days: ' error
+
+# Every write to /dev/full fails, as it would on a full disk.
+code=0
+"$PROGRAM" "$example" > /dev/full 2> error || code=$?
+[ "$code" = 3 ]
+grep -q '^climbing-days: the output is incomplete: ' error
