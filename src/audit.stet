@@ -137,7 +137,7 @@ fn agrees_with_records(
 
   // What has been delivered or repaid stays that way.
   if record.attended { return outcome is :attended }
-  if booking.repaid.has(day.date) or is_added_after_refund(booking, day) {
+  if booking.repaid.has(day.date) or is_added_after_full_repayment(booking, day) {
     return outcome is :repaid_earlier
   }
 
@@ -171,7 +171,7 @@ fn agrees_with_records(
   }
 }
 
-fn is_added_after_refund(booking: Booking, day: CourseDay) -> Bool {
+fn is_added_after_full_repayment(booking: Booking, day: CourseDay) -> Bool {
   booking.fully_repaid == true
     and not booking.repaid.has(day.date)
     and booking.repaid_prices.sum(price => Int(price.cents)) == booking.paid_cents
@@ -246,7 +246,7 @@ fn losses_of(records: Records, student: Student, program: Program) -> List<Loss>
   for booking_at, booking in student.bookings {
     for day_at, day in records.courses[booking.course].days {
       settled = program.bookings[booking_at].days[day_at]
-      if not is_added_after_refund(booking, day)
+      if not is_added_after_full_repayment(booking, day)
           and settled.outcome is not :attended | :going_ahead {
         losses.push(loss_of(records, student, booking, day, settled.cause()))
       }

@@ -109,7 +109,8 @@ pub fn settle_booking(
 ) -> SettledBooking {
   proved require are_prices_of(booking, planned.map(day => day.date), prices)
   proved require every day in planned {
-    (day.fate is :repaid_earlier) == (booking.repaid.has(day.date) or facts.is_closed(booking))
+    (day.fate is :repaid_earlier)
+      == (booking.repaid.has(day.date) or facts.is_fully_repaid(booking))
   }
 
   claim is_fair(booking, minimum, result)

@@ -112,19 +112,18 @@ pub spec fn BookedDay.can_go_ahead(self, season: Season) -> Bool {
     and @promise() is none
 }
 
-// Whether all of its days were repaid, and its payment is no more than they were worth.
-pub spec fn is_closed(booking: Booking) -> Bool {
+// season.stet explains full repayment.
+pub spec fn is_fully_repaid(booking: Booking) -> Bool {
   booking.fully_repaid == true
     and booking.paid_cents <= booking.repaid_prices.sum(price => price.cents)
 }
 
 pub spec fn BookedDay.was_repaid(self) -> Bool {
-  @booking.repaid.has(@day.date) or is_closed(@booking)
+  @booking.repaid.has(@day.date) or is_fully_repaid(@booking)
 }
 
-// A day that was added to a closed booking was never the student's.
-pub spec fn BookedDay.was_bought(self) -> Bool {
-  @booking.repaid.has(@day.date) or not is_closed(@booking)
+pub spec fn BookedDay.is_added_after_full_repayment(self) -> Bool {
+  is_fully_repaid(@booking) and not @booking.repaid.has(@day.date)
 }
 
 // A season in which a day is both repaid and promised is refused.

@@ -1,4 +1,4 @@
-// What a recorded refund means for days that are added later is tested through `settle` and
+// What a full repayment means for days that are added later is tested through `settle` and
 // `record`.
 import ./answers { reading, recorded }
 import ./climbing_days { settle }
@@ -93,7 +93,7 @@ test "an older season has to be recorded again before a day is added" {
     == ["repaid earlier", if is_recorded_again { "repaid earlier" } else { "going ahead" }]
 }
 
-test "a second payment that's repaid closes the booking again" {
+test "a booking is fully repaid again once its second payment is repaid" {
   var given = replaced_wall()
   given.students[0].bookings[0].paid_cents = 110_000
   cancel(edit given, "wall")

@@ -79,7 +79,7 @@ pub spec fn is_taken_away(lessons: [Lesson], risks: [Risk?], module: Text, deadl
 
 pub spec fn takes_away(lesson: Lesson, found: Risk?, module: Text, deadline: Date) -> Bool {
   lesson.module == module
-    and lesson.is_bought
+    and not lesson.is_added_after_full_repayment
     and ((lesson.cause is some(:cancellation(_)) and lesson.first_offered < deadline)
       or (lesson.date < deadline and found is some(risk) and risk.cause is :cancellation(_)))
 }
@@ -141,7 +141,7 @@ pub spec fn depends_on(climber: Climber, need: Need, date: Date, earlier: Lesson
 
 spec fn should_have_taught(lesson: Lesson, module: Text, deadline: Date) -> Bool {
   lesson.module == module
-    and lesson.is_bought
+    and not lesson.is_added_after_full_repayment
     and (lesson.first_offered < deadline or lesson.booked_for < deadline or lesson.date < deadline)
 }
 
@@ -512,7 +512,7 @@ fn why_lacking(module: Text, deadline: Date, lessons: [Lesson], risks: [Risk?]) 
 
 // A promise that has fallen through still counts against the school, but not against the student.
 fn was_due_before(lesson: Lesson, deadline: Date) -> Bool {
-  if not lesson.is_bought { return false }
+  if lesson.is_added_after_full_repayment { return false }
   min(lesson.booked_for, lesson.date) < deadline
     or (lesson.cause is some(:cancellation(_)) and lesson.first_offered < deadline)
 }

@@ -38,7 +38,7 @@ pub data Lesson {
   module: Text?,
   needs: List<Need>,
   minimum_penalty: Cents,  // That of its course.
-  is_bought: Bool,         // False if it was added to the course after the booking was closed.
+  is_added_after_full_repayment: Bool,
   state: State,
   cause: Cause?,  // The cancellation or absence that's on record for the course's day.
 }
@@ -58,7 +58,7 @@ pub spec fn Lesson.has_history_of(self, booked: BookedDay) -> Bool {
     and (@state is :attended and @promised_day is none) == booked.was_attended()
     and (@state is :attended and @promised_day is not none) == booked.was_made_up()
     and (@state is :repaid_earlier) == booked.was_repaid()
-    and @is_bought == booked.was_bought()
+    and @is_added_after_full_repayment == booked.is_added_after_full_repayment()
 }
 
 pub spec fn Lesson.has_place_of(self, season: Season, student: Student, booked: BookedDay) -> Bool {
@@ -292,7 +292,8 @@ fn lessons_of(
   course = find(catalog.courses, "student {student.id}", "course", booking.course)
   place = "student {student.id}, course {course.id}"
   if booking.transferred_from is some(id) { _ = find(catalog.courses, place, "course", id) }
-  added = course.days.map(day => day.date).filter(date => not booking.has_bought(date))
+  added =
+    course.days.map(day => day.date).filter(date => booking.is_added_after_full_repayment(date))
   settled_dates = booking.repaid + added + booking.promises.map(promise => promise.missed)
   check_dates(course, place, "day", booking.attendance.map(record => record.date))
   check_dates(course, place, "settled day", settled_dates)
@@ -328,8 +329,8 @@ fn lesson_of(
   record = booking.attendance.first_where(each_record => each_record.date == day.date)
     else Attendance { date: day.date }
   promise = booking.promises.first_where(each_promise => each_promise.missed == day.date)
-  is_bought = booking.has_bought(day.date)
-  is_repaid = booking.repaid.has(day.date) or not is_bought
+  is_added_after_full_repayment = booking.is_added_after_full_repayment(day.date)
+  is_repaid = booking.repaid.has(day.date) or is_added_after_full_repayment
   cause = cause_on_record(catalog, place, day, record)
   is_missed = cause is not none or is_repaid or promise is not none
   var lesson = Lesson {
@@ -343,7 +344,7 @@ fn lesson_of(
     module: day.module,
     needs: needs_of(catalog, course, day),
     minimum_penalty: course.minimum_penalty(),
-    is_bought,
+    is_added_after_full_repayment,
     state: state_of(catalog, place, day.date, record.attended, is_missed),
     cause,
   }

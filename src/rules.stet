@@ -339,7 +339,7 @@ pub spec fn Calendar.should_have_taught(
   deadline: Date,
 ) -> Bool {
   booked.day.module == module
-    and booked.was_bought()
+    and not booked.is_added_after_full_repayment()
     and if booked.is_cancelled(@season) {
       booked.was_offered_before(@season, deadline)
     } else {
@@ -371,7 +371,7 @@ pub spec fn Calendar.leads_back_to(self, entry: Entry, cause: Text, links: Int) 
       deadline = deadline_of(need, date)
       not @is_on_track_for(need.module, deadline) and any earlier in @entries {
         earlier.booked.day.module == need.module
-          and earlier.booked.was_bought()
+          and not earlier.booked.is_added_after_full_repayment()
           and earlier.booked.was_offered_before(@season, deadline)
           and @leads_back_to(earlier, cause, links - 1)
       }

@@ -89,19 +89,22 @@ pub data Booking {
   attendance: List<Attendance> = [],
   repaid: List<Date> = [],             // The course's days that an earlier settlement repaid.
   repaid_prices: List<DayPrice> = [],  // What those days were worth then, in date order.
-  // Whether those were all of its days when it was last recorded. It's optional so that any other
-  // booking is printed without it.
+  // See `is_added_after_full_repayment`. It's optional so that other bookings are printed without
+  // it.
   fully_repaid: Bool? = none,
   promises: List<Promise> = [],
   findings: List<Finding> = [],
   transferred_from: Text? = none,  // The running that an earlier settlement last moved it from.
 }
 
-// A day that's added after a full repayment isn't the student's, unless they pay again.
-pub fn Booking.has_bought(self, date: Date) -> Bool {
-  @fully_repaid != true
-    or @repaid.has(date)
-    or @paid_cents > @repaid_prices.sum(price => i128(price.cents))
+// A booking is fully repaid if `record` found all of its days repaid, and marked it `fully_repaid`,
+// and the student hasn't paid again since. Any other day that its course has was added after that
+// full repayment, and isn't the student's. It counts as repaid earlier at $0, so it takes no place,
+// teaches nothing and excuses nothing.
+pub fn Booking.is_added_after_full_repayment(self, date: Date) -> Bool {
+  @fully_repaid == true
+    and not @repaid.has(date)
+    and @paid_cents <= @repaid_prices.sum(price => i128(price.cents))
 }
 
 pub data DayPrice { date: Date, cents: Cents }
