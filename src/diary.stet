@@ -162,7 +162,7 @@ spec fn Diary.accounts_for(self, places: [Place], known: Skills) -> Bool {
 
 pub fn Diary.allow_make_up(edit self, at: Size, lesson: Lesson) {
   module = lesson.module else return
-  after: Date? = if lesson.promised_day is none { none } else { lesson.date }
+  after: Date? = if lesson.moved_to is none { none } else { lesson.date }
   @owed.push(Owed { lesson: at, module, needs: lesson.needs, after })
 }
 

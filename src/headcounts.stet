@@ -25,7 +25,7 @@ pub spec fn is_expected(lesson: Lesson, group: Group) -> Bool {
   lesson.state is :expected
     and lesson.guide == group.guide
     and lesson.date == group.date
-    and (lesson.promised_day is not none or not group.is_make_up_only)
+    and (lesson.moved_to is not none or not group.is_make_up_only)
 }
 
 pub spec fn expects(group: Group, lessons: [Lesson]) -> Bool {
@@ -81,7 +81,7 @@ pub spec fn name_their_days(lessons: [Lesson], season: Season) -> Bool {
   every lesson in lessons {
     every day: MakeUpDay {
       if facts.is_on_offer(season, day) and is_expected(lesson, group_on(day, true)) {
-        lesson.promised_day == day.id
+        lesson.moved_to == day.id
       }
     }
   }
@@ -234,7 +234,7 @@ fn add_promises(catalog: Catalog, edit counts: Map<Text, Int>, lessons: [Lesson]
         == (expects(group, lessons[..at]) or is_expected(lesson, group))
     }
 
-    id = lesson.promised_day else continue
+    id = lesson.moved_to else continue
     if lesson.state is :expected { counts[id] += 1 }
     if counts[id] > catalog.make_up_days[id].spare_places {
       fail Invalid { place: "make-up day {id}", flaw: :over_spare_places }

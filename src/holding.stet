@@ -24,7 +24,7 @@ pub spec fn strand_nothing(climber: Climber, fates: [Fate]) -> Bool {
 fn has_lost_place(lesson: Lesson, fate: Fate) -> Bool {
   lesson.state is :expected
     and fate != delivered(lesson)
-    and (lesson.promised_day is not none or new_place(fate) is none)
+    and (lesson.moved_to is not none or new_place(fate) is none)
 }
 
 fn stranded_lessons(climber: Climber, fates: [Fate]) -> List<Size> {

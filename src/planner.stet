@@ -629,7 +629,7 @@ fn fate_without_help(lesson: Lesson, found: Risk?) -> Fate {
 }
 
 fn delivered(lesson: Lesson) -> Fate {
-  if lesson.promised_day is some(id) {
+  if lesson.moved_to is some(id) {
     return :made_up(MadeUp { make_up_day: id, date: lesson.date, guide: lesson.guide, cause: none })
   }
 

@@ -259,7 +259,7 @@ fn dates_out_of_turn(lesson: Lesson) -> List<Date> {
 // Only a cancellation excuses a promise that fell through.
 fn excuses(cause: Cause, lesson: Lesson) -> Bool {
   :absence(policy) = cause else return cause is :cancellation(_)
-  lesson.promised_day is not none
+  lesson.moved_to is not none
     and lesson.cause is some(own)
     and policy.penalty_percent < own.penalty_percent()
 }

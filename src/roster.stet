@@ -25,14 +25,14 @@ pub data Climber {
   away: Set<Date>,        // The dates that they can't come, including those of their absences.
 }
 
-// One day of one booking. If a make-up place has been promised for it, then `date`, `guide` and
-// `state` are about that make-up day.
+// One day of one booking. While a promise stands, `date`, `guide` and `state` are about the
+// promised make-up day.
 pub data Lesson {
   course: Text,
   booked_for: Date,
   first_offered: Date,  // The earliest date that it was ever booked or promised for.
-  promised_day: Text?,
-  promised_for: Date?,  // The date of its promise, even one that has fallen through.
+  promised_for: Date?,  // The date of its promise, whether that stands or has fallen through.
+  moved_to: Text?,      // The id of its promised make-up day, only while that promise stands.
   date: Date,
   guide: Text,
   module: Text?,
@@ -40,7 +40,10 @@ pub data Lesson {
   minimum_penalty: Cents,  // That of its course.
   is_added_after_full_repayment: Bool,
   state: State,
-  cause: Cause?,  // The cancellation or absence that's on record for the course's day.
+  // The lesson's own cause, as opposed to one that a missing prerequisite passes on. In a Roster,
+  // it's the kindest that's on record for the course's day, its promised day or in its findings.
+  // `risk.trace_risks` works on a copy, in which a promised lesson's excuse takes its place.
+  cause: Cause?,
 }
 
 pub type State = attended | expected | missed | repaid_earlier
@@ -55,8 +58,8 @@ pub spec fn Lesson.has_history_of(self, booked: BookedDay) -> Bool {
   @booked_for == booked.day.date
     and @module == booked.day.module
     and @minimum_penalty == booked.minimum()
-    and (@state is :attended and @promised_day is none) == booked.was_attended()
-    and (@state is :attended and @promised_day is not none) == booked.was_made_up()
+    and (@state is :attended and @moved_to is none) == booked.was_attended()
+    and (@state is :attended and @moved_to is not none) == booked.was_made_up()
     and (@state is :repaid_earlier) == booked.was_repaid()
     and @is_added_after_full_repayment == booked.is_added_after_full_repayment()
 }
@@ -65,7 +68,7 @@ pub spec fn Lesson.has_place_of(self, season: Season, student: Student, booked: 
   moved = booked.moved_to(season, student)
   @date == booked.due_on(season, student)
     and @guide == (moved?.guide else booked.day.guide)
-    and @promised_day == moved?.id
+    and @moved_to == moved?.id
     and @promised_for == booked.promised_day(season)?.date
     and @needs == facts.needs_of(season, booked.course, booked.day)
 }
@@ -337,8 +340,8 @@ fn lesson_of(
     course: course.id,
     booked_for: day.date,
     first_offered: day.date,
-    promised_day: none,
     promised_for: none,
+    moved_to: none,
     date: day.date,
     guide: day.guide,
     module: day.module,
@@ -426,7 +429,7 @@ fn Lesson.follow(edit self, promise: Promise, catalog: Catalog, place: Str, away
   is_missed = day.cancelled is not none or not is_coming
   @state = state_of(catalog, place, day.date, promise.attended == true, is_missed)
   if is_missed { return }
-  @promised_day = day.id
+  @moved_to = day.id
   @date = day.date
   @guide = day.guide
 }

@@ -300,7 +300,7 @@ fn Seating.leave(edit self, offers: Offers, groups: Set<Group>) {
 
 // A promised place takes up one of its make-up day's spare places, as well as room with its guide.
 pub fn group_of(lesson: Lesson) -> Group {
-  Group { guide: lesson.guide, date: lesson.date, is_make_up_only: lesson.promised_day is not none }
+  Group { guide: lesson.guide, date: lesson.date, is_make_up_only: lesson.moved_to is not none }
 }
 
 fn Seating.has_room(self, offers: Offers, group: Group) -> Bool {
