@@ -15,7 +15,8 @@ pub data Gap { module: Text, cause: Cause }
 pub data Risk {
   cause: Cause,
   gaps: List<Gap>,
-  is_unbooked: Bool,  // Whether a prerequisite that was never booked has a part, however far back.
+  // The answer of `has_unbooked_part`, kept for the later days that need this one.
+  is_unbooked: Bool,
 }
 
 pub spec fn are_traced(climber: Climber, risks: [Risk?]) -> Bool {
@@ -158,7 +159,8 @@ spec fn have_true_causes(lessons: [Lesson], risks: [Risk?]) -> Bool {
 //
 // One pass in date order can't see all that a promise does. One that fell through can depend on
 // later days, and one that stands can put its lesson after the days that needed it. So such a
-// lesson takes the cause behind it as its own, and the days are traced again.
+// lesson takes the cause behind it, its excuse, as its own. That's done in a copy of the climber,
+// whose days are then traced again.
 pub fn trace_risks(climber: Climber) -> List<Risk?> {
   claim are_traced(climber, result) and are_promises_traced(climber, result)
   claim are_fairly_blamed(climber, result)
@@ -256,12 +258,17 @@ fn dates_out_of_turn(lesson: Lesson) -> List<Date> {
   if lesson.promised_for is some(date) and date != lesson.date { [date] } else { [] }
 }
 
-// Only a cancellation excuses a promise that fell through.
+// Whether the cause of a gap should become the lesson's own. A cancellation always should. An
+// absence should if the promise still stands, and its percentage is smaller than the lesson's own
+// cause's. "Not booked" never does, since `has_unbooked_part` looks behind a promise for that.
 fn excuses(cause: Cause, lesson: Lesson) -> Bool {
-  :absence(policy) = cause else return cause is :cancellation(_)
-  lesson.moved_to is not none
-    and lesson.cause is some(own)
-    and policy.penalty_percent < own.penalty_percent()
+  match cause {
+    :cancellation(_) => true
+    :absence(policy) => lesson.moved_to is not none
+      and lesson.cause is some(own)
+      and policy.penalty_percent < own.penalty_percent()
+    :not_booked => false
+  }
 }
 
 // What the student will have if no make-up day is arranged.
@@ -391,66 +398,62 @@ fn trace_lesson(climber: Climber, risks: [Risk?], learned: Skills, lesson: Lesso
 
   if lesson.state is :attended { return none }
   gaps = gaps_of(lesson.needs, lesson.date, learned, climber.lessons, risks)
+  if lesson.state is :expected and gaps.is_empty() { return none }
   prove every gap in gaps { is_fairly_blamed(climber, lesson, gap.cause) } by {
     gaps_blame_fairly(climber, risks, learned, lesson, lesson.date, gap.cause)
   }
 
-  risk_of(lesson, gaps, follows_unbooked(lesson, learned, climber.lessons, risks))
-}
-
-// Whether the student lacks a module because they never booked what its own lesson needed.
-fn follows_unbooked(lesson: Lesson, learned: Skills, lessons: [Lesson], risks: [Risk?]) -> Bool {
-  proved require have_true_causes(lessons, risks)
-
-  var wanted = copy lesson.needs, seen = Set<Size>()
-  while wanted.pop() is some(need) {
-    deadline = need.deadline(lesson.date)
-    if learned.has(need.module, deadline) { continue }
-    if why_lacking(need.module, deadline, lessons, risks) is :not_booked { return true }
-    for at, earlier in lessons {
-      if earlier.module != need.module or not was_due_before(earlier, deadline) { continue }
-      if risks[at] is some(found) and found.is_unbooked { return true }
-
-      // One that has been moved past the deadline isn't traced yet.
-      if earlier.booked_for < deadline <= earlier.date and seen.add(at) {
-        wanted.append(earlier.needs_on(earlier.booked_for))
-      }
-    }
-  }
-
-  false
-}
-
-// The school's cancellation is the cause whenever it has any part in the loss. That includes an
-// absence from a day which the student couldn't have joined anyway.
-fn risk_of(lesson: Lesson, take gaps: List<Gap>, is_after_unbooked: Bool) -> Risk? {
-  claim (result is none) == (lesson.state is :expected and (old gaps).is_empty())
-  claim if result is some(risk)
-      and (lesson.cause is some(:cancellation(_))
-        or (old gaps).any(gap => gap.cause is :cancellation(_))) {
-    risk.cause is :cancellation(_)
-  }
-
-  claim if result is some(risk) {
-    if lesson.cause is some(:cancellation(_)) {
-      lesson.cause == risk.cause
-    } else {
-      lesson.cause == risk.cause
-        or risk.cause is :not_booked
-        or any gap in old gaps { gap.cause == risk.cause }
-    }
-  }
-
-  if lesson.state is :expected and gaps.is_empty() { return none }
-  var found = lesson.cause
-  for gap in gaps { found = kinder(found, gap.cause) }
-  var cause = found else :not_booked
-  is_unbooked =
-    is_after_unbooked or cause is :not_booked or gaps.any(gap => gap.cause is :not_booked)
+  var cause = kindest_cause(lesson, gaps)
+  is_unbooked = has_unbooked_part(lesson, cause, learned, climber.lessons, risks)
 
   // With a minimum even an absence at 0% has a penalty, so it gives way as any other would.
   if is_unbooked and cause is :absence(_) and lesson.minimum_penalty > 0 { cause = :not_booked }
   Risk { cause, gaps, is_unbooked }
+}
+
+// The school's cancellation is the cause whenever it has any part in the loss. That includes an
+// absence from a day which the student couldn't have joined anyway. On a tie, the lesson's own
+// cause comes first, and then its gaps in the order of its prerequisites.
+fn kindest_cause(lesson: Lesson, gaps: [Gap]) -> Cause {
+  claim if lesson.cause is some(:cancellation(_))
+      or gaps.any(gap => gap.cause is :cancellation(_)) {
+    result is :cancellation(_)
+  }
+
+  claim if lesson.cause is some(:cancellation(_)) {
+    lesson.cause == result
+  } else {
+    lesson.cause == result or result is :not_booked or any gap in gaps { gap.cause == result }
+  }
+
+  var found = lesson.cause
+  for gap in gaps { found = kinder(found, gap.cause) }
+  found else :not_booked
+}
+
+// Whether a prerequisite that was never booked has a part in the loss, however far back.
+fn has_unbooked_part(
+  lesson: Lesson,
+  cause: Cause,
+  learned: Skills,
+  lessons: [Lesson],
+  risks: [Risk?],
+) -> Bool {
+  proved require have_true_causes(lessons, risks)
+
+  if cause is :not_booked { return true }
+  var wanted = copy lesson.needs, seen = Set<Size>()
+  while wanted.pop() is some(need) {
+    deadline = need.deadline(lesson.date)
+    if learned.has(need.module, deadline) { continue }
+    lack = why_lacking(need.module, deadline, lessons, risks)
+    if lack.is_unbooked { return true }
+    for at in lack.moved_later {
+      if seen.add(at) { wanted.append(lessons[at].needs_on(lessons[at].booked_for)) }
+    }
+  }
+
+  false
 }
 
 fn gaps_of(
@@ -480,7 +483,7 @@ fn gaps_of(
     if not learned.has(need.module, deadline) {
       gaps.push(Gap {
         module: need.module,
-        cause: why_lacking(need.module, deadline, lessons, risks),
+        cause: why_lacking(need.module, deadline, lessons, risks).cause,
       })
     }
   }
@@ -488,26 +491,37 @@ fn gaps_of(
   gaps
 }
 
-// Passes on the cause of the lessons that should have taught the module in time.
-fn why_lacking(module: Text, deadline: Date, lessons: [Lesson], risks: [Risk?]) -> Cause {
-  proved require have_true_causes(lessons, risks)
-  claim is_on_record(lessons, result)
-  claim result is :not_booked or is_passed_on(lessons, risks, module, deadline, result)
-  claim if is_taken_away(lessons, risks, module, deadline) { result is :cancellation(_) }
+// What's passed on by the lessons that should have taught a module in time.
+data Lack {
+  cause: Cause,
+  is_unbooked: Bool,
+  // Those that a promise has moved past the deadline. Whatever they lacked on their booked dates is
+  // missing from `is_unbooked`.
+  moved_later: List<Size>,
+}
 
-  var found: Cause? = none
+// Lessons are traced in the order of their current dates, so one that's now after the deadline may
+// have no risk yet. It passes on its own cause instead, which `trace_risks` keeps up to date.
+fn why_lacking(module: Text, deadline: Date, lessons: [Lesson], risks: [Risk?]) -> Lack {
+  proved require have_true_causes(lessons, risks)
+  claim is_on_record(lessons, result.cause)
+  claim result.cause is :not_booked or is_passed_on(lessons, risks, module, deadline, result.cause)
+  claim if is_taken_away(lessons, risks, module, deadline) { result.cause is :cancellation(_) }
+
+  var found: Cause? = none, is_unbooked = false, moved_later = List<Size>()
   for at, lesson in lessons {
     invariant found is some(:cancellation(_))
       or every done in 0..at { not takes_away(lessons[done], risks[done], module, deadline) }
 
     if lesson.module != module or not was_due_before(lesson, deadline) { continue }
-
-    // One that has been moved past the deadline isn't traced yet.
-    cause = risks[at]?.cause else lesson.cause
-    if cause is some(known) { found = kinder(found, known) }
+    passed_on = risks[at]?.cause else lesson.cause
+    if passed_on is some(known) { found = kinder(found, known) }
+    if risks[at] is some(traced) and traced.is_unbooked { is_unbooked = true }
+    if lesson.booked_for < deadline <= lesson.date { moved_later.push(at) }
   }
 
-  found else :not_booked
+  cause = found else :not_booked
+  Lack { cause, is_unbooked: is_unbooked or cause is :not_booked, moved_later }
 }
 
 // A promise that has fallen through still counts against the school, but not against the student.
