@@ -1,23 +1,11 @@
 // Turns what becomes of each booked day into money.
 import time { Date }
-import ./cause { Cause }
 import ./facts
+import ./fates { Fate }
 import ./money { Repayment }
 import ./risk { Gap }
 import ./season { Booking, Cents, DayPrice }
-import ./settlement { MadeUp, Outcome, Repaid, SettledBooking, SettledDay, Status, Transferred }
-
-pub type Fate =
-  | attended
-  | going_ahead
-  | made_up(MadeUp)
-  | transferred(Transferred)
-  | given_up(Cause)
-  | repaid_earlier
-
-pub fn Fate.offers_make_up(self) -> Bool { self is :given_up(cause) and cause.offers_make_up() }
-
-pub fn Fate.offers_transfer(self) -> Bool { self is :given_up(cause) and cause.offers_transfer() }
+import ./settlement { Outcome, Repaid, SettledBooking, SettledDay, Status }
 
 pub data PlannedDay { date: Date, module: Text?, gaps: List<Gap>, fate: Fate }
 

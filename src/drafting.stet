@@ -2,10 +2,11 @@
 part proofs/drafting
 
 import time { Date }
-import ./billing { Fate, PlannedDay }
+import ./billing { PlannedDay }
 import ./catalog { Catalog }
 import ./diary { Offers }
 import ./facts { Chain, Group }
+import ./fates { Fate, is_taught, is_to_come, taken_on }
 import ./invalid { Invalid }
 import ./money
 import ./planner

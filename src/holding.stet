@@ -31,7 +31,7 @@ fn stranded_lessons(climber: Climber, fates: [Fate]) -> List<Size> {
   require fates.size == climber.lessons.size
   claim if result.is_empty() { strand_nothing(climber, fates) }
 
-  learned = priority.skills_with(climber, fates)
+  learned = skills_with(climber, fates)
   var stranded = List<Size>()
   for at, lesson in climber.lessons {
     invariant if stranded.is_empty() {

@@ -7,11 +7,12 @@
 part holding, postponing, transferring, proofs/planner, proofs/groups, proofs/transferring
 
 import time { Date }
-import ./billing { Fate }
 import ./catalog { Catalog }
-import ./cause { Cause }
 import ./diary { Diary, Offers, Owed, Place, is_too_late }
 import ./facts { Group, group_on }
+import ./fates {
+  Fate, delivered, is_taught, is_to_come, keep_causes, new_place, skills_with, taken_on,
+}
 import ./headcounts { expected_in, expects, is_expected }
 import ./priority { Rank }
 import ./risk { Risk }
@@ -41,28 +42,6 @@ pub spec fn are_possible(climber: Climber, risks: [Risk?], fates: [Fate]) -> Boo
   risks.size == climber.lessons.size
     and fates.size == climber.lessons.size
     and every at, lesson in climber.lessons { is_possible(lesson, risks[at], fates[at]) }
-}
-
-// The make-up place that this settlement gives, as opposed to one that was promised.
-pub fn new_place(fate: Fate) -> MadeUp? {
-  if fate is :made_up(made_up) and made_up.cause is not none { made_up } else { none }
-}
-
-pub spec fn is_to_come(lesson: Lesson, fate: Fate) -> Bool {
-  (lesson.state is :expected and fate == delivered(lesson)) or new_place(fate) is not none
-}
-
-pub fn taken_on(lesson: Lesson, fate: Fate) -> Date? {
-  if fate == delivered(lesson) { lesson.date } else { new_place(fate)?.date }
-}
-
-pub spec fn is_taught(climber: Climber, fates: [Fate], module: Text, deadline: Date) -> Bool {
-  climber.student.has.has(module) or any at, lesson in climber.lessons {
-    lesson.module == module
-      and at < fates.size
-      and taken_on(lesson, fates[at]) is some(date)
-      and date < deadline
-  }
 }
 
 pub spec fn are_safe(climber: Climber, fates: [Fate], open_days: [MakeUpDay]) -> Bool {
@@ -147,18 +126,6 @@ pub spec fn move_whole(season: Season, student: Student, fates: [Fate]) -> Bool 
       }
     }
   }
-}
-
-// A day that's given up may gain a make-up place or lose one, but its cause stays the same.
-// No other day changes.
-pub spec fn keep_causes(before: [Fate], after: [Fate]) -> Bool {
-  after.size == before.size and every at, fate in after {
-    cause_of(fate) == cause_of(before[at]) and (fate == before[at] or cause_of(fate) is not none)
-  }
-}
-
-pub spec fn cause_of(fate: Fate) -> Cause? {
-  if fate is :given_up(cause) { cause } else { new_place(fate)?.cause }
 }
 
 pub spec fn joins(group: Group, climber: Climber, fates: [Fate]) -> Bool {
@@ -626,14 +593,6 @@ fn fates_without_help(climber: Climber, risks: [Risk?]) -> List<Fate> {
 fn fate_without_help(lesson: Lesson, found: Risk?) -> Fate {
   if lesson.state is :repaid_earlier { return :repaid_earlier }
   if found is some(traced) { :given_up(traced.cause) } else { delivered(lesson) }
-}
-
-fn delivered(lesson: Lesson) -> Fate {
-  if lesson.moved_to is some(id) {
-    return :made_up(MadeUp { make_up_day: id, date: lesson.date, guide: lesson.guide, cause: none })
-  }
-
-  if lesson.state is :attended { :attended } else { :going_ahead }
 }
 
 // On one date, the student who's listed first comes first.

@@ -347,7 +347,7 @@ fn postpone(edit diary: Diary, edit fates: List<Fate>, climber: Climber, risks: 
 
   fates[at] = :given_up(risks[at]?.cause else never)
   _ = diary.booked.swap_remove(climber.lessons[at].date)
-  diary.skills = priority.skills_with(climber, fates)
+  diary.skills = skills_with(climber, fates)
   diary.needs.retain(need => need.before is none)
   diary.add_needs(needs_of_kept(climber, fates))
   diary.allow_make_up(at, climber.lessons[at])

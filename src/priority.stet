@@ -1,14 +1,13 @@
 // Decides which day a make-up day stands for, when a student has missed its module more than once.
 import time { Date }
-import ./billing { Fate }
 import ./facts { Group }
+import ./fates { Fate, is_taught, keep_causes, new_place, skills_with }
 import ./money
-import ./planner { are_possible, are_safe, is_taught, joins, new_place, taken_on }
+import ./planner { are_possible, are_safe, joins }
 import ./risk { Risk }
 import ./roster { Climber, Lesson }
 import ./season { Cents, MakeUpDay }
 import ./settlement { MadeUp }
-import ./skills { Skills }
 
 // The lesson with the lowest rank comes first. That's the one with the largest penalty, then the
 // earliest, and then that of the booking that's listed first.
@@ -130,25 +129,9 @@ fn next_swap(climber: Climber, ranks: [Rank], fates: [Fate]) -> (Int, Int)? {
   none
 }
 
-pub fn skills_with(climber: Climber, fates: [Fate]) -> Skills {
-  proved require fates.size == climber.lessons.size
-  claim every module: Text {
-    every deadline: Date {
-      result.has(module, deadline) == is_taught(climber, fates, module, deadline)
-    }
-  }
-
-  var learned = Skills.new(climber.student.has)
-  for at, lesson in climber.lessons {
-    if taken_on(lesson, fates[at]) is some(date) { learned.learn(lesson.module, date) }
-  }
-
-  learned
-}
-
 // All that the planner proves of the first fates holds of the second too.
 pub spec fn are_equivalent(climber: Climber, before: [Fate], after: [Fate]) -> Bool {
-  planner.keep_causes(before, after)
+  keep_causes(before, after)
     and every module: Text {
       every deadline: Date {
         is_taught(climber, after, module, deadline) == is_taught(climber, before, module, deadline)

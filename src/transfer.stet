@@ -1,8 +1,8 @@
 // A booked trip, and its move to a later running of its series.
 import time { Date }
-import ./billing { Fate }
 import ./catalog { Catalog, is_in_order }
 import ./facts { Group }
+import ./fates { Fate }
 import ./season { Course, CourseDay, Season, Student }
 import ./skills { Need }
 

@@ -94,14 +94,13 @@ proof fn dates_agree(work: Work) {
       entry.settled.outcome == :transferred(moved)
     } else {
       entry.settled.outcome is not :transferred(_)
-        and entry.climbed_on() == planner.taken_on(work.climber.lessons[at], work.fates[at])
+        and entry.climbed_on() == taken_on(work.climber.lessons[at], work.fates[at])
     }
   }
 
   claim every at, entry in work.calendar.entries {
     (work.calendar.to_come(entry) is not none)
-      == (planner.is_to_come(work.climber.lessons[at], work.fates[at])
-        or work.fates[at] is :transferred(_))
+      == (is_to_come(work.climber.lessons[at], work.fates[at]) or work.fates[at] is :transferred(_))
   }
 
   prove planner.use_open_days(work.climber, work.fates, work.open_days)
@@ -116,7 +115,7 @@ proof fn prerequisites_are_kept(work: Work) {
   prove planner.are_on_separate_dates(work.climber, work.fates)
   prove every module: Text {
     every deadline: Date {
-      if planner.is_taught(work.climber, work.fates, module, deadline) {
+      if is_taught(work.climber, work.fates, module, deadline) {
         work.calendar.has_before(module, deadline)
       }
     }
@@ -143,7 +142,7 @@ proof fn right_days_are_made_up(work: Work, prices: [Cents], ranks: [Rank]) {
   prove every module: Text {
     every deadline: Date {
       if work.calendar.has_before(module, deadline) {
-        planner.is_taught(work.climber, work.fates, module, deadline)
+        is_taught(work.climber, work.fates, module, deadline)
       }
     }
   }
@@ -210,7 +209,7 @@ proof fn days_in_reach_are_kept(work: Work) {
   prove every module: Text {
     every deadline: Date {
       if work.calendar.has_before(module, deadline) {
-        planner.is_taught(work.climber, work.fates, module, deadline)
+        is_taught(work.climber, work.fates, module, deadline)
       }
     }
   }
