@@ -155,19 +155,3 @@ fn move_trip(
 
   false
 }
-
-// Old and new days pair up in order.
-fn with_transfers(fates: [Fate], transfers: [Transfer]) -> List<Fate> {
-  claim are_transferred(fates, result, transfers)
-
-  List.filled_by(fates.size, at => {
-    given = transfer_of(transfers, at) else return fates[at]
-    day = given.running.days[at - given.trip.first_lesson]
-    :given_up(cause) = fates[at] else panic("only a trip that's wholly lost is transferred")
-    :transferred(Transferred { course: given.running.id, date: day.date, guide: day.guide, cause })
-  })
-}
-
-fn transfer_of(transfers: [Transfer], lesson: Int) -> Transfer? {
-  transfers.first_where(given => given.trip.has_lesson(lesson))
-}
