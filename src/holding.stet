@@ -64,21 +64,16 @@ fn stranded_cases(climbers: [Climber], fates: [List<Fate>]) -> List<Case> {
 }
 
 // The same, if the sharing stopped here.
-fn stranded_in(
-  seating: Seating,
-  fates: [List<Fate>],
-  offers: Offers,
-  roster: Roster,
-) -> List<Case> {
-  proved require is_in_step(seating, fates, offers, roster)
-  proved require every own in fates { has_no_new_place(own) }
+fn Sharing.stranded(self, problem: Problem) -> List<Case> {
+  proved require @is_consistent(problem)
 
-  placed = List.filled_by(fates.size, at => {
-    diary = seating.diaries[at]
-    with_places(roster.climbers[at], fates[at], diary.ranks, diary, seating.places[at], offers)
+  climbers = problem.roster.climbers
+  placed = List.filled_by(@fates.size, at => {
+    diary = @seating.diaries[at]
+    with_places(climbers[at], @fates[at], diary.ranks, diary, @seating.places[at], problem.offers)
   })
 
-  stranded_cases(roster.climbers, placed)
+  stranded_cases(climbers, placed)
 }
 
 fn longer_hold(hold: Hold?) -> Hold {
@@ -90,27 +85,24 @@ fn longer_hold(hold: Hold?) -> Hold {
 }
 
 // Frees the places that were held in vain, and returns whether there were any.
-fn end_holds(
-  edit seating: Seating,
-  fates: [List<Fate>],
-  offers: Offers,
-  roster: Roster,
-  holds: Map<Case, Hold>,
-) -> Bool {
-  proved require is_in_step(seating, fates, offers, roster)
-  claim is_in_step(seating, fates, offers, roster)
-  claim invents_no_room(old seating, seating, offers, roster.climbers)
+fn Sharing.end_holds(edit self, problem: Problem, holds: Map<Case, Hold>) -> Bool {
+  proved require @is_consistent(problem)
+  claim @follows_from(old self, problem)
 
   var has_freed = false
   for case, hold in holds {
-    lesson = roster.climbers[case.student].lessons[case.lesson]
+    invariant @follows_from(old self, problem)
+
+    lesson = problem.roster.climbers[case.student].lessons[case.lesson]
     if hold is :until_leftovers_are_shared
-        and has_lost_place(lesson, fates[case.student][case.lesson])
-        and seating.diaries[case.student].booked.has(lesson.date) {
-      spec before = seating
-      seating.withdraw(offers, case.student, lesson)
-      proof decisions_invent_no_room(before, seating, offers, roster.climbers, case)
-      proof withdrawals_keep_step(before, seating, fates, offers, roster, case)
+        and has_lost_place(lesson, @fates[case.student][case.lesson])
+        and @seating.diaries[case.student].booked.has(lesson.date) {
+      spec before = self
+      @seating.withdraw(problem.offers, case.student, lesson)
+      proof withdrawals_stay_consistent(before, @seating, problem, case)
+      proof decisions_invent_no_room(
+        before.seating, @seating, problem.offers, problem.roster.climbers, case,
+      )
       has_freed = true
     }
   }

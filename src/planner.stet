@@ -27,6 +27,25 @@ import ./transfer { Transfer, Trip, bookings_are_apart, trips_of }
 // A lesson that's missed or endangered, by its student's position and its own.
 data Case { student: Size, lesson: Size }
 
+// What every stage reads, and none changes.
+type Problem {
+  roster: read Roster,
+  offers: read Offers,
+  risks: [List<Risk?>],  // For each lesson of each student.
+  ranks: [List<Rank>],   // The same.
+  cases: List<Case>,     // In date order.
+}
+  claim can_be_planned(@roster, @offers, @risks, @ranks)
+  claim are_distinct(@cases) and every case in @cases { case.is_at_risk(@roster.climbers, @risks) }
+
+// What the stages have decided so far. Its fates only say which lessons are kept on their dates,
+// and why the others aren't. Places and transfers are still in the seating, where they can move.
+data Sharing {
+  seating: Seating,
+  fates: List<List<Fate>>,
+  trips: List<LostTrip> = [],  // Those to transfer. There are none until that stage begins.
+}
+
 // Returns the fate of each lesson of each student. `risks` and `ranks` have the same shape.
 pub fn plan(
   roster: Roster,
@@ -38,62 +57,70 @@ pub fn plan(
   claim can_be_followed(roster, offers, risks, ranks, result) and overfill_no_group(roster, result)
   claim every at, climber in roster.climbers { strand_nothing(climber, result[at]) }
 
+  problem = Problem { roster, offers, risks, ranks, cases: cases_by_date(roster.climbers, risks) }
   var holds = Map<Case, Hold>()
   loop {
-    fates = share_places(roster, offers, risks, ranks, holds)
+    fates = share_places(problem, holds)
     stranded = stranded_cases(roster.climbers, fates)
     if stranded.is_empty() { return fates }
     for case in stranded { holds[case] = longer_hold(holds.get(case)) }
   }
 }
 
-fn share_places(
-  roster: Roster,
-  offers: Offers,
-  risks: [List<Risk?>],
-  ranks: [List<Rank>],
-  holds: Map<Case, Hold>,
-) -> List<List<Fate>> {
-  proved require can_be_planned(roster, offers, risks, ranks)
-  claim can_be_followed(roster, offers, risks, ranks, result) and overfill_no_group(roster, result)
+fn share_places(problem: Problem, holds: Map<Case, Hold>) -> List<List<Fate>> {
+  spec roster = problem.roster
+  spec offers = problem.offers
 
-  climbers = roster.climbers
-  var fates = List.filled_by(risks.size, at => fates_without_help(climbers[at], risks[at]))
-  var seating = Seating.new(
+  claim can_be_followed(roster, offers, problem.risks, problem.ranks, result)
+    and overfill_no_group(roster, result)
+
+  var sharing = Sharing.new(problem)
+  spec first = sharing.seating
+  sharing.rescue_endangered(problem, holds)
+  sharing.share_leftovers(problem)
+  sharing.retry_losses(problem, down_to: :leftovers)
+  if sharing.end_holds(problem, holds) {
+    // Everyone's booked days have first call on the places that were freed. One pass would let an
+    // earlier leftover take them.
+    sharing.retry_losses(problem, down_to: :rescues)
+    sharing.retry_losses(problem, down_to: :leftovers)
+  }
+
+  // If anyone is stranded, the rest is skipped, and `plan` starts again with a hold for them. So
+  // each of these stages starts from just what the ones before it would have given alone.
+  if sharing.stranded(problem).is_empty() { sharing.save_bookings(problem) }
+  sharing.trips = lost_trips(problem.roster, sharing.fates)
+  if not sharing.trips.is_empty() and sharing.stranded(problem).is_empty() {
+    sharing.transfer_lost_trips(problem)
+  }
+
+  fates = sharing.revised_fates(problem)
+  proof every_group_has_room(Planning { roster, offers, first, last: sharing.seating, fates })
+  fates
+}
+
+// Nobody has a new place yet, and each endangered lesson still has its date and its room.
+fn Sharing.new(problem: Problem) -> Sharing {
+  claim result.is_consistent(problem)
+  claim every diary in result.seating.diaries { diary.transfers.is_empty() }
+  claim has_real_capacity(result.seating, problem.offers, problem.roster)
+  claim every case in problem.cases {
+    case.is_waiting(result.seating.diaries, problem.roster.climbers, result.fates)
+  }
+
+  Problem { roster, offers, risks, ranks, .. } = problem
+  fates = List.filled_by(risks.size, at => fates_without_help(roster.climbers[at], risks[at]))
+  seating = Seating.new(
     diaries: List.filled_by(
       risks.size,
-      at => diary_of(climbers[at], risks[at], ranks[at], fates[at]),
+      at => diary_of(roster.climbers[at], risks[at], ranks[at], fates[at]),
     ),
     rooms: offers.days.map(day => roster.room_on(day)),
     trip_rooms: roster.trip_rooms(),
   )
-  cases = cases_by_date(climbers, fates)
 
-  spec first = seating
-  proof first_capacity_is_real(first, offers, roster)
-  rescue_endangered(edit seating, edit fates, offers, climbers, cases, holds)
-  share_leftovers(edit seating, fates, offers, climbers, cases)
-  prove await_places(climbers, risks, fates)
-  retry_losses(edit seating, edit fates, offers, roster, cases, trips: [], with_leftovers: true)
-  if end_holds(edit seating, fates, offers, roster, holds) {
-    retry_losses(edit seating, edit fates, offers, roster, cases, trips: [], with_leftovers: false)
-    retry_losses(edit seating, edit fates, offers, roster, cases, trips: [], with_leftovers: true)
-  }
-
-  // Each stage waits for the holds that the one before needs, so that it starts from what that
-  // stage would have given alone.
-  if stranded_in(seating, fates, offers, roster).is_empty() {
-    save_bookings(edit seating, edit fates, offers, roster, risks, cases, trips: [])
-  }
-
-  trips = lost_trips(roster, fates)
-  if not trips.is_empty() and stranded_in(seating, fates, offers, roster).is_empty() {
-    transfer_lost_trips(edit seating, edit fates, offers, roster, risks, cases, trips)
-  }
-
-  revised = revise_all(seating, fates, offers, roster, proof_only(risks), ranks)
-  proof every_group_has_room(Sharing { roster, offers, first, last: seating, fates: revised })
-  revised
+  proof first_capacity_is_real(seating, offers, roster)
+  Sharing { seating, fates }
 }
 
 fn fates_without_help(climber: Climber, risks: [Risk?]) -> List<Fate> {
@@ -111,16 +138,18 @@ fn fate_without_help(lesson: Lesson, found: Risk?) -> Fate {
 }
 
 // On one date, the student who's listed first comes first.
-fn cases_by_date(climbers: [Climber], fates: [List<Fate>]) -> List<Case> {
-  claim are_distinct(result) and every case in result { case.is_given_up(fates) }
+fn cases_by_date(climbers: [Climber], risks: [List<Risk?>]) -> List<Case> {
+  claim are_distinct(result) and every case in result { case.is_at_risk(climbers, risks) }
 
   var cases = List<Case>()
-  for student, own_fates in fates {
+  for student, climber in climbers {
     invariant are_distinct(cases)
-      and every case in cases { case.is_given_up(fates) and case.student < student }
+      and every case in cases { case.is_at_risk(climbers, risks) and case.student < student }
 
-    for lesson, fate in own_fates {
-      if fate is :given_up(_) { cases.push(Case { student, lesson }) }
+    for at, lesson in climber.lessons {
+      if risks[student][at] is not none and lesson.state is not :repaid_earlier {
+        cases.push(Case { student, lesson: at })
+      }
     }
   }
 

@@ -17,65 +17,47 @@ data Trade {
 
 // Makes every trade that saves a booking, unless it would leave its student ready for a day that
 // they can't be put back on.
-fn save_bookings(
-  edit seating: Seating,
-  edit fates: List<List<Fate>>,
-  offers: Offers,
-  roster: Roster,
-  risks: [List<Risk?>],
-  cases: [Case],
-  trips: [LostTrip],
-) {
-  proved require is_under_way(seating, fates, offers, roster, risks)
-  proved require every lost in trips { lost.is_in(roster) }
-  claim is_under_way(seating, fates, offers, roster, risks)
-  claim invents_no_room(old seating, seating, offers, roster.climbers)
+fn Sharing.save_bookings(edit self, problem: Problem) {
+  proved require @is_consistent(problem)
+  claim @follows_from(old self, problem)
 
-  if cases.all(case => find_trade(seating, fates, offers, roster, risks, case) is none) { return }
-  (first_seating, first_fates) = (seating, fates)
+  if problem.cases.all(case => @find_trade(problem, case) is none) { return }
+  first = copy self
   var barred = Set<Case>()
   loop {
-    invariant is_under_way(seating, fates, offers, roster, risks)
-    invariant invents_no_room(old seating, seating, offers, roster.climbers)
+    invariant @follows_from(old self, problem)
 
     var last_trades = Map<Size, Case>()
-    allowed = cases.filter(case => not barred.has(case))
-    while make_trades(edit seating, edit fates, offers, roster, risks, allowed, edit last_trades) {
-      invariant is_under_way(seating, fates, offers, roster, risks)
-      invariant invents_no_room(old seating, seating, offers, roster.climbers)
+    allowed = problem.cases.filter(case => not barred.has(case))
+    while @make_trades(problem, allowed, edit last_trades) {
+      invariant @follows_from(old self, problem)
 
-      retry_losses(edit seating, edit fates, offers, roster, cases, trips, with_leftovers: true)
+      @retry_losses(problem, down_to: :leftovers)
     }
 
-    harmful =
-      stranded_in(seating, fates, offers, roster).filter_map(case => last_trades.get(case.student))
+    harmful = @stranded(problem).filter_map(case => last_trades.get(case.student))
     if harmful.is_empty() { return }
     barred.extend(harmful)
-    seating = copy first_seating
-    fates = copy first_fates
+    self = copy first
   }
 }
 
 // Returns whether there were any, and notes the case of each student's last one.
-fn make_trades(
-  edit seating: Seating,
-  edit fates: List<List<Fate>>,
-  offers: Offers,
-  roster: Roster,
-  risks: [List<Risk?>],
+fn Sharing.make_trades(
+  edit self,
+  problem: Problem,
   cases: [Case],
   edit last_trades: Map<Size, Case>,
 ) -> Bool {
-  proved require is_under_way(seating, fates, offers, roster, risks)
-  claim is_under_way(seating, fates, offers, roster, risks)
-  claim invents_no_room(old seating, seating, offers, roster.climbers)
+  proved require @is_consistent(problem)
+  claim @follows_from(old self, problem)
 
   var has_traded = false
   for case in cases {
-    invariant is_under_way(seating, fates, offers, roster, risks)
+    invariant @follows_from(old self, problem)
 
-    trade = find_trade(seating, fates, offers, roster, risks, case) else continue
-    make_trade(edit seating, edit fates[trade.student], offers, roster, risks[trade.student], trade)
+    trade = @find_trade(problem, case) else continue
+    make_trade(edit @seating, edit @fates[trade.student], problem, trade)
     last_trades[case.student] = case
     has_traded = true
   }
@@ -84,29 +66,9 @@ fn make_trades(
 }
 
 // Starts by changing all that may be changed, and then leaves out whatever doesn't have to be.
-fn find_trade(
-  seating: Seating,
-  fates: [List<Fate>],
-  offers: Offers,
-  roster: Roster,
-  risks: [List<Risk?>],
-  case: Case,
-) -> Trade? {
-  proved require every climber in roster.climbers { climber.has_no_clash() }
-
-  student = case.student
-  for largest in largest_trades(seating, fates[student], offers, roster, risks[student], case) {
-    found = smallest_of(
-      largest,
-      trade => would_work(
-        trade,
-        seating,
-        fates[student],
-        offers,
-        roster.climbers[student],
-        risks[student],
-      ),
-    )
+fn Sharing.find_trade(self, problem: Problem, case: Case) -> Trade? {
+  for largest in @largest_trades(problem, case) {
+    found = smallest_of(largest, trade => @would_work(problem, trade))
     if found is not none { return found }
   }
 
@@ -135,27 +97,23 @@ fn smallest_of(take trade: Trade, works: fn(Trade) -> Bool) -> Trade? {
 
 // An endangered day is worth a trade. One that's missed in any case is only worth postponing for,
 // and only if its booking would be wholly lost.
-fn largest_trades(
-  seating: Seating,
-  fates: [Fate],
-  offers: Offers,
-  roster: Roster,
-  risks: [Risk?],
-  case: Case,
-) -> List<Trade> {
+fn Sharing.largest_trades(self, problem: Problem, case: Case) -> List<Trade> {
+  Problem { roster, offers, .. } = problem
   Case { student, lesson: saved } = case
   climber = roster.climbers[student]
-  diary = seating.diaries[student]
-  made_up = seating.places[student].map(place => diary.owed[place.owed].lesson)
+  diary = @seating.diaries[student]
+  fates = @fates[student]
+  risks = problem.risks[student]
+  made_up = @seating.places[student].map(place => diary.owed[place.owed].lesson)
   if fates[saved] is not :given_up(_) or made_up.has(saved) { return [] }
 
   lesson = climber.lessons[saved]
   postponed = movable_lessons(climber, diary, fates, risks, made_up, roster.catalog.as_of)
-  restored = made_up.filter(at => seating.could_readmit(offers, student, climber.lessons[at]))
+  restored = made_up.filter(at => @seating.could_readmit(offers, student, climber.lessons[at]))
   trade = Trade { student, saved, keeps_date: false, postponed, restored }
   dropped = leftover_modules(climber, made_up)
   var trades = List<Trade>()
-  if postponed.size + dropped.size > 0 and seating.could_readmit(offers, student, lesson) {
+  if postponed.size + dropped.size > 0 and @seating.could_readmit(offers, student, lesson) {
     trades.push(Trade { ..trade, keeps_date: true, dropped })
   }
 
@@ -234,26 +192,23 @@ fn is_booking_lost(climber: Climber, fates: [Fate], made_up: [Size], course: Str
 
 // Whether there are places for the trade, if each lesson that it postpones or restores may be
 // either on its own date or made up. So one search covers every choice of them.
-fn would_work(
-  trade: Trade,
-  seating: Seating,
-  fates: [Fate],
-  offers: Offers,
-  climber: Climber,
-  risks: [Risk?],
-) -> Bool {
-  proved require climber.has_no_clash()
-
+fn Sharing.would_work(self, problem: Problem, trade: Trade) -> Bool {
+  offers = problem.offers
+  climber = problem.roster.climbers[trade.student]
   lessons = climber.lessons
-  var diary = asking_for(trade, seating.diaries[trade.student]), changed = copy fates
-  for at in trade.postponed { postpone(edit diary, edit changed, climber, risks, at) }
+  var diary = asking_for(trade, @seating.diaries[trade.student])
+  var changed = copy @fates[trade.student]
+  for at in trade.postponed {
+    postpone(edit diary, edit changed, problem, trade.student, at)
+  }
+
   if trade.keeps_date { diary = rebooked(diary, climber, trade.saved) }
   own_dates = Map.of(trade.postponed + trade.restored, at => (at, lessons[at].date))
   vacated = trade.postponed.filter_map(at => offers.led_by(lessons[at].guide, lessons[at].date))
   diary.could_be_served(
     offers,
     own_dates,
-    offer => seating.would_be_free(offer, trade.student, vacated),
+    offer => @seating.would_be_free(offer, trade.student, vacated),
   )
 }
 
@@ -263,39 +218,26 @@ fn asking_for(trade: Trade, take diary: Diary) -> Diary {
   diary
 }
 
-fn make_trade(
-  edit seating: Seating,
-  edit fates: List<Fate>,
-  offers: Offers,
-  roster: Roster,
-  risks: [Risk?],
-  trade: Trade,
-) {
-  spec climbers = roster.climbers
-  spec season = roster.catalog.source
+fn make_trade(edit seating: Seating, edit fates: List<Fate>, problem: Problem, trade: Trade) {
+  spec climbers = problem.roster.climbers
 
   proved require trade.student < climbers.size == seating.diaries.size
-    and seating.serves_everyone(offers)
-  proved require is_in_order(
-    season,
-    seating.diaries[trade.student],
-    climbers[trade.student],
-    risks,
-    fates,
-  )
-  claim changes_one_diary(old seating, seating, offers, climbers, trade.student)
-  claim is_in_order(season, seating.diaries[trade.student], climbers[trade.student], risks, fates)
+    and seating.serves_everyone(problem.offers)
+  proved require are_consistent(seating.diaries[trade.student], fates, problem, trade.student)
+  claim changes_one_diary(old seating, seating, problem, trade.student)
+  claim are_consistent(seating.diaries[trade.student], fates, problem, trade.student)
 
+  offers = problem.offers
   student = trade.student
-  climber = roster.climbers[student]
+  climber = problem.roster.climbers[student]
   var diary = asking_for(trade, seating.diaries[student])
   for at in trade.postponed {
-    invariant changes_one_diary(old seating, seating, offers, climbers, student)
-    invariant is_in_order(season, diary, climber, risks, fates)
+    invariant changes_one_diary(old seating, seating, problem, student)
+    invariant are_consistent(diary, fates, problem, student)
     invariant have_same_dates(diary, seating.diaries[student])
 
     spec before = seating
-    postpone(edit diary, edit fates, climber, risks, at)
+    postpone(edit diary, edit fates, problem, student, at)
     seating.withdraw(offers, student, climber.lessons[at])
     proof decisions_invent_no_room(before, seating, offers, climbers, Case { student, lesson: at })
   }
@@ -330,22 +272,25 @@ fn make_trade(
 }
 
 // Takes the student off a rescued lesson, and insists on a make-up day for it.
-fn postpone(edit diary: Diary, edit fates: List<Fate>, climber: Climber, risks: [Risk?], at: Size) {
-  require at < fates.size == climber.lessons.size
-  require climber.lessons[at].state is :expected and fates[at] == delivered(climber.lessons[at])
-  require risks.get(at) is some(some(found)) and found.cause.offers_make_up()
-  claim every season: Season {
-    if is_in_order(season, old diary, climber, risks, old fates) {
-      is_in_order(season, diary, climber, risks, fates)
-        and (old diary).booked.has(climber.lessons[at].date)
-    }
+fn postpone(edit diary: Diary, edit fates: List<Fate>, problem: Problem, student: Size, at: Size) {
+  require student < problem.roster.climbers.size
+  require at < fates.size == problem.roster.climbers[student].lessons.size
+  require problem.roster.climbers[student].lessons[at].state is :expected
+    and fates[at] == delivered(problem.roster.climbers[student].lessons[at])
+  require problem.risks[student].get(at) is some(some(found)) and found.cause.offers_make_up()
+
+  spec own_date = problem.roster.climbers[student].lessons[at].date
+
+  claim if are_consistent(old diary, old fates, problem, student) {
+    are_consistent(diary, fates, problem, student) and (old diary).booked.has(own_date)
   }
 
   claim every date: Date {
-    diary.booked.has(date) == ((old diary).booked.has(date) and date != climber.lessons[at].date)
+    diary.booked.has(date) == ((old diary).booked.has(date) and date != own_date)
   }
 
-  fates[at] = :given_up(risks[at]?.cause else never)
+  climber = problem.roster.climbers[student]
+  fates[at] = :given_up(problem.risks[student][at]?.cause else never)
   _ = diary.booked.swap_remove(climber.lessons[at].date)
   diary.skills = skills_with(climber, fates)
   diary.needs.retain(need => need.before is none)

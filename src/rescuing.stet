@@ -1,34 +1,36 @@
 // Gives each endangered day, and then each other missed module, its first turn at the places.
 part of planner
 
-fn rescue_endangered(
-  edit seating: Seating,
-  edit fates: List<List<Fate>>,
-  offers: Offers,
-  climbers: [Climber],
-  cases: [Case],
-  holds: Map<Case, Hold>,
-) {
-  proved require seating.serves_everyone(offers) and all_track(seating.diaries, climbers, fates)
-  proved require every climber in climbers { climber.has_no_clash() }
-  proved require are_distinct(cases)
-  proved require every case in cases { case.is_waiting(seating.diaries, climbers, fates) }
-  claim seating.serves_everyone(offers) and all_track(seating.diaries, climbers, fates)
-  claim every at, climber in climbers { are_rescued_from(climber, old fates[at], fates[at]) }
-  claim invents_no_room(old seating, seating, offers, climbers)
-  claim have_same_transfers((old seating).diaries, seating.diaries)
+// Each endangered day is rescued or given up, and the most urgent has first call on the places.
+fn Sharing.rescue_endangered(edit self, problem: Problem, holds: Map<Case, Hold>) {
+  spec climbers = problem.roster.climbers
 
-  for step, case in cases {
-    invariant seating.serves_everyone(offers) and all_track(seating.diaries, climbers, fates)
-    invariant every later in step..cases.size {
-      cases[later].is_waiting(seating.diaries, climbers, fates)
+  proved require @is_consistent(problem)
+  proved require every diary in @seating.diaries { diary.transfers.is_empty() }
+  proved require every case in problem.cases { case.is_waiting(@seating.diaries, climbers, @fates) }
+  claim @follows_from(old self, problem)
+  claim are_all_rescued_from(climbers, old @fates, @fates)
+  claim have_same_transfers((old self).seating.diaries, @seating.diaries)
+
+  for step, case in problem.cases {
+    invariant @seating.serves_everyone(problem.offers)
+      and all_track(@seating.diaries, climbers, @fates)
+    invariant every later in step..problem.cases.size {
+      problem.cases[later].is_waiting(@seating.diaries, climbers, @fates)
     }
 
-    climber = climbers[case.student]
+    climber = problem.roster.climbers[case.student]
     if climber.lessons[case.lesson].state is :expected {
-      spec before = seating
-      decide(edit seating, edit fates[case.student], offers, climber, case, holds.has(case))
-      proof decisions_invent_no_room(before, seating, offers, climbers, case)
+      spec before = @seating
+      decide(
+        edit @seating,
+        edit @fates[case.student],
+        problem.offers,
+        climber,
+        case,
+        holds.has(case),
+      )
+      proof decisions_invent_no_room(before, @seating, problem.offers, climbers, case)
     }
   }
 }
@@ -115,32 +117,25 @@ fn rescue(
   false
 }
 
-fn share_leftovers(
-  edit seating: Seating,
-  fates: [List<Fate>],
-  offers: Offers,
-  climbers: [Climber],
-  cases: [Case],
-) {
-  proved require seating.serves_everyone(offers) and all_track(seating.diaries, climbers, fates)
-  claim seating.serves_everyone(offers) and all_track(seating.diaries, climbers, fates)
-  claim invents_no_room(old seating, seating, offers, climbers)
-  claim every at, diary in seating.diaries { diary.has_more_needs_than((old seating).diaries[at]) }
+// The places that are left go to the missed modules that no kept day depends on.
+fn Sharing.share_leftovers(edit self, problem: Problem) {
+  proved require @is_consistent(problem)
+  claim @follows_from(old self, problem)
+  claim every at, diary in @seating.diaries {
+    diary.has_more_needs_than((old self).seating.diaries[at])
+  }
 
-  for case in cases {
-    invariant every at, diary in seating.diaries {
-      diary.has_more_needs_than((old seating).diaries[at])
+  for case in problem.cases {
+    invariant every at, diary in @seating.diaries {
+      diary.has_more_needs_than((old self).seating.diaries[at])
     }
 
-    lesson = climbers[case.student].lessons[case.lesson]
-    if fates[case.student][case.lesson].offers_make_up() and lesson.module is some(module) {
-      _ = seating.provide(offers, case.student, [Need { module, before: none }])
+    lesson = problem.roster.climbers[case.student].lessons[case.lesson]
+    if @fates[case.student][case.lesson].offers_make_up() and lesson.module is some(module) {
+      _ = @seating.provide(problem.offers, case.student, [Need { module, before: none }])
     }
   }
 
-  prove every at, diary in seating.diaries { tracks(diary, climbers[at], fates[at]) } by {
-    more_needs_are_tracked((old seating).diaries[at], diary, climbers[at], fates[at])
-  }
-
-  proof same_transfers_keep_capacity(old seating, seating, offers)
+  proof deadlines_stay_consistent(old self, @seating, problem)
+  proof same_transfers_keep_capacity((old self).seating, @seating, problem.offers)
 }

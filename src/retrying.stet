@@ -1,36 +1,31 @@
 // Tries again what was refused, since moving students about can open a place afterwards.
 part of planner
 
-// Goes on until no lost day can be saved, and none of `trips` can get a running or an earlier one,
-// by its student's own places and the empty ones.
-fn retry_losses(
-  edit seating: Seating,
-  edit fates: List<List<Fate>>,
-  offers: Offers,
-  roster: Roster,
-  cases: [Case],
-  trips: [LostTrip],
-  with_leftovers: Bool,
-) {
-  proved require is_in_step(seating, fates, offers, roster)
-  proved require every lost in trips { lost.is_in(roster) }
-  claim is_in_step(seating, fates, offers, roster)
-  claim are_all_rescued_from(roster.climbers, old fates, fates)
-  claim invents_no_room(old seating, seating, offers, roster.climbers)
+// What a place can be wanted for, most urgent first.
+type Tier = rescues | transfers | leftovers
 
+// Retries each tier from the first `down_to` this one, until none gains anything more by its
+// student's own places and the empty ones. A transfer gains if it gets a running, or an earlier
+// one.
+fn Sharing.retry_losses(edit self, problem: Problem, down_to: Tier) {
+  proved require @is_consistent(problem)
+  claim @follows_from(old self, problem)
+  claim are_all_rescued_from(problem.roster.climbers, old @fates, @fates)
+
+  may_make_up = down_to is :leftovers
   var has_gained = true
   while has_gained {
-    invariant is_in_step(seating, fates, offers, roster)
-    invariant are_all_rescued_from(roster.climbers, old fates, fates)
+    invariant @follows_from(old self, problem)
+    invariant are_all_rescued_from(problem.roster.climbers, old @fates, @fates)
 
     has_gained = false
-    for case in cases {
-      if retry(edit seating, edit fates[case.student], offers, roster, case, with_leftovers) {
+    for case in problem.cases {
+      if retry(edit @seating, edit @fates[case.student], problem, case, may_make_up) {
         has_gained = true
       }
     }
 
-    if move_trips(edit seating, fates, offers, roster, trips, may_move_others: false) {
+    if down_to is not :rescues and @move_trips(problem, may_move_others: false) {
       has_gained = true
     }
   }
@@ -40,28 +35,21 @@ fn retry_losses(
 fn retry(
   edit seating: Seating,
   edit fates: List<Fate>,
-  offers: Offers,
-  roster: Roster,
+  problem: Problem,
   case: Case,
   may_make_up: Bool,
 ) -> Bool {
-  spec climbers = roster.climbers
+  spec climbers = problem.roster.climbers
 
   proved require case.student < climbers.size == seating.diaries.size
-
-  spec climber = climbers[case.student]
-
-  proved require seating.serves_everyone(offers)
-    and tracks(seating.diaries[case.student], climber, fates)
-  proved require climber.has_no_clash()
-  proved require may_transfer(roster.catalog.source, seating.diaries[case.student], climber, fates)
-  claim may_transfer(roster.catalog.source, seating.diaries[case.student], climber, fates)
-  claim seating.serves_everyone(offers) and seating.changes_only(old seating, case.student)
-  claim tracks(seating.diaries[case.student], climber, fates)
-  claim are_rescued_from(climber, old fates, fates)
-  claim invents_no_room(old seating, seating, offers, climbers)
+  proved require seating.serves_everyone(problem.offers)
+    and are_consistent(seating.diaries[case.student], fates, problem, case.student)
+  claim changes_one_diary(old seating, seating, problem, case.student)
+  claim are_consistent(seating.diaries[case.student], fates, problem, case.student)
+  claim are_rescued_from(climbers[case.student], old fates, fates)
 
   spec before = seating
+  Problem { roster, offers, .. } = problem
   lesson = roster.climbers[case.student].lessons[case.lesson]
   if fates[case.lesson] is not :given_up(_) { return false }
 

@@ -2,36 +2,27 @@
 // nothing about who gets a place.
 part of planner
 
-fn revise_all(
-  seating: Seating,
-  fates: [List<Fate>],
-  offers: Offers,
-  roster: Roster,
-  risks: ProofOnly<List<List<Risk?>>>,
-  ranks: [List<Rank>],
-) -> List<List<Fate>> {
-  proved require can_be_planned(roster, offers, risks, ranks)
-  proved require is_in_step(seating, fates, offers, roster)
-    and await_places(roster.climbers, risks, fates)
-  claim can_be_followed(roster, offers, risks, ranks, result)
-  claim every at, climber in roster.climbers {
-    is_counted(climber, result[at], seating.diaries[at], seating.places[at], offers)
+fn Sharing.revised_fates(self, problem: Problem) -> List<List<Fate>> {
+  proved require @is_consistent(problem)
+  claim can_be_followed(problem.roster, problem.offers, problem.risks, problem.ranks, result)
+  claim every at, climber in problem.roster.climbers {
+    is_counted(climber, result[at], @seating.diaries[at], @seating.places[at], problem.offers)
   }
 
-  List.filled_by(fates.size, at => {
-    revised_fates(
-      roster.catalog,
-      roster.climbers[at],
-      fates[at],
-      ranks[at],
-      seating.diaries[at],
-      seating.places[at],
-      offers,
+  List.filled_by(@fates.size, at => {
+    with_places_and_transfers(
+      problem.roster.catalog,
+      problem.roster.climbers[at],
+      @fates[at],
+      problem.ranks[at],
+      @seating.diaries[at],
+      @seating.places[at],
+      problem.offers,
     )
   })
 }
 
-fn revised_fates(
+fn with_places_and_transfers(
   catalog: Catalog,
   climber: Climber,
   fates: [Fate],

@@ -6,64 +6,50 @@ data LostTrip { student: Size, trip: Trip }
 // A transfer comes ahead of a missed module that endangers nothing. Those have already had their
 // turn, though, since the moves that they set off can save a booked day, and no transfer may cost
 // anyone that. So their places are taken back, and what's left is shared again.
-fn transfer_lost_trips(
-  edit seating: Seating,
-  edit fates: List<List<Fate>>,
-  offers: Offers,
-  roster: Roster,
-  risks: [List<Risk?>],
-  cases: [Case],
-  trips: [LostTrip],
-) {
-  proved require is_in_step(seating, fates, offers, roster)
-  proved require every lost in trips { lost.is_in(roster) }
-  proved require await_places(roster.climbers, risks, fates)
-  claim is_in_step(seating, fates, offers, roster) and await_places(roster.climbers, risks, fates)
-  claim invents_no_room(old seating, seating, offers, roster.climbers)
+fn Sharing.transfer_lost_trips(edit self, problem: Problem) {
+  proved require @is_consistent(problem)
+  claim @follows_from(old self, problem)
 
-  (first_seating, first_fates) = (seating, fates)
-  _ = put_rescues_first(edit seating, edit fates, offers, roster, cases)
+  (first_seating, first_fates) = (@seating, @fates)
+  _ = @put_rescues_first(problem)
   loop {
-    _ = move_trips(edit seating, fates, offers, roster, trips, may_move_others: true)
-    retry_losses(edit seating, edit fates, offers, roster, cases, trips, with_leftovers: false)
-    if fates == first_fates and seating.diaries.all(diary => diary.transfers.is_empty()) {
+    invariant @follows_from(old self, problem)
+
+    _ = @move_trips(problem, may_move_others: true)
+    @retry_losses(problem, down_to: :transfers)
+    if @fates == first_fates and @seating.diaries.all(diary => diary.transfers.is_empty()) {
       // Nobody's make-up day changes for the sake of transfers that came to nothing.
-      seating = copy first_seating
+      @seating = copy first_seating
     } else {
-      spec before = seating
-      share_leftovers(edit seating, fates, offers, roster.climbers, cases)
-      proof deadlines_keep_step(before, seating, fates, offers, roster)
+      @share_leftovers(problem)
     }
 
-    retry_losses(edit seating, edit fates, offers, roster, cases, trips, with_leftovers: true)
-    save_bookings(edit seating, edit fates, offers, roster, risks, cases, trips)
+    @retry_losses(problem, down_to: :leftovers)
+    @save_bookings(problem)
 
     // If these moves have brought a booked day within reach, no transfer may stand in its way.
-    var freed = copy seating
-    if not put_rescues_first(edit freed, edit fates, offers, roster, cases) { return }
-    seating = freed
+    transferred = copy @seating
+    if not @put_rescues_first(problem) {
+      @seating = transferred
+      return
+    }
   }
 }
 
 // Takes back every transfer and leftover place, and returns whether that saves any booked day.
-fn put_rescues_first(
-  edit seating: Seating,
-  edit fates: List<List<Fate>>,
-  offers: Offers,
-  roster: Roster,
-  cases: [Case],
-) -> Bool {
-  proved require is_in_step(seating, fates, offers, roster)
-  claim is_in_step(seating, fates, offers, roster)
-  claim are_all_rescued_from(roster.climbers, old fates, fates) and (result or fates == old fates)
-  claim invents_no_room(old seating, seating, offers, roster.climbers)
+fn Sharing.put_rescues_first(edit self, problem: Problem) -> Bool {
+  spec climbers = problem.roster.climbers
 
-  earlier = copy fates
-  seating.keep_only_rescues(offers)
-  proof deadlines_keep_step(old seating, seating, fates, offers, roster)
-  proof same_dates_invent_no_room(old seating, seating, offers, roster.climbers)
-  retry_losses(edit seating, edit fates, offers, roster, cases, trips: [], with_leftovers: false)
-  fates != earlier
+  proved require @is_consistent(problem)
+  claim @follows_from(old self, problem)
+  claim are_all_rescued_from(climbers, old @fates, @fates) and (result or @fates == old @fates)
+
+  earlier = copy @fates
+  @seating.keep_only_rescues(problem.offers)
+  proof deadlines_stay_consistent(old self, @seating, problem)
+  proof same_dates_invent_no_room((old self).seating, @seating, problem.offers, climbers)
+  @retry_losses(problem, down_to: :rescues)
+  @fates != earlier
 }
 
 // The trips that are owed a transfer, earliest first. On one date, the student who's listed first
@@ -82,22 +68,13 @@ fn lost_trips(roster: Roster, fates: [List<Fate>]) -> List<LostTrip> {
 }
 
 // Returns whether any of them moved.
-fn move_trips(
-  edit seating: Seating,
-  fates: [List<Fate>],
-  offers: Offers,
-  roster: Roster,
-  trips: [LostTrip],
-  may_move_others: Bool,
-) -> Bool {
-  proved require is_in_step(seating, fates, offers, roster)
-  proved require every lost in trips { lost.is_in(roster) }
-  claim is_in_step(seating, fates, offers, roster)
-  claim invents_no_room(old seating, seating, offers, roster.climbers)
+fn Sharing.move_trips(edit self, problem: Problem, may_move_others: Bool) -> Bool {
+  proved require @is_consistent(problem)
+  claim @follows_from(old self, problem)
 
   var has_moved = false
-  for lost in trips {
-    if move_trip(edit seating, fates, offers, roster, lost, may_move_others) { has_moved = true }
+  for at in 0..@trips.size {
+    if @move_trip(problem, at, may_move_others) { has_moved = true }
   }
 
   has_moved
@@ -105,28 +82,22 @@ fn move_trips(
 
 // Tries to move a trip to the earliest running that will take it, if that's ahead of any that it
 // has.
-fn move_trip(
-  edit seating: Seating,
-  fates: [List<Fate>],
-  offers: Offers,
-  roster: Roster,
-  lost: LostTrip,
-  may_move_others: Bool,
-) -> Bool {
-  proved require is_in_step(seating, fates, offers, roster) and lost.is_in(roster)
-  claim is_in_step(seating, fates, offers, roster)
-  claim invents_no_room(old seating, seating, offers, roster.climbers)
+fn Sharing.move_trip(edit self, problem: Problem, at: Size, may_move_others: Bool) -> Bool {
+  proved require @is_consistent(problem) and at < @trips.size
+  claim @follows_from(old self, problem)
 
-  LostTrip { student, trip } = lost
-  if not trip.is_owed_a_transfer(fates[student]) { return false }
-  var own = copy seating.diaries[student]
+  Problem { roster, offers, .. } = problem
+  LostTrip { student, trip } = @trips[at]
+  if not trip.is_owed_a_transfer(@fates[student]) { return false }
+  var own = copy @seating.diaries[student]
   current = own.transfers.first_where(given => given.trip == trip)?.running.id
   own.transfers.retain(given => given.trip != trip)
-  prove may_transfer(roster.catalog.source, own, roster.climbers[student], fates[student])
+  prove may_transfer(roster.catalog.source, own, roster.climbers[student], @fates[student])
   var is_in_reach = Map<List<Text>, Bool>()
   for running in roster.catalog.open_runnings_of(trip.course) {
-    invariant seating.serves_everyone(offers) and seating.has_capacity_of(old seating, offers)
-    invariant identical(seating.diaries, (old seating).diaries)
+    invariant @seating.serves_everyone(offers)
+      and @seating.has_capacity_of((old self).seating, offers)
+    invariant identical(@seating.diaries, (old self).seating.diaries)
 
     if running.id == current { break }
     if not trip.can_move_to(running, roster.climbers[student].student) { continue }
@@ -134,7 +105,7 @@ fn move_trip(
 
     // Runnings tend to need the same modules, so one search can rule them all out.
     is_worth_trying = is_in_reach.get_or_insert_by(running.requires, () => {
-      seating.might_teach(offers, student, copy own, running.requires, may_move_others)
+      @seating.might_teach(offers, student, copy own, running.requires, may_move_others)
     })
 
     if not is_worth_trying { continue }
@@ -145,10 +116,10 @@ fn move_trip(
       asking,
       Transfer { trip, running },
       roster.climbers[student],
-      fates[student],
+      @fates[student],
     )
-    if seating.rebook(offers, student, asking, may_move_others) {
-      proof transfers_change_nothing_else(old seating, seating, student, fates, offers, roster)
+    if @seating.rebook(offers, student, asking, may_move_others) {
+      proof transfers_change_nothing_else(old self, @seating, problem, student)
       return true
     }
   }

@@ -181,7 +181,7 @@ proof fn first_capacity_is_real(seating: Seating, offers: Offers, roster: Roster
 }
 
 // The whole of the planner's work, from its first seating to its answer.
-spec data Sharing {
+spec data Planning {
   roster: Roster,
   offers: Offers,
   first: Seating,
@@ -189,7 +189,7 @@ spec data Sharing {
   fates: List<List<Fate>>,
 }
 
-spec fn Sharing.is_sound(self) -> Bool {
+spec fn Planning.is_sound(self) -> Bool {
   climbers = @roster.climbers
   climbers.size == @fates.size == @last.diaries.size == @last.places.size
     and @offers.days.all_distinct(day => group_on(day, false))
@@ -200,7 +200,7 @@ spec fn Sharing.is_sound(self) -> Bool {
     }
 }
 
-proof fn every_group_has_room(work: Sharing) {
+proof fn every_group_has_room(work: Planning) {
   require work.is_sound()
   claim every group: Group {
     facts.has_room(
@@ -213,7 +213,7 @@ proof fn every_group_has_room(work: Sharing) {
   }
 }
 
-proof fn group_has_room(work: Sharing, group: Group) {
+proof fn group_has_room(work: Planning, group: Group) {
   spec climbers = work.roster.climbers
   spec planned = planned_in(group, climbers, work.fates)
 

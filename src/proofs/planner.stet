@@ -1,6 +1,43 @@
 // What stays true while the planner works, and why that makes its answer safe.
 part of planner
 
+// One student's diary and fates agree with each other and with the problem, and their places and
+// transfers haven't been written into those fates yet.
+spec fn are_consistent(diary: Diary, fates: [Fate], problem: Problem, student: Int) -> Bool {
+  climber = problem.roster.climbers.get(student) else return false
+  risks = problem.risks.get(student) else return false
+  tracks(diary, climber, fates)
+    and may_transfer(problem.roster.catalog.source, diary, climber, fates)
+    and are_possible(climber, risks, fates)
+    and has_no_new_place(fates)
+}
+
+// That's so of everyone, and their places serve their diaries. Every stage starts from this.
+spec fn Sharing.is_consistent(self, problem: Problem) -> Bool {
+  @seating.serves_everyone(problem.offers)
+    and @seating.diaries.size == problem.roster.climbers.size == @fates.size
+    and every at, diary in @seating.diaries { are_consistent(diary, @fates[at], problem, at) }
+    and every lost in @trips { lost.is_in(problem.roster) }
+}
+
+// Every stage ends with this: it's still consistent, and no group has gained room from nowhere.
+spec fn Sharing.follows_from(self, before: Sharing, problem: Problem) -> Bool {
+  @is_consistent(problem)
+    and invents_no_room(before.seating, @seating, problem.offers, problem.roster.climbers)
+}
+
+// What a step for one student does to the seating. Other students may have moved.
+spec fn changes_one_diary(
+  before: Seating,
+  after: Seating,
+  problem: Problem,
+  student: Size,
+) -> Bool {
+  after.serves_everyone(problem.offers)
+    and after.changes_only(before, student)
+    and invents_no_room(before, after, problem.offers, problem.roster.climbers)
+}
+
 spec fn are_unhelped(climber: Climber, risks: [Risk?], fates: [Fate]) -> Bool {
   fates.size == risks.size == climber.lessons.size
     and every at, lesson in climber.lessons { fates[at] == fate_without_help(lesson, risks[at]) }
@@ -147,9 +184,11 @@ proof fn rescue_is_tracked(before: Diary, after: Diary, climber: Climber, fates:
   }
 }
 
-proof fn more_needs_are_tracked(before: Diary, after: Diary, climber: Climber, fates: [Fate]) {
-  require tracks(before, climber, fates) and after.has_more_needs_than(before)
-  claim tracks(after, climber, fates)
+spec fn Case.is_at_risk(self, climbers: [Climber], risks: [List<Risk?>]) -> Bool {
+  @student < min(climbers.size, risks.size)
+    and risks[@student].get(@lesson) is some(some(_))
+    and climbers[@student].lessons.get(@lesson) is some(lesson)
+    and lesson.state is not :repaid_earlier
 }
 
 spec fn Case.is_given_up(self, fates: [List<Fate>]) -> Bool {
@@ -174,52 +213,8 @@ spec fn has_no_new_place(fates: [Fate]) -> Bool {
   every fate in fates { new_place(fate) is none and fate is not :transferred(_) }
 }
 
-// The fates only say so far which lessons are kept, and why the others aren't.
-spec fn await_places(climbers: [Climber], risks: [List<Risk?>], fates: [List<Fate>]) -> Bool {
-  risks.size == climbers.size == fates.size and every at, climber in climbers {
-    are_possible(climber, risks[at], fates[at]) and has_no_new_place(fates[at])
-  }
-}
-
-spec fn is_under_way(
-  seating: Seating,
-  fates: [List<Fate>],
-  offers: Offers,
-  roster: Roster,
-  risks: [List<Risk?>],
-) -> Bool {
-  is_in_step(seating, fates, offers, roster) and await_places(roster.climbers, risks, fates)
-}
-
-spec fn changes_one_diary(
-  before: Seating,
-  after: Seating,
-  offers: Offers,
-  climbers: [Climber],
-  student: Size,
-) -> Bool {
-  after.serves_everyone(offers)
-    and after.changes_only(before, student)
-    and invents_no_room(before, after, offers, climbers)
-}
-
 spec fn have_same_dates(diary: Diary, other: Diary) -> Bool {
   every date: Date { diary.booked.has(date) == other.booked.has(date) }
-}
-
-// One student's share of `is_under_way`.
-spec fn is_in_order(
-  season: Season,
-  diary: Diary,
-  climber: Climber,
-  risks: [Risk?],
-  fates: [Fate],
-) -> Bool {
-  climber.has_no_clash()
-    and tracks(diary, climber, fates)
-    and may_transfer(season, diary, climber, fates)
-    and are_possible(climber, risks, fates)
-    and has_no_new_place(fates)
 }
 
 spec fn lists_needs(needs: [Need], lesson: Lesson, fate: Fate) -> Bool {

@@ -22,59 +22,45 @@ spec fn have_same_transfers(before: [Diary], after: [Diary]) -> Bool {
   after.size == before.size and every at, diary in after { diary.transfers == before[at].transfers }
 }
 
-// What holds between any two steps, once each endangered day has been decided.
-spec fn is_in_step(seating: Seating, fates: [List<Fate>], offers: Offers, roster: Roster) -> Bool {
-  seating.serves_everyone(offers)
-    and all_track(seating.diaries, roster.climbers, fates)
-    and every at, climber in roster.climbers {
-      climber.has_no_clash()
-        and may_transfer(roster.catalog.source, seating.diaries[at], climber, fates[at])
-    }
-}
-
 spec fn LostTrip.is_in(self, roster: Roster) -> Bool {
   @student < roster.climbers.size
     and @trip.is_booked_by(roster.catalog.source, roster.climbers[@student].student)
 }
 
-proof fn deadlines_keep_step(
-  before: Seating,
-  after: Seating,
-  fates: [List<Fate>],
-  offers: Offers,
-  roster: Roster,
-) {
-  require is_in_step(before, fates, offers, roster) and after.serves_everyone(offers)
-  require after.diaries.size == before.diaries.size
-  require every at, diary in after.diaries { diary.keeps_deadlines_of(before.diaries[at]) }
-  claim is_in_step(after, fates, offers, roster)
+proof fn deadlines_stay_consistent(before: Sharing, after: Seating, problem: Problem) {
+  require before.is_consistent(problem) and after.serves_everyone(problem.offers)
+  require after.diaries.size == before.seating.diaries.size
+  require every at, diary in after.diaries { diary.keeps_deadlines_of(before.seating.diaries[at]) }
+  claim Sharing { ..before, seating: after }.is_consistent(problem)
 }
 
-proof fn withdrawals_keep_step(
-  before: Seating,
+proof fn withdrawals_stay_consistent(
+  before: Sharing,
   after: Seating,
-  fates: [List<Fate>],
-  offers: Offers,
-  roster: Roster,
+  problem: Problem,
   case: Case,
 ) {
-  require is_in_step(before, fates, offers, roster) and case.student < fates.size
+  require before.is_consistent(problem) and case.student < before.fates.size
 
-  spec climber = roster.climbers[case.student]
+  spec climber = problem.roster.climbers[case.student]
+  spec fates = before.fates[case.student]
 
-  require case.lesson < min(climber.lessons.size, fates[case.student].size)
-  require has_lost_place(climber.lessons[case.lesson], fates[case.student][case.lesson])
-  require after.places == before.places and after.changes_only(before, case.student)
+  require case.lesson < min(climber.lessons.size, fates.size)
+  require has_lost_place(climber.lessons[case.lesson], fates[case.lesson])
+  require after.places == before.seating.places and after.changes_only(before.seating, case.student)
 
   spec diary = after.diaries[case.student]
 
-  require diary.is_freed_from(before.diaries[case.student], climber.lessons[case.lesson].date)
+  require diary.is_freed_from(
+    before.seating.diaries[case.student],
+    climber.lessons[case.lesson].date,
+  )
 
-  claim is_in_step(after, fates, offers, roster)
+  claim Sharing { ..before, seating: after }.is_consistent(problem)
 
-  prove tracks(diary, climber, fates[case.student])
-  prove may_transfer(roster.catalog.source, diary, climber, fates[case.student])
-  prove diary.allows(offers, after.places[case.student])
+  prove tracks(diary, climber, fates)
+  prove may_transfer(problem.roster.catalog.source, diary, climber, fates)
+  prove diary.allows(problem.offers, after.places[case.student])
 }
 
 proof fn another_transfer_fits(
@@ -94,27 +80,25 @@ proof fn another_transfer_fits(
 }
 
 proof fn transfers_change_nothing_else(
-  before: Seating,
+  before: Sharing,
   after: Seating,
+  problem: Problem,
   student: Size,
-  fates: [List<Fate>],
-  offers: Offers,
-  roster: Roster,
 ) {
-  require is_in_step(before, fates, offers, roster) and student < fates.size
-  require after.serves_everyone(offers) and after.changes_only(before, student)
-  require after.has_capacity_of(before, offers)
+  require before.is_consistent(problem) and student < before.fates.size
+  require after.serves_everyone(problem.offers) and after.changes_only(before.seating, student)
+  require after.has_capacity_of(before.seating, problem.offers)
 
   spec diary = after.diaries[student]
+  spec climber = problem.roster.climbers[student]
 
-  require identical(diary, Diary { ..before.diaries[student], transfers: diary.transfers })
-  require may_transfer(roster.catalog.source, diary, roster.climbers[student], fates[student])
+  require identical(diary, Diary { ..before.seating.diaries[student], transfers: diary.transfers })
+  require may_transfer(problem.roster.catalog.source, diary, climber, before.fates[student])
 
-  claim is_in_step(after, fates, offers, roster)
-  claim invents_no_room(before, after, offers, roster.climbers)
+  claim Sharing { ..before, seating: after }.follows_from(before, problem)
 
-  prove tracks(diary, roster.climbers[student], fates[student])
-  same_dates_invent_no_room(before, after, offers, roster.climbers)
+  prove tracks(diary, climber, before.fates[student])
+  same_dates_invent_no_room(before.seating, after, problem.offers, problem.roster.climbers)
 }
 
 spec fn are_transferred(before: [Fate], after: [Fate], transfers: [Transfer]) -> Bool {
