@@ -5,6 +5,7 @@
 // start.
 part of planner
 
+// A student who's stranded again after the shorter hold gets the longer one.
 type Hold = until_leftovers_are_shared | for_good
 
 // The student will be ready for the lesson, and yet has lost it or its promised place.

@@ -1,9 +1,17 @@
-// Shares the make-up places among the students.
+// Shares the make-up places, and the room on later runnings, among the students.
 //
-// Endangered days are taken in date order, so the most urgent has first call on the places. Each is
-// rescued or given up. Places that are left then go to the other missed modules. Next, what was
-// given up is tried again, since moving students about can open a place after it was refused, and
-// so can postponing a rescued lesson. Last, trips that are still lost are transferred.
+// `share_places` goes through these stages, and each has a file of its own:
+// 1. rescuing: endangered days are rescued or given up, in date order. The places that are left go
+//    to the other missed modules, which are called leftovers.
+// 2. retrying: what was refused is tried again. Each later stage does that too, after its changes.
+// 3. holding: places that were held in vain are freed.
+// 4. postponing: a rescued lesson is made up on another date, if that saves a booking.
+// 5. transferring: trips that are still lost move to later runnings.
+// 6. revising: the places and transfers are written into each student's fates.
+//
+// A student who was refused a day can end up ready for it, after its date or its room has gone to
+// something else. They're then stranded. `plan` starts the sharing again, and this time holds that
+// date and room for them, until nobody is stranded. guarantees.stet says what's true of its answer.
 part guarantees, rescuing, retrying, holding, postponing, transferring, revising
 part proofs/planner, proofs/groups, proofs/transferring
 
@@ -19,7 +27,7 @@ import ./priority { Rank }
 import ./risk { Risk }
 import ./roster { Climber, Lesson, Roster, no_group_starts_overfull }
 import ./season { MakeUpDay, Season, Student }
-import ./seating { Seating, holds, same_transfers_keep_capacity, seated, transferred_into }
+import ./seating { Seating, has_place_on, same_transfers_keep_capacity, seated, transferred_into }
 import ./settlement { MadeUp, Transferred }
 import ./skills { Need, Skills }
 import ./transfer { Transfer, Trip, bookings_are_apart, trips_of }
@@ -86,8 +94,8 @@ fn share_places(problem: Problem, holds: Map<Case, Hold>) -> List<List<Fate>> {
     sharing.retry_losses(problem, down_to: :leftovers)
   }
 
-  // If anyone is stranded, the rest is skipped, and `plan` starts again with a hold for them. So
-  // each of these stages starts from just what the ones before it would have given alone.
+  // If anyone is stranded, `plan` is about to start again with a hold for them. Waiting for that
+  // means that each of these stages starts from what the ones before it would have given alone.
   if sharing.stranded(problem).is_empty() { sharing.save_bookings(problem) }
   sharing.trips = lost_trips(problem.roster, sharing.fates)
   if not sharing.trips.is_empty() and sharing.stranded(problem).is_empty() {

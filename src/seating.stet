@@ -1,4 +1,4 @@
-// Who holds which make-up place, and what room that leaves for transfers. To find one student a
+// Who has which make-up place, and what room that leaves for transfers. To find one student a
 // place, others may be moved to another day, but never to one that fails a need of theirs.
 import time { Date }
 import ./diary { Diary, Offers, Place }
@@ -27,12 +27,12 @@ pub type Seating {
     seated(@places, offer) <= min(room.spare_places, room.in_group)
   }
 
-pub spec fn holds(own: [Place], offer: Int) -> Bool {
+pub spec fn has_place_on(own: [Place], offer: Int) -> Bool {
   any place in own { place.offer == offer }
 }
 
 pub spec fn seated(places: [List<Place>], offer: Int) -> Int {
-  places.count(own => holds(own, offer))
+  places.count(own => has_place_on(own, offer))
 }
 
 spec fn lists_holders(holders: [List<Size>], places: [List<Place>]) -> Bool {
@@ -53,7 +53,7 @@ spec fn Seating.serves(self, offers: Offers, student: Int) -> Bool {
     and @diaries[student].allows(offers, @places[student])
 }
 
-// What a group has for new make-up places, including those that are held.
+// What a group has for new make-up places, including those that have been given.
 pub spec fn Seating.room_in(self, offers: Offers, group: Group) -> Int {
   offer = offers.led_by(group.guide, group.date)
     else return @trip_rooms.get((group.guide, group.date)) else 0
@@ -219,8 +219,8 @@ pub fn Seating.rebook(
     identical(@diaries, old @diaries)
   }
 
-  (held, wanted) = (@diaries[student].joined_groups(), diary.joined_groups())
-  joining = wanted.difference(held)
+  (joined, wanted) = (@diaries[student].joined_groups(), diary.joined_groups())
+  joining = wanted.difference(joined)
   if not @join(offers, joining, may_move_others) { return false }
   is_served = if may_move_others {
     @make_way_for(offers, student, diary)
@@ -228,7 +228,7 @@ pub fn Seating.rebook(
     @adopt(offers, student, diary)
   }
 
-  @leave(offers, if is_served { held.difference(wanted) } else { joining })
+  @leave(offers, if is_served { joined.difference(wanted) } else { joining })
   proof others_are_still_counted(old self, self, student)
   is_served
 }
@@ -506,7 +506,7 @@ fn Seating.is_free(self, offer: Size, student: Size, leaving: Size?, reserved: [
 fn Seating.move_to(edit self, student: Size, take places: List<Place>) {
   proved require student >= @places.size or every place in places {
     place.offer < @rooms.size
-      and (holds(@places[student], place.offer)
+      and (has_place_on(@places[student], place.offer)
         or @holders[place.offer].size
           < min(@rooms[place.offer].spare_places, @rooms[place.offer].in_group))
   }
@@ -535,7 +535,7 @@ fn Seating.move_to(edit self, student: Size, take places: List<Place>) {
 
 proof fn seated_are_listed(places: [List<Place>], offer: Int, listed: [Size]) {
   require every student, own in places {
-    if holds(own, offer) {
+    if has_place_on(own, offer) {
       any holder in listed { holder == student }
     }
   }

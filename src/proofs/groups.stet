@@ -236,7 +236,7 @@ proof fn group_has_room(work: Planning, group: Group) {
       if joins(group, climber, work.fates[at]) {
         stays(group, climbers, work.last.diaries, at)
           or work.last.diaries[at].joins(group)
-          or holds(work.last.places[at], offer)
+          or has_place_on(work.last.places[at], offer)
       }
     }
 
