@@ -48,6 +48,7 @@ pub spec fn Offers.limits(self, group: Group) -> Bool {
 // A missed lesson that may be made up. `lesson` is its position among the student's lessons.
 pub data Owed {
   lesson: Size,
+  rank: Rank,
   module: Text,
   needs: List<Need>,
   // The date of its promise. A student who's ready before that has to keep the promise.
@@ -61,7 +62,6 @@ pub data Diary {
   skills: Skills,  // From the lessons that were attended or are going ahead, and no make-up days.
   booked: Set<Date>,
   away: Set<Date>,
-  ranks: List<Rank>,  // One for each of the student's lessons.
   owed: List<Owed> = [],
   needs: List<Need> = [],  // What the student's make-up days have to teach, and by when.
   assured: List<Size> = [],  // The owed lessons that have to get a place, whatever they teach.
@@ -160,10 +160,10 @@ spec fn Diary.accounts_for(self, places: [Place], known: Skills) -> Bool {
   }
 }
 
-pub fn Diary.allow_make_up(edit self, at: Size, lesson: Lesson) {
+pub fn Diary.allow_make_up(edit self, at: Size, lesson: Lesson, rank: Rank) {
   module = lesson.module else return
   after: Date? = if lesson.moved_to is none { none } else { lesson.date }
-  @owed.push(Owed { lesson: at, module, needs: lesson.needs, after })
+  @owed.push(Owed { lesson: at, rank, module, needs: lesson.needs, after })
 }
 
 pub spec fn Diary.has_more_needs_than(self, before: Diary) -> Bool {
@@ -236,7 +236,7 @@ fn Diary.options(self, offers: Offers, is_open: fn(Size) -> Bool) -> List<Place>
   }
 
   // Of several lessons that an offer could stand for, the search takes the first that's ready.
-  options.sort_by(option => (option.offer, @ranks[@owed[option.owed].lesson]))
+  options.sort_by(option => (option.offer, @owed[option.owed].rank))
   options
 }
 

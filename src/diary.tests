@@ -2,17 +2,20 @@ import ./samples { jan, make_up }
 
 fn need(module: Str, before: Int) -> Need { Need { module, before: jan(before) } }
 
+fn owed_lesson(lesson: Size, module: Text, needs: [Need] = []) -> Owed {
+  Owed { lesson, rank: Rank { minus_penalty: 0, booked_for: jan(1), lesson }, module, needs }
+}
+
 // Is owed a, b and c. Only c has a prerequisite, which is a.
 fn diary_with(needs: [Need]) -> Diary {
   Diary {
     skills: Skills.new([]),
     booked: Set.of([jan(13)]),
     away: Set.of([jan(14)]),
-    ranks: List.filled_by(30, lesson => Rank { minus_penalty: 0, booked_for: jan(1), lesson }),
     owed: [
-      Owed { lesson: 0, module: "a", needs: [] },
-      Owed { lesson: 1, module: "b", needs: [] },
-      Owed { lesson: 2, module: "c", needs: [Need { module: "a", before: none }] },
+      owed_lesson(0, "a"),
+      owed_lesson(1, "b"),
+      owed_lesson(2, "c", needs: [Need { module: "a", before: none }]),
     ],
     needs,
   }
@@ -55,7 +58,7 @@ test "a prerequisite that a booked day teaches in time isn't made up" {
 test "the order of two make-up days matters when a course starts between them" {
   var diary = diary_with([need("c", 20), need("d", 20)])
   diary.owed[2].needs = [need("b", 12), need("a", 20)]
-  diary.owed.push(Owed { lesson: 3, module: "d", needs: [] })
+  diary.owed.push(owed_lesson(3, "d"))
   days = [("a", 11), ("b", 11), ("a", 12), ("b", 12), ("d", 15), ("c", 16)]
   offers = Offers.new(days.map(((module, date)) => make_up(module, date)))
   expect diary.find_places(offers, _ => true).map(places => places.map(place => place.offer))
@@ -65,7 +68,7 @@ test "the order of two make-up days matters when a course starts between them" {
 test "a student who's one date short is refused without trying every order" {
   modules = List.filled_by(30, at => "m{at}")
   var diary = diary_with(modules.map(module => Need { module, before: none }))
-  diary.owed = List.filled_by(30, at => Owed { lesson: at, module: modules[at], needs: [] })
+  diary.owed = List.filled_by(30, at => owed_lesson(at, modules[at]))
   if each(false, true) {
     // Half of the modules are needed only as prerequisites of the others.
     for at in 0..15 { diary.owed[at].needs = [diary.needs[15 + at]] }

@@ -71,7 +71,8 @@ fn Sharing.stranded(self, problem: Problem) -> List<Case> {
   climbers = problem.roster.climbers
   placed = List.filled_by(@fates.size, at => {
     diary = @seating.diaries[at]
-    with_places(climbers[at], @fates[at], diary.ranks, diary, @seating.places[at], problem.offers)
+    places = @seating.places[at]
+    with_places(climbers[at], @fates[at], problem.ranks[at], diary, places, problem.offers)
   })
 
   stranded_cases(climbers, placed)

@@ -98,22 +98,21 @@ fn smallest_of(take trade: Trade, works: fn(Trade) -> Bool) -> Trade? {
 // An endangered day is worth a trade. One that's missed in any case is only worth postponing for,
 // and only if its booking would be wholly lost.
 fn Sharing.largest_trades(self, problem: Problem, case: Case) -> List<Trade> {
-  Problem { roster, offers, .. } = problem
   Case { student, lesson: saved } = case
-  climber = roster.climbers[student]
+  climber = problem.roster.climbers[student]
   diary = @seating.diaries[student]
   fates = @fates[student]
-  risks = problem.risks[student]
   made_up = @seating.places[student].map(place => diary.owed[place.owed].lesson)
   if fates[saved] is not :given_up(_) or made_up.has(saved) { return [] }
 
   lesson = climber.lessons[saved]
-  postponed = movable_lessons(climber, diary, fates, risks, made_up, roster.catalog.as_of)
-  restored = made_up.filter(at => @seating.could_readmit(offers, student, climber.lessons[at]))
+  postponed = @movable_lessons(problem, student, made_up)
+  restored =
+    made_up.filter(at => @seating.could_readmit(problem.offers, student, climber.lessons[at]))
   trade = Trade { student, saved, keeps_date: false, postponed, restored }
   dropped = leftover_modules(climber, made_up)
   var trades = List<Trade>()
-  if postponed.size + dropped.size > 0 and @seating.could_readmit(offers, student, lesson) {
+  if postponed.size + dropped.size > 0 and @seating.could_readmit(problem.offers, student, lesson) {
     trades.push(Trade { ..trade, keeps_date: true, dropped })
   }
 
@@ -123,7 +122,7 @@ fn Sharing.largest_trades(self, problem: Problem, case: Case) -> List<Trade> {
       and not diary.skills.has(module, none)
       and made_up.all(other => climber.lessons[other].module != module)
       and (lesson.state is :expected or is_booking_lost(climber, fates, made_up, lesson.course))
-      and comes_first(climber, diary, fates, saved, roster.catalog.as_of) {
+      and @comes_first(problem, student, saved) {
     trades.push(trade)
   }
 
@@ -132,22 +131,16 @@ fn Sharing.largest_trades(self, problem: Problem, case: Case) -> List<Trade> {
 
 // The rescued lessons that could be made up instead, earliest first. A student has just one new
 // make-up day for a module, and a promise is never moved.
-fn movable_lessons(
-  climber: Climber,
-  diary: Diary,
-  fates: [Fate],
-  risks: [Risk?],
-  made_up: [Size],
-  as_of: Date,
-) -> List<Size> {
+fn Sharing.movable_lessons(self, problem: Problem, student: Size, made_up: [Size]) -> List<Size> {
+  climber = problem.roster.climbers[student]
   var movable = List<Size>()
   for at, lesson in climber.lessons {
-    if fates[at] is :going_ahead
-        and risks[at] is some(found)
+    if @fates[student][at] is :going_ahead
+        and problem.risks[student][at] is some(found)
         and found.cause.offers_make_up()
         and lesson.module is not none
         and made_up.all(other => climber.lessons[other].module != lesson.module)
-        and comes_first(climber, diary, fates, at, as_of) {
+        and @comes_first(problem, student, at) {
       movable.push(at)
     }
   }
@@ -157,14 +150,17 @@ fn movable_lessons(
 }
 
 // Whether a make-up day for the lesson's module is sure to go to it, and not to another lost day.
-fn comes_first(climber: Climber, diary: Diary, fates: [Fate], at: Size, as_of: Date) -> Bool {
-  for other_at, other in climber.lessons {
-    if other.module != climber.lessons[at].module or not fates[other_at].offers_make_up() {
+fn Sharing.comes_first(self, problem: Problem, student: Size, at: Size) -> Bool {
+  lessons = problem.roster.climbers[student].lessons
+  ranks = problem.ranks[student]
+  skills = @seating.diaries[student].skills
+  for other_at, other in lessons {
+    if other.module != lessons[at].module or not @fates[student][other_at].offers_make_up() {
       continue
     }
 
-    is_ruled_out = other.needs.any(need => is_too_late(need, as_of, diary.skills))
-    if diary.ranks[other_at] < diary.ranks[at] and not is_ruled_out { return false }
+    is_ruled_out = other.needs.any(need => is_too_late(need, problem.roster.catalog.as_of, skills))
+    if ranks[other_at] < ranks[at] and not is_ruled_out { return false }
   }
 
   true
@@ -295,7 +291,7 @@ fn postpone(edit diary: Diary, edit fates: List<Fate>, problem: Problem, student
   diary.skills = skills_with(climber, fates)
   diary.needs.retain(need => need.before is none)
   diary.add_needs(needs_of_kept(climber, fates))
-  diary.allow_make_up(at, climber.lessons[at])
+  diary.allow_make_up(at, climber.lessons[at], problem.ranks[student][at])
   diary.assured.push(at)
 }
 

@@ -70,8 +70,9 @@ pub spec fn are_in_rank_order(climber: Climber, ranks: [Rank], fates: [Fate]) ->
 // Gives each new make-up day to the first lesson that it could stand for. The student climbs on the
 // same dates, and learns the same things.
 //
-// The search already tries lessons in rank order, and no season is known in which it chooses
-// wrongly. But that depends on when each student's places were last searched for, and this doesn't.
+// This changes no known season, since the search already tries lessons in rank order. Keep it
+// anyway: the proof of rule 5 in NOTES.md, `makes_up_the_right_days`, rests on this alone. Nothing
+// is proved about the search's choice, which depends on when each student's places were last found.
 pub fn reassign(climber: Climber, ranks: [Rank], take fates: List<Fate>) -> List<Fate> {
   proved require fates.size == climber.lessons.size == ranks.size
   claim are_in_rank_order(climber, ranks, result)

@@ -19,17 +19,9 @@ fn Sharing.rescue_endangered(edit self, problem: Problem, holds: Map<Case, Hold>
       problem.cases[later].is_waiting(@seating.diaries, climbers, @fates)
     }
 
-    climber = problem.roster.climbers[case.student]
-    if climber.lessons[case.lesson].state is :expected {
+    if problem.roster.climbers[case.student].lessons[case.lesson].state is :expected {
       spec before = @seating
-      decide(
-        edit @seating,
-        edit @fates[case.student],
-        problem.offers,
-        climber,
-        case,
-        holds.has(case),
-      )
+      decide(edit @seating, edit @fates[case.student], problem, case, holds.has(case))
       proof decisions_invent_no_room(before, @seating, problem.offers, climbers, case)
     }
   }
@@ -38,13 +30,16 @@ fn Sharing.rescue_endangered(edit self, problem: Problem, holds: Map<Case, Hold>
 fn decide(
   edit seating: Seating,
   edit fates: List<Fate>,
-  offers: Offers,
-  climber: Climber,
+  problem: Problem,
   case: Case,
   is_held: Bool,
 ) {
-  proved require case.student < seating.diaries.size
-    and case.lesson < climber.lessons.size == fates.size
+  proved require case.student < seating.diaries.size == problem.roster.climbers.size
+
+  spec offers = problem.offers
+  spec climber = problem.roster.climbers[case.student]
+
+  proved require case.lesson < climber.lessons.size == fates.size
 
   spec lesson_at = case.lesson
   spec endangered = climber.lessons[lesson_at]
@@ -69,8 +64,8 @@ fn decide(
   claim have_same_transfers((old seating).diaries, seating.diaries)
 
   spec before = seating.diaries[case.student]
-  lesson = climber.lessons[case.lesson]
-  if rescue(edit seating, offers, case, lesson, fates[case.lesson].offers_make_up(), is_held) {
+  lesson = problem.roster.climbers[case.student].lessons[case.lesson]
+  if rescue(edit seating, problem, case, lesson, fates[case.lesson].offers_make_up(), is_held) {
     proof rescue_is_tracked(before, seating.diaries[case.student], climber, fates, case.lesson)
     fates[case.lesson] = delivered(lesson)
   }
@@ -80,15 +75,15 @@ fn decide(
 // and the lesson itself may be made up later.
 fn rescue(
   edit seating: Seating,
-  offers: Offers,
+  problem: Problem,
   case: Case,
   lesson: Lesson,
   offers_make_up: Bool,
   is_held: Bool,
 ) -> Bool {
-  proved require seating.serves_everyone(offers) and case.student < seating.diaries.size
-  claim seating.serves_everyone(offers) and seating.changes_only(old seating, case.student)
-  claim frees_at_most(old seating, seating, offers, case.student, lesson)
+  proved require seating.serves_everyone(problem.offers) and case.student < seating.diaries.size
+  claim seating.serves_everyone(problem.offers) and seating.changes_only(old seating, case.student)
+  claim frees_at_most(old seating, seating, problem.offers, case.student, lesson)
   claim have_same_transfers((old seating).diaries, seating.diaries)
   claim if result {
     is_after_rescue((old seating).diaries[case.student], seating.diaries[case.student], lesson)
@@ -102,16 +97,17 @@ fn rescue(
     )
   }
 
-  if seating.provide(offers, case.student, lesson.needs_on(lesson.date)) {
+  if seating.provide(problem.offers, case.student, lesson.needs_on(lesson.date)) {
     seating.diaries[case.student].skills.learn(lesson.module, lesson.date)
-    proof same_transfers_keep_capacity(old seating, seating, offers)
+    proof same_transfers_keep_capacity(old seating, seating, problem.offers)
     return true
   }
 
-  proof same_transfers_keep_capacity(old seating, seating, offers)
-  if not is_held { seating.withdraw(offers, case.student, lesson) }
+  proof same_transfers_keep_capacity(old seating, seating, problem.offers)
+  if not is_held { seating.withdraw(problem.offers, case.student, lesson) }
   if offers_make_up {
-    seating.diaries[case.student].allow_make_up(case.lesson, lesson)
+    rank = problem.ranks[case.student][case.lesson]
+    seating.diaries[case.student].allow_make_up(case.lesson, lesson, rank)
   }
 
   false

@@ -65,8 +65,7 @@ fn with_places(
   places: [Place],
   offers: Offers,
 ) -> List<Fate> {
-  require ranks.size == climber.lessons.size
-  proved require climber.has_no_clash()
+  proved require climber.has_no_clash() and ranks.size == climber.lessons.size
   proved require tracks(diary, climber, fates)
     and has_no_new_place(fates)
     and diary.allows(offers, places)
