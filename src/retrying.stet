@@ -69,9 +69,7 @@ fn retry(
   var asking = copy seating.diaries[case.student]
   if not fates[case.lesson].offers_make_up() or asking.needs.has(need) { return false }
   asking.add_needs([need])
-  spec unserved = seating
-  is_served = seating.adopt(offers, case.student, asking)
-  proof same_transfers_keep_capacity(unserved, seating, offers)
+  is_served = seating.rebook(offers, case.student, asking, may_move_others: false)
   proof same_dates_invent_no_room(before, seating, offers, climbers)
   is_served
 }

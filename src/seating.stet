@@ -201,8 +201,8 @@ pub fn Seating.would_be_free(self, offer: Size, student: Size, vacated: [Size]) 
     or (vacated.has(offer) and @holders[offer].size < @rooms[offer].spare_places)
 }
 
-// Gives a student a diary that may have other transfers, if their groups have room and there are
-// places to serve it.
+// Replaces a student's diary, if its transfers have room and there are places to serve it. Their
+// places are found afresh.
 pub fn Seating.rebook(
   edit self,
   offers: Offers,
@@ -222,15 +222,30 @@ pub fn Seating.rebook(
   (joined, wanted) = (@diaries[student].joined_groups(), diary.joined_groups())
   joining = wanted.difference(joined)
   if not @join(offers, joining, may_move_others) { return false }
-  is_served = if may_move_others {
-    @make_way_for(offers, student, diary)
-  } else {
-    @adopt(offers, student, diary)
-  }
-
+  earlier = replace(edit @diaries[student], diary)
+  is_served = @request(offers, student, may_move_others)
+  if not is_served { @diaries[student] = earlier }
   @leave(offers, if is_served { joined.difference(wanted) } else { joining })
   proof others_are_still_counted(old self, self, student)
   is_served
+}
+
+// Adds to a student's needs, if there are places to meet them all. Unlike `rebook`, it leaves them
+// on the places that they have if those are enough. Other students may be moved.
+pub fn Seating.provide(edit self, offers: Offers, student: Size, needs: [Need]) -> Bool {
+  claim if (old self).serves_everyone(offers) { @serves_everyone(offers) }
+  claim @has_rooms_of(old self) and @changes_only(old self, student)
+  claim every at, diary in @diaries { diary.has_more_needs_than(old @diaries[at]) }
+  claim if result {
+    every need in needs { @diaries[student].needs.has(need) }
+  }
+
+  earlier_count = @diaries[student].needs.size
+  @diaries[student].add_needs(needs)
+  if @diaries[student].is_served_by(@places[student]) { return true }
+  if @request(offers, student, may_move_others: true) { return true }
+  @diaries[student].needs.truncate(earlier_count)
+  false
 }
 
 // Whether there's any hope of places that serve `diary`, and teach these modules too at some time.
@@ -358,34 +373,6 @@ fn Seating.free_room(edit self, offers: Offers, group: Group) {
   }
 }
 
-// Gives a student a new diary, if their own places and the empty ones can serve it.
-pub fn Seating.adopt(edit self, offers: Offers, student: Size, take diary: Diary) -> Bool {
-  proved require @serves_everyone(offers) and student < @diaries.size
-  claim @serves_everyone(offers) and @changes_only(old self, student) and @has_rooms_of(old self)
-  claim if result { identical(@diaries[student], old diary) } else { identical(self, old self) }
-
-  places = diary.find_places(offers, offer => @is_free(offer, student, none, [])) else return false
-  @move_to(student, places)
-  @diaries[student] = diary
-  true
-}
-
-// Like `adopt`, but other students may be moved.
-fn Seating.make_way_for(edit self, offers: Offers, student: Size, take diary: Diary) -> Bool {
-  proved require @serves_everyone(offers) and student < @diaries.size
-  claim @serves_everyone(offers) and @changes_only(old self, student) and @has_rooms_of(old self)
-  claim if result {
-    identical(@diaries[student], old diary)
-  } else {
-    identical(@diaries, old @diaries)
-  }
-
-  earlier = replace(edit @diaries[student], diary)
-  if @request(offers, student) { return true }
-  @diaries[student] = earlier
-  false
-}
-
 // Takes back every transfer, and each place that no booked or promised day depends on.
 pub fn Seating.keep_only_rescues(edit self, offers: Offers) {
   proved require @serves_everyone(offers)
@@ -403,29 +390,21 @@ pub fn Seating.keep_only_rescues(edit self, offers: Offers) {
   @stuck.clear()
 }
 
-// Tries to meet more of a student's needs, as well as all those that were met before.
-pub fn Seating.provide(edit self, offers: Offers, student: Size, needs: [Need]) -> Bool {
-  claim if (old self).serves_everyone(offers) { @serves_everyone(offers) }
-  claim @has_rooms_of(old self) and @changes_only(old self, student)
-  claim every at, diary in @diaries { diary.has_more_needs_than(old @diaries[at]) }
-  claim if result {
-    every need in needs { @diaries[student].needs.has(need) }
-  }
-
-  earlier_count = @diaries[student].needs.size
-  @diaries[student].add_needs(needs)
-  if @diaries[student].is_served_by(@places[student]) { return true }
-  if @request(offers, student) { return true }
-  @diaries[student].needs.truncate(earlier_count)
-  false
-}
-
-fn Seating.request(edit self, offers: Offers, student: Size) -> Bool {
+// Moves the student to places that serve their diary. Without `may_move_others`, those have to be
+// their own or empty.
+fn Seating.request(edit self, offers: Offers, student: Size, may_move_others: Bool) -> Bool {
   claim @is_rearranged_from(old self, offers)
   claim if result {
     @serves(offers, student)
   } else {
     @places.get(student) == (old @places).get(student)
+      and (may_move_others or identical(self, old self))
+  }
+
+  if not may_move_others {
+    places = @diaries[student].find_places(offers, offer => @is_free(offer, student, none, []))
+    @move_to(student, places else return false)
+    return true
   }
 
   var attempt = Attempt { tried: @stuck }
