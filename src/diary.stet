@@ -58,9 +58,13 @@ pub data Owed {
 // A place on a make-up day. `owed` is a position in the diary's list.
 pub data Place { offer: Size, owed: Size, date: Date }
 
+// Why a date is booked. A student has been taken off a lesson that's held, but its date and its
+// room are kept in case they turn out to be ready for it.
+pub type Booked = climbing | held
+
 pub data Diary {
   skills: Skills,  // From the lessons that were attended or are going ahead, and no make-up days.
-  booked: Set<Date>,
+  booked: Map<Date, Booked>,
   away: Set<Date>,
   owed: List<Owed> = [],
   needs: List<Need> = [],  // What the student's make-up days have to teach, and by when.
@@ -71,6 +75,15 @@ pub data Diary {
 pub fn Diary.is_free_on(self, date: Date) -> Bool {
   not @booked.has(date) and not @away.has(date) and not @transfers.any(given => given.is_on(date))
 }
+
+pub fn Diary.hold(edit self, date: Date) {
+  claim identical(self, Diary { ..old self, booked: @booked }) and @has_dates_of(old self)
+
+  edit booked = @booked.get(date) else panic("only a booked date is held")
+  booked = :held
+}
+
+pub fn Diary.is_held(self, date: Date) -> Bool { @booked.get(date) is some(:held) }
 
 pub spec fn Diary.joins(self, group: Group) -> Bool {
   any given in @transfers {
@@ -174,6 +187,10 @@ pub spec fn Diary.keeps_deadlines_of(self, before: Diary) -> Bool {
   identical(self, Diary { ..before, needs: @needs, transfers: @transfers })
     and (@transfers == before.transfers or @transfers.is_empty())
     and every need in before.needs { need.before is none or @needs.has(need) }
+}
+
+pub spec fn Diary.has_dates_of(self, other: Diary) -> Bool {
+  every date: Date { @booked.has(date) == other.booked.has(date) }
 }
 
 pub spec fn Diary.is_freed_from(self, before: Diary, freed: Date) -> Bool {

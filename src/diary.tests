@@ -10,7 +10,7 @@ fn owed_lesson(lesson: Size, module: Text, needs: [Need] = []) -> Owed {
 fn diary_with(needs: [Need]) -> Diary {
   Diary {
     skills: Skills.new([]),
-    booked: Set.of([jan(13)]),
+    booked: Map.of_pairs([(jan(13), Booked.climbing)]),
     away: Set.of([jan(14)]),
     owed: [
       owed_lesson(0, "a"),
@@ -75,7 +75,7 @@ test "a student who's one date short is refused without trying every order" {
     diary.needs.truncate(15)
   }
 
-  diary.booked = Set()
+  diary.booked = Map()
   diary.away = Set()
   date_count = each(29, 30)
   days = modules.flat_map(module => List.filled_by(date_count, at => make_up(module, at + 1)))

@@ -98,7 +98,7 @@ fn Sharing.end_holds(edit self, problem: Problem, holds: Map<Case, Hold>) -> Boo
     lesson = problem.roster.climbers[case.student].lessons[case.lesson]
     if hold is :until_leftovers_are_shared
         and has_lost_place(lesson, @fates[case.student][case.lesson])
-        and @seating.diaries[case.student].booked.has(lesson.date) {
+        and @seating.diaries[case.student].is_held(lesson.date) {
       spec before = self
       @seating.withdraw(problem.offers, case.student, lesson)
       proof withdrawals_stay_consistent(before, @seating, problem, case)

@@ -173,12 +173,14 @@ fn diary_of(climber: Climber, risks: [Risk?], ranks: [Rank], fates: [Fate]) -> D
 
   claim every owed in result.owed { climber.lessons.get(owed.lesson)?.state is some(:missed) }
 
-  var diary = Diary { skills: risk.safe_skills(climber, risks), booked: Set(), away: climber.away }
+  var diary = Diary { skills: risk.safe_skills(climber, risks), booked: Map(), away: climber.away }
 
+  spec safe = diary.skills
   for at, lesson in climber.lessons {
     invariant identical(diary.away, climber.away) and diary.needs.is_empty()
+    invariant identical(diary.skills, safe)
 
-    if lesson.state is :expected { diary.booked.add(lesson.date) }
+    if lesson.state is :expected { diary.booked[lesson.date] = :climbing }
     if lesson.state is :missed and fates[at].offers_make_up() {
       diary.allow_make_up(at, lesson, ranks[at])
     }

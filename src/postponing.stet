@@ -230,7 +230,7 @@ fn make_trade(edit seating: Seating, edit fates: List<Fate>, problem: Problem, t
   for at in trade.postponed {
     invariant changes_one_diary(old seating, seating, problem, student)
     invariant are_consistent(diary, fates, problem, student)
-    invariant have_same_dates(diary, seating.diaries[student])
+    invariant diary.has_dates_of(seating.diaries[student])
 
     spec before = seating
     postpone(edit diary, edit fates, problem, student, at)
@@ -241,7 +241,7 @@ fn make_trade(edit seating: Seating, edit fates: List<Fate>, problem: Problem, t
   var rejoined = copy trade.restored
   if trade.keeps_date { rejoined.push(trade.saved) }
   for at in rejoined {
-    invariant have_same_dates(diary, seating.diaries[student])
+    invariant diary.has_dates_of(seating.diaries[student])
 
     spec before = seating
     diary = rebooked(diary, climber, at)

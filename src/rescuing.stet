@@ -103,8 +103,14 @@ fn rescue(
     return true
   }
 
-  proof same_transfers_keep_capacity(old seating, seating, problem.offers)
-  if not is_held { seating.withdraw(problem.offers, case.student, lesson) }
+  if is_held {
+    seating.diaries[case.student].hold(lesson.date)
+    proof same_transfers_keep_capacity(old seating, seating, problem.offers)
+  } else {
+    proof same_transfers_keep_capacity(old seating, seating, problem.offers)
+    seating.withdraw(problem.offers, case.student, lesson)
+  }
+
   if offers_make_up {
     rank = problem.ranks[case.student][case.lesson]
     seating.diaries[case.student].allow_make_up(case.lesson, lesson, rank)

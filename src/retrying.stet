@@ -107,7 +107,7 @@ fn rebooked(diary: Diary, climber: Climber, at: Size) -> Diary {
   changed.owed.retain(owed => owed.lesson != at)
   changed.assured.retain(other => other != at)
   changed.transfers.retain(given => not given.trip.has_lesson(at) and not given.is_on(lesson.date))
-  changed.booked.add(lesson.date)
+  changed.booked[lesson.date] = :climbing
   changed.skills.learn(lesson.module, lesson.date)
   changed.add_needs(lesson.needs_on(lesson.date))
   changed

@@ -96,7 +96,7 @@ pub spec fn Seating.has_room_taken_for(
   offers: Offers,
 ) -> Bool {
   diary = before.diaries.get(student) else return false
-  if diary.booked.has(lesson.date) {
+  if diary.is_held(lesson.date) {
     @has_capacity_of(before, offers)
   } else {
     before.has_freed(lesson, self, offers)
@@ -177,7 +177,7 @@ pub fn Seating.readmit(
     identical(@diaries, old @diaries) and @has_capacity_of(old self, offers)
   }
 
-  is_held = @diaries[student].booked.has(lesson.date)
+  is_held = @diaries[student].is_held(lesson.date)
   if not @could_readmit(offers, student, lesson) { return false }
   if not @rebook(offers, student, diary, may_move_others: false) { return false }
   if not is_held and not @take_room(offers, group_of(lesson)) {
@@ -187,10 +187,11 @@ pub fn Seating.readmit(
   true
 }
 
-// Whether the lesson is to come and has room for the student, counting any that they hold in it.
+// Whether the lesson is to come and has room for the student, counting any that's held for them or
+// that their own make-up place takes up.
 pub fn Seating.could_readmit(self, offers: Offers, student: Size, lesson: Lesson) -> Bool {
   if lesson.state is not :expected { return false }
-  @diaries[student].booked.has(lesson.date)
+  @diaries[student].is_held(lesson.date)
     or @has_room(offers, group_of(lesson))
     or @places[student].any(place => place.offer == offers.led_by(lesson.guide, lesson.date))
 }

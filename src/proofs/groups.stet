@@ -36,11 +36,11 @@ spec fn frees_at_most(
   student: Size,
   lesson: Lesson,
 ) -> Bool {
-  was_booked = before.diaries.get(student)?.booked else return false
-  booked = after.diaries.get(student)?.booked else return false
-  (identical(booked, was_booked) and after.has_capacity_of(before, offers))
+  earlier = before.diaries.get(student) else return false
+  diary = after.diaries.get(student) else return false
+  (diary.has_dates_of(earlier) and after.has_capacity_of(before, offers))
     or (after.has_freed(lesson, before, offers) and every date: Date {
-      booked.has(date) == (was_booked.has(date) and date != lesson.date)
+      diary.booked.has(date) == (earlier.booked.has(date) and date != lesson.date)
     })
 }
 

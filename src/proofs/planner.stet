@@ -213,10 +213,6 @@ spec fn has_no_new_place(fates: [Fate]) -> Bool {
   every fate in fates { new_place(fate) is none and fate is not :transferred(_) }
 }
 
-spec fn have_same_dates(diary: Diary, other: Diary) -> Bool {
-  every date: Date { diary.booked.has(date) == other.booked.has(date) }
-}
-
 spec fn lists_needs(needs: [Need], lesson: Lesson, fate: Fate) -> Bool {
   if lesson.state is :expected and fate == delivered(lesson) {
     every need in lesson.needs {
