@@ -55,8 +55,12 @@ pub data Owed {
   after: Date? = none,
 }
 
-// A place on a make-up day. `owed` is a position in the diary's list.
-pub data Place { offer: Size, owed: Size, date: Date }
+// A date on which an owed lesson could be taken. `owed` is a position in the diary's list. The
+// search passes `offer` along, but is generic so that it can't depend on it.
+pub data Choice<Offer> { offer: Offer, owed: Size, date: Date }
+
+// A place on a make-up day.
+pub type Place = Choice<Size>
 
 // Why a date is booked. A student has been taken off a lesson that's held, but its date and its
 // room are kept in case they turn out to be ready for it.
@@ -124,7 +128,7 @@ pub spec fn Diary.allows(self, offers: Offers, places: [Place]) -> Bool {
 }
 
 // Each place is on a later date than those before it, and teaches another module.
-pub spec fn Diary.can_follow(self, places: [Place]) -> Bool {
+pub spec fn Diary.can_follow<Offer: Plain + Equal>(self, places: [Choice<Offer>]) -> Bool {
   every later, place in places {
     every earlier in 0..later {
       places[earlier].date < place.date and @module_of(places[earlier]) != @module_of(place)
@@ -132,7 +136,9 @@ pub spec fn Diary.can_follow(self, places: [Place]) -> Bool {
   }
 }
 
-pub spec fn Diary.module_of(self, place: Place) -> Text? { @owed.get(place.owed)?.module }
+pub spec fn Diary.module_of<Offer: Plain + Equal>(self, place: Choice<Offer>) -> Text? {
+  @owed.get(place.owed)?.module
+}
 
 pub spec fn Diary.fits(self, offers: Offers, place: Place) -> Bool {
   place.offer < offers.days.size
@@ -142,7 +148,7 @@ pub spec fn Diary.fits(self, offers: Offers, place: Place) -> Bool {
     and @is_free_on(place.date)
 }
 
-pub spec fn Diary.qualifies_for(self, places: [Place]) -> Bool {
+pub spec fn Diary.qualifies_for<Offer: Plain + Equal>(self, places: [Choice<Offer>]) -> Bool {
   every place in places {
     place.owed < @owed.size and every need in @owed[place.owed].needs {
       @knows(places, need.module, need.deadline(place.date))
@@ -150,13 +156,18 @@ pub spec fn Diary.qualifies_for(self, places: [Place]) -> Bool {
   }
 }
 
-pub spec fn Diary.is_met_with(self, places: [Place]) -> Bool {
+pub spec fn Diary.is_met_with<Offer: Plain + Equal>(self, places: [Choice<Offer>]) -> Bool {
   every need in @needs { @knows(places, need.module, need.before) } and every given in @transfers {
     every module in given.running.requires { @knows(places, module, given.start()) }
   }
 }
 
-pub spec fn Diary.knows(self, places: [Place], module: Text, before: Date?) -> Bool {
+pub spec fn Diary.knows<Offer: Plain + Equal>(
+  self,
+  places: [Choice<Offer>],
+  module: Text,
+  before: Date?,
+) -> Bool {
   @skills.has(module, before) or any place in places {
     place.owed < @owed.size
       and @owed[place.owed].module == module
@@ -165,7 +176,11 @@ pub spec fn Diary.knows(self, places: [Place], module: Text, before: Date?) -> B
 }
 
 // `known` has nothing that the student wouldn't have with these places.
-spec fn Diary.accounts_for(self, places: [Place], known: Skills) -> Bool {
+spec fn Diary.accounts_for<Offer: Plain + Equal>(
+  self,
+  places: [Choice<Offer>],
+  known: Skills,
+) -> Bool {
   every module: Text {
     every before: Date? {
       if known.has(module, before) { @knows(places, module, before) }
@@ -227,9 +242,11 @@ pub fn Diary.could_be_served(
   is_open: fn(Size) -> Bool,
 ) -> Bool {
   var options = @options(offers, is_open)
+    .map(place => Choice<Size?> { offer: place.offer, owed: place.owed, date: place.date })
   for at, owed in @owed {
-    // The search doesn't look at a place's offer.
-    if own_dates.get(owed.lesson) is some(date) { options.push(Place { offer: 0, owed: at, date }) }
+    if own_dates.get(owed.lesson) is some(date) {
+      options.push(Choice { offer: none, owed: at, date })
+    }
   }
 
   options.sort_by(option => option.date)
@@ -257,7 +274,7 @@ fn Diary.options(self, offers: Offers, is_open: fn(Size) -> Bool) -> List<Place>
   options
 }
 
-spec fn are_by_date(options: [Place]) -> Bool {
+spec fn are_by_date<Offer: Plain + Equal>(options: [Choice<Offer>]) -> Bool {
   every later, option in options {
     every earlier in 0..later { options[earlier].date <= option.date }
   }
@@ -291,7 +308,7 @@ pub fn Diary.is_served_by(self, places: [Place]) -> Bool {
   @is_met_by(known) and @has_assured_places(places)
 }
 
-fn Diary.has_assured_places(self, places: [Place]) -> Bool {
+fn Diary.has_assured_places<Offer: Plain + Equal>(self, places: [Choice<Offer>]) -> Bool {
   @assured.all(lesson => places.any(place => @owed[place.owed].lesson == lesson))
 }
 
@@ -307,14 +324,19 @@ fn Diary.is_met_by(self, known: Skills) -> Bool {
 
 // A make-up day is worth taking if it teaches something new or is assured, and its prerequisites
 // are in hand.
-fn Diary.is_ready_for(self, place: Place, earlier: [Place], known: Skills) -> Bool {
+fn Diary.is_ready_for<Offer: Plain + Equal>(
+  self,
+  place: Choice<Offer>,
+  earlier: [Choice<Offer>],
+  known: Skills,
+) -> Bool {
   owed = @owed[place.owed]
   is_wanted = not known.has(owed.module, place.date)
     or (@assured.has(owed.lesson) and earlier.all(other => @owed[other.owed].module != owed.module))
   is_wanted and @is_qualified_for(place, known)
 }
 
-fn Diary.is_qualified_for(self, place: Place, known: Skills) -> Bool {
+fn Diary.is_qualified_for<Offer: Plain + Equal>(self, place: Choice<Offer>, known: Skills) -> Bool {
   @owed[place.owed].needs.all(need => known.has(need.module, need.deadline(place.date)))
 }
 
@@ -342,13 +364,13 @@ data Progress { options_left: Size, taken: List<Size>, is_ruled_out: List<Bool> 
 
 // Goes through the dates in order. Taking a make-up day never spoils a later one, so no date is
 // passed up, and the only choice is between two make-up days on the same date.
-fn Diary.search(
+fn Diary.search<Offer: Plain + Equal>(
   self,
-  options: [Place],
-  chosen: [Place],
+  options: [Choice<Offer>],
+  chosen: [Choice<Offer>],
   known: Skills,
   edit dead_ends: Set<Progress>,
-) -> List<Place>? {
+) -> List<Choice<Offer>>? {
   proved require @can_follow(chosen) and @qualifies_for(chosen) and @accounts_for(chosen, known)
   proved require are_by_date(options)
   proved require every place in chosen {
@@ -398,7 +420,11 @@ fn Diary.search(
 
 // Whether each module that's still needed could have a date of its own. Without this, a student
 // who's one date short would have every order of their modules tried.
-fn Diary.has_enough_dates(self, options: [Place], known: Skills) -> Bool {
+fn Diary.has_enough_dates<Offer: Plain + Equal>(
+  self,
+  options: [Choice<Offer>],
+  known: Skills,
+) -> Bool {
   unmet = @unmet_needs(known)
   modules = Set.of(unmet.map(need => need.module)).keys()
 
