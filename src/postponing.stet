@@ -67,19 +67,23 @@ fn Sharing.make_trades(
 
 // Starts by changing all that may be changed, and then leaves out whatever doesn't have to be.
 fn Sharing.find_trade(self, problem: Problem, case: Case) -> Trade? {
+  proved require @is_consistent(problem)
+  claim if result is some(trade) { trade.rejoins_lessons_to_come(problem) }
+
   for largest in @largest_trades(problem, case) {
-    found = smallest_of(largest, trade => @would_work(problem, trade))
-    if found is not none { return found }
+    if @would_work(problem, largest) { return @pared_down(problem, largest) }
   }
 
   none
 }
 
-fn smallest_of(take trade: Trade, works: fn(Trade) -> Bool) -> Trade? {
-  if not works(trade) { return none }
+fn Sharing.pared_down(self, problem: Problem, take trade: Trade) -> Trade {
+  proved require @is_consistent(problem) and trade.rejoins_lessons_to_come(problem)
+  claim result.rejoins_lessons_to_come(problem)
+
   for module in copy trade.dropped {
     smaller = Trade { ..trade, dropped: trade.dropped.filter(other => other != module) }
-    if works(smaller) { trade = smaller }
+    if @would_work(problem, smaller) { trade = smaller }
   }
 
   for at in trade.postponed + trade.restored {
@@ -89,7 +93,7 @@ fn smallest_of(take trade: Trade, works: fn(Trade) -> Bool) -> Trade? {
       restored: trade.restored.filter(other => other != at),
     }
 
-    if works(smaller) { trade = smaller }
+    if @would_work(problem, smaller) { trade = smaller }
   }
 
   trade
@@ -98,6 +102,8 @@ fn smallest_of(take trade: Trade, works: fn(Trade) -> Bool) -> Trade? {
 // An endangered day is worth a trade. One that's missed in any case is only worth postponing for,
 // and only if its booking would be wholly lost.
 fn Sharing.largest_trades(self, problem: Problem, case: Case) -> List<Trade> {
+  claim every trade in result { trade.rejoins_lessons_to_come(problem) }
+
   Case { student, lesson: saved } = case
   climber = problem.roster.climbers[student]
   diary = @seating.diaries[student]
@@ -189,29 +195,22 @@ fn is_booking_lost(climber: Climber, fates: [Fate], made_up: [Size], course: Str
 // Whether there are places for the trade, if each lesson that it postpones or restores may be
 // either on its own date or made up. So one search covers every choice of them.
 fn Sharing.would_work(self, problem: Problem, trade: Trade) -> Bool {
-  offers = problem.offers
-  climber = problem.roster.climbers[trade.student]
-  lessons = climber.lessons
-  var diary = asking_for(trade, @seating.diaries[trade.student])
-  var changed = copy @fates[trade.student]
-  for at in trade.postponed {
-    postpone(edit diary, edit changed, problem, trade.student, at)
-  }
+  proved require @is_consistent(problem) and trade.rejoins_lessons_to_come(problem)
 
-  if trade.keeps_date { diary = rebooked(diary, climber, trade.saved) }
-  own_dates = Map.of(trade.postponed + trade.restored, at => (at, lessons[at].date))
-  vacated = trade.postponed.filter_map(at => offers.led_by(lessons[at].guide, lessons[at].date))
+  Trade { student, postponed, restored, .. } = trade
+  lessons = problem.roster.climbers[student].lessons
+
+  // The search can only choose a date for a lesson that's owed, so none is restored yet.
+  var diary = copy @seating.diaries[student], fates = copy @fates[student]
+  Trade { ..trade, restored: [] }.apply(edit diary, edit fates, problem)
+
+  own_dates = Map.of(postponed + restored, at => (at, lessons[at].date))
+  vacated = postponed.filter_map(at => problem.offers.led_by(lessons[at].guide, lessons[at].date))
   diary.could_be_served(
-    offers,
+    problem.offers,
     own_dates,
-    offer => @seating.would_be_free(offer, trade.student, vacated),
+    offer => @seating.would_be_free(offer, student, vacated),
   )
-}
-
-fn asking_for(trade: Trade, take diary: Diary) -> Diary {
-  diary.needs.retain(need => need.before is not none or not trade.dropped.has(need.module))
-  if not trade.keeps_date { diary.assured.push(trade.saved) }
-  diary
 }
 
 fn make_trade(edit seating: Seating, edit fates: List<Fate>, problem: Problem, trade: Trade) {
@@ -220,51 +219,83 @@ fn make_trade(edit seating: Seating, edit fates: List<Fate>, problem: Problem, t
   proved require trade.student < climbers.size == seating.diaries.size
     and seating.serves_everyone(problem.offers)
   proved require are_consistent(seating.diaries[trade.student], fates, problem, trade.student)
+  proved require trade.rejoins_lessons_to_come(problem)
   claim changes_one_diary(old seating, seating, problem, trade.student)
   claim are_consistent(seating.diaries[trade.student], fates, problem, trade.student)
 
-  offers = problem.offers
   student = trade.student
-  climber = problem.roster.climbers[student]
-  var diary = asking_for(trade, seating.diaries[student])
-  for at in trade.postponed {
+  lessons = problem.roster.climbers[student].lessons
+  var diary = copy seating.diaries[student]
+  trade.apply(edit diary, edit fates, problem)
+  for step, at in trade.postponed {
     invariant changes_one_diary(old seating, seating, problem, student)
-    invariant are_consistent(diary, fates, problem, student)
-    invariant diary.has_dates_of(seating.diaries[student])
+    invariant has_given_up(
+      (old seating).diaries[student],
+      seating.diaries[student],
+      lessons,
+      trade.postponed[..step],
+    )
 
     spec before = seating
-    postpone(edit diary, edit fates, problem, student, at)
-    seating.withdraw(offers, student, climber.lessons[at])
-    proof decisions_invent_no_room(before, seating, offers, climbers, Case { student, lesson: at })
-  }
-
-  var rejoined = copy trade.restored
-  if trade.keeps_date { rejoined.push(trade.saved) }
-  for at in rejoined {
-    invariant diary.has_dates_of(seating.diaries[student])
-
-    spec before = seating
-    diary = rebooked(diary, climber, at)
-    fates[at] = delivered(climber.lessons[at])
-
-    // The needs may only be met once the student is back on all of these.
-    undemanding = Diary { ..diary, needs: [], assured: [], transfers: [] }
-    if not seating.readmit(offers, student, climber.lessons[at], undemanding) {
-      panic("the trade's groups had room")
-    }
-
-    proof readmissions_invent_no_room(before, seating, offers, climbers, Case {
+    seating.withdraw(problem.offers, student, lessons[at])
+    proof decisions_invent_no_room(before, seating, problem.offers, climbers, Case {
       student,
       lesson: at,
     })
   }
 
-  spec unserved = seating
-  if not seating.rebook(offers, student, diary, may_move_others: false) {
-    panic("the trade's places were free")
+  spec before = seating
+  rejoined = trade.rejoined().map(at => lessons[at])
+  if not seating.readmit(problem.offers, student, rejoined, diary) {
+    panic("the trade's groups had room, and its places were free")
   }
 
-  proof others_stay(unserved, seating, climbers, student)
+  proof readmissions_invent_no_room(before, seating, problem, student, rejoined)
+}
+
+// The lessons that the student gets back on their own dates.
+fn Trade.rejoined(self) -> List<Size> {
+  if @keeps_date { @restored + [@saved] } else { copy @restored }
+}
+
+// Changes the student's diary and fates, but finds no places for them.
+fn Trade.apply(self, edit diary: Diary, edit fates: List<Fate>, problem: Problem) {
+  proved require are_consistent(diary, fates, problem, @student)
+    and @rejoins_lessons_to_come(problem)
+
+  spec lessons = problem.roster.climbers[@student].lessons
+
+  claim are_consistent(diary, fates, problem, @student)
+  claim were_booked(old diary, lessons, @postponed)
+  claim every date: Date {
+    diary.booked.has(date)
+      == (((old diary).booked.has(date) and not is_date_of(date, lessons, @postponed))
+        or is_date_of(date, lessons, @rejoined()))
+  }
+
+  diary.needs.retain(need => need.before is not none or not @dropped.has(need.module))
+  if not @keeps_date { diary.assured.push(@saved) }
+  for step, at in @postponed {
+    invariant are_consistent(diary, fates, problem, @student)
+    invariant were_booked(old diary, lessons, @postponed[..step])
+    invariant has_given_up(old diary, diary, lessons, @postponed[..step])
+
+    postpone(edit diary, edit fates, problem, @student, at)
+  }
+
+  spec postponing = diary
+  climber = problem.roster.climbers[@student]
+  rejoined = @rejoined()
+  for step, at in rejoined {
+    invariant are_consistent(diary, fates, problem, @student)
+    invariant every date: Date {
+      diary.booked.has(date)
+        == (postponing.booked.has(date) or is_date_of(date, lessons, rejoined[..step]))
+    }
+
+    diary = rebooked(diary, climber, at)
+    fates[at] = delivered(climber.lessons[at])
+  }
 }
 
 // Takes the student off a rescued lesson, and insists on a make-up day for it.

@@ -57,8 +57,8 @@ fn retry(
   if not may_make_up and seating.diaries[case.student].assured.has(case.lesson) { return false }
   if lesson.state is :expected {
     diary = rebooked(seating.diaries[case.student], roster.climbers[case.student], case.lesson)
-    if seating.readmit(offers, case.student, lesson, diary) {
-      proof readmissions_invent_no_room(before, seating, offers, climbers, case)
+    if seating.readmit(offers, case.student, [lesson], diary) {
+      proof readmissions_invent_no_room(before, seating, problem, case.student, [lesson])
       fates[case.lesson] = delivered(lesson)
       return true
     }
@@ -77,7 +77,7 @@ fn retry(
 // The diary with a lesson put back, and asking for all that it needs. It gives up any transfer of
 // that lesson, or onto its date.
 fn rebooked(diary: Diary, climber: Climber, at: Size) -> Diary {
-  require at < climber.lessons.size and climber.lessons[at].state is :expected
+  proved require at < climber.lessons.size and climber.lessons[at].state is :expected
   proved require climber.has_no_clash()
   claim every date: Date {
     result.booked.has(date) == (diary.booked.has(date) or date == climber.lessons[at].date)

@@ -88,18 +88,21 @@ pub spec fn Seating.has_freed(self, lesson: Lesson, other: Seating, offers: Offe
   }
 }
 
+// The only capacity that has gone is what these lessons take up, unless they were held.
 pub spec fn Seating.has_room_taken_for(
   self,
-  lesson: Lesson,
+  lessons: [Lesson],
   student: Size,
   before: Seating,
   offers: Offers,
 ) -> Bool {
   diary = before.diaries.get(student) else return false
-  if diary.is_held(lesson.date) {
-    @has_capacity_of(before, offers)
-  } else {
-    before.has_freed(lesson, self, offers)
+  every group: Group {
+    if offers.limits(group) {
+      before.capacity_of(offers, group) - @capacity_of(offers, group) == lessons.count(
+        lesson => not diary.is_held(lesson.date) and is_within(group_of(lesson), group)
+      )
+    }
   }
 }
 
@@ -159,29 +162,35 @@ pub fn Seating.withdraw(edit self, offers: Offers, student: Size, lesson: Lesson
   @free_room(offers, group_of(lesson))
 }
 
-// Undoes a withdrawal, if the lesson's group still has room and the student can follow `diary`.
-// One whose place was held has the room already.
+// Puts a student back on these lessons, if their groups still have room and the student's own
+// places and the empty ones can serve `diary`.
 pub fn Seating.readmit(
   edit self,
   offers: Offers,
   student: Size,
-  lesson: Lesson,
+  lessons: [Lesson],
   take diary: Diary,
 ) -> Bool {
   proved require @serves_everyone(offers) and student < @diaries.size
   claim @serves_everyone(offers) and @changes_only(old self, student)
   claim if result {
     identical(@diaries[student], old diary)
-      and @has_room_taken_for(lesson, student, old self, offers)
+      and @has_room_taken_for(lessons, student, old self, offers)
   } else {
     identical(@diaries, old @diaries) and @has_capacity_of(old self, offers)
   }
 
-  is_held = @diaries[student].is_held(lesson.date)
-  if not @could_readmit(offers, student, lesson) { return false }
+  if not lessons.all(lesson => @could_readmit(offers, student, lesson)) { return false }
+  has_room_already = lessons.map(lesson => @diaries[student].is_held(lesson.date))
   if not @rebook(offers, student, diary, may_move_others: false) { return false }
-  if not is_held and not @take_room(offers, group_of(lesson)) {
-    panic("the group had room, or the student has just left it")
+  for at, lesson in lessons {
+    invariant @serves_everyone(offers) and @changes_only(old self, student)
+    invariant identical(@diaries[student], old diary)
+    invariant @has_room_taken_for(lessons[..at], student, old self, offers)
+
+    if not has_room_already[at] and not @take_room(offers, group_of(lesson)) {
+      panic("the group had room, or the student has just left it")
+    }
   }
 
   true

@@ -68,31 +68,33 @@ proof fn decisions_invent_no_room(
 proof fn readmissions_invent_no_room(
   before: Seating,
   after: Seating,
-  offers: Offers,
-  climbers: [Climber],
-  case: Case,
+  problem: Problem,
+  student: Size,
+  lessons: [Lesson],
 ) {
-  require case.student < climbers.size == before.diaries.size
-    and after.changes_only(before, case.student)
-  require case.lesson < climbers[case.student].lessons.size
+  spec climbers = problem.roster.climbers
 
-  spec lesson = climbers[case.student].lessons[case.lesson]
-
-  require lesson.state is :expected and climbers[case.student].has_no_clash()
-  require after.has_room_taken_for(lesson, case.student, before, offers)
-  require every date: Date {
-    after.diaries[case.student].booked.has(date)
-      == (before.diaries[case.student].booked.has(date) or date == lesson.date)
+  require student < climbers.size == before.diaries.size and after.changes_only(before, student)
+  require every lesson in lessons {
+    climbers[student].lessons.has(lesson) and lesson.state is :expected
   }
 
-  claim invents_no_room(before, after, offers, climbers)
+  require after.has_room_taken_for(lessons, student, before, problem.offers)
+  require every date: Date {
+    after.diaries[student].booked.has(date)
+      == (before.diaries[student].booked.has(date) or any lesson in lessons { lesson.date == date })
+  }
 
-  others_stay(before, after, climbers, case.student)
+  claim invents_no_room(before, after, problem.offers, climbers)
 
-  // The student has no other lesson that day, so this is the only group that they rejoin.
-  prove every group: Group {
-    if group.date == lesson.date and expects(group, climbers[case.student].lessons) {
-      is_expected(lesson, group)
+  others_stay(before, after, climbers, student)
+
+  // The student has no other lesson on those days, so these are the only groups that they rejoin.
+  prove every lesson in lessons {
+    every group: Group {
+      if group.date == lesson.date and expects(group, climbers[student].lessons) {
+        is_expected(lesson, group)
+      }
     }
   }
 }

@@ -213,6 +213,32 @@ spec fn has_no_new_place(fates: [Fate]) -> Bool {
   every fate in fates { new_place(fate) is none and fate is not :transferred(_) }
 }
 
+spec fn is_date_of(date: Date, lessons: [Lesson], positions: [Size]) -> Bool {
+  any at in positions { at < lessons.size and lessons[at].date == date }
+}
+
+// Each of these lessons was to come, on a booked date of its own.
+spec fn were_booked(diary: Diary, lessons: [Lesson], positions: [Size]) -> Bool {
+  every step, at in positions {
+    at < lessons.size
+      and lessons[at].state is :expected
+      and diary.booked.has(lessons[at].date)
+      and not is_date_of(lessons[at].date, lessons, positions[..step])
+  }
+}
+
+spec fn has_given_up(before: Diary, after: Diary, lessons: [Lesson], positions: [Size]) -> Bool {
+  every date: Date {
+    after.booked.has(date) == (before.booked.has(date) and not is_date_of(date, lessons, positions))
+  }
+}
+
+spec fn Trade.rejoins_lessons_to_come(self, problem: Problem) -> Bool {
+  climber = problem.roster.climbers.get(@student) else return false
+  every at in @restored { climber.lessons.get(at)?.state is some(:expected) }
+    and if @keeps_date { climber.lessons.get(@saved)?.state is some(:expected) }
+}
+
 spec fn lists_needs(needs: [Need], lesson: Lesson, fate: Fate) -> Bool {
   if lesson.state is :expected and fate == delivered(lesson) {
     every need in lesson.needs {
