@@ -95,7 +95,7 @@ fn Sharing.end_holds(edit self, problem: Problem, holds: Map<Case, Hold>) -> Boo
   for case, hold in holds {
     invariant @follows_from(old self, problem)
 
-    lesson = problem.roster.climbers[case.student].lessons[case.lesson]
+    lesson = problem.lesson_of(case)
     if hold is :until_leftovers_are_shared
         and has_lost_place(lesson, @fates[case.student][case.lesson])
         and @seating.diaries[case.student].is_held(lesson.date) {

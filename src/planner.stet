@@ -46,6 +46,10 @@ type Problem {
   claim can_be_planned(@roster, @offers, @risks, @ranks)
   claim are_distinct(@cases) and every case in @cases { case.is_at_risk(@roster.climbers, @risks) }
 
+fn Problem.lesson_of(self, case: Case) -> read Lesson {
+  @roster.climbers[case.student].lessons[case.lesson]
+}
+
 // What the stages have decided so far. Its fates only say which lessons are kept on their dates,
 // and why the others aren't. Places and transfers are still in the seating, where they can move.
 data Sharing {

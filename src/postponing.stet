@@ -15,14 +15,21 @@ data Trade {
   dropped: List<Text> = [],
 }
 
-// Makes every trade that saves a booking, unless it would leave its student ready for a day that
-// they can't be put back on.
+// Makes every trade that saves a booking, unless it strands its student. A trade teaches them more,
+// which can leave them ready for a lost day whose date or room is taken. In NOTES.md, rule 6
+// forbids that, and outranks rule 7.
+//
+// That only shows once all the trades and retries are done, since a retry may yet put the student
+// back on that day. By then others may have the places that the trade freed, so it can't be undone
+// alone. The stage starts again instead, without that student's last trade. Each start bars at
+// least one more case, so this ends.
 fn Sharing.save_bookings(edit self, problem: Problem) {
   proved require @is_consistent(problem)
   claim @follows_from(old self, problem)
 
+  // Most seasons have no trade, and needn't pay for the copy.
   if problem.cases.all(case => @find_trade(problem, case) is none) { return }
-  first = copy self
+  before_trades = copy self
   var barred = Set<Case>()
   loop {
     invariant @follows_from(old self, problem)
@@ -35,10 +42,11 @@ fn Sharing.save_bookings(edit self, problem: Problem) {
       @retry_losses(problem, down_to: :leftovers)
     }
 
+    // A stranded student who made no trade is left for `plan`, which gives them a hold.
     harmful = @stranded(problem).filter_map(case => last_trades.get(case.student))
     if harmful.is_empty() { return }
     barred.extend(harmful)
-    self = copy first
+    self = copy before_trades
   }
 }
 
@@ -280,7 +288,7 @@ fn Trade.apply(self, edit diary: Diary, edit fates: List<Fate>, problem: Problem
     invariant were_booked(old diary, lessons, @postponed[..step])
     invariant has_given_up(old diary, diary, lessons, @postponed[..step])
 
-    postpone(edit diary, edit fates, problem, @student, at)
+    postpone(edit diary, edit fates, problem, Case { student: @student, lesson: at })
   }
 
   spec postponing = diary
@@ -299,23 +307,24 @@ fn Trade.apply(self, edit diary: Diary, edit fates: List<Fate>, problem: Problem
 }
 
 // Takes the student off a rescued lesson, and insists on a make-up day for it.
-fn postpone(edit diary: Diary, edit fates: List<Fate>, problem: Problem, student: Size, at: Size) {
-  require student < problem.roster.climbers.size
-  require at < fates.size == problem.roster.climbers[student].lessons.size
-  require problem.roster.climbers[student].lessons[at].state is :expected
-    and fates[at] == delivered(problem.roster.climbers[student].lessons[at])
-  require problem.risks[student].get(at) is some(some(found)) and found.cause.offers_make_up()
+fn postpone(edit diary: Diary, edit fates: List<Fate>, problem: Problem, case: Case) {
+  require case.student < problem.roster.climbers.size
+    and case.lesson < fates.size == problem.roster.climbers[case.student].lessons.size
+  require problem.lesson_of(case).state is :expected
+    and fates[case.lesson] == delivered(problem.lesson_of(case))
+  require problem.risks[case.student][case.lesson]?.cause.offers_make_up() == true
 
-  spec own_date = problem.roster.climbers[student].lessons[at].date
+  spec own_date = problem.lesson_of(case).date
 
-  claim if are_consistent(old diary, old fates, problem, student) {
-    are_consistent(diary, fates, problem, student) and (old diary).booked.has(own_date)
+  claim if are_consistent(old diary, old fates, problem, case.student) {
+    are_consistent(diary, fates, problem, case.student) and (old diary).booked.has(own_date)
   }
 
   claim every date: Date {
     diary.booked.has(date) == ((old diary).booked.has(date) and date != own_date)
   }
 
+  Case { student, lesson: at } = case
   climber = problem.roster.climbers[student]
   fates[at] = :given_up(problem.risks[student][at]?.cause else never)
   _ = diary.booked.swap_remove(climber.lessons[at].date)

@@ -19,7 +19,7 @@ fn Sharing.rescue_endangered(edit self, problem: Problem, holds: Map<Case, Hold>
       problem.cases[later].is_waiting(@seating.diaries, climbers, @fates)
     }
 
-    if problem.roster.climbers[case.student].lessons[case.lesson].state is :expected {
+    if problem.lesson_of(case).state is :expected {
       spec before = @seating
       decide(edit @seating, edit @fates[case.student], problem, case, holds.has(case))
       proof decisions_invent_no_room(before, @seating, problem.offers, climbers, case)
@@ -64,7 +64,7 @@ fn decide(
   claim have_same_transfers((old seating).diaries, seating.diaries)
 
   spec before = seating.diaries[case.student]
-  lesson = problem.roster.climbers[case.student].lessons[case.lesson]
+  lesson = problem.lesson_of(case)
   if rescue(edit seating, problem, case, lesson, fates[case.lesson].offers_make_up(), is_held) {
     proof rescue_is_tracked(before, seating.diaries[case.student], climber, fates, case.lesson)
     fates[case.lesson] = delivered(lesson)
@@ -132,7 +132,7 @@ fn Sharing.share_leftovers(edit self, problem: Problem) {
       diary.has_more_needs_than((old self).seating.diaries[at])
     }
 
-    lesson = problem.roster.climbers[case.student].lessons[case.lesson]
+    lesson = problem.lesson_of(case)
     if @fates[case.student][case.lesson].offers_make_up() and lesson.module is some(module) {
       _ = @seating.provide(problem.offers, case.student, [Need { module, before: none }])
     }

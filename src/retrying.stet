@@ -50,7 +50,7 @@ fn retry(
 
   spec before = seating
   Problem { roster, offers, .. } = problem
-  lesson = roster.climbers[case.student].lessons[case.lesson]
+  lesson = problem.lesson_of(case)
   if fates[case.lesson] is not :given_up(_) { return false }
 
   // A postponed lesson isn't lost, so it has no call on places ahead of the leftovers.
