@@ -425,11 +425,13 @@ fn Diary.has_enough_dates<Offer: Plain + Equal>(
   options: [Choice<Offer>],
   known: Skills,
 ) -> Bool {
+  proved require are_by_date(options)
+
   unmet = @unmet_needs(known)
   modules = Set.of(unmet.map(need => need.module)).keys()
 
-  // The graph's first nodes are the modules, and the rest are dates.
-  var at_best = known, date_nodes = Map<Date, Int>(), edges = List<(Int, Int)>()
+  // The graph's first nodes are the modules, and the rest are dates, which come in order.
+  var at_best = known, dates = List<Date>(), edges = List<(Int, Int)>()
   for option in options {
     if not @is_qualified_for(option, at_best) { continue }
     module = @owed[option.owed].module
@@ -439,11 +441,11 @@ fn Diary.has_enough_dates<Offer: Plain + Equal>(
       continue
     }
 
-    next_node = modules.size + date_nodes.size
-    edges.push((module_node, date_nodes.get_or_insert(option.date, next_node)))
+    if dates.last() != option.date { dates.push(option.date) }
+    edges.push((module_node, modules.size + dates.size - 1))
   }
 
-  network = graph.Network.undirected(modules.size + date_nodes.size, edges)
+  network = graph.Network.undirected(modules.size + dates.size, edges)
     else panic("each edge joins two of the nodes")
   network.maximum_matching()[..modules.size].all(date => date is not none)
 }

@@ -4,9 +4,8 @@ part of planner
 // What a place can be wanted for, most urgent first.
 type Tier = rescues | transfers | leftovers
 
-// Retries each tier from the first `down_to` this one, until none gains anything more by its
-// student's own places and the empty ones. A transfer gains if it gets a running, or an earlier
-// one.
+// Retries every tier as far down as `down_to`, until nothing more is gained by a student's own
+// places and the empty ones. For a lost trip, an earlier running is a gain too.
 fn Sharing.retry_losses(edit self, problem: Problem, down_to: Tier) {
   proved require @is_consistent(problem)
   claim @follows_from(old self, problem)
@@ -66,8 +65,11 @@ fn retry(
 
   if not may_make_up { return false }
   need = Need { module: lesson.module else return false, before: none }
+  if not fates[case.lesson].offers_make_up() or seating.diaries[case.student].needs.has(need) {
+    return false
+  }
+
   var asking = copy seating.diaries[case.student]
-  if not fates[case.lesson].offers_make_up() or asking.needs.has(need) { return false }
   asking.add_needs([need])
   is_served = seating.rebook(offers, case.student, asking, may_move_others: false)
   proof same_dates_invent_no_room(before, seating, offers, climbers)
