@@ -46,7 +46,8 @@ Make-up days
   even if it wouldn't be charged.
 - A rescue or a transfer that needs several make-up days takes all of them or none.
 - Of two rescues or two transfers, the earlier endangered day or lost trip comes first, and on a tie,
-  the student who's listed first. Missed modules that endanger nothing are taken oldest first.
+  the student and then the booking that's listed first. Missed modules that endanger nothing are taken
+  oldest first.
 - A place that hasn't been promised may be moved to another day to make room for a rescue, a transfer
   or another missed module. Students are never swapped, so a less urgent one can end up with a place
   that was refused to a more urgent one.
@@ -89,7 +90,7 @@ Causes
   recorded.
 - On any other tie, the day's own cause applies, and then that of its first missing prerequisite, in
   the order of its course's `requires` and then its module's. So that order can decide between cash
-  and credit. The order of bookings only decides between two days that were to teach the same module.
+  and credit. If two days were to teach that prerequisite, the booking that's listed first decides.
 
 Money
 - A booking's days share its payment equally, and the earliest get any odd cents. A repaid day keeps

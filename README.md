@@ -1,16 +1,80 @@
 # Climbing days lost to weather
 
-A library, with a small command, that settles partly delivered ice climbing courses. It traces each
-missed module into the later bookings that need it, rescues those with make-up days where it can,
-and transfers lost trips to later runnings. It returns each student's revised program, with cash
-refunds and credits shown separately.
+When a thaw cancels a day of an ice climbing course, students miss a skill that they need for trips
+that they've already bought. This program works out what the school's office should do about it. It
+finds the endangered bookings, rescues them with make-up days where it can, and transfers lost trips to
+later dates. It then gives each student's revised program, with cash refunds and credits shown
+separately. It's a library, with a small command that drives it.
 
-## The command
+## The office's routine
 
-    stet build
-    tmp/main examples/thaw.json
+The office keeps the whole season in one JSON file. Build the command with `stet build`, and then do
+this whenever a day is cancelled or missed:
 
-In that example a thaw cancels day two of a course, and the make-up day's guide has room for one:
+1. **Settle.** Run the command on the season, and read the report.
+
+       tmp/main examples/thaw.json
+
+2. **Act.** Tell the students about their new days, and pay the refunds and credits. If someone can't
+   come on a new date, add it to their `away` and settle again before you pay anything.
+3. **Record.** Print the season with that settlement written into it, and keep the new file in place
+   of the old one. It says what was repaid, promised and transferred, and why. Don't print it over the
+   file that's being read.
+
+       tmp/main examples/thaw.json --print season > tmp/next.json
+
+4. **Settle again after the next thaw.** In the new file, move `as_of` on, mark the cancelled days, and
+   fill in attendance, including each promise's `attended`. The next report pays only for what's new.
+
+       tmp/main tmp/next.json
+
+`--print json` gives the report as JSON, in cents. With no file, the command reads standard input. It
+exits with 1 if the season is malformed or contradicts itself, with 2 for a wrong option or a file that
+can't be read, and with 3 if its output couldn't all be written.
+
+## A small season
+
+This is examples/thaw.json. A *module* is one day's teaching, and a *trip* is a course whose days teach
+none. Days up to `as_of` are history. A thaw has cancelled the anchors day, which Ann and Bo both need
+for the wall. Jo takes four and already has three others, so her make-up day has room for one.
+
+    {
+      "as_of": "2027-01-10",
+      "modules": [
+        {"id": "movement"},
+        {"id": "anchors", "requires": ["movement"]}
+      ],
+      "guides": [{"id": "mara", "group_limit": 6}, {"id": "jo", "group_limit": 4}],
+      "cancellation_policies": [{"cause": "thaw", "offers_make_up": true, "repay_in": "credit"}],
+      "absence_policies": [
+        {"cause": "illness", "offers_make_up": true, "repay_in": "credit", "penalty_percent": 25}
+      ],
+      "courses": [
+        {"id": "intro-ice", "days": [
+          {"date": "2027-01-09", "guide": "mara", "module": "movement"},
+          {"date": "2027-01-10", "guide": "mara", "module": "anchors", "cancelled": "thaw"}
+        ]},
+        {"id": "weeping-wall", "requires": ["anchors"], "days": [{"date": "2027-01-23", "guide": "jo"}]}
+      ],
+      "make_up_days": [
+        {"id": "haffner", "date": "2027-01-16", "guide": "jo", "module": "anchors",
+         "spare_places": 2, "other_students": 3}
+      ],
+      "students": [
+        {"id": "ann", "bookings": [
+          {"course": "intro-ice", "paid_cents": 42000,
+           "attendance": [{"date": "2027-01-09", "attended": true}]},
+          {"course": "weeping-wall", "paid_cents": 55000}
+        ]},
+        {"id": "bo", "bookings": [
+          {"course": "intro-ice", "paid_cents": 42000,
+           "attendance": [{"date": "2027-01-09", "attended": true}]},
+          {"course": "weeping-wall", "paid_cents": 55000}
+        ]}
+      ]
+    }
+
+Ann is listed first, so she gets the place, and Bo is repaid:
 
     ann: cash $0.00, credit $0.00
       intro-ice, paid $420.00: made up
@@ -30,21 +94,39 @@ In that example a thaw cancels day two of a course, and the make-up day's guide 
 
     In all: cash $550.00, credit $210.00
 
-`--print json` gives the same as JSON, in cents. Once you've acted on a settlement, keep the season
-that `--print season` gives in place of the old one. It records what was repaid, promised and
-transferred, and why, so the next thaw's settlement pays only for what's new:
+Once that's recorded, Ann's place is a *promise*. src/season.stet describes every field of a season.
 
-    tmp/main examples/thaw.json --print season > tmp/next.json
-    tmp/main tmp/next.json
+## Limits to work around
 
-With no file, it reads standard input. It exits with 1 if the season is malformed or contradicts
-itself, with 2 for a wrong option or a file that can't be read, and with 3 if output was lost.
+- **Changing the date of a promised make-up day can cost the student a penalty,** because a new date
+  isn't a cancellation. Mark the day as cancelled, and add another on the new date.
+- **A promise isn't moved to save a trip that's bought later,** even if an earlier place is empty. List
+  the promised date in the student's `away`, and the missed day is settled afresh.
+- **A course's trip day can't require a module of that course.** A course's `requires` is due on its
+  first day, so the course would be refunded as "not booked". Without it, the climb goes ahead even if
+  the lesson is lost. Make the climb a course of its own.
+- **Only `absent` is notice for a booked day.** Neither `away` nor `"attended": false` is, and the day
+  still goes ahead. Give the booking an attendance record for that date, with the cause in `absent`.
+- **A day is known by its date.** Don't move or drop a course's day that has been repaid or promised, or
+  that someone was transferred to.
+- **A season that was recorded before there was `fully_repaid` has to be recorded again before you add a
+  day.** Run it through `--print season` once. If you've already added the day, mark the booking by hand.
 
-## Penalties
+## What it decides
 
-A day that's repaid for an absence has a penalty: the policy's percentage of its price, rounded down,
-or its course's `minimum_penalty_cents` if that's larger, even at 0%. The minimum is for each day, and
-is 0 if it's left out. With 25% for illness and a minimum of $150:
+Each cause of a cancellation or an absence has a policy, which says whether it offers a make-up day or a
+transfer, and whether it repays in cash or credit. A missed day is only repaid if it gets neither. Scarce
+places go to rescues first, then to transfers, and then to other missed modules. NOTES.md has the rules
+that must always hold, and the finer ones that aren't here.
+
+### Refunds and penalties
+
+If none of a booking is delivered, and a cancellation has one of its days repaid now, all that wasn't
+repaid earlier comes back in cash. Otherwise each repaid day follows the policy of its cause.
+
+A day that's repaid for an absence has a penalty. It's the policy's percentage of the day's price,
+rounded down, or the course's `minimum_penalty_cents` if that's larger, even at 0%. The minimum is for
+each day, and is 0 if it's left out. With 25% for illness and a minimum of $150, the report reads:
 
       wall, paid $550.00: lost
         2027-01-23  trip day  credit $400.00, penalty $150.00 (illness)
@@ -52,27 +134,17 @@ is 0 if it's left out. With 25% for illness and a minimum of $150:
 A penalty is never above the day's price. There's none where a cancellation has a part in the loss, or
 a prerequisite that the student never booked does.
 
-## Adding a day to a refunded course
-
-Once every day of a booking is repaid, recording marks it `"fully_repaid": true`. A day that's then added
-to its course reads "repaid earlier", at $0. It takes no place, leaves the date free, needs no attendance
-and teaches nothing. Raise `paid_cents` above what the repaid days were worth, and the student is on the
-added days. So is one who was only partly repaid.
-
-**A season that was recorded before there was `fully_repaid` has to be recorded again before you add a
-day.** Run it through `--print season` once. If you've already added the day, mark the booking by hand.
-
-## Which day is made up
+### Which day is made up
 
 A student may have missed the same module in several bookings. Its make-up day then goes to the day
-with the largest penalty, in cents, which includes its course's minimum as described above. On a
-tie it goes to the earliest day, and then to the booking that's listed first. The others are repaid.
-That's so whether or not the make-up day rescues a later day.
+with the largest penalty in cents, including its course's minimum. On a tie it goes to the earliest day,
+and then to the booking that's listed first. The others are repaid. That's so whether or not the make-up
+day rescues a later day.
 
 A day is only a candidate if its cause's policy offers a make-up day, and the student would have its
 prerequisites in time, including those of its course. A promise that still stands is never moved.
 
-## Postponing a lesson
+### Postponing a lesson
 
 An endangered lesson keeps its booked date if it can, unless making it up later saves a booking. Here
 the 14th is the only date for rappel, so anchors can't come in time for leading:
@@ -87,20 +159,30 @@ the 14th is the only date for rappel, so anchors can't come in time for leading:
 That uses only the student's own places and empty ones. The lesson is never given up for it, and neither
 a promise nor a lesson that isn't endangered is moved.
 
-## Transfers
+### Transfers
 
 Give the runnings of a trip the same `series`, and set `offers_transfer` on the policies that allow it.
-A trip that's wholly lost then moves to the earliest later running that has as many days, that the
-student is free and ready for, and that has room.
-No money moves. In examples/transfer.json, the make-up day is a week too late:
+A trip is transferred if none of its days would be delivered, none was repaid earlier, and the cause of
+each offers a transfer. It moves whole, and no money moves. In examples/transfer.json, the make-up day is
+a week too late:
 
       wall-jan, paid $550.00: transferred
         endangered for lack of anchors (thaw)
         2027-01-23  trip day  transferred to wall-feb on 2027-02-06 with jo (thaw)
 
-A student declines a running by listing one of its dates as `away`, before the settlement is recorded.
-After that their booking is for the new running, so take attendance there, but keep the old one in the
-season. Scarce places go to rescues first, then to transfers, and then to other missed modules.
+It goes to the earliest running that starts later and after `as_of`, has as many days with none
+cancelled, and has room on each. The student has to be free and ready for it, and not have booked it.
+
+A student declines a running by listing one of its dates as `away`, but only before the settlement is
+recorded. After that their booking is for the new running, and has its minimum penalty. Take attendance
+there, but keep the old running in the season.
+
+### Adding a day to a fully repaid booking
+
+Once every day of a booking is repaid, recording marks it `"fully_repaid": true`. A day that's then added
+to its course reads "repaid earlier", at $0. It takes no place, leaves the date free, needs no attendance
+and teaches nothing. Raise `paid_cents` above what the repaid days were worth, and the student is on the
+added days. So is one who was only partly repaid.
 
 ## The library
 
@@ -117,9 +199,9 @@ Import src/climbing_days.stet. It uses no files and no clock.
       climbing_days.record(given, settled)  // The season to start from next time.
     }
 
-src/season.stet describes every field of the input, which has the same names in JSON, and
-src/settlement.stet describes the answer. A module is one day's teaching, and a trip is a course whose
-days teach none. NOTES.md has the rules that were chosen where SPEC.md is silent.
+src/settlement.stet describes the answer. To read the code, start at src/drafting.stet, which checks the
+season (roster.stet), traces what's endangered (risk.stet), shares the places (planner.stet) and works
+out the money (billing.stet).
 
 ## How sure it is
 
