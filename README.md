@@ -205,88 +205,113 @@ out the money (billing.stet).
 
 ## How sure it is
 
-**Proved,** for every settlement that `settle` returns. src/rules.stet states these against the
-season's own records, and their proofs don't rely on the audit below.
+A rule that's *proved* holds for every season that gets a settlement. One that's *only tested* has held
+for the seasons that were tried. `stet prove` checks the proofs, and `stet test --scripts` runs the tests.
+
+### Proved of every settlement
+
+src/rules.stet states these rules in terms of the season's own records.
+
+**Every revised program is safe to follow.**
 - Nobody is on a day to come before its prerequisites, or in two places on one date. A course's own
   prerequisites are met by its first day that runs. For a transfer, they're the new running's.
-- No group to come is over its guide's limit, counting those who are transferred into it, and no
-  make-up day to come is over its spare places.
+- No group to come is over its guide's limit, counting those who are transferred into it. No make-up day
+  to come is over its spare places.
+- A make-up day to come is one of the school's, isn't cancelled, and teaches the missed module. The
+  student isn't away or absent on its date. Either it was promised, or its cause's policy offers one.
+- A new make-up day goes to the day that "Which day is made up" says, of those that it could stand for
+  in the revised program.
 - A transferred trip moves whole, day for day, and none of it is repaid. The new running is of the same
   series, starts later and after `as_of`, has no cancelled day, and isn't one that the student has
   booked. They aren't away or absent on any of its days, and each day's cause offers a transfer.
-- A make-up day to come is one of the school's, isn't cancelled, and teaches the missed module. It
-  isn't on a date that the student is away or absent. Either it was promised, or the policy of its
-  cause offers one.
-- A new make-up day goes to the day that "Which day is made up" says, of those that it could stand for
-  in the revised program.
-- A cancelled day has no penalty. A day also counts as cancelled if its promised make-up day was, or
-  if its booking's `findings` say so. Changing a make-up day's date isn't a cancellation.
-- Nor is there a penalty for a day that's lost through a cancellation, however long the chain of missing
-  prerequisites between them, including those of a promised make-up day. A lesson that was booked in
-  time is a link of that chain, whatever date it has since been promised for.
+
+**Nobody loses a day that they're ready for.** These rules are about a booked day that's still to run,
+unless the student is absent from it, or it was repaid or moved earlier.
+- If the student will have its prerequisites with no new make-up day, it goes ahead.
+- If the revised program gives them its prerequisites in time, it goes ahead or is made up. It's never
+  repaid or transferred.
+- Likewise, they keep a promised place that's running, if they can come and will be ready in time.
+
+**The school's cancellations cost students no penalty.**
+- A cancelled day has no penalty. A day also counts as cancelled if its promised make-up day was, or if
+  its booking's `findings` say so.
+- Nor does a day that's lost through a cancellation, however long the chain of missing prerequisites
+  between them. The chain may go through a promised make-up day's prerequisites, and through a lesson
+  that was booked in time but has since been promised for a later date.
 - A day is only put down to a cancellation if it was cancelled, or such a chain leads back to that
-  cancellation. Each link is a module that the student booked or was promised in time, but wouldn't
-  have in time without a new make-up day.
-- If none of a booking is delivered, and one of its days is repaid now for a cancellation, all that
-  wasn't repaid earlier comes back in cash. Otherwise each repaid day is in cash or credit, as the
-  season's policy for its cause says. A cancelled day gets its own cause's policy.
-- Outside such a full refund, a repaid day that's put down to an absence has a penalty. It's the
-  policy's percentage or the minimum of the course that's now booked, whichever is larger, and never
-  above the day's price. No other day has one, so a day that's attended, made up, transferred or
-  was repaid earlier doesn't.
+  cancellation. Each link is a module that the student booked or was promised in time, but wouldn't have
+  in time without a new make-up day.
+
+**The money adds up.**
+- A booking that's wholly lost to a cancellation is refunded in cash. Any other repaid day has the cash,
+  credit and penalty that "Refunds and penalties" gives for the cause that the settlement names.
+- That cause's policy is the season's, and a cancelled day gets that of its own cancellation. Where no
+  cancellation is to blame, it's only tested that the right absence is named, or "not booked".
+- Only a day that's repaid now for an absence has a penalty.
 - The prices of a booking's days add up to what was paid for it. A day that's delivered isn't repaid.
   One that's repaid now is split into cash, credit and penalty that add up to just its price. Every
   total is the sum of its parts.
 - A day that's on record as attended, made up or repaid isn't made up or repaid again.
-- A booked day that's still to run goes ahead for a student who'll have its prerequisites with no new
-  make-up day, unless they're absent from it, or it was repaid or moved earlier.
-- If the revised program gives them its prerequisites in time, such a day goes ahead or is made up. It's
-  never repaid or transferred. Likewise they keep a promised place that's running, if they can come to
-  it and will have its prerequisites in time.
 
-Where no cancellation is to blame, these rules take the cause that the settlement names on trust. It's
-only tested that it names the right absence, or rightly says "not booked", which has no penalty.
+### Proved of recording
 
-**Proved of `record`:** it adds just the days that were repaid, keeps each promise until its day is
-settled afresh, and forgets no cancellation that a settlement named. A transferred booking is for the
-new running, with the same payment. Its dates of absence go into `away`, and each day keeps its
-cancellations and none of its absences. So no day is repaid twice, and all of a booking's settlements
-together stay within what was paid, however often it moves (src/proved.stet). That supposes that you
-record each settlement, start the next from that season, and leave the booking's `repaid` and
-`repaid_prices` alone. A course may gain or lose days, but a day is known by its date, so don't move
-or drop one that has been repaid or promised, or that someone was transferred to. A booking that's
-recorded as fully repaid, and left as it is, has every day repaid earlier, whatever days its course gains.
+- Recording adds just the days that were repaid. It keeps each promise until its day is settled afresh,
+  and forgets no cancellation that a settlement named.
+- A transferred booking is for the new running, with the same payment. Its dates of absence go into
+  `away`, and each day keeps its cancellations and none of its absences.
+- A booking that's recorded as fully repaid, and left as it is, has every day repaid earlier, whatever
+  days its course gains.
+- No day is repaid twice, and all of a booking's settlements together stay within what was paid, however
+  often it's transferred. That supposes that you record each settlement, start the next from that
+  season, leave the booking's `repaid` and `repaid_prices` alone, and don't move a repaid day.
 
-**Checked on every call.** src/audit.stet checks the prerequisites, limits, places and blame for
-cancellations again, in separate code. A breach would be a panic, and no settlement. It doesn't look at
-the prerequisites of a promise that has fallen through, or of one that's too late for a later day.
+src/recording.stet and src/proved.stet state these.
 
-**Only tested,** by examples, and on each of a drawn season's six settlements against a slow model:
-- That `settle` returns at all. It isn't proved to accept every sound season, or never to panic, as
-  it would if the audit raised a false alarm.
-- A penalty is only for a day that the student's own absence cost them. Which policy applies to a
-  day that wasn't itself cancelled is tested by examples.
-- A prerequisite that was never booked waives the minimum, even for an absence at 0%.
-- No day is lost while the places that would save it are the student's own or stand empty, and a
-  promised place is honoured if it can be. That's also tested on crowds that compete for several
-  modules. Rule 7 in NOTES.md gives a rare exception, where a place is held in vain.
-  When everyone missed the same one module and has one day that needs it, a first settlement
-  rescues as many students as could be. Otherwise another sharing of the places may rescue more.
-- No booking is lost that postponing a lesson would save, apart from the cases in NOTES.md. That's tested
-  against every order of a student's days, on first settlements with one lesson in each module. That a
-  postponed lesson is always made up, and costs nobody else a day, is tested by examples.
-- A trip gets the earliest running that it could with the student's own places and the empty ones,
-  and is only repaid if there's none. Every booked day and promised place that would be kept without
-  transfers is kept with them. Who comes first for a transfer's places is tested by examples.
+### Checked on every call
+
+src/audit.stet checks the prerequisites, limits, places and blame for cancellations again, in separate
+code that the proofs above don't rely on. If it found a breach, the program would panic and give no
+settlement. It doesn't look at the prerequisites of a promise that has fallen through, or of one that's
+too late for a later day.
+
+### Only tested
+
+These are tested by examples, and most of them also against a slow model on randomly drawn seasons.
+- Every sound season gets a settlement. It isn't proved that the program never refuses one, or never
+  panics, as it would if the audit raised a false alarm.
+- A penalty is only for a day that the student's own absence cost them. A prerequisite that was never
+  booked waives the minimum, even for an absence at 0%.
+- No day is lost while the places that would save it are the student's own or stand empty, apart from
+  the exceptions in rule 7 of NOTES.md.
+- When everyone missed the same one module and has one day that needs it, a first settlement rescues as
+  many students as could be. Otherwise another sharing of the places may rescue more.
+- No booking is lost that postponing a lesson would save, apart from the cases in NOTES.md. The model
+  tries every order of a student's days, on first settlements with one lesson in each module.
+- A trip gets the earliest running that it could with the student's own places and the empty ones, and
+  is only repaid if there's none.
+- Transfers cost nobody a booked day or a promised place. One that would be kept without them is still
+  delivered with them, though a lesson may then be postponed to save another of its student's bookings.
 - The order of a student's bookings changes no day or amount, apart from ties. That's tested on first
-  settlements in which students miss a module in several courses. NOTES.md lists the other ties.
+  settlements in which students miss a module in several courses.
 - A date that a student declined isn't offered to them in a later settlement.
 
-Reading and printing, a booking's status and `endangered_by`, and which seasons are refused, are tested
-by examples. No time limit is proved, and the time depends on the season's shape. A few hundred
-students take under a second if each missed a few modules, but 300 who each missed 16 can take half a
-minute. 10,000 who compete for two modules take a few seconds, and for three or four, up to a few
-minutes. If thousands of the 10,000 need make-up days for transfers, two modules can take over a
-minute. The search for one student's days is exhaustive: 60 missed modules can take under a second, but
-20 that are all offered on the same dates can take minutes. Looking for lessons to postpone adds a few
-seconds for 300 students who each have 16 endangered ones, and 10,000 who all postpone one take 40 s.
+These are tested by examples alone:
+- Which policy applies to a day that wasn't itself cancelled, and who comes first for a transfer's places.
+- That a postponed lesson is always made up, and costs nobody else a day.
+- Reading and printing, a booking's status and `endangered_by`, and which seasons are refused.
+
+### Speed
+
+No time limit is proved, and the time depends on the season's shape.
+
+| Season | Time |
+|-|-|
+| A few hundred students who each missed a few modules | under a second |
+| 300 who each missed 16 modules | up to half a minute |
+| 300 who each have 16 endangered lessons | a few seconds more, to look for ones to postpone |
+| 10,000 who compete for two modules | a few seconds |
+| The same, if thousands need make-up days for transfers | can be over a minute |
+| 10,000 who compete for three or four modules | up to a few minutes |
+| 10,000 who all postpone one lesson | about 40 seconds |
+| One student who missed 60 modules | can be under a second |
+| One student who missed 20 that are all offered on the same dates | can be minutes |
