@@ -37,7 +37,7 @@ test "an endangered lesson is made up later if that saves a trip" {
   expect outline(given) == [postponed] and settle(given).total == Repayment {}
 }
 
-test "its date and its room can go to the module that the trip needs" {
+test "a postponed lesson's date and room can go to the module that the trip needs" {
   var given = one_date_short()
   given.make_up_days[2] = make_up("rappel", 15, guide: each("jo", "mara"))
   given.guides[0].group_limit = 1
@@ -45,7 +45,7 @@ test "its date and its room can go to the module that the trip needs" {
   expect settle(given).total == Repayment {}
 }
 
-test "it's never given up altogether for a trip" {
+test "a lesson is never given up altogether for a trip" {
   var given = one_date_short()
   _ = given.make_up_days.pop()
   if each(false, true) { given.courses[1].requires = ["rappel"] }
@@ -53,7 +53,7 @@ test "it's never given up altogether for a trip" {
   expect settle(given).total == Repayment { cash_cents: 55_000, credit_cents: 21_000 }
 }
 
-test "it keeps its date if its make-up day would go to a day with a larger penalty" {
+test "a lesson keeps its date if its make-up day would go to a day with a larger penalty" {
   var given = one_date_short()
   book(edit given, "lead", 30_000, [day(5, "leading")], [absent(5, "ill")])
   book(edit given, "basics", 0, [day(4, "anchors")], [absent(4, "no-show")])
@@ -64,19 +64,19 @@ test "it keeps its date if its make-up day would go to a day with a larger penal
   expect outline(given) == ["{postponed}, lost, lost"]
 }
 
-test "it's made up later even if the student has its module" {
+test "a lesson is made up later even if the student has its module" {
   var given = one_date_short()
   given.students[0].has = ["leading"]
   expect outline(given) == [postponed]
 }
 
-test "it keeps its date if no booking is at stake" {
+test "a lesson keeps its date if no booking is at stake" {
   var given = one_date_short()
   _ = given.students[0].bookings.pop()
   expect outline(given) == ["partly delivered on anchors-14"]
 }
 
-test "it's made up later for a missed day that's a whole booking" {
+test "a lesson is made up later for a missed day that's a whole booking" {
   var given = one_date_short()
   _ = given.students[0].bookings.pop()
   rappel = given.courses[0].days.remove(1)
@@ -132,7 +132,7 @@ test "making a lesson up later costs nobody else a day" {
   expect outline(given) == [not_postponed, "made up on rappel-14"]
 }
 
-test "nor does it take a promised place from a student whom it would leave ready for it" {
+test "postponing takes no promised place from a student whom it would leave ready for it" {
   var given = one_date_short()
   add_bo(edit given, ["anchors", "leading"], away: [16])
   given.students[1].bookings[1].promises = [Promise { missed: jan(2), make_up_day: "leading-18" }]
