@@ -263,7 +263,7 @@ unless the student is absent from it, or it was repaid or moved earlier.
   days its course gains.
 - No day is repaid twice, and all of a booking's settlements together stay within what was paid, however
   often it's transferred. That supposes that you record each settlement, start the next from that
-  season, leave the booking's `repaid` and `repaid_prices` alone, and don't move a repaid day.
+  season, leave the booking's `repaid` and `repaid_prices` alone, and don't move or drop a repaid day.
 
 src/recording.stet and src/proved.stet state these.
 
