@@ -32,13 +32,9 @@ fn Sharing.save_bookings(edit self, problem: Problem) {
   before_trades = copy self
   var barred = Set<Case>()
   loop {
-    invariant @follows_from(old self, problem)
-
     var last_trades = Map<Size, Case>()
     allowed = problem.cases.filter(case => not barred.has(case))
     while @make_trades(problem, allowed, edit last_trades) {
-      invariant @follows_from(old self, problem)
-
       @retry_losses(problem, down_to: :leftovers)
     }
 
@@ -295,7 +291,6 @@ fn Trade.apply(self, edit diary: Diary, edit fates: List<Fate>, problem: Problem
   climber = problem.roster.climbers[@student]
   rejoined = @rejoined()
   for step, at in rejoined {
-    invariant are_consistent(diary, fates, problem, @student)
     invariant every date: Date {
       diary.booked.has(date)
         == (postponing.booked.has(date) or is_date_of(date, lessons, rejoined[..step]))

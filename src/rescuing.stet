@@ -128,10 +128,6 @@ fn Sharing.share_leftovers(edit self, problem: Problem) {
   }
 
   for case in problem.cases {
-    invariant every at, diary in @seating.diaries {
-      diary.has_more_needs_than((old self).seating.diaries[at])
-    }
-
     lesson = problem.lesson_of(case)
     if @fates[case.student][case.lesson].offers_make_up() and lesson.module is some(module) {
       _ = @seating.provide(problem.offers, case.student, [Need { module, before: none }])

@@ -510,6 +510,7 @@ fn why_lacking(module: Text, deadline: Date, lessons: [Lesson], risks: [Risk?]) 
 
   var found: Cause? = none, is_unbooked = false, moved_later = List<Size>()
   for at, lesson in lessons {
+    // Once a cancellation has been found, no later cause displaces it.
     invariant found is some(:cancellation(_))
       or every done in 0..at { not takes_away(lessons[done], risks[done], module, deadline) }
 

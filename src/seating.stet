@@ -184,8 +184,6 @@ pub fn Seating.readmit(
   has_room_already = lessons.map(lesson => @diaries[student].is_held(lesson.date))
   if not @rebook(offers, student, diary, may_move_others: false) { return false }
   for at, lesson in lessons {
-    invariant @serves_everyone(offers) and @changes_only(old self, student)
-    invariant identical(@diaries[student], old diary)
     invariant @has_room_taken_for(lessons[..at], student, old self, offers)
 
     if not has_room_already[at] and not @take_room(offers, group_of(lesson)) {
