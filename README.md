@@ -312,6 +312,6 @@ No time limit is proved, and the time depends on the season's shape.
 | 10,000 who compete for two modules | a few seconds |
 | The same, if thousands need make-up days for transfers | can be over a minute |
 | 10,000 who compete for three or four modules | up to a few minutes |
-| 10,000 who all postpone one lesson | about 40 seconds |
+| 10,000 who all postpone one lesson | about a minute |
 | One student who missed 60 modules | can be under a second |
 | One student who missed 20 that are all offered on the same dates | can be minutes |
